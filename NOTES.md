@@ -1,0 +1,38 @@
+# Notes
+
+## Open questions
+The brief is silent on these. Each says what the app does today.
+
+- **Are "staff" and "fundraisers" the same people?** Yes. Every fundraiser sees whether exclusivity pays, and can decide on any event.
+- **If a business offers both amounts, does its ordinary one count toward the sum that its exclusive one has to beat?** Yes, since that's what the charity would get by keeping the trade open.
+- **Must a fundraiser follow the recommendation?** No. They're told what going against it costs, and asked to confirm.
+- **Can an exclusive offer push out sponsors who were already accepted?** No. A fundraiser has to release each of them first.
+- **Who checks that a business is in the trade that it chose?** Fundraisers do, by eye, and can correct it.
+
+## Rules that always hold
+
+### Who may see and do what
+- **A visitor** can join or sign in, and sees nothing else.
+- **A business** sees the events, their accepted sponsors' names, whether its own trade is still open, and its own offers. It makes, changes and withdraws only its own offers.
+- **A fundraiser** posts, edits and cancels events, sees every offer, accepts or declines offers, releases sponsors, keeps the list of trades, and corrects a business's trade. They can invite and disable businesses' accounts.
+- **An admin** is a fundraiser who also gives out roles.
+
+### Exclusivity
+- An exclusive sponsor never shares an event with another from its trade, even if two fundraisers accept at once.
+- Each business belongs to one trade. Only a fundraiser can change that, and not while the business sponsors an event that's still to come.
+
+### Offers
+- An offer has an ordinary amount, an exclusive amount, or both. If it has both, the exclusive one is larger.
+- Nobody but the business sets its amounts, and nobody changes an offer once it's accepted.
+- A fundraiser never accepts an amount that they haven't been shown.
+- Nothing about an event changes once it's over or canceled.
+
+### The recommendation
+- For every trade, the app compares the best exclusive offer with the sum of the ordinary ones, and recommends the greater.
+- When the totals tie, it recommends the ordinary sponsors.
+
+### Privacy
+- Businesses never see one another's amounts, nor a total or a recommendation that's made from them.
+- No account is both a business and a fundraiser.
+
+## Other rules
