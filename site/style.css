@@ -1,7 +1,34 @@
 @import "stet/look";
 
-/* The build works out the page's colors from this one. `stet doc PAGE-PARTS.look` has the other settings, and the classes. */
+/* The build works out the page's colors from this one, which is a well-baked crust. */
 @palette { color: #9a3412; gray: warm }
+
+:root {
+  --font-heading: "Iowan Old Style", "Palatino Linotype", Georgia, "Liberation Serif", serif;
+  --font-size: 15px;
+  --radius: 10px;
+  --background: light-dark(#fdfaf4, #171412);
+}
+
+/* ## The frame, which hangs under a shop's awning */
+
+body::before {
+  content: "";
+  display: block;
+  height: 8px;
+  background: repeating-linear-gradient(90deg, #9a3412 0 28px, #f6e3c5 28px 56px);
+}
+.shell { min-height: calc(100dvh - 8px) }
+.brand { font-family: var(--font-heading); font-size: 1.2rem }
+.account-link { text-decoration: none }
+main { overflow-wrap: anywhere }
+h1 { font-size: 2rem; line-height: 1.15 }
+h2 { font-size: 1.35rem }
+
+/* ## Forms */
+
+.short { width: 100%; max-width: 38rem }
+.pair { display: grid; grid-template-columns: repeat(auto-fit, minmax(13rem, 1fr)); gap: 1rem }
 
 .sign-in { width: 100%; max-width: 24rem; margin-inline: auto }
 .signed-out { visibility: hidden }
@@ -10,3 +37,49 @@
 .sign-in-again > .row { order: -1 }
 .sign-in-again::backdrop { background: var(--background) }
 fieldset[name=code] { display: contents }
+
+/* ## Events */
+
+.event-cards {
+  display: grid;
+  grid-template-columns: repeat(auto-fill, minmax(min(26rem, 100%), 1fr));
+  gap: 1rem;
+}
+.event-card { position: relative; display: flex; flex-direction: column; gap: .85rem }
+.event-card:hover { border-color: var(--primary) }
+.event-card h2 a { color: inherit; text-decoration: none }
+.event-card h2 a::after { content: ""; position: absolute; inset: 0 }
+.event-heading { display: flex; align-items: center; gap: 1rem }
+.event-foot {
+  display: flex;
+  flex-wrap: wrap;
+  align-items: center;
+  justify-content: space-between;
+  gap: .5rem;
+  margin-top: auto;
+  padding-top: .85rem;
+  border-top: 1px dashed var(--border);
+}
+.excerpt { display: -webkit-box; -webkit-box-orient: vertical; -webkit-line-clamp: 2; overflow: hidden }
+.excerpt:empty { display: none }
+.about { max-width: 46rem; white-space: pre-line }
+
+.date-tile {
+  flex: none;
+  display: grid;
+  width: 3.5rem;
+  overflow: hidden;
+  border-radius: var(--radius);
+  background: var(--selected);
+  text-align: center;
+}
+.date-tile span {
+  padding-block: .1rem;
+  background: var(--primary);
+  color: var(--primary-foreground);
+  font-size: .7rem;
+  font-weight: 600;
+  letter-spacing: .08em;
+  text-transform: uppercase;
+}
+.date-tile b { font: 700 1.6rem/2.3rem var(--font-heading) }

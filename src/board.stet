@@ -1,5 +1,6 @@
 // The board of events, which everyone who is signed in may read.
 import server/backend { Now, User }
+import ./access
 import ./event { Listing }
 import ./state { State }
 
@@ -7,4 +8,8 @@ import ./state { State }
 export query events(_: User, now: Now, db: State) -> List<Listing> {
   listings = db.events.all().to_list().map(((id, saved)) => saved.listing(id, now))
   listings.sorted_by(listing => listing.details.date)
+}
+
+export query event(_: User, now: Now, db: State, id: Text) -> Listing {
+  access.event(db, id).listing(id, now)
 }

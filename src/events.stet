@@ -1,7 +1,8 @@
-// How fundraisers post events.
-import calls
+// How fundraisers post, edit and cancel events.
+import calls { Edit, Seen }
 import server/backend { ServerZone, Staff, Tx }
-import ./event { Details, Event }
+import ./access
+import ./event { Details, Event, Listing }
 import ./state { State }
 
 export mutation post(
@@ -14,6 +15,26 @@ export mutation post(
   id = tx.new_id()
   db.events.insert(id, scheduled(details, zone, tx.now))
   id
+}
+
+export mutation update(
+  _: Staff,
+  zone: ServerZone,
+  edit db: State,
+  edit tx: Tx,
+  id: Text,
+  change: Edit<Details>,
+) -> Details {
+  details = change.over(access.upcoming_event(db, id, tx.now).details)
+  db.events.put(id, scheduled(details, zone, tx.now))
+  details
+}
+
+export mutation cancel(_: Staff, edit db: State, edit tx: Tx, seen: Seen<Listing>) {
+  id = seen.value.id
+  saved = access.upcoming_event(db, id, tx.now)
+  seen.check_unchanged(saved.listing(id, tx.now))
+  db.events.put(id, Event { ..saved, is_canceled: true })
 }
 
 fn scheduled(details: Details, zone: ServerZone, now: Moment) -> Event {

@@ -1,9 +1,10 @@
 import test_tabs { css }
 import time
-import server/scenarios
+import server/scenarios { wait }
 import ./account { joined, signed_in }
 import ./event { Title }
 import ./main { play }
+import ./board
 
 // A scene starts on 2027-03-01.
 pub fn details_for(title: Title, date: Str = "2027-03-03") -> Details {
@@ -17,7 +18,8 @@ test "a business sees the events that were posted, soonest first" with scenarios
     _ = admin.send(Server.events.post(details_for("Gala", "2027-06-01")))
     _ = admin.send(Server.events.post(details_for("Fair", "2027-03-01")))
     tab = joined("rye").open_tab("/")
-    expect tab.texts(css("main li")) == ["Fair, Mar 1, 2027", "Gala, Jun 1, 2027"]
+    expect tab.texts(css(".event-card h2")) == ["Fair", "Gala"]
+    expect tab.is_visible("Monday, March 1, 2027 · Town Hall")
   })
 }
 
@@ -27,5 +29,62 @@ test "an event can't be posted by a business, or for a day that has passed" with
       and e.kind is :forbidden
     expect signed_in("admin").send(Server.events.post(details_for("Fair", "2027-02-28"))) fails e
       and e.message == "That date has already passed."
+  })
+}
+
+test "a fundraiser posts an event, edits it and cancels it" with scenarios, test_tabs {
+  play(() => {
+    tab = signed_in("admin").open_tab("/")
+    expect tab.is_visible("No events need sponsors right now.")
+    tab.click("Post an event")
+    tab.type("Title", "Fair")
+    tab.type("Date", "2027-02-28")
+    tab.type("Place", "Town Hall")
+    tab.click("Post event")
+    expect tab.is_visible("That date has already passed.") and tab.value("Title") == "Fair"
+    tab.type("Date", "2027-04-01")
+    tab.click("Post event")
+
+    tab.click("Edit")
+    tab.type("Title", "Spring Fair")
+    tab.click("Save changes")
+    expect tab.texts(css("h1")) == ["Spring Fair"]
+
+    tab.click("Cancel event")
+    tab.click("Yes, cancel it")
+    expect tab.is_visible("This event was canceled.") and not tab.is_visible("Edit")
+  })
+}
+
+test "an event is upcoming until its day ends, and then can't be changed"
+    with scenarios, test_tabs {
+  play(() => {
+    admin = signed_in("admin")
+    today = details_for("Fair", "2027-03-01")
+    id = admin.send(Server.events.post(today))
+    wait(14h)
+    seen = admin.send(Server.board.event(id))
+    expect seen.stage is :upcoming
+    wait(1h)
+
+    moved = Edit.of(today, details_for("Fair", "2027-05-01"))
+    expect admin.send(Server.events.update(id, moved)) fails e and e.message.contains("is over")
+    expect admin.send(Server.events.cancel(Seen.of(seen))) fails e and e.message.contains("is over")
+    tab = admin.open_tab("/")
+    expect not tab.is_visible("Fair")
+    tab.click("Past and canceled")
+    expect tab.is_visible("Fair")
+  })
+}
+
+test "an edit or a cancellation from a screen that's out of date is refused" with scenarios {
+  play(() => {
+    (admin, fair) = (signed_in("admin"), details_for("Fair"))
+    id = admin.send(Server.events.post(fair))
+    seen = admin.send(Server.board.event(id))
+    _ = admin.send(Server.events.update(id, Edit.of(fair, details_for("Gala"))))
+    expect admin.send(Server.events.update(id, Edit.of(fair, details_for("Ball")))) fails _
+    expect admin.send(Server.events.cancel(Seen.of(seen))) fails e and e.code == "changed_elsewhere"
+    expect admin.send(Server.board.event(id)).details.title == "Gala"
   })
 }

@@ -51,5 +51,11 @@ pub State is saved_state.Stored {
       events.all_changes(before.events, (_, _, _) => is_fundraiser),
     )
     proved require kept_events
+
+    kept_history = tx.keeps_rule(
+      "nothing about an event changes once it's over or canceled",
+      events.all_old_rows(before.events, saved => saved.stage(tx.now) is :upcoming),
+    )
+    proved require kept_history
   }
 }

@@ -9,6 +9,8 @@ fn fair() -> Event {
 fn sample_state() -> State {
   var sample = State {}
   sample.events.insert("fair", fair())
+  sample.events.insert("over", Event { ..fair(), ends_at: Moment.epoch() })
+  sample.events.insert("canceled", Event { ..fair(), is_canceled: true })
   sample
 }
 
@@ -31,4 +33,9 @@ test "only a fundraiser can post or change an event" {
   expect is_allowed("fay", db => db.events.put("gala", fair()))
   expect not is_allowed("rye", db => db.events.put("gala", fair()))
   expect not is_allowed("rye", db => db.events.put("fair", Event { ..fair(), is_canceled: true }))
+}
+
+test "nothing about an event changes once it's over or canceled" {
+  id = each("over", "canceled")
+  expect not is_allowed("fay", db => db.events.put(id, fair()))
 }

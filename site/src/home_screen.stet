@@ -1,16 +1,44 @@
 // The first screen, which lists the events.
-import locale
+import icons { Icon }
+import widgets/tabs
+import ../../src/account
 import ../../src/board
+import ./event_parts { EventCard }
 import ./layout { Shell }
 
-view HomeScreen() at "/" in Shell {
+table Period | label: Str          | when_empty: Str {
+  upcoming   | "Upcoming"          | "No events need sponsors right now."
+  past       | "Past and canceled" | "There are no past events yet."
+}
+
+view HomeScreen(edit period: Period = :upcoming) at "/" in Shell {
+  live is_fundraiser = await Server.account.is_fundraiser()
   live events = await Server.board.events()
+  live shown = match @period {
+    :upcoming => @events.filter(it => it.stage is :upcoming)
+    :past => @events.filter(it => it.stage is not :upcoming).reversed()
+  }
 
   <title>"Events"</title>
-  <h1>"Events"</h1>
-  <ul class="list">
-    for listing in @events {
-      <li>"{listing.details.title}, {locale.date(listing.details.date)}"</li>
+  <header>
+    <h1>"Sponsorship board"</h1>
+    if @is_fundraiser {
+      <a class="button primary" href="/new-event"><Icon name={icons.plus}/>"Post an event"</a>
     }
-  </ul>
+  </header>
+  <tabs.Tabs
+    id="period"
+    aria-label="Which events"
+    items={Period.all}
+    selected={@period}
+    on.select={@period = value}
+  >
+    view label(choice) { {choice.label} }
+  </tabs.Tabs>
+  <tabs.Panel id="period">
+    if @shown.is_empty() { <p class="empty">{@period.when_empty}</p> }
+    <div class="event-cards">
+      for listing in @shown { <EventCard listing={listing}></EventCard> }
+    </div>
+  </tabs.Panel>
 }

@@ -1,0 +1,49 @@
+// One event. Fundraisers and businesses share its address, so that a link to it works for both.
+import calls
+import widgets/dialog
+import ../../src/account
+import ../../src/board
+import ../../src/event { Listing }
+import ../../src/events
+import ./event_parts { DateTile, WhenAndWhere }
+import ./layout { Shell }
+
+view EventScreen(id: Text) at "/events/{id}" in Shell {
+  live is_fundraiser = await Server.account.is_fundraiser()
+  live listing = await Server.board.event(id)
+  live details = @listing.details
+
+  <title>{@details.title}</title>
+  <header>
+    <div class="event-heading">
+      <DateTile day={@details.date}/>
+      <div><h1>{@details.title}</h1><WhenAndWhere details={@details}/></div>
+    </div>
+    if @is_fundraiser and @listing.stage is :upcoming { <EventButtons listing={@listing}/> }
+  </header>
+  if @listing.stage is :over { <p class="alert">"This event is over."</p> }
+  if @listing.stage is :canceled { <p class="alert danger">"This event was canceled."</p> }
+  if not @details.about.is_blank() { <p class="about">{@details.about}</p> }
+}
+
+view EventButtons(listing: Listing) {
+  live decision = calls.deciding_on(listing)
+
+  action cancel() {
+    skip if running
+
+    is_sure = await dialog.confirm(
+      "Cancel {listing.details.title}?",
+      detail: "Its offers and sponsorships end with it. This can't be undone.",
+      accept: "Yes, cancel it",
+      decline: "Keep it",
+      is_destructive: true,
+    )
+    if is_sure { await Server.events.cancel(@decision.seen) }
+  }
+
+  <div class="row">
+    <a class="button" href="/events/{listing.id}/edit">"Edit"</a>
+    <button class="ghost" on.click={cancel()}>"Cancel event"</button>
+  </div>
+}
