@@ -1,8 +1,13 @@
 // Who may see and do what. An export that takes `Staff` is only for fundraisers, and exports get
 // their rows from these functions.
 import calls
+import ./business { TradeName }
 import ./event { Event }
 import ./state { State }
+
+pub fn trade_name(db: State, id: Str) -> TradeName {
+  db.trades.get(id) else fail calls.not_found("That trade is no longer on the list.")
+}
 
 pub fn event(db: State, id: Str) -> Event {
   db.events.get(id) else fail calls.not_found("There's no such event.")

@@ -14,6 +14,7 @@ import server/saved_state
 import ./people
 import ./routes
 import ./state { database }
+import ./trades
 
 fn main() {
   system.private_file_modes()  // so that this machine's other users can't read what it saves
@@ -25,6 +26,7 @@ fn main() {
     // After a deploy, a returning visitor then downloads only what has changed in the scripts.
     earlier_pages.remember(edit page, database.upload_folder().path)
     people.add_first_admin()
+    trades.add_common_trades()
 
     // Up to four cores serve requests. They share what's provided above, and each has its own
     // copy of anything that's created inside this call (stet doc SERVICE.cores).

@@ -3,6 +3,7 @@
 import server/members
 import server/saved_state
 import server/store
+import ./business { TradeIndexes, TradeName }
 import ./event { Event }
 import ./roles { Role }
 
@@ -13,7 +14,8 @@ pub type UserName = Text
 pub type State {
   // By user id. Show these to others, and not email addresses.
   pub names: store.Table<Text, UserName> = store.Table(),
-  pub events: store.Table<Text, Event> = store.Table(),  // by id
+  pub trades: store.Table<Text, TradeName, store.InMemory, TradeIndexes> = store.Table(),  // by id
+  pub events: store.Table<Text, Event> = store.Table(),                                    // by id
 }
 
 pub State is store.Tables
@@ -40,11 +42,18 @@ pub State is saved_state.Stored {
   // nothing is saved. Each `proved require` shows that no change breaks its rule.
   fn rules(before: State, after: State, edit tx: saved_state.Tx) {
     // A new table won't compile until it's listed here. Give it a rule, or write `name: _`.
-    State { names, events } = after
+    State { names, trades, events } = after
     is_fundraiser = tx.role >= Role.fundraiser.rank()
 
     only_own_name = names.all_changes(before.names, (member_id, _, _) => member_id == tx.user_id)
     tx.guard_rule("only a fundraiser can set someone else's name", only_own_name or is_fundraiser)
+
+    // The server fills an empty list as it starts.
+    kept_trades = tx.keeps_rule(
+      "only a fundraiser can change the list of trades",
+      before.trades.size() == 0 or trades.all_changes(before.trades, (_, _, _) => is_fundraiser),
+    )
+    proved require kept_trades
 
     kept_events = tx.keeps_rule(
       "only a fundraiser can post or change an event",

@@ -8,6 +8,8 @@ fn fair() -> Event {
 
 fn sample_state() -> State {
   var sample = State {}
+  sample.trades.insert("baking", "Baking")
+  sample.trades.insert("law", "Law")
   sample.events.insert("fair", fair())
   sample.events.insert("over", Event { ..fair(), ends_at: Moment.epoch() })
   sample.events.insert("canceled", Event { ..fair(), is_canceled: true })
@@ -27,6 +29,11 @@ fn is_allowed(user_id: Str, make_edit: fn(edit State)) -> Bool {
 test "only a fundraiser can set someone else's name" {
   expect is_allowed(each("ann", "fay"), db => db.names.put("ann", "Ann"))
   expect not is_allowed("bo", db => db.names.put("ann", "Ann"))
+}
+
+test "only a fundraiser can change the list of trades" {
+  expect is_allowed("fay", db => db.trades.put("cakes", "Cakes"))
+  expect not is_allowed("rye", db => db.trades.put("cakes", "Cakes"))
 }
 
 test "only a fundraiser can post or change an event" {

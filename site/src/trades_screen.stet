@@ -1,0 +1,80 @@
+// Where fundraisers keep the list of trades.
+import calls
+import editing { Draft }
+import icons { Icon }
+import ../../src/account
+import ../../src/trades { Trade }
+import ./layout { Shell }
+
+view TradesScreen() at "/businesses/trades" in Shell {
+  live is_fundraiser = await Server.account.is_fundraiser()
+  live all_trades = await Server.trades.list()
+
+  <title>"Trades"</title>
+  <header>
+    <hgroup>
+      <h1>"Trades"</h1>
+      <p>
+        "Each business belongs to one. Keep them from overlapping, or two rivals could both be “the only one”."
+      </p>
+    </hgroup>
+  </header>
+  if not @is_fundraiser {
+    <p class="alert">"Only fundraisers can change the trades."</p>
+    return
+  }
+  <form
+    class="row short"
+    on.submit={
+      await Server.trades.add(form)
+      form.reset()
+    }
+  >
+    <div><input name="name" aria-label="New trade" placeholder="New trade" required/></div>
+    <button class="primary">"Add trade"</button>
+  </form>
+  <ul class="list short">
+    for trade in @all_trades { <TradeRow trade={trade}/> }
+  </ul>
+}
+
+view TradeRow(trade: Trade) {
+  live decision = calls.deciding_on(trade)
+  var is_renaming = false
+
+  <li tabindex="-1">
+    if @is_renaming {
+      <RenameForm trade={trade} on.close={@is_renaming = false}/>
+    } else {
+      <p>{trade.name}</p>
+      <button class="ghost small" aria-label="Rename {trade.name}" on.click={@is_renaming = true}>
+        <Icon name={icons.pencil}/>"Rename"
+      </button>
+      <button
+        class="ghost small"
+        aria-label="Remove {trade.name}"
+        on.click={await Server.trades.remove(@decision.seen)}
+      >
+        <Icon name={icons.x}/>"Remove"
+      </button>
+    }
+  </li>
+}
+
+view RenameForm(trade: Trade, on.close) {
+  var draft = Draft.of(trade.name)
+
+  <form
+    class="row"
+    edits={edit @draft}
+    key={trade.id}
+    on.submit={
+      await Server.trades.rename(trade.id, form)
+      on.close()
+    }
+  >
+    <div><input aria-label="Trade's name" value={edit @draft} required autofocus/></div>
+    <button class="primary">"Save"</button>
+    <button type="button" on.click={on.close()}>"Cancel"</button>
+  </form>
+}

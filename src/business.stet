@@ -1,0 +1,13 @@
+// The trades that businesses belong to.
+import unicode
+import server/store
+
+pub type TradeName = Text
+  where not it.is_blank() and it.char_count() <= 40, "Enter a trade of up to 40 characters."
+
+pub data TradeIndexes { name: store.Index<Text> }
+
+// If a trade were listed twice, rivals could each be "the only one".
+pub TradeIndexes is store.Indexes<Text, TradeName> {
+  fn add_keys(edit self, _id: Text, name: TradeName) { @name.add_unique(unicode.name_key(name)) }
+}

@@ -1,0 +1,47 @@
+// The list of trades, which fundraisers keep.
+import calls { Edit, Seen }
+import server/backend { Staff, Tx, User }
+import server/rules
+import ./access
+import ./business { TradeName }
+import ./state { database, State }
+
+pub data Trade { key id: Text, name: TradeName }
+
+const common_trades: List<TradeName> = [
+  "Accounting", "Auto repair", "Baking", "Banking", "Construction", "Dentistry", "Fitness",
+  "Floristry", "Groceries", "Insurance", "Law", "Printing", "Real estate", "Restaurants",
+]
+
+// Gives a new server some trades, so that the first business to join has one to choose.
+pub fn add_common_trades() {
+  database.change(rules.no_caller(), (db, tx) => {
+    if db.trades.size() > 0 { return }
+    for name in common_trades { db.trades.insert(tx.new_id(), name) }
+  })
+}
+
+export query list(_: User, db: State) -> List<Trade> {
+  db.trades.all_by(it => it.name).map(row => Trade { id: row.key(), name: row.value() })
+}
+
+export mutation add(_: Staff, edit db: State, edit tx: Tx, name: TradeName) {
+  save(edit db, tx.new_id(), name)
+}
+
+export mutation rename(_: Staff, edit db: State, id: Text, change: Edit<TradeName>) -> TradeName {
+  name = change.over(access.trade_name(db, id))
+  save(edit db, id, name)
+  name
+}
+
+export mutation remove(_: Staff, edit db: State, seen: Seen<Trade>) {
+  id = seen.value.id
+  seen.check_unchanged(Trade { id, name: access.trade_name(db, id) })
+  db.trades.remove(id)
+}
+
+fn save(edit db: State, id: Str, name: TradeName) {
+  if db.trades.has_conflict(id, name) { fail calls.invalid("That trade is already on the list.") }
+  db.trades.put(id, name)
+}
