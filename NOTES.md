@@ -40,3 +40,5 @@ The brief is silent on these. Each says what the app does today.
 - Canceling an event can't be undone. Events are never deleted.
 - Money is in whole US dollars. An event's goal is optional, and businesses can see it.
 - A server that starts with no trades adds some common ones. No two trades have the same name, ignoring case.
+- A trade that's in use can be renamed, but not removed.
+- One account speaks for one business. No two businesses have the same name, and only a fundraiser can change one's name.

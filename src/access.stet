@@ -1,9 +1,35 @@
 // Who may see and do what. An export that takes `Staff` is only for fundraisers, and exports get
 // their rows from these functions.
 import calls
-import ./business { TradeName }
+import server/backend { Tx }
+import ./business { Business, TradeName }
 import ./event { Event }
+import ./roles { Role }
 import ./state { State }
+
+// ## No account is both a business and a fundraiser
+
+pub fn check_may_register(db: State, tx: Tx) {
+  if tx.role >= Role.fundraiser.rank() {
+    fail calls.forbidden("Fundraisers see every offer, so they can't register a business.")
+  }
+
+  if db.businesses.has(tx.user_id) {
+    fail calls.invalid("Your business is already registered. Ask a fundraiser to correct it.")
+  }
+}
+
+pub fn check_may_have_role(db: State, account_id: Str, role: Role) {
+  if role is not :business and db.businesses.has(account_id) {
+    fail calls.invalid("That account belongs to a business, which would see its rivals' amounts.")
+  }
+}
+
+// ## Rows
+
+pub fn business(db: State, id: Str) -> Business {
+  db.businesses.get(id) else fail calls.not_found("There's no such business.")
+}
 
 pub fn trade_name(db: State, id: Str) -> TradeName {
   db.trades.get(id) else fail calls.not_found("That trade is no longer on the list.")

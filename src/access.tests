@@ -13,6 +13,7 @@ test "each route keeps users apart" with scenarios {
     :shared("/_calls/account/join"),
     :shared("/_calls/reset/*"),
     :shared("/_calls/trades/list"),
+    :shared_input("/_calls/profile/register", "trade_id"),
   ])
 }
 
@@ -49,6 +50,7 @@ fn set_up_users(name: Str) -> Customer {
     staff: [copy admin, copy clerk],  // They may see every user's data.
     staff_only: [
       "/_calls/people/*",
+      "/_calls/businesses/*",
       "/_calls/events/*",
       "/_calls/trades/* except /_calls/trades/list",
     ],

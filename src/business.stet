@@ -1,4 +1,4 @@
-// The trades that businesses belong to.
+// Businesses, and the trades that they belong to.
 import unicode
 import server/store
 
@@ -10,4 +10,18 @@ pub data TradeIndexes { name: store.Index<Text> }
 // If a trade were listed twice, rivals could each be "the only one".
 pub TradeIndexes is store.Indexes<Text, TradeName> {
   fn add_keys(edit self, _id: Text, name: TradeName) { @name.add_unique(unicode.name_key(name)) }
+}
+
+pub type BusinessName = Text
+  where not it.is_blank() and it.char_count() <= 80, "Enter a name of up to 80 characters."
+
+pub data Business { name: BusinessName, trade_id: Text }
+
+pub data BusinessIndexes { name: store.Index<Text>, trade: store.Index<Text> }
+
+pub BusinessIndexes is store.Indexes<Text, Business> {
+  fn add_keys(edit self, _id: Text, business: Business) {
+    @name.add_unique(unicode.name_key(business.name))
+    @trade.add(business.trade_id)
+  }
 }

@@ -4,8 +4,10 @@ import server/http
 import ./account
 import ./account_mail
 import ./board
+import ./businesses
 import ./events
 import ./people
+import ./profile
 import ./reset
 import ./state { database }
 import ./trades
@@ -21,8 +23,10 @@ pub fn config() -> http.Config {
 pub fn add(edit router: backend.Router) {
   account.add_routes(edit router)
   board.add_routes(edit router)
+  businesses.add_routes(edit router)
   events.add_routes(edit router)
   people.add_routes(edit router)
+  profile.add_routes(edit router)
   reset.add_routes(edit router)
   trades.add_routes(edit router)
   backend.add_sign_out(edit router, database)

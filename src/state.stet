@@ -3,7 +3,7 @@
 import server/members
 import server/saved_state
 import server/store
-import ./business { TradeIndexes, TradeName }
+import ./business { Business, BusinessIndexes, TradeIndexes, TradeName }
 import ./event { Event }
 import ./roles { Role }
 
@@ -14,8 +14,13 @@ pub type UserName = Text
 pub type State {
   // By user id. Show these to others, and not email addresses.
   pub names: store.Table<Text, UserName> = store.Table(),
-  pub trades: store.Table<Text, TradeName, store.InMemory, TradeIndexes> = store.Table(),  // by id
-  pub events: store.Table<Text, Event> = store.Table(),                                    // by id
+
+  // By id.
+  pub trades: store.Table<Text, TradeName, store.InMemory, TradeIndexes> = store.Table(),
+  pub events: store.Table<Text, Event> = store.Table(),
+
+  // A business's id is that of its account.
+  pub businesses: store.Table<Text, Business, store.InMemory, BusinessIndexes> = store.Table(),
 }
 
 pub State is store.Tables
@@ -42,7 +47,7 @@ pub State is saved_state.Stored {
   // nothing is saved. Each `proved require` shows that no change breaks its rule.
   fn rules(before: State, after: State, edit tx: saved_state.Tx) {
     // A new table won't compile until it's listed here. Give it a rule, or write `name: _`.
-    State { names, trades, events } = after
+    State { names, trades, events, businesses } = after
     is_fundraiser = tx.role >= Role.fundraiser.rank()
 
     only_own_name = names.all_changes(before.names, (member_id, _, _) => member_id == tx.user_id)
@@ -54,6 +59,14 @@ pub State is saved_state.Stored {
       before.trades.size() == 0 or trades.all_changes(before.trades, (_, _, _) => is_fundraiser),
     )
     proved require kept_trades
+
+    kept_businesses = tx.keeps_rule(
+      "a business registers itself, and then only a fundraiser can change it",
+      businesses.all_changes(before.businesses, (id, was, _) => {
+        if was is none { id == tx.user_id and not is_fundraiser } else { is_fundraiser }
+      }),
+    )
+    proved require kept_businesses
 
     kept_events = tx.keeps_rule(
       "only a fundraiser can post or change an event",

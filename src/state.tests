@@ -10,6 +10,7 @@ fn sample_state() -> State {
   var sample = State {}
   sample.trades.insert("baking", "Baking")
   sample.trades.insert("law", "Law")
+  sample.businesses.insert("rye", Business { name: "Rye", trade_id: "baking" })
   sample.events.insert("fair", fair())
   sample.events.insert("over", Event { ..fair(), ends_at: Moment.epoch() })
   sample.events.insert("canceled", Event { ..fair(), is_canceled: true })
@@ -34,6 +35,14 @@ test "only a fundraiser can set someone else's name" {
 test "only a fundraiser can change the list of trades" {
   expect is_allowed("fay", db => db.trades.put("cakes", "Cakes"))
   expect not is_allowed("rye", db => db.trades.put("cakes", "Cakes"))
+}
+
+test "a business registers itself, and then only a fundraiser can change it" {
+  lawyers = Business { name: "Sue", trade_id: "law" }
+  expect is_allowed("sue", db => db.businesses.put("sue", lawyers))
+  expect not is_allowed("rye", db => db.businesses.put(each("sue", "rye"), lawyers))
+  expect not is_allowed("fay", db => db.businesses.put("fay", lawyers))
+  expect is_allowed("fay", db => db.businesses.put("rye", lawyers))
 }
 
 test "only a fundraiser can post or change an event" {

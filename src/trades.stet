@@ -38,6 +38,10 @@ export mutation rename(_: Staff, edit db: State, id: Text, change: Edit<TradeNam
 export mutation remove(_: Staff, edit db: State, seen: Seen<Trade>) {
   id = seen.value.id
   seen.check_unchanged(Trade { id, name: access.trade_name(db, id) })
+  if db.businesses.count_by(it => it.trade, id) > 0 {
+    fail calls.invalid("That trade is in use, so it can't be removed.")
+  }
+
   db.trades.remove(id)
 }
 

@@ -4,6 +4,7 @@ import calls { CallError }
 import site
 import ./layout { Layout }
 import ./account_screen
+import ./businesses_screen
 import ./event_forms
 import ./event_screen
 import ./home_screen

@@ -3,8 +3,10 @@ import icons { Icon }
 import widgets/tabs
 import ../../src/account
 import ../../src/board
+import ../../src/profile
 import ./event_parts { EventCard }
 import ./layout { Shell }
+import ./registration { RegistrationForm }
 
 table Period | label: Str          | when_empty: Str {
   upcoming   | "Upcoming"          | "No events need sponsors right now."
@@ -13,6 +15,7 @@ table Period | label: Str          | when_empty: Str {
 
 view HomeScreen(edit period: Period = :upcoming) at "/" in Shell {
   live is_fundraiser = await Server.account.is_fundraiser()
+  live own = await Server.profile.mine()
   live events = await Server.board.events()
   live shown = match @period {
     :upcoming => @events.filter(it => it.stage is :upcoming)
@@ -21,11 +24,15 @@ view HomeScreen(edit period: Period = :upcoming) at "/" in Shell {
 
   <title>"Events"</title>
   <header>
-    <h1>"Sponsorship board"</h1>
+    <hgroup>
+      <h1>"Sponsorship board"</h1>
+      if @own is some(own) { <p>"{own.name} · {own.trade}"</p> }
+    </hgroup>
     if @is_fundraiser {
       <a class="button primary" href="/new-event"><Icon name={icons.plus}/>"Post an event"</a>
     }
   </header>
+  if @own is none and not @is_fundraiser { <RegistrationForm/> }
   <tabs.Tabs
     id="period"
     aria-label="Which events"

@@ -39,6 +39,10 @@ pub view Shell(children: view()) in Layout {
           "Events"
         </a>
         if @is_fundraiser {
+          <a href="/businesses" aria-current={if @section == "businesses" { "page" }}>
+            <Icon name={icons.store}/>
+            "Businesses"
+          </a>
           <a href="/people" aria-current={if @section == "people" { "page" }}>
             <Icon name={icons.users}/>
             "People"

@@ -1,0 +1,85 @@
+import calls { Seen }
+import test_tabs { css }
+import server/scenarios { TestClient }
+import ./account { joined, signed_in }
+import ./business { BusinessName }
+import ./main { play }
+import ./people
+import ./profile
+import ./trades { trade_named }
+
+// Has someone join, and register a business of the same name.
+pub fn registered(name: BusinessName, trade: Str) -> TestClient {
+  client = joined(name)
+  client.send(Server.profile.register(Registration {
+    name,
+    trade_id: trade_named(client, trade).id,
+  }))
+
+  client
+}
+
+fn entry_named(fundraiser: TestClient, name: Str) -> Entry {
+  entries = fundraiser.send(Server.businesses.list())
+  copy (entries.first_where(it => it.business.name == name) else panic("it isn't listed"))
+}
+
+pub fn move_to_trade(fundraiser: TestClient, name: Str, trade: Str) {
+  entry = entry_named(fundraiser, name)
+  moved = Registration { ..entry.business, trade_id: trade_named(fundraiser, trade).id }
+  _ = fundraiser.send(Server.businesses.correct(entry.id, Edit.of(entry.business, moved)))
+}
+
+test "a business registers, and a fundraiser corrects its trade" with scenarios, test_tabs {
+  play(() => {
+    rye = joined("Rye")
+    tab = rye.open_tab("/")
+    tab.type("Business name", "Rye Smile")
+    tab.type("Trade", "Law")
+    tab.click("Register")
+    expect not tab.is_visible("Register")
+
+    office = signed_in("admin").open_tab("/businesses")
+    expect office.texts(css("tbody tr > *"))[..4] == ["Rye Smile", "Law", "Rye", "Rye@example.com"]
+    office.click("Correct Rye Smile")
+    office.type("Its trade", "Baking")
+    office.click("Save")
+    expect rye.send(Server.profile.mine())?.trade == "Baking"
+  })
+}
+
+test "a business can't change its own trade, or take another's name" with scenarios {
+  play(() => {
+    rye = registered("Rye", "Baking")
+    lawyers = Registration { name: "RYE", trade_id: trade_named(rye, "Law").id }
+    expect rye.send(Server.profile.register(lawyers)) fails e
+      and e.message.contains("already registered")
+    entry = entry_named(signed_in("admin"), "Rye")
+    expect rye.send(Server.businesses.correct(entry.id, Edit.of(entry.business, lawyers))) fails e
+      and e.kind is :forbidden
+    expect joined("Mal").send(Server.profile.register(lawyers)) fails e
+      and e.message.contains("under that name")
+  })
+}
+
+test "no account is both a business and a fundraiser" with scenarios {
+  play(() => {
+    (admin, _) = (signed_in("admin"), registered("Rye", "Baking"))
+    entry = entry_named(admin, "Rye")
+    expect admin.send(Server.people.set_role(entry.id, each(:fundraiser, :admin))) fails e
+      and e.message.contains("rivals' amounts")
+    expect admin.send(Server.people.invite("Rye", "rye@example.com", :fundraiser)) fails _
+    own = Registration { ..entry.business, name: "Side Line" }
+    expect admin.send(Server.profile.register(own)) fails e and e.kind is :forbidden
+  })
+}
+
+test "a business is always in a trade that's on the list" with scenarios {
+  play(() => {
+    (admin, _) = (signed_in("admin"), registered("Rye", "Baking"))
+    expect admin.send(Server.trades.remove(Seen.of(trade_named(admin, "Baking")))) fails e
+      and e.message.contains("in use")
+    lost = Registration { name: "Lost", trade_id: "nothing" }
+    expect joined("Lost").send(Server.profile.register(lost)) fails e and e.kind is :not_found
+  })
+}
