@@ -42,3 +42,4 @@ The brief is silent on these. Each says what the app does today.
 - A server that starts with no trades adds some common ones. No two trades have the same name, ignoring case.
 - A trade that's in use can be renamed, but not removed.
 - One account speaks for one business. No two businesses have the same name, and only a fundraiser can change one's name.
+- A business has at most one offer for an event. An amount is from $1 to $100,000,000.

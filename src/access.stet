@@ -1,11 +1,23 @@
 // Who may see and do what. An export that takes `Staff` is only for fundraisers, and exports get
 // their rows from these functions.
 import calls
-import server/backend { Tx }
+import server/backend { Tx, User }
+import server/private_rows
 import ./business { Business, TradeName }
 import ./event { Event }
 import ./roles { Role }
 import ./state { State }
+import ./terms { Terms }
+
+// ## Amounts
+// main.stet claims that no other function can read one.
+
+pub fn own_terms(db: State, user: User, event_id: Str) -> Terms? {
+  claim if result is not none { db.offers.row((event_id, user.id))?.terms.owner == user.id }
+
+  saved = try db.offers.get((event_id, user.id))
+  saved.terms.read(private_rows.read_as(user.id))
+}
 
 // ## No account is both a business and a fundraiser
 
@@ -26,6 +38,11 @@ pub fn check_may_have_role(db: State, account_id: Str, role: Role) {
 }
 
 // ## Rows
+
+pub fn own_business(db: State, tx: Tx) -> Business {
+  db.businesses.get(tx.user_id)
+    else fail calls.forbidden("Only a registered business can make an offer.")
+}
 
 pub fn business(db: State, id: Str) -> Business {
   db.businesses.get(id) else fail calls.not_found("There's no such business.")

@@ -2,18 +2,28 @@ import server/access_test { Customer }
 import server/scenarios { anonymous }
 import server/two_worlds
 import ./account { joined, signed_in }
+import ./business { BusinessName }
+import ./businesses { registered }
+import ./events { post_event }
 import ./main { play }
+import ./offers
 import ./people { invited }
+import ./terms { Note }
+import ./board
 
 // This fails if a user can see or change what's another's, or use what's only for staff. It finds
 // each export by itself. What the app is meant to share is listed here.
 test "each route keeps users apart" with scenarios {
   set_time_limit(5m)
-  access_test.run(play, set_up_users, [
+  access_test.run(play_with_an_event, set_up_users, [
     :shared("/_calls/account/join"),
     :shared("/_calls/reset/*"),
     :shared("/_calls/trades/list"),
     :shared_input("/_calls/profile/register", "trade_id"),
+
+    // The events are everyone's, though the offers for them aren't.
+    :shared_input("/_calls/board/*", "id"),
+    :shared_input("/_calls/offers/*", "event_id"),
   ])
 }
 
@@ -38,10 +48,23 @@ const only_for_admins = """
   /_calls/people/set_disabled
   """
 
+// The two users are rivals for one event.
+fn play_with_an_event(scene: fn()) {
+  play(() => {
+    _ = post_event("Fair")
+    scene()
+  })
+}
+
 // This is called for each of two users, on one server. If the test can't make an export work, it
 // prints a line to add here, and a release waits for that.
 fn set_up_users(name: Str) -> Customer {
-  (user, signed_out, admin) = (joined(name), joined("old-{name}"), signed_in("admin"))
+  user = registered(BusinessName.of(name) else panic("it's short"), "Baking")
+  note = Note.of("From {name}") else panic("it's short")
+  fair = copy user.send(Server.board.events())[0].listing.id
+  user.send(Server.offers.make(fair, Terms { ordinary: 300, exclusive: 500, note }))
+
+  (signed_out, admin) = (joined("old-{name}"), signed_in("admin"))
   expect signed_out.post("/_calls/sign_out", "").status() == 204
   ((clerk, _), (leaver, leaver_id)) =
     (invited("clerk-{name}", :fundraiser), invited("left-{name}", :fundraiser))

@@ -12,6 +12,11 @@ pub fn details_for(title: Title, date: Str = "2027-03-03") -> Details {
   Details { title, date: day, place: "Town Hall", about: "", goal: 2_000 }
 }
 
+// Posts an event that's two days away, and returns its id.
+pub fn post_event(title: Title) -> Text {
+  signed_in("admin").send(Server.events.post(details_for(title)))
+}
+
 test "a business sees the events that were posted, soonest first" with scenarios, test_tabs {
   play(() => {
     admin = signed_in("admin")
@@ -63,7 +68,7 @@ test "an event is upcoming until its day ends, and then can't be changed"
     today = details_for("Fair", "2027-03-01")
     id = admin.send(Server.events.post(today))
     wait(14h)
-    seen = admin.send(Server.board.event(id))
+    seen = admin.send(Server.board.event(id)).listing
     expect seen.stage is :upcoming
     wait(1h)
 
@@ -81,10 +86,10 @@ test "an edit or a cancellation from a screen that's out of date is refused" wit
   play(() => {
     (admin, fair) = (signed_in("admin"), details_for("Fair"))
     id = admin.send(Server.events.post(fair))
-    seen = admin.send(Server.board.event(id))
+    seen = admin.send(Server.board.event(id)).listing
     _ = admin.send(Server.events.update(id, Edit.of(fair, details_for("Gala"))))
     expect admin.send(Server.events.update(id, Edit.of(fair, details_for("Ball")))) fails _
     expect admin.send(Server.events.cancel(Seen.of(seen))) fails e and e.code == "changed_elsewhere"
-    expect admin.send(Server.board.event(id)).details.title == "Gala"
+    expect admin.send(Server.board.event(id)).listing.details.title == "Gala"
   })
 }

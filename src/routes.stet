@@ -6,6 +6,7 @@ import ./account_mail
 import ./board
 import ./businesses
 import ./events
+import ./offers
 import ./people
 import ./profile
 import ./reset
@@ -25,6 +26,7 @@ pub fn add(edit router: backend.Router) {
   board.add_routes(edit router)
   businesses.add_routes(edit router)
   events.add_routes(edit router)
+  offers.add_routes(edit router)
   people.add_routes(edit router)
   profile.add_routes(edit router)
   reset.add_routes(edit router)

@@ -5,6 +5,7 @@ import server/saved_state
 import server/store
 import ./business { Business, BusinessIndexes, TradeIndexes, TradeName }
 import ./event { Event }
+import ./offer { Offer, OfferKey }
 import ./roles { Role }
 
 // A form shows the message that follows each `where`.
@@ -21,9 +22,15 @@ pub type State {
 
   // A business's id is that of its account.
   pub businesses: store.Table<Text, Business, store.InMemory, BusinessIndexes> = store.Table(),
+
+  pub offers: store.Table<OfferKey, Offer> = store.Table(),
 }
 
 pub State is store.Tables
+
+fn State.is_upcoming(self, event_id: Str, now: Moment) -> Bool {
+  @events.get(event_id) is some(saved) and saved.stage(now) is :upcoming
+}
 
 pub const database = saved_state.Database<State>.new()
 
@@ -47,7 +54,7 @@ pub State is saved_state.Stored {
   // nothing is saved. Each `proved require` shows that no change breaks its rule.
   fn rules(before: State, after: State, edit tx: saved_state.Tx) {
     // A new table won't compile until it's listed here. Give it a rule, or write `name: _`.
-    State { names, trades, events, businesses } = after
+    State { names, trades, events, businesses, offers } = after
     is_fundraiser = tx.role >= Role.fundraiser.rank()
 
     only_own_name = names.all_changes(before.names, (member_id, _, _) => member_id == tx.user_id)
@@ -74,9 +81,18 @@ pub State is saved_state.Stored {
     )
     proved require kept_events
 
+    kept_offers = tx.keeps_rule(
+      "nobody but the business sets its amounts",
+      offers.all_changes(before.offers, (key, _, offer) => {
+        key.1 == tx.user_id and (offer is none or offer?.terms.owner == tx.user_id)
+      }),
+    )
+    proved require kept_offers
+
     kept_history = tx.keeps_rule(
       "nothing about an event changes once it's over or canceled",
-      events.all_old_rows(before.events, saved => saved.stage(tx.now) is :upcoming),
+      events.all_old_rows(before.events, saved => saved.stage(tx.now) is :upcoming)
+        and offers.all_changes(before.offers, (key, _, _) => before.is_upcoming(key.0, tx.now)),
     )
     proved require kept_history
   }

@@ -1,9 +1,15 @@
 // These tests break each rule on purpose. The mutations never do, so nothing else would notice if a
 // rule were weakened or removed.
+import server/private_rows { Private }
 import ./events { details_for }
+import ./terms { Amount, Terms }
 
 fn fair() -> Event {
   Event { details: details_for("Fair"), ends_at: Moment.epoch() + 24h }
+}
+
+fn offer_by(owner: Str, ordinary: Amount = 100) -> Offer {
+  Offer { terms: Private(owner, Terms { ordinary, exclusive: 900 }), made_at: Moment.epoch() }
 }
 
 fn sample_state() -> State {
@@ -14,6 +20,7 @@ fn sample_state() -> State {
   sample.events.insert("fair", fair())
   sample.events.insert("over", Event { ..fair(), ends_at: Moment.epoch() })
   sample.events.insert("canceled", Event { ..fair(), is_canceled: true })
+  sample.offers.insert(("fair", "rye"), offer_by("rye"))
   sample
 }
 
@@ -54,4 +61,13 @@ test "only a fundraiser can post or change an event" {
 test "nothing about an event changes once it's over or canceled" {
   id = each("over", "canceled")
   expect not is_allowed("fay", db => db.events.put(id, fair()))
+  expect not is_allowed("rye", db => db.offers.put((id, "rye"), offer_by("rye")))
+}
+
+test "nobody but the business sets its amounts" {
+  expect is_allowed("rye", db => db.offers.put(("fair", "rye"), offer_by("rye", ordinary: 5)))
+  expect not is_allowed("rye", db => db.offers.put(("fair", "rye"), offer_by("bun")))
+  other = each("bun", "fay")
+  expect not is_allowed(other, db => db.offers.put(("fair", "rye"), offer_by("rye", ordinary: 5)))
+  expect not is_allowed(other, db => db.offers.remove(("fair", "rye")))
 }

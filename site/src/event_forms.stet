@@ -36,8 +36,8 @@ view NewEventScreen() at "/new-event" in Shell {
 
 view EditEventScreen(id: Text) at "/events/{id}/edit" in Shell {
   live is_fundraiser = await Server.account.is_fundraiser()
-  live listing = await Server.board.event(id)
-  var draft = Draft.of(@listing.details)
+  live posting = await Server.board.event(id)
+  var draft = Draft.of(@posting.listing.details)
 
   <title>"Edit event"</title>
   <h1>"Edit event"</h1>

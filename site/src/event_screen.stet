@@ -10,7 +10,8 @@ import ./layout { Shell }
 
 view EventScreen(id: Text) at "/events/{id}" in Shell {
   live is_fundraiser = await Server.account.is_fundraiser()
-  live listing = await Server.board.event(id)
+  live posting = await Server.board.event(id)
+  live listing = @posting.listing
   live details = @listing.details
 
   <title>{@details.title}</title>

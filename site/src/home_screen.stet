@@ -18,8 +18,8 @@ view HomeScreen(edit period: Period = :upcoming) at "/" in Shell {
   live own = await Server.profile.mine()
   live events = await Server.board.events()
   live shown = match @period {
-    :upcoming => @events.filter(it => it.stage is :upcoming)
-    :past => @events.filter(it => it.stage is not :upcoming).reversed()
+    :upcoming => @events.filter(it => it.listing.stage is :upcoming)
+    :past => @events.filter(it => it.listing.stage is not :upcoming).reversed()
   }
 
   <title>"Events"</title>
@@ -45,7 +45,9 @@ view HomeScreen(edit period: Period = :upcoming) at "/" in Shell {
   <tabs.Panel id="period">
     if @shown.is_empty() { <p class="empty">{@period.when_empty}</p> }
     <div class="event-cards">
-      for listing in @shown { <EventCard listing={listing}></EventCard> }
+      for posting in @shown key posting.listing.id {
+        <EventCard listing={posting.listing}></EventCard>
+      }
     </div>
   </tabs.Panel>
 }
