@@ -83,3 +83,22 @@ fieldset[name=code] { display: contents }
   text-transform: uppercase;
 }
 .date-tile b { font: 700 1.6rem/2.3rem var(--font-heading) }
+
+/* ## Contests. Exclusive money is always gold, and ordinary money teal. */
+
+.exclusive { --kind: light-dark(#d08a12, #e9b44c) }
+.ordinary { --kind: light-dark(#1f7a7a, #4fb8b2) }
+
+.bars { display: grid; grid-template-columns: auto 1fr minmax(3.6rem, auto); align-items: center; gap: .4rem .75rem }
+.bars b { text-align: end }
+.track { height: .8rem; overflow: hidden; border-radius: 1rem; background: var(--secondary) }
+.fill { height: 100%; border-radius: 1rem; background: var(--kind, var(--primary)); print-color-adjust: exact }
+
+.contest { display: grid; grid-template-columns: minmax(0, 1fr); align-items: start; gap: 1rem 2.5rem }
+.advice { font-weight: 600 }
+.bidder { display: grid; justify-items: start; gap: .15rem; padding-block: .35rem }
+.bidder small { font-weight: 400 }
+
+@media (min-width: 64rem) {
+  .contest { grid-template-columns: 22rem minmax(0, 1fr) }
+}

@@ -1,8 +1,8 @@
 // Who may see and do what. An export that takes `Staff` is only for fundraisers, and exports get
 // their rows from these functions.
 import calls
-import server/backend { Tx, User }
-import server/private_rows
+import server/backend { Staff, Tx, User }
+import server/private_rows { Private }
 import ./business { Business, TradeName }
 import ./event { Event }
 import ./roles { Role }
@@ -17,6 +17,11 @@ pub fn own_terms(db: State, user: User, event_id: Str) -> Terms? {
 
   saved = try db.offers.get((event_id, user.id))
   saved.terms.read(private_rows.read_as(user.id))
+}
+
+// The server gives out a `Staff` only for a call from a fundraiser.
+pub fn open_as_fundraiser<T: Copy + Owned>(_: Staff, sealed: Private<T>) -> T {
+  sealed.read(private_rows.read_as(sealed.owner)) else panic("its owner can always read it")
 }
 
 // ## No account is both a business and a fundraiser

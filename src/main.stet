@@ -19,7 +19,7 @@ import ./state { database }
 import ./trades
 
 // These are the only ways to a saved amount.
-claim never uses private_rows.read_as except [access.own_terms]
+claim never uses private_rows.read_as except [access.own_terms, access.open_as_fundraiser]
 
 fn main() {
   system.private_file_modes()  // so that this machine's other users can't read what it saves

@@ -5,6 +5,7 @@ import ./account
 import ./account_mail
 import ./board
 import ./businesses
+import ./desk
 import ./events
 import ./offers
 import ./people
@@ -25,6 +26,7 @@ pub fn add(edit router: backend.Router) {
   account.add_routes(edit router)
   board.add_routes(edit router)
   businesses.add_routes(edit router)
+  desk.add_routes(edit router)
   events.add_routes(edit router)
   offers.add_routes(edit router)
   people.add_routes(edit router)

@@ -5,6 +5,7 @@ import ../../src/account
 import ../../src/board
 import ../../src/event { Listing }
 import ../../src/events
+import ./event_desk { EventDesk }
 import ./event_parts { DateTile, WhenAndWhere }
 import ./layout { Shell }
 
@@ -25,6 +26,7 @@ view EventScreen(id: Text) at "/events/{id}" in Shell {
   if @listing.stage is :over { <p class="alert">"This event is over."</p> }
   if @listing.stage is :canceled { <p class="alert danger">"This event was canceled."</p> }
   if not @details.about.is_blank() { <p class="about">{@details.about}</p> }
+  if @is_fundraiser { <EventDesk listing={@listing}/> }
 }
 
 view EventButtons(listing: Listing) {

@@ -1,0 +1,4 @@
+// How figures are written on every screen.
+import locale
+
+pub fn dollars(amount: Int) -> Text { locale.money(amount, "USD", decimals: 0) }

@@ -1,0 +1,52 @@
+// A contest is one trade's offers for one event, as fundraisers see them.
+import server/backend { Staff }
+import ./access
+import ./comparison { Comparison }
+import ./offer { Offer, OfferKey }
+import ./state { State }
+import ./terms { Terms }
+
+// An offer, with its amounts in the open.
+pub data Bid { key business_id: Text, name: Text, trade_id: Text, terms: Terms, made_at: Moment }
+
+pub data Contest {
+  event_id: Text,
+  key trade_id: Text,
+  trade: Text,
+  bids: List<Bid>,  // oldest first
+  comparison: Comparison,
+}
+
+// Gives a contest for each trade that has an offer, in the order of the trades' names.
+pub fn all_for(db: State, staff: Staff, event_id: Str) -> List<Contest> {
+  var by_trade = Map<Text, List<Bid>>()
+  for row in db.offers.all().under(event_id) {
+    bid = Bid(db, staff, row.key(), row.value())
+    by_trade.get_or_insert(bid.trade_id, []).push(bid)
+  }
+
+  contests = by_trade.map((trade_id, bids) => Contest(db, event_id, trade_id, bids))
+  contests.sorted_by(it => it.trade.lower_ascii())
+}
+
+fn Bid.new(db: State, staff: Staff, key: OfferKey, saved: Offer) -> Bid {
+  bidder = access.business(db, key.1)
+  Bid {
+    business_id: key.1,
+    name: bidder.name,
+    trade_id: bidder.trade_id,
+    terms: access.open_as_fundraiser(staff, saved.terms),
+    made_at: saved.made_at,
+  }
+}
+
+fn Contest.new(db: State, event_id: Str, trade_id: Str, unsorted: [Bid]) -> Contest {
+  bids = unsorted.sorted_by(bid => bid.made_at)
+  Contest {
+    event_id,
+    trade_id,
+    trade: access.trade_name(db, trade_id),
+    bids,
+    comparison: comparison.compare(bids.map(bid => bid.terms)),
+  }
+}
