@@ -7,6 +7,7 @@ import ./business { Business, BusinessIndexes, TradeIndexes, TradeName }
 import ./event { Event }
 import ./offer { Offer, OfferKey }
 import ./roles { Role }
+import ./rules
 
 // A form shows the message that follows each `where`.
 pub type UserName = Text
@@ -28,7 +29,7 @@ pub type State {
 
 pub State is store.Tables
 
-fn State.is_upcoming(self, event_id: Str, now: Moment) -> Bool {
+pub fn State.is_upcoming(self, event_id: Str, now: Moment) -> Bool {
   @events.get(event_id) is some(saved) and saved.stage(now) is :upcoming
 }
 
@@ -55,44 +56,40 @@ pub State is saved_state.Stored {
   fn rules(before: State, after: State, edit tx: saved_state.Tx) {
     // A new table won't compile until it's listed here. Give it a rule, or write `name: _`.
     State { names, trades, events, businesses, offers } = after
-    is_fundraiser = tx.role >= Role.fundraiser.rank()
 
-    only_own_name = names.all_changes(before.names, (member_id, _, _) => member_id == tx.user_id)
-    tx.guard_rule("only a fundraiser can set someone else's name", only_own_name or is_fundraiser)
+    kept_names = tx.keeps_rule(
+      "only a fundraiser can set someone else's name",
+      rules.name_changes_allowed(before, after, tx),
+    )
+    proved require kept_names
 
-    // The server fills an empty list as it starts.
     kept_trades = tx.keeps_rule(
       "only a fundraiser can change the list of trades",
-      before.trades.size() == 0 or trades.all_changes(before.trades, (_, _, _) => is_fundraiser),
+      rules.trade_changes_allowed(before, after, tx),
     )
     proved require kept_trades
 
     kept_businesses = tx.keeps_rule(
       "a business registers itself, and then only a fundraiser can change it",
-      businesses.all_changes(before.businesses, (id, was, _) => {
-        if was is none { id == tx.user_id and not is_fundraiser } else { is_fundraiser }
-      }),
+      rules.business_changes_allowed(before, after, tx),
     )
     proved require kept_businesses
 
     kept_events = tx.keeps_rule(
       "only a fundraiser can post or change an event",
-      events.all_changes(before.events, (_, _, _) => is_fundraiser),
+      rules.event_changes_allowed(before, after, tx),
     )
     proved require kept_events
 
     kept_offers = tx.keeps_rule(
       "nobody but the business sets its amounts",
-      offers.all_changes(before.offers, (key, _, offer) => {
-        key.1 == tx.user_id and (offer is none or offer?.terms.owner == tx.user_id)
-      }),
+      rules.offer_changes_allowed(before, after, tx),
     )
     proved require kept_offers
 
     kept_history = tx.keeps_rule(
       "nothing about an event changes once it's over or canceled",
-      events.all_old_rows(before.events, saved => saved.stage(tx.now) is :upcoming)
-        and offers.all_changes(before.offers, (key, _, _) => before.is_upcoming(key.0, tx.now)),
+      rules.history_is_fixed(before, after, tx.now),
     )
     proved require kept_history
   }

@@ -1,0 +1,38 @@
+// The tests behind `State.rules`, which names each one in words. They compare the saved data before
+// a change with the data after it.
+import server/saved_state { Tx }
+import ./roles { Role }
+import ./state { State }
+
+fn is_by_fundraiser(tx: Tx) -> Bool { tx.role >= Role.fundraiser.rank() }
+
+pub fn name_changes_allowed(before: State, after: State, tx: Tx) -> Bool {
+  after.names.all_changes(before.names, (id, _, _) => id == tx.user_id or is_by_fundraiser(tx))
+}
+
+// The server fills an empty list as it starts.
+pub fn trade_changes_allowed(before: State, after: State, tx: Tx) -> Bool {
+  before.trades.size() == 0
+    or after.trades.all_changes(before.trades, (_, _, _) => is_by_fundraiser(tx))
+}
+
+pub fn business_changes_allowed(before: State, after: State, tx: Tx) -> Bool {
+  after.businesses.all_changes(before.businesses, (id, was, _) => {
+    if was is none { id == tx.user_id and not is_by_fundraiser(tx) } else { is_by_fundraiser(tx) }
+  })
+}
+
+pub fn event_changes_allowed(before: State, after: State, tx: Tx) -> Bool {
+  after.events.all_changes(before.events, (_, _, _) => is_by_fundraiser(tx))
+}
+
+pub fn offer_changes_allowed(before: State, after: State, tx: Tx) -> Bool {
+  after.offers.all_changes(before.offers, (key, _, offer) => {
+    key.1 == tx.user_id and (offer is none or offer?.terms.owner == tx.user_id)
+  })
+}
+
+pub fn history_is_fixed(before: State, after: State, now: Moment) -> Bool {
+  after.events.all_old_rows(before.events, saved => saved.stage(now) is :upcoming)
+    and after.offers.all_changes(before.offers, (key, _, _) => before.is_upcoming(key.0, now))
+}
