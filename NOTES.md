@@ -43,3 +43,5 @@ The brief is silent on these. Each says what the app does today.
 - A trade that's in use can be renamed, but not removed.
 - One account speaks for one business. No two businesses have the same name, and only a fundraiser can change one's name.
 - A business has at most one offer for an event. An amount is from $1 to $100,000,000.
+- A decision is refused if any offer in that trade has changed since the fundraiser saw it.
+- When a business's trade is corrected, its offers move with it, apart from those that past events accepted.

@@ -74,6 +74,7 @@ fn set_up_users(name: Str) -> Customer {
     staff_only: [
       "/_calls/people/*",
       "/_calls/businesses/*",
+      "/_calls/decisions/*",
       "/_calls/desk/*",
       "/_calls/events/*",
       "/_calls/trades/* except /_calls/trades/list",

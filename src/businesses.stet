@@ -1,6 +1,6 @@
 // The fundraisers' directory of businesses.
 import calls { Edit }
-import server/backend { Staff }
+import server/backend { Staff, Tx }
 import ./access
 import ./account
 import ./business { Business, BusinessName }
@@ -29,10 +29,16 @@ export query list(_: Staff) -> List<Entry> {
 export mutation correct(
   _: Staff,
   edit db: State,
+  edit tx: Tx,
   id: Text,
   change: Edit<Registration>,
 ) -> Registration {
-  corrected = change.over(Registration(access.business(db, id)))
+  saved = access.business(db, id)
+  corrected = change.over(Registration(saved))
+  if corrected.trade_id != saved.trade_id and db.sponsors_upcoming_event(id, tx.now) {
+    fail calls.invalid("This business sponsors an event that's still to come. Release it first.")
+  }
+
   save(edit db, id, corrected)
   corrected
 }

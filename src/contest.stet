@@ -1,13 +1,22 @@
 // A contest is one trade's offers for one event, as fundraisers see them.
 import server/backend { Staff }
 import ./access
+import ./account
 import ./comparison { Comparison }
-import ./offer { Offer, OfferKey }
+import ./offer { Offer, OfferKey, Status }
 import ./state { State }
 import ./terms { Terms }
 
 // An offer, with its amounts in the open.
-pub data Bid { key business_id: Text, name: Text, trade_id: Text, terms: Terms, made_at: Moment }
+pub data Bid {
+  key business_id: Text,
+  name: Text,
+  trade_id: Text,
+  terms: Terms,
+  made_at: Moment,
+  status: Status,
+  accepted_by: Text?,
+}
 
 pub data Contest {
   event_id: Text,
@@ -31,12 +40,16 @@ pub fn all_for(db: State, staff: Staff, event_id: Str) -> List<Contest> {
 
 fn Bid.new(db: State, staff: Staff, key: OfferKey, saved: Offer) -> Bid {
   bidder = access.business(db, key.1)
+  agreed = db.sponsorships.get(key)
+  trade_id = agreed?.trade_id else bidder.trade_id
   Bid {
     business_id: key.1,
     name: bidder.name,
-    trade_id: bidder.trade_id,
+    trade_id,
     terms: access.open_as_fundraiser(staff, saved.terms),
     made_at: saved.made_at,
+    status: db.status(key, trade_id),
+    accepted_by: agreed.map(it => account.name_of(db, it.accepted_by)),
   }
 }
 

@@ -50,6 +50,9 @@ fn save(edit db: State, tx: Tx, event_id: Str, offered: Terms) {
 
 fn check_changeable(db: State, tx: Tx, event_id: Str) {
   _ = access.upcoming_event(db, event_id, tx.now)
+  if db.sponsorships.has((event_id, tx.user_id)) {
+    fail calls.invalid("Your offer has been accepted. To change it, talk to a fundraiser.")
+  }
 }
 
 fn saved_terms(db: State, user: User, event_id: Str) -> Terms {

@@ -5,6 +5,7 @@ import ./account
 import ./account_mail
 import ./board
 import ./businesses
+import ./decisions
 import ./desk
 import ./events
 import ./offers
@@ -26,6 +27,7 @@ pub fn add(edit router: backend.Router) {
   account.add_routes(edit router)
   board.add_routes(edit router)
   businesses.add_routes(edit router)
+  decisions.add_routes(edit router)
   desk.add_routes(edit router)
   events.add_routes(edit router)
   offers.add_routes(edit router)

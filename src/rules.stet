@@ -32,7 +32,40 @@ pub fn offer_changes_allowed(before: State, after: State, tx: Tx) -> Bool {
   })
 }
 
+pub fn sponsor_changes_allowed(before: State, after: State, tx: Tx) -> Bool {
+  after.sponsorships.all_changes(before.sponsorships, (key, _, sponsor) => {
+    is_by_fundraiser(tx)
+      and (sponsor is none or sponsor?.trade_id == after.businesses.get(key.1)?.trade_id)
+  })
+}
+
+pub fn accepted_offers_are_fixed(before: State, after: State) -> Bool {
+  after.offers.all_changes(before.offers, (key, _, _) => not after.sponsorships.has(key))
+}
+
+// Otherwise a sponsor could be moved into a trade that has an exclusive one.
+pub fn sponsors_keep_trades(before: State, after: State, now: Moment) -> Bool {
+  after.businesses.all_changes(before.businesses, (id, was, business) => {
+    was is none
+      or was?.trade_id == business?.trade_id
+      or not before.sponsors_upcoming_event(id, now)
+  })
+}
+
+// This counts for itself, so that a mistake in `State.opening` can't change the rule too.
+pub fn exclusives_are_alone(before: State, after: State) -> Bool {
+  after.sponsorships.all_changes(before.sponsorships, (key, _, saved) => {
+    sponsor = saved else return true
+    after.sponsorships.count_by(it => it.exclusive, (sponsor.trade_id, key.0)) == 0
+      or after.sponsorships.count_by(it => it.contest, (sponsor.trade_id, key.0)) == 1
+  })
+}
+
 pub fn history_is_fixed(before: State, after: State, now: Moment) -> Bool {
   after.events.all_old_rows(before.events, saved => saved.stage(now) is :upcoming)
     and after.offers.all_changes(before.offers, (key, _, _) => before.is_upcoming(key.0, now))
+    and after.sponsorships.all_changes(
+      before.sponsorships,
+      (key, _, _) => before.is_upcoming(key.0, now),
+    )
 }

@@ -5,9 +5,10 @@ import server/saved_state
 import server/store
 import ./business { Business, BusinessIndexes, TradeIndexes, TradeName }
 import ./event { Event }
-import ./offer { Offer, OfferKey }
+import ./offer { Offer, OfferKey, Status }
 import ./roles { Role }
 import ./rules
+import ./sponsorship { Opening, Sponsorships }
 
 // A form shows the message that follows each `where`.
 pub type UserName = Text
@@ -25,12 +26,28 @@ pub type State {
   pub businesses: store.Table<Text, Business, store.InMemory, BusinessIndexes> = store.Table(),
 
   pub offers: store.Table<OfferKey, Offer> = store.Table(),
+  pub sponsorships: Sponsorships = store.Table(),
 }
 
 pub State is store.Tables
 
 pub fn State.is_upcoming(self, event_id: Str, now: Moment) -> Bool {
   @events.get(event_id) is some(saved) and saved.stage(now) is :upcoming
+}
+
+pub fn State.opening(self, event_id: Str, trade_id: Str) -> Opening {
+  if @sponsorships.count_by(it => it.exclusive, (trade_id, event_id)) > 0 { return :taken }
+  if @sponsorships.count_by(it => it.contest, (trade_id, event_id)) > 0 { :shared } else { :open }
+}
+
+pub fn State.status(self, key: OfferKey, trade_id: Str) -> Status {
+  if @sponsorships.get(key) is some(agreed) { return :accepted(agreed.kind) }
+  if @opening(key.0, trade_id) is :taken { :shut_out } else { :waiting }
+}
+
+pub fn State.sponsors_upcoming_event(self, business_id: Str, now: Moment) -> Bool {
+  sponsored = @sponsorships.all_with_key(it => it.business, business_id).keys()
+  sponsored.any(key => @is_upcoming(key.0, now))
 }
 
 pub const database = saved_state.Database<State>.new()
@@ -54,8 +71,8 @@ pub State is saved_state.Stored {
   // This runs after every change, whichever mutation, job or sign-up made it. If a rule is broken,
   // nothing is saved. Each `proved require` shows that no change breaks its rule.
   fn rules(before: State, after: State, edit tx: saved_state.Tx) {
-    // A new table won't compile until it's listed here. Give it a rule, or write `name: _`.
-    State { names, trades, events, businesses, offers } = after
+    // A new table won't compile until it's listed here, as a reminder to give it a rule.
+    State { names: _, trades: _, events: _, businesses: _, offers: _, sponsorships: _ } = after
 
     kept_names = tx.keeps_rule(
       "only a fundraiser can set someone else's name",
@@ -87,10 +104,37 @@ pub State is saved_state.Stored {
     )
     proved require kept_offers
 
+    kept_sponsors = tx.keeps_rule(
+      "only a fundraiser picks sponsors, each in its own trade",
+      rules.sponsor_changes_allowed(before, after, tx),
+    )
+    proved require kept_sponsors
+
+    kept_deals = tx.keeps_rule(
+      "nobody changes an offer once it's accepted",
+      rules.accepted_offers_are_fixed(before, after),
+    )
+    proved require kept_deals
+
+    kept_sponsors_trades = tx.keeps_rule(
+      "a sponsor keeps its trade until the event is over",
+      rules.sponsors_keep_trades(before, after, tx.now),
+    )
+    proved require kept_sponsors_trades
+
     kept_history = tx.keeps_rule(
       "nothing about an event changes once it's over or canceled",
       rules.history_is_fixed(before, after, tx.now),
     )
     proved require kept_history
+  }
+
+  // This also runs after every change, and a new release tests it on all the saved rows.
+  fn invariants(before: State, after: State, edit checks: saved_state.Checks) {
+    kept_exclusivity = checks.keeps_rule(
+      "an exclusive sponsor never shares an event with another from its trade",
+      rules.exclusives_are_alone(before, after),
+    )
+    proved require kept_exclusivity
   }
 }

@@ -2,7 +2,8 @@
 // rule were weakened or removed.
 import server/private_rows { Private }
 import ./events { details_for }
-import ./terms { Amount, Terms }
+import ./sponsorship { Sponsorship }
+import ./terms { Amount, Kind, Terms }
 
 fn fair() -> Event {
   Event { details: details_for("Fair"), ends_at: Moment.epoch() + 24h }
@@ -12,15 +13,25 @@ fn offer_by(owner: Str, ordinary: Amount = 100) -> Offer {
   Offer { terms: Private(owner, Terms { ordinary, exclusive: 900 }), made_at: Moment.epoch() }
 }
 
+fn sponsor(edit db: State, id: Str, trade_id: Str, kind: Kind, event_id: Str = "fair") {
+  db.sponsorships.put((event_id, id), Sponsorship { trade_id, kind, accepted_by: "fay" })
+}
+
+// Rye and Bun are bakers, and Rye has made an offer for the fair. Tort is its only lawyer.
 fn sample_state() -> State {
   var sample = State {}
   sample.trades.insert("baking", "Baking")
   sample.trades.insert("law", "Law")
   sample.businesses.insert("rye", Business { name: "Rye", trade_id: "baking" })
+  sample.businesses.insert("bun", Business { name: "Bun", trade_id: "baking" })
+  sample.businesses.insert("tort", Business { name: "Tort", trade_id: "law" })
+  sample.businesses.insert("writ", Business { name: "Writ", trade_id: "law" })
   sample.events.insert("fair", fair())
   sample.events.insert("over", Event { ..fair(), ends_at: Moment.epoch() })
   sample.events.insert("canceled", Event { ..fair(), is_canceled: true })
   sample.offers.insert(("fair", "rye"), offer_by("rye"))
+  sample.offers.insert(("fair", "tort"), offer_by("tort"))
+  sponsor(edit sample, "tort", "law", :exclusive)
   sample
 }
 
@@ -62,6 +73,7 @@ test "nothing about an event changes once it's over or canceled" {
   id = each("over", "canceled")
   expect not is_allowed("fay", db => db.events.put(id, fair()))
   expect not is_allowed("rye", db => db.offers.put((id, "rye"), offer_by("rye")))
+  expect not is_allowed("fay", db => sponsor(edit db, "rye", "baking", :ordinary, event_id: id))
 }
 
 test "nobody but the business sets its amounts" {
@@ -70,4 +82,37 @@ test "nobody but the business sets its amounts" {
   other = each("bun", "fay")
   expect not is_allowed(other, db => db.offers.put(("fair", "rye"), offer_by("rye", ordinary: 5)))
   expect not is_allowed(other, db => db.offers.remove(("fair", "rye")))
+}
+
+test "only a fundraiser picks sponsors, each in its own trade" {
+  expect is_allowed("fay", db => sponsor(edit db, "rye", "baking", :exclusive))
+  expect not is_allowed("rye", db => sponsor(edit db, "rye", "baking", :exclusive))
+  expect not is_allowed("writ", db => db.sponsorships.remove(("fair", "tort")))
+  expect not is_allowed("fay", db => sponsor(edit db, "writ", "baking", :ordinary))
+}
+
+test "nobody changes an offer once it's accepted" {
+  expect not is_allowed(
+    "tort",
+    db => db.offers.put(("fair", "tort"), offer_by("tort", ordinary: 5)),
+  )
+  expect not is_allowed("tort", db => db.offers.remove(("fair", "tort")))
+}
+
+test "a sponsor keeps its trade until the event is over" {
+  baker = Business { name: "Tort", trade_id: "baking" }
+  expect not is_allowed("fay", db => db.businesses.put("tort", baker))
+}
+
+test "an exclusive sponsor never shares an event with another from its trade" (
+  first: Kind,
+  second: Kind,
+) {
+  expect not is_allowed("fay", db => sponsor(edit db, "writ", "law", first))
+  can_share = is_allowed("fay", db => {
+    sponsor(edit db, "rye", "baking", first)
+    sponsor(edit db, "bun", "baking", second)
+  })
+
+  expect can_share == (first is :ordinary and second is :ordinary)
 }

@@ -1,0 +1,145 @@
+import calls { Edit, ExportCall }
+import tasks
+import server/scenarios { TestClient, kill, start, wait }
+import ./account { signed_in }
+import ./businesses { move_to_trade }
+import ./desk { bidder }
+import ./events { post_event }
+import ./main { play }
+import ./offers
+import ./people { invited }
+import ./terms { Terms }
+
+// Returns the contest that a business is in, and its id.
+fn find_bidder(fundraiser: TestClient, event_id: Str, name: Str) -> (Seen<Contest>, Text) {
+  for shown in fundraiser.send(Server.desk.contests(event_id)) {
+    for bid in shown.bids {
+      if bid.name == name { return (Seen.of(shown), bid.business_id) }
+    }
+  }
+
+  panic("that business has made no offer")
+}
+
+// The call that Accept would send from the fundraiser's screen as it is now.
+pub fn accepting(fundraiser: TestClient, event_id: Str, name: Str, kind: Kind) -> ExportCall<()> {
+  (seen, id) = find_bidder(fundraiser, event_id, name)
+  Server.decisions.accept(seen, id, kind)
+}
+
+fn sponsors_of(fundraiser: TestClient, event_id: Str) -> List<Text> {
+  bids = fundraiser.send(Server.desk.contests(event_id)).flat_map(it => it.bids)
+  bids.filter(bid => bid.status is :accepted(_)).map(bid => bid.name)
+}
+
+// Returns an event with offers from two bakeries, and the first of those.
+pub fn fair_with_two_bakeries() -> (Text, TestClient) {
+  fair = post_event("Fair")
+  rye = bidder(fair, "Rye", "Baking", ordinary: 300, exclusive: 900)
+  _ = bidder(fair, "Bun", "Baking", ordinary: 200, exclusive: 400)
+  (fair, rye)
+}
+
+test "of two fundraisers who accept rivals at once, only one succeeds" with scenarios {
+  set_time_limit(5m)
+  rival_kind = each(Kind.ordinary, Kind.exclusive)
+  play(() => {
+    (fair, _) = fair_with_two_bakeries()
+    staff = [signed_in("admin"), invited("fay", :fundraiser).0]
+    sent = [
+      accepting(staff[0], fair, "Rye", :exclusive),
+      accepting(staff[1], fair, "Bun", rival_kind),
+    ]
+    replies = simulate(only: [], () => tasks.map_index(2, i => staff[i].post_call(sent[i])))
+    expect replies.count(reply => reply.status() == 200) == 1
+    expect replies.count(reply => reply.contains("This trade already has")) == 1
+    expect sponsors_of(staff[0], fair) == [if replies[0].status() == 200 { "Rye" } else { "Bun" }]
+  })
+}
+
+test "an exclusive deal closes only its own trade at its own event, and outlasts a restart"
+    with scenarios {
+  play(() => {
+    (admin, (fair, _), gala) = (signed_in("admin"), fair_with_two_bakeries(), post_event("Gala"))
+    _ = (bidder(fair, "Sue", "Law", exclusive: 50), bidder(gala, "Tart", "Baking", exclusive: 50))
+    admin.send(accepting(admin, fair, "Rye", :exclusive))
+    kill()
+    start([])
+    expect admin.send(accepting(admin, fair, "Bun", :ordinary)) fails e
+      and e.message.contains("already has an exclusive sponsor")
+    admin.send(accepting(admin, fair, "Sue", :exclusive))
+    admin.send(accepting(admin, gala, "Tart", :exclusive))
+  })
+}
+
+test "all the ordinary offers are accepted, or else the exclusive one that races them"
+    with scenarios {
+  set_time_limit(5m)
+  play(() => {
+    (admin, (fair, _)) = (signed_in("admin"), fair_with_two_bakeries())
+    _ = bidder(fair, "Tart", "Baking", exclusive: 450)
+    (seen, tart) = find_bidder(admin, fair, "Tart")
+    sent = [
+      Server.decisions.accept_all_ordinary(seen),
+      Server.decisions.accept(seen, tart, :exclusive),
+    ]
+    replies = simulate(only: [], () => tasks.map_index(2, i => admin.post_call(sent[i])))
+    expect replies.count(reply => reply.status() == 200) == 1
+    expected = if replies[0].status() == 200 { "Rye, Bun" } else { "Tart" }
+    expect sponsors_of(admin, fair).join(", ") == expected
+  })
+}
+
+test "an amount isn't accepted unless it was offered, and the fundraiser has seen it"
+    with scenarios {
+  play(() => {
+    (admin, (fair, rye)) = (signed_in("admin"), fair_with_two_bakeries())
+    stale = accepting(admin, fair, "Rye", :exclusive)
+    lowered = Edit.of(Terms { ordinary: 300, exclusive: 900 }, Terms { exclusive: 9 })
+    _ = rye.send(Server.offers.revise(fair, lowered))
+    expect admin.send(stale) fails e and e.message.contains("have just changed")
+    expect admin.send(accepting(admin, fair, "Rye", :ordinary)) fails e
+      and e.message.contains("that kind of offer")
+    expect sponsors_of(admin, fair).is_empty()
+  })
+}
+
+test "a business can't accept its own offer, and nobody can after the event" with scenarios {
+  play(() => {
+    (admin, (fair, rye)) = (signed_in("admin"), fair_with_two_bakeries())
+    call = accepting(admin, fair, "Rye", :exclusive)
+    expect rye.send(call) fails e and e.kind is :forbidden
+    wait(72h)
+    expect admin.send(call) fails e and e.message.contains("is over")
+  })
+}
+
+test "an acceptance is saved once, even if the server crashes or its reply is lost" with scenarios {
+  set_time_limit(5m)
+  play(() => {
+    (admin, (fair, _)) = (signed_in("admin"), fair_with_two_bakeries())
+    (same_press, call) =
+      (admin.with_header("idempotency-key", "k1"), accepting(admin, fair, "Rye", :exclusive))
+    _ = simulate(() => same_press.post_call(call))
+    same_press.send(call)
+    expect sponsors_of(admin, fair) == ["Rye"]
+  })
+}
+
+test "a sponsor can't change its offer, and keeps its trade until the event is over"
+    with scenarios {
+  play(() => {
+    (admin, (fair, rye)) = (signed_in("admin"), fair_with_two_bakeries())
+    admin.send(accepting(admin, fair, "Rye", :exclusive))
+    agreed = Terms { ordinary: 300, exclusive: 900 }
+    expect rye.send(Server.offers.withdraw(fair, Seen.of(agreed))) fails e
+      and e.message.contains("has been accepted")
+    expect rye.send(Server.offers.revise(fair, Edit.of(agreed, Terms { exclusive: 9 }))) fails e
+      and e.message.contains("has been accepted")
+    expect move_to_trade(admin, "Rye", "Law") fails e and e.message.contains("still to come")
+
+    wait(72h)
+    move_to_trade(admin, "Rye", "Law")
+    expect admin.send(Server.desk.contests(fair)).map(it => it.trade) == ["Baking"]
+  })
+}
