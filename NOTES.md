@@ -45,3 +45,4 @@ The brief is silent on these. Each says what the app does today.
 - A business has at most one offer for an event. An amount is from $1 to $100,000,000.
 - A decision is refused if any offer in that trade has changed since the fundraiser saw it.
 - When a business's trade is corrected, its offers move with it, apart from those that past events accepted.
+- Of two equal exclusive offers, the earlier is recommended. Revising an offer counts as making it anew.

@@ -86,8 +86,10 @@ fieldset[name=code] { display: contents }
 
 /* ## Contests. Exclusive money is always gold, and ordinary money teal. */
 
-.exclusive { --kind: light-dark(#d08a12, #e9b44c) }
-.ordinary { --kind: light-dark(#1f7a7a, #4fb8b2) }
+.exclusive { --kind: light-dark(#d08a12, #e9b44c); --kind-text: light-dark(#754a00, #f3cd83) }
+.ordinary { --kind: light-dark(#1f7a7a, #4fb8b2); --kind-text: light-dark(#115757, #93dcd7) }
+.exclusive, .ordinary { --kind-soft: color-mix(in srgb, var(--kind) 15%, transparent) }
+.badge:is(.exclusive, .ordinary) { background: var(--kind-soft); color: var(--kind-text) }
 
 .bars { display: grid; grid-template-columns: auto 1fr minmax(3.6rem, auto); align-items: center; gap: .4rem .75rem }
 .bars b { text-align: end }
@@ -95,7 +97,10 @@ fieldset[name=code] { display: contents }
 .fill { height: 100%; border-radius: 1rem; background: var(--kind, var(--primary)); print-color-adjust: exact }
 
 .contest { display: grid; grid-template-columns: minmax(0, 1fr); align-items: start; gap: 1rem 2.5rem }
-.advice { font-weight: 600 }
+.contest .primary { height: auto; padding-block: .5rem; white-space: normal }
+.advice { padding: .6rem .8rem; border-radius: var(--radius); background: var(--kind-soft); color: var(--kind-text) }
+.amount.agreed { color: var(--foreground); font-weight: 700 }
+.accept { margin-inline-start: .5rem }
 .bidder { display: grid; justify-items: start; gap: .15rem; padding-block: .35rem }
 .bidder small { font-weight: 400 }
 

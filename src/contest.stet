@@ -4,8 +4,9 @@ import ./access
 import ./account
 import ./comparison { Comparison }
 import ./offer { Offer, OfferKey, Status }
+import ./sponsorship { Opening }
 import ./state { State }
-import ./terms { Terms }
+import ./terms { Kind, Terms }
 
 // An offer, with its amounts in the open.
 pub data Bid {
@@ -15,6 +16,7 @@ pub data Bid {
   terms: Terms,
   made_at: Moment,
   status: Status,
+  acceptable: List<Kind>,  // Which of its amounts there's room for.
   accepted_by: Text?,
 }
 
@@ -24,6 +26,7 @@ pub data Contest {
   trade: Text,
   bids: List<Bid>,  // oldest first
   comparison: Comparison,
+  opening: Opening,
 }
 
 // Gives a contest for each trade that has an offer, in the order of the trades' names.
@@ -42,13 +45,20 @@ fn Bid.new(db: State, staff: Staff, key: OfferKey, saved: Offer) -> Bid {
   bidder = access.business(db, key.1)
   agreed = db.sponsorships.get(key)
   trade_id = agreed?.trade_id else bidder.trade_id
+  offered = access.open_as_fundraiser(staff, saved.terms)
+  (status, opening) = (db.status(key, trade_id), db.opening(key.0, trade_id))
+  acceptable = Kind.all.filter(kind => {
+    status is :waiting and offered.amount(kind) is not none and opening.admits(kind)
+  })
+
   Bid {
     business_id: key.1,
     name: bidder.name,
     trade_id,
-    terms: access.open_as_fundraiser(staff, saved.terms),
+    terms: offered,
     made_at: saved.made_at,
-    status: db.status(key, trade_id),
+    status,
+    acceptable,
     accepted_by: agreed.map(it => account.name_of(db, it.accepted_by)),
   }
 }
@@ -61,5 +71,6 @@ fn Contest.new(db: State, event_id: Str, trade_id: Str, unsorted: [Bid]) -> Cont
     trade: access.trade_name(db, trade_id),
     bids,
     comparison: comparison.compare(bids.map(bid => bid.terms)),
+    opening: db.opening(event_id, trade_id),
   }
 }

@@ -42,7 +42,7 @@ export mutation accept_all_ordinary(
   for bid in unchanged(db, staff, seen).bids {
     invariant has_only_gained_sharers(old db, db, event_id)
 
-    if bid.status is :waiting and bid.terms.ordinary is not none {
+    if bid.acceptable.has(:ordinary) {
       add_sponsor(edit db, tx, (event_id, bid.business_id), :ordinary)
     }
   }

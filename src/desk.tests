@@ -1,11 +1,14 @@
+import calls { Edit }
 import test_tabs { css }
-import server/scenarios { TestClient }
+import server/scenarios { TestClient, becomes_true, wait }
 import ./account { signed_in }
 import ./business { BusinessName }
 import ./businesses { move_to_trade, registered }
+import ./decisions { accepting, fair_with_two_bakeries }
 import ./events { post_event }
 import ./main { play }
 import ./offers
+import ./people { invited }
 import ./terms { Amount, Terms }
 
 // Registers a business, and has it make an offer.
@@ -56,5 +59,77 @@ test "an offer follows its business to a corrected trade" with scenarios {
     _ = (bidder(fair, "Rye", "Baking", ordinary: 300), bidder(fair, "Bun", "Law", ordinary: 200))
     move_to_trade(admin, "Bun", "Baking")
     expect admin.send(Server.desk.contests(fair)).map(it => it.comparison.ordinary_total) == [500]
+  })
+}
+
+test "following the advice picks the earlier of two best exclusive offers"
+    with scenarios, test_tabs {
+  play(() => {
+    (fair, _) = fair_with_two_bakeries()
+    _ = bidder(fair, "Apple", "Baking", exclusive: 900)
+    tab = signed_in("admin").open_tab("/events/{fair}")
+    tab.click("Make Rye the only one")
+    expect tab.is_visible("Make Rye the only Baking sponsor, for $900?")
+    tab.set_network(each(:ok, :lost_reply(1)))
+    tab.click("Yes, accept")
+    wait(30s)
+    expect tab.texts(css(".bidder .badge")) == ["Exclusive sponsor", "Trade taken", "Trade taken"]
+    expect tab.texts(css(".agreed")) == ["$900"] and tab.is_visible("Accepted by Admin")
+    expect tab.count(css(".contest .accept, .contest .primary")) == 0
+  })
+}
+
+test "following the advice on a tie accepts every ordinary offer" with scenarios, test_tabs {
+  play(() => {
+    (fair, _) = fair_with_two_bakeries()
+    _ = bidder(fair, "Tart", "Baking", ordinary: 400)
+    tab = signed_in("admin").open_tab("/events/{fair}")
+    tab.click("Accept 3 ordinary offers for $900")
+    tab.click("Yes, accept")
+    expect tab.texts(css(".agreed")) == ["$300", "$200", "$400"]
+    expect tab.count(css(".contest .accept, .contest .primary")) == 0
+  })
+}
+
+test "a fundraiser is told what going against the advice costs" with scenarios, test_tabs {
+  play(() => {
+    tab = signed_in("admin").open_tab("/events/{fair_with_two_bakeries().0}")
+    tab.click("Accept Bun's exclusive offer")
+    expect tab.has_text(css("dialog"), "That's $500 less than the recommendation.")
+    tab.click("Cancel")
+    tab.click("Accept Bun's ordinary offer")
+    expect tab.has_text(css("dialog"), "an exclusive offer that's $400 more")
+    tab.click("Yes, accept")
+    expect tab.texts(css(".bidder .badge")) == ["Waiting", "Sponsor"]
+    expect tab.is_visible("To take it, you'd have to release this trade's sponsors first.")
+    expect not tab.is_visible("Accept Rye's exclusive offer")
+  })
+}
+
+test "the fundraiser who loses a race is told why" with scenarios, test_tabs {
+  play(() => {
+    (admin, (fair, _)) = (signed_in("admin"), fair_with_two_bakeries())
+    slow = invited("fay", :fundraiser).0.open_tab("/events/{fair}")
+    slow.click("Accept Bun's ordinary offer")
+    slow.set_network(:late_request(2s))
+    slow.click("Yes, accept")
+    admin.send(accepting(admin, fair, "Rye", :exclusive))
+    expect becomes_true(10s, () => slow.has_text(css("body"), "already has an exclusive sponsor"))
+    expect slow.texts(css(".bidder .badge")) == ["Exclusive sponsor", "Trade taken"]
+  })
+}
+
+test "an offer that's lowered while a fundraiser confirms it isn't accepted"
+    with scenarios, test_tabs {
+  play(() => {
+    (fair, rye) = fair_with_two_bakeries()
+    tab = signed_in("admin").open_tab("/events/{fair}")
+    tab.click("Make Rye the only one")
+    lowered = Edit.of(Terms { ordinary: 300, exclusive: 900 }, Terms { exclusive: 9 })
+    _ = rye.send(Server.offers.revise(fair, lowered))
+    wait(3s)
+    tab.click("Yes, accept")
+    expect tab.has_text(css("body"), "changed")
+    expect tab.texts(css(".bidder .badge")) == ["Waiting", "Waiting"]
   })
 }

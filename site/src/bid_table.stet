@@ -2,7 +2,12 @@
 import fields
 import extra/data_table
 import ../../src/contest { Bid, Contest }
+import ../../src/terms { Kind }
+import ./badges { StatusBadge }
 import ./words { dollars }
+
+// A button that a fundraiser has pressed.
+pub type Choice = accept(bid: Bid, kind: Kind, amount: Int) | accept_all_ordinary
 
 data Row { id: Text, name: Text, ordinary: Int?, exclusive: Int? }
 Row is fields.Fields
@@ -16,34 +21,51 @@ fn Row.new(bid: Bid) -> Row {
   }
 }
 
-pub view BidTable(contest: Contest) {
+pub view BidTable(contest: Contest, is_upcoming: Bool, on.choose: Choice) {
   live columns = [
     data_table.column("name", "Business", cell_class: "wrap"),
-    data_table.column("ordinary", "Ordinary"),
-    data_table.column("exclusive", "Exclusive"),
+    data_table.column("ordinary", "Ordinary", width: 150),
+    data_table.column("exclusive", "Exclusive", width: 150),
   ]
-  live table =
-    data_table.table(contest.bids.map(bid => Row(bid)), row => row.id, @columns, is_paged: false)
+  live rows = contest.bids.map(bid => Row(bid))
+  live table = data_table.table(@rows, row => row.id, @columns, is_paged: false)
 
   <data_table.Table table={@table} label="{contest.trade} offers">
     view cell(row, field) {
       bid = contest.bids.first_where(it => it.business_id == row.id) else return
-      match field {
-        "name" => <Bidder bid={bid}/>
-        "ordinary" => <AmountCell amount={row.ordinary}/>
-        else => <AmountCell amount={row.exclusive}/>
+      if Kind.from_name(field) is some(kind) {
+        <AmountCell bid={bid} kind={kind} is_upcoming={is_upcoming} on.choose={on.choose(value)}/>
+      } else {
+        <Bidder bid={bid} is_upcoming={is_upcoming}/>
       }
     }
   </data_table.Table>
 }
 
-view Bidder(bid: Bid) {
+view Bidder(bid: Bid, is_upcoming: Bool) {
   <div class="bidder">
-    <b>{bid.name}</b>
+    <div class="row">
+      <b>{bid.name}</b><StatusBadge status={bid.status} is_upcoming={is_upcoming}/>
+    </div>
     if not bid.terms.note.is_blank() { <small class="muted">"“{bid.terms.note}”"</small> }
+    if bid.accepted_by is some(name) { <small class="muted">"Accepted by {name}"</small> }
   </div>
 }
 
-view AmountCell(amount: Int?) {
-  <span class="amount">{amount.map(it => dollars(it)) else "—"}</span>
+view AmountCell(bid: Bid, kind: Kind, is_upcoming: Bool, on.choose: Choice) {
+  offered = if kind is :exclusive { bid.terms.exclusive } else { bid.terms.ordinary }
+  is_acceptable = is_upcoming and bid.acceptable.has(kind)
+
+  <span class="amount" class.agreed={bid.status == :accepted(kind)} class.muted={not is_acceptable}>
+    {offered.map(it => dollars(it)) else "—"}
+  </span>
+  if is_acceptable and offered is some(amount) {
+    <button
+      class="small accept"
+      aria-label="Accept {bid.name}'s {kind.name} offer"
+      on.click={on.choose(:accept(bid, kind, amount))}
+    >
+      "Accept"
+    </button>
+  }
 }

@@ -9,5 +9,7 @@ pub view EventDesk(listing: Listing) {
   contests = @loaded else return
 
   if contests.is_empty() { <p class="empty">"No business has made an offer."</p> }
-  for contest in contests { <ContestCard contest={contest}/> }
+  for contest in contests {
+    <ContestCard contest={contest} is_upcoming={listing.stage is :upcoming}/>
+  }
 }

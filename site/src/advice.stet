@@ -1,0 +1,45 @@
+// What fundraisers are told about a contest, and about a choice that they're about to make.
+import ../../src/contest { Bid, Contest }
+import ../../src/terms { Kind }
+import ./words { dollars }
+
+pub fn recommendation(contest: Contest) -> Text {
+  compared = contest.comparison
+  gap = dollars((compared.best_exclusive - compared.ordinary_total).abs())
+  if compared.recommended is :exclusive {
+    "Recommended: the exclusive offer, which raises {gap} more."
+  } else if compared.best_exclusive == 0 {
+    "Recommended: ordinary sponsors. Nobody has asked to be the only one."
+  } else if compared.best_exclusive == compared.ordinary_total {
+    "Recommended: ordinary sponsors, since it's a tie."
+  } else {
+    "Recommended: ordinary sponsors, who raise {gap} more."
+  }
+}
+
+pub fn question(contest: Contest, bid: Bid, kind: Kind, amount: Int) -> Text {
+  match kind {
+    :ordinary => "Accept {dollars(amount)} from {bid.name}?"
+    :exclusive => "Make {bid.name} the only {contest.trade} sponsor, for {dollars(amount)}?"
+  }
+}
+
+// Says what accepting `amount` rules out, and what that costs if it goes against the
+// recommendation.
+pub fn consequence(contest: Contest, kind: Kind, amount: Int) -> Text {
+  compared = contest.comparison
+  if kind is :exclusive {
+    loss = max(compared.best_exclusive, compared.ordinary_total) - amount
+    closing = "Nobody else from this trade can then sponsor the event."
+    if loss > 0 {
+      "That's {dollars(loss)} less than the recommendation. {closing}"
+    } else {
+      closing
+    }
+  } else if contest.opening is :open and compared.recommended is :exclusive {
+    loss = compared.best_exclusive - compared.ordinary_total
+    "This rules out an exclusive offer that's {dollars(loss)} more than all the ordinary ones."
+  } else {
+    "Others from this trade can still join as ordinary sponsors."
+  }
+}
