@@ -46,3 +46,7 @@ The brief is silent on these. Each says what the app does today.
 - A decision is refused if any offer in that trade has changed since the fundraiser saw it.
 - When a business's trade is corrected, its offers move with it, apart from those that past events accepted.
 - Of two equal exclusive offers, the earlier is recommended. Revising an offer counts as making it anew.
+- The comparison counts every offer that hasn't been declined or withdrawn, including those already accepted.
+- A declined offer is waiting again once a fundraiser reconsiders it, or the business revises it. So is a released sponsor's.
+- Offers that an exclusive deal has shut out are kept, and are waiting again if that sponsor is released.
+- Disabling an account leaves its offers standing, for a fundraiser to accept or decline.

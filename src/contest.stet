@@ -65,12 +65,13 @@ fn Bid.new(db: State, staff: Staff, key: OfferKey, saved: Offer) -> Bid {
 
 fn Contest.new(db: State, event_id: Str, trade_id: Str, unsorted: [Bid]) -> Contest {
   bids = unsorted.sorted_by(bid => bid.made_at)
+  standing = bids.filter(bid => bid.status is not :declined)
   Contest {
     event_id,
     trade_id,
     trade: access.trade_name(db, trade_id),
     bids,
-    comparison: comparison.compare(bids.map(bid => bid.terms)),
+    comparison: comparison.compare(standing.map(bid => bid.terms)),
     opening: db.opening(event_id, trade_id),
   }
 }

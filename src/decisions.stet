@@ -22,7 +22,12 @@ export mutation accept(
 
   // This comes before `unchanged`, so that whoever loses a race is told just what happened.
   check_room(db, event_id, trade_id, kind)
-  if bid_in(unchanged(db, staff, seen), business_id).terms.amount(kind) is none {
+  bid = bid_in(unchanged(db, staff, seen), business_id)
+  if bid.status is :declined {
+    fail calls.invalid("That offer was declined. Reconsider it first.")
+  }
+
+  if bid.terms.amount(kind) is none {
     fail calls.invalid("That business hasn't made that kind of offer.")
   }
 
@@ -46,6 +51,36 @@ export mutation accept_all_ordinary(
       add_sponsor(edit db, tx, (event_id, bid.business_id), :ordinary)
     }
   }
+}
+
+// A declined offer is left out of the comparison, until it's reconsidered or revised.
+export mutation set_declined(
+  staff: Staff,
+  edit db: State,
+  edit tx: Tx,
+  seen: Seen<Contest>,
+  business_id: Text,
+  is_declined: Bool,
+) {
+  key = decided_offer(db, staff, seen, business_id, tx.now)
+  if db.sponsorships.has(key) {
+    fail calls.invalid("That offer was accepted. Release it first.")
+  }
+
+  _ = db.offers.update(key, saved => { saved.is_declined = is_declined })
+}
+
+// Undoes an acceptance. The offer is then waiting again.
+export mutation release(
+  staff: Staff,
+  edit db: State,
+  edit tx: Tx,
+  seen: Seen<Contest>,
+  business_id: Text,
+) {
+  key = decided_offer(db, staff, seen, business_id, tx.now)
+  if not db.sponsorships.has(key) { fail calls.invalid("That business isn't a sponsor.") }
+  db.sponsorships.remove(key)
 }
 
 // Each new sponsorship is for this event, and is in the business's trade, which nobody has taken.
@@ -87,6 +122,18 @@ fn check_room(db: State, event_id: Str, trade_id: Str, kind: Kind) {
   }
 
   fail calls.invalid("This trade already has a sponsor, so nobody else can be its only one.")
+}
+
+fn decided_offer(
+  db: State,
+  staff: Staff,
+  seen: Seen<Contest>,
+  business_id: Str,
+  now: Moment,
+) -> OfferKey {
+  _ = access.upcoming_event(db, seen.value.event_id, now)
+  _ = bid_in(unchanged(db, staff, seen), business_id)
+  (seen.value.event_id, business_id)
 }
 
 // Returns the contest as it's saved, if that's just as the fundraiser saw it.

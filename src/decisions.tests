@@ -27,6 +27,16 @@ pub fn accepting(fundraiser: TestClient, event_id: Str, name: Str, kind: Kind) -
   Server.decisions.accept(seen, id, kind)
 }
 
+pub fn decline(fundraiser: TestClient, event_id: Str, name: Str) {
+  (seen, id) = find_bidder(fundraiser, event_id, name)
+  fundraiser.send(Server.decisions.set_declined(seen, id, true))
+}
+
+pub fn release_sponsor(fundraiser: TestClient, event_id: Str, name: Str) {
+  (seen, id) = find_bidder(fundraiser, event_id, name)
+  fundraiser.send(Server.decisions.release(seen, id))
+}
+
 fn sponsors_of(fundraiser: TestClient, event_id: Str) -> List<Text> {
   bids = fundraiser.send(Server.desk.contests(event_id)).flat_map(it => it.bids)
   bids.filter(bid => bid.status is :accepted(_)).map(bid => bid.name)
@@ -141,5 +151,28 @@ test "a sponsor can't change its offer, and keeps its trade until the event is o
     wait(72h)
     move_to_trade(admin, "Rye", "Law")
     expect admin.send(Server.desk.contests(fair)).map(it => it.trade) == ["Baking"]
+  })
+}
+
+test "an offer is never both accepted and declined" with scenarios {
+  play(() => {
+    (admin, (fair, _)) = (signed_in("admin"), fair_with_two_bakeries())
+    decline(admin, fair, "Bun")
+    expect admin.send(accepting(admin, fair, "Bun", :ordinary)) fails e
+      and e.message.contains("was declined")
+    admin.send(Server.decisions.accept_all_ordinary(find_bidder(admin, fair, "Bun").0))
+    expect decline(admin, fair, "Rye") fails e and e.message.contains("Release it first")
+    expect release_sponsor(admin, fair, "Bun") fails e and e.message.contains("isn't a sponsor")
+    expect sponsors_of(admin, fair) == ["Rye"]
+  })
+}
+
+test "nobody is declined or released after the event" with scenarios {
+  play(() => {
+    (admin, (fair, _)) = (signed_in("admin"), fair_with_two_bakeries())
+    admin.send(accepting(admin, fair, "Rye", :ordinary))
+    wait(72h)
+    expect decline(admin, fair, "Bun") fails e and e.message.contains("is over")
+    expect release_sponsor(admin, fair, "Rye") fails e and e.message.contains("is over")
   })
 }

@@ -133,3 +133,27 @@ test "an offer that's lowered while a fundraiser confirms it isn't accepted"
     expect tab.texts(css(".bidder .badge")) == ["Waiting", "Waiting"]
   })
 }
+
+test "a declined offer doesn't count until it's reconsidered" with scenarios, test_tabs {
+  play(() => {
+    tab = signed_in("admin").open_tab("/events/{fair_with_two_bakeries().0}")
+    tab.click("Decline Rye")
+    expect tab.texts(css(".bars b")) == ["$400", "$200"]
+    tab.click("Decline Bun")
+    expect tab.texts(css(".advice")) == ["Every offer from this trade has been declined."]
+    tab.click("Reconsider Rye")
+    expect tab.texts(css(".bars b")) == ["$900", "$300"]
+  })
+}
+
+test "releasing an exclusive sponsor opens the trade again" with scenarios, test_tabs {
+  play(() => {
+    (admin, (fair, _)) = (signed_in("admin"), fair_with_two_bakeries())
+    admin.send(accepting(admin, fair, "Rye", :exclusive))
+    tab = admin.open_tab("/events/{fair}")
+    tab.click("Release Rye")
+    tab.click("Yes, release")
+    expect tab.texts(css(".bidder .badge")) == ["Waiting", "Waiting"]
+    expect tab.is_visible("Accept Bun's exclusive offer")
+  })
+}

@@ -26,9 +26,11 @@ pub fn event_changes_allowed(before: State, after: State, tx: Tx) -> Bool {
   after.events.all_changes(before.events, (_, _, _) => is_by_fundraiser(tx))
 }
 
+// All that a fundraiser can do to an offer is decline it, or take that back.
 pub fn offer_changes_allowed(before: State, after: State, tx: Tx) -> Bool {
-  after.offers.all_changes(before.offers, (key, _, offer) => {
-    key.1 == tx.user_id and (offer is none or offer?.terms.owner == tx.user_id)
+  after.offers.all_changes(before.offers, (key, was, offer) => {
+    if key.1 == tx.user_id and (offer is none or offer?.terms.owner == tx.user_id) { return true }
+    is_by_fundraiser(tx) and offer?.terms == was?.terms and offer?.made_at == was?.made_at
   })
 }
 

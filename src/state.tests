@@ -79,6 +79,10 @@ test "nothing about an event changes once it's over or canceled" {
 test "nobody but the business sets its amounts" {
   expect is_allowed("rye", db => db.offers.put(("fair", "rye"), offer_by("rye", ordinary: 5)))
   expect not is_allowed("rye", db => db.offers.put(("fair", "rye"), offer_by("bun")))
+  declined = Offer { ..offer_by("rye"), is_declined: true }
+  expect is_allowed("fay", db => db.offers.put(("fair", "rye"), declined))
+  expect not is_allowed("bun", db => db.offers.put(("fair", "rye"), declined))
+
   other = each("bun", "fay")
   expect not is_allowed(other, db => db.offers.put(("fair", "rye"), offer_by("rye", ordinary: 5)))
   expect not is_allowed(other, db => db.offers.remove(("fair", "rye")))

@@ -24,6 +24,7 @@ pub view StatusBadge(status: Status, is_upcoming: Bool) {
 pub table status_text(status: Status, is_upcoming: Bool) -> Str {
   :accepted(:exclusive) | _     => "Exclusive sponsor"
   :accepted(:ordinary)  | _     => "Sponsor"
+  :declined             | _     => "Declined"
   :shut_out             | _     => "Trade taken"
   :waiting              | true  => "Waiting"
   :waiting              | false => "Not accepted"

@@ -7,7 +7,11 @@ import ./badges { StatusBadge }
 import ./words { dollars }
 
 // A button that a fundraiser has pressed.
-pub type Choice = accept(bid: Bid, kind: Kind, amount: Int) | accept_all_ordinary
+pub type Choice =
+  | accept(bid: Bid, kind: Kind, amount: Int)
+  | accept_all_ordinary
+  | set_declined(bid: Bid, is_declined: Bool)
+  | release(Bid)
 
 data Row { id: Text, name: Text, ordinary: Int?, exclusive: Int? }
 Row is fields.Fields
@@ -26,6 +30,7 @@ pub view BidTable(contest: Contest, is_upcoming: Bool, on.choose: Choice) {
     data_table.column("name", "Business", cell_class: "wrap"),
     data_table.column("ordinary", "Ordinary", width: 150),
     data_table.column("exclusive", "Exclusive", width: 150),
+    data_table.actions_column("Actions", width: 110),
   ]
   live rows = contest.bids.map(bid => Row(bid))
   live table = data_table.table(@rows, row => row.id, @columns, is_paged: false)
@@ -35,8 +40,10 @@ pub view BidTable(contest: Contest, is_upcoming: Bool, on.choose: Choice) {
       bid = contest.bids.first_where(it => it.business_id == row.id) else return
       if Kind.from_name(field) is some(kind) {
         <AmountCell bid={bid} kind={kind} is_upcoming={is_upcoming} on.choose={on.choose(value)}/>
-      } else {
+      } else if field == "name" {
         <Bidder bid={bid} is_upcoming={is_upcoming}/>
+      } else if is_upcoming {
+        <OtherChoice bid={bid} on.choose={on.choose(value)}/>
       }
     }
   </data_table.Table>
@@ -68,4 +75,16 @@ view AmountCell(bid: Bid, kind: Kind, is_upcoming: Bool, on.choose: Choice) {
       "Accept"
     </button>
   }
+}
+
+view OtherChoice(bid: Bid, on.choose: Choice) {
+  (verb, choice) = match bid.status {
+    :accepted(_) => ("Release", Choice.release(bid))
+    :declined => ("Reconsider", Choice.set_declined(bid, false))
+    :waiting | :shut_out => ("Decline", Choice.set_declined(bid, true))
+  }
+
+  <button class="ghost small" aria-label="{verb} {bid.name}" on.click={on.choose(choice)}>
+    {verb}
+  </button>
 }

@@ -31,6 +31,17 @@ pub view ContestCard(contest: Contest, is_upcoming: Bool) {
         if not await dialog.confirm(question, detail: detail, accept: "Yes, accept") { return }
         await Server.decisions.accept_all_ordinary(@decision.seen)
       }
+      :set_declined(bid, is_declined) => {
+        await Server.decisions.set_declined(@decision.seen, bid.business_id, is_declined)
+      }
+      :release(bid) => {
+        detail = "It stops being a sponsor, and its offer goes back to waiting."
+        if not await dialog.confirm("Release {bid.name}?", detail: detail, accept: "Yes, release") {
+          return
+        }
+
+        await Server.decisions.release(@decision.seen, bid.business_id)
+      }
     }
   }
 
