@@ -50,3 +50,4 @@ The brief is silent on these. Each says what the app does today.
 - A declined offer is waiting again once a fundraiser reconsiders it, or the business revises it. So is a released sponsor's.
 - Offers that an exclusive deal has shut out are kept, and are waiting again if that sponsor is released.
 - Disabling an account leaves its offers standing, for a fundraiser to accept or decline.
+- A trade with an exclusive sponsor takes no new or revised offers. One with ordinary sponsors takes no new exclusive amounts.

@@ -107,3 +107,11 @@ fieldset[name=code] { display: contents }
 @media (min-width: 64rem) {
   .contest { grid-template-columns: 22rem minmax(0, 1fr) }
 }
+
+/* ## A business's own offer */
+
+.spread { justify-content: space-between }
+.with-icon { display: flex; align-items: center; gap: .5rem }
+.option { display: grid; align-content: start; gap: .4rem; padding: 1rem; border-radius: var(--radius); background: var(--kind-soft) }
+.option > small, .option dt { color: var(--kind-text) }
+.own-amounts dd { margin: 0; font: 700 2rem/1.1 var(--font-heading) }

@@ -1,12 +1,19 @@
 // The board of events, as a business sees it. Nothing here may depend on another's amounts.
 import server/backend { Now, User }
 import ./access
-import ./event { Event, Listing }
+import ./event { Listing }
+import ./offer { Status }
+import ./sponsorship { Opening }
 import ./state { State }
-import ./terms { Terms }
+import ./terms { Kind, Terms }
 
-// An event, and where the user's business stands with it.
-pub data Posting { listing: Listing, offer: Terms? }
+pub data OwnOffer { terms: Terms, status: Status }
+
+// An event, and where the user's business stands with it. `opening` is none if they have no
+// business.
+pub data Posting { listing: Listing, opening: Opening? = none, offer: OwnOffer? = none }
+
+pub data Sponsor { key name: Text, trade: Text, kind: Kind }
 
 // Gives the events in the order of their dates.
 export query events(user: User, now: Now, db: State) -> List<Posting> {
@@ -18,6 +25,24 @@ export query event(user: User, now: Now, db: State, id: Text) -> Posting {
   posting(db, user, access.event(db, id).listing(id, now))
 }
 
+// Gives the exclusive sponsors first. Otherwise they go by name, since an order by amount would
+// tell.
+export query sponsors(_: User, db: State, id: Text) -> List<Sponsor> {
+  accepted = db.sponsorships.all().under(id).to_list().map(((key, agreed)) => Sponsor {
+    name: access.business(db, key.1).name,
+    trade: access.trade_name(db, agreed.trade_id),
+    kind: agreed.kind,
+  })
+
+  accepted.sorted_by(it => (it.kind is :ordinary, it.name.lower_ascii()))
+}
+
 fn posting(db: State, user: User, listing: Listing) -> Posting {
-  Posting { listing, offer: access.own_terms(db, user, listing.id) }
+  own = db.businesses.get(user.id) else return Posting { listing }
+  status = db.status((listing.id, user.id), own.trade_id)
+  Posting {
+    listing,
+    opening: db.opening(listing.id, own.trade_id),
+    offer: access.own_terms(db, user, listing.id).map(terms => OwnOffer { terms, status }),
+  }
 }

@@ -4,6 +4,7 @@ import server/backend { Tx, User }
 import server/private_rows { Private }
 import ./access
 import ./offer { Offer }
+import ./sponsorship { Opening }
 import ./state { State }
 import ./terms { Terms }
 
@@ -12,7 +13,7 @@ export mutation make(edit db: State, edit tx: Tx, event_id: Text, terms: Terms) 
     fail calls.invalid("You've already made an offer for this event. You can change that one.")
   }
 
-  save(edit db, tx, event_id, terms)
+  save(edit db, tx, event_id, terms, earlier: none)
 }
 
 export mutation revise(
@@ -22,8 +23,11 @@ export mutation revise(
   event_id: Text,
   change: Edit<Terms>,
 ) -> Terms {
-  revised = change.over(saved_terms(db, user, event_id))
-  save(edit db, tx, event_id, revised)
+  earlier = saved_terms(db, user, event_id)
+  revised = change.over(earlier)
+
+  // Saving the form as it was mustn't lose the offer its place, or undo a decline.
+  if revised != earlier { save(edit db, tx, event_id, revised, earlier) }
   revised
 }
 
@@ -39,13 +43,26 @@ export mutation withdraw(
   db.offers.remove((event_id, tx.user_id))
 }
 
-fn save(edit db: State, tx: Tx, event_id: Str, offered: Terms) {
+fn save(edit db: State, tx: Tx, event_id: Str, offered: Terms, earlier: Terms?) {
   check_changeable(db, tx, event_id)
-  _ = access.own_business(db, tx)
+  check_room(db.opening(event_id, access.own_business(db, tx).trade_id), offered, earlier)
   db.offers.put((event_id, tx.user_id), Offer {
     terms: Private(tx.user_id, offered),
     made_at: tx.now,
   })
+}
+
+// An exclusive amount that was offered while the trade was open may stay as it is.
+fn check_room(opening: Opening, offered: Terms, earlier: Terms?) {
+  if opening is :taken {
+    fail calls.invalid("Another business is now the only sponsor from your trade.")
+  }
+
+  if opening is :shared
+      and offered.exclusive is not none
+      and offered.exclusive != earlier?.exclusive {
+    fail calls.invalid("Your trade already has a sponsor, so you can only make an ordinary offer.")
+  }
 }
 
 fn check_changeable(db: State, tx: Tx, event_id: Str) {

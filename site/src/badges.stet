@@ -1,7 +1,23 @@
 // The badges that say where a trade or an offer stands.
 import icons { Icon }
+import ../../src/board { Posting }
 import ../../src/offer { Status }
 import ../../src/sponsorship { Opening }
+
+// Tells a business whether there's room in its trade, unless it's the one that has taken it.
+pub view RoomInTrade(posting: Posting) {
+  if posting.listing.stage is not :upcoming or posting.offer?.status == :accepted(:exclusive) {
+    return
+  }
+
+  opening = posting.opening else return
+
+  match opening {
+    :open => <span class="status success">"Your trade is open"</span>
+    :shared => <span class="status warning">"Open to ordinary offers"</span>
+    :taken => <span class="status danger">"Your trade is taken"</span>
+  }
+}
 
 pub view OpeningBadge(opening: Opening) {
   match opening {

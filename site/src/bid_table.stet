@@ -4,7 +4,7 @@ import extra/data_table
 import ../../src/contest { Bid, Contest }
 import ../../src/terms { Kind }
 import ./badges { StatusBadge }
-import ./words { dollars }
+import ./words { dollars_or_dash }
 
 // A button that a fundraiser has pressed.
 pub type Choice =
@@ -64,7 +64,7 @@ view AmountCell(bid: Bid, kind: Kind, is_upcoming: Bool, on.choose: Choice) {
   is_acceptable = is_upcoming and bid.acceptable.has(kind)
 
   <span class="amount" class.agreed={bid.status == :accepted(kind)} class.muted={not is_acceptable}>
-    {offered.map(it => dollars(it)) else "—"}
+    {dollars_or_dash(offered)}
   </span>
   if is_acceptable and offered is some(amount) {
     <button

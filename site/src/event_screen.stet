@@ -1,5 +1,6 @@
 // One event. Fundraisers and businesses share its address, so that a link to it works for both.
 import calls
+import icons { Icon }
 import widgets/dialog
 import ../../src/account
 import ../../src/board
@@ -8,6 +9,8 @@ import ../../src/events
 import ./event_desk { EventDesk }
 import ./event_parts { DateTile, WhenAndWhere }
 import ./layout { Shell }
+import ./offer_panel { OfferPanel }
+import ./words { dollars }
 
 view EventScreen(id: Text) at "/events/{id}" in Shell {
   live is_fundraiser = await Server.account.is_fundraiser()
@@ -26,7 +29,14 @@ view EventScreen(id: Text) at "/events/{id}" in Shell {
   if @listing.stage is :over { <p class="alert">"This event is over."</p> }
   if @listing.stage is :canceled { <p class="alert danger">"This event was canceled."</p> }
   if not @details.about.is_blank() { <p class="about">{@details.about}</p> }
-  if @is_fundraiser { <EventDesk listing={@listing}/> }
+  if @is_fundraiser {
+    <EventDesk listing={@listing}/>
+  } else {
+    <div class="columns">
+      <OfferPanel posting={@posting}/>
+      <SponsorList listing={@listing}/>
+    </div>
+  }
 }
 
 view EventButtons(listing: Listing) {
@@ -49,4 +59,28 @@ view EventButtons(listing: Listing) {
     <a class="button" href="/events/{listing.id}/edit">"Edit"</a>
     <button class="ghost" on.click={cancel()}>"Cancel event"</button>
   </div>
+}
+
+view SponsorList(listing: Listing) {
+  live loaded = Server.board.sponsors(listing.id)
+
+  <aside class="card stack sponsors">
+    <h2>"Sponsors"</h2>
+    if listing.details.goal is some(goal) {
+      <p class="muted">"This event's goal is {dollars(goal)}."</p>
+    }
+    if @loaded is some(sponsors) {
+      if sponsors.is_empty() { <p class="empty">"Nobody has been accepted."</p> }
+      <ul class="list">
+        for sponsor in sponsors {
+          <li>
+            <div><b>{sponsor.name}</b><small>{sponsor.trade}</small></div>
+            if sponsor.kind is :exclusive {
+              <span class="badge exclusive"><Icon name={icons.crown}/>"Exclusive"</span>
+            }
+          </li>
+        }
+      </ul>
+    }
+  </aside>
 }

@@ -4,6 +4,7 @@ import widgets/tabs
 import ../../src/account
 import ../../src/board
 import ../../src/profile
+import ./badges { RoomInTrade, StatusBadge }
 import ./event_parts { EventCard }
 import ./layout { Shell }
 import ./registration { RegistrationForm }
@@ -46,7 +47,14 @@ view HomeScreen(edit period: Period = :upcoming) at "/" in Shell {
     if @shown.is_empty() { <p class="empty">{@period.when_empty}</p> }
     <div class="event-cards">
       for posting in @shown key posting.listing.id {
-        <EventCard listing={posting.listing}></EventCard>
+        <EventCard listing={posting.listing}>
+          <RoomInTrade posting={posting}/>
+          if posting.offer is some(offer) {
+            <span class="row">
+              "Your offer" <StatusBadge status={offer.status} is_upcoming={@period is :upcoming}/>
+            </span>
+          }
+        </EventCard>
       }
     </div>
   </tabs.Panel>

@@ -2,3 +2,5 @@
 import locale
 
 pub fn dollars(amount: Int) -> Text { locale.money(amount, "USD", decimals: 0) }
+
+pub fn dollars_or_dash(amount: Int?) -> Text { amount.map(it => dollars(it)) else "—" }
