@@ -1,0 +1,38 @@
+import calls { Edit, Seen }
+import server/scenarios { anonymous }
+import server/two_worlds
+import ./account { signed_in }
+import ./businesses { registered }
+import ./decisions { accepting }
+import ./desk { bidder }
+import ./events { post_event }
+import ./main { play }
+import ./offers
+import ./terms { Kind }
+
+// This plays the scene twice. Rye's amounts are far below Bun's in one, and far above in the other.
+// It fails if any route, including one that's added later, then tells Bun something different.
+test "nothing that a business reads or does tells it a rival's amounts" with scenarios {
+  set_time_limit(10m)
+  accepted_as: Kind? = each(none, some(Kind.ordinary), some(Kind.exclusive))
+  two_worlds.run(play, worlds => {
+    (admin, rye, fair) = (signed_in("admin"), registered("Rye", "Baking"), post_event("Fair"))
+    bun = bidder(fair, "Bun", "Baking", ordinary: 300, exclusive: 600)
+    _ = worlds.secretly_either(
+      owner: rye,
+      outsiders: [bun, anonymous()],
+      () => rye.post_call(Server.offers.make(fair, Terms { ordinary: 10, exclusive: 20 })),
+      () => rye.post_call(Server.offers.make(fair, Terms { ordinary: 4_000, exclusive: 9_000 })),
+    )
+    if accepted_as is some(kind) {
+      call = accepting(admin, fair, "Rye", kind)
+      _ = bun.post_call(call)
+      admin.send(call)
+    }
+
+    (first, second) = (Terms { ordinary: 300, exclusive: 600 }, Terms { ordinary: 350 })
+    _ = bun.post_call(Server.offers.revise(fair, Edit.of(first, second)))
+    _ = bun.post_call(Server.offers.withdraw(fair, Seen.of(second)))
+    _ = bun.post_call(Server.offers.make(fair, second))
+  })
+}
