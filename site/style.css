@@ -60,6 +60,8 @@ fieldset[name=code] { display: contents }
   padding-top: .85rem;
   border-top: 1px dashed var(--border);
 }
+.event-foot:empty { display: none }
+.event-foot .track { flex-basis: 100%; height: .45rem }
 .excerpt { display: -webkit-box; -webkit-box-orient: vertical; -webkit-line-clamp: 2; overflow: hidden }
 .excerpt:empty { display: none }
 .about { max-width: 46rem; white-space: pre-line }

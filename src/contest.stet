@@ -29,6 +29,24 @@ pub data Contest {
   opening: Opening,
 }
 
+// What its sponsors have agreed to pay.
+pub fn Contest.raised(self) -> Int {
+  @bids.sum(bid => if bid.status is :accepted(kind) {
+    Int(bid.terms.amount(kind) else 0)
+  } else {
+    0
+  })
+}
+
+// The most that it could raise from today's offers, without releasing a sponsor.
+pub fn Contest.within_reach(self) -> Int {
+  match @opening {
+    :open => @comparison.raised_by(@comparison.recommended)
+    :shared => @comparison.ordinary_total
+    :taken => @raised()
+  }
+}
+
 // Gives a contest for each trade that has an offer, in the order of the trades' names.
 pub fn all_for(db: State, staff: Staff, event_id: Str) -> List<Contest> {
   var by_trade = Map<Text, List<Bid>>()

@@ -157,3 +157,25 @@ test "releasing an exclusive sponsor opens the trade again" with scenarios, test
     expect tab.is_visible("Accept Bun's exclusive offer")
   })
 }
+
+test "an event's totals count what was accepted, and what still can be" with scenarios, test_tabs {
+  play(() => {
+    (admin, (fair, _)) = (signed_in("admin"), fair_with_two_bakeries())
+    _ = bidder(fair, "Tart", "Baking", exclusive: 2_000)
+    _ = bidder(fair, "Sue", "Law", ordinary: 150, exclusive: 500)
+    _ = bidder(fair, "Tort", "Law", ordinary: 700)
+    _ = bidder(fair, "Safe", "Insurance", ordinary: 10, exclusive: 40)
+    _ = post_event("Gala")
+    admin.send(accepting(admin, fair, "Rye", :ordinary))
+    admin.send(accepting(admin, fair, "Sue", :exclusive))
+
+    tab = admin.open_tab("/")
+    expect tab.texts(css(".raised")) == ["$800 raised of $2,000", "$0 raised of $2,000"]
+    expect tab.texts(css(".event-foot .badge")) == ["2 offers to decide"]
+    expect tab.attribute(css(".event-card:first-of-type .fill"), "style") == "width: 40%;"
+
+    // Bun's $200 and Safe's $40 can still be added.
+    tab.click("Fair")
+    expect tab.texts(css(".stats dt + dd")) == ["$800", "2", "2", "$1,040"]
+  })
+}

@@ -1,10 +1,16 @@
 // The fundraisers' half of an event's screen.
-import ../../src/desk
+import ../../src/desk { Totals }
 import ../../src/event { Listing }
 import ./contest_card { ContestCard }
+import ./words { dollars }
 
 pub view EventDesk(listing: Listing) {
   live loaded = Server.desk.contests(listing.id)
+  live all_totals = Server.desk.totals([listing.id])
+
+  if @all_totals is some([totals]) and listing.stage is not :canceled {
+    <Stats listing={listing} totals={totals}/>
+  }
 
   contests = @loaded else return
 
@@ -12,4 +18,23 @@ pub view EventDesk(listing: Listing) {
   for contest in contests {
     <ContestCard contest={contest} is_upcoming={listing.stage is :upcoming}/>
   }
+}
+
+view Stats(listing: Listing, totals: Totals) {
+  <dl class="stats">
+    <div>
+      <dt>"Raised"</dt>
+      <dd>{dollars(totals.raised)}</dd>
+      if listing.details.goal is some(goal) { <dd>"of a {dollars(goal)} goal"</dd> }
+    </div>
+    <div><dt>"Sponsors"</dt><dd>"{totals.sponsors}"</dd></div>
+    if listing.stage is :upcoming {
+      <div><dt>"Offers to decide"</dt><dd>"{totals.to_decide}"</dd></div>
+      <div>
+        <dt>"Within reach"</dt>
+        <dd>{dollars(totals.within_reach)}</dd>
+        <dd>"with the best of today's offers"</dd>
+      </div>
+    }
+  </dl>
 }
