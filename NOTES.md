@@ -51,3 +51,5 @@ The brief is silent on these. Each says what the app does today.
 - Offers that an exclusive deal has shut out are kept, and are waiting again if that sponsor is released.
 - Disabling an account leaves its offers standing, for a fundraiser to accept or decline.
 - A trade with an exclusive sponsor takes no new or revised offers. One with ordinary sponsors takes no new exclusive amounts.
+- The report counts each trade at an event that had an exclusive offer and now has a sponsor, unless the event was canceled. What was passed up is fixed when the trade's first sponsor is accepted.
+- "Raised" means accepted. The app takes no payments.

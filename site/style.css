@@ -117,3 +117,12 @@ fieldset[name=code] { display: contents }
 .option { display: grid; align-content: start; gap: .4rem; padding: 1rem; border-radius: var(--radius); background: var(--kind-soft) }
 .option > small, .option dt { color: var(--kind-text) }
 .own-amounts dd { margin: 0; font: 700 2rem/1.1 var(--font-heading) }
+
+/* ## The report */
+
+.verdict { color: var(--foreground); font-size: 1.15rem }
+.trade-tallies > li { display: grid; grid-template-columns: minmax(0, 1fr); gap: .5rem 2rem }
+
+@media (min-width: 48rem) {
+  .trade-tallies > li { grid-template-columns: 15rem minmax(0, 1fr) }
+}

@@ -77,6 +77,7 @@ fn set_up_users(name: Str) -> Customer {
       "/_calls/decisions/*",
       "/_calls/desk/*",
       "/_calls/events/*",
+      "/_calls/report/*",
       "/_calls/trades/* except /_calls/trades/list",
     ],
     refused: [(signed_out, "/_calls/account/my_name"), (clerk, only_for_admins)],

@@ -2,10 +2,11 @@
 // if anything in it has changed since.
 import calls { Seen }
 import server/backend { Staff, Tx }
+import server/private_rows { Private }
 import ./access
 import ./contest { Contest }
 import ./offer { OfferKey }
-import ./sponsorship { Sponsorship }
+import ./sponsorship { ContestKey, Sponsorship }
 import ./state { State }
 import ./terms { Kind }
 
@@ -22,7 +23,8 @@ export mutation accept(
 
   // This comes before `unchanged`, so that whoever loses a race is told just what happened.
   check_room(db, event_id, trade_id, kind)
-  bid = bid_in(unchanged(db, staff, seen), business_id)
+  current = unchanged(db, staff, seen)
+  bid = bid_in(current, business_id)
   if bid.status is :declined {
     fail calls.invalid("That offer was declined. Reconsider it first.")
   }
@@ -31,6 +33,7 @@ export mutation accept(
     fail calls.invalid("That business hasn't made that kind of offer.")
   }
 
+  record_passed_up(edit db, current, kind)
   add_sponsor(edit db, tx, (event_id, business_id), kind)
 }
 
@@ -44,12 +47,17 @@ export mutation accept_all_ordinary(
   Contest { event_id, trade_id, .. } = seen.value
   _ = access.upcoming_event(db, event_id, tx.now)
   check_room(db, event_id, trade_id, :ordinary)
-  for bid in unchanged(db, staff, seen).bids {
+  current = unchanged(db, staff, seen)
+  waiting = current.bids.filter(bid => bid.acceptable.has(:ordinary))
+  if waiting.is_empty() {
+    fail calls.invalid("No ordinary offer is waiting in this trade.")
+  }
+
+  record_passed_up(edit db, current, :ordinary)
+  for bid in waiting {
     invariant has_only_gained_sharers(old db, db, event_id)
 
-    if bid.acceptable.has(:ordinary) {
-      add_sponsor(edit db, tx, (event_id, bid.business_id), :ordinary)
-    }
+    add_sponsor(edit db, tx, (event_id, bid.business_id), :ordinary)
   }
 }
 
@@ -81,6 +89,9 @@ export mutation release(
   key = decided_offer(db, staff, seen, business_id, tx.now)
   if not db.sponsorships.has(key) { fail calls.invalid("That business isn't a sponsor.") }
   db.sponsorships.remove(key)
+
+  Contest { event_id, trade_id, .. } = seen.value
+  if db.opening(event_id, trade_id) is :open { db.passed_up.remove((trade_id, event_id)) }
 }
 
 // Each new sponsorship is for this event, and is in the business's trade, which nobody has taken.
@@ -110,6 +121,14 @@ fn add_sponsor(edit db: State, tx: Tx, key: OfferKey, kind: Kind) {
   if db.sponsorships.has(key) { fail calls.invalid("That offer has already been accepted.") }
   check_room(db, key.0, trade_id, kind)
   db.sponsorships.put(key, Sponsorship { trade_id, kind, accepted_by: tx.user_id })
+}
+
+// A trade's first sponsor rules out the other kind of offer. The report needs what that came to.
+fn record_passed_up(edit db: State, current: Contest, chosen: Kind) {
+  key: ContestKey = (current.trade_id, current.event_id)
+  if db.passed_up.has(key) { return }
+  other = if chosen is :exclusive { Kind.ordinary } else { Kind.exclusive }
+  db.passed_up.put(key, Private("fundraisers", current.comparison.raised_by(other)))
 }
 
 fn check_room(db: State, event_id: Str, trade_id: Str, kind: Kind) {

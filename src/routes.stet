@@ -11,6 +11,7 @@ import ./events
 import ./offers
 import ./people
 import ./profile
+import ./report
 import ./reset
 import ./state { database }
 import ./trades
@@ -33,6 +34,7 @@ pub fn add(edit router: backend.Router) {
   offers.add_routes(edit router)
   people.add_routes(edit router)
   profile.add_routes(edit router)
+  report.add_routes(edit router)
   reset.add_routes(edit router)
   trades.add_routes(edit router)
   backend.add_sign_out(edit router, database)

@@ -41,6 +41,12 @@ pub fn sponsor_changes_allowed(before: State, after: State, tx: Tx) -> Bool {
   })
 }
 
+pub fn passed_up_changes_allowed(before: State, after: State, tx: Tx) -> Bool {
+  after.passed_up.all_changes(before.passed_up, (_, was, figure) => {
+    is_by_fundraiser(tx) and (was is none or figure is none)
+  })
+}
+
 pub fn accepted_offers_are_fixed(before: State, after: State) -> Bool {
   after.offers.all_changes(before.offers, (key, _, _) => not after.sponsorships.has(key))
 }

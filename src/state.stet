@@ -1,6 +1,7 @@
 // What the server saves, and the rules that it follows. Rows are held in memory, and each change is
 // synced to a log on disk before the reply is sent.
 import server/members
+import server/private_rows { Private }
 import server/saved_state
 import server/store
 import ./business { Business, BusinessIndexes, TradeIndexes, TradeName }
@@ -8,7 +9,7 @@ import ./event { Event }
 import ./offer { Offer, OfferKey, Status }
 import ./roles { Role }
 import ./rules
-import ./sponsorship { Opening, Sponsorships }
+import ./sponsorship { ContestKey, Opening, Sponsorships }
 
 // A form shows the message that follows each `where`.
 pub type UserName = Text
@@ -27,6 +28,10 @@ pub type State {
 
   pub offers: store.Table<OfferKey, Offer> = store.Table(),
   pub sponsorships: Sponsorships = store.Table(),
+
+  // For each contest that has a sponsor, what the other kind of offer came to when the first was
+  // accepted. It's saved, since those offers can be withdrawn later. Only fundraisers may read it.
+  pub passed_up: store.Table<ContestKey, Private<Int>> = store.Table(),
 }
 
 pub State is store.Tables
@@ -73,7 +78,15 @@ pub State is saved_state.Stored {
   // nothing is saved. Each `proved require` shows that no change breaks its rule.
   fn rules(before: State, after: State, edit tx: saved_state.Tx) {
     // A new table won't compile until it's listed here, as a reminder to give it a rule.
-    State { names: _, trades: _, events: _, businesses: _, offers: _, sponsorships: _ } = after
+    State {
+      names: _,
+      trades: _,
+      events: _,
+      businesses: _,
+      offers: _,
+      sponsorships: _,
+      passed_up: _,
+    } = after
 
     kept_names = tx.keeps_rule(
       "only a fundraiser can set someone else's name",
@@ -122,6 +135,12 @@ pub State is saved_state.Stored {
       rules.sponsors_keep_trades(before, after, tx.now),
     )
     proved require kept_sponsors_trades
+
+    kept_passed_up = tx.keeps_rule(
+      "only a fundraiser records what was passed up, and it isn't rewritten",
+      rules.passed_up_changes_allowed(before, after, tx),
+    )
+    proved require kept_passed_up
 
     kept_history = tx.keeps_rule(
       "nothing about an event changes once it's over or canceled",

@@ -32,6 +32,7 @@ fn sample_state() -> State {
   sample.offers.insert(("fair", "rye"), offer_by("rye"))
   sample.offers.insert(("fair", "tort"), offer_by("tort"))
   sponsor(edit sample, "tort", "law", :exclusive)
+  sample.passed_up.insert(("law", "fair"), Private("fundraisers", 100))
   sample
 }
 
@@ -119,4 +120,11 @@ test "an exclusive sponsor never shares an event with another from its trade" (
   })
 
   expect can_share == (first is :ordinary and second is :ordinary)
+}
+
+test "only a fundraiser records what was passed up, and it isn't rewritten" {
+  figure = Private("fundraisers", 5)
+  expect is_allowed("fay", db => db.passed_up.put(("baking", "fair"), figure))
+  expect not is_allowed("rye", db => db.passed_up.put(("baking", "fair"), figure))
+  expect not is_allowed("fay", db => db.passed_up.put(("law", "fair"), figure))
 }

@@ -9,6 +9,7 @@ import ./event_forms
 import ./event_screen
 import ./home_screen
 import ./people_screen
+import ./report_screen
 import ./reset_screens
 import ./sign_in { SignInForm }
 import ./trades_screen

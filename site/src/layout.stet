@@ -39,6 +39,10 @@ pub view Shell(children: view()) in Layout {
           "Events"
         </a>
         if @is_fundraiser {
+          <a href="/report" aria-current={if @section == "report" { "page" }}>
+            <Icon name={icons.scale}/>
+            "Does it pay?"
+          </a>
           <a href="/businesses" aria-current={if @section == "businesses" { "page" }}>
             <Icon name={icons.store}/>
             "Businesses"

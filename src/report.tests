@@ -1,0 +1,79 @@
+import calls { Seen }
+import test_tabs { css }
+import server/scenarios
+import ./account { signed_in }
+import ./board
+import ./decisions { accepting, fair_with_two_bakeries, release_sponsor }
+import ./desk { bidder }
+import ./events { post_event }
+import ./main { play }
+import ./offers
+import ./terms { Terms }
+
+test "the report sets what each decision raised against what it passed up"
+    with scenarios, test_tabs {
+  play(() => {
+    (admin, (fair, _), gala) = (signed_in("admin"), fair_with_two_bakeries(), post_event("Gala"))
+    _ = bidder(fair, "Sue", "Law", ordinary: 300, exclusive: 350)
+    _ = bidder(fair, "Tort", "Law", ordinary: 250)
+    _ = bidder(fair, "Writ", "Law", ordinary: 7)         // This one is never accepted.
+    _ = bidder(fair, "Safe", "Insurance", ordinary: 80)  // Nobody here asked to be exclusive.
+    _ = bidder(gala, "Tart", "Baking", exclusive: 100)
+    _ = bidder(gala, "Pie", "Baking", ordinary: 130)
+    for name in ["Sue", "Tort", "Safe"] { admin.send(accepting(admin, fair, name, :ordinary)) }
+    admin.send(accepting(admin, fair, "Rye", :exclusive))
+    admin.send(accepting(admin, gala, "Tart", :exclusive))
+
+    tab = admin.open_tab("/report")
+    expect tab.has_text(css(".verdict"), "Yes. Exclusive deals have raised $370 more")
+    expect tab.texts(css(".tallies .badge")) == ["2 times", "1 time"]
+    expect tab.texts(css(".tallies .bars b")) == ["$1,000", "$630", "$350", "$550"]
+    expect tab.texts(css(".trade-tallies h3")) == ["Baking", "Law"]
+    expect tab.texts(css(".trade-tallies .bars b")) == ["$1,000", "$630", "$350", "$550"]
+    expect tab.texts(css(".trade-tallies small"))
+      == ["Exclusivity is worth +$370", "Exclusivity is worth -$200"]
+    expect tab.attribute(css(".trade-tallies li:last-of-type .fill.ordinary"), "style")
+      == "width: 55%;"
+    expect tab.texts(css("tbody tr > *")).chunks(7).map(cells => cells.join(" | ")) == [
+      "Fair | Mar 3, 2027 | Baking | Went exclusive | $900 | $500 | +$400",
+      "Fair | Mar 3, 2027 | Law | Stayed open | $550 | $350 | +$200",
+      "Gala | Mar 3, 2027 | Baking | Went exclusive | $100 | $130 | -$30",
+    ]
+  })
+}
+
+test "a bad deal still counts as one after the rival it shut out withdraws"
+    with scenarios, test_tabs {
+  play(() => {
+    (admin, (fair, rye)) = (signed_in("admin"), fair_with_two_bakeries())
+    admin.send(accepting(admin, fair, "Bun", :exclusive))
+    rye.send(Server.offers.withdraw(fair, Seen.of(Terms { ordinary: 300, exclusive: 900 })))
+    expect admin.open_tab("/report")
+      .has_text(css(".verdict"), "No. Exclusive deals have raised $100 less")
+  })
+}
+
+test "a deal doesn't count once it's released, or its event is canceled" with scenarios, test_tabs {
+  play(() => {
+    (admin, (fair, _)) = (signed_in("admin"), fair_with_two_bakeries())
+    admin.send(accepting(admin, fair, "Rye", :exclusive))
+    if each(true, false) {
+      release_sponsor(admin, fair, "Rye")
+    } else {
+      admin.send(Server.events.cancel(Seen.of(admin.send(Server.board.event(fair)).listing)))
+    }
+
+    tab = admin.open_tab("/report")
+    expect tab.has_text(css(".verdict"), "too soon to say") and tab.count(css(".bars")) == 0
+  })
+}
+
+test "staying open still counts while one of the trade's sponsors is left" with scenarios {
+  play(() => {
+    (admin, (fair, _)) = (signed_in("admin"), fair_with_two_bakeries())
+    for name in ["Rye", "Bun"] { admin.send(accepting(admin, fair, name, :ordinary)) }
+    release_sponsor(admin, fair, "Rye")
+    expect admin.send(Server.report.exclusivity()).stayed_open
+      == Tally { count: 1, exclusive: 900, ordinary: 200 }
+  })
+}
