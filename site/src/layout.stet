@@ -26,7 +26,6 @@ pub view Narrow(children: view()) in Layout { <main class="flow narrow">children
 pub view Shell(children: view()) in Layout {
   live name = await Server.account.my_name()
   live is_fundraiser = await Server.account.is_fundraiser()
-  live section = router.segments().first() else "events"
 
   task live { await Server.follow_changes() }
 
@@ -34,23 +33,19 @@ pub view Shell(children: view()) in Layout {
     <header>
       <a class="brand" href="/"><Icon name={icons.croissant}/>"The Only Bakery Sponsor"</a>
       <nav>
-        <a href="/" aria-current={if @section == "events" { "page" }}>
-          <Icon name={icons.calendar_heart}/>
-          "Events"
-        </a>
+        <NavLink section="events" href="/"><Icon name={icons.calendar_heart}/>"Events"</NavLink>
         if @is_fundraiser {
-          <a href="/report" aria-current={if @section == "report" { "page" }}>
-            <Icon name={icons.scale}/>
-            "Does it pay?"
-          </a>
-          <a href="/businesses" aria-current={if @section == "businesses" { "page" }}>
-            <Icon name={icons.store}/>
-            "Businesses"
-          </a>
-          <a href="/people" aria-current={if @section == "people" { "page" }}>
-            <Icon name={icons.users}/>
-            "People"
-          </a>
+          <NavLink section="report" href="/report">
+            <Icon name={icons.scale}/>"Does it pay?"
+          </NavLink>
+          <NavLink section="businesses" href="/businesses">
+            <Icon name={icons.store}/>"Businesses"
+          </NavLink>
+          <NavLink section="people" href="/people"><Icon name={icons.users}/>"People"</NavLink>
+        } else {
+          <NavLink section="offers" href="/offers">
+            <Icon name={icons.hand_coins}/>"Your offers"
+          </NavLink>
         }
       </nav>
       <div class="row">
@@ -62,6 +57,15 @@ pub view Shell(children: view()) in Layout {
   </div>
   <dialog.ConfirmDialog/>
   <toasts.ToastList/>
+}
+
+// `section` is how the addresses under this link begin.
+view NavLink(section: Str, children: view(), ...a) {
+  live current = router.segments().first() else "events"
+
+  <a aria-current={if @current == section { "page" }} ...>
+    children()
+  </a>
 }
 
 // An input and its label. If what's typed is refused, Stet puts the reason after the label, inside
