@@ -126,3 +126,14 @@ fieldset[name=code] { display: contents }
 @media (min-width: 48rem) {
   .trade-tallies > li { grid-template-columns: 15rem minmax(0, 1fr) }
 }
+
+/* ## The welcome screen */
+
+.welcome { display: grid; gap: 2rem 5rem; max-width: 66rem; margin-inline: auto; padding: 2rem 1.25rem }
+.welcome .brand { color: var(--primary-text) }
+
+@media (min-width: 56rem) {
+  .welcome { grid-template-columns: minmax(0, 1fr) 24rem; padding-top: 16vh }
+  .welcome h1 { font-size: 3rem }
+  .welcome .sign-in { grid-row: span 2; align-self: center }
+}
