@@ -19,16 +19,18 @@ body::before {
   background: repeating-linear-gradient(90deg, #9a3412 0 28px, #f6e3c5 28px 56px);
 }
 .shell { min-height: calc(100dvh - 8px) }
-.brand { font-family: var(--font-heading); font-size: 1.2rem }
+.brand { font-family: var(--font-heading); font-size: clamp(.95rem, 4vw, 1.2rem); line-height: 1.1 }
 .account-link { text-decoration: none }
 main { overflow-wrap: anywhere }
-h1 { font-size: 2rem; line-height: 1.15 }
-h2 { font-size: 1.35rem }
+h1 { font-size: clamp(1.6rem, 6vw, 2rem); line-height: 1.15 }
+h2 { font-family: var(--font-heading); font-size: 1.4rem }
 
 /* ## Forms */
 
 .short { width: 100%; max-width: 38rem }
 .pair { display: grid; grid-template-columns: repeat(auto-fit, minmax(13rem, 1fr)); gap: 1rem }
+
+.people { align-items: start }
 
 .sign-in { width: 100%; max-width: 24rem; margin-inline: auto }
 .signed-out { visibility: hidden }
@@ -49,7 +51,8 @@ fieldset[name=code] { display: contents }
 .event-card:hover { border-color: var(--primary) }
 .event-card h2 a { color: inherit; text-decoration: none }
 .event-card h2 a::after { content: ""; position: absolute; inset: 0 }
-.event-heading { display: flex; align-items: center; gap: 1rem }
+.event-heading { display: flex; align-items: center; gap: 1rem; margin-inline-end: auto }
+.event-heading p { margin-block: .2rem 0 }
 .event-foot {
   display: flex;
   flex-wrap: wrap;
@@ -62,8 +65,9 @@ fieldset[name=code] { display: contents }
 }
 .event-foot:empty { display: none }
 .event-foot .track { flex-basis: 100%; height: .45rem }
-.excerpt { display: -webkit-box; -webkit-box-orient: vertical; -webkit-line-clamp: 2; overflow: hidden }
+.excerpt { margin: 0; display: -webkit-box; -webkit-box-orient: vertical; -webkit-line-clamp: 2; overflow: hidden }
 .excerpt:empty { display: none }
+.about, .stats { margin-block-end: 1rem }
 .about { max-width: 46rem; white-space: pre-line }
 
 .date-tile {
@@ -99,10 +103,13 @@ fieldset[name=code] { display: contents }
 .fill { height: 100%; border-radius: 1rem; background: var(--kind, var(--primary)); print-color-adjust: exact }
 
 .contest { display: grid; grid-template-columns: minmax(0, 1fr); align-items: start; gap: 1rem 2.5rem }
+.contest > * { margin-block: 0 }
 .contest .primary { height: auto; padding-block: .5rem; white-space: normal }
 .advice { padding: .6rem .8rem; border-radius: var(--radius); background: var(--kind-soft); color: var(--kind-text) }
 .amount.agreed { color: var(--foreground); font-weight: 700 }
-.accept { margin-inline-start: .5rem }
+.amount.declined { text-decoration: line-through }
+.accept { margin-inline-end: .4rem }
+.accept + .amount { display: inline-block; min-width: 3.2rem }
 .bidder { display: grid; justify-items: start; gap: .15rem; padding-block: .35rem }
 .bidder small { font-weight: 400 }
 

@@ -42,7 +42,7 @@ test "each trade's offers are compared by themselves" with scenarios, test_tabs 
     expect tab.texts(css(".contest h2")) == ["Baking", "Insurance", "Law"]
     expect tab.texts(css(".bars b")) == ["$800", "$400", "$900", "$1,200", "$500", "$500"]
     expect tab.texts(css(".advice")) == [
-      "Recommended: the exclusive offer, which raises $400 more.",
+      "Recommended: the best exclusive offer, which raises $400 more.",
       "Recommended: ordinary sponsors, who raise $300 more.",
       "Recommended: ordinary sponsors, since it's a tie.",
     ]

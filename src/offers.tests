@@ -106,7 +106,7 @@ test "a business makes an offer, changes it and withdraws it" with scenarios, te
     tab.type("Exclusive amount", "300")
     tab.click("Send offer")
     expect tab.has_text(css("form"), "has to be larger than the ordinary one.")
-    tab.type("Exclusive amount", "1200")
+    tab.type("Exclusive amount", "1,200")
     tab.set_network(each(:ok, :lost_reply(1)))
     tab.click("Send offer")
     wait(30s)

@@ -9,7 +9,7 @@ pub fn recommendation(contest: Contest) -> Text {
   if contest.bids.all(bid => bid.status is :declined) {
     "Every offer from this trade has been declined."
   } else if compared.recommended is :exclusive {
-    "Recommended: the exclusive offer, which raises {gap} more."
+    "Recommended: the best exclusive offer, which raises {gap} more."
   } else if compared.best_exclusive == 0 {
     "Recommended: ordinary sponsors. Nobody has asked to be the only one."
   } else if compared.best_exclusive == compared.ordinary_total {

@@ -28,8 +28,8 @@ fn Row.new(bid: Bid) -> Row {
 pub view BidTable(contest: Contest, is_upcoming: Bool, on.choose: Choice) {
   live columns = [
     data_table.column("name", "Business", cell_class: "wrap"),
-    data_table.column("ordinary", "Ordinary", width: 150),
-    data_table.column("exclusive", "Exclusive", width: 150),
+    data_table.column("ordinary", "Ordinary", width: 170),
+    data_table.column("exclusive", "Exclusive", width: 170),
     data_table.actions_column("Actions", width: 110),
   ]
   live rows = contest.bids.map(bid => Row(bid))
@@ -63,9 +63,6 @@ view AmountCell(bid: Bid, kind: Kind, is_upcoming: Bool, on.choose: Choice) {
   offered = if kind is :exclusive { bid.terms.exclusive } else { bid.terms.ordinary }
   is_acceptable = is_upcoming and bid.acceptable.has(kind)
 
-  <span class="amount" class.agreed={bid.status == :accepted(kind)} class.muted={not is_acceptable}>
-    {dollars_or_dash(offered)}
-  </span>
   if is_acceptable and offered is some(amount) {
     <button
       class="small accept"
@@ -75,6 +72,14 @@ view AmountCell(bid: Bid, kind: Kind, is_upcoming: Bool, on.choose: Choice) {
       "Accept"
     </button>
   }
+  <span
+    class="amount"
+    class.declined={bid.status is :declined and offered is not none}
+    class.agreed={bid.status == :accepted(kind)}
+    class.muted={not is_acceptable}
+  >
+    {dollars_or_dash(offered)}
+  </span>
 }
 
 view OtherChoice(bid: Bid, on.choose: Choice) {

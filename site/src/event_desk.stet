@@ -25,7 +25,7 @@ view Stats(listing: Listing, totals: Totals) {
     <div>
       <dt>"Raised"</dt>
       <dd>{dollars(totals.raised)}</dd>
-      if listing.details.goal is some(goal) { <dd>"of a {dollars(goal)} goal"</dd> }
+      if listing.details.goal is some(goal) { <dd>"toward a goal of {dollars(goal)}"</dd> }
     </div>
     <div><dt>"Sponsors"</dt><dd>"{totals.sponsors}"</dd></div>
     if listing.stage is :upcoming {

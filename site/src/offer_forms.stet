@@ -1,6 +1,7 @@
 // The forms that make an offer and revise one.
 import editing { Draft }
 import icons { Icon }
+import widgets/toasts
 import ../../src/offers
 import ../../src/sponsorship { Opening }
 import ../../src/terms { Terms }
@@ -9,7 +10,14 @@ import ./layout { Field }
 pub view NewOfferForm(event_id: Text, opening: Opening) {
   var draft = Draft<Terms>.blank()
 
-  <form edits={edit @draft} key={event_id} on.submit={await Server.offers.make(event_id, form)}>
+  <form
+    edits={edit @draft}
+    key={event_id}
+    on.submit={
+      await Server.offers.make(event_id, form)
+      toasts.show("Thank you. Your offer has been sent.", kind: :success)
+    }
+  >
     <OfferFields terms={edit @draft} has_exclusive={opening is :open}/>
     <footer><button class="primary">"Send offer"</button></footer>
   </form>

@@ -10,10 +10,15 @@ view PeopleScreen() at "/people" in Shell {
 
   <title>"People"</title>
   <h1>"People"</h1>
-  <ul class="list">
-    for person in @everyone { <PersonRow person={person} is_admin={@is_admin}/> }
-  </ul>
-  <h2>"Invite someone"</h2>
+  <div class="columns people">
+    <ul class="list wide">
+      for person in @everyone { <PersonRow person={person} is_admin={@is_admin}/> }
+    </ul>
+    <InviteForm is_admin={@is_admin}/>
+  </div>
+}
+
+view InviteForm(is_admin: Bool) {
   <form
     class="card"
     on.submit={
@@ -21,17 +26,18 @@ view PeopleScreen() at "/people" in Shell {
       form.reset()
     }
   >
+    <h2>"Invite someone"</h2>
     <Field label="Their name" name="name" required autocomplete="off"/>
     <Field label="Their email" name="email" type="email" required autocomplete="off"/>
     <label>
       "Their role"
       <select name="role">
-        for role in Role.all.filter(it => @is_admin or it is :business) key role {
+        for role in Role.all.filter(it => is_admin or it is :business) key role {
           <option value={role}>{role.name}</option>
         }
       </select>
     </label>
-    if @is_admin {
+    if is_admin {
       <p class="muted">"An admin can demote or disable any other admin, including you."</p>
     }
     <button class="primary">"Invite"</button>
@@ -48,7 +54,8 @@ view PersonRow(person: Person, is_admin: Bool) {
       </small>
     </div>
     if person.may_change {
-      for role in Role.all.filter(it => is_admin and it != person.role) key role {
+      for role in Role.all.filter(it => is_admin and not person.has_business and it != person.role)
+          key role {
         <button
           aria-label="Make {person.email} {role.name}"
           on.click={await Server.people.set_role(person.id, role)}
