@@ -6,6 +6,7 @@ import server/private_rows { Private }
 import ./access
 import ./contest { Contest }
 import ./offer { OfferKey }
+import ./offer_mail
 import ./sponsorship { ContestKey, Sponsorship }
 import ./state { State }
 import ./terms { Kind }
@@ -35,6 +36,7 @@ export mutation accept(
 
   record_passed_up(edit db, current, kind)
   add_sponsor(edit db, tx, (event_id, business_id), kind)
+  offer_mail.queue_for_decision(db, edit tx, current)
 }
 
 // Accepts each ordinary offer that's waiting, in one change.
@@ -59,6 +61,8 @@ export mutation accept_all_ordinary(
 
     add_sponsor(edit db, tx, (event_id, bid.business_id), :ordinary)
   }
+
+  offer_mail.queue_for_decision(db, edit tx, current)
 }
 
 // A declined offer is left out of the comparison, until it's reconsidered or revised.
@@ -70,12 +74,15 @@ export mutation set_declined(
   business_id: Text,
   is_declined: Bool,
 ) {
-  key = decided_offer(db, staff, seen, business_id, tx.now)
+  _ = access.upcoming_event(db, seen.value.event_id, tx.now)
+  current = unchanged(db, staff, seen)
+  key: OfferKey = (seen.value.event_id, bid_in(current, business_id).business_id)
   if db.sponsorships.has(key) {
     fail calls.invalid("That offer was accepted. Release it first.")
   }
 
   _ = db.offers.update(key, saved => { saved.is_declined = is_declined })
+  offer_mail.queue_for_decision(db, edit tx, current)
 }
 
 // Undoes an acceptance. The offer is then waiting again.
@@ -86,12 +93,15 @@ export mutation release(
   seen: Seen<Contest>,
   business_id: Text,
 ) {
-  key = decided_offer(db, staff, seen, business_id, tx.now)
+  _ = access.upcoming_event(db, seen.value.event_id, tx.now)
+  current = unchanged(db, staff, seen)
+  key: OfferKey = (seen.value.event_id, bid_in(current, business_id).business_id)
   if not db.sponsorships.has(key) { fail calls.invalid("That business isn't a sponsor.") }
   db.sponsorships.remove(key)
 
   Contest { event_id, trade_id, .. } = seen.value
   if db.opening(event_id, trade_id) is :open { db.passed_up.remove((trade_id, event_id)) }
+  offer_mail.queue_for_decision(db, edit tx, current)
 }
 
 // Each new sponsorship is for this event, and is in the business's trade, which nobody has taken.
@@ -141,18 +151,6 @@ fn check_room(db: State, event_id: Str, trade_id: Str, kind: Kind) {
   }
 
   fail calls.invalid("This trade already has a sponsor, so nobody else can be its only one.")
-}
-
-fn decided_offer(
-  db: State,
-  staff: Staff,
-  seen: Seen<Contest>,
-  business_id: Str,
-  now: Moment,
-) -> OfferKey {
-  _ = access.upcoming_event(db, seen.value.event_id, now)
-  _ = bid_in(unchanged(db, staff, seen), business_id)
-  (seen.value.event_id, business_id)
 }
 
 // Returns the contest as it's saved, if that's just as the fundraiser saw it.

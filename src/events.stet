@@ -3,6 +3,7 @@ import calls { Edit, Seen }
 import server/backend { ServerZone, Staff, Tx }
 import ./access
 import ./event { Details, Event, Listing }
+import ./offer_mail
 import ./state { State }
 
 export mutation post(
@@ -25,8 +26,10 @@ export mutation update(
   id: Text,
   change: Edit<Details>,
 ) -> Details {
-  details = change.over(access.upcoming_event(db, id, tx.now).details)
+  earlier = access.upcoming_event(db, id, tx.now).details
+  details = change.over(earlier)
   db.events.put(id, scheduled(details, zone, tx.now))
+  if details.date != earlier.date { offer_mail.queue_for_event(db, edit tx, id, is_moved: true) }
   details
 }
 
@@ -35,6 +38,7 @@ export mutation cancel(_: Staff, edit db: State, edit tx: Tx, seen: Seen<Listing
   saved = access.upcoming_event(db, id, tx.now)
   seen.check_unchanged(saved.listing(id, tx.now))
   db.events.put(id, Event { ..saved, is_canceled: true })
+  offer_mail.queue_for_event(db, edit tx, id)
 }
 
 fn scheduled(details: Details, zone: ServerZone, now: Moment) -> Event {

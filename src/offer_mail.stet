@@ -1,0 +1,86 @@
+// Mails a business when there's news of its offer. A mail never has an amount in it.
+import error
+import json { Json }
+import smtp
+import server/backend { Tx }
+import server/jobs
+import server/mail
+import ./contest { Contest }
+import ./mail_settings { Mailer }
+import ./offer { Status }
+import ./state { database, State }
+
+// A mail is written as it's sent, so one that was held up doesn't bring old news.
+data Notice { event_id: Text, business_id: Text, is_moved: Bool = false }
+Notice is Json { is_saved = true }
+
+data Notices {}
+
+Notices is jobs.Queue {
+  name = "offer_notices"
+  Value = Notice
+}
+
+// Call this after a decision, with the contest as it was before.
+pub fn queue_for_decision(db: State, edit tx: Tx, before: Contest) {
+  for bid in before.bids {
+    if db.status((before.event_id, bid.business_id), before.trade_id) == bid.status { continue }
+    notice = Notice { event_id: before.event_id, business_id: bid.business_id }
+    Notices {}.add(edit tx, before.event_id, notice)
+  }
+}
+
+// Tells everyone who has made an offer that the event has been canceled, or moved to another day.
+pub fn queue_for_event(db: State, edit tx: Tx, event_id: Str, is_moved: Bool = false) {
+  for key in db.offers.all().under(event_id).keys() {
+    Notices {}.add(edit tx, event_id, Notice { event_id, business_id: key.1, is_moved })
+  }
+}
+
+// Runs until the server stops. `account_mail.send_links` logs what's wrong with the settings.
+pub fn send_queued() {
+  mailer = mail_settings.mailer() catch _ { return }
+  site_url = mail_settings.site_url() catch _ { return }
+  Notices {}.run_calls(database, :one_peer, job => send(mailer, site_url, job.value))
+}
+
+// If this fails, it's called again later.
+fn send(mailer: Mailer, site_url: Href, notice: Notice) {
+  member = database.members().get(notice.business_id) else return
+  if member.disabled { return }
+  address =
+    smtp.Address.parse_international(member.name) else fail jobs.give_up(error.other("bad address"))
+  (title, news) = write(database.state(), notice)
+  link: Href = "{site_url}/events/{notice.event_id}"
+  message = smtp.Mail {
+    sender: smtp.Mailbox { name: "", address: mailer.sender },
+    to: [smtp.Mailbox { name: "", address }],
+    subject: "News of your sponsorship offer",
+    text: "{title}: {news}\n\n{link}\n",
+  }
+
+  with mail.Transport = mailer.relay { jobs.require_sent(mail.try_send("", message)) }
+}
+
+// Returns the event's title, and the news.
+fn write(db: State, notice: Notice) -> (Text, Text) {
+  event = db.events.get(notice.event_id) else panic("events are never removed")
+  business = db.businesses.get(notice.business_id) else panic("businesses are never removed")
+  news: Text = if event.is_canceled {
+    "We're sorry to say that this event has been canceled."
+  } else if notice.is_moved {
+    "This event has moved to {event.details.date}."
+  } else {
+    status_news(db.status((notice.event_id, notice.business_id), business.trade_id))
+  }
+
+  (event.details.title, news)
+}
+
+table status_news(status: Status) -> Str {
+  :accepted(:exclusive) => "Thank you! You're the only sponsor from your trade."
+  :accepted(:ordinary)  => "Thank you! We've accepted your ordinary offer."
+  :declined             => "Thank you for your offer, but we've declined it."
+  :shut_out             => "Another business is now the only sponsor from your trade."
+  :waiting              => "Your offer is waiting for a decision again. You aren't a sponsor for now."
+}
