@@ -7,7 +7,8 @@ import ./access
 import ./contest { Contest }
 import ./offer { OfferKey }
 import ./offer_mail
-import ./sponsorship { ContestKey, Sponsorship }
+import ./sponsors
+import ./sponsorship { ContestKey }
 import ./state { State }
 import ./terms { Kind }
 
@@ -23,7 +24,7 @@ export mutation accept(
   _ = access.upcoming_event(db, event_id, tx.now)
 
   // This comes before `unchanged`, so that whoever loses a race is told just what happened.
-  check_room(db, event_id, trade_id, kind)
+  sponsors.check_room(db, event_id, trade_id, kind)
   current = unchanged(db, staff, seen)
   bid = bid_in(current, business_id)
   if bid.status is :declined {
@@ -35,7 +36,7 @@ export mutation accept(
   }
 
   record_passed_up(edit db, current, kind)
-  add_sponsor(edit db, tx, (event_id, business_id), kind)
+  sponsors.add(edit db, tx, (event_id, business_id), trade_id, kind)
   offer_mail.queue_for_decision(db, edit tx, current)
 }
 
@@ -48,7 +49,7 @@ export mutation accept_all_ordinary(
 ) {
   Contest { event_id, trade_id, .. } = seen.value
   _ = access.upcoming_event(db, event_id, tx.now)
-  check_room(db, event_id, trade_id, :ordinary)
+  sponsors.check_room(db, event_id, trade_id, :ordinary)
   current = unchanged(db, staff, seen)
   waiting = current.bids.filter(bid => bid.acceptable.has(:ordinary))
   if waiting.is_empty() {
@@ -56,12 +57,7 @@ export mutation accept_all_ordinary(
   }
 
   record_passed_up(edit db, current, :ordinary)
-  for bid in waiting {
-    invariant has_only_gained_sharers(old db, db, event_id)
-
-    add_sponsor(edit db, tx, (event_id, bid.business_id), :ordinary)
-  }
-
+  sponsors.add_ordinary(edit db, tx, event_id, trade_id, waiting.map(bid => bid.business_id))
   offer_mail.queue_for_decision(db, edit tx, current)
 }
 
@@ -104,53 +100,12 @@ export mutation release(
   offer_mail.queue_for_decision(db, edit tx, current)
 }
 
-// Each new sponsorship is for this event, and is in the business's trade, which nobody has taken.
-spec fn has_only_gained_sharers(before: State, after: State, event_id: Str) -> Bool {
-  every key: OfferKey {
-    identical(after.sponsorships.row(key), before.sponsorships.row(key))
-      or (key.0 == event_id
-        and after.sponsorships.row(key) is some(added)
-        and added.trade_id == after.businesses.row(key.1)?.trade_id
-        and after.sponsorships.rows_with(it => it.exclusive, (added.trade_id, key.0)).size() == 0)
-  }
-}
-
-fn add_sponsor(edit db: State, tx: Tx, key: OfferKey, kind: Kind) {
-  // If the new sponsor has a rival at the event, then neither of them is exclusive. Unlike the rule
-  // and the check, this doesn't rely on the table's indexes.
-  claim every rival_id: Text {
-    if succeeds
-        and rival_id != key.1
-        and db.sponsorships.row((key.0, rival_id)) is some(rival)
-        and rival.trade_id == db.businesses.row(key.1)?.trade_id {
-      rival.kind is :ordinary and db.sponsorships.row(key)?.kind == :ordinary
-    }
-  }
-
-  trade_id = access.business(db, key.1).trade_id
-  if db.sponsorships.has(key) { fail calls.invalid("That offer has already been accepted.") }
-  check_room(db, key.0, trade_id, kind)
-  db.sponsorships.put(key, Sponsorship { trade_id, kind, accepted_by: tx.user_id })
-}
-
 // A trade's first sponsor rules out the other kind of offer. The report needs what that came to.
 fn record_passed_up(edit db: State, current: Contest, chosen: Kind) {
   key: ContestKey = (current.trade_id, current.event_id)
   if db.passed_up.has(key) { return }
   other = if chosen is :exclusive { Kind.ordinary } else { Kind.exclusive }
   db.passed_up.put(key, Private("fundraisers", current.comparison.raised_by(other)))
-}
-
-fn check_room(db: State, event_id: Str, trade_id: Str, kind: Kind) {
-  opening = db.opening(event_id, trade_id)
-  if opening.admits(kind) { return }
-  if opening is :taken {
-    fail calls.invalid(
-      "This trade already has an exclusive sponsor, so nobody else can be accepted."
-    )
-  }
-
-  fail calls.invalid("This trade already has a sponsor, so nobody else can be its only one.")
 }
 
 // Returns the contest as it's saved, if that's just as the fundraiser saw it.
