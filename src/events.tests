@@ -3,7 +3,7 @@ import time
 import server/scenarios { wait }
 import ./account { joined, signed_in }
 import ./event { Title }
-import ./main { play }
+import ./main { play, play_in_zone }
 import ./board
 
 // A scene starts on 2027-03-01.
@@ -91,5 +91,15 @@ test "an edit or a cancellation from a screen that's out of date is refused" wit
     expect admin.send(Server.events.update(id, Edit.of(fair, details_for("Ball")))) fails _
     expect admin.send(Server.events.cancel(Seen.of(seen))) fails e and e.code == "changed_elsewhere"
     expect admin.send(Server.board.event(id)).listing.details.title == "Gala"
+  })
+}
+
+test "an event's day is the charity's, and not UTC's" with scenarios {
+  // The scene begins at 11 at night on February 28 in Hawaii.
+  play_in_zone("HST10", () => {
+    admin = signed_in("admin")
+    id = admin.send(Server.events.post(details_for("Luau", "2027-02-28")))
+    wait(1h)
+    expect admin.send(Server.board.event(id)).listing.stage is :over
   })
 }
