@@ -3,8 +3,9 @@ import test_tabs { css }
 import server/scenarios { wait }
 import ./account { signed_in }
 import ./businesses { registered }
-import ./decisions { accepting }
-import ./events { post_event }
+import ./decisions { accepting, fair_with_two_bakeries }
+import ./desk { bidder }
+import ./events { details_for, post_event }
 import ./main { play }
 import ./offers
 
@@ -32,5 +33,33 @@ test "a business's offers are listed, with what it has pledged" with scenarios, 
       "Ball | Mar 3, 2027 | Event canceled | $300 | $900 | —",
       "Quiz | Mar 3, 2027 | Not accepted | $300 | $900 | —",
     ]
+  })
+}
+
+test "sponsors are listed exclusive first and then by name, and can't change their offers"
+    with scenarios, test_tabs {
+  play(() => {
+    (admin, (fair, rye)) = (signed_in("admin"), fair_with_two_bakeries())
+    _ = bidder(fair, "Sue", "Law", exclusive: 50)
+    _ = bidder(fair, "Safe", "Insurance", ordinary: 70)
+    for name in ["Rye", "Bun"] { admin.send(accepting(admin, fair, name, :ordinary)) }
+    admin.send(accepting(admin, fair, "Sue", :exclusive))
+
+    tab = rye.open_tab("/events/{fair}")
+    expect tab.texts(css(".sponsors b")) == ["Sue", "Bun", "Rye"]
+    expect tab.texts(css(".sponsors small")) == ["Law", "Baking", "Baking"]
+    expect tab.is_visible("Thank you! Your ordinary amount was accepted.")
+    expect not tab.is_visible("Change offer") and not tab.is_visible("Withdraw")
+  })
+}
+
+test "past events are listed latest first" with scenarios, test_tabs {
+  play(() => {
+    admin = signed_in("admin")
+    _ = admin.send(Server.events.post(details_for("Quiz", "2027-03-02")))
+    _ = admin.send(Server.events.post(details_for("Fair", "2027-03-03")))
+    _ = admin.send(Server.events.post(details_for("Gala", "2027-03-04")))
+    wait(72h)
+    expect admin.open_tab("/?period=past").texts(css(".event-card h2")) == ["Fair", "Quiz"]
   })
 }

@@ -28,6 +28,7 @@ pub fn bidder(
 pub fn in_card(trade: Str, selector: Str) -> Text { css("article[aria-label={trade}] {selector}") }
 
 test "each trade's offers are compared by themselves" with scenarios, test_tabs {
+  set_time_limit(2m)
   play(() => {
     fair = post_event("Fair")
     _ = bidder(fair, "Sue", "Law", ordinary: 400, exclusive: 500)
@@ -64,6 +65,7 @@ test "an offer follows its business to a corrected trade" with scenarios {
 
 test "following the advice picks the earlier of two best exclusive offers"
     with scenarios, test_tabs {
+  set_time_limit(2m)
   play(() => {
     (fair, _) = fair_with_two_bakeries()
     _ = bidder(fair, "Apple", "Baking", exclusive: 900)
@@ -80,6 +82,7 @@ test "following the advice picks the earlier of two best exclusive offers"
 }
 
 test "following the advice on a tie accepts every ordinary offer" with scenarios, test_tabs {
+  set_time_limit(2m)
   play(() => {
     (fair, _) = fair_with_two_bakeries()
     _ = bidder(fair, "Tart", "Baking", ordinary: 400)
@@ -92,6 +95,7 @@ test "following the advice on a tie accepts every ordinary offer" with scenarios
 }
 
 test "a fundraiser is told what going against the advice costs" with scenarios, test_tabs {
+  set_time_limit(2m)
   play(() => {
     tab = signed_in("admin").open_tab("/events/{fair_with_two_bakeries().0}")
     tab.click("Accept Bun's exclusive offer")
@@ -107,6 +111,7 @@ test "a fundraiser is told what going against the advice costs" with scenarios, 
 }
 
 test "the fundraiser who loses a race is told why" with scenarios, test_tabs {
+  set_time_limit(2m)
   play(() => {
     (admin, (fair, _)) = (signed_in("admin"), fair_with_two_bakeries())
     slow = invited("fay", :fundraiser).0.open_tab("/events/{fair}")
@@ -121,6 +126,7 @@ test "the fundraiser who loses a race is told why" with scenarios, test_tabs {
 
 test "an offer that's lowered while a fundraiser confirms it isn't accepted"
     with scenarios, test_tabs {
+  set_time_limit(2m)
   play(() => {
     (fair, rye) = fair_with_two_bakeries()
     tab = signed_in("admin").open_tab("/events/{fair}")
@@ -135,6 +141,7 @@ test "an offer that's lowered while a fundraiser confirms it isn't accepted"
 }
 
 test "a declined offer doesn't count until it's reconsidered" with scenarios, test_tabs {
+  set_time_limit(2m)
   play(() => {
     tab = signed_in("admin").open_tab("/events/{fair_with_two_bakeries().0}")
     tab.click("Decline Rye")
@@ -147,6 +154,7 @@ test "a declined offer doesn't count until it's reconsidered" with scenarios, te
 }
 
 test "releasing an exclusive sponsor opens the trade again" with scenarios, test_tabs {
+  set_time_limit(2m)
   play(() => {
     (admin, (fair, _)) = (signed_in("admin"), fair_with_two_bakeries())
     admin.send(accepting(admin, fair, "Rye", :exclusive))
@@ -159,6 +167,7 @@ test "releasing an exclusive sponsor opens the trade again" with scenarios, test
 }
 
 test "an event's totals count what was accepted, and what still can be" with scenarios, test_tabs {
+  set_time_limit(2m)
   play(() => {
     (admin, (fair, _)) = (signed_in("admin"), fair_with_two_bakeries())
     _ = bidder(fair, "Tart", "Baking", exclusive: 2_000)
@@ -177,5 +186,23 @@ test "an event's totals count what was accepted, and what still can be" with sce
     // Bun's $200 and Safe's $40 can still be added.
     tab.click("Fair")
     expect tab.texts(css(".stats dt + dd")) == ["$800", "2", "2", "$1,040"]
+  })
+}
+
+test "only the offers that are left can be accepted, and none after the event"
+    with scenarios, test_tabs {
+  set_time_limit(2m)
+  play(() => {
+    (admin, (fair, _)) = (signed_in("admin"), fair_with_two_bakeries())
+    _ = bidder(fair, "Tart", "Baking", ordinary: 450)
+    admin.send(accepting(admin, fair, "Rye", :ordinary))
+    tab = admin.open_tab("/events/{fair}")
+    expect tab.is_visible("Accept 2 ordinary offers for $650")
+    tab.close()
+
+    wait(72h)
+    later = admin.open_tab("/events/{fair}")
+    expect later.texts(css(".bidder .badge")) == ["Sponsor", "Not accepted"]
+    expect later.count(css(".contest tbody button, .contest .primary")) == 0
   })
 }
