@@ -67,7 +67,7 @@ fieldset[name=code] { display: contents }
 .event-foot .track { flex-basis: 100%; height: .45rem }
 .excerpt { margin: 0; display: -webkit-box; -webkit-box-orient: vertical; -webkit-line-clamp: 2; overflow: hidden }
 .excerpt:empty { display: none }
-.about, .stats { margin-block-end: 1rem }
+.about, .stats { margin-block-end: 1.75rem }
 .about { max-width: 46rem; white-space: pre-line }
 
 .date-tile {
@@ -108,7 +108,8 @@ fieldset[name=code] { display: contents }
 .advice { padding: .6rem .8rem; border-radius: var(--radius); background: var(--kind-soft); color: var(--kind-text) }
 .amount.agreed { color: var(--foreground); font-weight: 700 }
 .amount.declined { text-decoration: line-through }
-.accept { margin-inline-end: .4rem }
+.accept { margin-inline-end: .4rem; background: var(--kind-soft); color: var(--kind-text) }
+.accept:hover { background: color-mix(in srgb, var(--kind) 28%, transparent) }
 .accept + .amount { display: inline-block; min-width: 3.2rem }
 .bidder { display: grid; justify-items: start; gap: .15rem; padding-block: .35rem }
 .bidder small { font-weight: 400 }

@@ -65,7 +65,7 @@ view AmountCell(bid: Bid, kind: Kind, is_upcoming: Bool, on.choose: Choice) {
 
   if is_acceptable and offered is some(amount) {
     <button
-      class="small accept"
+      class="small accept {kind.name}"
       aria-label="Accept {bid.name}'s {kind.name} offer"
       on.click={on.choose(:accept(bid, kind, amount))}
     >
