@@ -25,7 +25,7 @@ The brief is silent on these. Each says what the app does today.
 - An offer has an ordinary amount, an exclusive amount, or both. If it has both, the exclusive one is larger.
 - Nobody but the business sets its amounts, and nobody changes an offer once it's accepted.
 - A fundraiser never accepts an amount that they haven't been shown.
-- Nothing about an event changes once it's over or canceled.
+- An event's details, offers and sponsors never change once it's over or canceled.
 
 ### The recommendation
 - For every trade, the app compares the best exclusive offer with the sum of the ordinary ones, and recommends the greater.
@@ -53,3 +53,4 @@ The brief is silent on these. Each says what the app does today.
 - A trade with an exclusive sponsor takes no new or revised offers. One with ordinary sponsors takes no new exclusive amounts.
 - The report counts each trade at an event that had an exclusive offer and now has a sponsor, unless the event was canceled. What was passed up is fixed when the trade's first sponsor is accepted.
 - "Raised" means accepted. The app takes no payments.
+- A business is mailed when a fundraiser's decision changes where its offer stands, and when the event is canceled or moves to another day. No mail has an amount in it.
