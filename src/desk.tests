@@ -202,7 +202,7 @@ test "only the offers that are left can be accepted, and none after the event"
 
     wait(72h)
     later = admin.open_tab("/events/{fair}")
-    expect later.texts(css(".bidder .badge")) == ["Sponsor", "Not accepted"]
+    expect later.texts(css(".bidder .badge")) == ["Sponsor", "Not accepted", "Not accepted"]
     expect later.count(css(".contest tbody button, .contest .primary")) == 0
   })
 }
