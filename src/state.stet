@@ -7,6 +7,7 @@ import server/store
 import ./business { Business, BusinessIndexes, TradeIndexes, TradeName }
 import ./event { Event }
 import ./offer { Offer, OfferKey, Status }
+import ./promises
 import ./roles { Role }
 import ./rules
 import ./sponsorship { ContestKey, Opening, Sponsorships }
@@ -37,6 +38,8 @@ pub type State {
 pub State is store.Tables
 
 pub fn State.is_upcoming(self, event_id: Str, now: Moment) -> Bool {
+  claim result == promises.is_to_come(self, event_id, now)
+
   @events.get(event_id) is some(saved) and saved.stage(now) is :upcoming
 }
 
@@ -52,6 +55,11 @@ pub fn State.status(self, key: OfferKey, trade_id: Str) -> Status {
 }
 
 pub fn State.sponsors_upcoming_event(self, business_id: Str, now: Moment) -> Bool {
+  claim result == any event_id: Text {
+    @sponsorships.row((event_id, business_id)) is not none
+      and promises.is_to_come(self, event_id, now)
+  }
+
   sponsored = @sponsorships.all_with_key(it => it.business, business_id).keys()
   sponsored.any(key => @is_upcoming(key.0, now))
 }
@@ -147,6 +155,17 @@ pub State is saved_state.Stored {
       rules.history_is_fixed(before, after, tx.now),
     )
     proved require kept_history
+
+    // These don't rest on the rules above, so they'd catch a slip that a rule shared with a route.
+    if not tx.skips_proof {
+      proved require if promises.exclusives_have_no_rivals(before) {
+        promises.exclusives_have_no_rivals(after)
+      }
+
+      proved require if promises.sponsors_are_in_own_trades(before, tx.now) {
+        promises.sponsors_are_in_own_trades(after, tx.now)
+      }
+    }
   }
 
   // This also runs after every change, and a new release tests it on all the saved rows.

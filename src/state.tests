@@ -109,6 +109,15 @@ test "a sponsor keeps its trade until the event is over" {
   expect not is_allowed("fay", db => db.businesses.put("tort", baker))
 }
 
+test "a sponsor's upcoming event is found among those that are over or canceled" {
+  var db = sample_state()
+  for id in ["canceled", "over"] { sponsor(edit db, "rye", "baking", :ordinary, event_id: id) }
+  expect not db.sponsors_upcoming_event("rye", Moment.epoch())
+  sponsor(edit db, "rye", "baking", :ordinary)
+  expect db.sponsors_upcoming_event("rye", Moment.epoch())
+  expect not db.sponsors_upcoming_event("rye", fair().ends_at)
+}
+
 test "an exclusive sponsor never shares an event with another from its trade" (
   first: Kind,
   second: Kind,
