@@ -25,7 +25,7 @@ The brief is silent on these. Each says what the app does today.
 - An offer has an ordinary amount, an exclusive amount, or both. If it has both, the exclusive one is larger.
 - Nobody but the business sets its amounts, and nobody changes an offer once it's accepted.
 - A fundraiser never accepts an amount that they haven't been shown.
-- An event's details, offers and sponsors never change once it's over or canceled.
+- An event's details, offers, sponsors and figures in the report never change once it's over or canceled.
 
 ### The recommendation
 - For every trade, the app compares the best exclusive offer with the sum of the ordinary ones, and recommends the greater.

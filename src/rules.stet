@@ -76,4 +76,5 @@ pub fn history_is_fixed(before: State, after: State, now: Moment) -> Bool {
       before.sponsorships,
       (key, _, _) => before.is_upcoming(key.0, now),
     )
+    and after.passed_up.all_changes(before.passed_up, (key, _, _) => before.is_upcoming(key.1, now))
 }

@@ -17,7 +17,7 @@ fn sponsor(edit db: State, id: Str, trade_id: Str, kind: Kind, event_id: Str = "
   db.sponsorships.put((event_id, id), Sponsorship { trade_id, kind, accepted_by: "fay" })
 }
 
-// Rye and Bun are bakers, and Rye has made an offer for the fair. Tort is its only lawyer.
+// Rye and Bun are bakers, and Rye has made an offer for the fair. Tort is each event's only lawyer.
 fn sample_state() -> State {
   var sample = State {}
   sample.trades.insert("baking", "Baking")
@@ -30,9 +30,12 @@ fn sample_state() -> State {
   sample.events.insert("over", Event { ..fair(), ends_at: Moment.epoch() })
   sample.events.insert("canceled", Event { ..fair(), is_canceled: true })
   sample.offers.insert(("fair", "rye"), offer_by("rye"))
-  sample.offers.insert(("fair", "tort"), offer_by("tort"))
-  sponsor(edit sample, "tort", "law", :exclusive)
-  sample.passed_up.insert(("law", "fair"), Private("fundraisers", 100))
+  for event_id in ["fair", "over", "canceled"] {
+    sample.offers.insert((event_id, "tort"), offer_by("tort"))
+    sponsor(edit sample, "tort", "law", :exclusive, event_id)
+    sample.passed_up.insert(("law", event_id), Private("fundraisers", 100))
+  }
+
   sample
 }
 
@@ -75,6 +78,12 @@ test "nothing about an event changes once it's over or canceled" {
   expect not is_allowed("fay", db => db.events.put(id, fair()))
   expect not is_allowed("rye", db => db.offers.put((id, "rye"), offer_by("rye")))
   expect not is_allowed("fay", db => sponsor(edit db, "rye", "baking", :ordinary, event_id: id))
+}
+
+test "a past event's line in the report can't be added or removed" {
+  id = each("over", "canceled")
+  expect not is_allowed("fay", db => db.passed_up.put(("baking", id), Private("fundraisers", 5)))
+  expect not is_allowed("fay", db => db.passed_up.remove(("law", id)))
 }
 
 test "nobody but the business sets its amounts" {
