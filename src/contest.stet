@@ -4,6 +4,7 @@ import ./access
 import ./account
 import ./comparison { Comparison }
 import ./offer { Offer, OfferKey, Status }
+import ./promises
 import ./sponsorship { Opening }
 import ./state { State }
 import ./terms { Kind, Terms }
@@ -49,17 +50,69 @@ pub fn Contest.within_reach(self) -> Int {
 
 // Gives a contest for each trade that has an offer, in the order of the trades' names.
 pub fn all_for(db: State, staff: Staff, event_id: Str) -> List<Contest> {
-  var by_trade = Map<Text, List<Bid>>()
-  for row in db.offers.all().under(event_id) {
-    bid = Bid(db, staff, row.key(), row.value())
-    by_trade.get_or_insert(bid.trade_id, []).push(bid)
+  claim if succeeds {
+    every shown in result {
+      shown.event_id == event_id
+        and promises.are_the_offers(db, event_id, shown.trade_id, shown.bids)
+    }
   }
 
-  contests = by_trade.map((trade_id, bids) => Contest(db, event_id, trade_id, bids))
+  // No trade is left out, or split in two.
+  claim every id: Text {
+    if succeeds and promises.trade_of_offer(db, (event_id, id)) is some(trade_id) {
+      any shown in result { shown.trade_id == trade_id }
+    }
+  }
+
+  claim if succeeds { result.all_distinct(shown => shown.trade_id) }
+
+  by_trade = all_bids(db, staff, event_id).group_by(bid => copy bid.trade_id)
+  prove every trade_id, bids in by_trade { promises.are_the_offers(db, event_id, trade_id, bids) }
+  prove every id: Text {
+    if promises.trade_of_offer(db, (event_id, id)) is some(trade_id) { by_trade.has(trade_id) }
+  }
+
+  var contests = List<Contest>()
+  for trade_id, bids in by_trade {
+    invariant every shown in contests {
+      shown.event_id == event_id
+        and not _rest.has(shown.trade_id)
+        and promises.are_the_offers(db, event_id, shown.trade_id, shown.bids)
+    }
+
+    invariant every done, _ in by_trade {
+      _rest.has(done) or any shown in contests { shown.trade_id == done }
+    }
+
+    invariant contests.all_distinct(shown => shown.trade_id)
+
+    contests.push(Contest(db, event_id, trade_id, bids))
+  }
+
   contests.sorted_by(it => it.trade.lower_ascii())
 }
 
+fn all_bids(db: State, staff: Staff, event_id: Str) -> List<Bid> {
+  claim if succeeds {
+    every bid in result { promises.is_as_saved(db, event_id, bid) }
+  }
+
+  claim if succeeds { result.all_distinct(bid => bid.business_id) }
+  claim every id: Text {
+    if succeeds and db.offers.row((event_id, id)) is not none {
+      any bid in result { bid.business_id == id }
+    }
+  }
+
+  db.offers.all().under(event_id).to_list().map(((key, saved)) => Bid(db, staff, key, saved))
+}
+
 fn Bid.new(db: State, staff: Staff, key: OfferKey, saved: Offer) -> Bid {
+  claim if succeeds { result.business_id == key.1 }
+  claim if succeeds and identical(db.offers.row(key), some(saved)) {
+    promises.is_as_saved(db, key.0, result)
+  }
+
   bidder = access.business(db, key.1)
   agreed = db.sponsorships.get(key)
   trade_id = agreed?.trade_id else bidder.trade_id
@@ -82,6 +135,11 @@ fn Bid.new(db: State, staff: Staff, key: OfferKey, saved: Offer) -> Bid {
 }
 
 fn Contest.new(db: State, event_id: Str, trade_id: Str, unsorted: [Bid]) -> Contest {
+  claim if succeeds { result.event_id == event_id and result.trade_id == trade_id }
+  claim if succeeds and promises.are_the_offers(db, event_id, trade_id, unsorted) {
+    promises.are_the_offers(db, event_id, trade_id, result.bids)
+  }
+
   bids = unsorted.sorted_by(bid => bid.made_at)
   standing = bids.filter(bid => bid.status is not :declined)
   Contest {

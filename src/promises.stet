@@ -1,7 +1,10 @@
 // What the claims say of the saved rows. None of this runs. It uses no index, and none of the code
 // that it judges, so a slip in one of those can't change it too.
+import server/private_rows
+import ./contest { Bid }
 import ./offer { OfferKey }
 import ./state { State }
+import ./terms { Terms }
 
 pub spec fn is_to_come(db: State, event_id: Str, now: Moment) -> Bool {
   db.events.row(event_id) is some(saved) and not saved.is_canceled and now < saved.ends_at
@@ -54,4 +57,50 @@ pub proof fn no_other_sponsor_is_in_its_trade(
   require is_to_come(db, key.0, now) and db.sponsorships.row(key)?.kind == :exclusive
   require other_id != key.1 and db.sponsorships.row((key.0, other_id)) is not none
   claim db.businesses.row(other_id)?.trade_id != db.businesses.row(key.1)?.trade_id
+}
+
+// ## Contests
+
+pub spec fn saved_terms(db: State, key: OfferKey) -> Terms? {
+  saved = try db.offers.row(key)
+  saved.terms.read(private_rows.read_as(saved.terms.owner))
+}
+
+// The trade that an offer competes in, or none if there's no such offer.
+pub spec fn trade_of_offer(db: State, key: OfferKey) -> Text? {
+  if db.offers.row(key) is none { return none }
+  if db.sponsorships.row(key) is some(sponsor) { return sponsor.trade_id }
+  db.businesses.row(key.1)?.trade_id
+}
+
+pub spec fn is_as_saved(db: State, event_id: Str, bid: Bid) -> Bool {
+  opaque
+
+  key: OfferKey = (event_id, bid.business_id)
+  saved = db.offers.row(key) else return false
+  has_right_status = match db.sponsorships.row(key) {
+    some(sponsor) => bid.status == :accepted(sponsor.kind)
+    none => if saved.is_declined {
+      bid.status is :declined
+    } else {
+      bid.status is :waiting | :shut_out
+    }
+  }
+
+  has_right_status
+    and saved_terms(db, key) == bid.terms
+    and saved.made_at == bid.made_at
+    and trade_of_offer(db, key) == bid.trade_id
+}
+
+// The bids are each of that trade's offers for that event, once, and nothing else.
+pub spec fn are_the_offers(db: State, event_id: Str, trade_id: Str, bids: [Bid]) -> Bool {
+  has_no_others = every bid in bids { is_as_saved(db, event_id, bid) and bid.trade_id == trade_id }
+  misses_none = every id: Text {
+    if trade_of_offer(db, (event_id, id)) == trade_id {
+      any bid in bids { bid.business_id == id }
+    }
+  }
+
+  has_no_others and misses_none and bids.all_distinct(bid => bid.business_id)
 }
