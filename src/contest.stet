@@ -27,6 +27,7 @@ pub data Contest {
   trade: Text,
   bids: List<Bid>,  // oldest first
   comparison: Comparison,
+  put_forward: Text?,  // The business that made the earliest of the best exclusive offers.
   opening: Opening,
 }
 
@@ -57,6 +58,12 @@ pub fn all_for(db: State, staff: Staff, event_id: Str) -> List<Contest> {
     }
   }
 
+  claim if succeeds {
+    every shown in result {
+      promises.recommends_the_greater(shown) and promises.puts_forward_the_earliest_best(shown)
+    }
+  }
+
   // No trade is left out, or split in two.
   claim every id: Text {
     if succeeds and promises.trade_of_offer(db, (event_id, id)) is some(trade_id) {
@@ -78,6 +85,10 @@ pub fn all_for(db: State, staff: Staff, event_id: Str) -> List<Contest> {
       shown.event_id == event_id
         and not _rest.has(shown.trade_id)
         and promises.are_the_offers(db, event_id, shown.trade_id, shown.bids)
+    }
+
+    invariant every shown in contests {
+      promises.recommends_the_greater(shown) and promises.puts_forward_the_earliest_best(shown)
     }
 
     invariant every done, _ in by_trade {
@@ -140,14 +151,38 @@ fn Contest.new(db: State, event_id: Str, trade_id: Str, unsorted: [Bid]) -> Cont
     promises.are_the_offers(db, event_id, trade_id, result.bids)
   }
 
+  claim if succeeds { promises.recommends_the_greater(result) }
+  claim if succeeds { promises.puts_forward_the_earliest_best(result) }
+
   bids = unsorted.sorted_by(bid => bid.made_at)
   standing = bids.filter(bid => bid.status is not :declined)
+  compared = comparison.compare(standing.map(bid => bid.terms))
+  best = standing.first_where(
+    bid => bid.terms.exclusive is some(amount) and amount == compared.best_exclusive
+  )
+
+  // The sort is what makes the first of them the earliest.
+  prove if best is some(chosen) {
+    every rival in standing {
+      rival.terms.exclusive != chosen.terms.exclusive or chosen.made_at <= rival.made_at
+    }
+  }
+
+  prove if best is some(chosen) {
+    every rival in bids { not promises.beats(rival, chosen) }
+  }
+
+  prove if best is some(chosen) {
+    any bid in bids { identical(bid, chosen) }
+  }
+
   Contest {
     event_id,
     trade_id,
     trade: access.trade_name(db, trade_id),
     bids,
-    comparison: comparison.compare(standing.map(bid => bid.terms)),
+    comparison: compared,
+    put_forward: best?.business_id,
     opening: db.opening(event_id, trade_id),
   }
 }

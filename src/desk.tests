@@ -4,7 +4,7 @@ import server/scenarios { TestClient, becomes_true, wait }
 import ./account { signed_in }
 import ./business { BusinessName }
 import ./businesses { move_to_trade, registered }
-import ./decisions { accepting, fair_with_two_bakeries }
+import ./decisions { accepting, decline, fair_with_two_bakeries }
 import ./events { post_event }
 import ./main { play }
 import ./offers
@@ -79,6 +79,28 @@ test "following the advice picks the earlier of two best exclusive offers"
     expect tab.texts(css(".agreed")) == ["$900"] and tab.is_visible("Accepted by Admin")
     expect tab.count(css(".contest .accept, .contest .primary")) == 0
   })
+}
+
+test "a business loses its place by revising its offer, and is skipped once declined"
+    with scenarios {
+  play(() => {
+    (admin, (fair, rye)) = (signed_in("admin"), fair_with_two_bakeries())
+    _ = bidder(fair, "Apple", "Baking", exclusive: 900)
+    expect put_forward(admin, fair) == "Rye"
+    revised = Edit.of(Terms { ordinary: 300, exclusive: 900 }, Terms { exclusive: 900 })
+    _ = rye.send(Server.offers.revise(fair, revised))
+    for name in ["Apple", "Rye", "Bun"] {
+      expect put_forward(admin, fair) == name
+      decline(admin, fair, name)
+    }
+
+    expect put_forward(admin, fair) is none
+  })
+}
+
+fn put_forward(fundraiser: TestClient, event_id: Str) -> Text? {
+  shown = copy fundraiser.send(Server.desk.contests(event_id))[0]
+  shown.bids.first_where(bid => bid.business_id == shown.put_forward)?.name
 }
 
 test "following the advice on a tie accepts every ordinary offer" with scenarios, test_tabs {

@@ -1,10 +1,10 @@
 // What the claims say of the saved rows. None of this runs. It uses no index, and none of the code
 // that it judges, so a slip in one of those can't change it too.
 import server/private_rows
-import ./contest { Bid }
+import ./contest { Bid, Contest }
 import ./offer { OfferKey }
 import ./state { State }
-import ./terms { Terms }
+import ./terms { Kind, Terms }
 
 pub spec fn is_to_come(db: State, event_id: Str, now: Moment) -> Bool {
   db.events.row(event_id) is some(saved) and not saved.is_canceled and now < saved.ends_at
@@ -103,4 +103,36 @@ pub spec fn are_the_offers(db: State, event_id: Str, trade_id: Str, bids: [Bid])
   }
 
   has_no_others and misses_none and bids.all_distinct(bid => bid.business_id)
+}
+
+// ## The recommendation
+
+// What a bid adds to one side of the comparison.
+spec fn standing(bid: Bid, kind: Kind) -> Int {
+  if bid.status is :declined { return 0 }
+  if kind is :exclusive { bid.terms.exclusive else 0 } else { bid.terms.ordinary else 0 }
+}
+
+pub spec fn recommends_the_greater(shown: Contest) -> Bool {
+  compared = shown.comparison
+  best = compared.best_exclusive
+  compared.ordinary_total == shown.bids.sum(bid => standing(bid, :ordinary))
+    and (every bid in shown.bids { standing(bid, :exclusive) <= best })
+    and (best == 0 or any bid in shown.bids { standing(bid, :exclusive) == best })
+    and (compared.recommended is :exclusive) == (best > compared.ordinary_total)
+}
+
+// No business is passed over for one that offered less, or offered as much but later.
+pub spec fn puts_forward_the_earliest_best(shown: Contest) -> Bool {
+  id = shown.put_forward else return every bid in shown.bids { standing(bid, :exclusive) == 0 }
+  any chosen in shown.bids {
+    chosen.business_id == id
+      and standing(chosen, :exclusive) > 0
+      and every rival in shown.bids { not beats(rival, chosen) }
+  }
+}
+
+pub spec fn beats(rival: Bid, chosen: Bid) -> Bool {
+  lead = standing(rival, :exclusive) - standing(chosen, :exclusive)
+  lead > 0 or (lead == 0 and rival.made_at < chosen.made_at)
 }

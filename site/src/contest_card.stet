@@ -77,10 +77,9 @@ view FollowAdvice(contest: Contest, on.choose: Choice) {
   } else if contest.opening is :shared {
     <p class="muted">"To take it, you'd have to release this trade's sponsors first."</p>
   } else {
-    // Of two equal offers, this finds the one that was made first.
     best = contest.comparison.best_exclusive
     winner = contest.bids.first_where(
-      bid => bid.acceptable.has(:exclusive) and (bid.terms.exclusive else 0) == best
+      bid => bid.business_id == contest.put_forward and bid.acceptable.has(:exclusive)
     ) else return
     <button class="primary" on.click={on.choose(:accept(winner, :exclusive, best))}>
       <Icon name={icons.crown}/>
