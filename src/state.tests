@@ -39,83 +39,105 @@ fn sample_state() -> State {
   sample
 }
 
-// Returns whether the rules let `user_id` make this edit to the sample. Only Fay is a fundraiser.
-fn is_allowed(user_id: Str, make_edit: fn(edit State)) -> Bool {
+// Names the first rule that `user_id` breaks by this edit to the sample. Only Fay is a fundraiser.
+fn broken_rule(user_id: Str, make_edit: fn(edit State)) -> Text? {
   role = if user_id == "fay" { Role.fundraiser } else { Role.business }
   before = sample_state()
   var after = copy before, tx = saved_state.fake_tx(user_id, Moment.epoch(), role.rank())
   make_edit(edit after)
   saved_state.run_rules(before, after, edit tx)
-  tx.broken_rule is none
+  tx.broken_rule.map(broken => "{broken.text()}")
+}
+
+fn is_allowed(user_id: Str, make_edit: fn(edit State)) -> Bool {
+  broken_rule(user_id, make_edit) is none
+}
+
+// This takes some words of the rule, so that another rule's refusal can't stand in for it.
+fn breaks(rule: Str, user_id: Str, make_edit: fn(edit State)) -> Bool {
+  broken_rule(user_id, make_edit) is some(name) and name.contains(rule)
 }
 
 test "only a fundraiser can set someone else's name" {
   expect is_allowed(each("ann", "fay"), db => db.names.put("ann", "Ann"))
-  expect not is_allowed("bo", db => db.names.put("ann", "Ann"))
+  expect breaks("else's name", "bo", db => db.names.put("ann", "Ann"))
 }
 
 test "only a fundraiser can change the list of trades" {
   expect is_allowed("fay", db => db.trades.put("cakes", "Cakes"))
-  expect not is_allowed("rye", db => db.trades.put("cakes", "Cakes"))
+  expect breaks("list of trades", "rye", db => db.trades.put("cakes", "Cakes"))
 }
 
 test "a business registers itself, and then only a fundraiser can change it" {
   lawyers = Business { name: "Sue", trade_id: "law" }
   expect is_allowed("sue", db => db.businesses.put("sue", lawyers))
-  expect not is_allowed("rye", db => db.businesses.put(each("sue", "rye"), lawyers))
-  expect not is_allowed("fay", db => db.businesses.put("fay", lawyers))
+  expect breaks("registers", "rye", db => db.businesses.put(each("sue", "rye"), lawyers))
+  expect breaks("registers", "fay", db => db.businesses.put("fay", lawyers))
   expect is_allowed("fay", db => db.businesses.put("rye", lawyers))
 }
 
 test "only a fundraiser can post or change an event" {
   expect is_allowed("fay", db => db.events.put("gala", fair()))
-  expect not is_allowed("rye", db => db.events.put("gala", fair()))
-  expect not is_allowed("rye", db => db.events.put("fair", Event { ..fair(), is_canceled: true }))
+  expect breaks("post", "rye", db => db.events.put("gala", fair()))
+  expect breaks("post", "rye", db => db.events.put("fair", Event { ..fair(), is_canceled: true }))
 }
 
 test "nothing about an event changes once it's over or canceled" {
   id = each("over", "canceled")
-  expect not is_allowed("fay", db => db.events.put(id, fair()))
-  expect not is_allowed("rye", db => db.offers.put((id, "rye"), offer_by("rye")))
-  expect not is_allowed("fay", db => sponsor(edit db, "rye", "baking", :ordinary, event_id: id))
+  expect breaks("once it's over", "fay", db => db.events.put(id, fair()))
+  expect breaks("once it's over", "rye", db => db.offers.put((id, "rye"), offer_by("rye")))
+  expect breaks(
+    "once it's over",
+    "fay",
+    db => sponsor(edit db, "rye", "baking", :ordinary, event_id: id),
+  )
 }
 
 test "a past event's line in the report can't be added or removed" {
   id = each("over", "canceled")
-  expect not is_allowed("fay", db => db.passed_up.put(("baking", id), Private("fundraisers", 5)))
-  expect not is_allowed("fay", db => db.passed_up.remove(("law", id)))
+  expect breaks(
+    "once it's over",
+    "fay",
+    db => db.passed_up.put(("baking", id), Private("fundraisers", 5)),
+  )
+  expect breaks("once it's over", "fay", db => db.passed_up.remove(("law", id)))
 }
 
 test "nobody but the business sets its amounts" {
   expect is_allowed("rye", db => db.offers.put(("fair", "rye"), offer_by("rye", ordinary: 5)))
-  expect not is_allowed("rye", db => db.offers.put(("fair", "rye"), offer_by("bun")))
+  expect breaks("its amounts", "rye", db => db.offers.put(("fair", "rye"), offer_by("bun")))
   declined = Offer { ..offer_by("rye"), is_declined: true }
   expect is_allowed("fay", db => db.offers.put(("fair", "rye"), declined))
-  expect not is_allowed("bun", db => db.offers.put(("fair", "rye"), declined))
+  expect breaks("its amounts", "bun", db => db.offers.put(("fair", "rye"), declined))
 
   other = each("bun", "fay")
-  expect not is_allowed(other, db => db.offers.put(("fair", "rye"), offer_by("rye", ordinary: 5)))
-  expect not is_allowed(other, db => db.offers.remove(("fair", "rye")))
+  expect breaks(
+    "its amounts",
+    other,
+    db => db.offers.put(("fair", "rye"), offer_by("rye", ordinary: 5)),
+  )
+  expect breaks("its amounts", other, db => db.offers.remove(("fair", "rye")))
 }
 
 test "only a fundraiser picks sponsors, each in its own trade" {
   expect is_allowed("fay", db => sponsor(edit db, "rye", "baking", :exclusive))
-  expect not is_allowed("rye", db => sponsor(edit db, "rye", "baking", :exclusive))
-  expect not is_allowed("writ", db => db.sponsorships.remove(("fair", "tort")))
-  expect not is_allowed("fay", db => sponsor(edit db, "writ", "baking", :ordinary))
+  expect breaks("picks sponsors", "rye", db => sponsor(edit db, "rye", "baking", :exclusive))
+  expect breaks("picks sponsors", "writ", db => db.sponsorships.remove(("fair", "tort")))
+  expect breaks("picks sponsors", "fay", db => sponsor(edit db, "writ", "baking", :ordinary))
 }
 
 test "nobody changes an offer once it's accepted" {
-  expect not is_allowed(
+  expect breaks(
+    "once it's accepted",
     "tort",
     db => db.offers.put(("fair", "tort"), offer_by("tort", ordinary: 5)),
   )
-  expect not is_allowed("tort", db => db.offers.remove(("fair", "tort")))
+  expect breaks("once it's accepted", "tort", db => db.offers.remove(("fair", "tort")))
 }
 
 test "a sponsor keeps its trade until the event is over" {
   baker = Business { name: "Tort", trade_id: "baking" }
-  expect not is_allowed("fay", db => db.businesses.put("tort", baker))
+  expect breaks("keeps its trade", "fay", db => db.businesses.put("tort", baker))
 }
 
 test "a sponsor's upcoming event is found among those that are over or canceled" {
@@ -131,7 +153,7 @@ test "an exclusive sponsor never shares an event with another from its trade" (
   first: Kind,
   second: Kind,
 ) {
-  expect not is_allowed("fay", db => sponsor(edit db, "writ", "law", first))
+  expect breaks("never shares", "fay", db => sponsor(edit db, "writ", "law", first))
   can_share = is_allowed("fay", db => {
     sponsor(edit db, "rye", "baking", first)
     sponsor(edit db, "bun", "baking", second)
@@ -143,6 +165,6 @@ test "an exclusive sponsor never shares an event with another from its trade" (
 test "only a fundraiser records what was passed up, and it isn't rewritten" {
   figure = Private("fundraisers", 5)
   expect is_allowed("fay", db => db.passed_up.put(("baking", "fair"), figure))
-  expect not is_allowed("rye", db => db.passed_up.put(("baking", "fair"), figure))
-  expect not is_allowed("fay", db => db.passed_up.put(("law", "fair"), figure))
+  expect breaks("records", "rye", db => db.passed_up.put(("baking", "fair"), figure))
+  expect breaks("records", "fay", db => db.passed_up.put(("law", "fair"), figure))
 }
