@@ -24,6 +24,7 @@ The brief is silent on these. Each says what the app does today.
 ### Offers
 - An offer has an ordinary amount, an exclusive amount, or both. If it has both, the exclusive one is larger.
 - Nobody but the business sets its amounts, and nobody changes an offer once it's accepted.
+- A sponsor has an offer that isn't declined, with the kind of amount that was accepted.
 - A fundraiser never accepts an amount that they haven't been shown.
 - An event's details, offers, sponsors and figures in the report never change once it's over or canceled.
 

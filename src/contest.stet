@@ -34,7 +34,7 @@ pub data Contest {
 // What its sponsors have agreed to pay.
 pub fn Contest.raised(self) -> Int {
   @bids.sum(bid => if bid.status is :accepted(kind) {
-    Int(bid.terms.amount(kind) else 0)
+    Int(bid.terms.amount(kind) else panic("`State.invariants` says that a sponsor has that amount"))
   } else {
     0
   })

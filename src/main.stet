@@ -19,8 +19,12 @@ import ./routes
 import ./state { database }
 import ./trades
 
-// These are the only ways to a saved amount.
-claim never uses private_rows.read_as except [access.own_terms, access.open_as_fundraiser]
+// These are the only ways to a saved amount. The invariants only look at whether a sponsor has one.
+claim never uses private_rows.read_as except [
+  access.own_terms,
+  access.open_as_fundraiser,
+  state.State.invariants,
+]
 
 fn main() {
   system.private_file_modes()  // so that this machine's other users can't read what it saves

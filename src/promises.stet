@@ -66,6 +66,12 @@ pub spec fn saved_terms(db: State, key: OfferKey) -> Terms? {
   saved.terms.read(private_rows.read_as(saved.terms.owner))
 }
 
+pub spec fn is_on_offer(db: State, key: OfferKey, kind: Kind) -> Bool {
+  offered = saved_terms(db, key) else return false
+  amount = if kind is :exclusive { offered.exclusive } else { offered.ordinary }
+  amount is not none and db.offers.row(key)?.is_declined == false
+}
+
 // The trade that an offer competes in, or none if there's no such offer.
 pub spec fn trade_of_offer(db: State, key: OfferKey) -> Text? {
   if db.offers.row(key) is none { return none }
@@ -88,6 +94,7 @@ pub spec fn is_as_saved(db: State, event_id: Str, bid: Bid) -> Bool {
   }
 
   has_right_status
+    and (every kind in bid.acceptable { is_on_offer(db, key, kind) })
     and saved_terms(db, key) == bid.terms
     and saved.made_at == bid.made_at
     and trade_of_offer(db, key) == bid.trade_id

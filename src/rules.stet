@@ -1,6 +1,8 @@
 // The tests behind `State.rules`, which names each one in words. They compare the saved data before
 // a change with the data after it.
+import server/private_rows
 import server/saved_state { Tx }
+import ./offer { OfferKey }
 import ./roles { Role }
 import ./state { State }
 
@@ -67,6 +69,20 @@ pub fn exclusives_are_alone(before: State, after: State) -> Bool {
     after.sponsorships.count_by(it => it.exclusive, (sponsor.trade_id, key.0)) == 0
       or after.sponsorships.count_by(it => it.contest, (sponsor.trade_id, key.0)) == 1
   })
+}
+
+// A change to either table could break this.
+pub fn sponsors_have_offers(before: State, after: State) -> Bool {
+  after.sponsorships.all_changes(before.sponsorships, (key, _, _) => is_backed_by_offer(after, key))
+    and after.offers.all_changes(before.offers, (key, _, _) => is_backed_by_offer(after, key))
+}
+
+fn is_backed_by_offer(db: State, key: OfferKey) -> Bool {
+  sponsor = db.sponsorships.get(key) else return true
+  saved = db.offers.get(key) else return false
+  offered = saved.terms.read(private_rows.read_as(saved.terms.owner)) else return false
+  amount = if sponsor.kind is :exclusive { offered.exclusive } else { offered.ordinary }
+  amount is not none and not saved.is_declined
 }
 
 pub fn history_is_fixed(before: State, after: State, now: Moment) -> Bool {

@@ -2,6 +2,7 @@
 import calls
 import server/backend { Tx }
 import ./offer { OfferKey }
+import ./promises
 import ./sponsorship { Sponsorship }
 import ./state { State }
 import ./terms { Kind }
@@ -26,15 +27,20 @@ pub fn add(edit db: State, tx: Tx, key: OfferKey, trade_id: Str, kind: Kind) {
 }
 
 pub fn add_ordinary(edit db: State, tx: Tx, event_id: Str, trade_id: Str, business_ids: [Text]) {
+  proved require every id in business_ids { promises.is_on_offer(db, (event_id, id), :ordinary) }
+
   check_room(db, event_id, trade_id, :ordinary)
   for business_id in business_ids {
-    // Nobody has taken the trade, and each new sponsor is at this event and in this trade.
+    // Nobody has taken the trade, and each new sponsor has an ordinary offer for this event and
+    // trade.
     invariant db.sponsorships.count_by(it => it.exclusive, (trade_id, event_id)) == 0
     invariant every key: OfferKey {
       identical(db.sponsorships.row(key), (old db).sponsorships.row(key))
         or (key.0 == event_id
           and db.sponsorships.row(key)?.trade_id == trade_id
-          and db.businesses.row(key.1)?.trade_id == trade_id)
+          and db.businesses.row(key.1)?.trade_id == trade_id
+          and db.sponsorships.row(key)?.kind == :ordinary
+          and promises.is_on_offer(old db, key, :ordinary))
     }
 
     add(edit db, tx, (event_id, business_id), trade_id, :ordinary)

@@ -175,5 +175,11 @@ pub State is saved_state.Stored {
       rules.exclusives_are_alone(before, after),
     )
     proved require kept_exclusivity
+
+    kept_backing = checks.keeps_rule(
+      "a sponsor has an offer that isn't declined, with the kind of amount that was accepted",
+      rules.sponsors_have_offers(before, after),
+    )
+    proved require kept_backing
   }
 }

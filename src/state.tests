@@ -17,7 +17,8 @@ fn sponsor(edit db: State, id: Str, trade_id: Str, kind: Kind, event_id: Str = "
   db.sponsorships.put((event_id, id), Sponsorship { trade_id, kind, accepted_by: "fay" })
 }
 
-// Rye and Bun are bakers, and Rye has made an offer for the fair. Tort is each event's only lawyer.
+// Rye and Bun are bakers, Tort and Writ are lawyers, and all four have made offers for the fair.
+// Tort is each event's only lawyer.
 fn sample_state() -> State {
   var sample = State {}
   sample.trades.insert("baking", "Baking")
@@ -29,7 +30,7 @@ fn sample_state() -> State {
   sample.events.insert("fair", fair())
   sample.events.insert("over", Event { ..fair(), ends_at: Moment.epoch() })
   sample.events.insert("canceled", Event { ..fair(), is_canceled: true })
-  sample.offers.insert(("fair", "rye"), offer_by("rye"))
+  for id in ["rye", "bun", "writ"] { sample.offers.insert(("fair", id), offer_by(id)) }
   for event_id in ["fair", "over", "canceled"] {
     sample.offers.insert((event_id, "tort"), offer_by("tort"))
     sponsor(edit sample, "tort", "law", :exclusive, event_id)
@@ -40,9 +41,8 @@ fn sample_state() -> State {
 }
 
 // Names the first rule that `user_id` breaks by this edit to the sample. Only Fay is a fundraiser.
-fn broken_rule(user_id: Str, make_edit: fn(edit State)) -> Text? {
+fn broken_rule(user_id: Str, make_edit: fn(edit State), before: State = sample_state()) -> Text? {
   role = if user_id == "fay" { Role.fundraiser } else { Role.business }
-  before = sample_state()
   var after = copy before, tx = saved_state.fake_tx(user_id, Moment.epoch(), role.rank())
   make_edit(edit after)
   saved_state.run_rules(before, after, edit tx)
@@ -167,4 +167,23 @@ test "only a fundraiser records what was passed up, and it isn't rewritten" {
   expect is_allowed("fay", db => db.passed_up.put(("baking", "fair"), figure))
   expect breaks("records", "rye", db => db.passed_up.put(("baking", "fair"), figure))
   expect breaks("records", "fay", db => db.passed_up.put(("law", "fair"), figure))
+}
+
+test "a sponsor has an offer that isn't declined, with the kind of amount that was accepted" {
+  declined = Offer { ..offer_by("tort"), is_declined: true }
+  expect breaks("once it's accepted", "fay", db => db.offers.put(("fair", "tort"), declined))
+
+  kind = each(Kind.ordinary, Kind.exclusive)
+  other_kind_only = if kind is :ordinary { Terms { exclusive: 9 } } else { Terms { ordinary: 9 } }
+  offer: Offer? = each(
+    none,
+    some(Offer { ..offer_by("rye"), is_declined: true }),
+    some(Offer { ..offer_by("rye"), terms: Private("rye", other_kind_only) }),
+  )
+
+  var before = sample_state()
+  before.offers.remove(("fair", "rye"))
+  if offer is some(saved) { before.offers.put(("fair", "rye"), saved) }
+  broken = broken_rule("fay", db => sponsor(edit db, "rye", "baking", kind), before)
+  expect broken?.contains("has an offer") == true
 }
