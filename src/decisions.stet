@@ -7,6 +7,7 @@ import ./access
 import ./contest { Contest }
 import ./offer { OfferKey }
 import ./offer_mail
+import ./promises
 import ./sponsors
 import ./sponsorship { ContestKey }
 import ./state { State }
@@ -20,6 +21,15 @@ export mutation accept(
   business_id: Text,
   kind: Kind,
 ) {
+  claim if succeeds { promises.accepts_only_what_was_shown(old db, db, seen.value) }
+
+  // It accepts the amount that was asked for, and nobody else's.
+  spec key = (seen.value.event_id, business_id)
+  claim if succeeds {
+    db.sponsorships.row(key)?.kind == kind
+      and db.sponsorships.differs_only_at(old db.sponsorships, key)
+  }
+
   Contest { event_id, trade_id, .. } = seen.value
   _ = access.upcoming_event(db, event_id, tx.now)
 
@@ -47,17 +57,26 @@ export mutation accept_all_ordinary(
   edit tx: Tx,
   seen: Seen<Contest>,
 ) {
+  claim if succeeds { promises.accepts_only_what_was_shown(old db, db, seen.value) }
+  claim every key: OfferKey {
+    if succeeds and (old db).sponsorships.row(key) is none {
+      db.sponsorships.row(key)?.kind != :exclusive
+    }
+  }
+
   Contest { event_id, trade_id, .. } = seen.value
   _ = access.upcoming_event(db, event_id, tx.now)
   sponsors.check_room(db, event_id, trade_id, :ordinary)
   current = unchanged(db, staff, seen)
-  waiting = current.bids.filter(bid => bid.acceptable.has(:ordinary))
+  waiting = current.bids.filter(bid => bid.acceptable.has(:ordinary)).map(bid => bid.business_id)
+  prove every id in waiting { promises.was_shown(db, (event_id, id), seen.value) }
   if waiting.is_empty() {
     fail calls.invalid("No ordinary offer is waiting in this trade.")
   }
 
   record_passed_up(edit db, current, :ordinary)
-  sponsors.add_ordinary(edit db, tx, event_id, trade_id, waiting.map(bid => bid.business_id))
+  sponsors.add_ordinary(edit db, tx, event_id, trade_id, waiting)
+  prove promises.accepts_only_what_was_shown(old db, db, seen.value)
   offer_mail.queue_for_decision(db, edit tx, current)
 }
 
@@ -110,6 +129,11 @@ fn record_passed_up(edit db: State, current: Contest, chosen: Kind) {
 
 // Returns the contest as it's saved, if that's just as the fundraiser saw it.
 fn unchanged(db: State, staff: Staff, seen: Seen<Contest>) -> Contest {
+  claim if succeeds { identical(result, seen.value) }
+  claim if succeeds {
+    promises.are_the_offers(db, result.event_id, result.trade_id, result.bids)
+  }
+
   Contest { event_id, trade_id, .. } = seen.value
   contests = contest.all_for(db, staff, event_id)
   current = contests.first_where(it => it.trade_id == trade_id)

@@ -13,9 +13,11 @@ import server/http
 import server/private_rows
 import server/saved_state
 import ./access
+import ./decisions
 import ./people
 import ./privacy  // so that its claims are proved
 import ./routes
+import ./sponsors
 import ./state { database }
 import ./trades
 
@@ -25,6 +27,9 @@ claim never uses private_rows.read_as except [
   access.open_as_fundraiser,
   state.State.invariants,
 ]
+
+// These two claim that they only accept what the fundraiser was shown.
+claim never uses sponsors.add except [decisions.accept, decisions.accept_all_ordinary]
 
 fn main() {
   system.private_file_modes()  // so that this machine's other users can't read what it saves

@@ -143,3 +143,20 @@ pub spec fn beats(rival: Bid, chosen: Bid) -> Bool {
   lead = standing(rival, :exclusive) - standing(chosen, :exclusive)
   lead > 0 or (lead == 0 and rival.made_at < chosen.made_at)
 }
+
+// ## Decisions
+
+// Each sponsor that a decision adds was on the fundraiser's screen, with the amounts that are
+// saved.
+pub spec fn accepts_only_what_was_shown(before: State, after: State, shown: Contest) -> Bool {
+  identical(after.offers, before.offers) and every key: OfferKey {
+    identical(after.sponsorships.row(key), before.sponsorships.row(key))
+      or was_shown(before, key, shown)
+  }
+}
+
+pub spec fn was_shown(db: State, key: OfferKey, shown: Contest) -> Bool {
+  key.0 == shown.event_id and any bid in shown.bids {
+    bid.business_id == key.1 and saved_terms(db, key) == bid.terms
+  }
+}

@@ -37,6 +37,7 @@ pub fn add_ordinary(edit db: State, tx: Tx, event_id: Str, trade_id: Str, busine
     invariant every key: OfferKey {
       identical(db.sponsorships.row(key), (old db).sponsorships.row(key))
         or (key.0 == event_id
+          and business_ids.has(key.1)
           and db.sponsorships.row(key)?.trade_id == trade_id
           and db.businesses.row(key.1)?.trade_id == trade_id
           and db.sponsorships.row(key)?.kind == :ordinary
