@@ -31,6 +31,7 @@ The brief is silent on these. Each says what the app does today.
 ### The recommendation
 - For every trade, the app compares the best exclusive offer with the sum of the ordinary ones, and recommends the greater.
 - When the totals tie, it recommends the ordinary sponsors.
+- What was passed up is on record for just the trades that have a sponsor at that event.
 
 ### Privacy
 - Businesses never see one another's amounts, nor a total or a recommendation that's made from them.

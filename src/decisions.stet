@@ -76,6 +76,8 @@ export mutation accept_all_ordinary(
 
   record_passed_up(edit db, current, :ordinary)
   sponsors.add_ordinary(edit db, tx, event_id, trade_id, waiting)
+  prove db.sponsorships.row((event_id, waiting[0]))?.trade_id == trade_id
+  prove db.passed_up.row((trade_id, event_id)) is not none
   prove promises.accepts_only_what_was_shown(old db, db, seen.value)
   offer_mail.queue_for_decision(db, edit tx, current)
 }
@@ -108,14 +110,24 @@ export mutation release(
   seen: Seen<Contest>,
   business_id: Text,
 ) {
+  spec released = (seen.value.event_id, business_id)
+  claim if succeeds {
+    db.sponsorships.row(released) is none
+      and db.sponsorships.differs_only_at(old db.sponsorships, released)
+  }
+
   _ = access.upcoming_event(db, seen.value.event_id, tx.now)
   current = unchanged(db, staff, seen)
   key: OfferKey = (seen.value.event_id, bid_in(current, business_id).business_id)
   if not db.sponsorships.has(key) { fail calls.invalid("That business isn't a sponsor.") }
+  prove db.sponsorships.row(key)?.trade_id == seen.value.trade_id
   db.sponsorships.remove(key)
 
   Contest { event_id, trade_id, .. } = seen.value
-  if db.opening(event_id, trade_id) is :open { db.passed_up.remove((trade_id, event_id)) }
+  if db.sponsorships.count_by(it => it.contest, (trade_id, event_id)) == 0 {
+    db.passed_up.remove((trade_id, event_id))
+  }
+
   offer_mail.queue_for_decision(db, edit tx, current)
 }
 

@@ -4,6 +4,7 @@ import server/private_rows
 import server/saved_state { Tx }
 import ./offer { OfferKey }
 import ./roles { Role }
+import ./sponsorship { ContestKey }
 import ./state { State }
 
 fn is_by_fundraiser(tx: Tx) -> Bool { tx.role >= Role.fundraiser.rank() }
@@ -83,6 +84,31 @@ fn is_backed_by_offer(db: State, key: OfferKey) -> Bool {
   offered = saved.terms.read(private_rows.read_as(saved.terms.owner)) else return false
   amount = if sponsor.kind is :exclusive { offered.exclusive } else { offered.ordinary }
   amount is not none and not saved.is_declined
+}
+
+// Without its figure, a decision would drop out of the report. One that was left behind would be
+// taken for the next decision's.
+pub fn figures_follow_sponsors(before: State, after: State) -> Bool {
+  after.passed_up.all_changes(
+    before.passed_up,
+    (key, _, figure) => (figure is not none) == has_sponsor(after, key),
+  )
+    and after.sponsorships.all_changes(before.sponsorships, (key, was, saved) => {
+      if saved is some(sponsor) and not after.passed_up.has((sponsor.trade_id, key.0)) {
+        return false
+      }
+
+      left = was else return true
+      has_sponsor(after, (left.trade_id, key.0)) or not after.passed_up.has((left.trade_id, key.0))
+    })
+}
+
+fn has_sponsor(db: State, key: ContestKey) -> Bool {
+  claim every id: Text {
+    if db.sponsorships.row((key.1, id))?.trade_id == key.0 { result }
+  }
+
+  db.sponsorships.count_by(it => it.contest, key) > 0
 }
 
 pub fn history_is_fixed(before: State, after: State, now: Moment) -> Bool {

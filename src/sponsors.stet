@@ -30,14 +30,19 @@ pub fn add_ordinary(edit db: State, tx: Tx, event_id: Str, trade_id: Str, busine
   proved require every id in business_ids { promises.is_on_offer(db, (event_id, id), :ordinary) }
 
   check_room(db, event_id, trade_id, :ordinary)
-  for business_id in business_ids {
+  for done, business_id in business_ids {
     // Nobody has taken the trade, and each new sponsor has an ordinary offer for this event and
     // trade.
     invariant db.sponsorships.count_by(it => it.exclusive, (trade_id, event_id)) == 0
+    invariant every i in 0..done {
+      db.sponsorships.row((event_id, business_ids[i]))?.trade_id == trade_id
+    }
+
     invariant every key: OfferKey {
       identical(db.sponsorships.row(key), (old db).sponsorships.row(key))
         or (key.0 == event_id
           and business_ids.has(key.1)
+          and (old db).sponsorships.row(key) is none
           and db.sponsorships.row(key)?.trade_id == trade_id
           and db.businesses.row(key.1)?.trade_id == trade_id
           and db.sponsorships.row(key)?.kind == :ordinary

@@ -181,5 +181,11 @@ pub State is saved_state.Stored {
       rules.sponsors_have_offers(before, after),
     )
     proved require kept_backing
+
+    kept_figures = checks.keeps_rule(
+      "what was passed up is on record for just the contests that have a sponsor",
+      rules.figures_follow_sponsors(before, after),
+    )
+    proved require kept_figures
   }
 }

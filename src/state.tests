@@ -15,6 +15,7 @@ fn offer_by(owner: Str, ordinary: Amount = 100) -> Offer {
 
 fn sponsor(edit db: State, id: Str, trade_id: Str, kind: Kind, event_id: Str = "fair") {
   db.sponsorships.put((event_id, id), Sponsorship { trade_id, kind, accepted_by: "fay" })
+  db.passed_up.put((trade_id, event_id), Private("fundraisers", 100))
 }
 
 // Rye and Bun are bakers, Tort and Writ are lawyers, and all four have made offers for the fair.
@@ -34,7 +35,6 @@ fn sample_state() -> State {
   for event_id in ["fair", "over", "canceled"] {
     sample.offers.insert((event_id, "tort"), offer_by("tort"))
     sponsor(edit sample, "tort", "law", :exclusive, event_id)
-    sample.passed_up.insert(("law", event_id), Private("fundraisers", 100))
   }
 
   sample
@@ -91,6 +91,11 @@ test "nothing about an event changes once it's over or canceled" {
     "fay",
     db => sponsor(edit db, "rye", "baking", :ordinary, event_id: id),
   )
+}
+
+test "a past event's sponsor can't be released" {
+  id = each("over", "canceled")
+  expect breaks("once it's over", "fay", db => db.sponsorships.remove((id, "tort")))
 }
 
 test "a past event's line in the report can't be added or removed" {
@@ -164,7 +169,11 @@ test "an exclusive sponsor never shares an event with another from its trade" (
 
 test "only a fundraiser records what was passed up, and it isn't rewritten" {
   figure = Private("fundraisers", 5)
-  expect is_allowed("fay", db => db.passed_up.put(("baking", "fair"), figure))
+  expect is_allowed("fay", db => {
+    sponsor(edit db, "rye", "baking", :ordinary)
+    db.passed_up.put(("baking", "fair"), figure)
+  })
+
   expect breaks("records", "rye", db => db.passed_up.put(("baking", "fair"), figure))
   expect breaks("records", "fay", db => db.passed_up.put(("law", "fair"), figure))
 }
@@ -186,4 +195,20 @@ test "a sponsor has an offer that isn't declined, with the kind of amount that w
   if offer is some(saved) { before.offers.put(("fair", "rye"), saved) }
   broken = broken_rule("fay", db => sponsor(edit db, "rye", "baking", kind), before)
   expect broken?.contains("has an offer") == true
+}
+
+test "what was passed up is on record for just the contests that have a sponsor" {
+  figure = Private("fundraisers", 5)
+  expect breaks("on record", "fay", db => db.passed_up.put(("baking", "fair"), figure))
+  expect breaks("on record", "fay", db => db.passed_up.remove(("law", "fair")))
+  expect breaks("on record", "fay", db => db.sponsorships.remove(("fair", "tort")))
+  expect breaks("on record", "fay", db => {
+    sponsor(edit db, "rye", "baking", :ordinary)
+    db.passed_up.remove(("baking", "fair"))
+  })
+
+  expect is_allowed("fay", db => {
+    db.sponsorships.remove(("fair", "tort"))
+    db.passed_up.remove(("law", "fair"))
+  })
 }
