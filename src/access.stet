@@ -27,7 +27,8 @@ pub fn open_as_fundraiser<T: Copy + Owned>(_: Staff, sealed: Private<T>) -> T {
 // ## No account is both a business and a fundraiser
 
 pub fn check_may_register(db: State, tx: Tx) {
-  if tx.role >= Role.fundraiser.rank() {
+  // `tx.role` is from when the request arrived, and an admin may have raised the role since.
+  if max(tx.role, tx.members.get(tx.user_id)?.role else 0) >= Role.fundraiser.rank() {
     fail calls.forbidden("Fundraisers see every offer, so they can't register a business.")
   }
 

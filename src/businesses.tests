@@ -1,10 +1,12 @@
 import calls { Seen }
+import tasks
 import test_tabs { css }
 import server/scenarios { TestClient }
 import ./account { joined, signed_in }
 import ./business { BusinessName }
 import ./main { play }
 import ./people
+import ./people { invited }
 import ./profile
 import ./trades { trade_named }
 
@@ -71,6 +73,25 @@ test "no account is both a business and a fundraiser" with scenarios {
     expect admin.send(Server.people.invite("Rye", "rye@example.com", :fundraiser)) fails _
     own = Registration { ..entry.business, name: "Side Line" }
     expect admin.send(Server.profile.register(own)) fails e and e.kind is :forbidden
+  })
+}
+
+test "an account that registers just as it's promoted doesn't become both" with scenarios {
+  set_time_limit(5m)
+  promotion = each(0, 1)  // which of the two calls is sent first
+  play(() => {
+    (admin, (rye, id)) = (signed_in("admin"), invited("rye"))
+    own = Registration { name: "Rye", trade_id: trade_named(rye, "Baking").id }
+    replies = simulate(only: [], () => tasks.map_index(2, i => if i == promotion {
+      admin.post_call(Server.people.set_role(id, :fundraiser))
+    } else {
+      rye.post_call(Server.profile.register(own))
+    }))
+
+    is_fundraiser = rye.send(Server.account.is_fundraiser())
+    expect is_fundraiser == (rye.send(Server.profile.mine()) is none)
+    expect replies[promotion].status() == if is_fundraiser { 200 } else { 400 }
+    expect replies[1 - promotion].status() == if is_fundraiser { 403 } else { 200 }
   })
 }
 
