@@ -10,6 +10,7 @@ import server/compression
 import server/config
 import server/earlier_pages
 import server/http
+import server/members
 import server/private_rows
 import server/saved_state
 import ./access
@@ -30,6 +31,9 @@ claim never uses private_rows.read_as except [
 
 // These two claim that they only accept what the fundraiser was shown.
 claim never uses sponsors.add except [decisions.accept, decisions.accept_all_ordinary]
+
+// That one claims never to promote a business.
+claim never uses members.set_role except [people.give_role]
 
 fn main() {
   system.private_file_modes()  // so that this machine's other users can't read what it saves

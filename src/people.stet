@@ -66,7 +66,7 @@ Invitation is backend.Change {
   fn save(self, staff: Staff, edit db: State, edit tx: Tx) {
     if @role is not :business { roles.check_at_least(staff.role, :admin) }
     member = password_reset.invite(edit tx, @email, members.as_staff(staff), database)
-    members.set_role(edit tx, member.id, @role.rank(), members.as_staff(staff), database)
+    give_role(staff, db, edit tx, member.id, @role)
     db.names.put(member.id, @name)
   }
 }
@@ -79,6 +79,15 @@ export mutation withdraw(staff: Staff, edit db: State, edit tx: Tx, id: Text) {
 
 export mutation set_role(staff: Staff, edit db: State, edit tx: Tx, id: Text, role: Role) {
   roles.check_at_least(staff.role, :admin)
+  give_role(staff, db, edit tx, id, role)
+}
+
+// main.stet claims that no route sets a role in any other way.
+fn give_role(staff: Staff, db: State, edit tx: Tx, id: Str, role: Role) {
+  claim before members.set_role(_, account_id, rank, _, _) {
+    rank == 0 or db.businesses.row(account_id) is none
+  }
+
   access.check_may_have_role(db, id, role)
   members.set_role(edit tx, id, role.rank(), members.as_staff(staff), database)
 }

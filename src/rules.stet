@@ -25,6 +25,18 @@ pub fn business_changes_allowed(before: State, after: State, tx: Tx) -> Bool {
   })
 }
 
+// This goes by the role that's saved, which may be higher than `tx.role`.
+pub fn no_fundraiser_registers(before: State, after: State, tx: Tx) -> Bool {
+  after.businesses.all_changes(before.businesses, (id, was, _) => {
+    was is not none or (tx.members.get(id)?.role else 0) < Role.fundraiser.rank()
+  })
+}
+
+pub fn no_business_is_promoted(after: State, tx: Tx) -> Bool {
+  tx.members.new_roles()
+    .all(given => given.role < Role.fundraiser.rank() or not after.businesses.has(given.id))
+}
+
 pub fn event_changes_allowed(before: State, after: State, tx: Tx) -> Bool {
   after.events.all_changes(before.events, (_, _, _) => is_by_fundraiser(tx))
 }

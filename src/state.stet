@@ -114,6 +114,19 @@ pub State is saved_state.Stored {
     )
     proved require kept_businesses
 
+    kept_fundraisers_out = tx.keeps_rule(
+      "a fundraiser's account never gets a business",
+      rules.no_fundraiser_registers(before, after, tx),
+    )
+    proved require kept_fundraisers_out
+
+    // A proof doesn't know that a change begins with no new roles, so this one is only checked.
+    // `people.give_role` has the claim.
+    tx.guard_rule(
+      "a business's account never becomes a fundraiser",
+      rules.no_business_is_promoted(after, tx),
+    )
+
     kept_events = tx.keeps_rule(
       "only a fundraiser can post or change an event",
       rules.event_changes_allowed(before, after, tx),

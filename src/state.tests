@@ -76,6 +76,28 @@ test "a business registers itself, and then only a fundraiser can change it" {
   expect is_allowed("fay", db => db.businesses.put("rye", lawyers))
 }
 
+test "no account is both a business and a fundraiser, whichever it was first" {
+  (role, was_business) = (each(Role.business, Role.fundraiser, Role.admin), each(true, false))
+  var tx = saved_state.fake_tx("", Moment.epoch())
+  id = members.add_account(edit tx, "sue", members.no_password(), database).id
+  members.set_role(edit tx, id, role.rank(), members.allowed_by_app(), database)
+  saved_state.act_as(edit tx, id)
+
+  lawyers = Business { name: "Sue", trade_id: "law" }
+  var before = sample_state()
+  if was_business { before.businesses.put(id, lawyers) }
+  var after = copy before
+  after.businesses.put(id, lawyers)
+  saved_state.run_rules(before, after, edit tx)
+
+  if role is :business {
+    expect tx.broken_rule is none
+  } else {
+    rule = if was_business { "never becomes a fundraiser" } else { "never gets a business" }
+    expect tx.broken_rule is some(broken) and "{broken.text()}".contains(rule)
+  }
+}
+
 test "only a fundraiser can post or change an event" {
   expect is_allowed("fay", db => db.events.put("gala", fair()))
   expect breaks("post", "rye", db => db.events.put("gala", fair()))
