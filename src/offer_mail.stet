@@ -5,10 +5,12 @@ import smtp
 import server/backend { Tx }
 import server/jobs
 import server/mail
+import server/private_rows { Private }
 import ./contest { Contest }
 import ./mail_settings { Mailer }
-import ./offer { Status }
+import ./offer { Offer, OfferKey, Status }
 import ./state { database, State }
+import ./terms { Terms }
 
 // A mail is written as it's sent, so one that was held up doesn't bring old news.
 data Notice { event_id: Text, business_id: Text, is_moved: Bool = false }
@@ -46,6 +48,8 @@ pub fn send_queued() {
 
 // If this fails, it's called again later.
 fn send(mailer: Mailer, site_url: Href, notice: Notice) {
+  claim never uses private_rows.read_as
+
   member = database.members().get(notice.business_id) else return
   if member.disabled { return }
   address =
@@ -83,4 +87,22 @@ table status_news(status: Status) -> Str {
   :declined             => "Thank you for your offer, but we've declined it."
   :shut_out             => "Another business is now the only sponsor from your trade."
   :waiting              => "Your offer is waiting for a decision again. You aren't a sponsor for now."
+}
+
+// The news is the same whatever any offer's amounts are. Nothing calls this.
+pub fn news_hides_amounts(
+  edit db: State,
+  event_id: Text,
+  business_id: Text,
+  is_moved: Bool,
+  key: OfferKey,
+  other: Terms,
+) -> Bool fails nothing {
+  claim result
+
+  saved = db.offers.get(key) else return true
+  notice = Notice { event_id, business_id, is_moved }
+  before = write(db, notice)
+  db.offers.put(key, Offer { ..saved, terms: Private(key.1, other) })
+  before == write(db, notice)
 }

@@ -10,19 +10,41 @@ import ./main { play }
 import ./offers
 import ./terms { Kind }
 
-// This plays the scene twice. Rye's amounts are far below Bun's in one, and far above in the other.
-// It fails if any route, including one that's added later, then tells Bun something different.
+// Rye's amounts are far below Bun's in one world, and far above in the other.
 test "nothing that a business reads or does tells it a rival's amounts" with scenarios {
   set_time_limit(10m)
   accepted_as: Kind? = each(none, some(Kind.ordinary), some(Kind.exclusive))
+  check_alike(
+    Terms { ordinary: 10, exclusive: 20 },
+    Terms { ordinary: 4_000, exclusive: 9_000 },
+    accepted_as,
+  )
+}
+
+// Once an offer is accepted, its kind is public, but not whether it had the other kind too.
+test "nor does anything tell it which kinds of amount a rival has offered" with scenarios {
+  set_time_limit(10m)
+  (ordinary, exclusive) = (Terms { ordinary: 4_000 }, Terms { exclusive: 9_000 })
+  both = Terms { ordinary: 10, exclusive: 20, note: "A secret" }
+  accepted_as: Kind? = each(none, some(Kind.ordinary), some(Kind.exclusive))
+  match accepted_as {
+    none => check_alike(ordinary, exclusive, accepted_as)
+    some(:ordinary) => check_alike(ordinary, both, accepted_as)
+    some(:exclusive) => check_alike(exclusive, both, accepted_as)
+  }
+}
+
+// Plays a scene twice, with Rye offering `one` and then `other`. It fails if any route, including
+// one that's added later, then tells Bun something different.
+fn check_alike(one: Terms, other: Terms, accepted_as: Kind?) {
   two_worlds.run(play, worlds => {
     (admin, rye, fair) = (signed_in("admin"), registered("Rye", "Baking"), post_event("Fair"))
     bun = bidder(fair, "Bun", "Baking", ordinary: 300, exclusive: 600)
     _ = worlds.secretly_either(
       owner: rye,
       outsiders: [bun, anonymous()],
-      () => rye.post_call(Server.offers.make(fair, Terms { ordinary: 10, exclusive: 20 })),
-      () => rye.post_call(Server.offers.make(fair, Terms { ordinary: 4_000, exclusive: 9_000 })),
+      () => rye.post_call(Server.offers.make(fair, one)),
+      () => rye.post_call(Server.offers.make(fair, other)),
     )
     if accepted_as is some(kind) {
       call = accepting(admin, fair, "Rye", kind)
