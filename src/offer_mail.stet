@@ -51,10 +51,12 @@ fn send(mailer: Mailer, site_url: Href, notice: Notice) {
   claim never uses private_rows.read_as
 
   member = database.members().get(notice.business_id) else return
-  if member.disabled { return }
+  db = database.state()
+  is_withdrawn = not db.offers.has((notice.event_id, notice.business_id))
+  if member.disabled or is_withdrawn { return }
   address =
     smtp.Address.parse_international(member.name) else fail jobs.give_up(error.other("bad address"))
-  (title, news) = write(database.state(), notice)
+  (title, news) = write(db, notice)
   link: Href = "{site_url}/events/{notice.event_id}"
   message = smtp.Mail {
     sender: smtp.Mailbox { name: "", address: mailer.sender },

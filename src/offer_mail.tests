@@ -1,11 +1,12 @@
 import calls { Edit, Seen }
-import server/scenarios { Checkpoint, checkpoint, wait }
+import server/scenarios { Checkpoint, checkpoint, set_peer, wait }
 import ./account { signed_in }
 import ./board
-import ./decisions { accepting, fair_with_two_bakeries, release_sponsor }
+import ./decisions { accepting, decline, fair_with_two_bakeries, release_sponsor }
 import ./desk { bidder }
 import ./events { details_for }
 import ./main { play }
+import ./offers
 
 // Returns the first line of each mail that they've been sent.
 fn news_for(name: Str, since: Checkpoint) -> List<Text> {
@@ -38,5 +39,19 @@ test "a business hears when an event is moved or canceled, but not of other edit
     expect news_for("Bun", since) == ["Fete: This event has moved to 2027-04-01."]
     admin.send(Server.events.cancel(Seen.of(admin.send(Server.board.event(fair)).listing)))
     expect news_for("Bun", since)[1].contains("has been canceled")
+  })
+}
+
+test "a mail that was held up doesn't say that a withdrawn offer is waiting" with scenarios {
+  play(() => {
+    (admin, (fair, rye)) = (signed_in("admin"), fair_with_two_bakeries())
+    since = checkpoint()
+    set_peer("smtp", :down)
+    for name in ["Rye", "Bun"] { decline(admin, fair, name) }
+    rye.send(Server.offers.withdraw(fair, Seen.of(Terms { ordinary: 300, exclusive: 900 })))
+    set_peer("smtp", :ok)
+    wait(5m)
+    expect news_for("Bun", since) == ["Fair: Thank you for your offer, but we've declined it."]
+    expect news_for("Rye", since) == []
   })
 }
