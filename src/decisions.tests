@@ -11,7 +11,7 @@ import ./people { invited }
 import ./terms { Terms }
 
 // Returns the contest that a business is in, and its id.
-fn find_bidder(fundraiser: TestClient, event_id: Str, name: Str) -> (Seen<Contest>, Text) {
+pub fn find_bidder(fundraiser: TestClient, event_id: Str, name: Str) -> (Seen<Contest>, Text) {
   for shown in fundraiser.send(Server.desk.contests(event_id)) {
     for bid in shown.bids {
       if bid.name == name { return (Seen.of(shown), bid.business_id) }

@@ -1,76 +1,159 @@
 // Plays generated steps against the real server and a plain model, and compares the two after each.
-import calls { Seen }
-import server/scenarios { TestClient }
+import calls { Edit, Seen }
+import server/scenarios { TestClient, move_clock }
 import ./account { signed_in }
+import ./board
 import ./business { BusinessName }
-import ./businesses { move_to_trade }
-import ./decisions { accepting, decline, release_sponsor }
-import ./desk { bidder }
-import ./events { post_event }
+import ./businesses { move_to_trade, registered }
+import ./decisions { find_bidder }
+import ./desk { Totals }
+import ./events { details_for }
 import ./main { play }
+import ./model { MenuItem, Model, Occasion, Step, Trade, Who, menu }
+import ./offers
 
-const names: List<BusinessName> = ["Rye", "Bun", "Tart"]
+// Each event closes before this step, if the run gets that far.
+type Closing = Int where 20 <= it <= 40
 
-type Who = Int where 0 <= it < 3
-type Step = accept_ordinary | accept_exclusive | release | decline | change_trade
-
-data Modeled { trade: Text = "Baking", sponsors_as: Kind? = none, is_declined: Bool = false }
-
-// Returns the businesses as they'd be after the step, or none if it should be refused.
-fn modeled_step(before: [Modeled], who: Who, step: Step) -> List<Modeled>? {
-  var after = before.map(it => copy it)
-  is_sponsor = before[who].sponsors_as is not none
-  if is_sponsor != (step is :release) { return none }
-  match step {
-    :accept_ordinary => after[who].sponsors_as = :ordinary
-    :accept_exclusive => after[who].sponsors_as = :exclusive
-    :release => after[who].sponsors_as = none
-    :decline => after[who].is_declined = true
-    :change_trade => after[who].trade = other_trade(before[who])
-  }
-
-  accepted = after.filter(it => it.sponsors_as is not none)
-  for sponsor in accepted {
-    has_rival = accepted.count(it => it.trade == sponsor.trade) > 1
-    if sponsor.is_declined or (has_rival and sponsor.sponsors_as == :exclusive) { return none }
-  }
-
-  after
-}
-
-fn other_trade(modeled: Modeled) -> Text {
-  if modeled.trade == "Law" { "Baking" } else { "Law" }
-}
-
-fn real_step(admin: TestClient, event_id: Str, name: Str, step: Step, new_trade: Str) {
-  match step {
-    :accept_ordinary => admin.send(accepting(admin, event_id, name, :ordinary))
-    :accept_exclusive => admin.send(accepting(admin, event_id, name, :exclusive))
-    :release => release_sponsor(admin, event_id, name)
-    :decline => decline(admin, event_id, name)
-    :change_trade => move_to_trade(admin, name, new_trade)
-  }
-}
-
-test "the server allows just the decisions that a plain model does" (steps: [(Who, Step); 12])
-    with scenarios {
-  set_time_limit(5m)
+test "the server allows and shows just what a plain model does" (
+  first_offers: [MenuItem; 8],
+  steps: [Step; 40],
+  fair_ends: Closing,
+  gala_is_canceled: Closing,
+) with scenarios {
+  set_time_limit(10m)
   play(() => {
-    (admin, fair) = (signed_in("admin"), post_event("Fair"))
-    for name in names { _ = bidder(fair, name, "Baking", ordinary: 1, exclusive: 10) }
-    var model = List.filled(3, Modeled {})
-    for (who, step) in steps {
-      new_trade = other_trade(model[who])
-      if modeled_step(model, who, step) is some(next) {
-        real_step(admin, fair, names[who], step, new_trade)
-        model = next
-      } else {
-        expect real_step(admin, fair, names[who], step, new_trade) fails e and e.kind is :invalid
-      }
+    var run = Run()
+    for i, item in first_offers {
+      run.play_step(Step {
+        event: Occasion.all[i % 2],
+        who: Who.all[3 - i / 2],
+        action: :offer(item),
+      })
+    }
 
-      expected = model.count(it => it.sponsors_as == :ordinary)
-        + 10 * model.count(it => it.sponsors_as == :exclusive)
-      expect admin.send(Server.desk.totals([fair]))[0].raised == expected
+    for turn, step in steps {
+      if turn == fair_ends { run.end_fair() }
+      if turn == gala_is_canceled { run.cancel_gala() }
+      run.play_step(step)
+      for event in Occasion.all {
+        run.check_contests(event)
+        run.check_totals(event)
+      }
     }
   })
+}
+
+// ## Steps
+
+type Run {
+  admin: TestClient,
+  event_ids: List<Text>,
+  businesses: List<TestClient>,
+  model: Model = Model {},
+}
+
+fn Run.new() -> Run {
+  admin = signed_in("admin")
+  posted = [details_for("Fair"), details_for("Gala", "2027-03-20")]
+  Run {
+    admin,
+    event_ids: posted.map(details => admin.send(Server.events.post(details))),
+    businesses: Who.all.map(
+      who => registered(
+        BusinessName.of(who.title) else panic("it's short"),
+        Model {}.trade(who).title,
+      )
+    ),
+  }
+}
+
+fn Run.id_of(self, event: Occasion) -> Text { @event_ids[Int(event)] }
+
+fn Run.end_fair(edit self) {
+  move_clock(72h)
+  @model.over.push(:fair)
+}
+
+fn Run.cancel_gala(edit self) {
+  @admin.send(Server.events.cancel(Seen.of(@admin.send(Server.board.event(@id_of(:gala))).listing)))
+  @model.canceled.push(:gala)
+}
+
+fn Run.play_step(edit self, step: Step) {
+  // With no offer, there's no button for the other steps.
+  has_offer = @model.offer(step.event, step.who) is not none
+  if not has_offer and step.action is not :offer(_) | :change_trade { return }
+
+  var next = copy @model
+  if next.apply(step) { @send(step) } else { expect @send(step) fails e and e.kind is :invalid }
+
+  @model = next
+}
+
+fn Run.send(self, step: Step) {
+  (id, business) = (@id_of(step.event), @businesses[Int(step.who)])
+  match (step.action, @model.offer(step.event, step.who)?.terms) {
+    (:offer(item), none) => business.send(Server.offers.make(id, menu[item]))
+    (:offer(item), some(earlier)) =>
+      _ = business.send(Server.offers.revise(id, Edit.of(earlier, menu[item])))
+    (:withdraw, some(earlier)) => business.send(Server.offers.withdraw(id, Seen.of(earlier)))
+    (:change_trade, _) => move_to_trade(@admin, step.who.title, @model.other_trade(step.who).title)
+    else => @decide(step)
+  }
+}
+
+fn Run.decide(self, step: Step) {
+  (seen, id) = find_bidder(@admin, @id_of(step.event), step.who.title)
+  @admin.send(match step.action {
+    :accept_ordinary => Server.decisions.accept(seen, id, :ordinary)
+    :accept_exclusive => Server.decisions.accept(seen, id, :exclusive)
+    :accept_all_ordinary => Server.decisions.accept_all_ordinary(seen)
+    :decline | :reconsider => Server.decisions.set_declined(seen, id, step.action is :decline)
+    :release => Server.decisions.release(seen, id)
+    :offer(_) | :withdraw | :change_trade => panic("that isn't a decision")
+  })
+}
+
+// ## What fundraisers see
+
+fn Run.check_contests(self, event: Occasion) {
+  contests = @admin.send(Server.desk.contests(@id_of(event)))
+  trades = Trade.all.filter(trade => not @model.offers_in(event, trade).is_empty())
+  expect contests.map(it => it.trade) == trades.map(it => Text(it.title))
+  for i, trade in trades {
+    (shown, offered) = (contests[i], @model.offers_in(event, trade))
+    expect shown.bids.map(it => (it.name, it.terms, it.status))
+      == offered.map(it => (Text(it.who.title), it.terms, @model.status(it)))
+    expect shown.bids.map(it => it.acceptable)
+      == offered.map(it => Kind.all.filter(kind => @model.can_accept(it, kind)))
+    expect shown.opening == @model.opening(event, trade)
+
+    compared = @model.comparison(event, trade)
+    expect shown.comparison == compared
+    best = offered.first_where(it => 0 < compared.best_exclusive <= it.standing(:exclusive))
+    expect shown.bids.first_where(it => it.business_id == shown.put_forward)?.name
+      == best?.who.title
+  }
+}
+
+fn Run.check_totals(self, event: Occasion) {
+  offered = @model.offers.filter(it => it.event == event)
+  expect @admin.send(Server.desk.totals([@id_of(event)]))[0] == Totals {
+    event_id: @id_of(event),
+    raised: offered.sum(it => it.pledged()),
+    within_reach: Trade.all.sum(trade => @within_reach(event, trade)),
+    sponsors: offered.count(it => it.deal is not none),
+    to_decide: offered.count(it => Kind.all.any(kind => @model.can_accept(it, kind))),
+  }
+}
+
+// What's pledged, and the most that could be accepted beside it.
+fn Run.within_reach(self, event: Occasion, trade: Trade) -> Int {
+  offered = @model.offers_in(event, trade)
+  ordinary =
+    offered.filter(it => @model.can_accept(it, :ordinary)).sum(it => it.standing(:ordinary))
+  exclusives =
+    offered.filter(it => @model.can_accept(it, :exclusive)).map(it => it.standing(:exclusive))
+  offered.sum(it => it.pledged()) + max(ordinary, exclusives.max() else 0)
 }

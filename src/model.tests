@@ -1,0 +1,195 @@
+// A plain model of the board, written from SPEC.md and NOTES.md. It shares the server's types, but
+// calls none of its code. sponsors.tests plays generated steps against both.
+import ./comparison { Comparison }
+import ./offer { Status }
+import ./sponsorship { Opening }
+import ./terms { Kind, Terms }
+
+pub type Occasion = fair | gala
+
+// These two are in the order of their titles.
+pub table Trade | title: Str {
+  baking        | "Baking"
+  law           | "Law"
+}
+
+pub table Who | title: Str {
+  bun         | "Bun"
+  rye         | "Rye"
+  sue         | "Sue"
+  tart        | "Tart"
+}
+
+// These are few and round, so that totals often tie, and so do exclusive offers.
+pub const menu: List<Terms> = [
+  Terms { ordinary: 100, exclusive: 300 },
+  Terms { ordinary: 200 },
+  Terms { exclusive: 300 },
+  Terms { ordinary: 100 },
+  Terms { exclusive: 500 },
+  Terms { ordinary: 200, exclusive: 300 },
+  Terms { ordinary: 200, exclusive: 500 },
+]
+
+pub type MenuItem = Int where 0 <= it < 7
+
+pub type Action =
+  | offer(MenuItem)  // This makes one, or revises the one that's there.
+  | withdraw
+  | accept_ordinary
+  | accept_exclusive
+  | accept_all_ordinary
+  | decline
+  | reconsider
+  | release
+  | change_trade
+
+pub data Step { event: Occasion, who: Who, action: Action }
+
+pub data Deal { kind: Kind, trade: Trade }
+
+pub data Offered {
+  event: Occasion,
+  who: Who,
+  terms: Terms,
+  is_declined: Bool = false,
+  deal: Deal? = none,
+}
+
+pub data Model {
+  trades: List<Trade> = [:baking, :baking, :law, :baking],  // for each Who
+  offers: List<Offered> = [],                               // oldest first
+  over: List<Occasion> = [],
+  canceled: List<Occasion> = [],
+}
+
+// ## Questions
+
+pub fn Model.trade(self, who: Who) -> Trade { @trades[Int(who)] }
+
+pub fn Model.other_trade(self, who: Who) -> Trade {
+  if @trade(who) is :law { :baking } else { :law }
+}
+
+pub fn Model.offer(self, event: Occasion, who: Who) -> Offered? {
+  @offers.first_where(it => it.event == event and it.who == who)
+}
+
+pub fn Model.offers_in(self, event: Occasion, trade: Trade) -> List<Offered> {
+  @offers.filter(it => it.event == event and (it.deal?.trade else @trade(it.who)) == trade)
+}
+
+fn Model.is_closed(self, event: Occasion) -> Bool { @over.has(event) or @canceled.has(event) }
+
+pub fn Model.opening(self, event: Occasion, trade: Trade) -> Opening {
+  kinds = @offers_in(event, trade).filter_map(it => it.deal?.kind)
+  if kinds.is_empty() { :open } else if kinds.has(:exclusive) { :taken } else { :shared }
+}
+
+pub fn Model.status(self, offered: Offered) -> Status {
+  if offered.deal is some(deal) { return :accepted(deal.kind) }
+  if offered.is_declined { return :declined }
+  if @opening(offered.event, @trade(offered.who)) is :taken { :shut_out } else { :waiting }
+}
+
+pub fn Model.can_accept(self, offered: Offered, kind: Kind) -> Bool {
+  rivals = @offers_in(offered.event, @trade(offered.who)).filter_map(it => it.deal)
+  offered.deal is none
+    and offered.standing(kind) > 0
+    and rivals.all(rival => rival.kind is :ordinary and kind is :ordinary)
+}
+
+pub fn Model.comparison(self, event: Occasion, trade: Trade) -> Comparison {
+  var ordinary_total = 0, best_exclusive = 0
+  for offered in @offers_in(event, trade) {
+    ordinary_total += offered.standing(:ordinary)
+    best_exclusive = max(best_exclusive, offered.standing(:exclusive))
+  }
+
+  recommended = if ordinary_total >= best_exclusive { Kind.ordinary } else { Kind.exclusive }
+  Comparison { ordinary_total, best_exclusive, recommended }
+}
+
+pub fn Offered.standing(self, kind: Kind) -> Int {
+  if @is_declined { return 0 }
+  if kind is :exclusive { @terms.exclusive else 0 } else { @terms.ordinary else 0 }
+}
+
+pub fn Offered.pledged(self) -> Int {
+  if @deal is some(deal) { @standing(deal.kind) } else { 0 }
+}
+
+// ## Steps
+
+// Returns false, and changes nothing, if the step should be refused.
+pub fn Model.apply(edit self, step: Step) -> Bool {
+  Step { event, who, action } = step
+
+  // Saving a form as it was changes nothing, so there's nothing to refuse.
+  if action is :offer(same) and @offer(event, who)?.terms == menu[same] { return true }
+  if action is not :change_trade and @is_closed(event) { return false }
+  trade = @trade(who)
+  match action {
+    :offer(item) => @set_terms(event, who, menu[item])
+    :withdraw => @withdraw(event, who)
+    :accept_ordinary => @accept(event, trade, [who], :ordinary)
+    :accept_exclusive => @accept(event, trade, [who], :exclusive)
+    :accept_all_ordinary => @accept(event, trade, Who.all, :ordinary)
+    :decline | :reconsider => @set_declined(event, who, action is :decline)
+    :release => @release(event, who)
+    :change_trade => @change_trade(who)
+  }
+}
+
+fn Model.place_of(self, event: Occasion, who: Who) -> Int {
+  @offers.find_where(it => it.event == event and it.who == who) else panic("it has no offer")
+}
+
+fn Model.set_terms(edit self, event: Occasion, who: Who, terms: Terms) -> Bool {
+  earlier = @offer(event, who)
+  has_room = match @opening(event, @trade(who)) {
+    :open => true
+    :shared => terms.exclusive is none or terms.exclusive == earlier?.terms.exclusive
+    :taken => false
+  }
+
+  if not has_room or earlier?.deal is not none { return false }
+  if earlier is not none { @offers.remove(@place_of(event, who)) }
+  @offers.push(Offered { event, who, terms })
+  true
+}
+
+fn Model.withdraw(edit self, event: Occasion, who: Who) -> Bool {
+  if @offer(event, who)?.deal is not none { return false }
+  @offers.remove(@place_of(event, who))
+  true
+}
+
+fn Model.accept(edit self, event: Occasion, trade: Trade, wanted: [Who], kind: Kind) -> Bool {
+  chosen = @offers_in(event, trade).filter(it => wanted.has(it.who) and @can_accept(it, kind))
+  if chosen.is_empty() { return false }
+  for offered in chosen {
+    @offers[@place_of(event, offered.who)].deal = Deal { kind, trade }
+  }
+
+  true
+}
+
+fn Model.set_declined(edit self, event: Occasion, who: Who, is_declined: Bool) -> Bool {
+  if @offer(event, who)?.deal is not none { return false }
+  @offers[@place_of(event, who)].is_declined = is_declined
+  true
+}
+
+fn Model.release(edit self, event: Occasion, who: Who) -> Bool {
+  @offers[@place_of(event, who)].deal.take() is not none
+}
+
+fn Model.change_trade(edit self, who: Who) -> Bool {
+  if @offers.any(it => it.who == who and it.deal is not none and not @is_closed(it.event)) {
+    return false
+  }
+
+  @trades[Int(who)] = @other_trade(who)
+  true
+}
