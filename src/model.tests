@@ -5,9 +5,12 @@ import ./offer { Status }
 import ./sponsorship { Opening }
 import ./terms { Kind, Terms }
 
-pub type Occasion = fair | gala
+// Each of these is in the order of its titles.
+pub table Occasion | title: Str {
+  fair             | "Fair"
+  gala             | "Gala"
+}
 
-// These two are in the order of their titles.
 pub table Trade | title: Str {
   baking        | "Baking"
   law           | "Law"
@@ -61,6 +64,7 @@ pub data Model {
   offers: List<Offered> = [],                               // oldest first
   over: List<Occasion> = [],
   canceled: List<Occasion> = [],
+  when_first_accepted: Map<(Occasion, Trade), Comparison> = Map(),
 }
 
 // ## Questions
@@ -168,6 +172,10 @@ fn Model.withdraw(edit self, event: Occasion, who: Who) -> Bool {
 fn Model.accept(edit self, event: Occasion, trade: Trade, wanted: [Who], kind: Kind) -> Bool {
   chosen = @offers_in(event, trade).filter(it => wanted.has(it.who) and @can_accept(it, kind))
   if chosen.is_empty() { return false }
+  if @opening(event, trade) is :open {
+    @when_first_accepted[(event, trade)] = @comparison(event, trade)
+  }
+
   for offered in chosen {
     @offers[@place_of(event, offered.who)].deal = Deal { kind, trade }
   }

@@ -1,16 +1,19 @@
 // Plays generated steps against the real server and a plain model, and compares the two after each.
 import calls { Edit, Seen }
-import server/scenarios { TestClient, move_clock }
+import server/scenarios { Checkpoint, TestClient, checkpoint, move_clock, wait }
 import ./account { signed_in }
-import ./board
+import ./board { OwnOffer, Sponsor }
 import ./business { BusinessName }
 import ./businesses { move_to_trade, registered }
 import ./decisions { find_bidder }
 import ./desk { Totals }
+import ./event { Details }
 import ./events { details_for }
 import ./main { play }
 import ./model { MenuItem, Model, Occasion, Step, Trade, Who, menu }
+import ./offer { Status }
 import ./offers
+import ./report { Decision, Tally }
 
 // Each event closes before this step, if the run gets that far.
 type Closing = Int where 20 <= it <= 40
@@ -39,7 +42,11 @@ test "the server allows and shows just what a plain model does" (
       for event in Occasion.all {
         run.check_contests(event)
         run.check_totals(event)
+        run.check_sponsors(event)
       }
+
+      for who in Who.all { run.check_board(who) }
+      run.check_report()
     }
   })
 }
@@ -55,10 +62,9 @@ type Run {
 
 fn Run.new() -> Run {
   admin = signed_in("admin")
-  posted = [details_for("Fair"), details_for("Gala", "2027-03-20")]
   Run {
     admin,
-    event_ids: posted.map(details => admin.send(Server.events.post(details))),
+    event_ids: Occasion.all.map(event => admin.send(Server.events.post(details_of(event)))),
     businesses: Who.all.map(
       who => registered(
         BusinessName.of(who.title) else panic("it's short"),
@@ -66,6 +72,10 @@ fn Run.new() -> Run {
       )
     ),
   }
+}
+
+fn details_of(event: Occasion) -> Details {
+  if event is :fair { details_for("Fair") } else { details_for("Gala", "2027-03-20") }
 }
 
 fn Run.id_of(self, event: Occasion) -> Text { @event_ids[Int(event)] }
@@ -76,8 +86,14 @@ fn Run.end_fair(edit self) {
 }
 
 fn Run.cancel_gala(edit self) {
+  since = checkpoint()
   @admin.send(Server.events.cancel(Seen.of(@admin.send(Server.board.event(@id_of(:gala))).listing)))
   @model.canceled.push(:gala)
+  check_mail(since, :gala, who => if @model.offer(:gala, who) is none {
+    none
+  } else {
+    "has been canceled"
+  })
 }
 
 fn Run.play_step(edit self, step: Step) {
@@ -85,8 +101,19 @@ fn Run.play_step(edit self, step: Step) {
   has_offer = @model.offer(step.event, step.who) is not none
   if not has_offer and step.action is not :offer(_) | :change_trade { return }
 
+  since = checkpoint()
   var next = copy @model
   if next.apply(step) { @send(step) } else { expect @send(step) fails e and e.kind is :invalid }
+
+  check_mail(since, step.event, who => {
+    if step.action is :offer(_) | :withdraw | :change_trade { return none }
+    status = next.status(try next.offer(step.event, who))
+    if status == @model.status(try @model.offer(step.event, who)) {
+      none
+    } else {
+      words_for(status)
+    }
+  })
 
   @model = next
 }
@@ -156,4 +183,86 @@ fn Run.within_reach(self, event: Occasion, trade: Trade) -> Int {
   exclusives =
     offered.filter(it => @model.can_accept(it, :exclusive)).map(it => it.standing(:exclusive))
   offered.sum(it => it.pledged()) + max(ordinary, exclusives.max() else 0)
+}
+
+fn Run.check_report(self) {
+  shown = @admin.send(Server.report.exclusivity())
+  lines = Occasion.all.flat_map(event => Trade.all.filter_map(trade => @report_line(event, trade)))
+  expect shown.decisions == lines
+  expect shown.went_exclusive == added_up(lines.filter(it => it.chosen is :exclusive))
+  expect shown.stayed_open == added_up(lines.filter(it => it.chosen is :ordinary))
+
+  by_trade = Trade.all.map(
+    trade => (Text(trade.title), added_up(lines.filter(it => it.trade == trade.title)))
+  )
+  expect shown.by_trade.sorted_by(it => copy it.0) == by_trade.filter(it => it.1.count > 0)
+  worths = shown.by_trade.map(((_, tally)) => tally.exclusive - tally.ordinary)
+  expect worths == worths.sorted().reversed()
+}
+
+fn Run.report_line(self, event: Occasion, trade: Trade) -> Decision? {
+  offered = @model.offers_in(event, trade)
+  chosen = try offered.filter_map(it => it.deal?.kind).first()
+  (raised, rivals) = (offered.sum(it => it.pledged()), @model.when_first_accepted[(event, trade)])
+  if @model.canceled.has(event) or rivals.best_exclusive == 0 { return none }
+  Decision {
+    event_id: @id_of(event),
+    title: event.title,
+    date: details_of(event).date,
+    trade: trade.title,
+    chosen,
+    exclusive: if chosen is :exclusive { raised } else { rivals.best_exclusive },
+    ordinary: if chosen is :ordinary { raised } else { rivals.ordinary_total },
+  }
+}
+
+fn added_up(lines: [Decision]) -> Tally {
+  Tally {
+    count: lines.size,
+    exclusive: lines.sum(it => it.exclusive),
+    ordinary: lines.sum(it => it.ordinary),
+  }
+}
+
+// ## What businesses are told
+
+fn Run.check_board(self, who: Who) {
+  postings = @businesses[Int(who)].send(Server.board.events())
+  expect postings.map(it => it.listing.id) == @event_ids
+  for i, event in Occasion.all {
+    expect postings[i].opening == @model.opening(event, @model.trade(who))
+    expect postings[i].offer
+      == @model.offer(event, who).map(it => OwnOffer { terms: it.terms, status: @model.status(it) })
+  }
+}
+
+fn Run.check_sponsors(self, event: Occasion) {
+  by_name = Who.all.filter_map(who => {
+    deal = try @model.offer(event, who)?.deal
+    Sponsor { name: who.title, trade: deal.trade.title, kind: deal.kind }
+  })
+
+  expect @businesses[0].send(Server.board.sponsors(@id_of(event)))
+    == by_name.filter(it => it.kind is :exclusive) + by_name.filter(it => it.kind is :ordinary)
+}
+
+// Each business gets one mail that has the words of its `news`, or none if there's no news.
+fn check_mail(since: Checkpoint, event: Occasion, news: fn(Who) -> Text?) {
+  wait(2s)
+  for who in Who.all {
+    sent = since.outgoing_calls("MAIL {who.title}@example.com").map(it => it.body)
+    if news(who) is some(words) {
+      expect sent is [body] and body.starts_with(event.title) and body.contains(words)
+    } else {
+      expect sent == []
+    }
+  }
+}
+
+table words_for(status: Status) -> Text {
+  :accepted(:exclusive) => "You're the only sponsor"
+  :accepted(:ordinary)  => "accepted your ordinary offer"
+  :declined             => "declined"
+  :shut_out             => "Another business"
+  :waiting              => "waiting"
 }
