@@ -39,7 +39,7 @@ The brief is silent on these. Each says what the app does today.
 
 ## Other rules
 - An event is over at the midnight after its date, in the server's time zone. It can't be posted for, or moved to, a day that has passed.
-- Canceling an event can't be undone. Events are never deleted.
+- Canceling an event can't be undone. Events and businesses are never deleted.
 - Money is in whole US dollars. An event's goal is optional, and businesses can see it.
 - A server that starts with no trades adds some common ones. No two trades have the same name, ignoring case.
 - A trade that's in use can be renamed, but not removed.

@@ -41,6 +41,12 @@ pub fn event_changes_allowed(before: State, after: State, tx: Tx) -> Bool {
   after.events.all_changes(before.events, (_, _, _) => is_by_fundraiser(tx))
 }
 
+// Offers, sponsors and queued mail all refer to them.
+pub fn events_and_businesses_stay(before: State, after: State) -> Bool {
+  after.events.all_changes(before.events, (_, _, saved) => saved is not none)
+    and after.businesses.all_changes(before.businesses, (_, _, saved) => saved is not none)
+}
+
 // All that a fundraiser can do to an offer is decline it, or take that back.
 pub fn offer_changes_allowed(before: State, after: State, tx: Tx) -> Bool {
   after.offers.all_changes(before.offers, (key, was, offer) => {

@@ -133,6 +133,12 @@ pub State is saved_state.Stored {
     )
     proved require kept_events
 
+    kept_rows = tx.keeps_rule(
+      "no event or business is ever removed",
+      rules.events_and_businesses_stay(before, after),
+    )
+    proved require kept_rows
+
     kept_offers = tx.keeps_rule(
       "nobody but the business sets its amounts",
       rules.offer_changes_allowed(before, after, tx),

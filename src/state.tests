@@ -104,6 +104,11 @@ test "only a fundraiser can post or change an event" {
   expect breaks("post", "rye", db => db.events.put("fair", Event { ..fair(), is_canceled: true }))
 }
 
+test "no event or business is ever removed" {
+  expect breaks("ever removed", "fay", db => db.events.remove("fair"))
+  expect breaks("ever removed", "fay", db => db.businesses.remove("rye"))
+}
+
 test "nothing about an event changes once it's over or canceled" {
   id = each("over", "canceled")
   expect breaks("once it's over", "fay", db => db.events.put(id, fair()))
