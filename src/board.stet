@@ -38,6 +38,14 @@ export query sponsors(_: User, db: State, id: Text) -> List<Sponsor> {
 }
 
 fn posting(db: State, user: User, listing: Listing) -> Posting {
+  // A business is never told that its trade has more room than the event's sponsors leave.
+  claim every id: Text {
+    if db.sponsorships.row((listing.id, id)) is some(sponsor)
+        and db.businesses.row(user.id)?.trade_id == sponsor.trade_id {
+      result.opening == :taken or (result.opening == :shared and sponsor.kind is :ordinary)
+    }
+  }
+
   own = db.businesses.get(user.id) else return Posting { listing }
   status = db.status((listing.id, user.id), own.trade_id)
   Posting {
