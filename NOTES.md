@@ -47,7 +47,7 @@ The brief is silent on these. Each says what the app does today.
 - A business has at most one offer for an event. An amount is from $1 to $100,000,000.
 - A decision is refused if any offer in that trade has changed since the fundraiser saw it.
 - When a business's trade is corrected, its offers move with it, apart from those that past events accepted.
-- Of two equal exclusive offers, the earlier is recommended. Revising an offer counts as making it anew.
+- Of two equal exclusive offers, the earlier is recommended. Revising an offer counts as making it anew. If both came in the same millisecond, the account that joined first is.
 - The comparison counts every offer that hasn't been declined or withdrawn, including those already accepted.
 - A declined offer is waiting again once a fundraiser reconsiders it, or the business revises it. So is a released sponsor's.
 - Offers that an exclusive deal has shut out are kept, and are waiting again if that sponsor is released.

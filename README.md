@@ -9,23 +9,42 @@ Open http://127.0.0.1:8081, sign in as that admin, and post an event. Invite oth
 NOTES.md has the rules, and the questions that the brief left open. In the code, start with src/state.stet (the data and its rules), src/comparison.stet (the recommendation) and src/access.stet (who may read an amount). The page is in site/.
 
 ## What's proved
-`stet prove` shows these, taking the word of Stet's libraries for how the store works.
+`stet prove` shows these, taking the word of Stet's libraries for how the store works. Each says where its proof stops. src/promises.stet has what the claims say of the saved rows.
 
-- **No change lets an exclusive sponsor share an event with another from its trade.** A sponsor is recorded under its business's trade, which can't change while it's found to sponsor an upcoming event. Finding its events is only tested.
-- **The comparison recommends the greater side, and the ordinary one on a tie.** Gathering a trade's offers for it, and picking the business that made the best one, are only tested.
-- **The board's three queries answer the same whatever another business's amounts are.** They give a business the events, its trade's room, its own offers and the sponsors. The compiler also checks that only two functions can open a saved amount: one for its business, and one for fundraisers.
-- **Only a fundraiser changes an event or its sponsors. Only a business sets its own amounts, and not while its offer is accepted.**
-- **An event's details, offers and sponsors are fixed once it has ended or been canceled.** Working out when its day ends is only tested.
+**For every change that the server can make:**
+- **An exclusive sponsor never shares an event with another from its trade.** Until the event ends, that goes by the trades that the businesses are in today, so correcting one can't break it. That part assumes that the clock isn't set back past an event's end.
+- **A sponsor has an offer that isn't declined, with the kind of amount that was accepted.**
+- **Only a fundraiser changes an event or its sponsors. Only a business sets its own amounts, and not while its offer is accepted.** No event or business is removed.
+- **What was passed up is on record for just the trades that have a sponsor, and isn't rewritten.** That it's the right figure is only tested.
+- **An event's details, offers, sponsors and what it passed up are fixed once it has ended or been canceled.** Working out when its day ends is only tested.
+- **A fundraiser's account never registers a business,** even if it was promoted a moment before. The one function that gives out roles never promotes a business, in the data that it's handed. The compiler checks that no route sets a role without it. The admin from ADMIN_EMAIL is a new account, on the library's word.
+
+**For the recommendation and the decisions:**
+- **A trade's contest holds each of that trade's offers for the event once, as it's saved, and no others.** No trade with an offer is left out.
+- **It recommends the greater side of the offers that aren't declined, and the ordinary one on a tie. The business that it puts forward made the earliest of the best exclusive offers.** That an offer is stamped with the right time is only tested, and so is the way from there to the screen.
+- **Accepting one offer, or all the ordinary ones, only takes amounts that the fundraiser was shown,** and of the kind that they chose. "Shown" means in the contest that their page sent back. That the page sends what it drew is only tested. A new route that saved a sponsor by itself would need its own claim.
+- **The board never tells a business that its trade has more room than it does.** That it never says less is only tested.
+
+**For privacy:**
+- **The board's three queries answer the same whatever another business's amounts are,** and whichever kinds it offered. They give a business the events, its trade's room, its own offers and the sponsors.
+- **So do making, revising and withdrawing an offer,** in their replies, their refusals and what they save.
+- **The title and the news in a mail don't depend on any offer's amounts.** Who gets a mail, and when, is only tested.
+- The compiler checks that only three functions can open a saved amount: one for its business, one for fundraisers, and the check that a sponsor has one. The code that sends the mail can't reach them.
+
+These proofs say nothing of timing or panics, and a business can still guess that an exclusive offer which beat its own was larger.
+
+## What's checked as it runs
+A change that breaks a rule in src/state.stet saves nothing. One of those rules is only checked, and not proved for every route: that a business's account never becomes a fundraiser.
+
+A new release also checks the rows that were already saved against three rules, and won't start if one is broken: that exclusive sponsors are alone, that sponsors have offers, and that what was passed up is on record. The other rules only see changes.
 
 ## What's only tested
 `stet test --scripts` runs the real server and page for several people at once. Nothing about the page is proved.
 
-- That what should be allowed is. Generated runs of decisions are compared with a plain model.
-- Two fundraisers accepting at once, screens that are out of date, lost replies, crashes and restarts.
-- That no other route, or refusal, tells a business a rival's amounts, and that no account is both a business and a fundraiser.
-- The totals, the report, the mail, and the figures, lists and bars on the screens.
-
-A business can still guess that an exclusive offer which beat its own was larger.
+- That what should be allowed is. In generated runs, four businesses make, revise and withdraw offers for two events, while a fundraiser decides on them and corrects trades, one event ends and the other is canceled. After each step, the refusals, contests, recommendations, totals, boards, mail and report are compared with a plain model, in src/model.tests.
+- Two fundraisers accepting at once, a registration that races a promotion, screens that are out of date, lost replies, crashes and restarts.
+- That no other route, or refusal, tells a business a rival's amounts, or which kinds it offered.
+- The figures, lists and bars on the screens.
 
 ## Parts
 The page uses Stet's look, data_table, dialog, tabs, toasts, icons and avatar. The bars are drawn by hand, since there's no part for charts. It leaves out combobox, since a plain select suits a short list of trades, and menus and tooltips, since every button fits in view with its label.
