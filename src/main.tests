@@ -6,7 +6,20 @@ import ./account { joined }  // so that stet eval has it
 pub fn play(scene: fn()) { play_in_zone("UTC0", scene) }
 
 pub fn play_in_zone(zone: Str, scene: fn()) {
-  settings: [Str] = [
+  scenarios.run(main, settings: settings_for(zone), scene)
+}
+
+// The same, on whatever `save_data` has put in the data folder.
+pub fn play_on(save_data: fn(), scene: fn()) {
+  scenarios.run(main, autostart: false, settings: settings_for("UTC0"), () => {
+    scenarios.main_host().run_function(save_data)
+    scenarios.start([])
+    scene()
+  })
+}
+
+fn settings_for(zone: Str) -> List<Text> {
+  [
     "TZ={zone}",
     "ADMIN_EMAIL=admin@example.com",
     "ADMIN_PASSWORD=a-password",
@@ -14,8 +27,6 @@ pub fn play_in_zone(zone: Str, scene: fn()) {
     "MAIL_FROM=app@example.com",
     "SITE_URL=https://app.example",
   ]
-
-  scenarios.run(main, settings: settings, scene)
 }
 
 test "the server starts with no settings and no data" with scenarios {
