@@ -67,3 +67,21 @@ test "a business that was saved as a fundraiser can't read its rivals' amounts" 
     },
   )
 }
+
+test "whatever was saved, each business is only a business, and everyone else keeps their role" (
+  accounts: [Account; 4],
+) with scenarios {
+  set_time_limit(2m)
+  play_on(
+    () => save_accounts(accounts),
+    () => {
+      for i, account in accounts {
+        client = signed_in("old{i}")
+        role = if account.has_business { Role.business } else { account.role }
+        expect client.send(Server.account.is_fundraiser()) == (role is not :business)
+        expect client.send(Server.account.is_admin()) == (role is :admin)
+        expect (client.send(Server.profile.mine()) is not none) == account.has_business
+      }
+    },
+  )
+}
