@@ -43,6 +43,7 @@ The brief is silent on these. Each says what the app does today.
 - Money is in whole US dollars. An event's goal is optional, and businesses can see it.
 - A server that starts with no trades adds some common ones. No two trades have the same name, ignoring case.
 - A trade that's in use can be renamed, but not removed.
+- A server that starts with an account that's both a business and a fundraiser makes it only a business, and logs that.
 - One account speaks for one business. No two businesses have the same name, and only a fundraiser can change one's name.
 - A business has at most one offer for an event. An amount is from $1 to $100,000,000.
 - A decision is refused if any offer in that trade has changed since the fundraiser saw it.

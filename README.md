@@ -17,7 +17,7 @@ NOTES.md has the rules, and the questions that the brief left open. In the code,
 - **Only a fundraiser changes an event or its sponsors. Only a business sets its own amounts, and not while its offer is accepted.** No event or business is removed.
 - **What was passed up is on record for just the trades that have a sponsor, and isn't rewritten.** That it's the right figure is only tested.
 - **An event's details, offers, sponsors and what it passed up are fixed once it has ended or been canceled.** Working out when its day ends is only tested.
-- **A fundraiser's account never registers a business,** even if it was promoted a moment before. The one function that gives out roles never promotes a business, in the data that it's handed. The compiler checks that no route sets a role without it. The admin from ADMIN_EMAIL is a new account, on the library's word.
+- **A fundraiser's account never registers a business,** even if it was promoted a moment before. The one function that gives out roles never promotes a business, in the data that it's handed. The compiler checks that the only other code that sets a role is the demotion at a start. The admin from ADMIN_EMAIL is a new account, on the library's word.
 
 **For the recommendation and the decisions:**
 - **A trade's contest holds each of that trade's offers for the event once, as it's saved, and no others.** No trade with an offer is left out.
@@ -43,6 +43,7 @@ A new release also checks the rows that were already saved against three rules, 
 
 - That what should be allowed is. In generated runs, four businesses make, revise and withdraw offers for two events, while a fundraiser decides on them and corrects trades, one event ends and the other is canceled. After each step, the refusals, contests, recommendations, totals, boards, mail and report are compared with a plain model, in src/model.tests.
 - Two fundraisers accepting at once, a registration that races a promotion, screens that are out of date, lost replies, crashes and restarts.
+- That a start demotes any business that was saved as a fundraiser, and nobody else.
 - That no other route, or refusal, tells a business a rival's amounts, or which kinds it offered.
 - The figures, lists and bars on the screens.
 

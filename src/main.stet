@@ -32,8 +32,8 @@ claim never uses private_rows.read_as except [
 // These two claim that they only accept what the fundraiser was shown.
 claim never uses sponsors.add except [decisions.accept, decisions.accept_all_ordinary]
 
-// That one claims never to promote a business.
-claim never uses members.set_role except [people.give_role]
+// The first claims never to promote a business, and the second never to promote anyone.
+claim never uses members.set_role except [people.give_role, people.demote]
 
 fn main() {
   system.private_file_modes()  // so that this machine's other users can't read what it saves
@@ -44,6 +44,7 @@ fn main() {
   with saved_state.Store = database.open(state.store_options) {
     // After a deploy, a returning visitor then downloads only what has changed in the scripts.
     earlier_pages.remember(edit page, database.upload_folder().path)
+    people.demote_businesses()
     people.add_first_admin()
     trades.add_common_trades()
 

@@ -7,6 +7,7 @@
 import server/backend { After, Staff, Tx }
 import server/members
 import server/password_reset
+import server/rules
 import ./access
 import ./account
 import ./account { UserName }
@@ -25,6 +26,23 @@ pub fn add_first_admin() {
     Role.admin.rank(),
     (draft, admin) => { draft.state.names.insert(admin.id, "Admin") },
   )
+}
+
+// State's rules only see changes, so they wouldn't notice an account that was saved as both a
+// business and a fundraiser, and which could read its rivals' amounts.
+pub fn demote_businesses() {
+  database.change(rules.no_caller(), (db, tx) => {
+    for id in db.businesses.all().keys() {
+      if (tx.members.get(id)?.role else 0) > Role.business.rank() { demote(edit tx, id) }
+    }
+  })
+}
+
+fn demote(edit tx: Tx, id: Str) {
+  claim before members.set_role(_, _, rank, _, _) { rank == 0 }
+
+  members.set_role(edit tx, id, Role.business.rank(), members.allowed_by_app(), database)
+  tx.log_after_commit("account {id} has a business, so it's no longer a fundraiser")
 }
 
 pub data Person {
