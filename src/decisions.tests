@@ -1,14 +1,17 @@
 import calls { Edit, ExportCall }
 import tasks
 import server/scenarios { TestClient, kill, start, wait }
-import ./account { signed_in }
-import ./businesses { move_to_trade }
+import ./account { joined, signed_in }
+import ./business { BusinessName }
+import ./businesses { Registration, move_to_trade }
 import ./desk { bidder }
 import ./events { post_event }
 import ./main { play }
 import ./offers
 import ./people { invited }
-import ./terms { Terms }
+import ./profile
+import ./terms { Note, Terms }
+import ./trades { trade_named }
 
 // Returns the contest that a business is in, and its id.
 pub fn find_bidder(fundraiser: TestClient, event_id: Str, name: Str) -> (Seen<Contest>, Text) {
@@ -174,5 +177,28 @@ test "nobody is declined or released after the event" with scenarios {
     wait(72h)
     expect decline(admin, fair, "Bun") fails e and e.message.contains("is over")
     expect release_sponsor(admin, fair, "Rye") fails e and e.message.contains("is over")
+  })
+}
+
+test "a crowd of the longest offers doesn't stop a fundraiser from deciding" with scenarios {
+  set_time_limit(5m)
+  play(() => {
+    (admin, (fair, _)) = (signed_in("admin"), fair_with_two_bakeries())
+    admin.send(accepting(admin, fair, "Bun", :ordinary))
+
+    // JSON takes six bytes for this character, so the contest comes to over 2 MB.
+    (filler, trade_id) = ("\u{1}", trade_named(admin, "Baking").id)
+    note = Note.of(filler.repeat(500)) else panic("that's the longest")
+    for i in 0..560 {
+      name = BusinessName.of("{i.zero_pad(3)}{filler.repeat(77)}") else panic("that's the longest")
+      prankster = joined("p{i}")
+      prankster.send(Server.profile.register(Registration { name, trade_id }))
+      prankster.send(Server.offers.make(fair, Terms { ordinary: 1, note }))
+    }
+
+    decline(admin, fair, "000{filler.repeat(77)}")
+    release_sponsor(admin, fair, "Bun")
+    admin.send(accepting(admin, fair, "Rye", :exclusive))
+    expect sponsors_of(admin, fair) == ["Rye"]
   })
 }
