@@ -3,7 +3,7 @@ import tasks
 import server/scenarios { TestClient, kill, start, wait }
 import ./account { joined, signed_in }
 import ./business { BusinessName }
-import ./businesses { Registration, move_to_trade }
+import ./businesses { Registration, move_to_trade, registered }
 import ./desk { bidder }
 import ./events { post_event }
 import ./main { play }
@@ -201,4 +201,32 @@ test "a crowd of the longest offers doesn't stop a fundraiser from deciding" wit
     admin.send(accepting(admin, fair, "Rye", :exclusive))
     expect sponsors_of(admin, fair) == ["Rye"]
   })
+}
+
+test "a decision is the same size whatever businesses have offered or written" (
+  offers: [Terms; 4],
+  kind: Kind,
+) with scenarios {
+  set_time_limit(2m)
+  play(() => {
+    (admin, (fair, _)) = (signed_in("admin"), fair_with_two_bakeries())
+    sizes = decision_sizes(admin, fair, kind)
+    for i, offered in offers {
+      rival = registered(BusinessName.of("r{i}") else panic("it's short"), "Baking")
+      rival.send(Server.offers.make(fair, offered))
+      expect decision_sizes(admin, fair, kind) == sizes
+    }
+  })
+}
+
+// In bytes, for each decision that can be made about Rye.
+fn decision_sizes(fundraiser: TestClient, event_id: Str, kind: Kind) -> List<Int> {
+  (seen, id) = find_bidder(fundraiser, event_id, "Rye")
+  decisions = [
+    Server.decisions.accept(seen, id, kind),
+    Server.decisions.accept_all_ordinary(seen),
+    Server.decisions.set_declined(seen, id, true),
+    Server.decisions.release(seen, id),
+  ]
+  decisions.map(call => Int(fundraiser.new_call(call).body.size))
 }
