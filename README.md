@@ -22,7 +22,7 @@ NOTES.md has the rules, and the questions that the brief left open. In the code,
 **For the recommendation and the decisions:**
 - **A trade's contest holds each of that trade's offers for the event once, as it's saved, and no others.** No trade with an offer is left out.
 - **It recommends the greater side of the offers that aren't declined, and the ordinary one on a tie. The business that it puts forward made the earliest of the best exclusive offers.** That an offer is stamped with the right time is only tested, and so is the way from there to the screen.
-- **Accepting one offer, or all the ordinary ones, only takes amounts that the fundraiser was shown,** and of the kind that they chose. "Shown" means in the contest that their page sent back. That the page sends what it drew is only tested. A new route that saved a sponsor by itself would need its own claim.
+- **Accepting one offer, or all the ordinary ones, only takes amounts that the fundraiser was shown,** and of the kind that they chose. "Shown" means in a contest with the fingerprint that their page sent back, which is a SHA-256 hash of its offers. That any change to an offer changes the fingerprint is only tested, and so is that the page sends the one for what it drew. A new route that saved a sponsor by itself would need its own claim.
 - **The board never tells a business that its trade has more room than it does.** That it never says less is only tested.
 
 **For privacy:**
@@ -43,6 +43,7 @@ A new release also checks the rows that were already saved against three rules, 
 
 - That what should be allowed is. In generated runs, four businesses make, revise and withdraw offers for two events, while a fundraiser decides on them and corrects trades, one event ends and the other is canceled. After each step, the refusals, contests, recommendations, totals, boards, mail and report are compared with a plain model, in src/model.tests.
 - Two fundraisers accepting at once, a registration that races a promotion, screens that are out of date, lost replies, crashes and restarts.
+- That no number or length of offers makes a decision too large to send.
 - That a start demotes any business that was saved as a fundraiser, and nobody else.
 - That no other route, or refusal, tells a business a rival's amounts, or which kinds it offered.
 - The figures, lists and bars on the screens.

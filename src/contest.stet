@@ -1,4 +1,7 @@
 // A contest is one trade's offers for one event, as fundraisers see them.
+import codec
+import json { Json }
+import sha256
 import server/backend { Staff }
 import ./access
 import ./account
@@ -21,6 +24,8 @@ pub data Bid {
   accepted_by: Text?,
 }
 
+Bid is Json
+
 pub data Contest {
   event_id: Text,
   key trade_id: Text,
@@ -29,6 +34,16 @@ pub data Contest {
   comparison: Comparison,
   put_forward: Text?,  // The business that made the earliest of the best exclusive offers.
   opening: Opening,
+  version: Version,
+}
+
+// Stands for a contest as it was at one time. A decision brings this, since enough offers would
+// make the contest itself too large to send.
+pub data Version { event_id: Text, trade_id: Text, fingerprint: Text }
+
+// The rest of a contest is worked out from these.
+pub fn fingerprint(trade: Str, bids: List<Bid>) -> Text {
+  codec.hex(sha256.sha256(json.encode(bids) + trade))
 }
 
 // What its sponsors have agreed to pay.
@@ -54,6 +69,7 @@ pub fn all_for(db: State, staff: Staff, event_id: Str) -> List<Contest> {
   claim if succeeds {
     every shown in result {
       shown.event_id == event_id
+        and promises.stands_for(shown.version, shown)
         and promises.are_the_offers(db, event_id, shown.trade_id, shown.bids)
     }
   }
@@ -84,6 +100,7 @@ pub fn all_for(db: State, staff: Staff, event_id: Str) -> List<Contest> {
     invariant every shown in contests {
       shown.event_id == event_id
         and not _rest.has(shown.trade_id)
+        and promises.stands_for(shown.version, shown)
         and promises.are_the_offers(db, event_id, shown.trade_id, shown.bids)
     }
 
@@ -151,6 +168,7 @@ fn Contest.new(db: State, event_id: Str, trade_id: Str, unsorted: [Bid]) -> Cont
     promises.are_the_offers(db, event_id, trade_id, result.bids)
   }
 
+  claim if succeeds { promises.stands_for(result.version, result) }
   claim if succeeds { promises.recommends_the_greater(result) }
   claim if succeeds { promises.puts_forward_the_earliest_best(result) }
 
@@ -176,13 +194,16 @@ fn Contest.new(db: State, event_id: Str, trade_id: Str, unsorted: [Bid]) -> Cont
     any bid in bids { identical(bid, chosen) }
   }
 
+  trade = access.trade_name(db, trade_id)
+  version = Version { event_id, trade_id, fingerprint: fingerprint(trade, bids) }
   Contest {
     event_id,
     trade_id,
-    trade: access.trade_name(db, trade_id),
+    trade,
     bids,
     comparison: compared,
     put_forward: best?.business_id,
     opening: db.opening(event_id, trade_id),
+    version,
   }
 }

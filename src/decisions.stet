@@ -1,10 +1,10 @@
-// How fundraisers decide on offers. Each decision brings the contest as they saw it, and is refused
-// if anything in it has changed since.
+// How fundraisers decide on offers. Each decision brings the version of the contest that they saw,
+// and is refused if anything in it has changed since.
 import calls { Seen }
 import server/backend { Staff, Tx }
 import server/private_rows { Private }
 import ./access
-import ./contest { Contest }
+import ./contest { Contest, Version }
 import ./offer { OfferKey }
 import ./offer_mail
 import ./promises
@@ -17,7 +17,7 @@ export mutation accept(
   staff: Staff,
   edit db: State,
   edit tx: Tx,
-  seen: Seen<Contest>,
+  seen: Seen<Version>,
   business_id: Text,
   kind: Kind,
 ) {
@@ -30,7 +30,7 @@ export mutation accept(
       and db.sponsorships.differs_only_at(old db.sponsorships, key)
   }
 
-  Contest { event_id, trade_id, .. } = seen.value
+  Version { event_id, trade_id, .. } = seen.value
   _ = access.upcoming_event(db, event_id, tx.now)
 
   // This comes before `unchanged`, so that whoever loses a race is told just what happened.
@@ -55,7 +55,7 @@ export mutation accept_all_ordinary(
   staff: Staff,
   edit db: State,
   edit tx: Tx,
-  seen: Seen<Contest>,
+  seen: Seen<Version>,
 ) {
   claim if succeeds { promises.accepts_only_what_was_shown(old db, db, seen.value) }
   claim every key: OfferKey {
@@ -64,12 +64,12 @@ export mutation accept_all_ordinary(
     }
   }
 
-  Contest { event_id, trade_id, .. } = seen.value
+  Version { event_id, trade_id, .. } = seen.value
   _ = access.upcoming_event(db, event_id, tx.now)
   sponsors.check_room(db, event_id, trade_id, :ordinary)
   current = unchanged(db, staff, seen)
   waiting = current.bids.filter(bid => bid.acceptable.has(:ordinary)).map(bid => bid.business_id)
-  prove every id in waiting { promises.was_shown(db, (event_id, id), seen.value) }
+  prove every id in waiting { promises.was_shown(db, (event_id, id), current) }
   if waiting.is_empty() {
     fail calls.invalid("No ordinary offer is waiting in this trade.")
   }
@@ -87,7 +87,7 @@ export mutation set_declined(
   staff: Staff,
   edit db: State,
   edit tx: Tx,
-  seen: Seen<Contest>,
+  seen: Seen<Version>,
   business_id: Text,
   is_declined: Bool,
 ) {
@@ -107,7 +107,7 @@ export mutation release(
   staff: Staff,
   edit db: State,
   edit tx: Tx,
-  seen: Seen<Contest>,
+  seen: Seen<Version>,
   business_id: Text,
 ) {
   spec released = (seen.value.event_id, business_id)
@@ -123,7 +123,7 @@ export mutation release(
   prove db.sponsorships.row(key)?.trade_id == seen.value.trade_id
   db.sponsorships.remove(key)
 
-  Contest { event_id, trade_id, .. } = seen.value
+  Version { event_id, trade_id, .. } = seen.value
   if db.sponsorships.count_by(it => it.contest, (trade_id, event_id)) == 0 {
     db.passed_up.remove((trade_id, event_id))
   }
@@ -140,18 +140,18 @@ fn record_passed_up(edit db: State, current: Contest, chosen: Kind) {
 }
 
 // Returns the contest as it's saved, if that's just as the fundraiser saw it.
-fn unchanged(db: State, staff: Staff, seen: Seen<Contest>) -> Contest {
-  claim if succeeds { identical(result, seen.value) }
+fn unchanged(db: State, staff: Staff, seen: Seen<Version>) -> Contest {
+  claim if succeeds { promises.stands_for(seen.value, result) }
   claim if succeeds {
     promises.are_the_offers(db, result.event_id, result.trade_id, result.bids)
   }
 
-  Contest { event_id, trade_id, .. } = seen.value
+  Version { event_id, trade_id, .. } = seen.value
   contests = contest.all_for(db, staff, event_id)
   current = contests.first_where(it => it.trade_id == trade_id)
     else fail calls.not_found("This trade no longer has any offers.")
   seen.check_unchanged(
-    current,
+    current.version,
     message: "This trade's offers have just changed. Look them over, and decide again.",
   )
   current

@@ -13,11 +13,11 @@ import ./profile
 import ./terms { Note, Terms }
 import ./trades { trade_named }
 
-// Returns the contest that a business is in, and its id.
-pub fn find_bidder(fundraiser: TestClient, event_id: Str, name: Str) -> (Seen<Contest>, Text) {
+// Returns the version of the contest that a business is in, and its id.
+pub fn find_bidder(fundraiser: TestClient, event_id: Str, name: Str) -> (Seen<Version>, Text) {
   for shown in fundraiser.send(Server.desk.contests(event_id)) {
     for bid in shown.bids {
-      if bid.name == name { return (Seen.of(shown), bid.business_id) }
+      if bid.name == name { return (Seen.of(shown.version), bid.business_id) }
     }
   }
 

@@ -162,6 +162,26 @@ test "an offer that's lowered while a fundraiser confirms it isn't accepted"
   })
 }
 
+test "nor is one that's lowered while their decision in another trade is being saved"
+    with scenarios, test_tabs {
+  set_time_limit(2m)
+  play(() => {
+    (fair, rye) = fair_with_two_bakeries()
+    _ = bidder(fair, "Sue", "Law", exclusive: 90)
+    tab = signed_in("admin").open_tab("/events/{fair}")
+    tab.set_network(:late_request(3s))
+    tab.click("Decline Sue")
+    tab.click("Accept Rye's exclusive offer")
+    lowered = Edit.of(Terms { ordinary: 300, exclusive: 900 }, Terms { exclusive: 9 })
+    _ = rye.send(Server.offers.revise(fair, lowered))
+    wait(10s)
+    tab.set_network(:ok)
+    tab.click("Yes, accept")
+    expect tab.has_text(css("body"), "changed")
+    expect tab.texts(css(".bidder .badge")) == ["Waiting", "Waiting", "Declined"]
+  })
+}
+
 test "a declined offer doesn't count until it's reconsidered" with scenarios, test_tabs {
   set_time_limit(2m)
   play(() => {

@@ -1,7 +1,7 @@
 // What the claims say of the saved rows. None of this runs. It uses no index, and none of the code
 // that it judges, so a slip in one of those can't change it too.
 import server/private_rows
-import ./contest { Bid, Contest }
+import ./contest { Bid, Contest, Version }
 import ./offer { OfferKey }
 import ./state { State }
 import ./terms { Kind, Terms }
@@ -146,10 +146,23 @@ pub spec fn beats(rival: Bid, chosen: Bid) -> Bool {
 
 // ## Decisions
 
+// That contests which differ have different fingerprints is only tested.
+pub spec fn stands_for(version: Version, shown: Contest) -> Bool {
+  version.event_id == shown.event_id
+    and version.trade_id == shown.trade_id
+    and version.fingerprint == contest.fingerprint(shown.trade, shown.bids)
+}
+
 // Each sponsor that a decision adds was on the fundraiser's screen, with the amounts that are
 // saved.
-pub spec fn accepts_only_what_was_shown(before: State, after: State, shown: Contest) -> Bool {
-  identical(after.offers, before.offers) and every key: OfferKey {
+pub spec fn accepts_only_what_was_shown(before: State, after: State, seen: Version) -> Bool {
+  identical(after.offers, before.offers) and any shown: Contest {
+    stands_for(seen, shown) and adds_only_from(before, after, shown)
+  }
+}
+
+pub spec fn adds_only_from(before: State, after: State, shown: Contest) -> Bool {
+  every key: OfferKey {
     identical(after.sponsorships.row(key), before.sponsorships.row(key))
       or was_shown(before, key, shown)
   }

@@ -13,7 +13,7 @@ import ./words { dollars }
 // `is_upcoming` says whether the event can still be changed.
 pub view ContestCard(contest: Contest, is_upcoming: Bool) {
   live compared = contest.comparison
-  live decision = calls.deciding_on(contest)
+  live decision = calls.deciding_on(contest.version)
 
   action decide(choice: Choice) {
     skip if running
