@@ -4,7 +4,7 @@ import ./account { signed_in }
 import ./board
 import ./decisions { accepting, decline, fair_with_two_bakeries, release_sponsor }
 import ./desk { bidder }
-import ./events { details_for }
+import ./events { details_for, post_event }
 import ./main { play }
 import ./offers
 
@@ -53,5 +53,24 @@ test "a mail that was held up doesn't say that a withdrawn offer is waiting" wit
     wait(5m)
     expect news_for("Bun", since) == ["Fair: Thank you for your offer, but we've declined it."]
     expect news_for("Rye", since) == []
+  })
+}
+
+test "a released sponsor's last mail doesn't say that it's the only sponsor" with scenarios {
+  play(() => {
+    (admin, fair) = (signed_in("admin"), post_event("Fair"))
+    _ = bidder(fair, "Rye", "Baking", exclusive: 900)
+    since = checkpoint()
+    simulate(replay: "slow(smtp_request, 1)", () => {
+      admin.send(accepting(admin, fair, "Rye", :exclusive))
+      release_sponsor(admin, fair, "Rye")
+      wait(1s)
+    })
+
+    wait(5m)
+    expect news_for("Rye", since) == [
+      "Fair: Thank you! You're the only sponsor from your trade.",
+      "Fair: Your offer is waiting for a decision again. You aren't a sponsor for now.",
+    ]
   })
 }
