@@ -1,5 +1,5 @@
 import calls { Edit, Seen }
-import server/scenarios { Checkpoint, checkpoint, set_peer, wait }
+import server/scenarios { Checkpoint, TestClient, checkpoint, set_peer, wait }
 import ./account { signed_in }
 import ./board
 import ./decisions { accepting, decline, fair_with_two_bakeries, release_sponsor }
@@ -12,6 +12,11 @@ import ./offers
 fn news_for(name: Str, since: Checkpoint) -> List<Text> {
   wait(10s)
   since.outgoing_calls("MAIL {name}@example.com").map(sent => Text(sent.body.lines()[0]))
+}
+
+fn cancel(fundraiser: TestClient, event_id: Str) {
+  listing = fundraiser.send(Server.board.event(event_id)).listing
+  fundraiser.send(Server.events.cancel(Seen.of(listing)))
 }
 
 test "a decision is mailed to just the businesses that it affects" with scenarios {
@@ -37,7 +42,7 @@ test "a business hears when an event is moved or canceled, but not of other edit
     _ = admin.send(Server.events.update(fair, Edit.of(details_for("Fair"), renamed)))
     _ = admin.send(Server.events.update(fair, Edit.of(renamed, details_for("Fete", "2027-04-01"))))
     expect news_for("Bun", since) == ["Fete: This event has moved to 2027-04-01."]
-    admin.send(Server.events.cancel(Seen.of(admin.send(Server.board.event(fair)).listing)))
+    cancel(admin, fair)
     expect news_for("Bun", since)[1].contains("has been canceled")
   })
 }
@@ -73,4 +78,45 @@ test "a released sponsor's last mail doesn't say that it's the only sponsor" wit
       "Fair: Your offer is waiting for a decision again. You aren't a sponsor for now.",
     ]
   })
+}
+
+type Upset = release | cancel | move_again
+
+test "whatever goes wrong, the last mail to arrive has the latest news" with scenarios {
+  set_time_limit(10m)
+  upset = each(Upset.all)
+  play(() => {
+    (admin, fair) = (signed_in("admin"), post_event("Fair"))
+    rye = bidder(fair, "Rye", "Baking", exclusive: 900)
+    since = checkpoint()
+    simulate(() => {
+      // A fault may cut off either change, so the check goes by what was saved.
+      change_twice(admin, fair, upset) catch _ {}
+      wait(1s)
+    })
+
+    wait(30m, jumps: 30)
+    (posting, last) = (rye.send(Server.board.event(fair)), news_for("Rye", since).last())
+    if posting.listing.stage is :canceled {
+      expect last?.contains("has been canceled") == true
+    } else if posting.listing.details != details_for("Fair") {
+      expect last?.contains("moved to {posting.listing.details.date}") == true
+    } else if posting.offer?.status == :accepted(:exclusive) {
+      expect last?.contains("You're the only sponsor") == true
+    } else {
+      expect last?.contains("You aren't a sponsor") != false
+    }
+  })
+}
+
+// Gives Rye some news, and at once overturns it.
+fn change_twice(admin: TestClient, fair: Str, upset: Upset) {
+  if upset is :move_again {
+    (april, may) = (details_for("Fair", "2027-04-01"), details_for("Fair", "2027-05-01"))
+    _ = admin.send(Server.events.update(fair, Edit.of(details_for("Fair"), april)))
+    _ = admin.send(Server.events.update(fair, Edit.of(april, may)))
+  } else {
+    admin.send(accepting(admin, fair, "Rye", :exclusive))
+    if upset is :cancel { cancel(admin, fair) } else { release_sponsor(admin, fair, "Rye") }
+  }
 }
