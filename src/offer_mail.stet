@@ -27,23 +27,32 @@ Notices is jobs.Queue {
 pub fn queue_for_decision(db: State, edit tx: Tx, before: Contest) {
   for bid in before.bids {
     if db.status((before.event_id, bid.business_id), before.trade_id) == bid.status { continue }
-    notice = Notice { event_id: before.event_id, business_id: bid.business_id }
-    Notices {}.add(edit tx, before.event_id, notice)
+    queue(edit tx, Notice { event_id: before.event_id, business_id: bid.business_id })
   }
 }
 
 // Tells everyone who has made an offer that the event has been canceled, or moved to another day.
 pub fn queue_for_event(db: State, edit tx: Tx, event_id: Str, is_moved: Bool = false) {
   for key in db.offers.all().under(event_id).keys() {
-    Notices {}.add(edit tx, event_id, Notice { event_id, business_id: key.1, is_moved })
+    queue(edit tx, Notice { event_id, business_id: key.1, is_moved })
   }
 }
+
+fn queue(edit tx: Tx, notice: Notice) { Notices {}.add(edit tx, notice.business_id, notice) }
+
+// A business's mails go one at a time, or later news could overtake a mail that's already written.
+const in_turn = jobs.Options { max_concurrent_per_owner: 1 }
 
 // Runs until the server stops. `account_mail.send_links` logs what's wrong with the settings.
 pub fn send_queued() {
   mailer = mail_settings.mailer() catch _ { return }
   site_url = mail_settings.site_url() catch _ { return }
-  Notices {}.run_calls(database, :one_peer, job => send(mailer, site_url, job.value))
+  Notices {}.run_calls(
+    database,
+    :one_peer,
+    job => send(mailer, site_url, job.value),
+    options: in_turn,
+  )
 }
 
 // If this fails, it's called again later.
