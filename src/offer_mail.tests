@@ -120,3 +120,21 @@ fn change_twice(admin: TestClient, fair: Str, upset: Upset) {
     if upset is :cancel { cancel(admin, fair) } else { release_sponsor(admin, fair, "Rye") }
   }
 }
+
+test "a mail that's held up until the event is over doesn't say that an offer is waiting"
+    with scenarios {
+  play(() => {
+    (admin, (fair, _)) = (signed_in("admin"), fair_with_two_bakeries())
+    admin.send(accepting(admin, fair, "Rye", :exclusive))
+    wait(62h)  // It's now 11 at night on the day of the fair.
+    since = checkpoint()
+    set_peer("smtp", :down)
+    release_sponsor(admin, fair, "Rye")
+    wait(2h)
+    set_peer("smtp", :ok)
+    wait(15m)
+    for name in ["Rye", "Bun"] {
+      expect news_for(name, since) == ["Fair: This event is over, and your offer wasn't accepted."]
+    }
+  })
+}
