@@ -1,6 +1,6 @@
 // Plays generated steps against the real server and a plain model, and compares the two after each.
 import calls { Edit, Seen }
-import server/scenarios { Checkpoint, TestClient, checkpoint, move_clock, wait }
+import server/scenarios { Checkpoint, TestClient, checkpoint, move_clock, set_peer, wait }
 import ./account { signed_in }
 import ./board { OwnOffer, Sponsor }
 import ./business { BusinessName }
@@ -27,17 +27,15 @@ test "the server allows and shows just what a plain model does" (
   set_time_limit(10m)
   play(() => {
     var run = Run()
-    for i, item in first_offers {
-      run.play_step(Step {
-        event: Occasion.all[i % 2],
-        who: Who.all[3 - i / 2],
-        action: :offer(item),
-      })
-    }
-
+    run.make_offers(first_offers)
     for turn, step in steps {
       if turn == fair_ends { run.end_fair() }
-      if turn == gala_is_canceled { run.cancel_gala() }
+      if turn == gala_is_canceled {
+        since = checkpoint()
+        owed = run.cancel_gala()
+        run.check_mail(since, owed)
+      }
+
       run.play_step(step)
       for event in Occasion.all {
         run.check_contests(event)
@@ -48,6 +46,29 @@ test "the server allows and shows just what a plain model does" (
       for who in Who.all { run.check_board(who) }
       run.check_report()
     }
+  })
+}
+
+test "a mail that was held up is true when it arrives, whatever has happened since" (
+  first_offers: [MenuItem; 8],
+  steps: [Step; 30],
+  is_gala_canceled: Bool,
+) with scenarios {
+  set_time_limit(10m)
+  play(() => {
+    var run = Run()
+    run.make_offers(first_offers)
+    move_clock(62h)  // The fair ends in an hour.
+    since = checkpoint()
+    set_peer("smtp", :down, optional: true)
+    var owed = List<(Occasion, Who)>()
+    for step in steps { owed.append(run.take_step(step)) }
+    run.end_fair(after: 2h)
+    if is_gala_canceled { owed.append(run.cancel_gala()) }
+
+    set_peer("smtp", :ok, optional: true)
+    move_clock(15m)  // Each mail is due another try by then.
+    run.check_mail(since, owed)
   })
 }
 
@@ -80,42 +101,45 @@ fn details_of(event: Occasion) -> Details {
 
 fn Run.id_of(self, event: Occasion) -> Text { @event_ids[Int(event)] }
 
-fn Run.end_fair(edit self) {
-  move_clock(72h)
+fn Run.make_offers(edit self, items: [MenuItem]) {
+  for i, item in items {
+    @play_step(Step { event: Occasion.all[i % 2], who: Who.all[3 - i / 2], action: :offer(item) })
+  }
+}
+
+fn Run.end_fair(edit self, after: Duration = 72h) {
+  move_clock(after)
   @model.over.push(:fair)
 }
 
-fn Run.cancel_gala(edit self) {
-  since = checkpoint()
+// Returns who is owed a mail, and about which event.
+fn Run.cancel_gala(edit self) -> List<(Occasion, Who)> {
   @admin.send(Server.events.cancel(Seen.of(@admin.send(Server.board.event(@id_of(:gala))).listing)))
   @model.canceled.push(:gala)
-  check_mail(since, :gala, who => if @model.offer(:gala, who) is none {
-    none
-  } else {
-    "has been canceled"
-  })
+  @model.offers.filter(it => it.event is :gala).map(it => (it.event, it.who))
 }
 
 fn Run.play_step(edit self, step: Step) {
+  since = checkpoint()
+  owed = @take_step(step)
+  @check_mail(since, owed)
+}
+
+// Returns who is owed a mail, and about which event.
+fn Run.take_step(edit self, step: Step) -> List<(Occasion, Who)> {
   // With no offer, there's no button for the other steps.
   has_offer = @model.offer(step.event, step.who) is not none
-  if not has_offer and step.action is not :offer(_) | :change_trade { return }
+  if not has_offer and step.action is not :offer(_) | :change_trade { return [] }
 
-  since = checkpoint()
   var next = copy @model
   if next.apply(step) { @send(step) } else { expect @send(step) fails e and e.kind is :invalid }
-
-  check_mail(since, step.event, who => {
-    if step.action is :offer(_) | :withdraw | :change_trade { return none }
-    status = next.status(try next.offer(step.event, who))
-    if status == @model.status(try @model.offer(step.event, who)) {
-      none
-    } else {
-      words_for(status)
-    }
-  })
-
-  @model = next
+  earlier = replace(edit @model, next)
+  if step.action is :offer(_) | :withdraw | :change_trade { return [] }
+  @model.offers
+    .filter(
+      it => earlier.offer(it.event, it.who).map(was => earlier.status(was)) != @model.status(it)
+    )
+    .map(it => (it.event, it.who))
 }
 
 fn Run.send(self, step: Step) {
@@ -246,17 +270,27 @@ fn Run.check_sponsors(self, event: Occasion) {
     == by_name.filter(it => it.kind is :exclusive) + by_name.filter(it => it.kind is :ordinary)
 }
 
-// Each business gets one mail that has the words of its `news`, or none if there's no news.
-fn check_mail(since: Checkpoint, event: Occasion, news: fn(Who) -> Text?) {
-  wait(2s)
+// Each business gets just the mails that it's owed for the offers that it still has, and each says
+// what's true now.
+fn Run.check_mail(self, since: Checkpoint, owed: [(Occasion, Who)]) {
+  wait(5s)
   for who in Who.all {
     sent = since.outgoing_calls("MAIL {who.title}@example.com").map(it => it.body)
-    if news(who) is some(words) {
-      expect sent is [body] and body.starts_with(event.title) and body.contains(words)
-    } else {
-      expect sent == []
+    due = owed.filter(it => it.1 == who and @model.offer(it.0, who) is not none)
+    expect sent.size == due.size
+    for event in Occasion.all {
+      words = @true_words(event, who) else continue
+      expect sent.count(body => body.starts_with(event.title) and body.contains(words))
+        == due.count(it => it.0 == event)
     }
   }
+}
+
+// Some words of the only news that's true of this offer now, or none if there's no offer.
+fn Run.true_words(self, event: Occasion, who: Who) -> Text? {
+  status = @model.status(try @model.offer(event, who))
+  if @model.canceled.has(event) { return "has been canceled" }
+  if @model.over.has(event) and status is :waiting { "wasn't accepted" } else { words_for(status) }
 }
 
 table words_for(status: Status) -> Text {
