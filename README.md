@@ -44,7 +44,7 @@ A new release also checks the rows that were already saved against three rules, 
 - That what should be allowed is. In generated runs, four businesses make, revise and withdraw offers for two events, while a fundraiser decides on them and corrects trades, one event ends and the other is canceled. After each step, the refusals, contests, recommendations, totals, boards, mail and report are compared with a plain model, in src/model.tests.
 - Two fundraisers accepting at once, a registration that races a promotion, screens that are out of date, lost replies, crashes and restarts.
 - That no number or length of offers makes a decision too large to send.
-- That a business's last mail has the latest news, though the relay is slow or the server crashes.
+- That a held-up mail is true when it's sent, and that a business's last mail has the latest news, though the relay is slow or the server crashes.
 - That a start demotes any business that was saved as a fundraiser, and nobody else.
 - That no other route, or refusal, tells a business a rival's amounts, or which kinds it offered.
 - The figures, lists and bars on the screens.

@@ -65,7 +65,7 @@ fn send(mailer: Mailer, site_url: Href, notice: Notice) {
   if member.disabled or is_withdrawn { return }
   address =
     smtp.Address.parse_international(member.name) else fail jobs.give_up(error.other("bad address"))
-  (title, news) = write(db, notice)
+  (title, news) = write(db, notice, Clock.now())
   link: Href = "{site_url}/events/{notice.event_id}"
   message = smtp.Mail {
     sender: smtp.Mailbox { name: "", address: mailer.sender },
@@ -78,7 +78,7 @@ fn send(mailer: Mailer, site_url: Href, notice: Notice) {
 }
 
 // Returns the event's title, and the news.
-fn write(db: State, notice: Notice) -> (Text, Text) {
+fn write(db: State, notice: Notice, now: Moment) -> (Text, Text) {
   event = db.events.get(notice.event_id) else panic("events are never removed")
   business = db.businesses.get(notice.business_id) else panic("businesses are never removed")
   news: Text = if event.is_canceled {
@@ -86,18 +86,20 @@ fn write(db: State, notice: Notice) -> (Text, Text) {
   } else if notice.is_moved {
     "This event has moved to {event.details.date}."
   } else {
-    status_news(db.status((notice.event_id, notice.business_id), business.trade_id))
+    status = db.status((notice.event_id, notice.business_id), business.trade_id)
+    status_news(status, event.stage(now) is :upcoming)
   }
 
   (event.details.title, news)
 }
 
-table status_news(status: Status) -> Str {
-  :accepted(:exclusive) => "Thank you! You're the only sponsor from your trade."
-  :accepted(:ordinary)  => "Thank you! We've accepted your ordinary offer."
-  :declined             => "Thank you for your offer, but we've declined it."
-  :shut_out             => "Another business is now the only sponsor from your trade."
-  :waiting              => "Your offer is waiting for a decision again. You aren't a sponsor for now."
+table status_news(status: Status, is_upcoming: Bool) -> Str {
+  :accepted(:exclusive) | _     => "Thank you! You're the only sponsor from your trade."
+  :accepted(:ordinary)  | _     => "Thank you! We've accepted your ordinary offer."
+  :declined             | _     => "Thank you for your offer, but we've declined it."
+  :shut_out             | _     => "Another business is now the only sponsor from your trade."
+  :waiting              | true  => "Your offer is waiting for a decision again. You aren't a sponsor for now."
+  :waiting              | false => "This event is over, and your offer wasn't accepted."
 }
 
 // The news is the same whatever any offer's amounts are. Nothing calls this.
@@ -106,6 +108,7 @@ pub fn news_hides_amounts(
   event_id: Text,
   business_id: Text,
   is_moved: Bool,
+  now: Moment,
   key: OfferKey,
   other: Terms,
 ) -> Bool fails nothing {
@@ -113,7 +116,7 @@ pub fn news_hides_amounts(
 
   saved = db.offers.get(key) else return true
   notice = Notice { event_id, business_id, is_moved }
-  before = write(db, notice)
+  before = write(db, notice, now)
   db.offers.put(key, Offer { ..saved, terms: Private(key.1, other) })
-  before == write(db, notice)
+  before == write(db, notice, now)
 }
