@@ -2,6 +2,7 @@ import calls { Edit, Seen }
 import server/scenarios { Checkpoint, TestClient, checkpoint, set_peer, wait }
 import ./account { signed_in }
 import ./board
+import ./businesses { move_to_trade }
 import ./decisions { accepting, decline, fair_with_two_bakeries, release_sponsor }
 import ./desk { bidder }
 import ./events { details_for, post_event }
@@ -136,5 +137,22 @@ test "a mail that's held up until the event is over doesn't say that an offer is
     for name in ["Rye", "Bun"] {
       expect news_for(name, since) == ["Fair: This event is over, and your offer wasn't accepted."]
     }
+  })
+}
+
+test "a business hears when a corrected trade brings its offer back, or shuts it out"
+    with scenarios {
+  play(() => {
+    (admin, (fair, _)) = (signed_in("admin"), fair_with_two_bakeries())
+    _ = bidder(fair, "Sue", "Law", ordinary: 100)
+    admin.send(accepting(admin, fair, "Rye", :exclusive))
+    wait(10s)
+    since = checkpoint()
+    move_to_trade(admin, "Bun", "Law")
+    move_to_trade(admin, "Sue", "Baking")
+    expect news_for("Bun", since)
+      == ["Fair: Your offer is waiting for a decision again. You aren't a sponsor for now."]
+    expect news_for("Sue", since)
+      == ["Fair: Another business is now the only sponsor from your trade."]
   })
 }
