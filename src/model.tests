@@ -83,7 +83,7 @@ pub fn Model.offers_in(self, event: Occasion, trade: Trade) -> List<Offered> {
   @offers.filter(it => it.event == event and (it.deal?.trade else @trade(it.who)) == trade)
 }
 
-fn Model.is_closed(self, event: Occasion) -> Bool { @over.has(event) or @canceled.has(event) }
+pub fn Model.is_closed(self, event: Occasion) -> Bool { @over.has(event) or @canceled.has(event) }
 
 pub fn Model.opening(self, event: Occasion, trade: Trade) -> Opening {
   kinds = @offers_in(event, trade).filter_map(it => it.deal?.kind)

@@ -134,12 +134,14 @@ fn Run.take_step(edit self, step: Step) -> List<(Occasion, Who)> {
   var next = copy @model
   if next.apply(step) { @send(step) } else { expect @send(step) fails e and e.kind is :invalid }
   earlier = replace(edit @model, next)
-  if step.action is :offer(_) | :withdraw | :change_trade { return [] }
-  @model.offers
-    .filter(
-      it => earlier.offer(it.event, it.who).map(was => earlier.status(was)) != @model.status(it)
-    )
-    .map(it => (it.event, it.who))
+
+  // It's news whenever someone else changes where an offer for an upcoming event stands.
+  if step.action is :offer(_) | :withdraw { return [] }
+  @model.offers.filter_map(offered => {
+    was = earlier.status(try earlier.offer(offered.event, offered.who))
+    if was == @model.status(offered) or @model.is_closed(offered.event) { return none }
+    some((offered.event, offered.who))
+  })
 }
 
 fn Run.send(self, step: Step) {
