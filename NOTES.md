@@ -56,4 +56,4 @@ The brief is silent on these. Each says what the app does today.
 - A trade with an exclusive sponsor takes no new or revised offers. One with ordinary sponsors takes no new exclusive amounts.
 - The report counts each trade at an event that had an exclusive offer and now has a sponsor, unless the event was canceled. What was passed up is fixed when the trade's first sponsor is accepted.
 - "Raised" means accepted. The app takes no payments.
-- A business is mailed when a fundraiser's decision changes where its offer stands, and when the event is canceled or moves to another day. No mail has an amount in it. One that's held up says where the offer stands when it's sent, and is dropped if the offer has been withdrawn.
+- A business is mailed when a fundraiser's decision, or a correction of its trade, changes where its offer for an upcoming event stands, and when the event is canceled or moves to another day. No mail has an amount in it. One that's held up says where the offer stands when it's sent, and is dropped if the offer has been withdrawn.

@@ -4,6 +4,7 @@ import server/backend { Staff, Tx }
 import ./access
 import ./account
 import ./business { Business, BusinessName }
+import ./offer_mail
 import ./state { database, State }
 
 // What a form says about a business.
@@ -40,6 +41,7 @@ export mutation correct(
   }
 
   save(edit db, id, corrected)
+  offer_mail.queue_for_new_trade(db, edit tx, id, saved.trade_id, corrected.trade_id)
   corrected
 }
 

@@ -31,6 +31,17 @@ pub fn queue_for_decision(db: State, edit tx: Tx, before: Contest) {
   }
 }
 
+// A business's offers move with it, which can shut one out or bring one back.
+pub fn queue_for_new_trade(db: State, edit tx: Tx, business_id: Str, was_in: Str, is_in: Str) {
+  for event_id in db.events.all().keys() {
+    key: OfferKey = (event_id, business_id)
+    if not db.offers.has(key) or not db.is_upcoming(event_id, tx.now) { continue }
+    if db.status(key, was_in) != db.status(key, is_in) {
+      queue(edit tx, Notice { event_id, business_id })
+    }
+  }
+}
+
 // Tells everyone who has made an offer that the event has been canceled, or moved to another day.
 pub fn queue_for_event(db: State, edit tx: Tx, event_id: Str, is_moved: Bool = false) {
   for key in db.offers.all().under(event_id).keys() {
