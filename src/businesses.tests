@@ -1,13 +1,17 @@
 import calls { Seen }
 import tasks
 import test_tabs { css }
-import server/scenarios { TestClient }
+import server/scenarios { TestClient, wait }
 import ./account { joined, signed_in }
 import ./business { BusinessName }
+import ./decisions { accepting }
+import ./desk { bidder }
+import ./events { post_event }
 import ./main { play }
 import ./people
 import ./people { invited }
 import ./profile
+import ./report
 import ./trades { trade_named }
 
 // Has someone join, and register a business of the same name.
@@ -102,5 +106,18 @@ test "a business is always in a trade that's on the list" with scenarios {
       and e.message.contains("in use")
     lost = Registration { name: "Lost", trade_id: "nothing" }
     expect joined("Lost").send(Server.profile.register(lost)) fails e and e.kind is :not_found
+  })
+}
+
+test "a trade stays on the list while a past event has a sponsor from it" with scenarios {
+  play(() => {
+    (admin, fair) = (signed_in("admin"), post_event("Fair"))
+    _ = bidder(fair, "Rye", "Baking", exclusive: 900)
+    admin.send(accepting(admin, fair, "Rye", :exclusive))
+    wait(72h)
+    move_to_trade(admin, "Rye", "Law")
+    expect admin.send(Server.trades.remove(Seen.of(trade_named(admin, "Baking")))) fails e
+      and e.message.contains("in use")
+    expect admin.send(Server.report.exclusivity()).decisions.map(it => it.trade) == ["Baking"]
   })
 }
