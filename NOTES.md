@@ -54,6 +54,6 @@ The brief is silent on these. Each says what the app does today.
 - Offers that an exclusive deal has shut out are kept, and are waiting again if that sponsor is released.
 - Disabling an account leaves its offers standing, for a fundraiser to accept or decline.
 - A trade with an exclusive sponsor takes no new or revised offers. One with ordinary sponsors takes no new exclusive amounts.
-- The report counts each trade at an event that had an exclusive offer and now has a sponsor, unless the event was canceled. What was passed up is fixed when the trade's first sponsor is accepted.
+- The report counts each trade at an event that has a sponsor, and had an exclusive offer standing when the first was accepted, unless the event was canceled. What was passed up is fixed then, from the offers that aren't declined, until the trade's last sponsor is released.
 - "Raised" means accepted. The app takes no payments.
 - A business is mailed when a fundraiser's decision, or a correction of its trade, changes where its offer for an upcoming event stands, and when the event is canceled or moves to another day. No mail has an amount in it. One that's held up says where the offer stands when it's sent, and is dropped if the offer has been withdrawn.
