@@ -15,8 +15,8 @@ NOTES.md has the rules, and the questions that the brief left open. In the code,
 - **An exclusive sponsor never shares an event with another from its trade.** Until the event ends, that goes by the trades that the businesses are in today, so correcting one can't break it. That part assumes that the clock isn't set back past an event's end.
 - **A sponsor has an offer that isn't declined, with the kind of amount that was accepted.**
 - **Only a fundraiser changes an event or its sponsors. Only a business sets its own amounts, and not while its offer is accepted.** No event or business is removed.
-- **What was passed up is on record for just the trades that have a sponsor, and isn't rewritten.** That it's the right figure is only tested.
-- **An event's details, offers, sponsors and what it passed up are fixed once it has ended or been canceled.** Working out when its day ends is only tested.
+- **What was passed up is on record for just the trades that have a sponsor, and isn't rewritten while they have one.** That it's the right figure is only tested.
+- **An event's details, offers, sponsors and what it passed up are fixed once it has ended or been canceled.** Working out when its day ends is only tested. The trade that an unaccepted offer is listed under isn't fixed, so a past event's recommendation can change (see NOTES.md).
 - **A fundraiser's account never registers a business,** even if it was promoted a moment before. The one function that gives out roles never promotes a business, in the data that it's handed. The compiler checks that the only other code that sets a role is the demotion at a start. The admin from ADMIN_EMAIL is a new account, on the library's word.
 
 **For the recommendation and the decisions:**
@@ -29,7 +29,7 @@ NOTES.md has the rules, and the questions that the brief left open. In the code,
 - **The board's three queries answer the same whatever another business's amounts are,** and whichever kinds it offered. They give a business the events, its trade's room, its own offers and the sponsors.
 - **So do making, revising and withdrawing an offer,** in their replies, their refusals and what they save.
 - **The title and the news in a mail don't depend on any offer's amounts.** Who gets a mail, and when, is only tested.
-- The compiler checks that only three functions can open a saved amount: one for its business, one for fundraisers, and the check that a sponsor has one. The code that sends the mail can't reach them.
+- The compiler checks that only three functions can open a saved amount: one for its business, one for fundraisers, and the check that a sponsor has one. The code that sends the mail can't reach them. That doesn't stop a new route from comparing a saved offer with a guess, or a fundraiser's route from copying an amount to where businesses can read it. That none does is only tested.
 
 These proofs say nothing of timing or panics, and a business can still guess that an exclusive offer which beat its own was larger.
 
