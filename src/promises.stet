@@ -1,5 +1,5 @@
 // What the claims say of the saved rows. None of this runs. It uses no index, and none of the code
-// that it judges, so a slip in one of those can't change it too.
+// that it judges apart from `contest.fingerprint`, so a slip in the rest can't change it too.
 import server/private_rows
 import ./contest { Bid, Contest, Version }
 import ./offer { OfferKey }
@@ -161,7 +161,7 @@ pub spec fn accepts_only_what_was_shown(before: State, after: State, seen: Versi
   }
 }
 
-pub spec fn adds_only_from(before: State, after: State, shown: Contest) -> Bool {
+spec fn adds_only_from(before: State, after: State, shown: Contest) -> Bool {
   every key: OfferKey {
     identical(after.sponsorships.row(key), before.sponsorships.row(key))
       or was_shown(before, key, shown)
