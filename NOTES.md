@@ -54,7 +54,8 @@ The brief is silent on these. Each says what the app does today. The first four 
 - When a business's trade is corrected, its offers move with it, apart from those that past events accepted.
 - Of two equal exclusive offers, the earlier is recommended. Revising an offer counts as making it anew. If both came in the same millisecond, the account that joined first is.
 - The comparison counts every offer that hasn't been declined or withdrawn, including those already accepted.
-- A declined offer is waiting again once a fundraiser reconsiders it, or the business revises it. So is a released sponsor's.
+- Declining an offer takes a reason. "Not this time" is for a real offer that's being passed over, and "Not suitable" for a prank, or a business that the charity wouldn't take. One that was declined before there were reasons is "Not suitable". To change a reason, reconsider the offer first.
+- A declined offer is waiting again, with no reason, once a fundraiser reconsiders it or the business revises it. A released sponsor's is waiting again too.
 - Offers that an exclusive deal has shut out are kept, and are waiting again if that sponsor is released.
 - Disabling an account leaves its offers standing, for a fundraiser to accept or decline.
 - An offer with only an exclusive amount still shows as waiting once its trade has an ordinary sponsor, and its business isn't mailed about that.

@@ -6,7 +6,7 @@ import server/backend { Staff }
 import ./access
 import ./account
 import ./comparison { Comparison }
-import ./offer { Offer, OfferKey, Status }
+import ./offer { Offer, OfferKey, Reason, Status }
 import ./promises
 import ./sponsorship { Opening }
 import ./state { State }
@@ -20,6 +20,7 @@ pub data Bid {
   terms: Terms,
   made_at: Moment,
   status: Status,
+  declined_as: Reason?,
   acceptable: List<Kind>,  // Which of its amounts there's room for.
   accepted_by: Text?,
 }
@@ -157,6 +158,7 @@ fn Bid.new(db: State, staff: Staff, key: OfferKey, saved: Offer) -> Bid {
     terms: offered,
     made_at: saved.made_at,
     status,
+    declined_as: saved.declined_as,
     acceptable,
     accepted_by: agreed.map(it => account.name_of(db, it.accepted_by)),
   }

@@ -9,6 +9,7 @@ test "a change to any part of any bid changes the fingerprint" (bids: [Bid; 3], 
     Bid { ..was, terms: other.terms },
     Bid { ..was, made_at: other.made_at },
     Bid { ..was, status: other.status },
+    Bid { ..was, declined_as: other.declined_as },
     Bid { ..was, acceptable: other.acceptable },
     Bid { ..was, accepted_by: other.accepted_by },
   )

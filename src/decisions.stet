@@ -5,7 +5,7 @@ import server/backend { Staff, Tx }
 import server/private_rows { Private }
 import ./access
 import ./contest { Contest, Version }
-import ./offer { OfferKey }
+import ./offer { OfferKey, Reason }
 import ./offer_mail
 import ./promises
 import ./sponsors
@@ -83,13 +83,34 @@ export mutation accept_all_ordinary(
 }
 
 // A declined offer is left out of the comparison, until it's reconsidered or revised.
-export mutation set_declined(
+export mutation decline(
   staff: Staff,
   edit db: State,
   edit tx: Tx,
   seen: Seen<Version>,
   business_id: Text,
-  is_declined: Bool,
+  reason: Reason,
+) {
+  set_declined(staff, edit db, edit tx, seen, business_id, reason)
+}
+
+export mutation reconsider(
+  staff: Staff,
+  edit db: State,
+  edit tx: Tx,
+  seen: Seen<Version>,
+  business_id: Text,
+) {
+  set_declined(staff, edit db, edit tx, seen, business_id, none)
+}
+
+fn set_declined(
+  staff: Staff,
+  edit db: State,
+  edit tx: Tx,
+  seen: Seen<Version>,
+  business_id: Str,
+  reason: Reason?,
 ) {
   _ = access.upcoming_event(db, seen.value.event_id, tx.now)
   current = unchanged(db, staff, seen)
@@ -98,7 +119,11 @@ export mutation set_declined(
     fail calls.invalid("That offer was accepted. Release it first.")
   }
 
-  _ = db.offers.update(key, saved => { saved.is_declined = is_declined })
+  if reason is not none and db.offers.get(key)?.declined_as is some(earlier) and earlier != reason {
+    fail calls.invalid("That offer was declined for another reason. Reconsider it first.")
+  }
+
+  _ = db.offers.update(key, saved => { saved.declined_as = reason })
   offer_mail.queue_for_decision(db, edit tx, current)
 }
 

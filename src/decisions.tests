@@ -30,9 +30,14 @@ pub fn accepting(fundraiser: TestClient, event_id: Str, name: Str, kind: Kind) -
   Server.decisions.accept(seen, id, kind)
 }
 
-pub fn decline(fundraiser: TestClient, event_id: Str, name: Str) {
+pub fn decline_offer(
+  fundraiser: TestClient,
+  event_id: Str,
+  name: Str,
+  reason: Reason = :not_suitable,
+) {
   (seen, id) = find_bidder(fundraiser, event_id, name)
-  fundraiser.send(Server.decisions.set_declined(seen, id, true))
+  fundraiser.send(Server.decisions.decline(seen, id, reason))
 }
 
 pub fn release_sponsor(fundraiser: TestClient, event_id: Str, name: Str) {
@@ -160,13 +165,25 @@ test "a sponsor can't change its offer, and keeps its trade until the event is o
 test "an offer is never both accepted and declined" with scenarios {
   play(() => {
     (admin, (fair, _)) = (signed_in("admin"), fair_with_two_bakeries())
-    decline(admin, fair, "Bun")
+    decline_offer(admin, fair, "Bun")
     expect admin.send(accepting(admin, fair, "Bun", :ordinary)) fails e
       and e.message.contains("was declined")
     admin.send(Server.decisions.accept_all_ordinary(find_bidder(admin, fair, "Bun").0))
-    expect decline(admin, fair, "Rye") fails e and e.message.contains("Release it first")
+    expect decline_offer(admin, fair, "Rye") fails e and e.message.contains("Release it first")
     expect release_sponsor(admin, fair, "Bun") fails e and e.message.contains("isn't a sponsor")
     expect sponsors_of(admin, fair) == ["Rye"]
+  })
+}
+
+test "an offer has to be reconsidered before it's declined for another reason" with scenarios {
+  play(() => {
+    (admin, (fair, _)) = (signed_in("admin"), fair_with_two_bakeries())
+    decline_offer(admin, fair, "Bun", :not_suitable)
+    expect decline_offer(admin, fair, "Bun", :not_this_time) fails e
+      and e.message.contains("Reconsider it first")
+    (seen, id) = find_bidder(admin, fair, "Bun")
+    admin.send(Server.decisions.reconsider(seen, id))
+    decline_offer(admin, fair, "Bun", :not_this_time)
   })
 }
 
@@ -175,7 +192,7 @@ test "nobody is declined or released after the event" with scenarios {
     (admin, (fair, _)) = (signed_in("admin"), fair_with_two_bakeries())
     admin.send(accepting(admin, fair, "Rye", :ordinary))
     wait(72h)
-    expect decline(admin, fair, "Bun") fails e and e.message.contains("is over")
+    expect decline_offer(admin, fair, "Bun") fails e and e.message.contains("is over")
     expect release_sponsor(admin, fair, "Rye") fails e and e.message.contains("is over")
   })
 }
@@ -196,7 +213,7 @@ test "a crowd of the longest offers doesn't stop a fundraiser from deciding" wit
       prankster.send(Server.offers.make(fair, Terms { ordinary: 1, note }))
     }
 
-    decline(admin, fair, "000{filler.repeat(77)}")
+    decline_offer(admin, fair, "000{filler.repeat(77)}")
     release_sponsor(admin, fair, "Bun")
     admin.send(accepting(admin, fair, "Rye", :exclusive))
     expect sponsors_of(admin, fair) == ["Rye"]
@@ -225,7 +242,8 @@ fn decision_sizes(fundraiser: TestClient, event_id: Str, kind: Kind) -> List<Int
   decisions = [
     Server.decisions.accept(seen, id, kind),
     Server.decisions.accept_all_ordinary(seen),
-    Server.decisions.set_declined(seen, id, true),
+    Server.decisions.decline(seen, id, :not_this_time),
+    Server.decisions.reconsider(seen, id),
     Server.decisions.release(seen, id),
   ]
   decisions.map(call => Int(fundraiser.new_call(call).body.size))

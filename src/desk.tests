@@ -4,7 +4,7 @@ import server/scenarios { TestClient, becomes_true, wait }
 import ./account { signed_in }
 import ./business { BusinessName }
 import ./businesses { move_to_trade, registered }
-import ./decisions { accepting, decline, fair_with_two_bakeries }
+import ./decisions { accepting, decline_offer, fair_with_two_bakeries }
 import ./events { post_event }
 import ./main { play }
 import ./offers
@@ -91,7 +91,7 @@ test "a business loses its place by revising its offer, and is skipped once decl
     _ = rye.send(Server.offers.revise(fair, revised))
     for name in ["Apple", "Rye", "Bun"] {
       expect put_forward(admin, fair) == name
-      decline(admin, fair, name)
+      decline_offer(admin, fair, name)
     }
 
     expect put_forward(admin, fair) is none
@@ -171,6 +171,7 @@ test "nor is one that's lowered while their decision in another trade is being s
     tab = signed_in("admin").open_tab("/events/{fair}")
     tab.set_network(:late_request(3s))
     tab.click("Decline Sue")
+    tab.click("Not this time")
     tab.click("Accept Rye's exclusive offer")
     lowered = Edit.of(Terms { ordinary: 300, exclusive: 900 }, Terms { exclusive: 9 })
     _ = rye.send(Server.offers.revise(fair, lowered))
@@ -187,11 +188,18 @@ test "a declined offer doesn't count until it's reconsidered" with scenarios, te
   play(() => {
     tab = signed_in("admin").open_tab("/events/{fair_with_two_bakeries().0}")
     tab.click("Decline Rye")
+    tab.click("Cancel")
+    expect tab.texts(css(".bidder .badge")) == ["Waiting", "Waiting"]
+    tab.click("Decline Rye")
+    tab.click("Not this time")
     expect tab.texts(css(".bars b")) == ["$400", "$200"]
     tab.click("Decline Bun")
+    tab.click("Not suitable")
+    expect tab.texts(css(".reason")) == ["Not this time", "Not suitable"]
     expect tab.texts(css(".advice")) == ["Every offer from this trade has been declined."]
     tab.click("Reconsider Rye")
     expect tab.texts(css(".bars b")) == ["$900", "$300"]
+    expect tab.texts(css(".reason")) == ["Not suitable"]
   })
 }
 

@@ -1,7 +1,7 @@
 // A plain model of the board, written from SPEC.md and NOTES.md. It shares the server's types, but
 // calls none of its code. sponsors.tests plays generated steps against both.
 import ./comparison { Comparison }
-import ./offer { Status }
+import ./offer { Reason, Status }
 import ./sponsorship { Opening }
 import ./terms { Kind, Terms }
 
@@ -42,7 +42,7 @@ pub type Action =
   | accept_ordinary
   | accept_exclusive
   | accept_all_ordinary
-  | decline
+  | decline(Reason)
   | reconsider
   | release
   | change_trade
@@ -55,7 +55,7 @@ pub data Offered {
   event: Occasion,
   who: Who,
   terms: Terms,
-  is_declined: Bool = false,
+  declined_as: Reason? = none,
   deal: Deal? = none,
 }
 
@@ -92,7 +92,7 @@ pub fn Model.opening(self, event: Occasion, trade: Trade) -> Opening {
 
 pub fn Model.status(self, offered: Offered) -> Status {
   if offered.deal is some(deal) { return :accepted(deal.kind) }
-  if offered.is_declined { return :declined }
+  if offered.declined_as is not none { return :declined }
   if @opening(offered.event, @trade(offered.who)) is :taken { :shut_out } else { :waiting }
 }
 
@@ -115,7 +115,7 @@ pub fn Model.comparison(self, event: Occasion, trade: Trade) -> Comparison {
 }
 
 pub fn Offered.standing(self, kind: Kind) -> Int {
-  if @is_declined { return 0 }
+  if @declined_as is not none { return 0 }
   if kind is :exclusive { @terms.exclusive else 0 } else { @terms.ordinary else 0 }
 }
 
@@ -139,7 +139,9 @@ pub fn Model.apply(edit self, step: Step) -> Bool {
     :accept_ordinary => @accept(event, trade, [who], :ordinary)
     :accept_exclusive => @accept(event, trade, [who], :exclusive)
     :accept_all_ordinary => @accept(event, trade, Who.all, :ordinary)
-    :decline | :reconsider => @set_declined(event, who, action is :decline)
+    :decline(reason) =>
+      (@offer(event, who)?.declined_as else reason) == reason and @set_declined(event, who, reason)
+    :reconsider => @set_declined(event, who, none)
     :release => @release(event, who)
     :change_trade => @change_trade(who)
   }
@@ -183,9 +185,9 @@ fn Model.accept(edit self, event: Occasion, trade: Trade, wanted: [Who], kind: K
   true
 }
 
-fn Model.set_declined(edit self, event: Occasion, who: Who, is_declined: Bool) -> Bool {
+fn Model.set_declined(edit self, event: Occasion, who: Who, reason: Reason?) -> Bool {
   if @offer(event, who)?.deal is not none { return false }
-  @offers[@place_of(event, who)].is_declined = is_declined
+  @offers[@place_of(event, who)].declined_as = reason
   true
 }
 

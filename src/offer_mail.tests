@@ -3,7 +3,7 @@ import server/scenarios { Checkpoint, TestClient, checkpoint, set_peer, wait }
 import ./account { signed_in }
 import ./board
 import ./businesses { move_to_trade }
-import ./decisions { accepting, decline, fair_with_two_bakeries, release_sponsor }
+import ./decisions { accepting, decline_offer, fair_with_two_bakeries, release_sponsor }
 import ./desk { bidder }
 import ./events { details_for, post_event }
 import ./main { play }
@@ -53,7 +53,7 @@ test "a mail that was held up doesn't say that a withdrawn offer is waiting" wit
     (admin, (fair, rye)) = (signed_in("admin"), fair_with_two_bakeries())
     since = checkpoint()
     set_peer("smtp", :down)
-    for name in ["Rye", "Bun"] { decline(admin, fair, name) }
+    for name in ["Rye", "Bun"] { decline_offer(admin, fair, name) }
     rye.send(Server.offers.withdraw(fair, Seen.of(Terms { ordinary: 300, exclusive: 900 })))
     set_peer("smtp", :ok)
     wait(5m)

@@ -3,7 +3,7 @@ import server/scenarios { TestClient, anonymous, becomes_true, wait }
 import ./account { joined, signed_in }
 import ./board
 import ./businesses { registered }
-import ./decisions { accepting, decline, fair_with_two_bakeries }
+import ./decisions { accepting, decline_offer, fair_with_two_bakeries }
 import ./events { post_event }
 import ./main { play }
 import ./terms { Kind }
@@ -87,7 +87,7 @@ test "a business can only offer what its trade has room for" with scenarios {
 test "a declined offer is waiting again only once it has really changed" with scenarios {
   play(() => {
     ((fair, rye), first) = (fair_with_two_bakeries(), Terms { ordinary: 300, exclusive: 900 })
-    decline(signed_in("admin"), fair, "Rye")
+    decline_offer(signed_in("admin"), fair, "Rye")
     _ = rye.send(Server.offers.revise(fair, Edit.of(first, first)))
     expect rye.send(Server.board.event(fair)).offer?.status == :declined
     _ = rye.send(Server.offers.revise(fair, Edit.of(first, Terms { ordinary: 350 })))

@@ -1,22 +1,37 @@
-// Starts the server on accounts that were saved without today's rules.
+// Starts the server on data that was saved without today's rules or types.
+import test_tabs { css }
 import server/members
+import server/private_rows { Private }
 import server/rules
 import server/saved_state
 import server/scenarios
 import server/store
 import ./account { signed_in }
 import ./business { Business, BusinessIndexes, BusinessName, TradeIndexes, TradeName }
+import ./decisions { accepting }
 import ./desk { bidder }
-import ./events { post_event }
+import ./event { Event }
+import ./events { details_for, post_event }
 import ./main { play_on }
+import ./offer { OfferKey }
 import ./profile
+import ./report
 import ./roles { Role }
+import ./sponsorship { ContestKey, Sponsorship, Sponsorships }
 import ./state
+import ./terms { Terms }
 
-// Two of State's tables, with none of its rules.
+// As it was saved before declining took a reason.
+data OldOffer { terms: Private<Terms>, made_at: Moment, is_declined: Bool = false }
+
+// Some of State's tables, with none of its rules.
 type Unruled {
   trades: store.Table<Text, TradeName, store.InMemory, TradeIndexes> = store.Table(),
   businesses: store.Table<Text, Business, store.InMemory, BusinessIndexes> = store.Table(),
+  events: store.Table<Text, Event> = store.Table(),
+  offers: store.Table<OfferKey, OldOffer> = store.Table(),
+  sponsorships: Sponsorships = store.Table(),
+  passed_up: store.Table<ContestKey, Private<Int>> = store.Table(),
 }
 
 Unruled is store.Tables
@@ -82,6 +97,62 @@ test "whatever was saved, each business is only a business, and everyone else ke
         expect client.send(Server.account.is_admin()) == (role is :admin)
         expect (client.send(Server.profile.mine()) is not none) == account.has_business
       }
+    },
+  )
+}
+
+// At both events, Rye's offer is declined. The quiz is over, and Bun was its exclusive sponsor.
+fn save_declined_offers() {
+  with saved_state.Store = unruled.open(state.store_options) {
+    unruled.change(rules.no_caller(), (db, tx) => {
+      db.trades.insert("baking", "Baking")
+      db.trades.insert("law", "Law")
+      db.businesses.insert("rye", Business { name: "Rye", trade_id: "baking" })
+      db.businesses.insert("bun", Business { name: "Bun", trade_id: "baking" })
+      db.events.insert("quiz", Event {
+        details: details_for("Quiz", "2027-02-01"),
+        ends_at: tx.now - 648h,
+      })
+
+      db.events.insert("fair", Event { details: details_for("Fair"), ends_at: tx.now + 63h })
+      for id in ["quiz", "fair"] {
+        ryes = Private("rye", Terms { ordinary: 300 })
+        buns = Private("bun", Terms { ordinary: 200, exclusive: 400 })
+        db.offers.insert((id, "rye"), OldOffer {
+          terms: ryes,
+          made_at: tx.now - 700h,
+          is_declined: true,
+        })
+
+        db.offers.insert((id, "bun"), OldOffer { terms: buns, made_at: tx.now - 699h })
+      }
+
+      db.sponsorships.insert(("quiz", "bun"), Sponsorship {
+        trade_id: "baking",
+        kind: :exclusive,
+        accepted_by: "fay",
+      })
+
+      db.passed_up.insert(("baking", "quiz"), Private("fundraisers", 200))
+    })
+  }
+}
+
+test "an offer that was declined with no reason is not suitable, and old figures stay"
+    with scenarios, test_tabs {
+  set_time_limit(2m)
+  play_on(
+    () => save_declined_offers(),
+    () => {
+      admin = signed_in("admin")
+      tab = admin.open_tab("/events/fair")
+      expect tab.texts(css(".bidder .badge")) == ["Declined", "Waiting"]
+      expect tab.texts(css(".reason")) == ["Not suitable"]
+
+      admin.send(accepting(admin, "fair", "Bun", :exclusive))
+      lines = admin.send(Server.report.exclusivity()).decisions
+      expect lines.map(it => "{it.title} {it.exclusive} {it.ordinary}")
+        == ["Fair 400 200", "Quiz 400 200"]
     },
   )
 }

@@ -69,7 +69,7 @@ pub spec fn saved_terms(db: State, key: OfferKey) -> Terms? {
 pub spec fn is_on_offer(db: State, key: OfferKey, kind: Kind) -> Bool {
   offered = saved_terms(db, key) else return false
   amount = if kind is :exclusive { offered.exclusive } else { offered.ordinary }
-  amount is not none and db.offers.row(key)?.is_declined == false
+  amount is not none and db.offers.row(key)?.declined_as is none
 }
 
 // The trade that an offer competes in, or none if there's no such offer.
@@ -86,7 +86,7 @@ pub spec fn is_as_saved(db: State, event_id: Str, bid: Bid) -> Bool {
   saved = db.offers.row(key) else return false
   has_right_status = match db.sponsorships.row(key) {
     some(sponsor) => bid.status == :accepted(sponsor.kind)
-    none => if saved.is_declined {
+    none => if saved.declined_as is not none {
       bid.status is :declined
     } else {
       bid.status is :waiting | :shut_out
@@ -97,6 +97,7 @@ pub spec fn is_as_saved(db: State, event_id: Str, bid: Bid) -> Bool {
     and (every kind in bid.acceptable { is_on_offer(db, key, kind) })
     and saved_terms(db, key) == bid.terms
     and saved.made_at == bid.made_at
+    and saved.declined_as == bid.declined_as
     and trade_of_offer(db, key) == bid.trade_id
 }
 

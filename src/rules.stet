@@ -101,7 +101,7 @@ fn is_backed_by_offer(db: State, key: OfferKey) -> Bool {
   saved = db.offers.get(key) else return false
   offered = saved.terms.read(private_rows.read_as(saved.terms.owner)) else return false
   amount = if sponsor.kind is :exclusive { offered.exclusive } else { offered.ordinary }
-  amount is not none and not saved.is_declined
+  amount is not none and saved.declined_as is none
 }
 
 // Without its figure, a decision would drop out of the report. One that was left behind would be

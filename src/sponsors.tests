@@ -162,7 +162,8 @@ fn Run.decide(self, step: Step) {
     :accept_ordinary => Server.decisions.accept(seen, id, :ordinary)
     :accept_exclusive => Server.decisions.accept(seen, id, :exclusive)
     :accept_all_ordinary => Server.decisions.accept_all_ordinary(seen)
-    :decline | :reconsider => Server.decisions.set_declined(seen, id, step.action is :decline)
+    :decline(reason) => Server.decisions.decline(seen, id, reason)
+    :reconsider => Server.decisions.reconsider(seen, id)
     :release => Server.decisions.release(seen, id)
     :offer(_) | :withdraw | :change_trade => panic("that isn't a decision")
   })
@@ -178,6 +179,7 @@ fn Run.check_contests(self, event: Occasion) {
     (shown, offered) = (contests[i], @model.offers_in(event, trade))
     expect shown.bids.map(it => (it.name, it.terms, it.status))
       == offered.map(it => (Text(it.who.title), it.terms, @model.status(it)))
+    expect shown.bids.map(it => it.declined_as) == offered.map(it => it.declined_as)
     expect shown.bids.map(it => it.acceptable)
       == offered.map(it => Kind.all.filter(kind => @model.can_accept(it, kind)))
     expect shown.opening == @model.opening(event, trade)

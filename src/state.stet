@@ -50,7 +50,7 @@ pub fn State.opening(self, event_id: Str, trade_id: Str) -> Opening {
 
 pub fn State.status(self, key: OfferKey, trade_id: Str) -> Status {
   if @sponsorships.get(key) is some(agreed) { return :accepted(agreed.kind) }
-  if @offers.get(key)?.is_declined == true { return :declined }
+  if @offers.get(key)?.declined_as is not none { return :declined }
   if @opening(key.0, trade_id) is :taken { :shut_out } else { :waiting }
 }
 

@@ -2,6 +2,7 @@
 // rule were weakened or removed.
 import server/private_rows { Private }
 import ./events { details_for }
+import ./offer { Reason }
 import ./sponsorship { Sponsorship }
 import ./terms { Amount, Kind, Terms }
 
@@ -138,7 +139,7 @@ test "a past event's line in the report can't be added or removed" {
 test "nobody but the business sets its amounts" {
   expect is_allowed("rye", db => db.offers.put(("fair", "rye"), offer_by("rye", ordinary: 5)))
   expect breaks("its amounts", "rye", db => db.offers.put(("fair", "rye"), offer_by("bun")))
-  declined = Offer { ..offer_by("rye"), is_declined: true }
+  declined = Offer { ..offer_by("rye"), declined_as: each(Reason.all) }
   expect is_allowed("fay", db => db.offers.put(("fair", "rye"), declined))
   expect breaks("its amounts", "bun", db => db.offers.put(("fair", "rye"), declined))
 
@@ -206,14 +207,15 @@ test "only a fundraiser records what was passed up, and it isn't rewritten" {
 }
 
 test "a sponsor has an offer that isn't declined, with the kind of amount that was accepted" {
-  declined = Offer { ..offer_by("tort"), is_declined: true }
+  declined = Offer { ..offer_by("tort"), declined_as: each(Reason.all) }
   expect breaks("once it's accepted", "fay", db => db.offers.put(("fair", "tort"), declined))
 
   kind = each(Kind.ordinary, Kind.exclusive)
   other_kind_only = if kind is :ordinary { Terms { exclusive: 9 } } else { Terms { ordinary: 9 } }
   offer: Offer? = each(
     none,
-    some(Offer { ..offer_by("rye"), is_declined: true }),
+    some(Offer { ..offer_by("rye"), declined_as: :not_this_time }),
+    some(Offer { ..offer_by("rye"), declined_as: :not_suitable }),
     some(Offer { ..offer_by("rye"), terms: Private("rye", other_kind_only) }),
   )
 

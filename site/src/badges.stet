@@ -1,7 +1,7 @@
 // The badges that say where a trade or an offer stands.
 import icons { Icon }
 import ../../src/board { Posting }
-import ../../src/offer { Status }
+import ../../src/offer { Reason, Status }
 import ../../src/sponsorship { Opening }
 
 // Tells a business whether there's room in its trade, unless it's the one that has taken it.
@@ -44,4 +44,9 @@ pub table status_text(status: Status, is_upcoming: Bool) -> Str {
   :shut_out             | _     => "Trade taken"
   :waiting              | true  => "Waiting"
   :waiting              | false => "Not accepted"
+}
+
+pub table reason_text(reason: Reason) -> Str {
+  :not_this_time => "Not this time"
+  :not_suitable  => "Not suitable"
 }

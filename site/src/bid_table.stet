@@ -2,15 +2,17 @@
 import fields
 import extra/data_table
 import ../../src/contest { Bid, Contest }
+import ../../src/offer { Reason }
 import ../../src/terms { Kind }
-import ./badges { StatusBadge }
+import ./badges { StatusBadge, reason_text }
 import ./words { dollars_or_dash }
 
 // A button that a fundraiser has pressed.
 pub type Choice =
   | accept(bid: Bid, kind: Kind, amount: Int)
   | accept_all_ordinary
-  | set_declined(bid: Bid, is_declined: Bool)
+  | decline(bid: Bid, reason: Reason?)  // They're asked for a reason if there's none yet.
+  | reconsider(Bid)
   | release(Bid)
 
 data Row { id: Text, name: Text, ordinary: Int?, exclusive: Int? }
@@ -55,6 +57,7 @@ view Bidder(bid: Bid, is_upcoming: Bool) {
       <b>{bid.name}</b><StatusBadge status={bid.status} is_upcoming={is_upcoming}/>
     </div>
     if not bid.terms.note.is_blank() { <small class="muted">"“{bid.terms.note}”"</small> }
+    if bid.declined_as is some(reason) { <small class="muted reason">{reason_text(reason)}</small> }
     if bid.accepted_by is some(name) { <small class="muted">"Accepted by {name}"</small> }
   </div>
 }
@@ -85,8 +88,8 @@ view AmountCell(bid: Bid, kind: Kind, is_upcoming: Bool, on.choose: Choice) {
 view OtherChoice(bid: Bid, on.choose: Choice) {
   (verb, choice) = match bid.status {
     :accepted(_) => ("Release", Choice.release(bid))
-    :declined => ("Reconsider", Choice.set_declined(bid, false))
-    :waiting | :shut_out => ("Decline", Choice.set_declined(bid, true))
+    :declined => ("Reconsider", Choice.reconsider(bid))
+    :waiting | :shut_out => ("Decline", Choice.decline(bid, none))
   }
 
   <button class="ghost small" aria-label="{verb} {bid.name}" on.click={on.choose(choice)}>

@@ -4,8 +4,9 @@ import icons { Icon }
 import widgets/dialog
 import ../../src/contest { Bid, Contest }
 import ../../src/decisions
+import ../../src/offer { Reason }
 import ./advice
-import ./badges { OpeningBadge }
+import ./badges { OpeningBadge, reason_text }
 import ./bars { Bars }
 import ./bid_table { BidTable, Choice }
 import ./words { dollars }
@@ -14,6 +15,7 @@ import ./words { dollars }
 pub view ContestCard(contest: Contest, is_upcoming: Bool) {
   live compared = contest.comparison
   live decision = calls.deciding_on(contest.version)
+  var declining: Bid? = none  // The offer that they're being asked a reason for.
 
   action decide(choice: Choice) {
     skip if running
@@ -31,9 +33,12 @@ pub view ContestCard(contest: Contest, is_upcoming: Bool) {
         if not await dialog.confirm(question, detail: detail, accept: "Yes, accept") { return }
         await Server.decisions.accept_all_ordinary(@decision.seen)
       }
-      :set_declined(bid, is_declined) => {
-        await Server.decisions.set_declined(@decision.seen, bid.business_id, is_declined)
+      :decline(bid, none) => @declining = bid
+      :decline(bid, some(reason)) => {
+        @declining = none
+        await Server.decisions.decline(@decision.seen, bid.business_id, reason)
       }
+      :reconsider(bid) => await Server.decisions.reconsider(@decision.seen, bid.business_id)
       :release(bid) => {
         detail = "It stops being a sponsor, and its offer goes back to waiting."
         if not await dialog.confirm("Release {bid.name}?", detail: detail, accept: "Yes, release") {
@@ -62,6 +67,32 @@ pub view ContestCard(contest: Contest, is_upcoming: Bool) {
     </div>
     <BidTable contest={contest} is_upcoming={is_upcoming} on.choose={decide(value)}/>
   </article>
+  if @declining is some(bid) {
+    <DeclineDialog bid={bid} on.answer={decide(:decline(bid, value))} on.close={@declining = none}/>
+  }
+}
+
+view DeclineDialog(bid: Bid, on.answer: Reason, on.close) {
+  <dialog.Dialog aria-label="Why decline {bid.name}?" on.close={on.close()}>
+    <div class="stack">
+      <h2>"Why decline {bid.name}?"</h2>
+      <p class="muted">"Either way, it's left out of the recommendation. It's never told why."</p>
+      <ul class="list reasons">
+        for reason in Reason.all {
+          <li>
+            <button on.click={on.answer(reason)}>{reason_text(reason)}</button>
+            <p>{meaning_of(reason)}</p>
+          </li>
+        }
+      </ul>
+      <div><button class="ghost" autofocus on.click={on.close()}>"Cancel"</button></div>
+    </div>
+  </dialog.Dialog>
+}
+
+table meaning_of(reason: Reason) -> Str {
+  :not_this_time => "A real offer that we're passing over."
+  :not_suitable  => "A prank, or a business that we wouldn't take."
 }
 
 // The one button that does what's recommended, if any of that is left to do.
