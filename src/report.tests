@@ -1,14 +1,19 @@
 import calls { Seen }
-import test_tabs { css }
+import test_tabs { BrowserTab, css }
 import server/scenarios
 import ./account { signed_in }
 import ./board
-import ./decisions { accepting, fair_with_two_bakeries, release_sponsor }
+import ./decisions { accepting, decline_offer, fair_with_two_bakeries, release_sponsor }
 import ./desk { bidder }
 import ./events { post_event }
 import ./main { play }
+import ./offer { Reason }
 import ./offers
 import ./terms { Terms }
+
+fn rows_of(tab: BrowserTab) -> List<Text> {
+  tab.texts(css("tbody tr > *")).chunks(7).map(cells => cells.join(" | "))
+}
 
 test "the report sets what each decision raised against what it passed up"
     with scenarios, test_tabs {
@@ -34,7 +39,7 @@ test "the report sets what each decision raised against what it passed up"
       == ["Exclusivity is worth +$370", "Exclusivity is worth -$200"]
     expect tab.attribute(css(".trade-tallies li:last-of-type .fill.ordinary"), "style")
       == "width: 55%;"
-    expect tab.texts(css("tbody tr > *")).chunks(7).map(cells => cells.join(" | ")) == [
+    expect rows_of(tab) == [
       "Fair | Mar 3, 2027 | Baking | Went exclusive | $900 | $500 | +$400",
       "Fair | Mar 3, 2027 | Law | Stayed open | $550 | $350 | +$200",
       "Gala | Mar 3, 2027 | Baking | Went exclusive | $100 | $130 | -$30",
@@ -75,5 +80,47 @@ test "staying open still counts while one of the trade's sponsors is left" with 
     release_sponsor(admin, fair, "Rye")
     expect admin.send(Server.report.exclusivity()).stayed_open
       == Tally { count: 1, exclusive: 900, ordinary: 200 }
+  })
+}
+
+test "an offer that's declined as not this time is passed up, as if it were left waiting"
+    with scenarios, test_tabs {
+  set_time_limit(2m)
+  (reason, figures) = each(
+    (none, "$400 | $500 | -$100"),
+    (some(Reason.not_this_time), "$400 | $500 | -$100"),
+    (some(Reason.not_suitable), "$400 | $200 | +$200"),
+  )
+  play(() => {
+    (admin, fair) = (signed_in("admin"), post_event("Fair"))
+    _ = bidder(fair, "Rye", "Baking", ordinary: 300)
+    _ = bidder(fair, "Bun", "Baking", ordinary: 200, exclusive: 400)
+    if reason is some(given) { decline_offer(admin, fair, "Rye", given) }
+
+    tab = admin.open_tab("/events/{fair}")
+    if reason is not none {
+      expect tab.texts(css(".bars b")) == ["$400", "$200"]
+        and tab.is_visible("Make Bun the only one")
+    }
+
+    tab.click("Accept Bun's exclusive offer")
+    tab.click("Yes, accept")
+    tab.click("Does it pay?")
+    expect rows_of(tab) == ["Fair | Mar 3, 2027 | Baking | Went exclusive | {figures}"]
+  })
+}
+
+test "an exclusive offer that was passed over brings a decision into the report, but a prank doesn't"
+    with scenarios, test_tabs {
+  play(() => {
+    (admin, fair) = (signed_in("admin"), post_event("Fair"))
+    _ = bidder(fair, "Rye", "Baking", ordinary: 300)
+    _ = bidder(fair, "Bun", "Baking", exclusive: 700)
+    _ = bidder(fair, "Prank", "Baking", exclusive: 100_000_000)
+    decline_offer(admin, fair, "Prank", :not_suitable)
+    decline_offer(admin, fair, "Bun", :not_this_time)
+    admin.send(accepting(admin, fair, "Rye", :ordinary))
+    expect rows_of(admin.open_tab("/report"))
+      == ["Fair | Mar 3, 2027 | Baking | Stayed open | $300 | $700 | -$400"]
   })
 }
