@@ -64,7 +64,7 @@ pub data Model {
   offers: List<Offered> = [],                               // oldest first
   over: List<Occasion> = [],
   canceled: List<Occasion> = [],
-  when_first_accepted: Map<(Occasion, Trade), Comparison> = Map(),
+  when_first_accepted: Map<(Occasion, Trade), List<Offered>> = Map(),
 }
 
 // ## Questions
@@ -175,7 +175,7 @@ fn Model.accept(edit self, event: Occasion, trade: Trade, wanted: [Who], kind: K
   chosen = @offers_in(event, trade).filter(it => wanted.has(it.who) and @can_accept(it, kind))
   if chosen.is_empty() { return false }
   if @opening(event, trade) is :open {
-    @when_first_accepted[(event, trade)] = @comparison(event, trade)
+    @when_first_accepted[(event, trade)] = @offers_in(event, trade)
   }
 
   for offered in chosen {

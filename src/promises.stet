@@ -174,3 +174,28 @@ pub spec fn was_shown(db: State, key: OfferKey, shown: Contest) -> Bool {
     bid.business_id == key.1 and saved_terms(db, key) == bid.terms
   }
 }
+
+// ## The report
+
+// What a bid adds to one side of the report. An offer that's declined as "Not this time" adds just
+// as much as one that's waiting.
+spec fn forgone(bid: Bid, kind: Kind) -> Int {
+  if bid.declined_as == :not_suitable { return 0 }
+  if kind is :exclusive { bid.terms.exclusive else 0 } else { bid.terms.ordinary else 0 }
+}
+
+pub spec fn is_passed_up(figure: Int, bids: [Bid], chosen: Kind) -> Bool {
+  if chosen is :exclusive { return figure == bids.sum(bid => forgone(bid, :ordinary)) }
+  (every bid in bids { forgone(bid, :exclusive) <= figure })
+    and (figure == 0 or any bid in bids { forgone(bid, :exclusive) == figure })
+}
+
+// A trade's first sponsor puts the right figure on record, from all of that trade's offers.
+pub spec fn records_what_was_passed_up(before: State, after: State, seen: Version, chosen: Kind) -> Bool {
+  if before.passed_up.row((seen.trade_id, seen.event_id)) is not none { return true }
+  sealed = after.passed_up.row((seen.trade_id, seen.event_id)) else return false
+  figure = sealed.read(private_rows.read_as(sealed.owner)) else return false
+  any shown: Contest {
+    are_the_offers(before, seen.event_id, seen.trade_id, shown.bids) and is_passed_up(figure, shown.bids, chosen)
+  }
+}

@@ -3,6 +3,8 @@ import test_tabs { BrowserTab, css }
 import server/scenarios
 import ./account { signed_in }
 import ./board
+import ./business { BusinessName }
+import ./businesses { registered }
 import ./decisions { accepting, decline_offer, fair_with_two_bakeries, release_sponsor }
 import ./desk { bidder }
 import ./events { post_event }
@@ -124,3 +126,35 @@ test "an exclusive offer that was passed over brings a decision into the report,
       == ["Fair | Mar 3, 2027 | Baking | Stayed open | $300 | $700 | -$400"]
   })
 }
+
+// The two events get the same offers and the same sponsor, but nobody is declined for the gala.
+test "declining offers as not this time, before or after, never changes the report" (
+  offers: [(Terms, When); 4],
+  kind: Kind,
+) with scenarios {
+  set_time_limit(2m)
+  play(() => {
+    (admin, fair, gala) = (signed_in("admin"), post_event("Fair"), post_event("Gala"))
+    rye = registered("Rye", "Baking")
+    for id in [fair, gala] {
+      rye.send(Server.offers.make(id, Terms { ordinary: 300, exclusive: 400 }))
+    }
+
+    for i, (offered, when) in offers {
+      rival = registered(BusinessName.of("r{i}") else panic("it's short"), "Baking")
+      for id in [fair, gala] { rival.send(Server.offers.make(id, offered)) }
+      if when is :earlier { decline_offer(admin, fair, "r{i}", :not_this_time) }
+    }
+
+    for id in [fair, gala] { admin.send(accepting(admin, id, "Rye", kind)) }
+    for i, (_, when) in offers {
+      if when is :later { decline_offer(admin, fair, "r{i}", :not_this_time) }
+    }
+
+    lines = admin.send(Server.report.exclusivity()).decisions
+    expect lines.size == 2 and Decision { ..lines[0], event_id: gala, title: "Gala" } == lines[1]
+  })
+}
+
+// When an offer is declined, compared with the acceptance.
+type When = earlier | later | not_at_all

@@ -231,16 +231,22 @@ fn Run.check_report(self) {
 fn Run.report_line(self, event: Occasion, trade: Trade) -> Decision? {
   offered = @model.offers_in(event, trade)
   chosen = try offered.filter_map(it => it.deal?.kind).first()
-  (raised, rivals) = (offered.sum(it => it.pledged()), @model.when_first_accepted[(event, trade)])
-  if @model.canceled.has(event) or rivals.best_exclusive == 0 { return none }
+  raised = offered.sum(it => it.pledged())
+  real = @model.when_first_accepted[(event, trade)].filter(it => it.declined_as != :not_suitable)
+  best_exclusive = try real.filter_map(it => it.terms.exclusive).max()
+  if @model.canceled.has(event) { return none }
   Decision {
     event_id: @id_of(event),
     title: event.title,
     date: details_of(event).date,
     trade: trade.title,
     chosen,
-    exclusive: if chosen is :exclusive { raised } else { rivals.best_exclusive },
-    ordinary: if chosen is :ordinary { raised } else { rivals.ordinary_total },
+    exclusive: if chosen is :exclusive { raised } else { best_exclusive },
+    ordinary: if chosen is :ordinary {
+      raised
+    } else {
+      real.sum(it => Int(it.terms.ordinary else 0))
+    },
   }
 }
 
