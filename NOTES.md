@@ -1,9 +1,8 @@
 # Notes
 
 ## Open questions
-The brief is silent on these. Each says what the app does today. The first four can do harm, so please settle them before a release.
+The brief is silent on these. Each says what the app does today. The first three can do harm, so please settle them before a release.
 
-- **Should an offer that was declined before the choice count as passed up?** It doesn't, so the order of two clicks can turn the report's answer around. Say Rye offers an ordinary $300, and Bun $200 or an exclusive $400. Accept Bun as exclusive, and the report says that exclusivity lost $100. Decline Rye first, and it says that it gained $200. Likewise, declining the exclusive offers before accepting the ordinary ones leaves the decision out altogether. Counting declined offers would mend that, but would count pranks too, unless Decline asked why.
 - **Should correcting a business's trade move its unaccepted offers for past events?** It does. The report stays as it was, but a past event's screen can then recommend the opposite of what it did at the time, and a business's "Not accepted" can become "Trade taken". Keeping them where they were means saving each offer's trade, which changes the saved data.
 - **May a former fundraiser register a business?** Yes, as soon as they're demoted, and they can then bid against amounts that they've just read. Disabling someone who leaves prevents it. The app could instead remember who has been a fundraiser, and refuse them.
 - **Should anyone be able to join and bid unchecked?** They can. A prank offer is recommended until it's declined, even once its account is disabled, and nothing beside it says that it is. A business that keeps revising its offer gets every decision in its trade refused, even to decline it, until its account is disabled. Setting `anyone_may_join` to false in share/joining.stet has fundraisers invite each business instead.
@@ -36,6 +35,7 @@ The brief is silent on these. Each says what the app does today. The first four 
 - For every trade, the app compares the best exclusive offer with the sum of the ordinary ones, and recommends the greater.
 - When the totals tie, it recommends the ordinary sponsors.
 - What was passed up is on record for just the trades that have a sponsor at that event.
+- Declining an offer as "Not this time" never changes what the report says was passed up.
 
 ### Privacy
 - Businesses never see one another's amounts, nor a total or a recommendation that's made from them.
@@ -53,13 +53,13 @@ The brief is silent on these. Each says what the app does today. The first four 
 - A decision is refused if any offer in that trade has changed since the fundraiser saw it.
 - When a business's trade is corrected, its offers move with it, apart from those that past events accepted.
 - Of two equal exclusive offers, the earlier is recommended. Revising an offer counts as making it anew. If both came in the same millisecond, the account that joined first is.
-- The comparison counts every offer that hasn't been declined or withdrawn, including those already accepted.
+- The comparison counts every offer that hasn't been withdrawn, or declined for either reason, including those already accepted.
 - Declining an offer takes a reason. "Not this time" is for a real offer that's being passed over, and "Not suitable" for a prank, or a business that the charity wouldn't take. One that was declined before there were reasons is "Not suitable". To change a reason, reconsider the offer first.
 - A declined offer is waiting again, with no reason, once a fundraiser reconsiders it or the business revises it. A released sponsor's is waiting again too.
 - Offers that an exclusive deal has shut out are kept, and are waiting again if that sponsor is released.
 - Disabling an account leaves its offers standing, for a fundraiser to accept or decline.
 - An offer with only an exclusive amount still shows as waiting once its trade has an ordinary sponsor, and its business isn't mailed about that.
 - A trade with an exclusive sponsor takes no new or revised offers. One with ordinary sponsors takes no new exclusive amounts.
-- The report counts each trade at an event that has a sponsor, and had an exclusive offer standing when the first was accepted, unless the event was canceled. What was passed up is fixed then, from the offers that aren't declined, until the trade's last sponsor is released.
+- The report counts each trade at an event that has a sponsor, and had an exclusive offer when the first was accepted, unless the event was canceled. For that, and for what was passed up, "Not this time" offers count just as waiting ones do, and "Not suitable" ones never do. The figure is fixed then, until the trade's last sponsor is released.
 - "Raised" means accepted. The app takes no payments.
 - A business is mailed when a fundraiser's decision, or a correction of its trade, changes where its offer for an upcoming event stands, and when the event is canceled or moves to another day. No mail has an amount in it. One that's held up says where the offer stands when it's sent, and is dropped if the offer has been withdrawn. One that the relay refuses, or can't take for three days, is given up, and only the log says so.

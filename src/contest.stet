@@ -65,6 +65,16 @@ pub fn Contest.within_reach(self) -> Int {
   }
 }
 
+// What the other kind of offer comes to, for the report. Unlike the comparison, this counts the
+// offers that were declined as "Not this time", so it doesn't matter whether that came first.
+pub fn Contest.passed_up_by(self, chosen: Kind) -> Int {
+  claim promises.is_passed_up(result, @bids, chosen)
+
+  suitable = @bids.filter(bid => bid.declined_as != :not_suitable)
+  other = if chosen is :exclusive { Kind.ordinary } else { Kind.exclusive }
+  comparison.compare(suitable.map(bid => bid.terms)).raised_by(other)
+}
+
 // Gives a contest for each trade that has an offer, in the order of the trades' names.
 pub fn all_for(db: State, staff: Staff, event_id: Str) -> List<Contest> {
   claim if succeeds {

@@ -162,8 +162,7 @@ export mutation release(
 fn record_passed_up(edit db: State, current: Contest, chosen: Kind) {
   key: ContestKey = (current.trade_id, current.event_id)
   if db.passed_up.has(key) { return }
-  other = if chosen is :exclusive { Kind.ordinary } else { Kind.exclusive }
-  db.passed_up.put(key, Private("fundraisers", current.comparison.raised_by(other)))
+  db.passed_up.put(key, Private("fundraisers", current.passed_up_by(chosen)))
 }
 
 // Returns the contest as it's saved, if that's just as the fundraiser saw it.

@@ -91,8 +91,8 @@ view DeclineDialog(bid: Bid, on.answer: Reason, on.close) {
 }
 
 table meaning_of(reason: Reason) -> Str {
-  :not_this_time => "A real offer that we're passing over."
-  :not_suitable  => "A prank, or a business that we wouldn't take."
+  :not_this_time => "A real offer that we're passing over. It still counts as passed up in the report."
+  :not_suitable  => "A prank, or a business that we wouldn't take. It doesn't count as passed up."
 }
 
 // The one button that does what's recommended, if any of that is left to do.

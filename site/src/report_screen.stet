@@ -27,7 +27,7 @@ view ReportScreen() at "/report" in Shell {
     <TallyCard title="Where we stayed open" chosen={:ordinary} tally={@found.stayed_open}/>
   </div>
   <p class="muted">
-    "“Raised” counts only accepted offers, so it can still grow where a trade stayed open. “Passed up” is what was on offer when the choice was made, so it leaves out offers that had already been declined."
+    "“Raised” counts only accepted offers, so it can still grow where a trade stayed open. “Passed up” is what was on offer when the trade's first sponsor was accepted. It counts offers that were waiting or declined as “Not this time”, but not those declined as “Not suitable”."
   </p>
   <section><h2>"By trade"</h2><TradeTallies by_trade={@found.by_trade}/></section>
   <section><h2>"Every decision"</h2><DecisionTable decisions={@found.decisions}/></section>
