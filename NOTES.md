@@ -39,6 +39,7 @@ The brief is silent on these. Each says what the app does today. The first three
 
 ### Privacy
 - Businesses never see one another's amounts, nor a total or a recommendation that's made from them.
+- Businesses never see why an offer was declined.
 - No account is both a business and a fundraiser.
 
 ## Other rules

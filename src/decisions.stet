@@ -22,7 +22,9 @@ export mutation accept(
   kind: Kind,
 ) {
   claim if succeeds { promises.accepts_only_what_was_shown(old db, db, seen.value) }
-  claim if succeeds { promises.records_what_was_passed_up(old db, db, seen.value, kind) }
+  claim if succeeds {
+    promises.records_what_was_passed_up(old db, db, seen.value, kind)
+  }
 
   // It accepts the amount that was asked for, and nobody else's.
   spec key = (seen.value.event_id, business_id)
@@ -59,7 +61,10 @@ export mutation accept_all_ordinary(
   seen: Seen<Version>,
 ) {
   claim if succeeds { promises.accepts_only_what_was_shown(old db, db, seen.value) }
-  claim if succeeds { promises.records_what_was_passed_up(old db, db, seen.value, :ordinary) }
+  claim if succeeds {
+    promises.records_what_was_passed_up(old db, db, seen.value, :ordinary)
+  }
+
   claim every key: OfferKey {
     if succeeds and (old db).sponsorships.row(key) is none {
       db.sponsorships.row(key)?.kind != :exclusive

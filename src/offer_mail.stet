@@ -8,7 +8,7 @@ import server/mail
 import server/private_rows { Private }
 import ./contest { Contest }
 import ./mail_settings { Mailer }
-import ./offer { Offer, OfferKey, Status }
+import ./offer { Offer, OfferKey, Reason, Status }
 import ./state { database, State }
 import ./terms { Terms }
 
@@ -113,8 +113,9 @@ table status_news(status: Status, is_upcoming: Bool) -> Str {
   :waiting              | false => "This event is over, and your offer wasn't accepted."
 }
 
-// The news is the same whatever any offer's amounts are. Nothing calls this.
-pub fn news_hides_amounts(
+// The news is the same whatever any offer's amounts are, and for whichever reason it was declined.
+// Nothing calls this.
+pub fn news_hides_secrets(
   edit db: State,
   event_id: Text,
   business_id: Text,
@@ -122,12 +123,18 @@ pub fn news_hides_amounts(
   now: Moment,
   key: OfferKey,
   other: Terms,
+  reason: Reason,
 ) -> Bool fails nothing {
   claim result
 
   saved = db.offers.get(key) else return true
   notice = Notice { event_id, business_id, is_moved }
   before = write(db, notice, now)
-  db.offers.put(key, Offer { ..saved, terms: Private(key.1, other) })
+  db.offers.put(key, Offer {
+    ..saved,
+    terms: Private(key.1, other),
+    declined_as: saved.declined_as.map(_ => reason),
+  })
+
   before == write(db, notice, now)
 }

@@ -1,4 +1,5 @@
 import calls { Edit, Seen }
+import test_tabs { css }
 import server/scenarios { Checkpoint, TestClient, checkpoint, set_peer, wait }
 import ./account { signed_in }
 import ./board
@@ -154,5 +155,18 @@ test "a business hears when a corrected trade brings its offer back, or shuts it
       == ["Fair: Your offer is waiting for a decision again. You aren't a sponsor for now."]
     expect news_for("Sue", since)
       == ["Fair: Another business is now the only sponsor from your trade."]
+  })
+}
+
+test "a business's mail and screen are the same whichever reason it was declined for"
+    with scenarios, test_tabs {
+  play(() => {
+    (admin, (fair, rye)) = (signed_in("admin"), fair_with_two_bakeries())
+    since = checkpoint()
+    decline_offer(admin, fair, "Rye", each(Reason.all))
+    expect news_for("Rye", since) == ["Fair: Thank you for your offer, but we've declined it."]
+    tab = rye.open_tab("/events/{fair}")
+    expect tab.texts(css(".wide > p > *"))
+      == ["Declined", "If you change it, a fundraiser will look again."]
   })
 }

@@ -1,73 +1,73 @@
-// Proves that what a business is told doesn't depend on a rival's amounts. Nothing calls these
-// functions. Each makes a call twice, the second time with a rival's terms swapped for any others.
-// offer_mail.stet has the same for the mail.
+// Proves that what a business is told doesn't depend on a rival's amounts, or on why any offer was
+// declined. Nothing calls these functions. Each makes a call twice, the second time with one
+// offer's secrets swapped for any others. offer_mail.stet has the same for the mail.
 import calls { Edit, Seen }
 import server/backend { Now, Tx, User }
 import server/private_rows { Private }
 import ./board
-import ./offer { Offer, OfferKey }
+import ./offer { Offer, OfferKey, Reason }
 import ./offers
 import ./state { State }
 import ./terms { Terms }
 
 // ## The board
 
-pub fn events_hide_amounts(
+pub fn events_hide_secrets(
   edit db: State,
   user: User,
   now: Now,
-  rival: OfferKey,
-  other: Terms,
+  swapped: OfferKey,
+  other: Secrets,
 ) -> ProofOnly<Bool> fails nothing {
   claim result
 
   before = outcome(() => board.events(user, now, db))
-  swap_terms(edit db, user, rival, other)
+  swap_secrets(edit db, user, swapped, other)
   after = outcome(() => board.events(user, now, db))
   proof_only(identical(before, after))
 }
 
-pub fn event_hides_amounts(
+pub fn event_hides_secrets(
   edit db: State,
   user: User,
   now: Now,
   id: Text,
-  rival: OfferKey,
-  other: Terms,
+  swapped: OfferKey,
+  other: Secrets,
 ) -> ProofOnly<Bool> fails nothing {
   claim result
 
   before = outcome(() => board.event(user, now, db, id))
-  swap_terms(edit db, user, rival, other)
+  swap_secrets(edit db, user, swapped, other)
   after = outcome(() => board.event(user, now, db, id))
   proof_only(identical(before, after))
 }
 
-pub fn sponsors_hide_amounts(
+pub fn sponsors_hide_secrets(
   edit db: State,
   user: User,
   id: Text,
-  rival: OfferKey,
-  other: Terms,
+  swapped: OfferKey,
+  other: Secrets,
 ) -> ProofOnly<Bool> fails nothing {
   claim result
 
   before = outcome(() => board.sponsors(user, db, id))
-  swap_terms(edit db, user, rival, other)
+  swap_secrets(edit db, user, swapped, other)
   after = outcome(() => board.sponsors(user, db, id))
   proof_only(identical(before, after))
 }
 
 // ## Changing an offer
 
-pub fn making_hides_amounts(
+pub fn making_hides_secrets(
   edit db: State,
   user: User,
   tx: Tx,
   id: Text,
   terms: Terms,
-  rival: OfferKey,
-  other: Terms,
+  swapped: OfferKey,
+  other: Secrets,
 ) -> ProofOnly<Bool> fails nothing {
   require tx.user_id == user.id
   claim result
@@ -77,23 +77,23 @@ pub fn making_hides_amounts(
     copy tx,
     (edit rows, edit own_tx) => offers.make(edit rows, edit own_tx, id, terms),
   )
-  swap_terms(edit db, user, rival, other)
+  swap_secrets(edit db, user, swapped, other)
   after = trial(
     copy db,
     copy tx,
     (edit rows, edit own_tx) => offers.make(edit rows, edit own_tx, id, terms),
   )
-  proof_only(are_alike(before, after, user, rival))
+  proof_only(are_alike(before, after, user, swapped))
 }
 
-pub fn revising_hides_amounts(
+pub fn revising_hides_secrets(
   edit db: State,
   user: User,
   tx: Tx,
   id: Text,
   change: Edit<Terms>,
-  rival: OfferKey,
-  other: Terms,
+  swapped: OfferKey,
+  other: Secrets,
 ) -> ProofOnly<Bool> fails nothing {
   require tx.user_id == user.id
   claim result
@@ -103,23 +103,23 @@ pub fn revising_hides_amounts(
     copy tx,
     (edit rows, edit own_tx) => offers.revise(user, edit rows, edit own_tx, id, change),
   )
-  swap_terms(edit db, user, rival, other)
+  swap_secrets(edit db, user, swapped, other)
   after = trial(
     copy db,
     copy tx,
     (edit rows, edit own_tx) => offers.revise(user, edit rows, edit own_tx, id, change),
   )
-  proof_only(are_alike(before, after, user, rival))
+  proof_only(are_alike(before, after, user, swapped))
 }
 
-pub fn withdrawing_hides_amounts(
+pub fn withdrawing_hides_secrets(
   edit db: State,
   user: User,
   tx: Tx,
   id: Text,
   seen: Seen<Terms>,
-  rival: OfferKey,
-  other: Terms,
+  swapped: OfferKey,
+  other: Secrets,
 ) -> ProofOnly<Bool> fails nothing {
   require tx.user_id == user.id
   claim result
@@ -129,13 +129,13 @@ pub fn withdrawing_hides_amounts(
     copy tx,
     (edit rows, edit own_tx) => offers.withdraw(user, edit rows, edit own_tx, id, seen),
   )
-  swap_terms(edit db, user, rival, other)
+  swap_secrets(edit db, user, swapped, other)
   after = trial(
     copy db,
     copy tx,
     (edit rows, edit own_tx) => offers.withdraw(user, edit rows, edit own_tx, id, seen),
   )
-  proof_only(are_alike(before, after, user, rival))
+  proof_only(are_alike(before, after, user, swapped))
 }
 
 // How a mutation ended, and what it would have saved.
@@ -155,21 +155,33 @@ spec fn are_alike<T, E>(
   first: Trial<T, E>,
   second: Trial<T, E>,
   user: User,
-  rival: OfferKey,
+  swapped: OfferKey,
 ) -> Bool {
   identical(first, Trial { ..second, db: State { ..second.db, offers: first.db.offers } })
     and every key: OfferKey {
-      (key == rival and key.1 != user.id)
-        or identical(first.db.offers.row(key), second.db.offers.row(key))
+      (one, other) = (first.db.offers.row(key), second.db.offers.row(key))
+      identical(one, other)
+        or (key == swapped and (key.1 != user.id or differ_in_reason(one, other)))
     }
+}
+
+spec fn differ_in_reason(one: Offer?, other: Offer?) -> Bool {
+  (some(first), some(second)) = (one, other) else return false
+  first.declined_as is not none
+    and second.declined_as is not none
+    and identical(first, Offer { ..second, declined_as: first.declined_as })
 }
 
 // ## Helpers
 
-fn swap_terms(edit db: State, user: User, rival: OfferKey, other: Terms) {
-  if rival.1 == user.id { return }
-  saved = db.offers.get(rival) else return
-  db.offers.put(rival, Offer { ..saved, terms: Private(rival.1, other) })
+pub data Secrets { terms: Terms, reason: Reason }
+
+// A business may know its own terms, but not its own reason.
+fn swap_secrets(edit db: State, user: User, swapped: OfferKey, other: Secrets) {
+  var saved = db.offers.get(swapped) else return
+  if swapped.1 != user.id { saved.terms = Private(swapped.1, other.terms) }
+  if saved.declined_as is not none { saved.declined_as = other.reason }
+  db.offers.put(swapped, saved)
 }
 
 // A refusal could give an amount away too, so it's compared like a reply.

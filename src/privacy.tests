@@ -3,7 +3,7 @@ import server/scenarios { anonymous }
 import server/two_worlds
 import ./account { signed_in }
 import ./businesses { registered }
-import ./decisions { accepting }
+import ./decisions { accepting, fair_with_two_bakeries, find_bidder }
 import ./desk { bidder }
 import ./events { post_event }
 import ./main { play }
@@ -32,6 +32,25 @@ test "nor does anything tell it which kinds of amount a rival has offered" with 
     some(:ordinary) => check_alike(ordinary, both, accepted_as)
     some(:exclusive) => check_alike(exclusive, both, accepted_as)
   }
+}
+
+test "nor does anything tell it why its own offer was declined" with scenarios {
+  set_time_limit(10m)
+  two_worlds.run(play, worlds => {
+    (admin, (fair, rye)) = (signed_in("admin"), fair_with_two_bakeries())
+    (seen, id) = find_bidder(admin, fair, "Rye")
+    _ = worlds.secretly_either(
+      owner: admin,
+      outsiders: [rye, anonymous()],
+      () => admin.post_call(Server.decisions.decline(seen, id, :not_this_time)),
+      () => admin.post_call(Server.decisions.decline(seen, id, :not_suitable)),
+    )
+    admin.send(accepting(admin, fair, "Bun", :ordinary))
+    own = Terms { ordinary: 300, exclusive: 900 }
+    _ = rye.post_call(Server.offers.revise(fair, Edit.of(own, own)))
+    _ = rye.post_call(Server.offers.make(fair, own))
+    _ = rye.post_call(Server.offers.withdraw(fair, Seen.of(Terms { ordinary: 1 })))
+  })
 }
 
 // Plays a scene twice, with Rye offering `one` and then `other`. It fails if any route, including

@@ -191,11 +191,17 @@ pub spec fn is_passed_up(figure: Int, bids: [Bid], chosen: Kind) -> Bool {
 }
 
 // A trade's first sponsor puts the right figure on record, from all of that trade's offers.
-pub spec fn records_what_was_passed_up(before: State, after: State, seen: Version, chosen: Kind) -> Bool {
+pub spec fn records_what_was_passed_up(
+  before: State,
+  after: State,
+  seen: Version,
+  chosen: Kind,
+) -> Bool {
   if before.passed_up.row((seen.trade_id, seen.event_id)) is not none { return true }
   sealed = after.passed_up.row((seen.trade_id, seen.event_id)) else return false
   figure = sealed.read(private_rows.read_as(sealed.owner)) else return false
   any shown: Contest {
-    are_the_offers(before, seen.event_id, seen.trade_id, shown.bids) and is_passed_up(figure, shown.bids, chosen)
+    are_the_offers(before, seen.event_id, seen.trade_id, shown.bids)
+      and is_passed_up(figure, shown.bids, chosen)
   }
 }
