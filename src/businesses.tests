@@ -1,17 +1,19 @@
-import calls { Seen }
+import calls { Edit, Seen }
 import tasks
 import test_tabs { css }
-import server/scenarios { TestClient, wait }
+import server/scenarios { TestClient, kill, start, wait }
 import ./account { joined, signed_in }
 import ./business { BusinessName }
 import ./decisions { accepting }
-import ./desk { bidder }
-import ./events { post_event }
+import ./desk { bidder, in_card }
+import ./events { cancel_event, details_for, post_event }
 import ./main { play }
+import ./offers
 import ./people
 import ./people { invited }
 import ./profile
 import ./report
+import ./terms { Terms }
 import ./trades { trade_named }
 
 // Has someone join, and register a business of the same name.
@@ -119,5 +121,53 @@ test "a trade stays on the list while a past event has a sponsor from it" with s
     expect admin.send(Server.trades.remove(Seen.of(trade_named(admin, "Baking")))) fails e
       and e.message.contains("in use")
     expect admin.send(Server.report.exclusivity()).decisions.map(it => it.trade) == ["Baking"]
+  })
+}
+
+test "correcting a trade moves offers for upcoming events, and leaves a past event as it was"
+    with scenarios, test_tabs {
+  set_time_limit(2m)
+  (is_canceled, is_restarted) = (each(false, true), each(false, true))
+  play(() => {
+    (admin, fair) = (signed_in("admin"), post_event("Fair"))
+    gala = admin.send(Server.events.post(details_for("Gala", "2027-06-01")))
+    _ = bidder(fair, "Rye", "Baking", ordinary: 300)
+    crumb = bidder(fair, "Crumb", "Baking", ordinary: 200)
+    _ = bidder(fair, "Bun", "Baking", exclusive: 400)
+    _ = bidder(fair, "Sue", "Law", exclusive: 50)
+    crumb.send(Server.offers.make(gala, Terms { ordinary: 200 }))
+    admin.send(accepting(admin, fair, "Sue", :exclusive))
+    if is_canceled { cancel_event(admin, fair) } else { wait(72h) }
+
+    move_to_trade(admin, "Crumb", "Law")
+    if is_restarted {
+      kill()
+      start([])
+    }
+
+    tab = admin.open_tab("/events/{fair}")
+    expect tab.texts(in_card("Baking", ".bidder b")) == ["Rye", "Crumb", "Bun"]
+    expect tab.texts(in_card("Baking", ".advice"))
+      == ["Recommended: ordinary sponsors, who raise $100 more."]
+    expect crumb.open_tab("/events/{fair}").is_visible("Not accepted")
+    expect admin.send(Server.desk.contests(gala)).map(it => it.trade) == ["Law"]
+  })
+}
+
+test "a trade is in use while any offer is listed under it" with scenarios {
+  play(() => {
+    (admin, fair) = (signed_in("admin"), post_event("Fair"))
+    admin.send(Server.trades.add("Kites"))
+    kites = trade_named(admin, "Kites")
+    _ = bidder(fair, "Sky", "Kites", ordinary: 100)
+    cancel_event(admin, fair)
+    expect admin.send(Server.trades.remove(Seen.of(kites))) fails e and e.message.contains("in use")
+
+    // Only the trade that the offer is listed under stays in use.
+    for trade in ["Law", "Baking"] { move_to_trade(admin, "Sky", trade) }
+    expect admin.send(Server.trades.remove(Seen.of(kites))) fails e and e.message.contains("in use")
+    admin.send(Server.trades.remove(Seen.of(trade_named(admin, "Law"))))
+    _ = admin.send(Server.trades.rename(kites.id, Edit.of(kites.name, "Toys")))
+    expect admin.send(Server.desk.contests(fair)).map(it => it.trade) == ["Toys"]
   })
 }

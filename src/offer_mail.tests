@@ -6,7 +6,7 @@ import ./board
 import ./businesses { move_to_trade }
 import ./decisions { accepting, decline_offer, fair_with_two_bakeries, release_sponsor }
 import ./desk { bidder }
-import ./events { details_for, post_event }
+import ./events { cancel_event, details_for, post_event }
 import ./main { play }
 import ./offers
 
@@ -14,11 +14,6 @@ import ./offers
 fn news_for(name: Str, since: Checkpoint) -> List<Text> {
   wait(10s)
   since.outgoing_calls("MAIL {name}@example.com").map(sent => Text(sent.body.lines()[0]))
-}
-
-fn cancel(fundraiser: TestClient, event_id: Str) {
-  listing = fundraiser.send(Server.board.event(event_id)).listing
-  fundraiser.send(Server.events.cancel(Seen.of(listing)))
 }
 
 test "a decision is mailed to just the businesses that it affects" with scenarios {
@@ -44,7 +39,7 @@ test "a business hears when an event is moved or canceled, but not of other edit
     _ = admin.send(Server.events.update(fair, Edit.of(details_for("Fair"), renamed)))
     _ = admin.send(Server.events.update(fair, Edit.of(renamed, details_for("Fete", "2027-04-01"))))
     expect news_for("Bun", since) == ["Fete: This event has moved to 2027-04-01."]
-    cancel(admin, fair)
+    cancel_event(admin, fair)
     expect news_for("Bun", since)[1].contains("has been canceled")
   })
 }
@@ -119,7 +114,7 @@ fn change_twice(admin: TestClient, fair: Str, upset: Upset) {
     _ = admin.send(Server.events.update(fair, Edit.of(april, may)))
   } else {
     admin.send(accepting(admin, fair, "Rye", :exclusive))
-    if upset is :cancel { cancel(admin, fair) } else { release_sponsor(admin, fair, "Rye") }
+    if upset is :cancel { cancel_event(admin, fair) } else { release_sponsor(admin, fair, "Rye") }
   }
 }
 
