@@ -49,14 +49,13 @@ pub type Action =
 
 pub data Step { event: Occasion, who: Who, action: Action }
 
-pub data Deal { kind: Kind, trade: Trade }
-
 pub data Offered {
   event: Occasion,
   who: Who,
+  trade: Trade,
   terms: Terms,
   declined_as: Reason? = none,
-  deal: Deal? = none,
+  deal: Kind? = none,
 }
 
 pub data Model {
@@ -80,27 +79,27 @@ pub fn Model.offer(self, event: Occasion, who: Who) -> Offered? {
 }
 
 pub fn Model.offers_in(self, event: Occasion, trade: Trade) -> List<Offered> {
-  @offers.filter(it => it.event == event and (it.deal?.trade else @trade(it.who)) == trade)
+  @offers.filter(it => it.event == event and it.trade == trade)
 }
 
 pub fn Model.is_closed(self, event: Occasion) -> Bool { @over.has(event) or @canceled.has(event) }
 
 pub fn Model.opening(self, event: Occasion, trade: Trade) -> Opening {
-  kinds = @offers_in(event, trade).filter_map(it => it.deal?.kind)
+  kinds = @offers_in(event, trade).filter_map(it => it.deal)
   if kinds.is_empty() { :open } else if kinds.has(:exclusive) { :taken } else { :shared }
 }
 
 pub fn Model.status(self, offered: Offered) -> Status {
-  if offered.deal is some(deal) { return :accepted(deal.kind) }
+  if offered.deal is some(kind) { return :accepted(kind) }
   if offered.declined_as is not none { return :declined }
-  if @opening(offered.event, @trade(offered.who)) is :taken { :shut_out } else { :waiting }
+  if @opening(offered.event, offered.trade) is :taken { :shut_out } else { :waiting }
 }
 
 pub fn Model.can_accept(self, offered: Offered, kind: Kind) -> Bool {
-  rivals = @offers_in(offered.event, @trade(offered.who)).filter_map(it => it.deal)
+  rivals = @offers_in(offered.event, offered.trade).filter_map(it => it.deal)
   offered.deal is none
     and offered.standing(kind) > 0
-    and rivals.all(rival => rival.kind is :ordinary and kind is :ordinary)
+    and rivals.all(rival => rival is :ordinary and kind is :ordinary)
 }
 
 pub fn Model.comparison(self, event: Occasion, trade: Trade) -> Comparison {
@@ -120,7 +119,7 @@ pub fn Offered.standing(self, kind: Kind) -> Int {
 }
 
 pub fn Offered.pledged(self) -> Int {
-  if @deal is some(deal) { @standing(deal.kind) } else { 0 }
+  if @deal is some(kind) { @standing(kind) } else { 0 }
 }
 
 // ## Steps
@@ -161,7 +160,7 @@ fn Model.set_terms(edit self, event: Occasion, who: Who, terms: Terms) -> Bool {
 
   if not has_room or earlier?.deal is not none { return false }
   if earlier is not none { @offers.remove(@place_of(event, who)) }
-  @offers.push(Offered { event, who, terms })
+  @offers.push(Offered { event, who, trade: @trade(who), terms })
   true
 }
 
@@ -178,9 +177,7 @@ fn Model.accept(edit self, event: Occasion, trade: Trade, wanted: [Who], kind: K
     @when_first_accepted[(event, trade)] = @offers_in(event, trade)
   }
 
-  for offered in chosen {
-    @offers[@place_of(event, offered.who)].deal = Deal { kind, trade }
-  }
+  for offered in chosen { @offers[@place_of(event, offered.who)].deal = kind }
 
   true
 }
@@ -201,5 +198,10 @@ fn Model.change_trade(edit self, who: Who) -> Bool {
   }
 
   @trades[Int(who)] = @other_trade(who)
+  for event in Occasion.all {
+    if @offer(event, who) is none or @is_closed(event) { continue }
+    @offers[@place_of(event, who)].trade = @trade(who)
+  }
+
   true
 }

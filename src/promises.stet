@@ -79,6 +79,18 @@ pub spec fn trade_of_offer(db: State, key: OfferKey) -> Text? {
   db.businesses.row(key.1)?.trade_id
 }
 
+// Whichever table a change edits, each offer for an event that's over or canceled stays in its
+// trade.
+pub spec fn past_offers_keep_their_trades(before: State, after: State, now: Moment) -> Bool {
+  every key: OfferKey {
+    if before.events.row(key.0) is not none
+        and not is_to_come(before, key.0, now)
+        and trade_of_offer(before, key) is some(trade_id) {
+      trade_of_offer(after, key) == trade_id
+    }
+  }
+}
+
 pub spec fn is_as_saved(db: State, event_id: Str, bid: Bid) -> Bool {
   opaque
 

@@ -230,7 +230,7 @@ fn Run.check_report(self) {
 
 fn Run.report_line(self, event: Occasion, trade: Trade) -> Decision? {
   offered = @model.offers_in(event, trade)
-  chosen = try offered.filter_map(it => it.deal?.kind).first()
+  chosen = try offered.filter_map(it => it.deal).first()
   raised = offered.sum(it => it.pledged())
   real = @model.when_first_accepted[(event, trade)].filter(it => it.declined_as != :not_suitable)
   best_exclusive = try real.filter_map(it => it.terms.exclusive).max()
@@ -272,8 +272,8 @@ fn Run.check_board(self, who: Who) {
 
 fn Run.check_sponsors(self, event: Occasion) {
   by_name = Who.all.filter_map(who => {
-    deal = try @model.offer(event, who)?.deal
-    Sponsor { name: who.title, trade: deal.trade.title, kind: deal.kind }
+    offered = try @model.offer(event, who)
+    Sponsor { name: who.title, trade: offered.trade.title, kind: try offered.deal }
   })
 
   expect @businesses[0].send(Server.board.sponsors(@id_of(event)))

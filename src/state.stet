@@ -184,6 +184,8 @@ pub State is saved_state.Stored {
       proved require if promises.sponsors_are_in_own_trades(before, tx.now) {
         promises.sponsors_are_in_own_trades(after, tx.now)
       }
+
+      proved require promises.past_offers_keep_their_trades(before, after, tx.now)
     }
   }
 
