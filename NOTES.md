@@ -1,9 +1,8 @@
 # Notes
 
 ## Open questions
-The brief is silent on these. Each says what the app does today. The first three can do harm, so please settle them before a release.
+The brief is silent on these. Each says what the app does today. The first two can do harm, so please settle them before a release.
 
-- **Should correcting a business's trade move its unaccepted offers for past events?** It does. The report stays as it was, but a past event's screen can then recommend the opposite of what it did at the time, and a business's "Not accepted" can become "Trade taken". Keeping them where they were means saving each offer's trade, which changes the saved data.
 - **May a former fundraiser register a business?** Yes, as soon as they're demoted, and they can then bid against amounts that they've just read. Disabling someone who leaves prevents it. The app could instead remember who has been a fundraiser, and refuse them.
 - **Should anyone be able to join and bid unchecked?** They can. A prank offer is recommended until it's declined, even once its account is disabled, and nothing beside it says that it is. A business that keeps revising its offer gets every decision in its trade refused, even to decline it, until its account is disabled. Setting `anyone_may_join` to false in share/joining.stet has fundraisers invite each business instead.
 - **Are "staff" and "fundraisers" the same people?** Yes. Every fundraiser sees whether exclusivity pays, and can decide on any event.
@@ -29,7 +28,7 @@ The brief is silent on these. Each says what the app does today. The first three
 - Nobody but the business sets its amounts, and nobody changes an offer once it's accepted.
 - A sponsor has an offer that isn't declined, with the kind of amount that was accepted.
 - A fundraiser never accepts an amount that they haven't been shown.
-- An event's details, offers, sponsors and figures in the report never change once it's over or canceled.
+- An event's details, offers, sponsors, comparisons and figures in the report never change once it's over or canceled. Each offer stays under the trade that it was in then, with the same status.
 
 ### The recommendation
 - For every trade, the app compares the best exclusive offer with the sum of the ordinary ones, and recommends the greater.
@@ -47,12 +46,12 @@ The brief is silent on these. Each says what the app does today. The first three
 - Canceling an event can't be undone. Events and businesses are never deleted.
 - Money is in whole US dollars. An event's goal is optional, and businesses can see it.
 - A server that starts with no trades adds some common ones. No two trades have the same name, ignoring case.
-- A trade that's in use can be renamed, but not removed.
+- A trade is in use while a business is in it, or any offer is listed under it. It can then be renamed, but not removed.
 - A server that starts with an account that's both a business and a fundraiser makes it only a business, and logs that.
 - One account speaks for one business. No two businesses have the same name, and only a fundraiser can change one's name.
 - A business has at most one offer for an event. An amount is from $1 to $100,000,000.
 - A decision is refused if any offer in that trade has changed since the fundraiser saw it.
-- When a business's trade is corrected, its offers move with it, apart from those that past events accepted.
+- When a business's trade is corrected, its offers for upcoming events move with it. A past event shows businesses and trades under the names that they have today.
 - Of two equal exclusive offers, the earlier is recommended. Revising an offer counts as making it anew. If both came in the same millisecond, the account that joined first is.
 - The comparison counts every offer that hasn't been withdrawn, or declined for either reason, including those already accepted.
 - Declining an offer takes a reason. "Not this time" is for a real offer that's being passed over, and "Not suitable" for a prank, or a business that the charity wouldn't take. One that was declined before there were reasons is "Not suitable". To change a reason, reconsider the offer first.

@@ -47,7 +47,7 @@ fn posting(db: State, user: User, listing: Listing) -> Posting {
   }
 
   own = db.businesses.get(user.id) else return Posting { listing }
-  status = db.status((listing.id, user.id), own.trade_id)
+  status = db.status((listing.id, user.id))
   Posting {
     listing,
     opening: db.opening(listing.id, own.trade_id),

@@ -4,7 +4,9 @@ import server/backend { Staff, Tx }
 import ./access
 import ./account
 import ./business { Business, BusinessName }
+import ./offer { OfferKey }
 import ./offer_mail
+import ./promises
 import ./state { database, State }
 
 // What a form says about a business.
@@ -40,9 +42,36 @@ export mutation correct(
     fail calls.invalid("This business sponsors an event that's still to come. Release it first.")
   }
 
+  before = copy db
+  if corrected.trade_id != saved.trade_id { keep_past_trades(edit db, id, tx.now) }
   save(edit db, id, corrected)
-  offer_mail.queue_for_new_trade(db, edit tx, id, saved.trade_id, corrected.trade_id)
+  offer_mail.queue_for_new_trade(db, edit tx, before, id)
   corrected
+}
+
+// Without this, a business's offers for past events would follow it to its new trade.
+fn keep_past_trades(edit db: State, id: Str, now: Moment) {
+  event_ids = db.events.all().keys()
+  for done, event_id in event_ids {
+    // Each past offer so far has a trade of its own, and each new row is where it was listed.
+    invariant every i in 0..done {
+      db.offers.row((event_ids[i], id)) is none
+        or promises.is_to_come(db, event_ids[i], now)
+        or db.kept_trades.row((event_ids[i], id)) is not none
+    }
+
+    invariant every key: OfferKey {
+      identical(db.kept_trades.row(key), (old db).kept_trades.row(key))
+        or ((old db).kept_trades.row(key) is none
+          and not promises.is_to_come(db, key.0, now)
+          and db.kept_trades.row(key) == promises.trade_of_offer(old db, key))
+    }
+
+    key: OfferKey = (event_id, id)
+    if db.offers.has(key) and not db.is_upcoming(event_id, now) and not db.kept_trades.has(key) {
+      db.kept_trades.put(key, db.trade_of(key))
+    }
+  }
 }
 
 pub fn save(edit db: State, id: Str, typed: Registration) {

@@ -154,9 +154,9 @@ fn Bid.new(db: State, staff: Staff, key: OfferKey, saved: Offer) -> Bid {
 
   bidder = access.business(db, key.1)
   agreed = db.sponsorships.get(key)
-  trade_id = agreed?.trade_id else bidder.trade_id
+  trade_id = db.trade_of(key)
   offered = access.open_as_fundraiser(staff, saved.terms)
-  (status, opening) = (db.status(key, trade_id), db.opening(key.0, trade_id))
+  (status, opening) = (db.status(key), db.opening(key.0, trade_id))
   acceptable = Kind.all.filter(kind => {
     status is :waiting and offered.amount(kind) is not none and opening.admits(kind)
   })

@@ -28,6 +28,16 @@ pub Offer is store.Row {
 data OfferV1 { terms: Private<Terms>, made_at: Moment, is_declined: Bool = false }
 pub OfferV1 is store.Row
 
+// The trade that an offer was in when its event ended or was canceled, if its business has moved
+// since.
+pub type KeptTrades = store.Table<OfferKey, Text, store.InMemory, KeptTradeIndexes>
+
+pub data KeptTradeIndexes { trade: store.Index<Text> }
+
+pub KeptTradeIndexes is store.Indexes<OfferKey, Text> {
+  fn add_keys(edit self, _key: OfferKey, trade_id: Text) { @trade.add(trade_id) }
+}
+
 // Its business is shown this, so it doesn't have the reason for a decline.
 pub type Status =
   | waiting

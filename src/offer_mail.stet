@@ -26,19 +26,17 @@ Notices is jobs.Queue {
 // Call this after a decision, with the contest as it was before.
 pub fn queue_for_decision(db: State, edit tx: Tx, before: Contest) {
   for bid in before.bids {
-    if db.status((before.event_id, bid.business_id), before.trade_id) == bid.status { continue }
+    if db.status((before.event_id, bid.business_id)) == bid.status { continue }
     queue(edit tx, Notice { event_id: before.event_id, business_id: bid.business_id })
   }
 }
 
-// A business's offers move with it, which can shut one out or bring one back.
-pub fn queue_for_new_trade(db: State, edit tx: Tx, business_id: Str, was_in: Str, is_in: Str) {
+// A business's offers for upcoming events move with it, which can shut one out or bring one back.
+pub fn queue_for_new_trade(db: State, edit tx: Tx, before: State, business_id: Str) {
   for event_id in db.events.all().keys() {
     key: OfferKey = (event_id, business_id)
     if not db.offers.has(key) or not db.is_upcoming(event_id, tx.now) { continue }
-    if db.status(key, was_in) != db.status(key, is_in) {
-      queue(edit tx, Notice { event_id, business_id })
-    }
+    if db.status(key) != before.status(key) { queue(edit tx, Notice { event_id, business_id }) }
   }
 }
 
@@ -91,13 +89,12 @@ fn send(mailer: Mailer, site_url: Href, notice: Notice) {
 // Returns the event's title, and the news.
 fn write(db: State, notice: Notice, now: Moment) -> (Text, Text) {
   event = db.events.get(notice.event_id) else panic("events are never removed")
-  business = db.businesses.get(notice.business_id) else panic("businesses are never removed")
   news: Text = if event.is_canceled {
     "We're sorry to say that this event has been canceled."
   } else if notice.is_moved {
     "This event has moved to {event.details.date}."
   } else {
-    status = db.status((notice.event_id, notice.business_id), business.trade_id)
+    status = db.status((notice.event_id, notice.business_id))
     status_news(status, event.stage(now) is :upcoming)
   }
 

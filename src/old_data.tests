@@ -8,6 +8,7 @@ import server/scenarios
 import server/store
 import ./account { signed_in }
 import ./business { Business, BusinessIndexes, BusinessName, TradeIndexes, TradeName }
+import ./businesses { move_to_trade }
 import ./decisions { accepting }
 import ./desk { bidder }
 import ./event { Event }
@@ -153,6 +154,19 @@ test "an offer that was declined with no reason is not suitable, and old figures
       lines = admin.send(Server.report.exclusivity()).decisions
       expect lines.map(it => "{it.title} {it.exclusive} {it.ordinary}")
         == ["Fair 400 200", "Quiz 400 200"]
+    },
+  )
+}
+
+test "an offer that was already saved for a past event stays where it's listed" with scenarios {
+  play_on(
+    () => save_declined_offers(),
+    () => {
+      admin = signed_in("admin")
+      listed = admin.send(Server.desk.contests("quiz"))
+      for name in ["Rye", "Bun"] { move_to_trade(admin, name, "Law") }
+      expect admin.send(Server.desk.contests("quiz")) == listed
+      expect admin.send(Server.desk.contests("fair")).map(it => it.trade) == ["Law"]
     },
   )
 }

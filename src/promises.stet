@@ -76,6 +76,7 @@ pub spec fn is_on_offer(db: State, key: OfferKey, kind: Kind) -> Bool {
 pub spec fn trade_of_offer(db: State, key: OfferKey) -> Text? {
   if db.offers.row(key) is none { return none }
   if db.sponsorships.row(key) is some(sponsor) { return sponsor.trade_id }
+  if db.kept_trades.row(key) is some(trade_id) { return trade_id }
   db.businesses.row(key.1)?.trade_id
 }
 

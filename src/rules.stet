@@ -138,3 +138,18 @@ pub fn history_is_fixed(before: State, after: State, now: Moment) -> Bool {
     )
     and after.passed_up.all_changes(before.passed_up, (key, _, _) => before.is_upcoming(key.1, now))
 }
+
+pub fn past_offers_keep_trades(before: State, after: State, now: Moment) -> Bool {
+  after.kept_trades.all_changes(before.kept_trades, (key, was, kept) => {
+    was is none and not before.is_upcoming(key.0, now) and kept == before.trade_of(key)
+  })
+    and after.businesses.all_changes(before.businesses, (id, was, business) => {
+      if was is none or was?.trade_id == business?.trade_id { return true }
+      before.events.all().keys().all(event_id => {
+        key: OfferKey = (event_id, id)
+        not before.offers.has(key)
+          or before.is_upcoming(event_id, now)
+          or after.kept_trades.has(key)
+      })
+    })
+}

@@ -6,7 +6,7 @@ import server/saved_state
 import server/store
 import ./business { Business, BusinessIndexes, TradeIndexes, TradeName }
 import ./event { Event }
-import ./offer { Offer, OfferKey, Status }
+import ./offer { KeptTrades, Offer, OfferKey, Status }
 import ./promises
 import ./roles { Role }
 import ./rules
@@ -28,6 +28,7 @@ pub type State {
   pub businesses: store.Table<Text, Business, store.InMemory, BusinessIndexes> = store.Table(),
 
   pub offers: store.Table<OfferKey, Offer> = store.Table(),
+  pub kept_trades: KeptTrades = store.Table(),
   pub sponsorships: Sponsorships = store.Table(),
 
   // For each contest that has a sponsor, what the other kind of offer came to when the first was
@@ -48,10 +49,17 @@ pub fn State.opening(self, event_id: Str, trade_id: Str) -> Opening {
   if @sponsorships.count_by(it => it.contest, (trade_id, event_id)) > 0 { :shared } else { :open }
 }
 
-pub fn State.status(self, key: OfferKey, trade_id: Str) -> Status {
+// The trade that an offer is listed under. At a past event, that may not be its business's.
+pub fn State.trade_of(self, key: OfferKey) -> Text {
+  if @sponsorships.get(key) is some(agreed) { return agreed.trade_id }
+  if @kept_trades.get(key) is some(trade_id) { return trade_id }
+  @businesses.get(key.1)?.trade_id else panic("only a business makes an offer")
+}
+
+pub fn State.status(self, key: OfferKey) -> Status {
   if @sponsorships.get(key) is some(agreed) { return :accepted(agreed.kind) }
   if @offers.get(key)?.declined_as is not none { return :declined }
-  if @opening(key.0, trade_id) is :taken { :shut_out } else { :waiting }
+  if @opening(key.0, @trade_of(key)) is :taken { :shut_out } else { :waiting }
 }
 
 pub fn State.sponsors_upcoming_event(self, business_id: Str, now: Moment) -> Bool {
@@ -92,6 +100,7 @@ pub State is saved_state.Stored {
       events: _,
       businesses: _,
       offers: _,
+      kept_trades: _,
       sponsorships: _,
       passed_up: _,
     } = after
@@ -174,6 +183,12 @@ pub State is saved_state.Stored {
       rules.history_is_fixed(before, after, tx.now),
     )
     proved require kept_history
+
+    kept_past_trades = tx.keeps_rule(
+      "an offer stays in its trade once its event is over or canceled, and only then",
+      rules.past_offers_keep_trades(before, after, tx.now),
+    )
+    proved require kept_past_trades
 
     // These don't rest on the rules above, so they'd catch a slip that a rule shared with a route.
     if not tx.skips_proof {

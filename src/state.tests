@@ -55,8 +55,13 @@ fn is_allowed(user_id: Str, make_edit: fn(edit State)) -> Bool {
 }
 
 // This takes some words of the rule, so that another rule's refusal can't stand in for it.
-fn breaks(rule: Str, user_id: Str, make_edit: fn(edit State)) -> Bool {
-  broken_rule(user_id, make_edit) is some(name) and name.contains(rule)
+fn breaks(
+  rule: Str,
+  user_id: Str,
+  make_edit: fn(edit State),
+  before: State = sample_state(),
+) -> Bool {
+  broken_rule(user_id, make_edit, before) is some(name) and name.contains(rule)
 }
 
 test "only a fundraiser can set someone else's name" {
@@ -134,6 +139,24 @@ test "a past event's line in the report can't be added or removed" {
     db => db.passed_up.put(("baking", id), Private("fundraisers", 5)),
   )
   expect breaks("once it's over", "fay", db => db.passed_up.remove(("law", id)))
+}
+
+test "an offer stays in its trade once its event is over or canceled, and only then" {
+  key: OfferKey = (each("over", "canceled"), "rye")
+  lawyers = Business { name: "Rye", trade_id: "law" }
+  var before = sample_state()
+  before.offers.put(key, offer_by("rye"))
+  expect breaks("stays in", "fay", db => db.businesses.put("rye", lawyers), before)
+  expect breaks("stays in", "fay", db => db.kept_trades.put(key, "law"), before)
+  expect breaks("stays in", "fay", db => db.kept_trades.put(("fair", "rye"), "baking"), before)
+  expect broken_rule("fay", db => {
+    db.kept_trades.put(key, "baking")
+    db.businesses.put("rye", lawyers)
+  }, before) is none
+
+  before.kept_trades.put(key, "baking")
+  expect breaks("stays in", "fay", db => db.kept_trades.put(key, "law"), before)
+  expect breaks("stays in", "fay", db => db.kept_trades.remove(key), before)
 }
 
 test "nobody but the business sets its amounts" {
