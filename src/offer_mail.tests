@@ -16,6 +16,11 @@ fn news_for(name: Str, since: Checkpoint) -> List<Text> {
   since.outgoing_calls("MAIL {name}@example.com").map(sent => Text(sent.body.lines()[0]))
 }
 
+const needs_ordinary = "Fair: Your trade has a sponsor, so only an ordinary amount can now be accepted. You may change your offer."
+
+const waiting_again =
+  "Fair: Your offer is waiting for a decision again. You aren't a sponsor for now."
+
 test "a decision is mailed to just the businesses that it affects" with scenarios {
   play(() => {
     (admin, (fair, _)) = (signed_in("admin"), fair_with_two_bakeries())
@@ -163,5 +168,58 @@ test "a business's mail and screen are the same whichever reason it was declined
     tab = rye.open_tab("/events/{fair}")
     expect tab.texts(css(".wide > p > *"))
       == ["Declined", "If you change it, a fundraiser will look again."]
+  })
+}
+
+test "an exclusive-only offer's business hears once that it can't be accepted, and when it can"
+    with scenarios {
+  play(() => {
+    (admin, fair) = (signed_in("admin"), post_event("Fair"))
+    _ = bidder(fair, "Rye", "Baking", exclusive: 700)
+    _ = bidder(fair, "Bun", "Baking", ordinary: 800)
+    _ = bidder(fair, "Crumb", "Baking", ordinary: 100, exclusive: 150)
+    since = checkpoint()
+    admin.send(accepting(admin, fair, "Bun", :ordinary))
+    expect news_for("Rye", since) == [needs_ordinary] and news_for("Crumb", since) == []
+
+    admin.send(accepting(admin, fair, "Crumb", :ordinary))
+    release_sponsor(admin, fair, "Bun")
+    expect news_for("Rye", since) == [needs_ordinary]
+    expect news_for("Bun", since).last() == waiting_again
+    release_sponsor(admin, fair, "Crumb")
+    expect news_for("Rye", since) == [needs_ordinary, waiting_again]
+  })
+}
+
+test "it hears the same when its trade is corrected, unless nothing changes for it" with scenarios {
+  play(() => {
+    (admin, fair) = (signed_in("admin"), post_event("Fair"))
+    _ = bidder(fair, "Rye", "Fitness", exclusive: 700)
+    _ = (bidder(fair, "Bun", "Baking", ordinary: 800), bidder(fair, "Sue", "Law", ordinary: 50))
+    for name in ["Bun", "Sue"] { admin.send(accepting(admin, fair, name, :ordinary)) }
+    since = checkpoint()
+    for trade in ["Baking", "Law"] {
+      move_to_trade(admin, "Rye", trade)
+      expect news_for("Rye", since) == [needs_ordinary]
+    }
+
+    move_to_trade(admin, "Rye", "Fitness")
+    expect news_for("Rye", since) == [needs_ordinary, waiting_again]
+  })
+}
+
+test "a held-up mail doesn't ask for an ordinary amount that has since been offered"
+    with scenarios {
+  is_revised = each(true, false)
+  play(() => {
+    (admin, (fair, _)) = (signed_in("admin"), fair_with_two_bakeries())
+    (tart, since) = (bidder(fair, "Tart", "Baking", exclusive: 700), checkpoint())
+    set_peer("smtp", :down)
+    admin.send(accepting(admin, fair, "Bun", :ordinary))
+    revision = Edit.of(Terms { exclusive: 700 }, Terms { ordinary: 600 })
+    if is_revised { _ = tart.send(Server.offers.revise(fair, revision)) }
+    set_peer("smtp", :ok)
+    wait(5m)
+    expect news_for("Tart", since) == [if is_revised { waiting_again } else { needs_ordinary }]
   })
 }
