@@ -102,6 +102,11 @@ pub fn Model.can_accept(self, offered: Offered, kind: Kind) -> Bool {
     and rivals.all(rival => rival is :ordinary and kind is :ordinary)
 }
 
+// It's waiting, but none of its amounts could be accepted.
+pub fn Model.is_stranded(self, offered: Offered) -> Bool {
+  @status(offered) is :waiting and not Kind.all.any(kind => @can_accept(offered, kind))
+}
+
 pub fn Model.comparison(self, event: Occasion, trade: Trade) -> Comparison {
   var ordinary_total = 0, best_exclusive = 0
   for offered in @offers_in(event, trade) {

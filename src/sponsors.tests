@@ -135,11 +135,14 @@ fn Run.take_step(edit self, step: Step) -> List<(Occasion, Who)> {
   if next.apply(step) { @send(step) } else { expect @send(step) fails e and e.kind is :invalid }
   earlier = replace(edit @model, next)
 
-  // It's news whenever someone else changes where an offer for an upcoming event stands.
+  // It's news whenever someone else changes where an offer for an upcoming event stands, or
+  // whether a waiting one could be accepted.
   if step.action is :offer(_) | :withdraw { return [] }
   @model.offers.filter_map(offered => {
-    was = earlier.status(try earlier.offer(offered.event, offered.who))
-    if was == @model.status(offered) or @model.is_closed(offered.event) { return none }
+    was = try earlier.offer(offered.event, offered.who)
+    is_same = earlier.status(was) == @model.status(offered)
+      and earlier.is_stranded(was) == @model.is_stranded(offered)
+    if is_same or @model.is_closed(offered.event) { return none }
     some((offered.event, offered.who))
   })
 }
@@ -298,9 +301,11 @@ fn Run.check_mail(self, since: Checkpoint, owed: [(Occasion, Who)]) {
 
 // Some words of the only news that's true of this offer now, or none if there's no offer.
 fn Run.true_words(self, event: Occasion, who: Who) -> Text? {
-  status = @model.status(try @model.offer(event, who))
+  offered = try @model.offer(event, who)
+  status = @model.status(offered)
   if @model.canceled.has(event) { return "has been canceled" }
-  if @model.over.has(event) and status is :waiting { "wasn't accepted" } else { words_for(status) }
+  if @model.over.has(event) and status is :waiting { return "wasn't accepted" }
+  if @model.is_stranded(offered) { "only an ordinary amount" } else { words_for(status) }
 }
 
 table words_for(status: Status) -> Text {
