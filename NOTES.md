@@ -58,7 +58,7 @@ The brief is silent on these. Each says what the app does today. The first two c
 - A declined offer is waiting again, with no reason, once a fundraiser reconsiders it or the business revises it. A released sponsor's is waiting again too.
 - Offers that an exclusive deal has shut out are kept, and are waiting again if that sponsor is released.
 - Disabling an account leaves its offers standing, for a fundraiser to accept or decline.
-- An offer with only an exclusive amount still shows as waiting once its trade has an ordinary sponsor, and its business isn't mailed about that.
+- An offer with only an exclusive amount still shows as waiting once its trade has an ordinary sponsor. When a decision or a corrected trade leaves it so, its business is mailed once, that only an ordinary amount can now be accepted and that it may change its offer. It's mailed again if the trade reopens, or it's moved to one that's open.
 - A trade with an exclusive sponsor takes no new or revised offers. One with ordinary sponsors takes no new exclusive amounts.
 - The report counts each trade at an event that has a sponsor, and had an exclusive offer when the first was accepted, unless the event was canceled. For that, and for what was passed up, "Not this time" offers count just as waiting ones do, and "Not suitable" ones never do. The figure is fixed then, until the trade's last sponsor is released.
 - "Raised" means accepted. The app takes no payments.

@@ -15,6 +15,7 @@ import server/private_rows
 import server/saved_state
 import ./access
 import ./decisions
+import ./offer_mail
 import ./people
 import ./privacy  // so that its claims are proved
 import ./routes
@@ -22,10 +23,11 @@ import ./sponsors
 import ./state { database }
 import ./trades
 
-// These are the only ways to a saved amount. The invariants only look at whether a sponsor has one.
+// These are the only ways to a saved amount. The last two only look at whether there is one.
 claim never uses private_rows.read_as except [
   access.own_terms,
   access.open_as_fundraiser,
+  offer_mail.has_ordinary_amount,
   state.State.invariants,
 ]
 

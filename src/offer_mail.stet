@@ -9,6 +9,7 @@ import server/private_rows { Private }
 import ./contest { Contest }
 import ./mail_settings { Mailer }
 import ./offer { Offer, OfferKey, Reason, Status }
+import ./sponsorship { Opening }
 import ./state { database, State }
 import ./terms { Terms }
 
@@ -23,10 +24,31 @@ Notices is jobs.Queue {
   Value = Notice
 }
 
+// Where an offer stands. A change in this is news.
+type Standing =
+  | plain(Status)
+  | needs_ordinary  // It's waiting, but the trade has no room for its only amount.
+
+table standing_for(status: Status, opening: Opening, has_ordinary: Bool) -> Standing {
+  :waiting | :shared | false => :needs_ordinary
+  _        | _       | _     => :plain(status)
+}
+
+fn standing(db: State, key: OfferKey) -> Standing {
+  standing_for(db.status(key), db.opening(key.0, db.trade_of(key)), has_ordinary_amount(db, key))
+}
+
+// This is all that the mail knows of an offer's terms, and only their owner is told.
+fn has_ordinary_amount(db: State, key: OfferKey) -> Bool {
+  saved = db.offers.get(key) else return false
+  saved.terms.read(private_rows.read_as(key.1))?.ordinary is not none
+}
+
 // Call this after a decision, with the contest as it was before.
 pub fn queue_for_decision(db: State, edit tx: Tx, before: Contest) {
   for bid in before.bids {
-    if db.status((before.event_id, bid.business_id)) == bid.status { continue }
+    was = standing_for(bid.status, before.opening, bid.terms.ordinary is not none)
+    if standing(db, (before.event_id, bid.business_id)) == was { continue }
     queue(edit tx, Notice { event_id: before.event_id, business_id: bid.business_id })
   }
 }
@@ -36,7 +58,9 @@ pub fn queue_for_new_trade(db: State, edit tx: Tx, before: State, business_id: S
   for event_id in db.events.all().keys() {
     key: OfferKey = (event_id, business_id)
     if not db.offers.has(key) or not db.is_upcoming(event_id, tx.now) { continue }
-    if db.status(key) != before.status(key) { queue(edit tx, Notice { event_id, business_id }) }
+    if standing(db, key) != standing(before, key) {
+      queue(edit tx, Notice { event_id, business_id })
+    }
   }
 }
 
@@ -66,7 +90,7 @@ pub fn send_queued() {
 
 // If this fails, it's called again later.
 fn send(mailer: Mailer, site_url: Href, notice: Notice) {
-  claim never uses private_rows.read_as
+  claim never uses private_rows.read_as except [has_ordinary_amount]
 
   member = database.members().get(notice.business_id) else return
   db = database.state()
@@ -94,24 +118,24 @@ fn write(db: State, notice: Notice, now: Moment) -> (Text, Text) {
   } else if notice.is_moved {
     "This event has moved to {event.details.date}."
   } else {
-    status = db.status((notice.event_id, notice.business_id))
-    status_news(status, event.stage(now) is :upcoming)
+    news_of(standing(db, (notice.event_id, notice.business_id)), event.stage(now) is :upcoming)
   }
 
   (event.details.title, news)
 }
 
-table status_news(status: Status, is_upcoming: Bool) -> Str {
-  :accepted(:exclusive) | _     => "Thank you! You're the only sponsor from your trade."
-  :accepted(:ordinary)  | _     => "Thank you! We've accepted your ordinary offer."
-  :declined             | _     => "Thank you for your offer, but we've declined it."
-  :shut_out             | _     => "Another business is now the only sponsor from your trade."
-  :waiting              | true  => "Your offer is waiting for a decision again. You aren't a sponsor for now."
-  :waiting              | false => "This event is over, and your offer wasn't accepted."
+table news_of(standing: Standing, is_upcoming: Bool) -> Str {
+  :plain(:accepted(:exclusive))       | _     => "Thank you! You're the only sponsor from your trade."
+  :plain(:accepted(:ordinary))        | _     => "Thank you! We've accepted your ordinary offer."
+  :plain(:declined)                   | _     => "Thank you for your offer, but we've declined it."
+  :plain(:shut_out)                   | _     => "Another business is now the only sponsor from your trade."
+  :plain(:waiting)                    | true  => "Your offer is waiting for a decision again. You aren't a sponsor for now."
+  :needs_ordinary                     | true  => "Your trade has a sponsor, so only an ordinary amount can now be accepted. You may change your offer."
+  :plain(:waiting) or :needs_ordinary | false => "This event is over, and your offer wasn't accepted."
 }
 
 // The news is the same whatever any offer's amounts are, and for whichever reason it was declined.
-// Nothing calls this.
+// Only whether the business itself offered an ordinary amount can matter. Nothing calls this.
 pub fn news_hides_secrets(
   edit db: State,
   event_id: Text,
@@ -125,6 +149,8 @@ pub fn news_hides_secrets(
   claim result
 
   saved = db.offers.get(key) else return true
+  is_own = key.0 == event_id and key.1 == business_id
+  if is_own and has_ordinary_amount(db, key) != (other.ordinary is not none) { return true }
   notice = Notice { event_id, business_id, is_moved }
   before = write(db, notice, now)
   db.offers.put(key, Offer {
