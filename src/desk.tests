@@ -256,3 +256,23 @@ test "only the offers that are left can be accepted, and none after the event"
     expect later.count(css(".contest tbody button, .contest .primary")) == 0
   })
 }
+
+test "advice that an exclusive sponsor stands in the way of says so, until the event is over"
+    with scenarios, test_tabs {
+  set_time_limit(2m)
+  play(() => {
+    (admin, fair) = (signed_in("admin"), post_event("Fair"))
+    _ = bidder(fair, "Safe", "Insurance", ordinary: 1_200)
+    _ = bidder(fair, "Sure", "Insurance", exclusive: 900)
+    admin.send(accepting(admin, fair, "Sure", :exclusive))
+    tab = admin.open_tab("/events/{fair}")
+    expect tab.texts(css(".advice")) == ["Recommended: ordinary sponsors, who raise $300 more."]
+    expect tab.is_visible("To take them, you'd have to release Sure first.")
+    tab.close()
+
+    wait(72h)
+    later = admin.open_tab("/events/{fair}")
+    expect later.texts(css(".advice")) == ["Recommended: ordinary sponsors, who raise $300 more."]
+    expect not later.screen().contains("release")
+  })
+}
