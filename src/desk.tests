@@ -7,9 +7,10 @@ import ./businesses { move_to_trade, registered }
 import ./decisions { accepting, decline_offer, fair_with_two_bakeries }
 import ./events { post_event }
 import ./main { play }
+import ./model { menu }
 import ./offers
 import ./people { invited }
-import ./terms { Amount, Terms }
+import ./terms { Amount, Kind, Terms }
 
 // Registers a business, and has it make an offer.
 pub fn bidder(
@@ -274,5 +275,38 @@ test "advice that an exclusive sponsor stands in the way of says so, until the e
     later = admin.open_tab("/events/{fair}")
     expect later.texts(css(".advice")) == ["Recommended: ordinary sponsors, who raise $300 more."]
     expect not later.screen().contains("release")
+  })
+}
+
+// Each trade has a sponsor with the same offer, and a rival with another from the menu.
+test "a card says whom to release just when its advice needs that" with scenarios, test_tabs {
+  set_time_limit(5m)
+  (own, kind) = (each(menu), each(Kind.all))
+  agreed = own.amount(kind) else return
+  trades = ["Accounting", "Baking", "Banking", "Construction", "Dentistry", "Fitness", "Law"]
+  play(() => {
+    (admin, fair) = (signed_in("admin"), post_event("Fair"))
+    for i, other in menu {
+      for (role, offered) in [("rival", other), ("sponsor", own)] {
+        business = registered(BusinessName.of("{role}{i}") else panic("it's short"), trades[i])
+        business.send(Server.offers.make(fair, offered))
+      }
+
+      admin.send(accepting(admin, fair, "sponsor{i}", kind))
+    }
+
+    tab = admin.open_tab("/events/{fair}")
+    for i, other in menu {
+      ordinary = (own.ordinary else 0) + (other.ordinary else 0)
+      exclusive = max(own.exclusive else 0, other.exclusive else 0)
+      (is_in_the_way, whom) = match kind {
+        :ordinary => (exclusive > ordinary, "this trade's sponsors")
+        :exclusive => (ordinary >= agreed or exclusive > agreed, "sponsor{i}")
+      }
+
+      said = tab.texts(in_card(trades[i], "p")).filter(line => line.contains("release"))
+      expect said.size == if is_in_the_way { 1 } else { 0 }
+      expect said.all(line => line.ends_with("release {whom} first."))
+    }
   })
 }
