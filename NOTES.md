@@ -54,6 +54,7 @@ The brief is silent on these. Each says what the app does today. The first two c
 - When a business's trade is corrected, its offers for upcoming events move with it. A past event shows businesses and trades under the names that they have today.
 - Of two equal exclusive offers, the earlier is recommended. Revising an offer counts as making it anew. If both came in the same millisecond, the account that joined first is.
 - The comparison counts every offer that hasn't been withdrawn, or declined for either reason, including those already accepted.
+- While an event is upcoming, a recommendation that needs a sponsor to be released first says so. An exclusive sponsor who matches the best exclusive offer needn't be.
 - Declining an offer takes a reason. "Not this time" is for a real offer that's being passed over, and "Not suitable" for a prank, or a business that the charity wouldn't take. One that was declined before there were reasons is "Not suitable". To change a reason, reconsider the offer first.
 - A declined offer is waiting again, with no reason, once a fundraiser reconsiders it or the business revises it. A released sponsor's is waiting again too.
 - Offers that an exclusive deal has shut out are kept, and are waiting again if that sponsor is released.

@@ -19,6 +19,23 @@ pub fn recommendation(contest: Contest) -> Text {
   }
 }
 
+// Says who would have to be released before the recommendation could be followed, if anyone would.
+pub fn obstacle(contest: Contest) -> Text? {
+  compared = contest.comparison
+  if contest.opening is :shared and compared.recommended is :exclusive {
+    return "To take it, you'd have to release this trade's sponsors first."
+  }
+
+  sponsor = try contest.bids.first_where(bid => bid.status is :accepted(:exclusive))
+  if compared.recommended is :ordinary {
+    "To take them, you'd have to release {sponsor.name} first."
+  } else if sponsor.terms.exclusive != compared.best_exclusive {
+    "To take it, you'd have to release {sponsor.name} first."
+  } else {
+    none
+  }
+}
+
 pub fn question(contest: Contest, bid: Bid, kind: Kind, amount: Int) -> Text {
   match kind {
     :ordinary => "Accept {dollars(amount)} from {bid.name}?"

@@ -97,7 +97,9 @@ table meaning_of(reason: Reason) -> Str {
 
 // The one button that does what's recommended, if any of that is left to do.
 view FollowAdvice(contest: Contest, on.choose: Choice) {
-  if contest.comparison.recommended is :ordinary {
+  if advice.obstacle(contest) is some(words) {
+    <p class="muted">{words}</p>
+  } else if contest.comparison.recommended is :ordinary {
     waiting = contest.bids.filter(bid => bid.acceptable.has(:ordinary))
     if waiting.is_empty() { return }
     total = waiting.sum(bid => Int(bid.terms.ordinary else 0))
@@ -105,8 +107,6 @@ view FollowAdvice(contest: Contest, on.choose: Choice) {
       <Icon name={icons.users}/>
       "Accept {waiting.size.with_noun("ordinary offer", "ordinary offers")} for {dollars(total)}"
     </button>
-  } else if contest.opening is :shared {
-    <p class="muted">"To take it, you'd have to release this trade's sponsors first."</p>
   } else {
     best = contest.comparison.best_exclusive
     winner = contest.bids.first_where(
