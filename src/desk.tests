@@ -4,11 +4,12 @@ import server/scenarios { TestClient, becomes_true, wait }
 import ./account { signed_in }
 import ./business { BusinessName }
 import ./businesses { move_to_trade, registered }
-import ./decisions { accepting, decline_offer, fair_with_two_bakeries }
-import ./events { post_event }
+import ./decisions { accepting, decline_offer, fair_with_two_bakeries, find_bidder }
+import ./events { cancel_event, post_event }
 import ./main { play }
 import ./model { menu }
 import ./offers
+import ./people
 import ./people { invited }
 import ./terms { Amount, Kind, Terms }
 
@@ -308,5 +309,33 @@ test "a card says whom to release just when its advice needs that" with scenario
       expect said.size == if is_in_the_way { 1 } else { 0 }
       expect said.all(line => line.ends_with("release {whom} first."))
     }
+  })
+}
+
+test "a disabled account's offer is marked while the event is upcoming, and still counts"
+    with scenarios, test_tabs {
+  set_time_limit(2m)
+  ending = each("enabled", "over", "canceled")
+  play(() => {
+    (admin, fair) = (signed_in("admin"), post_event("Fair"))
+    _ = bidder(fair, "Rye", "Baking", ordinary: 300)
+    _ = bidder(fair, "Bun", "Baking", exclusive: 700)
+    _ = bidder(fair, "Prank", "Baking", exclusive: 100_000_000)
+    (tab, (_, prank)) = (admin.open_tab("/events/{fair}"), find_bidder(admin, fair, "Prank"))
+    admin.send(Server.people.set_disabled(prank, true))
+    expect becomes_true(10s, () => tab.is_visible("Account disabled"))
+    expect tab.texts(css(".bidder .row > *"))
+      == ["Rye", "Waiting", "Bun", "Waiting", "Prank", "Waiting", "Account disabled"]
+    expect tab.is_visible("Make Prank the only one")
+    tab.close()
+
+    match ending {
+      "enabled" => admin.send(Server.people.set_disabled(prank, false))
+      "canceled" => cancel_event(admin, fair)
+      else => wait(72h)
+    }
+
+    later = admin.open_tab("/events/{fair}")
+    expect later.is_visible("Prank") and not later.is_visible("Account disabled")
   })
 }
