@@ -4,7 +4,7 @@
 The brief is silent on these. Each says what the app does today. The first two can do harm, so please settle them before a release.
 
 - **May a former fundraiser register a business?** Yes, as soon as they're demoted, and they can then bid against amounts that they've just read. Disabling someone who leaves prevents it. The app could instead remember who has been a fundraiser, and refuse them.
-- **Should anyone be able to join and bid unchecked?** They can. A prank offer is recommended until it's declined, even once its account is disabled, and nothing beside it says that it is. A business that keeps revising its offer gets every decision in its trade refused, even to decline it, until its account is disabled. Setting `anyone_may_join` to false in share/joining.stet has fundraisers invite each business instead.
+- **Should anyone be able to join and bid unchecked?** They can. A prank offer is recommended until it's declined, even once its account is disabled. A business that keeps revising its offer gets every decision in its trade refused, even to decline it, until its account is disabled. Setting `anyone_may_join` to false in share/joining.stet has fundraisers invite each business instead.
 - **Are "staff" and "fundraisers" the same people?** Yes. Every fundraiser sees whether exclusivity pays, and can decide on any event.
 - **If a business offers both amounts, does its ordinary one count toward the sum that its exclusive one has to beat?** Yes, since that's what the charity would get by keeping the trade open.
 - **Must a fundraiser follow the recommendation?** No. They're told what going against it costs, and asked to confirm.
@@ -58,7 +58,7 @@ The brief is silent on these. Each says what the app does today. The first two c
 - Declining an offer takes a reason. "Not this time" is for a real offer that's being passed over, and "Not suitable" for a prank, or a business that the charity wouldn't take. One that was declined before there were reasons is "Not suitable". To change a reason, reconsider the offer first.
 - A declined offer is waiting again, with no reason, once a fundraiser reconsiders it or the business revises it. A released sponsor's is waiting again too.
 - Offers that an exclusive deal has shut out are kept, and are waiting again if that sponsor is released.
-- Disabling an account leaves its offers standing, for a fundraiser to accept or decline.
+- Disabling an account leaves its offers standing, for a fundraiser to accept or decline. They still count, and at upcoming events fundraisers see them marked "Account disabled".
 - An offer with only an exclusive amount still shows as waiting once its trade has an ordinary sponsor. When a decision or a corrected trade leaves it so, its business is mailed once, that only an ordinary amount can now be accepted and that it may change its offer. It's mailed again if the trade reopens, or it's moved to one that's open.
 - A trade with an exclusive sponsor takes no new or revised offers. One with ordinary sponsors takes no new exclusive amounts.
 - The report counts each trade at an event that has a sponsor, and had an exclusive offer when the first was accepted, unless the event was canceled. For that, and for what was passed up, "Not this time" offers count just as waiting ones do, and "Not suitable" ones never do. The figure is fixed then, until the trade's last sponsor is released.

@@ -1,10 +1,19 @@
 // What fundraisers see of the offers.
-import server/backend { Staff }
+import server/backend { Now, Staff }
 import ./contest { Contest }
-import ./state { State }
+import ./state { database, State }
 
 export query contests(staff: Staff, db: State, event_id: Text) -> List<Contest> {
   contest.all_for(db, staff, event_id)
+}
+
+// Gives the ids of the businesses that have made an offer, and whose accounts are disabled. That's
+// left out once the event is over or canceled, so that its screen stays as it is.
+export query disabled_bidders(_: Staff, now: Now, event_id: Text) -> List<Text> {
+  (db, accounts) = (database.state(), database.members())
+  if not db.is_upcoming(event_id, now) { return [] }
+  bidders = db.offers.all().under(event_id).keys().map(key => copy key.1)
+  bidders.filter(id => accounts.get(id)?.disabled == true)
 }
 
 // `to_decide` counts the offers that could be accepted now.

@@ -27,7 +27,12 @@ fn Row.new(bid: Bid) -> Row {
   }
 }
 
-pub view BidTable(contest: Contest, is_upcoming: Bool, on.choose: Choice) {
+pub view BidTable(
+  contest: Contest,
+  disabled_ids: List<Text>,
+  is_upcoming: Bool,
+  on.choose: Choice,
+) {
   live columns = [
     data_table.column("name", "Business", cell_class: "wrap"),
     data_table.column("ordinary", "Ordinary", width: 170),
@@ -43,7 +48,7 @@ pub view BidTable(contest: Contest, is_upcoming: Bool, on.choose: Choice) {
       if Kind.from_name(field) is some(kind) {
         <AmountCell bid={bid} kind={kind} is_upcoming={is_upcoming} on.choose={on.choose(value)}/>
       } else if field == "name" {
-        <Bidder bid={bid} is_upcoming={is_upcoming}/>
+        <Bidder bid={bid} is_disabled={disabled_ids.has(row.id)} is_upcoming={is_upcoming}/>
       } else if is_upcoming {
         <OtherChoice bid={bid} on.choose={on.choose(value)}/>
       }
@@ -51,10 +56,11 @@ pub view BidTable(contest: Contest, is_upcoming: Bool, on.choose: Choice) {
   </data_table.Table>
 }
 
-view Bidder(bid: Bid, is_upcoming: Bool) {
+view Bidder(bid: Bid, is_disabled: Bool, is_upcoming: Bool) {
   <div class="bidder">
     <div class="row">
       <b>{bid.name}</b><StatusBadge status={bid.status} is_upcoming={is_upcoming}/>
+      if is_disabled { <span class="badge danger">"Account disabled"</span> }
     </div>
     if not bid.terms.note.is_blank() { <small class="muted">"“{bid.terms.note}”"</small> }
     if bid.declined_as is some(reason) { <small class="muted reason">{reason_text(reason)}</small> }

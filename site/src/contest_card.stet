@@ -11,8 +11,9 @@ import ./bars { Bars }
 import ./bid_table { BidTable, Choice }
 import ./words { dollars }
 
-// `is_upcoming` says whether the event can still be changed.
-pub view ContestCard(contest: Contest, is_upcoming: Bool) {
+// `disabled_ids` are the businesses whose accounts are disabled. `is_upcoming` says whether the
+// event can still be changed.
+pub view ContestCard(contest: Contest, disabled_ids: List<Text>, is_upcoming: Bool) {
   live compared = contest.comparison
   live decision = calls.deciding_on(contest.version)
   var declining: Bid? = none  // The offer that they're being asked a reason for.
@@ -65,7 +66,12 @@ pub view ContestCard(contest: Contest, is_upcoming: Bool) {
         <FollowAdvice contest={contest} on.choose={decide(value)}/>
       }
     </div>
-    <BidTable contest={contest} is_upcoming={is_upcoming} on.choose={decide(value)}/>
+    <BidTable
+      contest={contest}
+      disabled_ids={disabled_ids}
+      is_upcoming={is_upcoming}
+      on.choose={decide(value)}
+    />
   </article>
   if @declining is some(bid) {
     <DeclineDialog bid={bid} on.answer={decide(:decline(bid, value))} on.close={@declining = none}/>

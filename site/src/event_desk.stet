@@ -6,6 +6,7 @@ import ./words { dollars }
 
 pub view EventDesk(listing: Listing) {
   live loaded = Server.desk.contests(listing.id)
+  live disabled = Server.desk.disabled_bidders(listing.id)
   live all_totals = Server.desk.totals([listing.id])
 
   if @all_totals is some([totals]) and listing.stage is not :canceled {
@@ -13,10 +14,15 @@ pub view EventDesk(listing: Listing) {
   }
 
   contests = @loaded else return
+  disabled_ids = @disabled else return
 
   if contests.is_empty() { <p class="empty">"No business has made an offer."</p> }
   for contest in contests {
-    <ContestCard contest={contest} is_upcoming={listing.stage is :upcoming}/>
+    <ContestCard
+      contest={contest}
+      disabled_ids={disabled_ids}
+      is_upcoming={listing.stage is :upcoming}
+    />
   }
 }
 
