@@ -339,3 +339,18 @@ test "a disabled account's offer is marked while the event is upcoming, and stil
     expect later.is_visible("Prank") and not later.is_visible("Account disabled")
   })
 }
+
+test "a second decline isn't lost while the first is saving" with scenarios, test_tabs {
+  set_time_limit(2m)
+  play(() => {
+    tab = signed_in("admin").open_tab("/events/{fair_with_two_bakeries().0}")
+    tab.set_network(:late_request(3s))
+    tab.click("Decline Rye")
+    tab.click("Not this time")
+    expect becomes_true(30s, () => not tab.is_disabled("Decline Bun"))
+    tab.click("Decline Bun")
+    if tab.is_visible("Not suitable") { tab.click("Not suitable") }
+    wait(30s)
+    expect tab.texts(css(".bidder .badge")) == ["Declined", "Declined"]
+  })
+}
