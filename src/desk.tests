@@ -354,3 +354,29 @@ test "a second decline isn't lost while the first is saving" with scenarios, tes
     expect tab.texts(css(".bidder .badge")) == ["Declined", "Declined"]
   })
 }
+
+// A card takes one decision at a time, so this covers any button that's added to it.
+test "while any decision is saving, its card has no button that can be pressed"
+    with scenarios, test_tabs {
+  set_time_limit(3m)
+  (button, answer) = each(
+    ("Accept Rye's ordinary offer", "Yes, accept"),
+    ("Accept 2 ordinary offers for $500", "Yes, accept"),
+    ("Release Tart", "Yes, release"),
+    ("Decline Rye", "Not this time"),
+    ("Reconsider Pie", ""),
+  )
+  play(() => {
+    (admin, (fair, _)) = (signed_in("admin"), fair_with_two_bakeries())
+    _ = (bidder(fair, "Tart", "Baking", ordinary: 450), bidder(fair, "Pie", "Baking", ordinary: 5))
+    admin.send(accepting(admin, fair, "Tart", :ordinary))
+    decline_offer(admin, fair, "Pie")
+    tab = admin.open_tab("/events/{fair}")
+    tab.set_network(:late_request(3s))
+    tab.click(button)
+    if answer != "" { tab.click(answer) }
+    expect tab.count(css(".contest tbody button:enabled, .contest .primary:enabled")) == 0
+    wait(30s)
+    expect tab.count(css(".contest button:disabled")) == 0
+  })
+}
