@@ -51,6 +51,7 @@ The brief is silent on these. Each says what the app does today. The first two c
 - One account speaks for one business. No two businesses have the same name, and only a fundraiser can change one's name.
 - A business has at most one offer for an event. An amount is from $1 to $100,000,000.
 - A decision is refused if any offer in that trade has changed since the fundraiser saw it.
+- While a decision is saving, that trade's other buttons show that they're unavailable.
 - When a business's trade is corrected, its offers for upcoming events move with it. A past event shows businesses and trades under the names that they have today.
 - Of two equal exclusive offers, the earlier is recommended. Revising an offer counts as making it anew. If both came in the same millisecond, the account that joined first is.
 - The comparison counts every offer that hasn't been withdrawn, or declined for either reason, including those already accepted.

@@ -375,8 +375,25 @@ test "while any decision is saving, its card has no button that can be pressed"
     tab.set_network(:late_request(3s))
     tab.click(button)
     if answer != "" { tab.click(answer) }
-    expect tab.count(css(".contest tbody button:enabled, .contest .primary:enabled")) == 0
+    buttons = ".contest :is(tbody button, .primary)"
+    expect tab.count(css("{buttons}:not([aria-disabled=true])")) == 0
     wait(30s)
-    expect tab.count(css(".contest button:disabled")) == 0
+    expect tab.count(css("{buttons}[aria-disabled=true]")) == 0
+  })
+}
+
+test "the focus stays on a card's button after its question, and after its save"
+    with scenarios, test_tabs {
+  set_time_limit(2m)
+  play(() => {
+    tab = signed_in("admin").open_tab("/events/{fair_with_two_bakeries().0}")
+    tab.click("Accept Bun's exclusive offer")
+    tab.click("Cancel")
+    expect tab.is_focused("Accept Bun's exclusive offer")
+    tab.set_network(:late_request(3s))
+    tab.click("Decline Rye")
+    tab.click("Not this time")
+    wait(30s)
+    expect tab.is_focused("Reconsider Rye")
   })
 }

@@ -31,6 +31,7 @@ pub view BidTable(
   contest: Contest,
   disabled_ids: List<Text>,
   is_upcoming: Bool,
+  is_busy: Bool,
   on.choose: Choice,
 ) {
   live columns = [
@@ -46,11 +47,17 @@ pub view BidTable(
     view cell(row, field) {
       bid = contest.bids.first_where(it => it.business_id == row.id) else return
       if Kind.from_name(field) is some(kind) {
-        <AmountCell bid={bid} kind={kind} is_upcoming={is_upcoming} on.choose={on.choose(value)}/>
+        <AmountCell
+          bid={bid}
+          kind={kind}
+          is_upcoming={is_upcoming}
+          is_busy={is_busy}
+          on.choose={on.choose(value)}
+        />
       } else if field == "name" {
         <Bidder bid={bid} is_disabled={disabled_ids.has(row.id)} is_upcoming={is_upcoming}/>
       } else if is_upcoming {
-        <OtherChoice bid={bid} on.choose={on.choose(value)}/>
+        <OtherChoice bid={bid} is_busy={is_busy} on.choose={on.choose(value)}/>
       }
     }
   </data_table.Table>
@@ -68,7 +75,7 @@ view Bidder(bid: Bid, is_disabled: Bool, is_upcoming: Bool) {
   </div>
 }
 
-view AmountCell(bid: Bid, kind: Kind, is_upcoming: Bool, on.choose: Choice) {
+view AmountCell(bid: Bid, kind: Kind, is_upcoming: Bool, is_busy: Bool, on.choose: Choice) {
   offered = if kind is :exclusive { bid.terms.exclusive } else { bid.terms.ordinary }
   is_acceptable = is_upcoming and bid.acceptable.has(kind)
 
@@ -76,6 +83,7 @@ view AmountCell(bid: Bid, kind: Kind, is_upcoming: Bool, on.choose: Choice) {
     <button
       class="small accept {kind.name}"
       aria-label="Accept {bid.name}'s {kind.name} offer"
+      aria-disabled={is_busy}
       on.click={on.choose(:accept(bid, kind, amount))}
     >
       "Accept"
@@ -91,14 +99,19 @@ view AmountCell(bid: Bid, kind: Kind, is_upcoming: Bool, on.choose: Choice) {
   </span>
 }
 
-view OtherChoice(bid: Bid, on.choose: Choice) {
+view OtherChoice(bid: Bid, is_busy: Bool, on.choose: Choice) {
   (verb, choice) = match bid.status {
     :accepted(_) => ("Release", Choice.release(bid))
     :declined => ("Reconsider", Choice.reconsider(bid))
     :waiting | :shut_out => ("Decline", Choice.decline(bid, none))
   }
 
-  <button class="ghost small" aria-label="{verb} {bid.name}" on.click={on.choose(choice)}>
+  <button
+    class="ghost small"
+    aria-label="{verb} {bid.name}"
+    aria-disabled={is_busy}
+    on.click={on.choose(choice)}
+  >
     {verb}
   </button>
 }

@@ -18,6 +18,8 @@ pub view ContestCard(contest: Contest, disabled_ids: List<Text>, is_upcoming: Bo
   live decision = calls.deciding_on(contest.version)
   var declining: Bid? = none  // The offer that they're being asked a reason for.
 
+  // While this runs, the card's buttons show that they're unavailable. They use `aria-disabled`,
+  // since `disabled` would take the keyboard's focus from the one that was pressed.
   action decide(choice: Choice) {
     skip if running
 
@@ -63,13 +65,14 @@ pub view ContestCard(contest: Contest, disabled_ids: List<Text>, is_upcoming: Bo
       />
       <p class="advice {@compared.recommended.name}">{advice.recommendation(contest)}</p>
       if is_upcoming {
-        <FollowAdvice contest={contest} on.choose={decide(value)}/>
+        <FollowAdvice contest={contest} is_busy={decide.running} on.choose={decide(value)}/>
       }
     </div>
     <BidTable
       contest={contest}
       disabled_ids={disabled_ids}
       is_upcoming={is_upcoming}
+      is_busy={decide.running}
       on.choose={decide(value)}
     />
   </article>
@@ -102,14 +105,14 @@ table meaning_of(reason: Reason) -> Str {
 }
 
 // The one button that does what's recommended, if any of that is left to do.
-view FollowAdvice(contest: Contest, on.choose: Choice) {
+view FollowAdvice(contest: Contest, is_busy: Bool, on.choose: Choice) {
   if advice.obstacle(contest) is some(words) {
     <p class="muted">{words}</p>
   } else if contest.comparison.recommended is :ordinary {
     waiting = contest.bids.filter(bid => bid.acceptable.has(:ordinary))
     if waiting.is_empty() { return }
     total = waiting.sum(bid => Int(bid.terms.ordinary else 0))
-    <button class="primary" on.click={on.choose(:accept_all_ordinary)}>
+    <button class="primary" aria-disabled={is_busy} on.click={on.choose(:accept_all_ordinary)}>
       <Icon name={icons.users}/>
       "Accept {waiting.size.with_noun("ordinary offer", "ordinary offers")} for {dollars(total)}"
     </button>
@@ -118,7 +121,11 @@ view FollowAdvice(contest: Contest, on.choose: Choice) {
     winner = contest.bids.first_where(
       bid => bid.business_id == contest.put_forward and bid.acceptable.has(:exclusive)
     ) else return
-    <button class="primary" on.click={on.choose(:accept(winner, :exclusive, best))}>
+    <button
+      class="primary"
+      aria-disabled={is_busy}
+      on.click={on.choose(:accept(winner, :exclusive, best))}
+    >
       <Icon name={icons.crown}/>
       "Make {winner.name} the only one"
     </button>
