@@ -36,8 +36,8 @@ pub view BidTable(
 ) {
   live columns = [
     data_table.column("name", "Business", cell_class: "wrap"),
-    data_table.column("ordinary", "Ordinary", width: 170),
-    data_table.column("exclusive", "Exclusive", width: 170),
+    data_table.column("ordinary", "Ordinary", width: 170, cell_class: "wrap"),
+    data_table.column("exclusive", "Exclusive", width: 170, cell_class: "wrap"),
     data_table.actions_column("Actions", width: 110),
   ]
   live rows = contest.bids.map(bid => Row(bid))
