@@ -113,7 +113,7 @@ fieldset[name=code] { display: contents }
 .accept + .amount { display: inline-block; min-width: 3.2rem }
 .bidder { display: grid; justify-items: start; gap: .15rem; padding-block: .35rem }
 .bidder small { font-weight: 400 }
-.reasons > li { display: grid; grid-template-columns: 8.5rem minmax(0, 1fr) }
+.reasons > li { display: grid; grid-template-columns: 8rem minmax(0, 1fr); gap: 1rem }
 
 @media (min-width: 64rem) {
   .contest { grid-template-columns: 22rem minmax(0, 1fr) }

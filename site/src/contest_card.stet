@@ -85,7 +85,9 @@ view DeclineDialog(bid: Bid, on.answer: Reason, on.close) {
   <dialog.Dialog aria-label="Why decline {bid.name}?" on.close={on.close()}>
     <div class="stack">
       <h2>"Why decline {bid.name}?"</h2>
-      <p class="muted">"Either way, it's left out of the recommendation. It's never told why."</p>
+      <p class="muted">
+        "The recommendation leaves it out either way. The business is never told why."
+      </p>
       <ul class="list reasons">
         for reason in Reason.all {
           <li>
