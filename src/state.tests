@@ -74,6 +74,42 @@ test "only a fundraiser can change the list of trades" {
   expect breaks("list of trades", "rye", db => db.trades.put("cakes", "Cakes"))
 }
 
+test "a trade that's in use stays on the list" {
+  var before = sample_state()
+  before.trades.insert("kites", "Kites")
+  expect broken_rule("fay", db => db.trades.remove("kites"), before) is none
+
+  match each("business", "past sponsor", "past offer") {
+    "business" => before.businesses.put("rye", Business { name: "Rye", trade_id: "kites" })
+    "past sponsor" => sponsor(edit before, "tort", "kites", :exclusive, "over")
+    else => before.kept_trades.put(("over", "tort"), "kites")
+  }
+
+  expect breaks("stays on the list", "fay", db => db.trades.remove("kites"), before)
+  expect broken_rule("fay", db => db.trades.put("kites", "Toys"), before) is none
+}
+
+test "nothing is put in a trade that isn't on the list" {
+  lost = Business { name: "Rye", trade_id: "kites" }
+  expect breaks("isn't on the list", "fay", db => db.businesses.put("rye", lost))
+
+  var before = sample_state()
+  before.businesses.put("rye", lost)
+  before.offers.put(("over", "rye"), offer_by("rye"))
+  expect breaks(
+    "isn't on the list",
+    "fay",
+    db => sponsor(edit db, "rye", "kites", :ordinary),
+    before,
+  )
+  expect breaks(
+    "isn't on the list",
+    "fay",
+    db => db.kept_trades.put(("over", "rye"), "kites"),
+    before,
+  )
+}
+
 test "a business registers itself, and then only a fundraiser can change it" {
   lawyers = Business { name: "Sue", trade_id: "law" }
   expect is_allowed("sue", db => db.businesses.put("sue", lawyers))
