@@ -23,6 +23,9 @@ The brief is silent on these. Each says what the app does today. The first two c
 - An exclusive sponsor never shares an event with another from its trade, even if two fundraisers accept at once.
 - Each business belongs to one trade. Only a fundraiser can change that, and not while the business sponsors an event that's still to come.
 
+### Trades
+- A trade is in use while a business is in it, or any offer is listed under it. It can then be renamed, but stays on the list.
+
 ### Offers
 - An offer has an ordinary amount, an exclusive amount, or both. If it has both, the exclusive one is larger.
 - Nobody but the business sets its amounts, and nobody changes an offer once it's accepted.
@@ -46,7 +49,6 @@ The brief is silent on these. Each says what the app does today. The first two c
 - Canceling an event can't be undone. Events and businesses are never deleted.
 - Money is in whole US dollars. An event's goal is optional, and businesses can see it.
 - A server that starts with no trades adds some common ones. No two trades have the same name, ignoring case.
-- A trade is in use while a business is in it, or any offer is listed under it. It can then be renamed, but not removed.
 - A server that starts with an account that's both a business and a fundraiser makes it only a business, and logs that.
 - One account speaks for one business. No two businesses have the same name, and only a fundraiser can change one's name.
 - A business has at most one offer for an event. An amount is from $1 to $100,000,000.

@@ -80,18 +80,6 @@ pub spec fn trade_of_offer(db: State, key: OfferKey) -> Text? {
   db.businesses.row(key.1)?.trade_id
 }
 
-// Whichever table a change edits, each offer for an event that's over or canceled stays in its
-// trade.
-pub spec fn past_offers_keep_their_trades(before: State, after: State, now: Moment) -> Bool {
-  every key: OfferKey {
-    if before.events.row(key.0) is not none
-        and not is_to_come(before, key.0, now)
-        and trade_of_offer(before, key) is some(trade_id) {
-      trade_of_offer(after, key) == trade_id
-    }
-  }
-}
-
 pub spec fn is_as_saved(db: State, event_id: Str, bid: Bid) -> Bool {
   opaque
 
@@ -124,6 +112,38 @@ pub spec fn are_the_offers(db: State, event_id: Str, trade_id: Str, bids: [Bid])
   }
 
   has_no_others and misses_none and bids.all_distinct(bid => bid.business_id)
+}
+
+// ## Trades
+// state.stet proves these of every change.
+
+// Whichever table a change edits, each offer for an event that's over or canceled stays in its
+// trade.
+pub spec fn past_offers_keep_their_trades(before: State, after: State, now: Moment) -> Bool {
+  every key: OfferKey {
+    if before.events.row(key.0) is not none
+        and not is_to_come(before, key.0, now)
+        and trade_of_offer(before, key) is some(trade_id) {
+      trade_of_offer(after, key) == trade_id
+    }
+  }
+}
+
+pub spec fn trades_in_use_are_listed(db: State) -> Bool {
+  (every id: Text { is_listed(db, db.businesses.row(id)?.trade_id) })
+    and (every key: OfferKey { is_listed(db, db.sponsorships.row(key)?.trade_id) })
+    and every key: OfferKey { is_listed(db, db.kept_trades.row(key)) }
+}
+
+spec fn is_listed(db: State, trade_id: Text?) -> Bool {
+  if trade_id is some(id) { db.trades.row(id) is not none } else { true }
+}
+
+pub proof fn they_are_listed_on_a_new_server() { claim trades_in_use_are_listed(State {}) }
+
+pub proof fn every_offer_has_a_listed_trade(db: State, key: OfferKey) {
+  require trades_in_use_are_listed(db)
+  claim is_listed(db, trade_of_offer(db, key))
 }
 
 // ## The recommendation

@@ -19,6 +19,23 @@ pub fn trade_changes_allowed(before: State, after: State, tx: Tx) -> Bool {
     or after.trades.all_changes(before.trades, (_, _, _) => is_by_fundraiser(tx))
 }
 
+pub fn used_trades_stay(before: State, after: State) -> Bool {
+  after.trades.all_changes(
+    before.trades,
+    (id, _, name) => name is not none or not after.is_trade_in_use(id),
+  )
+}
+
+pub fn new_trade_ids_are_listed(before: State, after: State) -> Bool {
+  after.businesses.all_new_values(before.businesses, it => it.trade_id, id => after.trades.has(id))
+    and after.sponsorships.all_new_values(
+      before.sponsorships,
+      it => it.trade_id,
+      id => after.trades.has(id),
+    )
+    and after.kept_trades.all_new_values(before.kept_trades, id => id, id => after.trades.has(id))
+}
+
 pub fn business_changes_allowed(before: State, after: State, tx: Tx) -> Bool {
   after.businesses.all_changes(before.businesses, (id, was, _) => {
     if was is none { id == tx.user_id and not is_by_fundraiser(tx) } else { is_by_fundraiser(tx) }

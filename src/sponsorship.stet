@@ -13,6 +13,7 @@ pub data SponsorshipIndexes {
   contest: store.Index<ContestKey>,
   exclusive: store.Index<ContestKey>,
   business: store.Index<Text>,
+  trade: store.Index<Text>,
 }
 
 pub SponsorshipIndexes is store.Indexes<OfferKey, Sponsorship> {
@@ -20,6 +21,7 @@ pub SponsorshipIndexes is store.Indexes<OfferKey, Sponsorship> {
     @contest.add((sponsorship.trade_id, key.0))
     if sponsorship.kind is :exclusive { @exclusive.add((sponsorship.trade_id, key.0)) }
     @business.add(key.1)
+    @trade.add(sponsorship.trade_id)
   }
 }
 

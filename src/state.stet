@@ -72,6 +72,12 @@ pub fn State.sponsors_upcoming_event(self, business_id: Str, now: Moment) -> Boo
   sponsored.any(key => @is_upcoming(key.0, now))
 }
 
+pub fn State.is_trade_in_use(self, trade_id: Str) -> Bool {
+  @businesses.count_by(it => it.trade, trade_id) > 0
+    or @kept_trades.count_by(it => it.trade, trade_id) > 0
+    or @sponsorships.count_by(it => it.trade, trade_id) > 0
+}
+
 pub const database = saved_state.Database<State>.new()
 
 // Users sign in with an email address that they've shown is theirs. Their session is in a cookie.
@@ -201,6 +207,9 @@ pub State is saved_state.Stored {
       }
 
       proved require promises.past_offers_keep_their_trades(before, after, tx.now)
+      proved require if promises.trades_in_use_are_listed(before) {
+        promises.trades_in_use_are_listed(after)
+      }
     }
   }
 
@@ -223,5 +232,17 @@ pub State is saved_state.Stored {
       rules.figures_follow_sponsors(before, after),
     )
     proved require kept_figures
+
+    kept_used_trades = checks.keeps_rule(
+      "a trade that's in use stays on the list",
+      rules.used_trades_stay(before, after),
+    )
+    proved require kept_used_trades
+
+    // Its proof needs the rows before the change to keep it too, so that's at the end of `rules`.
+    checks.guard_rule(
+      "nothing is put in a trade that isn't on the list",
+      rules.new_trade_ids_are_listed(before, after),
+    )
   }
 }

@@ -38,9 +38,7 @@ export mutation rename(_: Staff, edit db: State, id: Text, change: Edit<TradeNam
 export mutation remove(_: Staff, edit db: State, seen: Seen<Trade>) {
   id = seen.value.id
   seen.check_unchanged(Trade { id, name: access.trade_name(db, id) })
-  has_sponsored = db.sponsorships.all_by(it => it.contest).under(id).count() > 0
-  has_past_offers = db.kept_trades.count_by(it => it.trade, id) > 0
-  if has_sponsored or has_past_offers or db.businesses.count_by(it => it.trade, id) > 0 {
+  if db.is_trade_in_use(id) {
     fail calls.invalid("That trade is in use, so it can't be removed.")
   }
 
