@@ -1,26 +1,16 @@
 # Notes
 
-## Open questions
-The brief is silent on these. Each says what the app does today. The first two can do harm, so please settle them before a release.
-
-- **May a former fundraiser register a business?** Yes, as soon as they're demoted, and they can then bid against amounts that they've just read. Disabling someone who leaves prevents it. The app could instead remember who has been a fundraiser, and refuse them.
-- **Should anyone be able to join and bid unchecked?** They can. A prank offer is recommended until it's declined, even once its account is disabled. A business that keeps revising its offer gets every decision in its trade refused, even to decline it, until its account is disabled. Setting `anyone_may_join` to false in share/joining.stet has fundraisers invite each business instead.
-- **Are "staff" and "fundraisers" the same people?** Yes. Every fundraiser sees whether exclusivity pays, and can decide on any event.
-- **If a business offers both amounts, does its ordinary one count toward the sum that its exclusive one has to beat?** Yes, since that's what the charity would get by keeping the trade open.
-- **Must a fundraiser follow the recommendation?** No. They're told what going against it costs, and asked to confirm.
-- **Can an exclusive offer push out sponsors who were already accepted?** No. A fundraiser has to release each of them first.
-- **Who checks that a business is in the trade that it chose?** Fundraisers do, by eye, and can correct it.
-
 ## Rules that always hold
 
 ### Who may see and do what
 - **A visitor** can join or sign in, and sees nothing else.
 - **A business** sees the events, their accepted sponsors' names, whether its own trade is still open, and its own offers. It makes, changes and withdraws only its own offers.
-- **A fundraiser** posts, edits and cancels events, sees every offer, accepts or declines offers, releases sponsors, keeps the list of trades, and corrects a business's trade. They can invite and disable businesses' accounts.
+- **A fundraiser** is what the brief also calls staff. Each posts, edits and cancels events, sees every offer and the report, accepts or declines offers for any event, releases sponsors, keeps the list of trades, and corrects a business's trade. They can invite and disable businesses' accounts.
 - **An admin** is a fundraiser who also gives out roles.
 
 ### Exclusivity
 - An exclusive sponsor never shares an event with another from its trade, even if two fundraisers accept at once.
+- An exclusive offer never pushes out sponsors who were already accepted. A fundraiser has to release each of them first.
 - Each business belongs to one trade. Only a fundraiser can change that, and not while the business sponsors an event that's still to come.
 
 ### Trades
@@ -35,6 +25,7 @@ The brief is silent on these. Each says what the app does today. The first two c
 
 ### The recommendation
 - For every trade, the app compares the best exclusive offer with the sum of the ordinary ones, and recommends the greater.
+- If a business offers both amounts, its ordinary one counts toward the sum that its exclusive one has to beat.
 - When the totals tie, it recommends the ordinary sponsors.
 - What was passed up is on record for just the trades that have a sponsor at that event.
 - Declining an offer as "Not this time" never changes what the report says was passed up.
@@ -49,14 +40,17 @@ The brief is silent on these. Each says what the app does today. The first two c
 - Canceling an event can't be undone. Events and businesses are never deleted.
 - Money is in whole US dollars. An event's goal is optional, and businesses can see it.
 - A server that starts with no trades adds some common ones. No two trades have the same name, ignoring case.
+- Anyone may join, register a business and bid, with no check beforehand. Fundraisers check a business's trade by eye, and correct it if it's wrong.
+- A fundraiser who is demoted may register a business at once, and bid.
 - A server that starts with an account that's both a business and a fundraiser makes it only a business, and logs that.
 - One account speaks for one business. No two businesses have the same name, and only a fundraiser can change one's name.
 - A business has at most one offer for an event. An amount is from $1 to $100,000,000.
-- A decision is refused if any offer in that trade has changed since the fundraiser saw it.
+- A decision is refused if any offer in that trade has changed since the fundraiser saw it. That includes Decline, so a business that keeps revising holds up its trade until its account is disabled.
 - While a decision is saving, that trade's other buttons show that they're unavailable.
 - When a business's trade is corrected, its offers for upcoming events move with it. A past event shows businesses and trades under the names that they have today.
 - Of two equal exclusive offers, the earlier is recommended. Revising an offer counts as making it anew. If both came in the same millisecond, the account that joined first is.
 - The comparison counts every offer that hasn't been withdrawn, or declined for either reason, including those already accepted.
+- A fundraiser needn't follow the recommendation. They're told what going against it costs, and asked to confirm.
 - While an event is upcoming, a recommendation that needs a sponsor to be released first says so. An exclusive sponsor who matches the best exclusive offer needn't be.
 - Declining an offer takes a reason. "Not this time" is for a real offer that's being passed over, and "Not suitable" for a prank, or a business that the charity wouldn't take. One that was declined before there were reasons is "Not suitable". To change a reason, reconsider the offer first.
 - A declined offer is waiting again, with no reason, once a fundraiser reconsiders it or the business revises it. A released sponsor's is waiting again too.

@@ -10,7 +10,7 @@ import ./state { State }
 import ./terms { Terms }
 
 // ## Amounts
-// main.stet claims that no route can read one in any other way.
+// main.stet lists every function that can read one.
 
 pub fn own_terms(db: State, user: User, event_id: Str) -> Terms? {
   claim if result is not none { db.offers.row((event_id, user.id))?.terms.owner == user.id }
