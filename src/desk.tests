@@ -185,6 +185,23 @@ test "nor is one that's lowered while their decision in another trade is being s
   })
 }
 
+test "an offer that's raised while a fundraiser picks a reason isn't declined"
+    with scenarios, test_tabs {
+  set_time_limit(2m)
+  play(() => {
+    (fair, rye) = fair_with_two_bakeries()
+    tab = signed_in("admin").open_tab("/events/{fair}")
+    tab.click("Decline Rye")
+    raised = Edit.of(Terms { ordinary: 300, exclusive: 900 }, Terms { exclusive: 9_000 })
+    _ = rye.send(Server.offers.revise(fair, raised))
+    wait(3s)
+    tab.click("Not this time")
+    expect tab.has_text(css("body"), "changed")
+    expect tab.texts(css(".bidder .badge")) == ["Waiting", "Waiting"]
+    expect not tab.is_disabled("Decline Rye")
+  })
+}
+
 test "a declined offer doesn't count until it's reconsidered" with scenarios, test_tabs {
   set_time_limit(2m)
   play(() => {
@@ -349,7 +366,7 @@ test "a second decline isn't lost while the first is saving" with scenarios, tes
     tab.click("Not this time")
     expect becomes_true(30s, () => not tab.is_disabled("Decline Bun"))
     tab.click("Decline Bun")
-    if tab.is_visible("Not suitable") { tab.click("Not suitable") }
+    tab.click("Not suitable")
     wait(30s)
     expect tab.texts(css(".bidder .badge")) == ["Declined", "Declined"]
   })

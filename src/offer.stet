@@ -11,8 +11,8 @@ pub type Reason =
   | not_this_time  // It's a real offer, which the charity is passing over.
   | not_suitable   // It's a prank, or from a business that the charity wouldn't take.
 
-// The business owns the terms, and only access.stet can look inside them. `made_at` is when they
-// were last set.
+// The business owns the terms, and main.stet lists what can look inside them. `made_at` is when
+// they were last set.
 pub data Offer { terms: Private<Terms>, made_at: Moment, declined_as: Reason? = none }
 
 pub Offer is store.Row {

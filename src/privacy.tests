@@ -46,6 +46,7 @@ test "nor does anything tell it why its own offer was declined" with scenarios {
       () => admin.post_call(Server.decisions.decline(seen, id, :not_suitable)),
     )
     admin.send(accepting(admin, fair, "Bun", :ordinary))
+    _ = rye.post_call(Server.decisions.release(seen, id))
     own = Terms { ordinary: 300, exclusive: 900 }
     _ = rye.post_call(Server.offers.revise(fair, Edit.of(own, own)))
     _ = rye.post_call(Server.offers.make(fair, own))
