@@ -4,8 +4,8 @@
 
 ### Who may see and do what
 - **A visitor** can join or sign in, and sees nothing else.
-- **A business** sees the events, their accepted sponsors' names, whether its own trade is still open, and its own offers. It makes, changes and withdraws only its own offers.
-- **A fundraiser** is what the brief also calls staff. Each posts, edits and cancels events, sees every offer and the report, accepts or declines offers for any event, releases sponsors, keeps the list of trades, and corrects a business's trade. They can invite and disable businesses' accounts.
+- **A business** sees the events, their accepted sponsors' names, whether its own trade is still open, and its own offers and statements. It makes, changes and withdraws only its own offers.
+- **A fundraiser** is what the brief also calls staff. Each posts, edits and cancels events, sees every offer and the report, accepts or declines offers for any event, releases sponsors, keeps the list of trades, and corrects a business's trade. Only they record and void entries, and close and reopen statements. They can invite and disable businesses' accounts.
 - **An admin** is a fundraiser who also gives out roles.
 
 ### Exclusivity
@@ -21,7 +21,7 @@
 - Nobody but the business sets its amounts, and nobody changes an offer once it's accepted.
 - A sponsor has an offer that isn't declined, with the kind of amount that was accepted.
 - A fundraiser never accepts an amount that they haven't been shown.
-- An event's details, offers, sponsors, comparisons and figures in the report never change once it's over or canceled. Each offer stays under the trade that it was in then, with the same status.
+- An event's details, offers, sponsors, comparisons and figures in the report never change once it's over or canceled, apart from "Not collected". Each offer stays under the trade that it was in then, with the same status.
 
 ### The recommendation
 - For every trade, the app compares the best exclusive offer with the sum of the ordinary ones, and recommends the greater.
@@ -30,9 +30,16 @@
 - What was passed up is on record for just the trades that have a sponsor at that event.
 - Declining an offer as "Not this time" never changes what the report says was passed up.
 
+### Money
+- A business's refunds for an event never add up to more than its payments, even if two fundraisers act at once.
+- No entry is ever lost, counted twice, or changed except by voiding, whatever happens to the offer, the business or the event. Voiding is final.
+- What we hold never moves between events or businesses, and one business's debt never offsets another's refund.
+- Nothing is recorded or voided in a closed statement.
+- Money never blocks a decision, a withdrawal or a corrected trade, and never affects the recommendation.
+
 ### Privacy
-- Businesses never see one another's amounts, nor a total or a recommendation that's made from them.
-- Businesses never see why an offer was declined.
+- Businesses never see one another's amounts, entries or balances, nor a total or a recommendation that's made from them.
+- Businesses never see why an offer was declined, an entry's note, or who recorded it.
 - No account is both a business and a fundraiser.
 
 ## Other rules
@@ -59,5 +66,20 @@
 - An offer with only an exclusive amount still shows as waiting once its trade has an ordinary sponsor. When a decision or a corrected trade leaves it so, its business is mailed once, that only an ordinary amount can now be accepted and that it may change its offer. It's mailed again if the trade reopens, or it's moved to one that's open.
 - A trade with an exclusive sponsor takes no new or revised offers. One with ordinary sponsors takes no new exclusive amounts.
 - The report counts each trade at an event that has a sponsor, and had an exclusive offer when the first was accepted, unless the event was canceled. For that, and for what was passed up, "Not this time" offers count just as waiting ones do, and "Not suitable" ones never do. The figure is fixed then, until the trade's last sponsor is released.
-- "Raised" means accepted. The app takes no payments.
+- "Raised" means accepted. The app keeps a record of payments, but moves no money.
 - A business is mailed when a fundraiser's decision, or a correction of its trade, changes where its offer for an upcoming event stands, and when the event is canceled or moves to another day. No mail has an amount in it. One that's held up says where the offer stands when it's sent, and is dropped if the offer has been withdrawn. One that the relay refuses, or can't take for three days, is given up, and only the log says so.
+
+### Statements
+- A business has a statement for each event. Its accepted amount is due while it's a sponsor and the event isn't canceled, and otherwise nothing is. We hold its payments less its refunds, leaving out those that are void.
+- A statement says "Owes" or "To refund", with the difference, or "Settled". What's owed is overdue once the event is over. Sponsors from before there were statements start out owing in full.
+- An entry is a payment or a refund, with an amount, a date no later than today in the server's time zone, an optional note of up to 200 characters, and who recorded it. It can be recorded even after the event is over or canceled. Entries are listed in the order that they were recorded.
+- A payment can be for any business with an offer, even a declined one, or an earlier entry at that event, even a void one. One above what's owed needs confirming. A refund can't exceed what's to refund.
+- A void entry stays listed, struck through. Voiding is refused if refunds would then exceed payments.
+- Once an event is over or canceled, an unsettled statement can be closed, and reopened. While it's closed, what was owed is "Written off" and isn't overdue, and what was to refund is "Kept as a gift".
+- Recording, voiding, closing and reopening are each refused if the statement has had any of those since the fundraiser saw it, or if what's due is no longer what they saw. Becoming overdue doesn't count as a change.
+- The confirmations for Release and Cancel event say how much will then be to refund, if anything. For Cancel event, that includes what was already to refund. It's the figure from when the question was asked, and a payment that comes meanwhile doesn't stop the decision.
+- An event lists the statements with something due or any entry, by business name, with totals for Received (all that we hold), Owed and To refund. Closed statements count only toward Received.
+- The Money screen is for fundraisers. It lists each statement that's neither settled nor closed, by event date and then business name.
+- "Not collected" in the report is what a decision's sponsors owe or had written off, even before the event. One that has overpaid doesn't make up for another.
+- A business sees each statement of its own that has something due or any entry, including that it's overdue, written off or kept as a gift, even after withdrawing.
+- A business is mailed once for each entry that's recorded or voided, with a link and no amount, even if the event is past or its offer is withdrawn. Closing and reopening send no mail. As with other mail, a disabled account gets none.
