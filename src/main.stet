@@ -23,11 +23,13 @@ import ./sponsors
 import ./state { database }
 import ./trades
 
-// These are the only ways to a saved amount. The last two only look at whether there is one.
+// These are the only ways to a saved amount. The mail only looks at whether there is one, and the
+// rules only allow a change or refuse it.
 claim never uses private_rows.read_as except [
   access.own_terms,
   access.open_as_fundraiser,
   offer_mail.has_ordinary_amount,
+  state.State.rules,
   state.State.invariants,
 ]
 

@@ -1,7 +1,8 @@
 // The tests behind `State.rules`, which names each one in words. They compare the saved data before
 // a change with the data after it.
-import server/private_rows
+import server/private_rows { Private }
 import server/saved_state { Tx }
+import ./ledger { Entry, Ledger }
 import ./offer { OfferKey }
 import ./roles { Role }
 import ./sponsorship { ContestKey }
@@ -169,4 +170,50 @@ pub fn past_offers_keep_trades(before: State, after: State, now: Moment) -> Bool
           or after.kept_trades.has(key)
       })
     })
+}
+
+// ## Ledgers
+
+fn opened(saved: Private<Ledger>?) -> Ledger {
+  sealed = saved else return Ledger {}
+  sealed.read(private_rows.read_as(sealed.owner)) else panic("its owner can always read it")
+}
+
+pub fn ledger_changes_allowed(before: State, after: State, tx: Tx) -> Bool {
+  after.ledgers.all_changes(before.ledgers, (_, was, saved) => {
+    is_by_fundraiser(tx) and opened(saved).revision > opened(was).revision
+  })
+}
+
+pub fn entries_stay(before: State, after: State) -> Bool {
+  after.ledgers.all_changes(before.ledgers, (_, was, saved) => {
+    carries_over(opened(was).entries, opened(saved).entries)
+  })
+}
+
+fn carries_over(earlier: [Entry], later: [Entry]) -> Bool {
+  claim result == (earlier.size <= later.size and every i in 0..earlier.size {
+    later[i] == earlier[i] or later[i] == earlier[i].voided()
+  })
+
+  if later.size < earlier.size { return false }
+  for i, entry in earlier {
+    if later[i] != entry and later[i] != entry.voided() { return false }
+  }
+
+  true
+}
+
+pub fn closing_is_respected(before: State, after: State, now: Moment) -> Bool {
+  after.ledgers.all_changes(before.ledgers, (key, was, saved) => {
+    (earlier, later) = (opened(was), opened(saved))
+    if earlier.is_closed { return later.entries == earlier.entries }
+    not later.is_closed or not before.is_upcoming(key.0, now)
+  })
+}
+
+pub fn refunds_are_covered(before: State, after: State) -> Bool {
+  after.ledgers.all_changes(before.ledgers, (key, _, saved) => {
+    saved is none or (saved?.owner == key.1 and opened(saved).held() >= 0)
+  })
 }

@@ -6,6 +6,7 @@ import server/saved_state
 import server/store
 import ./business { Business, BusinessIndexes, TradeIndexes, TradeName }
 import ./event { Event }
+import ./ledger { Ledger }
 import ./offer { KeptTrades, Offer, OfferKey, Status }
 import ./promises
 import ./roles { Role }
@@ -34,6 +35,10 @@ pub type State {
   // For each contest that has a sponsor, what the other kind of offer came to when the first was
   // accepted. It's saved, since those offers can be withdrawn later. Only fundraisers may read it.
   pub passed_up: store.Table<ContestKey, Private<Int>> = store.Table(),
+
+  // Each belongs to its business. It begins with the first entry or closing, and outlasts the
+  // offer.
+  pub ledgers: store.Table<OfferKey, Private<Ledger>> = store.Table(),
 }
 
 pub State is store.Tables
@@ -109,6 +114,7 @@ pub State is saved_state.Stored {
       kept_trades: _,
       sponsorships: _,
       passed_up: _,
+      ledgers: _,
     } = after
 
     kept_names = tx.keeps_rule(
@@ -185,7 +191,7 @@ pub State is saved_state.Stored {
     proved require kept_passed_up
 
     kept_history = tx.keeps_rule(
-      "nothing about an event changes once it's over or canceled",
+      "nothing about an event but its ledgers changes once it's over or canceled",
       rules.history_is_fixed(before, after, tx.now),
     )
     proved require kept_history
@@ -195,6 +201,24 @@ pub State is saved_state.Stored {
       rules.past_offers_keep_trades(before, after, tx.now),
     )
     proved require kept_past_trades
+
+    kept_ledgers = tx.keeps_rule(
+      "only a fundraiser changes a ledger, and each change is a new revision",
+      rules.ledger_changes_allowed(before, after, tx),
+    )
+    proved require kept_ledgers
+
+    kept_entries = tx.keeps_rule(
+      "no entry is lost, or changed except by voiding",
+      rules.entries_stay(before, after),
+    )
+    proved require kept_entries
+
+    kept_closing = tx.keeps_rule(
+      "a statement isn't closed before its event is over or canceled, and then its entries are fixed",
+      rules.closing_is_respected(before, after, tx.now),
+    )
+    proved require kept_closing
 
     // These don't rest on the rules above, so they'd catch a slip that a rule shared with a route.
     if not tx.skips_proof {
@@ -238,6 +262,12 @@ pub State is saved_state.Stored {
       rules.used_trades_stay(before, after),
     )
     proved require kept_used_trades
+
+    kept_refunds = checks.keeps_rule(
+      "a ledger belongs to its business, and its refunds never exceed its payments",
+      rules.refunds_are_covered(before, after),
+    )
+    proved require kept_refunds
 
     // Its proof needs the rows before the change to keep it too, so that's at the end of `rules`.
     checks.guard_rule(
