@@ -5,8 +5,11 @@ import server/backend { Staff, Tx, User }
 import server/private_rows { Private }
 import ./business { Business, TradeName }
 import ./event { Event }
+import ./ledger { Ledger }
+import ./offer { OfferKey }
 import ./roles { Role }
 import ./state { State }
+import ./statement { Books }
 import ./terms { Terms }
 
 // ## Amounts
@@ -22,6 +25,14 @@ pub fn own_terms(db: State, user: User, event_id: Str) -> Terms? {
 // The server gives out a `Staff` only for a call from a fundraiser.
 pub fn open_as_fundraiser<T: Copy + Owned>(_: Staff, sealed: Private<T>) -> T {
   sealed.read(private_rows.read_as(sealed.owner)) else panic("its owner can always read it")
+}
+
+pub fn books(db: State, staff: Staff, key: OfferKey) -> Books {
+  offered = db.offers.get(key).map(saved => open_as_fundraiser(staff, saved.terms))
+  Books {
+    due: db.due(key, offered),
+    ledger: db.ledgers.get(key).map(sealed => open_as_fundraiser(staff, sealed)) else Ledger {},
+  }
 }
 
 // ## No account is both a business and a fundraiser

@@ -73,10 +73,12 @@ fn set_up_users(name: Str) -> Customer {
     staff: [copy admin, copy clerk],  // They may see every user's data.
     staff_only: [
       "/_calls/people/*",
+      "/_calls/bookkeeping/*",
       "/_calls/businesses/*",
       "/_calls/decisions/*",
       "/_calls/desk/*",
       "/_calls/events/*",
+      "/_calls/money/*",
       "/_calls/report/*",
       "/_calls/trades/* except /_calls/trades/list",
     ],

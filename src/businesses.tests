@@ -32,6 +32,8 @@ fn entry_named(fundraiser: TestClient, name: Str) -> Entry {
   copy (entries.first_where(it => it.business.name == name) else panic("it isn't listed"))
 }
 
+pub fn id_of(fundraiser: TestClient, name: Str) -> Text { entry_named(fundraiser, name).id }
+
 pub fn move_to_trade(fundraiser: TestClient, name: Str, trade: Str) {
   entry = entry_named(fundraiser, name)
   moved = Registration { ..entry.business, trade_id: trade_named(fundraiser, trade).id }

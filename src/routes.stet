@@ -4,10 +4,12 @@ import server/http
 import ./account
 import ./account_mail
 import ./board
+import ./bookkeeping
 import ./businesses
 import ./decisions
 import ./desk
 import ./events
+import ./money
 import ./offer_mail
 import ./offers
 import ./people
@@ -28,10 +30,12 @@ pub fn config() -> http.Config {
 pub fn add(edit router: backend.Router) {
   account.add_routes(edit router)
   board.add_routes(edit router)
+  bookkeeping.add_routes(edit router)
   businesses.add_routes(edit router)
   decisions.add_routes(edit router)
   desk.add_routes(edit router)
   events.add_routes(edit router)
+  money.add_routes(edit router)
   offers.add_routes(edit router)
   people.add_routes(edit router)
   profile.add_routes(edit router)

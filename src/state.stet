@@ -12,6 +12,7 @@ import ./promises
 import ./roles { Role }
 import ./rules
 import ./sponsorship { ContestKey, Opening, Sponsorships }
+import ./terms { Terms }
 
 // A form shows the message that follows each `where`.
 pub type UserName = Text
@@ -65,6 +66,13 @@ pub fn State.status(self, key: OfferKey) -> Status {
   if @sponsorships.get(key) is some(agreed) { return :accepted(agreed.kind) }
   if @offers.get(key)?.declined_as is not none { return :declined }
   if @opening(key.0, @trade_of(key)) is :taken { :shut_out } else { :waiting }
+}
+
+// `offered` is that offer's terms, which the caller has opened.
+pub fn State.due(self, key: OfferKey, offered: Terms?) -> Int {
+  agreed = @sponsorships.get(key) else return 0
+  if @events.get(key.0)?.is_canceled == true { return 0 }
+  offered?.amount(agreed.kind) else panic("`State.invariants` says that a sponsor has that amount")
 }
 
 pub fn State.sponsors_upcoming_event(self, business_id: Str, now: Moment) -> Bool {

@@ -1,0 +1,81 @@
+// How fundraisers keep the ledgers. Each change brings the version of the statement that they saw,
+// and is refused if that has changed since.
+import calls { Seen }
+import time
+import server/backend { ServerZone, Staff, Tx }
+import server/private_rows { Private }
+import ./access
+import ./ledger { Direction, Entry, Ledger, Memo, Remark, Transfer }
+import ./offer { OfferKey }
+import ./state { State }
+import ./statement { Books, Version }
+import ./terms { Amount }
+
+// What a form says about a payment or a refund.
+pub data Slip { amount: Amount, date: time.Date, note: Memo = "" }
+
+// A payment above what's owed is refused with the code "overpayment", unless it `is_confirmed`.
+export mutation record_payment(
+  staff: Staff,
+  zone: ServerZone,
+  edit db: State,
+  edit tx: Tx,
+  seen: Seen<Version>,
+  slip: Slip,
+  is_confirmed: Bool,
+) {
+  (key, books) = unchanged(db, staff, seen)
+  if not db.offers.has(key) and books.ledger.entries.is_empty() {
+    fail calls.invalid("That business has no offer for this event, and no earlier entry.")
+  }
+
+  entry = entry_for(slip, :payment, zone, tx)
+  if slip.amount > books.balance().owed() and not is_confirmed {
+    fail calls.invalid("That's more than this business owes.").with_code("overpayment")
+  }
+
+  save(edit db, key, Ledger { ..books.ledger, entries: books.ledger.entries + [entry] })
+}
+
+export mutation record_refund(
+  staff: Staff,
+  zone: ServerZone,
+  edit db: State,
+  edit tx: Tx,
+  seen: Seen<Version>,
+  slip: Slip,
+) {
+  (key, books) = unchanged(db, staff, seen)
+  entry = entry_for(slip, :refund, zone, tx)
+  if slip.amount > books.balance().refundable() {
+    fail calls.invalid("A refund can't be more than what's to refund.", field: "amount")
+  }
+
+  save(edit db, key, Ledger { ..books.ledger, entries: books.ledger.entries + [entry] })
+}
+
+fn entry_for(slip: Slip, direction: Direction, zone: ServerZone, tx: Tx) -> Entry {
+  if slip.date > zone.to_local(tx.now).date {
+    fail calls.invalid("The date can't be later than today.", field: "date")
+  }
+
+  Entry {
+    transfer: Transfer { direction, amount: slip.amount, date: slip.date },
+    remark: Private("fundraisers", Remark { note: slip.note, recorded_by: tx.user_id }),
+  }
+}
+
+// Returns the books as they're saved, if that's just as the fundraiser saw them.
+fn unchanged(db: State, staff: Staff, seen: Seen<Version>) -> (OfferKey, Books) {
+  key: OfferKey = (seen.value.event_id, seen.value.business_id)
+  books = access.books(db, staff, key)
+  seen.check_unchanged(
+    books.version(key.0, key.1),
+    message: "This statement has just changed. Look it over before you try again.",
+  )
+  (key, books)
+}
+
+fn save(edit db: State, key: OfferKey, changed: Ledger) {
+  db.ledgers.put(key, Private(key.1, Ledger { ..changed, revision: changed.revision + 1 }))
+}

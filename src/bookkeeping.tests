@@ -1,0 +1,180 @@
+import calls { ExportCall }
+import tasks
+import server/scenarios { TestClient, wait }
+import ./account { signed_in }
+import ./businesses { move_to_trade, registered }
+import ./decisions { accepting, release_sponsor }
+import ./desk { bidder }
+import ./events { details_for, post_event }
+import ./main { play, play_in_zone }
+import ./money { balance_of, fair_with_rye_as, listed_at, sheet_of, totals_of }
+import ./offers
+import ./people { invited }
+import ./terms { Terms }
+
+// A scene starts on 2027-03-01.
+pub fn slip_for(amount: Amount, date: Str = "2027-03-01", note: Memo = "") -> Slip {
+  Slip { amount, date: time.Date.parse(date) else panic("that's a date"), note }
+}
+
+pub fn seen_by(fundraiser: TestClient, event_id: Str, name: Str) -> Seen<Version> {
+  Seen.of(sheet_of(fundraiser, event_id, name).version)
+}
+
+pub fn pay(
+  fundraiser: TestClient,
+  event_id: Str,
+  name: Str,
+  amount: Amount,
+  is_confirmed: Bool = false,
+) {
+  seen = seen_by(fundraiser, event_id, name)
+  fundraiser.send(Server.bookkeeping.record_payment(seen, slip_for(amount), is_confirmed))
+}
+
+pub fn refund(fundraiser: TestClient, event_id: Str, name: Str, amount: Amount) {
+  seen = seen_by(fundraiser, event_id, name)
+  fundraiser.send(Server.bookkeeping.record_refund(seen, slip_for(amount)))
+}
+
+test "payments settle what's owed, and count toward a new amount after a release" with scenarios {
+  play(() => {
+    (admin, (fair, _)) = (signed_in("admin"), fair_with_rye_as(:exclusive))
+    expect balance_of(admin, fair, "Rye") == :owes(700) and listed_at(admin, fair) == ["Rye"]
+    pay(admin, fair, "Rye", 200)
+    expect balance_of(admin, fair, "Rye") == :owes(500)
+    pay(admin, fair, "Rye", 500)
+    expect balance_of(admin, fair, "Rye") == :settled and totals_of(admin, fair) == (700, 0, 0)
+    expect admin.send(Server.desk.totals([fair]))[0].raised == 700
+    expect refund(admin, fair, "Rye", 1) fails e and e.message.contains("what's to refund")
+
+    release_sponsor(admin, fair, "Rye")
+    for name in ["Rye", "Bun"] { admin.send(accepting(admin, fair, name, :ordinary)) }
+    expect balance_of(admin, fair, "Rye") == :to_refund(400)
+    expect balance_of(admin, fair, "Bun") == :owes(250)
+      and totals_of(admin, fair) == (700, 250, 400)
+    expect admin.send(Server.desk.totals([fair]))[0].raised == 550
+    expect refund(admin, fair, "Rye", 401) fails e and e.message.contains("what's to refund")
+    refund(admin, fair, "Rye", 400)
+    expect balance_of(admin, fair, "Rye") == :settled and totals_of(admin, fair) == (300, 250, 0)
+  })
+}
+
+test "a payment is refused from a business, for a stranger to the event, or outside the limits"
+    with scenarios {
+  play(() => {
+    (admin, (fair, rye)) = (signed_in("admin"), fair_with_rye_as(:exclusive))
+    _ = bidder(post_event("Gala"), "Tart", "Baking", ordinary: 5)
+    expect pay(admin, fair, "Tart", 5, is_confirmed: true) fails e
+      and e.message.contains("no offer")
+
+    seen = seen_by(admin, fair, "Rye")
+    tomorrows = Server.bookkeeping.record_payment(seen, slip_for(5, "2027-03-02"), true)
+    expect admin.send(tomorrows) fails e and e.field == "date"
+    call = Server.bookkeeping.record_payment(seen, slip_for(12_345, note: "memo"), true)
+    expect rye.send(call) fails e and e.kind is :forbidden
+    expect rye.send(Server.bookkeeping.record_refund(seen, slip_for(5))) fails e
+      and e.kind is :forbidden
+
+    body = admin.new_call(call).body
+    for (amount, note_size, status) in [
+      ("0", 0, 400), ("100000001", 0, 400), ("1", 201, 400), ("100000000", 200, 200),
+    ] {
+      sent = body.replace(":12345", ":{amount}").replace("memo", "é".repeat(note_size))
+      expect admin.post("/_calls/bookkeeping/record_payment", sent).status() == status
+    }
+
+    expect sheet_of(admin, fair, "Rye").lines.map(it => it.transfer.amount) == [100_000_000]
+  })
+}
+
+test "an entry's today is the charity's, and not UTC's" with scenarios {
+  // The scene begins at 11 at night on February 28 in Hawaii.
+  play_in_zone("HST10", () => {
+    (admin, (fair, _)) = (signed_in("admin"), fair_with_rye_as(:ordinary))
+    expect "{sheet_of(admin, fair, "Rye").today}" == "2027-02-28"
+    expect pay(admin, fair, "Rye", 300) fails e and e.field == "date"
+    wait(1h)
+    pay(admin, fair, "Rye", 300)
+  })
+}
+
+test "what we hold stays with its event, through a withdrawal and a corrected trade"
+    with scenarios {
+  play(() => {
+    (admin, rye, quiz) = (signed_in("admin"), registered("Rye", "Baking"), post_event("Quiz"))
+    fair = admin.send(Server.events.post(details_for("Fair", "2027-04-01")))
+    rye.send(Server.offers.make(quiz, Terms { ordinary: 80 }))
+    rye.send(Server.offers.make(fair, Terms { ordinary: 300 }))
+    for id in [quiz, fair] { admin.send(accepting(admin, id, "Rye", :ordinary)) }
+    wait(72h)
+
+    pay(admin, fair, "Rye", 300)
+    release_sponsor(admin, fair, "Rye")
+    rye.send(Server.offers.withdraw(fair, Seen.of(Terms { ordinary: 300 })))
+    move_to_trade(admin, "Rye", "Law")
+    expect listed_at(admin, fair) == ["Rye"] and balance_of(admin, fair, "Rye") == :to_refund(300)
+    expect balance_of(admin, quiz, "Rye") == :owes(80)
+    refund(admin, fair, "Rye", 100)
+    expect balance_of(admin, fair, "Rye") == :to_refund(200)
+
+    rye.send(Server.offers.make(fair, Terms { ordinary: 250 }))
+    admin.send(accepting(admin, fair, "Rye", :ordinary))
+    expect balance_of(admin, fair, "Rye") == :owes(50)
+      and balance_of(admin, quiz, "Rye") == :owes(80)
+  })
+}
+
+// Has each fundraiser send the same call at once, and expects just one to be saved.
+fn race(staff: [TestClient], call: ExportCall<()>) {
+  replies = simulate(only: [], () => tasks.map_index(2, i => staff[i].post_call(call)))
+  expect replies.count(reply => reply.status() == 200) == 1
+  expect replies.count(reply => reply.contains("This statement has just changed")) == 1
+}
+
+test "of two fundraisers who record the same payment or refund at once, only one succeeds"
+    with scenarios {
+  set_time_limit(5m)
+  play(() => {
+    (fair, _) = fair_with_rye_as(:ordinary)
+    (admin, fay) = (signed_in("admin"), invited("fay", :fundraiser).0)
+    race(
+      [admin, fay],
+      Server.bookkeeping.record_payment(seen_by(fay, fair, "Rye"), slip_for(300), true),
+    )
+    expect totals_of(admin, fair) == (300, 0, 0)
+
+    release_sponsor(admin, fair, "Rye")
+    stale = Server.bookkeeping.record_refund(seen_by(fay, fair, "Rye"), slip_for(300))
+    admin.send(accepting(admin, fair, "Rye", :ordinary))
+    expect fay.send(stale) fails e and e.code == "changed_elsewhere"
+
+    release_sponsor(admin, fair, "Rye")
+    race([admin, fay], Server.bookkeeping.record_refund(seen_by(fay, fair, "Rye"), slip_for(300)))
+    expect balance_of(admin, fair, "Rye") == :settled
+      and sheet_of(admin, fair, "Rye").lines.size == 2
+  })
+}
+
+test "a payment is saved once, even if the server crashes or its reply is lost" with scenarios {
+  set_time_limit(5m)
+  play(() => {
+    (admin, (fair, _)) = (signed_in("admin"), fair_with_rye_as(:ordinary))
+    call = Server.bookkeeping.record_payment(seen_by(admin, fair, "Rye"), slip_for(100), false)
+    same_press = admin.with_header("idempotency-key", "k1")
+    _ = simulate(() => same_press.post_call(call))
+    same_press.send(call)
+    expect totals_of(admin, fair) == (100, 200, 0)
+  })
+}
+
+test "money doesn't hold up a decision, or change the recommendation" with scenarios {
+  play(() => {
+    (admin, (fair, _)) = (signed_in("admin"), fair_with_rye_as(:ordinary))
+    (contests, call) =
+      (admin.send(Server.desk.contests(fair)), accepting(admin, fair, "Bun", :ordinary))
+    for name in ["Rye", "Bun"] { pay(admin, fair, name, 5_000, is_confirmed: true) }
+    expect admin.send(Server.desk.contests(fair)) == contests
+    admin.send(call)
+  })
+}
