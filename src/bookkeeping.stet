@@ -25,6 +25,7 @@ export mutation record_payment(
   is_confirmed: Bool,
 ) {
   (key, books) = unchanged(db, staff, seen)
+  check_open(books)
   if not db.offers.has(key) and books.ledger.entries.is_empty() {
     fail calls.invalid("That business has no offer for this event, and no earlier entry.")
   }
@@ -46,12 +47,54 @@ export mutation record_refund(
   slip: Slip,
 ) {
   (key, books) = unchanged(db, staff, seen)
+  check_open(books)
   entry = entry_for(slip, :refund, zone, tx)
   if slip.amount > books.balance().refundable() {
     fail calls.invalid("A refund can't be more than what's to refund.", field: "amount")
   }
 
   save(edit db, key, Ledger { ..books.ledger, entries: books.ledger.entries + [entry] })
+}
+
+// `place` is the entry's place in its statement, from 0.
+export mutation void(staff: Staff, edit db: State, seen: Seen<Version>, place: Int) {
+  (key, books) = unchanged(db, staff, seen)
+  check_open(books)
+  entry = books.ledger.entries.get(place) else fail calls.not_found("There's no such entry.")
+  if entry.transfer.is_void { fail calls.invalid("That entry is already void.") }
+  var changed = books.ledger
+  changed.entries[place] = entry.voided()
+  if changed.held() < 0 {
+    fail calls.invalid("That payment can't be voided, since refunds would then exceed payments.")
+  }
+
+  save(edit db, key, changed)
+}
+
+export mutation close(staff: Staff, edit db: State, edit tx: Tx, seen: Seen<Version>) {
+  (key, books) = unchanged(db, staff, seen)
+  check_open(books)
+  if db.is_upcoming(key.0, tx.now) {
+    fail calls.invalid("A statement can't be closed until its event is over or canceled.")
+  }
+
+  if books.balance() is :settled {
+    fail calls.invalid("This statement is settled, so there's nothing to close.")
+  }
+
+  save(edit db, key, Ledger { ..books.ledger, is_closed: true })
+}
+
+export mutation reopen(staff: Staff, edit db: State, seen: Seen<Version>) {
+  (key, books) = unchanged(db, staff, seen)
+  if not books.ledger.is_closed { fail calls.invalid("This statement isn't closed.") }
+  save(edit db, key, Ledger { ..books.ledger, is_closed: false })
+}
+
+fn check_open(books: Books) {
+  if books.ledger.is_closed {
+    fail calls.invalid("This statement is closed. Reopen it first.")
+  }
 }
 
 fn entry_for(slip: Slip, direction: Direction, zone: ServerZone, tx: Tx) -> Entry {

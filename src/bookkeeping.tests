@@ -1,15 +1,16 @@
 import calls { ExportCall }
 import tasks
-import server/scenarios { TestClient, wait }
+import server/scenarios { TestClient, kill, start, wait }
 import ./account { signed_in }
 import ./businesses { move_to_trade, registered }
 import ./decisions { accepting, release_sponsor }
 import ./desk { bidder }
-import ./events { details_for, post_event }
+import ./events { cancel_event, details_for, post_event }
 import ./main { play, play_in_zone }
 import ./money { balance_of, fair_with_rye_as, listed_at, sheet_of, totals_of }
 import ./offers
 import ./people { invited }
+import ./statement { Statement }
 import ./terms { Terms }
 
 // A scene starts on 2027-03-01.
@@ -35,6 +36,18 @@ pub fn pay(
 pub fn refund(fundraiser: TestClient, event_id: Str, name: Str, amount: Amount) {
   seen = seen_by(fundraiser, event_id, name)
   fundraiser.send(Server.bookkeeping.record_refund(seen, slip_for(amount)))
+}
+
+pub fn void_entry(fundraiser: TestClient, event_id: Str, name: Str, place: Int) {
+  fundraiser.send(Server.bookkeeping.void(seen_by(fundraiser, event_id, name), place))
+}
+
+pub fn close_statement(fundraiser: TestClient, event_id: Str, name: Str) {
+  fundraiser.send(Server.bookkeeping.close(seen_by(fundraiser, event_id, name)))
+}
+
+pub fn reopen_statement(fundraiser: TestClient, event_id: Str, name: Str) {
+  fundraiser.send(Server.bookkeeping.reopen(seen_by(fundraiser, event_id, name)))
 }
 
 test "payments settle what's owed, and count toward a new amount after a release" with scenarios {
@@ -176,5 +189,114 @@ test "money doesn't hold up a decision, or change the recommendation" with scena
     for name in ["Rye", "Bun"] { pay(admin, fair, name, 5_000, is_confirmed: true) }
     expect admin.send(Server.desk.contests(fair)) == contests
     admin.send(call)
+  })
+}
+
+// ## Voiding
+
+test "a void entry is still listed but doesn't count, and can't leave a refund uncovered"
+    with scenarios {
+  play(() => {
+    (admin, (fair, _)) = (signed_in("admin"), fair_with_rye_as(:ordinary))
+    pay(admin, fair, "Rye", 200)
+    expect pay(admin, fair, "Rye", 250) fails e and e.code == "overpayment"
+    pay(admin, fair, "Rye", 250, is_confirmed: true)
+    expect balance_of(admin, fair, "Rye") == :to_refund(150)
+    refund(admin, fair, "Rye", 150)
+    expect balance_of(admin, fair, "Rye") == :settled
+
+    void_entry(admin, fair, "Rye", 0)
+    expect balance_of(admin, fair, "Rye") == :owes(200)
+    expect void_entry(admin, fair, "Rye", 1) fails e and e.message.contains("exceed payments")
+    expect void_entry(admin, fair, "Rye", 0) fails e and e.message.contains("already void")
+    for place in [-1, 3] {
+      expect void_entry(admin, fair, "Rye", place) fails e and e.kind is :not_found
+    }
+
+    expect sheet_of(admin, fair, "Rye").lines
+        .map(it => (Int(it.transfer.amount), it.transfer.is_void))
+      == [(200, true), (250, false), (150, false)]
+    expect totals_of(admin, fair) == (100, 200, 0)
+  })
+}
+
+test "a payment isn't both voided and refunded, by two fundraisers at once" with scenarios {
+  set_time_limit(5m)
+  play(() => {
+    (fair, _) = fair_with_rye_as(:ordinary)
+    staff = [signed_in("admin"), invited("fay", :fundraiser).0]
+    pay(staff[0], fair, "Bun", 250, is_confirmed: true)
+    seen = seen_by(staff[0], fair, "Bun")
+    sent = [Server.bookkeeping.void(seen, 0), Server.bookkeeping.record_refund(seen, slip_for(250))]
+    replies = simulate(only: [], () => tasks.map_index(2, i => staff[i].post_call(sent[i])))
+    expect replies.count(reply => reply.status() == 200) == 1
+    expect sheet_of(staff[0], fair, "Bun").summary.statement.held == 0
+  })
+}
+
+// ## Closing
+
+test "after a cancellation, what we hold is refunded or kept as a gift" with scenarios {
+  play(() => {
+    (admin, (fair, _)) = (signed_in("admin"), fair_with_rye_as(:ordinary))
+    _ = bidder(fair, "Crumb", "Baking", ordinary: 200)
+    for name in ["Bun", "Crumb"] { admin.send(accepting(admin, fair, name, :ordinary)) }
+    pay(admin, fair, "Rye", 300)
+    pay(admin, fair, "Bun", 100)
+    expect close_statement(admin, fair, "Bun") fails e
+      and e.message.contains("until its event is over")
+
+    cancel_event(admin, fair)
+    expect ["Rye", "Bun", "Crumb"].map(name => balance_of(admin, fair, name))
+      == [:to_refund(300), :to_refund(100), :settled]
+    for name in ["Bun", "Rye"] { refund(admin, fair, name, 100) }
+    expect close_statement(admin, fair, "Bun") fails e and e.message.contains("is settled")
+    close_statement(admin, fair, "Rye")
+    expect balance_of(admin, fair, "Rye") == :kept_as_gift(200)
+      and totals_of(admin, fair) == (200, 0, 0)
+    expect refund(admin, fair, "Rye", 1) fails e and e.message.contains("is closed")
+  })
+}
+
+test "an overdue amount is written off, and nothing changes until it's reopened" with scenarios {
+  play(() => {
+    (admin, (fair, _)) = (signed_in("admin"), fair_with_rye_as(:exclusive))
+    pay(admin, fair, "Rye", 200)
+    wait(62h)  // It's now 11 at night on the day of the fair.
+    expect not sheet_of(admin, fair, "Rye").summary.statement.is_overdue
+    wait(1h)
+    expect sheet_of(admin, fair, "Rye").summary.statement
+      == Statement { due: 700, held: 200, balance: :owes(500), is_overdue: true }
+
+    pay(admin, fair, "Rye", 100)
+    close_statement(admin, fair, "Rye")
+    expect sheet_of(admin, fair, "Rye").summary.statement
+      == Statement { due: 700, held: 300, balance: :written_off(400), is_overdue: false }
+    expect totals_of(admin, fair) == (300, 0, 0)
+    for _ in 0..2 {
+      expect pay(admin, fair, "Rye", 400, is_confirmed: true) fails e
+        and e.message.contains("is closed")
+      expect void_entry(admin, fair, "Rye", 0) fails e and e.message.contains("is closed")
+      kill()
+      start([])
+    }
+
+    reopen_statement(admin, fair, "Rye")
+    pay(admin, fair, "Rye", 400)
+    expect balance_of(admin, fair, "Rye") == :settled
+  })
+}
+
+test "a late Close doesn't undo a Reopen, nor a late Reopen a Close" with scenarios {
+  play(() => {
+    (admin, (fair, _)) = (signed_in("admin"), fair_with_rye_as(:ordinary))
+    wait(72h)
+    closing = Server.bookkeeping.close(seen_by(admin, fair, "Rye"))
+    admin.send(closing)
+    reopening = Server.bookkeeping.reopen(seen_by(admin, fair, "Rye"))
+    admin.send(reopening)
+    expect admin.send(closing) fails e and e.code == "changed_elsewhere"
+    close_statement(admin, fair, "Rye")
+    expect admin.send(reopening) fails e and e.code == "changed_elsewhere"
   })
 }
