@@ -127,6 +127,12 @@ fieldset[name=code] { display: contents }
 .option > small, .option dt { color: var(--kind-text) }
 .own-amounts dd { margin: 0; font: 700 2rem/1.1 var(--font-heading) }
 
+/* ## Statements */
+
+.balance { --gap: .35rem }
+.transfer { margin: 0 }
+.entries small { display: block }
+
 /* ## The report */
 
 .verdict { color: var(--foreground); font-size: 1.15rem }

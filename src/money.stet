@@ -59,7 +59,7 @@ export query at_event(staff: Staff, now: Now, db: State, event_id: Text) -> Even
 pub data Line { transfer: Transfer, note: Text, recorded_by: Text }
 
 // `today` is the latest date that an entry can have.
-pub data Sheet { summary: Summary, lines: List<Line>, today: time.Date, version: Version }
+pub data Sheet { summary: Summary, lines: List<Line>, is_closed: Bool, is_upcoming: Bool, today: time.Date, version: Version }
 
 export query sheet(
   staff: Staff,
@@ -82,6 +82,8 @@ export query sheet(
   Sheet {
     summary: Summary(db, (event_id, business_id), books, now),
     lines,
+    is_closed: books.ledger.is_closed,
+    is_upcoming: db.is_upcoming(event_id, now),
     today: zone.to_local(now).date,
     version: books.version(event_id, business_id),
   }

@@ -20,8 +20,13 @@ pub fn Books.balance(self) -> Balance {
   }
 }
 
-pub fn Balance.owed(self) -> Int { if self is :owes(amount) { amount } else { 0 } }
-pub fn Balance.refundable(self) -> Int { if self is :to_refund(amount) { amount } else { 0 } }
+pub fn Balance.owed(self) -> Int {
+  if self is :owes(amount) { amount } else { 0 }
+}
+
+pub fn Balance.refundable(self) -> Int {
+  if self is :to_refund(amount) { amount } else { 0 }
+}
 
 // Its business is shown this too.
 pub data Statement { due: Int, held: Int, balance: Balance, is_overdue: Bool }

@@ -12,6 +12,7 @@ import ./my_offers_screen
 import ./people_screen
 import ./report_screen
 import ./reset_screens
+import ./statement_screen
 import ./trades_screen
 import ./welcome { Welcome }
 

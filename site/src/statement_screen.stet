@@ -1,0 +1,139 @@
+// One business's statement for one event, where fundraisers keep it.
+import calls
+import locale
+import widgets/dialog
+import ../../src/bookkeeping { Slip }
+import ../../src/ledger { Direction }
+import ../../src/money { Line, Sheet }
+import ./layout { Field, Shell }
+import ./statement_parts { BalanceBadge, Figures, TransferLabel, transfer_text }
+import ./words { dollars }
+
+view StatementScreen(id: Text, business_id: Text) at "/events/{id}/statements/{business_id}" in Shell {
+  live sheet = await Server.money.sheet(id, business_id)
+  live summary = @sheet.summary
+  live balance = @summary.statement.balance
+  live decision = calls.deciding_on(@sheet.version)
+  var recording: Direction? = none
+
+  fn record(direction: Direction, slip: Slip) {
+    // Both tries bring the same version, so what's confirmed is what's saved.
+    (seen, owed) = (copy @decision.seen, if @balance is :owes(amount) { amount } else { 0 })
+    if direction is :refund {
+      await Server.bookkeeping.record_refund(seen, slip)
+    } else {
+      await Server.bookkeeping.record_payment(seen, slip, false) catch e {
+        if e.code != "overpayment" { fail e }
+        is_sure = await dialog.confirm(
+          "Record {dollars(slip.amount)} from {@summary.name}?",
+          detail: "That's {dollars(slip.amount - owed)} more than it owes.",
+          accept: "Yes, record it",
+        )
+        if not is_sure { return }
+        await Server.bookkeeping.record_payment(seen, slip, true)
+      }
+    }
+
+    @recording = none
+  }
+
+  fn void(place: Int, line: Line) {
+    is_sure = await dialog.confirm(
+      "Void this entry?",
+      detail: "{transfer_text(line.transfer)}. It stays listed, and no longer counts. This can't be undone.",
+      accept: "Yes, void it",
+      is_destructive: true,
+    )
+    if is_sure { await Server.bookkeeping.void(@decision.seen, place) }
+  }
+
+  fn close(outcome: Text) {
+    detail = "{outcome} Nothing can be recorded or voided until it's reopened."
+    if await dialog.confirm("Close this statement?", detail: detail, accept: "Yes, close it") {
+      await Server.bookkeeping.close(@decision.seen)
+    }
+  }
+
+  <title>"{@summary.name}'s statement"</title>
+  <header>
+    <hgroup>
+      <h1>"{@summary.name}'s statement"</h1>
+      <p><a href="/events/{id}">{@summary.title}</a>" · {locale.date(@summary.date)}"</p>
+    </hgroup>
+    <BalanceBadge statement={@summary.statement}/>
+  </header>
+  <Figures statement={@summary.statement}/>
+  <div class="row">
+    if @sheet.is_closed {
+      <p class="muted">"This statement is closed."</p>
+      <button on.click={await Server.bookkeeping.reopen(@decision.seen)}>"Reopen"</button>
+    } else {
+      <button class="primary" on.click={@recording = :payment}>"Record a payment"</button>
+      if @balance is :to_refund(_) {
+        <button on.click={@recording = :refund}>"Record a refund"</button>
+      }
+      if not @sheet.is_upcoming and outcome_of_closing(@sheet) is some(outcome) {
+        <button class="ghost" on.click={await close(outcome)}>"Close statement"</button>
+      }
+    }
+  </div>
+  <section>
+    <h2>"Entries"</h2>
+    if @sheet.lines.is_empty() { <p class="empty">"Nothing has been recorded."</p> }
+    <ul class="list entries">
+      for place, line in @sheet.lines key place {
+        <li>
+          <div>
+            <TransferLabel transfer={line.transfer}/>
+            if not line.note.is_blank() { <small>"“{line.note}”"</small> }
+            <small>"Recorded by {line.recorded_by}"</small>
+          </div>
+          if not line.transfer.is_void and not @sheet.is_closed {
+            <button
+              class="ghost small"
+              aria-label="Void entry {place + 1}: {transfer_text(line.transfer)}"
+              on.click={await void(place, line)}
+            >
+              "Void"
+            </button>
+          }
+        </li>
+      }
+    </ul>
+  </section>
+  if @recording is some(direction) {
+    <EntryDialog
+      sheet={@sheet}
+      direction={direction}
+      on.record={await record(direction, value)}
+      on.close={@recording = none}
+    />
+  }
+}
+
+fn outcome_of_closing(sheet: Sheet) -> Text? {
+  match sheet.summary.statement.balance {
+    :owes(amount) => "{dollars(amount)} will be written off."
+    :to_refund(amount) => "{dollars(amount)} will be kept as a gift."
+    else => none
+  }
+}
+
+// This covers the screen, so it repeats the balance, which someone else may change.
+view EntryDialog(sheet: Sheet, direction: Direction, on.record: Slip, on.close) {
+  <dialog.Dialog aria-label="New {direction.name}" on.close={on.close()}>
+    <form key={direction} on.submit={await on.record(form)}>
+      <h2>"{if direction is :payment { "Payment from" } else { "Refund to" }} {sheet.summary.name}"</h2>
+      <BalanceBadge statement={sheet.summary.statement}/>
+      <div class="pair">
+        <Field label="Amount" name="amount" inputmode="numeric" placeholder="$" required/>
+        <Field label="Date" name="date" type="date" value="{sheet.today}" required/>
+      </div>
+      <Field label="A note for fundraisers (optional)" name="note"/>
+      <footer>
+        <button class="primary">"Save {direction.name}"</button>
+        <button type="button" class="ghost" on.click={on.close()}>"Cancel"</button>
+      </footer>
+    </form>
+  </dialog.Dialog>
+}

@@ -1,0 +1,148 @@
+// Keeps a statement through the page.
+import test_tabs { BrowserTab, css }
+import server/scenarios { TestClient, becomes_true, wait }
+import ./account { signed_in }
+import ./bookkeeping { pay }
+import ./businesses { id_of }
+import ./decisions { accepting, release_sponsor }
+import ./events { cancel_event }
+import ./main { play }
+import ./money { fair_with_rye_as }
+import ./people { invited }
+
+fn open_statement(fundraiser: TestClient, event_id: Str, name: Str) -> BrowserTab {
+  fundraiser.open_tab("/events/{event_id}/statements/{id_of(fundraiser, name)}")
+}
+
+fn badges(tab: BrowserTab) -> List<Text> { tab.texts(css("main > header .badge")) }
+
+fn fill_in(tab: BrowserTab, direction: Str, amount: Str) {
+  tab.click("Record a {direction}")
+  tab.type("Amount", amount)
+}
+
+fn record(tab: BrowserTab, direction: Str, amount: Str) {
+  fill_in(tab, direction, amount)
+  tab.click("Save {direction}")
+}
+
+test "a fundraiser records payments and a refund, and voids one" with scenarios, test_tabs {
+  set_time_limit(2m)
+  play(() => {
+    (fair, _) = fair_with_rye_as(:ordinary)
+    tab = open_statement(invited("fay", :fundraiser).0, fair, "Rye")
+    expect badges(tab) == ["Owes $300"] and tab.is_visible("Nothing has been recorded.")
+    expect not tab.is_visible("Record a refund") and not tab.is_visible("Close statement")
+    record(tab, "payment", "0")
+    expect tab.is_visible("Enter whole dollars, from 1 to 100,000,000.")
+    tab.type("Amount", "200")
+    tab.type("Date", "2027-03-02")
+    tab.type("A note for fundraisers (optional)", "check 1042")
+    tab.click("Save payment")
+    expect tab.is_visible("The date can't be later than today.")
+    tab.type("Date", "2027-02-26")
+    tab.click("Save payment")
+
+    record(tab, "payment", "250")
+    expect tab.is_visible("That's $150 more than it owes.")
+    tab.press("escape")
+    expect badges(tab) == ["Owes $100"] and tab.value("Amount") == "250"
+    tab.click("Save payment")
+    tab.click("Yes, record it")
+    expect badges(tab) == ["To refund $150"]
+    record(tab, "refund", "151")
+    expect tab.is_visible("A refund can't be more than what's to refund.")
+    tab.type("Amount", "150")
+    tab.click("Save refund")
+    expect badges(tab) == ["Settled"]
+
+    for entry in ["1: Payment of $200", "2: Payment of $250"] {
+      tab.click("Void entry {entry}")
+      tab.click("Yes, void it")
+    }
+
+    expect tab.screen().contains("refunds would then exceed payments")
+    expect badges(tab) == ["Owes $200"] and tab.texts(css(".figures dt + dd")) == ["$300", "$100"]
+    expect tab.texts(css(".transfer s")) == ["Payment of $200 · Feb 26, 2027"]
+    expect tab.texts(css(".transfer b"))
+      == ["Payment of $250 · Mar 1, 2027", "Refund of $150 · Mar 1, 2027"]
+    expect tab.texts(css(".entries small"))
+      == ["“check 1042”", "Recorded by fay", "Recorded by fay", "Recorded by fay"]
+  })
+}
+
+test "a fundraiser closes a statement, and reopens it" with scenarios, test_tabs {
+  set_time_limit(2m)
+  is_canceled = each(true, false)
+  play(() => {
+    (admin, (fair, _)) = (signed_in("admin"), fair_with_rye_as(:exclusive))
+    pay(admin, fair, "Rye", 200)
+    if is_canceled { cancel_event(admin, fair) } else { wait(72h) }
+    tab = open_statement(admin, fair, "Rye")
+    unsettled: List<Text> = if is_canceled { ["To refund $200"] } else { ["Owes $500", "Overdue"] }
+    expect badges(tab) == unsettled
+    tab.click("Close statement")
+    warning = if is_canceled { "$200 will be kept as a gift." } else { "$500 will be written off." }
+    expect tab.screen().contains(warning)
+    tab.click("Yes, close it")
+    expect badges(tab) == [if is_canceled { "Kept as a gift $200" } else { "Written off $500" }]
+    expect tab.texts(css("main button")) == ["Reopen"]
+    tab.click("Reopen")
+    expect badges(tab) == unsettled
+  })
+}
+
+test "a payment isn't recorded twice, by a lost reply or by a second fundraiser"
+    with scenarios, test_tabs {
+  set_time_limit(2m)
+  is_up_to_date = each(true, false)
+  play(() => {
+    (fair, _) = fair_with_rye_as(:ordinary)
+    first = open_statement(signed_in("admin"), fair, "Rye")
+    second = open_statement(invited("fay", :fundraiser).0, fair, "Rye")
+    fill_in(second, "payment", "300")
+    if not is_up_to_date {
+      second.set_network(:late_request(20s))
+      second.click("Save payment")
+    }
+
+    first.set_network(:lost_reply(1))
+    record(first, "payment", "300")
+    wait(1m)
+    if is_up_to_date { second.click("Save payment") }
+    expect second.has_text(css("form"), "changed") and not second.is_visible("Yes, record it")
+    expect badges(first) == ["Settled"] and first.count(css(".entries li")) == 1
+    expect first.count(css("form")) == 0
+  })
+}
+
+test "a refund is refused if its business is accepted again while the form is open"
+    with scenarios, test_tabs {
+  set_time_limit(2m)
+  play(() => {
+    (admin, (fair, _)) = (signed_in("admin"), fair_with_rye_as(:ordinary))
+    pay(admin, fair, "Rye", 300)
+    release_sponsor(admin, fair, "Rye")
+    tab = open_statement(invited("fay", :fundraiser).0, fair, "Rye")
+    fill_in(tab, "refund", "300")
+    admin.send(accepting(admin, fair, "Rye", :ordinary))
+    expect becomes_true(5s, () => badges(tab) == ["Settled"])
+    wait(1s)
+    tab.click("Save refund")
+    expect tab.has_text(css("form"), "changed") and tab.count(css(".entries li")) == 1
+  })
+}
+
+test "a confirmed payment is refused if the statement changed during the question"
+    with scenarios, test_tabs {
+  set_time_limit(2m)
+  play(() => {
+    (admin, (fair, _)) = (signed_in("admin"), fair_with_rye_as(:ordinary))
+    tab = open_statement(invited("fay", :fundraiser).0, fair, "Rye")
+    record(tab, "payment", "350")
+    pay(admin, fair, "Rye", 350, is_confirmed: true)
+    wait(5s)
+    tab.click("Yes, record it")
+    expect tab.has_text(css("form"), "changed") and tab.count(css(".entries li")) == 1
+  })
+}
