@@ -254,7 +254,7 @@ test "an event's totals count what was accepted, and what still can be" with sce
 
     // Bun's $200 and Safe's $40 can still be added.
     tab.click("Fair")
-    expect tab.texts(css(".stats dt + dd")) == ["$800", "2", "2", "$1,040"]
+    expect tab.texts(css(".stats dt + dd")) == ["$800", "2", "2", "$1,040", "$0", "$800", "$0"]
   })
 }
 

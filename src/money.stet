@@ -59,7 +59,14 @@ export query at_event(staff: Staff, now: Now, db: State, event_id: Text) -> Even
 pub data Line { transfer: Transfer, note: Text, recorded_by: Text }
 
 // `today` is the latest date that an entry can have.
-pub data Sheet { summary: Summary, lines: List<Line>, is_closed: Bool, is_upcoming: Bool, today: time.Date, version: Version }
+pub data Sheet {
+  summary: Summary,
+  lines: List<Line>,
+  is_closed: Bool,
+  is_upcoming: Bool,
+  today: time.Date,
+  version: Version,
+}
 
 export query sheet(
   staff: Staff,

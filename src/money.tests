@@ -1,5 +1,7 @@
-import server/scenarios { TestClient }
+import test_tabs { BrowserTab, css }
+import server/scenarios { TestClient, wait }
 import ./account { signed_in }
+import ./bookkeeping { pay }
 import ./businesses { id_of }
 import ./decisions { accepting }
 import ./desk { bidder }
@@ -48,5 +50,79 @@ test "the accepted amount is due from each sponsor, until the event is canceled"
     expect balance_of(admin, fair, "Bun") == :settled
     cancel_event(admin, fair)
     expect listed_at(admin, fair) == [] and totals_of(admin, fair) == (0, 0, 0)
+  })
+}
+
+// ## Through the page
+
+fn rows_of(tab: BrowserTab, columns: Int) -> List<Text> {
+  tab.texts(css(".money tbody tr:has(a) > *")).chunks(columns).map(cells => cells.join(" | "))
+}
+
+test "after a release, one business's debt doesn't offset another's refund"
+    with scenarios, test_tabs {
+  set_time_limit(2m)
+  play(() => {
+    (admin, (fair, _)) = (signed_in("admin"), fair_with_rye_as(:exclusive))
+    pay(admin, fair, "Rye", 700)
+    tab = admin.open_tab("/events/{fair}")
+    expect rows_of(tab, 4) == ["Rye | $700 | $700 | Settled"]
+    expect tab.texts(css(".money dd")) == ["$700", "$0", "$0"]
+
+    tab.click("Release Rye")
+    expect tab.has_text(css("dialog"), "$700 will then be to refund.")
+    tab.click("Yes, release")
+    for name in ["Rye", "Bun"] {
+      tab.click("Accept {name}'s ordinary offer")
+      tab.click("Yes, accept")
+    }
+
+    expect rows_of(tab, 4) == ["Bun | $250 | $0 | Owes $250", "Rye | $300 | $700 | To refund $400"]
+    expect tab.texts(css(".money dd")) == ["$700", "$250", "$400"]
+
+    tab.click("Release Bun")
+    expect not tab.has_text(css("dialog"), "refund")
+  })
+}
+
+test "Cancel event says how much will be to refund, if anything" with scenarios, test_tabs {
+  set_time_limit(2m)
+  play(() => {
+    (admin, (fair, _)) = (signed_in("admin"), fair_with_rye_as(:ordinary))
+    _ = bidder(fair, "Crumb", "Baking", ordinary: 200)
+    for name in ["Bun", "Crumb"] { admin.send(accepting(admin, fair, name, :ordinary)) }
+    tab = admin.open_tab("/events/{fair}")
+    tab.click("Cancel event")
+    expect not tab.has_text(css("dialog"), "refund")
+    tab.click("Keep it")
+
+    pay(admin, fair, "Rye", 300)
+    pay(admin, fair, "Bun", 100)
+    wait(2s)
+    tab.click("Cancel event")
+    expect tab.has_text(css("dialog"), "$400 will then be to refund.")
+    tab.click("Yes, cancel it")
+    expect rows_of(tab, 4)
+      == ["Bun | $0 | $100 | To refund $100", "Rye | $0 | $300 | To refund $300"]
+    expect tab.texts(css(".money dd")) == ["$400", "$0", "$400"]
+  })
+}
+
+test "a payment can be recorded for a business whose statement isn't listed"
+    with scenarios, test_tabs {
+  set_time_limit(2m)
+  play(() => {
+    (admin, (fair, _)) = (signed_in("admin"), fair_with_rye_as(:exclusive))
+    tab = admin.open_tab("/events/{fair}")
+    tab.type("Record a payment from another business", "b")
+    tab.click(css("[role=option]", text: "Bun"))
+    tab.click("Record a payment")
+    tab.type("Amount", "40")
+    tab.click("Save payment")
+    tab.click("Yes, record it")
+    tab.click("Fair")
+    expect rows_of(tab, 4) == ["Bun | $0 | $40 | To refund $40", "Rye | $700 | $0 | Owes $700"]
+    tab.click("Rye")
+    expect tab.texts(css("h1")) == ["Rye's statement"]
   })
 }

@@ -192,9 +192,9 @@ pub fn entries_stay(before: State, after: State) -> Bool {
 }
 
 fn carries_over(earlier: [Entry], later: [Entry]) -> Bool {
-  claim result == (earlier.size <= later.size and every i in 0..earlier.size {
-    later[i] == earlier[i] or later[i] == earlier[i].voided()
-  })
+  claim result
+    == (earlier.size <= later.size
+      and every i in 0..earlier.size { later[i] == earlier[i] or later[i] == earlier[i].voided() })
 
   if later.size < earlier.size { return false }
   for i, entry in earlier {

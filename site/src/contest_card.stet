@@ -4,16 +4,22 @@ import icons { Icon }
 import widgets/dialog
 import ../../src/contest { Bid, Contest }
 import ../../src/decisions
+import ../../src/money { Summary }
 import ../../src/offer { Reason }
 import ./advice
 import ./badges { OpeningBadge, reason_text }
 import ./bars { Bars }
 import ./bid_table { BidTable, Choice }
-import ./words { dollars }
+import ./words { dollars, refund_warning }
 
-// `disabled_ids` are the businesses whose accounts are disabled. `is_upcoming` says whether the
-// event can still be changed.
-pub view ContestCard(contest: Contest, disabled_ids: List<Text>, is_upcoming: Bool) {
+// `disabled_ids` are the businesses whose accounts are disabled. `summaries` are the event's
+// statements. `is_upcoming` says whether the event can still be changed.
+pub view ContestCard(
+  contest: Contest,
+  disabled_ids: List<Text>,
+  summaries: List<Summary>,
+  is_upcoming: Bool,
+) {
   live compared = contest.comparison
   live decision = calls.deciding_on(contest.version)
   var declining: Bid? = none  // The offer that they're being asked a reason for.
@@ -43,7 +49,9 @@ pub view ContestCard(contest: Contest, disabled_ids: List<Text>, is_upcoming: Bo
       }
       :reconsider(bid) => await Server.decisions.reconsider(@decision.seen, bid.business_id)
       :release(bid) => {
-        detail = "It stops being a sponsor, and its offer goes back to waiting."
+        held = summaries.first_where(it => it.business_id == bid.business_id)?.statement.held else 0
+        detail =
+          "It stops being a sponsor, and its offer goes back to waiting.{refund_warning(held)}"
         if not await dialog.confirm("Release {bid.name}?", detail: detail, accept: "Yes, release") {
           return
         }

@@ -6,11 +6,12 @@ import ../../src/account
 import ../../src/board
 import ../../src/event { Listing }
 import ../../src/events
+import ../../src/money
 import ./event_desk { EventDesk }
 import ./event_parts { DateTile, WhenAndWhere }
 import ./layout { Shell }
 import ./offer_panel { OfferPanel }
-import ./words { dollars }
+import ./words { dollars, refund_warning }
 
 view EventScreen(id: Text) at "/events/{id}" in Shell {
   live is_fundraiser = await Server.account.is_fundraiser()
@@ -45,9 +46,11 @@ view EventButtons(listing: Listing) {
   action cancel() {
     skip if running
 
+    // Nothing will be due, so all that we hold will be to refund.
+    books = await Server.money.at_event(listing.id)
     is_sure = await dialog.confirm(
       "Cancel {listing.details.title}?",
-      detail: "Its offers and sponsorships end with it. This can't be undone.",
+      detail: "Its offers and sponsorships end with it.{refund_warning(books.received)} This can't be undone.",
       accept: "Yes, cancel it",
       decline: "Keep it",
       is_destructive: true,

@@ -9,7 +9,10 @@ import ./layout { Field, Shell }
 import ./statement_parts { BalanceBadge, Figures, TransferLabel, transfer_text }
 import ./words { dollars }
 
-view StatementScreen(id: Text, business_id: Text) at "/events/{id}/statements/{business_id}" in Shell {
+view StatementScreen(
+  id: Text,
+  business_id: Text,
+) at "/events/{id}/statements/{business_id}" in Shell {
   live sheet = await Server.money.sheet(id, business_id)
   live summary = @sheet.summary
   live balance = @summary.statement.balance
@@ -123,7 +126,9 @@ fn outcome_of_closing(sheet: Sheet) -> Text? {
 view EntryDialog(sheet: Sheet, direction: Direction, on.record: Slip, on.close) {
   <dialog.Dialog aria-label="New {direction.name}" on.close={on.close()}>
     <form key={direction} on.submit={await on.record(form)}>
-      <h2>"{if direction is :payment { "Payment from" } else { "Refund to" }} {sheet.summary.name}"</h2>
+      <h2>
+        "{if direction is :payment { "Payment from" } else { "Refund to" }} {sheet.summary.name}"
+      </h2>
       <BalanceBadge statement={sheet.summary.statement}/>
       <div class="pair">
         <Field label="Amount" name="amount" inputmode="numeric" placeholder="$" required/>
