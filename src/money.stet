@@ -6,7 +6,7 @@ import ./access
 import ./account
 import ./ledger { Transfer }
 import ./offer { OfferKey }
-import ./state { State }
+import ./state { database, State }
 import ./statement { Books, Statement, Version }
 
 // A statement, with whose it is and which event it's for.
@@ -31,12 +31,43 @@ fn Summary.new(db: State, key: OfferKey, books: Books, now: Moment) -> Summary {
   }
 }
 
-// ## One event
+// ## Lists
 
-pub data EventMoney { summaries: List<Summary>, received: Int, owed: Int, to_refund: Int }
+// Some statements, and their totals.
+pub data Listed { summaries: List<Summary>, received: Int, owed: Int, to_refund: Int }
 
-// Gives the statements that have something due or any entry, in the order of the businesses' names.
-export query at_event(staff: Staff, now: Now, db: State, event_id: Text) -> EventMoney {
+fn Listed.new(summaries: [Summary]) -> Listed {
+  Listed {
+    summaries: summaries.sorted_by(it => (it.date, text_order.sort_key(it.name))),
+    received: summaries.sum(it => it.statement.held),
+    owed: summaries.sum(it => it.statement.balance.owed()),
+    to_refund: summaries.sum(it => it.statement.balance.refundable()),
+  }
+}
+
+// Gives the event's statements that have something due or any entry.
+export query at_event(staff: Staff, now: Now, db: State, event_id: Text) -> Listed {
+  Listed(summaries_at(db, staff, event_id, now))
+}
+
+// `emails` has the address of each business that's listed, by its id.
+pub data Outstanding { listed: Listed, emails: Map<Text, Text> }
+
+// Gives every statement that's neither settled nor closed.
+export query outstanding(staff: Staff, now: Now) -> Outstanding {
+  (db, accounts) = (database.state(), database.members())
+  all = db.events.all().keys().flat_map(id => summaries_at(db, staff, id, now))
+  listed = Listed(all.filter(it => it.statement.balance is :owes(_) | :to_refund(_)))
+  var emails = Map<Text, Text>()
+  for summary in listed.summaries {
+    if emails.has(summary.business_id) { continue }
+    emails[summary.business_id] = accounts.get(summary.business_id)?.name else ""
+  }
+
+  Outstanding { listed, emails }
+}
+
+fn summaries_at(db: State, staff: Staff, event_id: Str, now: Moment) -> List<Summary> {
   sponsors = db.sponsorships.all().under(event_id).keys()
   others = db.ledgers.all().under(event_id).keys().filter(key => not db.sponsorships.has(key))
   var summaries = List<Summary>()
@@ -45,12 +76,7 @@ export query at_event(staff: Staff, now: Now, db: State, event_id: Text) -> Even
     if books.is_listed() { summaries.push(Summary(db, key, books, now)) }
   }
 
-  EventMoney {
-    summaries: summaries.sorted_by(it => text_order.sort_key(it.name)),
-    received: summaries.sum(it => it.statement.held),
-    owed: summaries.sum(it => it.statement.balance.owed()),
-    to_refund: summaries.sum(it => it.statement.balance.refundable()),
-  }
+  summaries
 }
 
 // ## One statement

@@ -1,14 +1,15 @@
 import test_tabs { BrowserTab, css }
 import server/scenarios { TestClient, wait }
 import ./account { signed_in }
-import ./bookkeeping { pay }
+import ./bookkeeping { close_statement, pay }
 import ./businesses { id_of }
-import ./decisions { accepting }
+import ./decisions { accepting, release_sponsor }
 import ./desk { bidder }
-import ./events { cancel_event, post_event }
+import ./events { cancel_event, details_for, post_event }
 import ./main { play }
+import ./offers
 import ./statement { Balance }
-import ./terms { Kind }
+import ./terms { Kind, Terms }
 
 pub fn sheet_of(fundraiser: TestClient, event_id: Str, name: Str) -> Sheet {
   fundraiser.send(Server.money.sheet(event_id, id_of(fundraiser, name)))
@@ -124,5 +125,63 @@ test "a payment can be recorded for a business whose statement isn't listed"
     expect rows_of(tab, 4) == ["Bun | $0 | $40 | To refund $40", "Rye | $700 | $0 | Owes $700"]
     tab.click("Rye")
     expect tab.texts(css("h1")) == ["Rye's statement"]
+  })
+}
+
+test "the Money screen lists what's neither settled nor closed, by date and then by name"
+    with scenarios, test_tabs {
+  set_time_limit(2m)
+  play(() => {
+    admin = signed_in("admin")
+    expect admin.open_tab("/money").is_visible("Nothing is owed, and nothing is to refund.")
+    gala = admin.send(Server.events.post(details_for("Gala", "2027-04-01")))
+    rye = bidder(gala, "Rye", "Baking", ordinary: 300, exclusive: 700)
+    _ = bidder(gala, "Bun", "Baking", ordinary: 250)
+    admin.send(accepting(admin, gala, "Rye", :exclusive))
+    pay(admin, gala, "Rye", 700)
+    release_sponsor(admin, gala, "Rye")
+    for name in ["Rye", "Bun"] { admin.send(accepting(admin, gala, name, :ordinary)) }
+
+    // These two are on the same day, which has passed by the time that we look.
+    (quiz, walk) = (post_event("Quiz"), post_event("Walk"))
+    rye.send(Server.offers.make(quiz, Terms { ordinary: 80 }))
+    admin.send(accepting(admin, quiz, "Rye", :ordinary))
+    for name in ["Paid", "Gone", "apple"] {
+      _ = bidder(walk, name, "Law", ordinary: 9)
+      admin.send(accepting(admin, walk, name, :ordinary))
+    }
+
+    wait(72h)
+    pay(admin, walk, "Paid", 9)
+    close_statement(admin, walk, "Gone")
+
+    tab = admin.open_tab("/")
+    tab.click("Money")
+    expect rows_of(tab, 5) == [
+      "apple | Walk | Mar 3, 2027 | apple@example.com | Owes $9 Overdue",
+      "Rye | Quiz | Mar 3, 2027 | Rye@example.com | Owes $80 Overdue",
+      "Bun | Gala | Apr 1, 2027 | Bun@example.com | Owes $250",
+      "Rye | Gala | Apr 1, 2027 | Rye@example.com | To refund $400",
+    ]
+    expect tab.texts(css(".money dd")) == ["$339", "$400"]
+    tab.click("Bun")
+    expect tab.texts(css("h1")) == ["Bun's statement"]
+  })
+}
+
+test "a business is refused the Money screen, and any fundraiser's view of a statement"
+    with scenarios, test_tabs {
+  play(() => {
+    (admin, (fair, rye)) = (signed_in("admin"), fair_with_rye_as(:ordinary))
+    expect rye.send(Server.money.outstanding()) fails e and e.kind is :forbidden
+    expect rye.send(Server.money.at_event(fair)) fails e and e.kind is :forbidden
+    for name in ["Rye", "Bun"] {
+      expect rye.send(Server.money.sheet(fair, id_of(admin, name))) fails e and e.kind is :forbidden
+    }
+
+    tab = rye.open_tab("/money")
+    expect tab.is_visible("Go to the events") and not tab.screen().contains("$")
+    tab.click("Go to the events")
+    expect not tab.is_visible("Money")
   })
 }

@@ -8,6 +8,7 @@ import ./businesses_screen
 import ./event_forms
 import ./event_screen
 import ./home_screen
+import ./money_screen
 import ./my_offers_screen
 import ./people_screen
 import ./report_screen

@@ -35,6 +35,7 @@ pub view Shell(children: view()) in Layout {
       <nav>
         <NavLink section="events" href="/"><Icon name={icons.calendar_heart}/>"Events"</NavLink>
         if @is_fundraiser {
+          <NavLink section="money" href="/money"><Icon name={icons.banknote}/>"Money"</NavLink>
           <NavLink section="report" href="/report">
             <Icon name={icons.scale}/>"Does it pay?"
           </NavLink>
