@@ -130,7 +130,8 @@ fieldset[name=code] { display: contents }
 /* ## Statements */
 
 .balance { --gap: .35rem }
-.transfer { margin: 0 }
+.transfer, .statement .stats { margin: 0 }
+.statements { align-items: start }
 .entries small { display: block }
 
 /* ## The report */

@@ -22,6 +22,18 @@ pub fn own_terms(db: State, user: User, event_id: Str) -> Terms? {
   saved.terms.read(private_rows.read_as(user.id))
 }
 
+// The entries' remarks are still sealed.
+pub fn own_books(db: State, user: User, event_id: Str) -> Books {
+  key: OfferKey = (event_id, user.id)
+  due = db.due(key, own_terms(db, user, event_id))
+  sealed = db.ledgers.get(key) else return Books { due, ledger: Ledger {} }
+  Books {
+    due,
+    ledger: sealed.read(private_rows.read_as(user.id))
+      else panic("`State.invariants` says that a ledger belongs to its business"),
+  }
+}
+
 // The server gives out a `Staff` only for a call from a fundraiser.
 pub fn open_as_fundraiser<T: Copy + Owned>(_: Staff, sealed: Private<T>) -> T {
   sealed.read(private_rows.read_as(sealed.owner)) else panic("its owner can always read it")

@@ -2,16 +2,25 @@
 import server/backend { Now, User }
 import ./access
 import ./event { Listing }
+import ./ledger { Transfer }
 import ./offer { Status }
 import ./sponsorship { Opening }
 import ./state { State }
+import ./statement { Statement }
 import ./terms { Kind, Terms }
 
 pub data OwnOffer { terms: Terms, status: Status }
 
+pub data OwnStatement { statement: Statement, transfers: List<Transfer> }
+
 // An event, and where the user's business stands with it. `opening` is none if they have no
-// business.
-pub data Posting { listing: Listing, opening: Opening? = none, offer: OwnOffer? = none }
+// business, and `money` if nothing is due and there's no entry.
+pub data Posting {
+  listing: Listing,
+  opening: Opening? = none,
+  offer: OwnOffer? = none,
+  money: OwnStatement? = none,
+}
 
 pub data Sponsor { key name: Text, trade: Text, kind: Kind }
 
@@ -52,5 +61,15 @@ fn posting(db: State, user: User, listing: Listing) -> Posting {
     listing,
     opening: db.opening(listing.id, own.trade_id),
     offer: access.own_terms(db, user, listing.id).map(terms => OwnOffer { terms, status }),
+    money: own_statement(db, user, listing),
+  }
+}
+
+fn own_statement(db: State, user: User, listing: Listing) -> OwnStatement? {
+  books = access.own_books(db, user, listing.id)
+  if not books.is_listed() { return none }
+  OwnStatement {
+    statement: books.statement(listing.stage),
+    transfers: books.ledger.entries.map(entry => entry.transfer),
   }
 }

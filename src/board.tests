@@ -2,11 +2,13 @@ import calls { Seen }
 import test_tabs { css }
 import server/scenarios { wait }
 import ./account { signed_in }
-import ./businesses { registered }
-import ./decisions { accepting, fair_with_two_bakeries }
+import ./bookkeeping { close_statement, pay, refund, seen_by, slip_for, void_entry }
+import ./businesses { move_to_trade, registered }
+import ./decisions { accepting, fair_with_two_bakeries, release_sponsor }
 import ./desk { bidder }
 import ./events { details_for, post_event }
 import ./main { play }
+import ./money { fair_with_rye_as }
 import ./offers
 
 test "a business's offers are listed, with what it has pledged" with scenarios, test_tabs {
@@ -61,5 +63,45 @@ test "past events are listed latest first" with scenarios, test_tabs {
     _ = admin.send(Server.events.post(details_for("Gala", "2027-03-04")))
     wait(72h)
     expect admin.open_tab("/?period=past").texts(css(".event-card h2")) == ["Fair", "Quiz"]
+  })
+}
+
+test "a business sees its statement at the event and under Your offers, even after withdrawing"
+    with scenarios, test_tabs {
+  set_time_limit(2m)
+  play(() => {
+    (admin, (fair, rye)) = (signed_in("admin"), fair_with_rye_as(:ordinary))
+    quiz = admin.send(Server.events.post(details_for("Quiz", "2027-03-01")))
+    rye.send(Server.offers.make(quiz, Terms { ordinary: 80 }))
+    admin.send(accepting(admin, quiz, "Rye", :ordinary))
+    wait(24h)
+    pay(admin, fair, "Rye", 30)
+    void_entry(admin, fair, "Rye", 0)
+    slip = slip_for(300, "2027-02-20", note: "check 1042")
+    admin.send(Server.bookkeeping.record_payment(seen_by(admin, fair, "Rye"), slip, false))
+    release_sponsor(admin, fair, "Rye")
+    rye.send(Server.offers.withdraw(fair, Seen.of(Terms { ordinary: 300, exclusive: 700 })))
+    move_to_trade(admin, "Rye", "Law")
+    expect admin.send(Server.money.outstanding()).listed.to_refund == 300
+
+    tab = rye.open_tab("/offers")
+    expect tab.texts(css(".statement h3")) == ["Fair", "Quiz"]
+    expect tab.texts(css(".balance .badge")) == ["To refund $300", "Owes $80", "Overdue"]
+    expect tab.texts(css(".figures dt + dd")) == ["$0", "$300", "$80", "$0"]
+    refund(admin, fair, "Rye", 100)
+    close_statement(admin, quiz, "Rye")
+    wait(5s)
+    expect tab.texts(css(".balance .badge")) == ["To refund $200", "Written off $80"]
+
+    for address in ["/offers", "/events/{fair}"] {
+      tab.visit(address)
+      expect tab.is_visible("To refund $200")
+      expect tab.texts(css(".transfer s")) == ["Payment of $30 · Mar 1, 2027"]
+      expect tab.texts(css(".transfer b"))
+        == ["Payment of $300 · Feb 20, 2027", "Refund of $100 · Mar 1, 2027"]
+      expect not tab.screen().contains("1042") and not tab.screen().contains("Admin")
+    }
+
+    expect signed_in("Bun").open_tab("/offers").count(css(".statement")) == 0
   })
 }

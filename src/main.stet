@@ -27,6 +27,7 @@ import ./trades
 // rules only allow a change or refuse it.
 claim never uses private_rows.read_as except [
   access.own_terms,
+  access.own_books,
   access.open_as_fundraiser,
   offer_mail.has_ordinary_amount,
   state.State.rules,

@@ -1,13 +1,17 @@
 import calls { Edit, Seen }
-import server/scenarios { anonymous }
+import server/scenarios { TestClient, anonymous }
 import server/two_worlds
 import ./account { signed_in }
+import ./bookkeeping { pay, seen_by, slip_for }
 import ./businesses { registered }
 import ./decisions { accepting, fair_with_two_bakeries, find_bidder }
 import ./desk { bidder }
 import ./events { post_event }
 import ./main { play }
+import ./money { fair_with_rye_as }
 import ./offers
+import ./people { invited }
+import ./statement
 import ./terms { Kind }
 
 // Rye's amounts are far below Bun's in one world, and far above in the other.
@@ -51,7 +55,53 @@ test "nor does anything tell it why its own offer was declined" with scenarios {
     _ = rye.post_call(Server.offers.revise(fair, Edit.of(own, own)))
     _ = rye.post_call(Server.offers.make(fair, own))
     _ = rye.post_call(Server.offers.withdraw(fair, Seen.of(Terms { ordinary: 1 })))
+    try_bookkeeping(rye, seen_by(admin, fair, "Rye"))
   })
+}
+
+test "nor does anything tell it that a rival has paid" with scenarios {
+  set_time_limit(10m)
+  two_worlds.run(play, worlds => {
+    (admin, (fair, _), bun) = (signed_in("admin"), fair_with_rye_as(:ordinary), signed_in("Bun"))
+    admin.send(accepting(admin, fair, "Bun", :ordinary))
+    pay(admin, fair, "Bun", 100)
+    seen = seen_by(admin, fair, "Rye")
+    _ = worlds.secretly(
+      owner: admin,
+      outsiders: [bun, anonymous()],
+      () => admin.post_call(Server.bookkeeping.record_payment(seen, slip_for(300), false)),
+    )
+    try_bookkeeping(bun, seen)
+  })
+}
+
+test "nor does anything tell it the note on its own entry, or who recorded that" with scenarios {
+  set_time_limit(10m)
+  two_worlds.run(play, worlds => {
+    (admin, (fair, rye)) = (signed_in("admin"), fair_with_rye_as(:ordinary))
+    (fay, seen) = (invited("fay", :fundraiser).0, seen_by(admin, fair, "Rye"))
+    _ = worlds.secretly_either(
+      owner: admin,
+      outsiders: [rye, anonymous()],
+      () => admin.post_call(
+        Server.bookkeeping.record_payment(seen, slip_for(300, note: "check 1042"), false)
+      ),
+      () => fay.post_call(Server.bookkeeping.record_payment(seen, slip_for(300), false)),
+    )
+    try_bookkeeping(rye, seen)
+  })
+}
+
+fn try_bookkeeping(outsider: TestClient, seen: Seen<statement.Version>) {
+  for call in [
+    Server.bookkeeping.record_payment(seen, slip_for(1), true),
+    Server.bookkeeping.record_refund(seen, slip_for(1)),
+    Server.bookkeeping.void(seen, 0),
+    Server.bookkeeping.close(seen),
+    Server.bookkeeping.reopen(seen),
+  ] {
+    expect outsider.post_call(call).status() == 403
+  }
 }
 
 // Plays a scene twice, with Rye offering `one` and then `other`. It fails if any route, including

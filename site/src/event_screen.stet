@@ -11,6 +11,7 @@ import ./event_desk { EventDesk }
 import ./event_parts { DateTile, WhenAndWhere }
 import ./layout { Shell }
 import ./offer_panel { OfferPanel }
+import ./own_statement { StatementCard }
 import ./words { dollars, refund_warning }
 
 view EventScreen(id: Text) at "/events/{id}" in Shell {
@@ -37,6 +38,9 @@ view EventScreen(id: Text) at "/events/{id}" in Shell {
       <OfferPanel posting={@posting}/>
       <SponsorList listing={@listing}/>
     </div>
+    if @posting.money is some(own) {
+      <StatementCard own={own}><h2>"Your statement"</h2></StatementCard>
+    }
   }
 }
 

@@ -1,4 +1,4 @@
-// All of a business's offers, in one table.
+// All of a business's offers, in one table, and its statements.
 import fields
 import locale
 import time
@@ -6,6 +6,7 @@ import extra/data_table
 import ../../src/board { Posting }
 import ./badges { StatusBadge }
 import ./layout { Shell }
+import ./own_statement { StatementCard }
 import ./words { dollars, dollars_or_dash }
 
 data Row { id: Text, title: Text, date: time.Date, ordinary: Int?, exclusive: Int?, pledged: Int? }
@@ -64,6 +65,25 @@ view MyOffersScreen() at "/offers" in Shell {
       }
     }
   </data_table.Table>
+  if @postings.any(it => it.money is not none) { <Statements postings={@postings.reversed()}/> }
+}
+
+// A statement outlasts its offer, so these aren't part of the table.
+view Statements(postings: List<Posting>) {
+  <section>
+    <h2>"Your statements"</h2>
+    <div class="event-cards statements">
+      for posting in postings key posting.listing.id {
+        own = posting.money else continue
+        <StatementCard own={own}>
+          <div>
+            <h3><a href="/events/{posting.listing.id}">{posting.listing.details.title}</a></h3>
+            <small class="muted">{locale.date(posting.listing.details.date)}</small>
+          </div>
+        </StatementCard>
+      }
+    </div>
+  </section>
 }
 
 view StatusCell(posting: Posting?) {
