@@ -7,6 +7,7 @@ import server/private_rows { Private }
 import ./access
 import ./ledger { Direction, Entry, Ledger, Memo, Remark, Transfer }
 import ./offer { OfferKey }
+import ./offer_mail
 import ./state { State }
 import ./statement { Books, Version }
 import ./terms { Amount }
@@ -36,6 +37,7 @@ export mutation record_payment(
   }
 
   save(edit db, key, Ledger { ..books.ledger, entries: books.ledger.entries + [entry] })
+  offer_mail.queue_for_statement(edit tx, key)
 }
 
 export mutation record_refund(
@@ -54,10 +56,11 @@ export mutation record_refund(
   }
 
   save(edit db, key, Ledger { ..books.ledger, entries: books.ledger.entries + [entry] })
+  offer_mail.queue_for_statement(edit tx, key)
 }
 
 // `place` is the entry's place in its statement, from 0.
-export mutation void(staff: Staff, edit db: State, seen: Seen<Version>, place: Int) {
+export mutation void(staff: Staff, edit db: State, edit tx: Tx, seen: Seen<Version>, place: Int) {
   (key, books) = unchanged(db, staff, seen)
   check_open(books)
   entry = books.ledger.entries.get(place) else fail calls.not_found("There's no such entry.")
@@ -69,6 +72,7 @@ export mutation void(staff: Staff, edit db: State, seen: Seen<Version>, place: I
   }
 
   save(edit db, key, changed)
+  offer_mail.queue_for_statement(edit tx, key)
 }
 
 export mutation close(staff: Staff, edit db: State, edit tx: Tx, seen: Seen<Version>) {

@@ -1,4 +1,5 @@
-// Mails a business when there's news of its offer. A mail never has an amount in it.
+// Mails a business when there's news of its offer or its statement. A mail never has an amount in
+// it.
 import error
 import json { Json }
 import smtp
@@ -14,7 +15,13 @@ import ./state { database, State }
 import ./terms { Terms }
 
 // A mail is written as it's sent, so one that was held up doesn't bring old news.
-data Notice { event_id: Text, business_id: Text, is_moved: Bool = false }
+data Notice {
+  event_id: Text,
+  business_id: Text,
+  is_moved: Bool = false,
+  is_for_statement: Bool = false,
+}
+
 Notice is Json { is_saved = true }
 
 data Notices {}
@@ -71,6 +78,11 @@ pub fn queue_for_event(db: State, edit tx: Tx, event_id: Str, is_moved: Bool = f
   }
 }
 
+// Call this when an entry is recorded or voided.
+pub fn queue_for_statement(edit tx: Tx, key: OfferKey) {
+  queue(edit tx, Notice { event_id: key.0, business_id: key.1, is_for_statement: true })
+}
+
 fn queue(edit tx: Tx, notice: Notice) { Notices {}.add(edit tx, notice.business_id, notice) }
 
 // A business's mails go one at a time, or later news could overtake a mail that's already written.
@@ -95,7 +107,7 @@ fn send(mailer: Mailer, site_url: Href, notice: Notice) {
   member = database.members().get(notice.business_id) else return
   db = database.state()
   is_withdrawn = not db.offers.has((notice.event_id, notice.business_id))
-  if member.disabled or is_withdrawn { return }
+  if member.disabled or (is_withdrawn and not notice.is_for_statement) { return }
   address =
     smtp.Address.parse_international(member.name) else fail jobs.give_up(error.other("bad address"))
   (title, news) = write(db, notice, Clock.now())
@@ -103,7 +115,11 @@ fn send(mailer: Mailer, site_url: Href, notice: Notice) {
   message = smtp.Mail {
     sender: smtp.Mailbox { name: "", address: mailer.sender },
     to: [smtp.Mailbox { name: "", address }],
-    subject: "News of your sponsorship offer",
+    subject: if notice.is_for_statement {
+      "Your statement has changed"
+    } else {
+      "News of your sponsorship offer"
+    },
     text: "{title}: {news}\n\n{link}\n",
   }
 
@@ -113,7 +129,9 @@ fn send(mailer: Mailer, site_url: Href, notice: Notice) {
 // Returns the event's title, and the news.
 fn write(db: State, notice: Notice, now: Moment) -> (Text, Text) {
   event = db.events.get(notice.event_id) else panic("events are never removed")
-  news: Text = if event.is_canceled {
+  news: Text = if notice.is_for_statement {
+    "Your statement for this event has changed."
+  } else if event.is_canceled {
     "We're sorry to say that this event has been canceled."
   } else if notice.is_moved {
     "This event has moved to {event.details.date}."
@@ -141,6 +159,7 @@ pub fn news_hides_secrets(
   event_id: Text,
   business_id: Text,
   is_moved: Bool,
+  is_for_statement: Bool,
   now: Moment,
   key: OfferKey,
   other: Terms,
@@ -151,7 +170,7 @@ pub fn news_hides_secrets(
   saved = db.offers.get(key) else return true
   is_own = key.0 == event_id and key.1 == business_id
   if is_own and has_ordinary_amount(db, key) != (other.ordinary is not none) { return true }
-  notice = Notice { event_id, business_id, is_moved }
+  notice = Notice { event_id, business_id, is_moved, is_for_statement }
   before = write(db, notice, now)
   db.offers.put(key, Offer {
     ..saved,

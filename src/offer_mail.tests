@@ -3,12 +3,15 @@ import test_tabs { css }
 import server/scenarios { Checkpoint, TestClient, checkpoint, set_peer, wait }
 import ./account { signed_in }
 import ./board
-import ./businesses { move_to_trade }
+import ./bookkeeping { close_statement, pay, refund, reopen_statement, void_entry }
+import ./businesses { id_of, move_to_trade }
 import ./decisions { accepting, decline_offer, fair_with_two_bakeries, release_sponsor }
 import ./desk { bidder }
 import ./events { cancel_event, details_for, post_event }
 import ./main { play }
+import ./money { fair_with_rye_as }
 import ./offers
+import ./people
 
 // Returns the first line of each mail that they've been sent.
 fn news_for(name: Str, since: Checkpoint) -> List<Text> {
@@ -221,5 +224,46 @@ test "a held-up mail doesn't ask for an ordinary amount that has since been offe
     set_peer("smtp", :ok)
     wait(5m)
     expect news_for("Tart", since) == [if is_revised { waiting_again } else { needs_ordinary }]
+  })
+}
+
+// ## Statements
+
+const statement_changed = "Fair: Your statement for this event has changed."
+
+test "each entry is mailed to its business alone, with a link and no amount" with scenarios {
+  play(() => {
+    (admin, (fair, _)) = (signed_in("admin"), fair_with_rye_as(:exclusive))
+    wait(10s)
+    since = checkpoint()
+    pay(admin, fair, "Rye", 200)
+    pay(admin, fair, "Rye", 500)
+    expect refund(admin, fair, "Rye", 1) fails _
+    expect news_for("Bun", since) == []
+    whole: Text = "{statement_changed}\n\nhttps://app.example/events/{fair}\n"
+    expect since.outgoing_calls("MAIL Rye@example.com").map(it => it.body) == [whole, whole]
+  })
+}
+
+test "it's mailed after a withdrawal and after the event, but not for closing or reopening"
+    with scenarios {
+  is_canceled = each(true, false)
+  play(() => {
+    (admin, (fair, rye)) = (signed_in("admin"), fair_with_rye_as(:ordinary))
+    pay(admin, fair, "Rye", 300)
+    release_sponsor(admin, fair, "Rye")
+    rye.send(Server.offers.withdraw(fair, Seen.of(Terms { ordinary: 300, exclusive: 700 })))
+    if is_canceled { cancel_event(admin, fair) }
+    wait(72h)
+    since = checkpoint()
+    refund(admin, fair, "Rye", 100)
+    close_statement(admin, fair, "Rye")
+    reopen_statement(admin, fair, "Rye")
+    void_entry(admin, fair, "Rye", 1)
+    expect news_for("Rye", since) == [statement_changed, statement_changed]
+
+    admin.send(Server.people.set_disabled(id_of(admin, "Rye"), true))
+    refund(admin, fair, "Rye", 100)
+    expect news_for("Rye", since).size == 2
   })
 }
