@@ -17,6 +17,7 @@ pub data Decision {
   chosen: Kind,
   exclusive: Int,
   ordinary: Int,
+  not_collected: Int,  // What its sponsors owe, or had written off.
 }
 
 // Some decisions, added up.
@@ -73,7 +74,17 @@ fn decision_in(db: State, staff: Staff, details: Details, decided: Contest) -> D
     chosen,
     exclusive,
     ordinary,
+    not_collected: not_collected(db, staff, decided),
   }
+}
+
+fn not_collected(db: State, staff: Staff, decided: Contest) -> Int {
+  decided.bids.filter(bid => bid.status is :accepted(_)).sum(bid => {
+    match access.books(db, staff, (decided.event_id, bid.business_id)).balance() {
+      :owes(amount) | :written_off(amount) => amount
+      :settled | :to_refund(_) | :kept_as_gift(_) => 0
+    }
+  })
 }
 
 fn Tally.new(decisions: [Decision]) -> Tally {

@@ -1,20 +1,22 @@
 import calls { Seen }
 import test_tabs { BrowserTab, css }
-import server/scenarios
+import server/scenarios { wait }
 import ./account { signed_in }
 import ./board
+import ./bookkeeping { close_statement, pay, reopen_statement }
 import ./business { BusinessName }
 import ./businesses { registered }
 import ./decisions { accepting, decline_offer, fair_with_two_bakeries, release_sponsor }
 import ./desk { bidder }
 import ./events { post_event }
 import ./main { play }
+import ./money { fair_with_rye_as }
 import ./offer { Reason }
 import ./offers
 import ./terms { Terms }
 
 fn rows_of(tab: BrowserTab) -> List<Text> {
-  tab.texts(css("tbody tr > *")).chunks(7).map(cells => cells.join(" | "))
+  tab.texts(css("tbody tr > *")).chunks(8).map(cells => cells.join(" | "))
 }
 
 test "the report sets what each decision raised against what it passed up"
@@ -42,9 +44,9 @@ test "the report sets what each decision raised against what it passed up"
     expect tab.attribute(css(".trade-tallies li:last-of-type .fill.ordinary"), "style")
       == "width: 55%;"
     expect rows_of(tab) == [
-      "Fair | Mar 3, 2027 | Baking | Went exclusive | $900 | $500 | +$400",
-      "Fair | Mar 3, 2027 | Law | Stayed open | $550 | $350 | +$200",
-      "Gala | Mar 3, 2027 | Baking | Went exclusive | $100 | $130 | -$30",
+      "Fair | Mar 3, 2027 | Baking | Went exclusive | $900 | $500 | +$400 | $900",
+      "Fair | Mar 3, 2027 | Law | Stayed open | $550 | $350 | +$200 | $550",
+      "Gala | Mar 3, 2027 | Baking | Went exclusive | $100 | $130 | -$30 | $100",
     ]
   })
 }
@@ -108,7 +110,7 @@ test "an offer that's declined as not this time is passed up, as if it were left
     tab.click("Accept Bun's exclusive offer")
     tab.click("Yes, accept")
     tab.click("Does it pay?")
-    expect rows_of(tab) == ["Fair | Mar 3, 2027 | Baking | Went exclusive | {figures}"]
+    expect rows_of(tab) == ["Fair | Mar 3, 2027 | Baking | Went exclusive | {figures} | $400"]
   })
 }
 
@@ -123,7 +125,39 @@ test "an exclusive offer that was passed over brings a decision into the report,
     decline_offer(admin, fair, "Bun", :not_this_time)
     admin.send(accepting(admin, fair, "Rye", :ordinary))
     expect rows_of(admin.open_tab("/report"))
-      == ["Fair | Mar 3, 2027 | Baking | Stayed open | $300 | $700 | -$400"]
+      == ["Fair | Mar 3, 2027 | Baking | Stayed open | $300 | $700 | -$400 | $300"]
+  })
+}
+
+test "what's not collected is the only figure that changes after the event"
+    with scenarios, test_tabs {
+  set_time_limit(2m)
+  play(() => {
+    (admin, (fair, _)) = (signed_in("admin"), fair_with_rye_as(:exclusive))
+    pay(admin, fair, "Rye", 200)
+    wait(72h)
+    (tab, fixed) = (
+      admin.open_tab("/report"),
+      "Fair | Mar 3, 2027 | Baking | Went exclusive | $700 | $550 | +$150",
+    )
+    expect rows_of(tab) == ["{fixed} | $500"]
+    pay(admin, fair, "Rye", 100)
+    close_statement(admin, fair, "Rye")
+    tab.reload()
+    expect rows_of(tab) == ["{fixed} | $400"]
+    reopen_statement(admin, fair, "Rye")
+    pay(admin, fair, "Rye", 400)
+    tab.reload()
+    expect rows_of(tab) == ["{fixed} | $0"]
+  })
+}
+
+test "a sponsor that has overpaid doesn't make up for one that hasn't paid" with scenarios {
+  play(() => {
+    (admin, (fair, _)) = (signed_in("admin"), fair_with_rye_as(:ordinary))
+    admin.send(accepting(admin, fair, "Bun", :ordinary))
+    pay(admin, fair, "Rye", 1_000, is_confirmed: true)
+    expect admin.send(Server.report.exclusivity()).decisions.map(it => it.not_collected) == [250]
   })
 }
 

@@ -250,6 +250,7 @@ fn Run.report_line(self, event: Occasion, trade: Trade) -> Decision? {
     } else {
       real.sum(it => Int(it.terms.ordinary else 0))
     },
+    not_collected: raised,
   }
 }
 

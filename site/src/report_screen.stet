@@ -27,7 +27,7 @@ view ReportScreen() at "/report" in Shell {
     <TallyCard title="Where we stayed open" chosen={:ordinary} tally={@found.stayed_open}/>
   </div>
   <p class="muted">
-    "“Raised” counts only accepted offers, so it can still grow where a trade stayed open. “Passed up” is what was on offer when the trade's first sponsor was accepted. It counts offers that were waiting or declined as “Not this time”, but not those declined as “Not suitable”."
+    "“Raised” counts only accepted offers, so it can still grow where a trade stayed open. “Passed up” is what was on offer when the trade's first sponsor was accepted. It counts offers that were waiting or declined as “Not this time”, but not those declined as “Not suitable”. “Not collected” is what a decision's sponsors owe, or had written off."
   </p>
   <section><h2>"By trade"</h2><TradeTallies by_trade={@found.by_trade}/></section>
   <section><h2>"Every decision"</h2><DecisionTable decisions={@found.decisions}/></section>
@@ -96,18 +96,29 @@ data Row {
   raised: Int,
   passed_up: Int,
   gain: Int,
+  not_collected: Int,
 }
 
 Row is fields.Fields
 
 fn Row.new(decision: Decision) -> Row {
-  Decision { event_id, title, date, trade, chosen, exclusive, ordinary } = decision
+  Decision { event_id, title, date, trade, chosen, exclusive, ordinary, not_collected } = decision
   (choice, raised, passed_up) = match chosen {
     :exclusive => ("Went exclusive", exclusive, ordinary)
     :ordinary => ("Stayed open", ordinary, exclusive)
   }
 
-  Row { event_id, title, date, trade, choice, raised, passed_up, gain: raised - passed_up }
+  Row {
+    event_id,
+    title,
+    date,
+    trade,
+    choice,
+    raised,
+    passed_up,
+    gain: raised - passed_up,
+    not_collected,
+  }
 }
 
 view DecisionTable(decisions: List<Decision>) {
@@ -119,6 +130,7 @@ view DecisionTable(decisions: List<Decision>) {
     data_table.column("raised", "Raised"),
     data_table.column("passed_up", "Passed up"),
     data_table.column("gain", "Gain"),
+    data_table.column("not_collected", "Not collected"),
   ]
   live rows = decisions.map(decision => Row(decision))
   live table =
@@ -131,6 +143,7 @@ view DecisionTable(decisions: List<Decision>) {
         "date" => "{locale.date(row.date)}"
         "raised" => "{dollars(row.raised)}"
         "passed_up" => "{dollars(row.passed_up)}"
+        "not_collected" => "{dollars(row.not_collected)}"
         "gain" => <b class.success={row.gain > 0} class.danger={row.gain < 0}>
           {signed_dollars(row.gain)}
         </b>
