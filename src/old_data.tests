@@ -4,9 +4,11 @@ import server/members
 import server/private_rows { Private }
 import server/rules
 import server/saved_state
-import server/scenarios
+import server/scenarios { checkpoint, wait }
 import server/store
 import ./account { signed_in }
+import ./board
+import ./bookkeeping { seen_by, slip_for }
 import ./business { Business, BusinessIndexes, BusinessName, TradeIndexes, TradeName }
 import ./businesses { move_to_trade }
 import ./decisions { accepting }
@@ -14,6 +16,7 @@ import ./desk { bidder }
 import ./event { Event }
 import ./events { details_for, post_event }
 import ./main { play_on }
+import ./money { balance_of, sheet_of }
 import ./offer { OfferKey }
 import ./profile
 import ./report
@@ -167,6 +170,56 @@ test "an offer that was already saved for a past event stays where it's listed" 
       for name in ["Rye", "Bun"] { move_to_trade(admin, name, "Law") }
       expect admin.send(Server.desk.contests("quiz")) == listed
       expect admin.send(Server.desk.contests("fair")).map(it => it.trade) == ["Law"]
+    },
+  )
+}
+
+// Rye and Bun are old0 and old1. They're ordinary sponsors of the fair, at $300 and $250.
+fn save_sponsors() {
+  save_accounts([Account { role: :business, has_business: true }; 2])
+  with saved_state.Store = unruled.open(state.store_options) {
+    unruled.change(rules.no_caller(), (db, tx) => {
+      db.events.insert("fair", Event { details: details_for("Fair"), ends_at: tx.now + 63h })
+      db.passed_up.insert(("baking", "fair"), Private("fundraisers", 0))
+      for (id, business) in db.businesses.all().to_list() {
+        terms = Private(id, Terms { ordinary: if business.name == "old0" { 300 } else { 250 } })
+        db.offers.insert(("fair", id), OldOffer { terms, made_at: tx.now })
+        db.sponsorships.insert(("fair", id), Sponsorship {
+          trade_id: "baking",
+          kind: :ordinary,
+          accepted_by: "fay",
+        })
+      }
+    })
+  }
+}
+
+test "sponsors from before there were statements owe in full, and aren't mailed for that"
+    with scenarios {
+  play_on(
+    () => save_sponsors(),
+    () => {
+      (since, admin, rye, bun) =
+        (checkpoint(), signed_in("admin"), signed_in("old0"), signed_in("old1"))
+      expect ["old0", "old1"].map(name => balance_of(admin, "fair", name))
+        == [:owes(300), :owes(250)]
+      wait(1m)
+      expect since.outgoing_calls("MAIL old0@example.com").is_empty()
+
+      buns_board = bun.post_call(Server.board.events()).body
+      slip = slip_for(300, note: "check 1042")
+      admin.send(Server.bookkeeping.record_payment(seen_by(admin, "fair", "old0"), slip, false))
+      expect sheet_of(admin, "fair", "old0").lines.map(it => "{it.note}, {it.recorded_by}")
+        == ["check 1042, Admin"]
+      expect rye.send(Server.board.event("fair")).money?.transfers
+          .map(it => "{it.amount} {it.date}")
+        == ["300 2027-03-01"]
+      expect not rye.post_call(Server.board.events()).contains("check 1042")
+
+      wait(1m)
+      expect bun.post_call(Server.board.events()).body == buns_board
+      expect since.outgoing_calls("MAIL old0@example.com").size == 1
+      expect since.outgoing_calls("MAIL old1@example.com").is_empty()
     },
   )
 }
