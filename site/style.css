@@ -25,6 +25,13 @@ main { overflow-wrap: anywhere }
 h1 { font-size: clamp(1.6rem, 6vw, 2rem); line-height: 1.15 }
 h2 { font-family: var(--font-heading); font-size: 1.4rem }
 
+/* A fundraiser's five links only fit beside the name without their icons. */
+@media (48rem < width < 64rem) {
+  .shell > header nav { flex: none }
+  .shell > header nav svg { display: none }
+  .shell .brand { font-size: 1rem }
+}
+
 /* ## Forms */
 
 .short { width: 100%; max-width: 38rem }
@@ -129,10 +136,16 @@ fieldset[name=code] { display: contents }
 
 /* ## Statements */
 
-.balance { --gap: .35rem }
+.row.balance { --gap: .35rem; flex-wrap: wrap }
 .transfer, .statement .stats { margin: 0 }
+.money td:not(.wrap) { overflow-wrap: normal }
 .statements { align-items: start }
+.entries > li > div, .entries small { white-space: normal }
 .entries small { display: block }
+
+/* A long figure takes a line to itself, and isn't split. */
+.money .stats, .figures { display: flex; flex-wrap: wrap }
+:is(.money .stats, .figures) > div { flex: 1 1 8rem; min-width: max-content }
 
 /* ## The report */
 

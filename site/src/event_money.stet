@@ -44,7 +44,7 @@ pub view MoneySection(event_id: Text, shown: Listed, bids: List<Bid>) {
     >
       view cell(row, field) {
         match field {
-          "name" => <a class="row-link" href="/events/{event_id}/statements/{row.id}">{row.name}</a>
+          "name" => <a href="/events/{event_id}/statements/{row.id}"><b>{row.name}</b></a>
           "due" => "{dollars(row.due)}"
           "received" => "{dollars(row.received)}"
           else => if @by_business.get(row.id) is some(statement) {

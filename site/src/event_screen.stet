@@ -34,13 +34,13 @@ view EventScreen(id: Text) at "/events/{id}" in Shell {
   if @is_fundraiser {
     <EventDesk listing={@listing}/>
   } else {
+    if @posting.money is some(own) {
+      <StatementCard own={own}><h2>"Your statement"</h2></StatementCard>
+    }
     <div class="columns">
       <OfferPanel posting={@posting}/>
       <SponsorList listing={@listing}/>
     </div>
-    if @posting.money is some(own) {
-      <StatementCard own={own}><h2>"Your statement"</h2></StatementCard>
-    }
   }
 }
 

@@ -20,7 +20,7 @@ pub view BalanceBadge(statement: Statement) {
       class="badge"
       class.success={statement.balance is :settled}
       class.warning={statement.balance is :owes(_)}
-      class.primary={statement.balance is :to_refund(_)}
+      class.hue-1={statement.balance is :to_refund(_)}
     >
       {balance_text(statement.balance)}
     </span>
@@ -44,7 +44,7 @@ pub view TransferLabel(transfer: Transfer) {
 
   <p class="row transfer">
     if transfer.is_void {
-      <s class="muted">{words}</s><span class="badge">"Void"</span>
+      <s class="muted">{words}</s><span class="badge">"Voided"</span>
     } else {
       <b>{words}</b>
     }
