@@ -29,7 +29,7 @@ h2 { font-family: var(--font-heading); font-size: 1.4rem }
 @media (48rem < width < 64rem) {
   .shell > header nav { flex: none }
   .shell > header nav svg { display: none }
-  .shell .brand { font-size: 1rem }
+  .shell .brand { font-size: .9rem }
 }
 
 /* ## Forms */
