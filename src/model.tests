@@ -1,8 +1,10 @@
 // A plain model of the board, written from SPEC.md and NOTES.md. It shares the server's types, but
 // calls none of its code. sponsors.tests plays generated steps against both.
 import ./comparison { Comparison }
+import ./ledger { Direction }
 import ./offer { Reason, Status }
 import ./sponsorship { Opening }
+import ./statement { Balance, Statement }
 import ./terms { Kind, Terms }
 
 // Each of these is in the order of its titles.
@@ -64,6 +66,8 @@ pub data Model {
   over: List<Occasion> = [],
   canceled: List<Occasion> = [],
   when_first_accepted: Map<(Occasion, Trade), List<Offered>> = Map(),
+  book: List<Booked> = [],  // every entry, oldest first
+  closed_statements: List<(Occasion, Who)> = [],
 }
 
 // ## Questions
@@ -209,4 +213,111 @@ fn Model.change_trade(edit self, who: Who) -> Bool {
   }
 
   true
+}
+
+// ## Money
+
+// In hundreds of dollars, so that statements are often settled.
+pub type Hundreds = Int where 1 <= it <= 3
+pub type Place = Int where 0 <= it <= 2
+
+pub type MoneyAction =
+  | pay(Hundreds)
+  | pay_and_confirm(Hundreds)
+  | refund(Hundreds)
+  | void(Place)
+  | close
+  | reopen
+
+pub data MoneyStep { event: Occasion, who: Who, action: MoneyAction }
+
+pub data Booked {
+  event: Occasion,
+  who: Who,
+  direction: Direction,
+  amount: Int,
+  is_void: Bool = false,
+}
+
+pub fn Model.entries(self, event: Occasion, who: Who) -> List<Booked> {
+  @book.filter(it => it.event == event and it.who == who)
+}
+
+fn Model.total(self, event: Occasion, who: Who, direction: Direction) -> Int {
+  @entries(event, who)
+    .filter(it => it.direction == direction and not it.is_void)
+    .sum(it => it.amount)
+}
+
+pub fn Model.due(self, event: Occasion, who: Who) -> Int {
+  if @canceled.has(event) { 0 } else { @offer(event, who)?.pledged() else 0 }
+}
+
+pub fn Model.held(self, event: Occasion, who: Who) -> Int {
+  @total(event, who, :payment) - @total(event, who, :refund)
+}
+
+pub fn Model.unpaid(self, event: Occasion, who: Who) -> Int {
+  max(0, @due(event, who) - @held(event, who))
+}
+
+pub fn Model.overpaid(self, event: Occasion, who: Who) -> Int {
+  max(0, @held(event, who) - @due(event, who))
+}
+
+pub fn Model.is_open(self, event: Occasion, who: Who) -> Bool {
+  not @closed_statements.has((event, who))
+}
+
+// This is none for a statement that isn't listed.
+pub fn Model.statement(self, event: Occasion, who: Who) -> Statement? {
+  if @due(event, who) == 0 and @entries(event, who).is_empty() { return none }
+  (unpaid, overpaid, is_open) = (@unpaid(event, who), @overpaid(event, who), @is_open(event, who))
+  balance: Balance = match (unpaid, overpaid, is_open) {
+    (0, 0, _) => :settled
+    (_, 0, true) => :owes(unpaid)
+    (_, 0, false) => :written_off(unpaid)
+    (_, _, true) => :to_refund(overpaid)
+    (_, _, false) => :kept_as_gift(overpaid)
+  }
+
+  is_overdue = @over.has(event) and is_open and unpaid > 0
+  Statement { due: @due(event, who), held: @held(event, who), balance, is_overdue }
+}
+
+// Returns false if the step should be refused. Then throw this model away.
+pub fn Model.apply_money(edit self, step: MoneyStep) -> Bool {
+  MoneyStep { event, who, action } = step
+  if @is_open(event, who) == (action is :reopen) { return false }
+  match action {
+    :pay(hundreds) | :pay_and_confirm(hundreds) => {
+      if @offer(event, who) is none and @entries(event, who).is_empty() { return false }
+      if action is :pay(_) and hundreds * 100 > @unpaid(event, who) { return false }
+      @book.push(Booked { event, who, direction: :payment, amount: hundreds * 100 })
+    }
+    :refund(hundreds) => {
+      if hundreds * 100 > @overpaid(event, who) { return false }
+      @book.push(Booked { event, who, direction: :refund, amount: hundreds * 100 })
+    }
+    :void(place) => return @void(event, who, place)
+    :close => {
+      if not @is_closed(event) or @due(event, who) == @held(event, who) { return false }
+      @closed_statements.push((event, who))
+    }
+    :reopen => @closed_statements.retain(it => it != (event, who))
+  }
+
+  true
+}
+
+fn Model.void(edit self, event: Occasion, who: Who, place: Int) -> Bool {
+  var places = List<Int>()
+  for i, entry in @book {
+    if entry.event == event and entry.who == who { places.push(i) }
+  }
+
+  at = places.get(place) else return false
+  if @book[at].is_void { return false }
+  @book[at].is_void = true
+  @total(event, who, :refund) <= @total(event, who, :payment)
 }

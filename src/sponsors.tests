@@ -3,6 +3,7 @@ import calls { Edit, Seen }
 import server/scenarios { Checkpoint, TestClient, checkpoint, move_clock, set_peer, wait }
 import ./account { signed_in }
 import ./board { OwnOffer, Sponsor }
+import ./bookkeeping { close_statement, pay, refund, reopen_statement, void_entry }
 import ./business { BusinessName }
 import ./businesses { move_to_trade, registered }
 import ./decisions { find_bidder }
@@ -10,9 +11,10 @@ import ./desk { Totals }
 import ./event { Details }
 import ./events { details_for }
 import ./main { play }
-import ./model { MenuItem, Model, Occasion, Step, Trade, Who, menu }
+import ./model { MenuItem, Model, MoneyAction, MoneyStep, Occasion, Step, Trade, Who, menu }
 import ./offer { Status }
 import ./offers
+import ./money
 import ./report { Decision, Tally }
 
 // Each event closes before this step, if the run gets that far.
@@ -21,6 +23,7 @@ type Closing = Int where 20 <= it <= 40
 test "the server allows and shows just what a plain model does" (
   first_offers: [MenuItem; 8],
   steps: [Step; 40],
+  money_actions: [[MoneyAction; 4]; 40],
   fair_ends: Closing,
   gala_is_canceled: Closing,
 ) with scenarios {
@@ -37,7 +40,13 @@ test "the server allows and shows just what a plain model does" (
       }
 
       run.play_step(step)
+      for action in money_actions[turn] {
+        run.play_money_step(MoneyStep { event: step.event, who: step.who, action })
+      }
+
+      run.check_outstanding()
       for event in Occasion.all {
+        run.check_statements(event)
         run.check_contests(event)
         run.check_totals(event)
         run.check_sponsors(event)
@@ -172,7 +181,67 @@ fn Run.decide(self, step: Step) {
   })
 }
 
+fn Run.play_money_step(edit self, step: MoneyStep) {
+  since = checkpoint()
+  var next = copy @model
+  is_allowed = next.apply_money(step)
+  if is_allowed {
+    @keep_books(step)
+    @model = next
+  } else {
+    expect @keep_books(step) fails e and e.kind is :invalid | :not_found
+  }
+
+  wait(5s)
+  for who in Who.all {
+    sent = since.outgoing_calls("MAIL {who.title}@example.com").map(it => it.body)
+    is_due = is_allowed and who == step.who and step.action is not :close | :reopen
+    expect sent.size == if is_due { 1 } else { 0 }
+    expect sent.all(body => body.starts_with("{step.event.title}: Your statement"))
+  }
+}
+
+fn Run.keep_books(self, step: MoneyStep) {
+  (id, name) = (@id_of(step.event), step.who.title)
+  match step.action {
+    :pay(hundreds) => pay(@admin, id, name, hundreds * 100)
+    :pay_and_confirm(hundreds) => pay(@admin, id, name, hundreds * 100, is_confirmed: true)
+    :refund(hundreds) => refund(@admin, id, name, hundreds * 100)
+    :void(place) => void_entry(@admin, id, name, place)
+    :close => close_statement(@admin, id, name)
+    :reopen => reopen_statement(@admin, id, name)
+  }
+}
+
 // ## What fundraisers see
+
+fn Run.check_statements(self, event: Occasion) {
+  shown = @admin.send(Server.money.at_event(@id_of(event)))
+  expect shown.summaries.map(it => (it.name, it.statement))
+    == Who.all.filter_map(who => some((Text(who.title), try @model.statement(event, who))))
+  still_open = Who.all.filter(who => @model.is_open(event, who))
+  expect shown.received == Who.all.sum(who => @model.held(event, who))
+  expect shown.owed == still_open.sum(who => @model.unpaid(event, who))
+  expect shown.to_refund == still_open.sum(who => @model.overpaid(event, who))
+}
+
+fn Run.check_outstanding(self) {
+  shown = @admin.send(Server.money.outstanding())
+  unsettled = Occasion.all
+    .flat_map(event => Who.all.map(who => (event, who)))
+    .filter(((event, who)) => {
+      @model.is_open(event, who) and @model.due(event, who) != @model.held(event, who)
+    })
+
+  expect shown.listed.summaries.map(
+    it => (it.title, shown.emails[it.business_id], some(it.statement))
+  )
+    == unsettled.map(
+      ((event, who)) => (Text(event.title), "{who.title}@example.com", @model.statement(event, who))
+    )
+  expect shown.listed.owed == unsettled.sum(((event, who)) => @model.unpaid(event, who))
+  expect shown.listed.to_refund == unsettled.sum(((event, who)) => @model.overpaid(event, who))
+}
 
 fn Run.check_contests(self, event: Occasion) {
   contests = @admin.send(Server.desk.contests(@id_of(event)))
@@ -250,7 +319,7 @@ fn Run.report_line(self, event: Occasion, trade: Trade) -> Decision? {
     } else {
       real.sum(it => Int(it.terms.ordinary else 0))
     },
-    not_collected: raised,
+    not_collected: offered.sum(it => @model.unpaid(event, it.who)),
   }
 }
 
@@ -271,6 +340,10 @@ fn Run.check_board(self, who: Who) {
     expect postings[i].opening == @model.opening(event, @model.trade(who))
     expect postings[i].offer
       == @model.offer(event, who).map(it => OwnOffer { terms: it.terms, status: @model.status(it) })
+    expect postings[i].money?.statement == @model.statement(event, who)
+    expect (postings[i].money?.transfers else []).map(
+      it => (it.direction, Int(it.amount), it.is_void)
+    ) == @model.entries(event, who).map(it => (it.direction, it.amount, it.is_void))
   }
 }
 
