@@ -4,6 +4,7 @@ import ./access
 import ./event { Listing }
 import ./ledger { Transfer }
 import ./offer { Status }
+import ./promises
 import ./sponsorship { Opening }
 import ./state { State }
 import ./statement { Statement }
@@ -66,6 +67,12 @@ fn posting(db: State, user: User, listing: Listing) -> Posting {
 }
 
 fn own_statement(db: State, user: User, listing: Listing) -> OwnStatement? {
+  spec key = (listing.id, user.id)
+  claim (result is not none) == promises.has_statement(db, key)
+  claim if result is some(own) {
+    promises.is_true_statement(db, key, listing.stage is :over, own.statement)
+  }
+
   books = access.own_books(db, user, listing.id)
   if not books.is_listed() { return none }
   OwnStatement {

@@ -8,6 +8,7 @@ import ./access
 import ./ledger { Direction, Entry, Ledger, Memo, Remark, Transfer }
 import ./offer { OfferKey }
 import ./offer_mail
+import ./promises
 import ./state { State }
 import ./statement { Books, Version }
 import ./terms { Amount }
@@ -25,6 +26,20 @@ export mutation record_payment(
   slip: Slip,
   is_confirmed: Bool,
 ) {
+  spec at = (seen.value.event_id, seen.value.business_id)
+  claim if succeeds { promises.changes_only_what_was_seen(old db, db, seen.value) }
+  claim if succeeds {
+    promises.adds_one_entry(
+      promises.ledger_at(old db, at),
+      promises.ledger_at(db, at),
+      Transfer { direction: :payment, amount: slip.amount, date: slip.date },
+      Remark { note: slip.note, recorded_by: tx.user_id },
+    )
+  }
+
+  // Unless it's confirmed, a payment never leaves anything to refund.
+  claim if succeeds and not is_confirmed { promises.held(db, at) <= promises.due(db, at) }
+
   (key, books) = unchanged(db, staff, seen)
   check_open(books)
   if not db.offers.has(key) and books.ledger.entries.is_empty() {
@@ -48,6 +63,20 @@ export mutation record_refund(
   seen: Seen<Version>,
   slip: Slip,
 ) {
+  spec at = (seen.value.event_id, seen.value.business_id)
+  claim if succeeds { promises.changes_only_what_was_seen(old db, db, seen.value) }
+  claim if succeeds {
+    promises.adds_one_entry(
+      promises.ledger_at(old db, at),
+      promises.ledger_at(db, at),
+      Transfer { direction: :refund, amount: slip.amount, date: slip.date },
+      Remark { note: slip.note, recorded_by: tx.user_id },
+    )
+  }
+
+  // A refund never leaves its business owing.
+  claim if succeeds { promises.held(db, at) >= promises.due(db, at) }
+
   (key, books) = unchanged(db, staff, seen)
   check_open(books)
   entry = entry_for(slip, :refund, zone, tx)
@@ -61,6 +90,18 @@ export mutation record_refund(
 
 // `place` is the entry's place in its statement, from 0.
 export mutation void(staff: Staff, edit db: State, edit tx: Tx, seen: Seen<Version>, place: Int) {
+  spec at = (seen.value.event_id, seen.value.business_id)
+  claim if succeeds { promises.changes_only_what_was_seen(old db, db, seen.value) }
+
+  // It voids the entry that was asked for, and no other.
+  spec earlier = promises.ledger_at(old db, at).entries
+  claim if succeeds {
+    later = promises.ledger_at(db, at).entries
+    later.size == earlier.size and 0 <= place < later.size and every i in 0..later.size {
+      later[i].transfer.is_void == (earlier[i].transfer.is_void or i == place)
+    }
+  }
+
   (key, books) = unchanged(db, staff, seen)
   check_open(books)
   entry = books.ledger.entries.get(place) else fail calls.not_found("There's no such entry.")
@@ -76,6 +117,12 @@ export mutation void(staff: Staff, edit db: State, edit tx: Tx, seen: Seen<Versi
 }
 
 export mutation close(staff: Staff, edit db: State, edit tx: Tx, seen: Seen<Version>) {
+  spec at = (seen.value.event_id, seen.value.business_id)
+  claim if succeeds { promises.changes_only_what_was_seen(old db, db, seen.value) }
+  claim if succeeds {
+    identical(promises.ledger_at(db, at).entries, promises.ledger_at(old db, at).entries)
+  }
+
   (key, books) = unchanged(db, staff, seen)
   check_open(books)
   if db.is_upcoming(key.0, tx.now) {
@@ -90,6 +137,12 @@ export mutation close(staff: Staff, edit db: State, edit tx: Tx, seen: Seen<Vers
 }
 
 export mutation reopen(staff: Staff, edit db: State, seen: Seen<Version>) {
+  spec at = (seen.value.event_id, seen.value.business_id)
+  claim if succeeds { promises.changes_only_what_was_seen(old db, db, seen.value) }
+  claim if succeeds {
+    identical(promises.ledger_at(db, at).entries, promises.ledger_at(old db, at).entries)
+  }
+
   (key, books) = unchanged(db, staff, seen)
   if not books.ledger.is_closed { fail calls.invalid("This statement isn't closed.") }
   save(edit db, key, Ledger { ..books.ledger, is_closed: false })

@@ -1,6 +1,7 @@
 // What a business has paid for one event, and been refunded, as it's saved.
 import time
 import server/private_rows { Private }
+import ./promises
 import ./terms { Amount }
 
 pub type Direction = payment | refund
@@ -29,4 +30,8 @@ pub fn Entry.voided(self) -> Entry {
 pub data Ledger { entries: List<Entry> = [], is_closed: Bool = false, revision: Int = 0 }
 
 // Its payments less its refunds.
-pub fn Ledger.held(self) -> Int { @entries.sum(entry => entry.transfer.effect()) }
+pub fn Ledger.held(self) -> Int {
+  claim result == promises.total(@entries, :payment) - promises.total(@entries, :refund)
+
+  @entries.sum(entry => entry.transfer.effect())
+}

@@ -6,6 +6,7 @@ import ./access
 import ./account
 import ./ledger { Transfer }
 import ./offer { OfferKey }
+import ./promises
 import ./state { database, State }
 import ./statement { Books, Statement, Version }
 
@@ -31,12 +32,32 @@ fn Summary.new(db: State, key: OfferKey, books: Books, now: Moment) -> Summary {
   }
 }
 
+spec fn is_true(db: State, now: Moment, shown: Summary) -> Bool {
+  opaque
+
+  key: OfferKey = (shown.event_id, shown.business_id)
+  promises.is_true_statement(db, key, promises.is_over(db, key.0, now), shown.statement)
+}
+
 // ## Lists
 
 // Some statements, and their totals.
 pub data Listed { summaries: List<Summary>, received: Int, owed: Int, to_refund: Int }
 
 fn Listed.new(summaries: [Summary]) -> Listed {
+  claim is_permutation(result.summaries, summaries)
+  claim result.received == result.summaries.sum(it => it.statement.held)
+
+  // One business's debt never offsets another's refund, and a closed statement adds to neither.
+  claim result.owed
+    == result.summaries.sum(it => if it.statement.balance is :owes(amount) { amount } else { 0 })
+  claim result.to_refund
+    == result.summaries.sum(it => if it.statement.balance is :to_refund(amount) {
+      amount
+    } else {
+      0
+    })
+
   Listed {
     summaries: summaries.sorted_by(it => (it.date, text_order.sort_key(it.name))),
     received: summaries.sum(it => it.statement.held),
@@ -68,15 +89,69 @@ export query outstanding(staff: Staff, now: Now) -> Outstanding {
 }
 
 fn summaries_at(db: State, staff: Staff, event_id: Str, now: Moment) -> List<Summary> {
-  sponsors = db.sponsorships.all().under(event_id).keys()
-  others = db.ledgers.all().under(event_id).keys().filter(key => not db.sponsorships.has(key))
+  claim if succeeds {
+    every shown in result {
+      shown.event_id == event_id
+        and promises.has_statement(db, (event_id, shown.business_id))
+        and is_true(db, now, shown)
+    }
+  }
+
+  // None is left out, or counted twice.
+  claim every id: Text {
+    if succeeds and promises.has_statement(db, (event_id, id)) {
+      any shown in result { shown.business_id == id }
+    }
+  }
+
+  claim if succeeds { result.all_distinct(shown => shown.business_id) }
+
+  keys = keys_at(db, event_id)
   var summaries = List<Summary>()
-  for key in sponsors + others {
-    books = access.books(db, staff, key)
-    if books.is_listed() { summaries.push(Summary(db, key, books, now)) }
+  for done, key in keys {
+    invariant every shown in summaries {
+      shown.event_id == event_id
+        and promises.has_statement(db, (event_id, shown.business_id))
+        and is_true(db, now, shown)
+    }
+
+    invariant every i in 0..done {
+      not promises.has_statement(db, keys[i])
+        or any shown in summaries { shown.business_id == keys[i].1 }
+    }
+
+    invariant every shown in summaries {
+      every i in done..keys.size { shown.business_id != keys[i].1 }
+    }
+
+    invariant summaries.all_distinct(shown => shown.business_id)
+
+    if summary_if_listed(db, staff, key, now) is some(found) { summaries.push(found) }
   }
 
   summaries
+}
+
+// Nothing is due but from a sponsor, and there's no entry but in a ledger.
+fn keys_at(db: State, event_id: Str) -> List<OfferKey> {
+  claim every key in result { key.0 == event_id }
+  claim result.all_distinct(key => key.1)
+  claim every id: Text {
+    if promises.has_statement(db, (event_id, id)) { result.has((event_id, id)) }
+  }
+
+  sponsors = db.sponsorships.all().under(event_id).keys()
+  sponsors + db.ledgers.all().under(event_id).keys().filter(key => not db.sponsorships.has(key))
+}
+
+fn summary_if_listed(db: State, staff: Staff, key: OfferKey, now: Moment) -> Summary? {
+  claim if succeeds { (result is not none) == promises.has_statement(db, key) }
+  claim if succeeds and result is some(shown) {
+    shown.event_id == key.0 and shown.business_id == key.1 and is_true(db, now, shown)
+  }
+
+  books = access.books(db, staff, key)
+  if books.is_listed() { Summary(db, key, books, now) } else { none }
 }
 
 // ## One statement
@@ -102,6 +177,11 @@ export query sheet(
   event_id: Text,
   business_id: Text,
 ) -> Sheet {
+  claim if succeeds {
+    (result.summary.event_id, result.summary.business_id) == (event_id, business_id)
+      and is_true(db, now, result.summary)
+  }
+
   books = access.books(db, staff, (event_id, business_id))
   lines = books.ledger.entries.map(entry => {
     remark = access.open_as_fundraiser(staff, entry.remark)

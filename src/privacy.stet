@@ -1,10 +1,11 @@
-// Proves that what a business is told doesn't depend on a rival's amounts, or on why any offer was
-// declined. Nothing calls these functions. Each makes a call twice, the second time with one
-// offer's secrets swapped for any others. offer_mail.stet has the same for the mail.
+// Proves that what a business is told doesn't depend on a rival's amounts or ledger, or on why any
+// offer was declined. Nothing calls these functions. Each makes a call twice, the second time with
+// one offer's secrets swapped for any others. offer_mail.stet has the same for the mail.
 import calls { Edit, Seen }
 import server/backend { Now, Tx, User }
 import server/private_rows { Private }
 import ./board
+import ./ledger { Ledger }
 import ./offer { Offer, OfferKey, Reason }
 import ./offers
 import ./state { State }
@@ -157,7 +158,14 @@ spec fn are_alike<T, E>(
   user: User,
   swapped: OfferKey,
 ) -> Bool {
-  identical(first, Trial { ..second, db: State { ..second.db, offers: first.db.offers } })
+  identical(first, Trial {
+    ..second,
+    db: State { ..second.db, offers: first.db.offers, ledgers: first.db.ledgers },
+  })
+    and (every key: OfferKey {
+      identical(first.db.ledgers.row(key), second.db.ledgers.row(key))
+        or (key == swapped and key.1 != user.id)
+    })
     and every key: OfferKey {
       (one, other) = (first.db.offers.row(key), second.db.offers.row(key))
       identical(one, other)
@@ -174,10 +182,17 @@ spec fn differ_in_reason(one: Offer?, other: Offer?) -> Bool {
 
 // ## Helpers
 
-pub data Secrets { terms: Terms, reason: Reason }
+pub data Secrets { terms: Terms, reason: Reason, ledger: Ledger? }
 
-// A business may know its own terms, but not its own reason.
+// A business may know its own terms and ledger, but not its own reason.
 fn swap_secrets(edit db: State, user: User, swapped: OfferKey, other: Secrets) {
+  if swapped.1 != user.id {
+    match other.ledger {
+      some(kept) => db.ledgers.put(swapped, Private(swapped.1, kept))
+      none => db.ledgers.remove(swapped)
+    }
+  }
+
   var saved = db.offers.get(swapped) else return
   if swapped.1 != user.id { saved.terms = Private(swapped.1, other.terms) }
   if saved.declined_as is not none { saved.declined_as = other.reason }

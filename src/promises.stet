@@ -2,8 +2,10 @@
 // that it judges apart from `contest.fingerprint`, so a slip in the rest can't change it too.
 import server/private_rows
 import ./contest { Bid, Contest, Version }
+import ./ledger { Direction, Entry, Ledger, Remark, Transfer }
 import ./offer { OfferKey }
 import ./state { State }
+import ./statement { Statement }
 import ./terms { Kind, Terms }
 
 pub spec fn is_to_come(db: State, event_id: Str, now: Moment) -> Bool {
@@ -237,4 +239,97 @@ pub spec fn records_what_was_passed_up(
     are_the_offers(before, seen.event_id, seen.trade_id, shown.bids)
       and is_passed_up(figure, shown.bids, chosen)
   }
+}
+
+// ## Money
+
+pub spec fn ledger_at(db: State, key: OfferKey) -> Ledger {
+  sealed = db.ledgers.row(key) else return Ledger {}
+  sealed.read(private_rows.read_as(sealed.owner)) else Ledger {}
+}
+
+pub spec fn total(entries: [Entry], direction: Direction) -> Int {
+  entries.sum(entry => {
+    transfer = entry.transfer
+    if transfer.direction == direction and not transfer.is_void { Int(transfer.amount) } else { 0 }
+  })
+}
+
+pub spec fn held(db: State, key: OfferKey) -> Int {
+  entries = ledger_at(db, key).entries
+  total(entries, :payment) - total(entries, :refund)
+}
+
+pub spec fn due(db: State, key: OfferKey) -> Int {
+  sponsor = db.sponsorships.row(key) else return 0
+  offered = saved_terms(db, key) else return 0
+  if db.events.row(key.0)?.is_canceled == true { return 0 }
+  if sponsor.kind is :exclusive { offered.exclusive else 0 } else { offered.ordinary else 0 }
+}
+
+// state.stet proves these two of every change.
+pub spec fn refunds_are_within_payments(db: State) -> Bool {
+  every key: OfferKey { held(db, key) >= 0 }
+}
+
+pub spec fn entries_are_kept(before: State, after: State) -> Bool {
+  every key: OfferKey {
+    (earlier, later) = (ledger_at(before, key).entries, ledger_at(after, key).entries)
+    earlier.size <= later.size and every i in 0..earlier.size {
+      (was, now) = (earlier[i].transfer, later[i].transfer)
+      later[i].remark == earlier[i].remark
+        and (now.direction, now.amount, now.date) == (was.direction, was.amount, was.date)
+        and (now.is_void or not was.is_void)
+    }
+  }
+}
+
+pub spec fn is_true_statement(db: State, key: OfferKey, is_over: Bool, shown: Statement) -> Bool {
+  (short, is_closed) = (due(db, key) - held(db, key), ledger_at(db, key).is_closed)
+  has_right_balance = match shown.balance {
+    :settled => short == 0
+    :owes(amount) => amount > 0 and amount == short and not is_closed
+    :written_off(amount) => amount > 0 and amount == short and is_closed
+    :to_refund(amount) => amount > 0 and amount == -short and not is_closed
+    :kept_as_gift(amount) => amount > 0 and amount == -short and is_closed
+  }
+
+  has_right_balance
+    and shown.due == due(db, key)
+    and shown.held == held(db, key)
+    and shown.is_overdue == (is_over and short > 0 and not is_closed)
+}
+
+pub spec fn is_over(db: State, event_id: Str, now: Moment) -> Bool {
+  db.events.row(event_id) is some(saved) and not saved.is_canceled and now >= saved.ends_at
+}
+
+pub spec fn has_statement(db: State, key: OfferKey) -> Bool {
+  due(db, key) > 0 or ledger_at(db, key).entries.size > 0
+}
+
+// The fundraiser saw this statement as it was saved, and no other has changed. Its revision has
+// moved on, so the same request can't work twice.
+pub spec fn changes_only_what_was_seen(
+  before: State,
+  after: State,
+  seen: statement.Version,
+) -> Bool {
+  key: OfferKey = (seen.event_id, seen.business_id)
+  seen.due == due(before, key)
+    and seen.revision == ledger_at(before, key).revision
+    and seen.revision < ledger_at(after, key).revision
+    and after.ledgers.differs_only_at(before.ledgers, key)
+}
+
+pub spec fn adds_one_entry(
+  before: Ledger,
+  after: Ledger,
+  transfer: Transfer,
+  remark: Remark,
+) -> Bool {
+  added = after.entries.last() else return false
+  after.entries == before.entries + [added]
+    and added.transfer == transfer
+    and added.remark.read(private_rows.read_as("fundraisers")) == remark
 }

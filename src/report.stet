@@ -4,6 +4,7 @@ import server/backend { Staff }
 import ./access
 import ./contest { Contest }
 import ./event { Details }
+import ./promises
 import ./state { State }
 import ./terms { Kind }
 
@@ -79,6 +80,15 @@ fn decision_in(db: State, staff: Staff, details: Details, decided: Contest) -> D
 }
 
 fn not_collected(db: State, staff: Staff, decided: Contest) -> Int {
+  claim result == decided.bids.sum(bid => {
+    key = (decided.event_id, bid.business_id)
+    if bid.status is :accepted(_) {
+      max(0, promises.due(db, key) - promises.held(db, key))
+    } else {
+      0
+    }
+  })
+
   decided.bids.filter(bid => bid.status is :accepted(_)).sum(bid => {
     match access.books(db, staff, (decided.event_id, bid.business_id)).balance() {
       :owes(amount) | :written_off(amount) => amount

@@ -212,8 +212,11 @@ pub fn closing_is_respected(before: State, after: State, now: Moment) -> Bool {
   })
 }
 
+// A proof starts from any rows, so it has to allow for a ledger that was already short. None can
+// be, since a start tests each one against an empty ledger.
 pub fn refunds_are_covered(before: State, after: State) -> Bool {
-  after.ledgers.all_changes(before.ledgers, (key, _, saved) => {
-    saved is none or (saved?.owner == key.1 and opened(saved).held() >= 0)
+  after.ledgers.all_changes(before.ledgers, (key, was, saved) => {
+    (saved is none or saved?.owner == key.1)
+      and (opened(saved).held() >= 0 or opened(was).held() < 0)
   })
 }

@@ -242,6 +242,11 @@ pub State is saved_state.Stored {
       proved require if promises.trades_in_use_are_listed(before) {
         promises.trades_in_use_are_listed(after)
       }
+
+      proved require promises.entries_are_kept(before, after)
+      proved require if promises.refunds_are_within_payments(before) {
+        promises.refunds_are_within_payments(after)
+      }
     }
   }
 

@@ -125,6 +125,7 @@ fn outcome_of_closing(sheet: Sheet) -> Text? {
 // This covers the screen, so it repeats the balance, which someone else may change.
 view EntryDialog(sheet: Sheet, direction: Direction, on.record: Slip, on.close) {
   <dialog.Dialog aria-label="New {direction.name}" on.close={on.close()}>
+    // allow(unchecked-edit): it adds an entry, and only suggests today's date.
     <form key={direction} on.submit={await on.record(form)}>
       <h2>
         "{if direction is :payment { "Payment from" } else { "Refund to" }} {sheet.summary.name}"
