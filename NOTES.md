@@ -67,7 +67,7 @@
 - A trade with an exclusive sponsor takes no new or revised offers. One with ordinary sponsors takes no new exclusive amounts.
 - The report counts each trade at an event that has a sponsor, and had an exclusive offer when the first was accepted, unless the event was canceled. For that, and for what was passed up, "Not this time" offers count just as waiting ones do, and "Not suitable" ones never do. The figure is fixed then, until the trade's last sponsor is released.
 - "Raised" means accepted. The app keeps a record of payments, but moves no money.
-- A business is mailed when a fundraiser's decision, or a correction of its trade, changes where its offer for an upcoming event stands, and when the event is canceled or moves to another day. No mail has an amount in it. One that's held up says where the offer stands when it's sent, and is dropped if the offer has been withdrawn. One that the relay refuses, or can't take for three days, is given up, and only the log says so.
+- A business is mailed when a fundraiser's decision, or a correction of its trade, changes where its offer for an upcoming event stands, and when the event is canceled or moves to another day. No mail has an amount in it. One about an offer that's held up says where the offer stands when it's sent, and is dropped if the offer has been withdrawn. Any that the relay refuses, or can't take for three days, is given up, and only the log says so.
 
 ### Statements
 - A business has a statement for each event. Its accepted amount is due while it's a sponsor and the event isn't canceled, and otherwise nothing is. We hold its payments less its refunds, leaving out those that are void.
