@@ -1,11 +1,14 @@
 # Notes
 
+## Open questions
+- **Should a merge be able to move a sponsor of an upcoming event?** The ticket moves all of the duplicate's businesses, but a rule below says that a business keeps its trade while it sponsors an event that's still to come. That rule stands, so such a merge is refused whole, even where no exclusive deal is at stake. A fundraiser can release the sponsor, wait for the event to end, or merge the other way if the kept trade has no such sponsor.
+
 ## Rules that always hold
 
 ### Who may see and do what
 - **A visitor** can join or sign in, and sees nothing else.
 - **A business** sees the events, their accepted sponsors' names, whether its own trade is still open, and its own offers and statements. It makes, changes and withdraws only its own offers.
-- **A fundraiser** is what the brief also calls staff. Each posts, edits and cancels events, sees every offer and the report, accepts or declines offers for any event, releases sponsors, keeps the list of trades, and corrects a business's trade. Only they record and void entries, and close and reopen statements. They can invite and disable businesses' accounts.
+- **A fundraiser** is what the brief also calls staff. Each posts, edits and cancels events, sees every offer and the report, accepts or declines offers for any event, releases sponsors, keeps the list of trades, merges one into another, and corrects a business's trade. Only they record and void entries, and close and reopen statements. They can invite and disable businesses' accounts.
 - **An admin** is a fundraiser who also gives out roles.
 
 ### Exclusivity
@@ -15,6 +18,9 @@
 
 ### Trades
 - A trade is in use while a business is in it, or any offer is listed under it. It can then be renamed, but stays on the list.
+- A merge happens whole or not at all, even if two fundraisers act at once.
+- A merge never loses an offer, or changes an amount or a statement.
+- A merge is never undone. No business is in a trade that was merged away, and nobody can choose it, whether registering, correcting or merging.
 
 ### Offers
 - An offer has an ordinary amount, an exclusive amount, or both. If it has both, the exclusive one is larger.
@@ -69,6 +75,12 @@
 - "Raised" means accepted. The app keeps a record of payments, but moves no money.
 - A business is mailed when a fundraiser's decision, or a correction of its trade, changes where its offer for an upcoming event stands, and when the event is canceled or moves to another day. No mail has an amount in it. One about an offer that's held up says where the offer stands when it's sent, and is dropped if the offer has been withdrawn. Any that the relay refuses, or can't take for three days, is given up, and only the log says so.
 
+### Merging
+- A merge moves each of the duplicate's businesses to the kept trade, even one whose account is disabled. Their offers move, and they're mailed, just as for a corrected trade. A trade with no businesses can be merged, but no trade into itself.
+- The confirmation names both trades, and says how many businesses will move and that it can't be undone. The merge is refused if either trade has since been renamed, removed or merged away, or a business has joined or left the duplicate, even if that was then changed back. A business that joins or leaves the kept trade doesn't stop it, and nor does a change to an offer.
+- A merge is refused while any of the duplicate's businesses sponsors an upcoming event, and the refusal names one of them and its event.
+- Offers for events that are over or canceled stay under the duplicate, and so do their lines in the report. If it has any, the Trades screen lists it apart, under "Merged", where it can only be renamed, and its name stays taken until it is. Otherwise it leaves the list, and its name is free for a new trade.
+
 ### Statements
 - A business has a statement for each event. Its accepted amount is due while it's a sponsor and the event isn't canceled, and otherwise nothing is. We hold its payments less its refunds, leaving out those that are void.
 - A statement says "Owes" or "To refund", with the difference, or "Settled". What's owed is overdue once the event is over. Sponsors from before there were statements start out owing in full.
@@ -80,6 +92,6 @@
 - The confirmations for Release and Cancel event say how much will then be to refund, if anything. For Cancel event, that includes what was already to refund. It's the figure from when the question was asked, and a payment that comes meanwhile doesn't stop the decision.
 - An event lists the statements with something due or any entry, by business name, with totals for Received (all that we hold), Owed and To refund. Closed statements count only toward Received.
 - The Money screen is for fundraisers. It lists each statement that's neither settled nor closed, by event date and then business name.
-- "Not collected" in the report is what a decision's sponsors owe or had written off, even before the event. One that has overpaid doesn't make up for another.
+- "Not collected" in the report is what a decision's sponsors owe or had written off, even before the event. One that has overpaid doesn't make up for another. It can be read without scrolling sideways, however wide the screen is.
 - A business sees each statement of its own that has something due or any entry, including that it's overdue, written off or kept as a gift, even after withdrawing.
 - A business is mailed once for each entry that's recorded or voided, with a link and no amount, even if the event is past or its offer is withdrawn. Closing and reopening send no mail. As with other mail, a disabled account gets none.
