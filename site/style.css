@@ -156,6 +156,22 @@ fieldset[name=code] { display: contents }
   .trade-tallies > li { grid-template-columns: 15rem minmax(0, 1fr) }
 }
 
+/* On a tablet, the decisions' eight columns only fit if they're close, and their words can wrap. */
+@media (48rem < width < 64rem) {
+  .decisions tr > * { min-width: 0; padding-inline: .3rem }
+  .decisions tbody tr > * { white-space: normal; overflow-wrap: normal }
+}
+
+/* If long names or figures make that table scroll even so, "Not collected" stays in view. */
+@media (width > 48rem) {
+  .decisions tr > :last-child {
+    position: sticky;
+    inset-inline-end: 0;
+    border-inline-start: 1px solid var(--border);
+    background: var(--row-background, var(--background));
+  }
+}
+
 /* ## The welcome screen */
 
 .welcome { display: grid; gap: 2rem 5rem; max-width: 66rem; margin-inline: auto; padding: 2rem 1.25rem }

@@ -14,6 +14,7 @@ import ./money { fair_with_rye_as }
 import ./offer { Reason }
 import ./offers
 import ./terms { Terms }
+import ./trades
 
 fn rows_of(tab: BrowserTab) -> List<Text> {
   tab.texts(css("tbody tr > *")).chunks(8).map(cells => cells.join(" | "))
@@ -192,3 +193,49 @@ test "declining offers as not this time, before or after, never changes the repo
 
 // When an offer is declined, compared with the acceptance.
 type When = earlier | later | not_at_all
+
+// These are a phone, both sides of each width where the layout changes, a tablet and a laptop.
+const widths = [390, 768, 769, 800, 1_023, 1_024, 1_280]
+
+fn is_in_view(tab: BrowserTab, target: Str) -> Bool {
+  (cell, frame) = (tab.bounding_box(target), tab.bounding_box(css(".decisions")))
+  frame.x <= cell.x
+    and cell.x + cell.width <= frame.x + frame.width + 0.5  // The edges are rounded apart.
+    and not tab.overflows_horizontally(target)
+    and not tab.overflows_horizontally(css("html"))
+}
+
+const not_collected_cell = "tbody tr > :last-child"
+
+test "every column of the report can be read without scrolling sideways" with scenarios, test_tabs {
+  set_time_limit(3m)
+  play(() => {
+    (admin, gala) = (signed_in("admin"), post_event("Midsummer Gala and Auction"))
+    _ = bidder(gala, "Sue", "Law", ordinary: 4_000, exclusive: 12_500)
+    admin.send(accepting(admin, gala, "Sue", :exclusive))
+    tab = admin.open_tab("/report")
+    for width in widths {
+      tab.resize(width, 900)
+      expect tab.texts(css(not_collected_cell)) == ["$12,500"]
+      expect is_in_view(tab, css(not_collected_cell))
+      expect not tab.overflows_horizontally(css(".decisions"))
+    }
+  })
+}
+
+test "what's not collected stays in view beside the longest names and largest figures"
+    with scenarios, test_tabs {
+  set_time_limit(3m)
+  play(() => {
+    (admin, gala) = (signed_in("admin"), post_event("Midsummer Gala and Auction"))
+    trade = "Telecommunications and Cabling Equipment"
+    admin.send(Server.trades.add("Telecommunications and Cabling Equipment"))
+    _ = bidder(gala, "Sue", trade, ordinary: 40_000_000, exclusive: 100_000_000)
+    admin.send(accepting(admin, gala, "Sue", :exclusive))
+    tab = admin.open_tab("/report")
+    for width in widths {
+      tab.resize(width, 900)
+      expect is_in_view(tab, css(not_collected_cell))
+    }
+  })
+}

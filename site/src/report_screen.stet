@@ -125,7 +125,7 @@ view DecisionTable(decisions: List<Decision>) {
   live columns = [
     data_table.column("title", "Event", cell_class: "wrap"),
     data_table.column("date", "Date"),
-    data_table.column("trade", "Trade", filter: true),
+    data_table.column("trade", "Trade", filter: true, cell_class: "wrap"),
     data_table.column("choice", "Choice", filter: true),
     data_table.column("raised", "Raised"),
     data_table.column("passed_up", "Passed up"),
@@ -136,7 +136,7 @@ view DecisionTable(decisions: List<Decision>) {
   live table =
     data_table.table(@rows, row => "{row.event_id} {row.trade}", @columns, default_sort: "-date")
 
-  <DataTable table={@table} label="Decisions">
+  <DataTable table={@table} label="Decisions" class="decisions">
     view cell(row, field) {
       match field {
         "title" => <a href="/events/{row.event_id}">{row.title}</a>
