@@ -81,6 +81,12 @@ pub fn trade_name(db: State, id: Str) -> TradeName {
   db.trades.get(id) else fail calls.not_found("That trade is no longer on the list.")
 }
 
+// Registering, correcting and merging get a trade from this.
+pub fn choosable_trade(db: State, id: Str, called: Str = "That trade") -> TradeName {
+  if db.merged_trades.has(id) { fail calls.invalid("{called} has been merged into another.") }
+  db.trades.get(id) else fail calls.not_found("{called} is no longer on the list.")
+}
+
 pub fn event(db: State, id: Str) -> Event {
   db.events.get(id) else fail calls.not_found("There's no such event.")
 }

@@ -76,7 +76,7 @@ fn keep_past_trades(edit db: State, id: Str, now: Moment) {
 
 pub fn save(edit db: State, id: Str, typed: Registration) {
   saved = Business { name: typed.name, trade_id: typed.trade_id }
-  _ = access.trade_name(db, saved.trade_id)
+  _ = access.choosable_trade(db, saved.trade_id)
   if db.businesses.has_conflict(id, saved) {
     fail calls.invalid("Another business has registered under that name.", field: "name")
   }

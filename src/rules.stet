@@ -27,6 +27,26 @@ pub fn used_trades_stay(before: State, after: State) -> Bool {
   )
 }
 
+pub fn merges_are_final(before: State, after: State, tx: Tx) -> Bool {
+  after.merged_trades.all_changes(
+    before.merged_trades,
+    (_, was, _) => was is none and is_by_fundraiser(tx),
+  )
+}
+
+// A change to either table could break this.
+pub fn merged_trades_are_empty(before: State, after: State) -> Bool {
+  after.merged_trades.all_changes(
+    before.merged_trades,
+    (id, _, _) => after.businesses.count_by(it => it.trade, id) == 0,
+  )
+    and after.businesses.all_new_values(
+      before.businesses,
+      it => it.trade_id,
+      id => not after.merged_trades.has(id),
+    )
+}
+
 pub fn new_trade_ids_are_listed(before: State, after: State) -> Bool {
   after.businesses.all_new_values(before.businesses, it => it.trade_id, id => after.trades.has(id))
     and after.sponsorships.all_new_values(

@@ -26,6 +26,10 @@ pub type State {
   pub trades: store.Table<Text, TradeName, store.InMemory, TradeIndexes> = store.Table(),
   pub events: store.Table<Text, Event> = store.Table(),
 
+  // When each trade was merged into another. One only stays in `trades` if a past event lists
+  // offers under it.
+  pub merged_trades: store.Table<Text, Moment> = store.Table(),
+
   // A business's id is that of its account.
   pub businesses: store.Table<Text, Business, store.InMemory, BusinessIndexes> = store.Table(),
 
@@ -117,6 +121,7 @@ pub State is saved_state.Stored {
       names: _,
       trades: _,
       events: _,
+      merged_trades: _,
       businesses: _,
       offers: _,
       kept_trades: _,
@@ -136,6 +141,12 @@ pub State is saved_state.Stored {
       rules.trade_changes_allowed(before, after, tx),
     )
     proved require kept_trades
+
+    kept_merges = tx.keeps_rule(
+      "only a fundraiser merges a trade, and that's never undone",
+      rules.merges_are_final(before, after, tx),
+    )
+    proved require kept_merges
 
     kept_businesses = tx.keeps_rule(
       "a business registers itself, and then only a fundraiser can change it",
@@ -275,6 +286,12 @@ pub State is saved_state.Stored {
       rules.used_trades_stay(before, after),
     )
     proved require kept_used_trades
+
+    kept_merged_empty = checks.keeps_rule(
+      "no business is in a trade that was merged away",
+      rules.merged_trades_are_empty(before, after),
+    )
+    proved require kept_merged_empty
 
     kept_refunds = checks.keeps_rule(
       "a ledger belongs to its business, and its refunds never exceed its payments",

@@ -90,6 +90,25 @@ test "a trade that's in use stays on the list" {
   expect broken_rule("fay", db => db.trades.put("kites", "Toys"), before) is none
 }
 
+test "only a fundraiser merges a trade, and that's never undone" {
+  var before = sample_state()
+  before.merged_trades.put("cakes", Moment.epoch())
+  expect is_allowed("fay", db => db.merged_trades.put("cakes", Moment.epoch()))
+  expect breaks("merges a trade", "rye", db => db.merged_trades.put("cakes", Moment.epoch()))
+  expect breaks("never undone", "fay", db => db.merged_trades.remove("cakes"), before)
+}
+
+test "no business is in a trade that was merged away" {
+  expect breaks("merged away", "fay", db => db.merged_trades.put("baking", Moment.epoch()))
+
+  var before = sample_state()
+  before.trades.put("cakes", "Cakes")
+  before.merged_trades.put("cakes", Moment.epoch())
+  joiner = Business { name: "Sue", trade_id: "cakes" }
+  expect breaks("merged away", "sue", db => db.businesses.put("sue", joiner), before)
+  expect breaks("merged away", "fay", db => db.businesses.put("rye", joiner), before)
+}
+
 test "nothing is put in a trade that isn't on the list" {
   lost = Business { name: "Rye", trade_id: "kites" }
   expect breaks("isn't on the list", "fay", db => db.businesses.put("rye", lost))

@@ -21,7 +21,12 @@ pub fn add_common_trades() {
   })
 }
 
+// Gives the trades that can be chosen.
 export query list(_: User, db: State) -> List<Trade> {
+  by_name(db).filter(trade => not db.merged_trades.has(trade.id))
+}
+
+fn by_name(db: State) -> List<Trade> {
   db.trades.all_by(it => it.name).map(row => Trade { id: row.key(), name: row.value() })
 }
 
