@@ -78,6 +78,7 @@ fn set_up_users(name: Str) -> Customer {
       "/_calls/decisions/*",
       "/_calls/desk/*",
       "/_calls/events/*",
+      "/_calls/merging/*",
       "/_calls/money/*",
       "/_calls/report/*",
       "/_calls/trades/* except /_calls/trades/list",

@@ -50,7 +50,7 @@ export mutation correct(
 }
 
 // Without this, a business's offers for past events would follow it to its new trade.
-fn keep_past_trades(edit db: State, id: Str, now: Moment) {
+pub fn keep_past_trades(edit db: State, id: Str, now: Moment) {
   event_ids = db.events.all().keys()
   for done, event_id in event_ids {
     // Each past offer so far has a trade of its own, and each new row is where it was listed.

@@ -14,7 +14,7 @@ import ./offers
 import ./people
 
 // Returns the first line of each mail that they've been sent.
-fn news_for(name: Str, since: Checkpoint) -> List<Text> {
+pub fn news_for(name: Str, since: Checkpoint) -> List<Text> {
   wait(10s)
   since.outgoing_calls("MAIL {name}@example.com").map(sent => Text(sent.body.lines()[0]))
 }

@@ -9,6 +9,7 @@ import ./businesses
 import ./decisions
 import ./desk
 import ./events
+import ./merging
 import ./money
 import ./offer_mail
 import ./offers
@@ -35,6 +36,7 @@ pub fn add(edit router: backend.Router) {
   decisions.add_routes(edit router)
   desk.add_routes(edit router)
   events.add_routes(edit router)
+  merging.add_routes(edit router)
   money.add_routes(edit router)
   offers.add_routes(edit router)
   people.add_routes(edit router)

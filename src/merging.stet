@@ -1,0 +1,67 @@
+// How a fundraiser merges a duplicate trade into the one to keep.
+import calls { Seen }
+import server/backend { Now, Staff, Tx }
+import ./access
+import ./businesses { Registration }
+import ./offer_mail
+import ./state { State }
+import ./trades { Trade }
+
+// What a fundraiser is asked to confirm. `moving` is how many businesses will move.
+pub data Plan { duplicate: Trade, kept: Trade, moving: Int }
+
+// This refuses a merge that couldn't be saved now, so that nobody is asked to confirm one.
+export query plan(_: Staff, now: Now, db: State, duplicate_id: Text, kept_id: Text) -> Plan {
+  current = Plan(db, duplicate_id, kept_id)
+  check_no_sponsor_moves(db, duplicate_id, now)
+  current
+}
+
+export mutation merge(_: Staff, edit db: State, edit tx: Tx, seen: Seen<Plan>) {
+  Plan { duplicate, kept, .. } = seen.value
+  seen.check_unchanged(Plan(db, duplicate.id, kept.id))
+  check_no_sponsor_moves(db, duplicate.id, tx.now)
+
+  before = copy db
+  move_businesses(edit db, duplicate.id, kept.id, tx.now)
+  db.merged_trades.put(duplicate.id, tx.now)
+  if not db.is_trade_in_use(duplicate.id) { db.trades.remove(duplicate.id) }
+  for id in businesses_in(before, duplicate.id) {
+    offer_mail.queue_for_new_trade(db, edit tx, before, id)
+  }
+}
+
+fn Plan.new(db: State, duplicate_id: Str, kept_id: Str) -> Plan {
+  if duplicate_id == kept_id { fail calls.invalid("A trade can't be merged into itself.") }
+  duplicate = access.choosable_trade(db, duplicate_id, called: "The trade to merge")
+  kept = access.choosable_trade(db, kept_id, called: "The trade to keep")
+  Plan {
+    duplicate: Trade { id: duplicate_id, name: duplicate },
+    kept: Trade { id: kept_id, name: kept },
+    moving: db.businesses.count_by(it => it.trade, duplicate_id),
+  }
+}
+
+fn businesses_in(db: State, trade_id: Str) -> List<Text> {
+  db.businesses.all_with_key(it => it.trade, trade_id).keys()
+}
+
+// A sponsor keeps its trade until the event is over, or it could join an exclusive one's.
+fn check_no_sponsor_moves(db: State, duplicate_id: Str, now: Moment) {
+  for id in businesses_in(db, duplicate_id) {
+    sponsored = db.sponsorships.all_with_key(it => it.business, id).keys()
+    key = sponsored.first_where(it => db.is_upcoming(it.0, now)) else continue
+    (name, title) = (access.business(db, id).name, access.event(db, key.0).details.title)
+    fail calls.invalid(
+      "{name} sponsors {title}, so its trade can't change yet. Release it first, or merge after the event."
+    )
+  }
+}
+
+fn move_businesses(edit db: State, duplicate_id: Str, kept_id: Str, now: Moment) {
+  for id in businesses_in(db, duplicate_id) {
+    businesses.keep_past_trades(edit db, id, now)
+    moved = Registration { name: access.business(db, id).name, trade_id: kept_id }
+    businesses.save(edit db, id, moved)
+  }
+}
