@@ -12,6 +12,10 @@ pub TradeIndexes is store.Indexes<Text, TradeName> {
   fn add_keys(edit self, _id: Text, name: TradeName) { @name.add_unique(unicode.name_key(name)) }
 }
 
+// How often a trade has been renamed, and how often a business has joined or left it. These show a
+// change even after it has been changed back.
+pub data TradeChanges { renames: Int = 0, moves: Int = 0 }
+
 pub type BusinessName = Text
   where not it.is_blank() and it.char_count() <= 80, "Enter a name of up to 80 characters."
 

@@ -81,5 +81,11 @@ pub fn save(edit db: State, id: Str, typed: Registration) {
     fail calls.invalid("Another business has registered under that name.", field: "name")
   }
 
+  earlier_trade = db.businesses.get(id)?.trade_id
+  if earlier_trade != saved.trade_id {
+    db.count_change(saved.trade_id, moves: 1)
+    if earlier_trade is some(left) { db.count_change(left, moves: 1) }
+  }
+
   db.businesses.put(id, saved)
 }

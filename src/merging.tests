@@ -1,10 +1,11 @@
-import calls { ExportCall }
+import calls { Edit, ExportCall }
+import tasks
 import server/scenarios { Checkpoint, TestClient, checkpoint, kill, start, wait }
 import ./account { joined, signed_in }
 import ./board
 import ./bookkeeping { pay }
-import ./business { BusinessName }
-import ./businesses { id_of, registered }
+import ./business { BusinessName, TradeName }
+import ./businesses { id_of, move_to_trade, registered }
 import ./comparison { Comparison }
 import ./decisions { accepting, decline_offer, find_bidder, release_sponsor }
 import ./desk
@@ -14,6 +15,7 @@ import ./money { balance_of, sheet_of }
 import ./offer_mail { news_for }
 import ./offers
 import ./people
+import ./people { invited }
 import ./profile
 import ./report
 import ./terms { Amount, Note, Terms }
@@ -267,10 +269,168 @@ test "nobody can choose a merged trade, even one that a past event keeps on the 
     expect joined("Eclair").send(Server.profile.register(own)) fails e
       and e.message.contains("merged")
     rye = Registration { name: "Rye", trade_id: trade_named(admin, "Baking").id }
-    correction = calls.Edit.of(rye, Registration { ..rye, trade_id: gone })
+    correction = Edit.of(rye, Registration { ..rye, trade_id: gone })
     expect admin.send(Server.businesses.correct(id_of(admin, "Rye"), correction)) fails e
       and e.message.contains("merged")
     expect admin.send(Server.merging.plan(gone, law)) fails e and e.message.contains("merged")
     expect admin.send(Server.merging.plan(law, gone)) fails e and e.message.contains("merged")
+  })
+}
+
+// ## A confirmation that's out of date
+
+fn rename_trade(fundraiser: TestClient, from: Str, to: TradeName) {
+  trade = trade_named(fundraiser, from)
+  _ = fundraiser.send(Server.trades.rename(trade.id, Edit.of(trade.name, to)))
+}
+
+// The call has to be refused with these words, and to move nobody.
+fn expect_refusal(fundraiser: TestClient, call: ExportCall<()>, words: Str) {
+  (listed, entries) =
+    (fundraiser.send(Server.trades.list()), fundraiser.send(Server.businesses.list()))
+  expect fundraiser.send(call) fails e and e.message.contains(words)
+  expect fundraiser.send(Server.trades.list()) == listed
+  expect fundraiser.send(Server.businesses.list()) == entries
+}
+
+test "a merge is refused if either trade has been renamed, removed or merged away" with scenarios {
+  name = each(TradeName.of("Floristry"), TradeName.of("Law")) else panic("they're short")
+  change = each("renamed", "renamed back", "removed", "merged")
+  play(() => {
+    admin = signed_in("admin")
+    asked = confirming(admin, "Floristry", "Law")
+    match change {
+      "removed" => admin.send(Server.trades.remove(Seen.of(trade_named(admin, name))))
+      "merged" => merge_trades(admin, name, "Baking")
+      else => rename_trade(admin, name, "Toys")
+    }
+
+    if change == "renamed back" { rename_trade(admin, "Toys", name) }
+    expect_refusal(admin, asked, match change {
+      "removed" => "{name} is no longer on the list"
+      "merged" => "{name} has been merged into another"
+      else => "{name} has just been renamed"
+    })
+  })
+}
+
+test "a merge is refused if a business has joined or left the duplicate" with scenarios {
+  change = each("registered", "corrected", "merged", "left", "swapped", "came back")
+  play(() => {
+    admin = Town().admin
+    asked = confirming(admin)
+    match change {
+      "registered" => _ = registered("Eclair", "Patisserie")
+      "corrected" => move_to_trade(admin, "Rye", "Patisserie")
+      "merged" => {
+        move_to_trade(admin, "Rye", "Law")
+        merge_trades(admin, "Law", "Patisserie")
+      }
+      else => move_to_trade(admin, "Tart", "Law")
+    }
+
+    if change == "swapped" { move_to_trade(admin, "Rye", "Patisserie") }
+    if change == "came back" { move_to_trade(admin, "Tart", "Patisserie") }
+    expect_refusal(admin, asked, "joined or left Patisserie")
+    merge_trades(admin)
+  })
+}
+
+test "no other change stops a merge" with scenarios {
+  play(() => {
+    (Town { admin, tart, .. }, fair) = (Town(), post_event("Fair"))
+    asked = confirming(admin)
+    _ = registered("Loaf", "Baking")
+    make_offer(tart, fair, ordinary: 250)
+    merge_trades(admin, "Floristry", "Patisserie")
+    rename_trade(admin, "Baking", "Baking")
+    was = Registration { name: "Tart", trade_id: trade_named(admin, "Patisserie").id }
+    renamed = Edit.of(was, Registration { ..was, name: "Tartlet" })
+    _ = admin.send(Server.businesses.correct(id_of(admin, "Tart"), renamed))
+    admin.send(asked)
+    expect count_in(admin, "Baking") == 6
+  })
+}
+
+test "a decision on either card from before a merge is refused" with scenarios {
+  play(() => {
+    (Town { admin, rye, tart, .. }, fair) = (Town(), post_event("Fair"))
+    make_offer(rye, fair, exclusive: 700)
+    make_offer(tart, fair, exclusive: 800)
+    earlier = ["Rye", "Tart"].map(name => accepting(admin, fair, name, :exclusive))
+    merge_trades(admin)
+    expect admin.send(earlier[0]) fails e and e.message.contains("offers have just changed")
+    expect admin.send(earlier[1]) fails e and e.message.contains("no longer has any offers")
+  })
+}
+
+// ## At the same time
+
+test "of two opposite merges at once, one is saved and the other refused" with scenarios {
+  set_time_limit(5m)
+  names = each(["Patisserie", "Baking"], ["Baking", "Patisserie"])
+  play(() => {
+    staff = [Town().admin, invited("fay", :fundraiser).0]
+    sent = [confirming(staff[0], names[0], names[1]), confirming(staff[1], names[1], names[0])]
+    replies = simulate(only: [], () => tasks.map_index(2, i => staff[i].post_call(sent[i])))
+    winner = replies.find_where(reply => reply.status() == 200) else panic("neither was saved")
+    expect replies[1 - winner].contains("{names[winner]} has been merged into another")
+    expect count_in(staff[0], names[1 - winner]) == 5
+    expect can_choose(staff[0], names[1 - winner]) and not can_choose(staff[0], names[winner])
+  })
+}
+
+test "a merge that races an acceptance never gives an exclusive sponsor a rival" with scenarios {
+  set_time_limit(5m)
+  merge_at = each(0, 1)
+  play(() => {
+    (Town { admin, rye, tart, .. }, fair) = (Town(), post_event("Fair"))
+    make_offer(rye, fair, exclusive: 700)
+    make_offer(tart, fair, ordinary: 250)
+    admin.send(accepting(admin, fair, "Rye", :exclusive))
+    var sent: List<ExportCall<()>> = [accepting(admin, fair, "Tart", :ordinary)]
+    sent.insert(merge_at, confirming(admin))
+    replies = simulate(only: [], () => tasks.map_index(2, i => admin.post_call(sent[i])))
+    expect replies.count(reply => reply.status() == 200) == 1
+    is_merged = replies[merge_at].status() == 200
+    expect count_in(admin, "Baking") == if is_merged { 5 } else { 2 }
+    expect rye.send(Server.board.sponsors(fair)).map(it => it.trade).join(", ")
+      == if is_merged { "Baking" } else { "Baking, Patisserie" }
+  })
+}
+
+test "a merge that races a registration leaves nobody behind" with scenarios {
+  set_time_limit(5m)
+  merge_at = each(0, 1)
+  play(() => {
+    (admin, eclair) = (Town().admin, joined("Eclair"))
+    own = Registration { name: "Eclair", trade_id: trade_named(admin, "Patisserie").id }
+    asked = confirming(admin)
+    replies = simulate(only: [], () => tasks.map_index(2, i => if i == merge_at {
+      admin.post_call(asked)
+    } else {
+      eclair.post_call(Server.profile.register(own))
+    }))
+
+    expect replies.count(reply => reply.status() == 200) == 1
+    expect (count_in(admin, "Baking"), count_in(admin, "Patisserie"))
+      == if replies[merge_at].status() == 200 { (5, 0) } else { (2, 4) }
+  })
+}
+
+test "a merge is saved whole or not at all, and once, whatever crashes or is lost" with scenarios {
+  set_time_limit(5m)
+  play(() => {
+    (Town { admin, rye, tart, .. }, fair) = (Town(), post_event("Fair"))
+    make_offer(rye, fair, exclusive: 700)
+    make_offer(tart, fair, ordinary: 250)
+    (call, same_press) = (confirming(admin), admin.with_header("idempotency-key", "k1"))
+    _ = simulate(() => same_press.post_call(call))
+    is_merged = not can_choose(admin, "Patisserie")
+    expect count_in(admin, "Baking") == if is_merged { 5 } else { 2 }
+    expect admin.send(Server.desk.contests(fair)).size == if is_merged { 1 } else { 2 }
+
+    same_press.send(call)
+    expect count_in(admin, "Baking") == 5
   })
 }

@@ -4,7 +4,7 @@ import server/members
 import server/private_rows { Private }
 import server/saved_state
 import server/store
-import ./business { Business, BusinessIndexes, TradeIndexes, TradeName }
+import ./business { Business, BusinessIndexes, TradeChanges, TradeIndexes, TradeName }
 import ./event { Event }
 import ./ledger { Ledger }
 import ./offer { KeptTrades, Offer, OfferKey, Status }
@@ -25,6 +25,9 @@ pub type State {
   // By id.
   pub trades: store.Table<Text, TradeName, store.InMemory, TradeIndexes> = store.Table(),
   pub events: store.Table<Text, Event> = store.Table(),
+
+  // By the trade's id. A trade has no row until its first change.
+  pub trade_changes: store.Table<Text, TradeChanges> = store.Table(),
 
   // When each trade was merged into another. One only stays in `trades` if a past event lists
   // offers under it.
@@ -95,6 +98,23 @@ pub fn State.is_trade_in_use(self, trade_id: Str) -> Bool {
     or @sponsorships.count_by(it => it.trade, trade_id) > 0
 }
 
+pub fn State.changes_to(self, trade_id: Str) -> TradeChanges {
+  @trade_changes.get(trade_id) else TradeChanges {}
+}
+
+pub fn State.count_change(edit self, trade_id: Str, renames: Int = 0, moves: Int = 0) {
+  earlier = @changes_to(trade_id)
+  @trade_changes.put(trade_id, TradeChanges {
+    renames: earlier.renames + renames,
+    moves: earlier.moves + moves,
+  })
+}
+
+pub fn State.remove_trade(edit self, trade_id: Str) {
+  @trades.remove(trade_id)
+  @trade_changes.remove(trade_id)
+}
+
 pub const database = saved_state.Database<State>.new()
 
 // Users sign in with an email address that they've shown is theirs. Their session is in a cookie.
@@ -121,6 +141,7 @@ pub State is saved_state.Stored {
       names: _,
       trades: _,
       events: _,
+      trade_changes: _,
       merged_trades: _,
       businesses: _,
       offers: _,

@@ -35,7 +35,9 @@ export mutation add(_: Staff, edit db: State, edit tx: Tx, name: TradeName) {
 }
 
 export mutation rename(_: Staff, edit db: State, id: Text, change: Edit<TradeName>) -> TradeName {
-  name = change.over(access.trade_name(db, id))
+  earlier = access.trade_name(db, id)
+  name = change.over(earlier)
+  if name != earlier { db.count_change(id, renames: 1) }
   save(edit db, id, name)
   name
 }
@@ -47,7 +49,7 @@ export mutation remove(_: Staff, edit db: State, seen: Seen<Trade>) {
     fail calls.invalid("That trade is in use, so it can't be removed.")
   }
 
-  db.trades.remove(id)
+  db.remove_trade(id)
 }
 
 fn save(edit db: State, id: Str, name: TradeName) {
