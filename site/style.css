@@ -21,7 +21,7 @@ body::before {
 .shell { min-height: calc(100dvh - 8px) }
 .brand { font-family: var(--font-heading); font-size: clamp(.95rem, 4vw, 1.2rem); line-height: 1.1 }
 .account-link { text-decoration: none }
-main { overflow-wrap: anywhere }
+main, dialog { overflow-wrap: anywhere }
 h1 { font-size: clamp(1.6rem, 6vw, 2rem); line-height: 1.15 }
 h2 { font-family: var(--font-heading); font-size: 1.4rem }
 
@@ -46,6 +46,17 @@ h2 { font-family: var(--font-heading); font-size: 1.4rem }
 .sign-in-again > .row { order: -1 }
 .sign-in-again::backdrop { background: var(--background) }
 fieldset[name=code] { display: contents }
+
+/* ## Trades */
+
+/* The question stands in front of this dialog, whose edges would show around it. */
+dialog.covered, dialog.covered::backdrop { opacity: 0 }
+
+/* On a phone, a trade's three buttons go together below its name. */
+@media (width < 34rem) {
+  .trades > li { gap: 0 }
+  .trades > li > p { flex-basis: 100% }
+}
 
 /* ## Events */
 

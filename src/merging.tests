@@ -1,6 +1,7 @@
 import calls { Edit, ExportCall }
 import tasks
-import server/scenarios { Checkpoint, TestClient, checkpoint, kill, start, wait }
+import test_tabs { BrowserTab, css }
+import server/scenarios { Checkpoint, TestClient, becomes_true, checkpoint, kill, start, wait }
 import ./account { joined, signed_in }
 import ./board
 import ./bookkeeping { pay }
@@ -432,5 +433,125 @@ test "a merge is saved whole or not at all, and once, whatever crashes or is los
 
     same_press.send(call)
     expect count_in(admin, "Baking") == 5
+  })
+}
+
+// ## On the page
+
+fn ask_to_merge(tab: BrowserTab, duplicate: Str = "Patisserie", kept: Str = "Baking") {
+  tab.click("Merge {duplicate} into…")
+  tab.type("Trade to keep", kept)
+  tab.click("Continue")
+}
+
+test "a fundraiser picks the trade to keep, and confirms" with scenarios, test_tabs {
+  set_time_limit(2m)
+  play(() => {
+    admin = Town().admin
+    tab = admin.open_tab("/businesses/trades")
+    tab.click("Merge Patisserie into…")
+    expect not tab.texts(css("option")).has("Patisserie")
+    tab.click("Cancel")
+    ask_to_merge(tab, "Floristry")
+    expect tab.screen().contains("0 businesses will move")
+    tab.click("Cancel")
+    expect can_choose(admin, "Floristry") and tab.count(css("dialog")) == 0
+
+    ask_to_merge(tab)
+    expect tab.is_visible("Merge Patisserie into Baking?")
+    expect tab.is_visible(
+      "3 businesses will move to Baking, and nobody will be able to choose Patisserie. This can't be undone."
+    )
+    tab.set_network(each(:ok, :lost_reply(1)))
+    tab.click("Yes, merge")
+    expect becomes_true(30s, () => tab.is_visible("Patisserie has been merged into Baking."))
+    expect tab.count(css("dialog")) == 0 and not tab.texts(css(".trades p")).has("Patisserie")
+    expect count_in(admin, "Baking") == 5
+  })
+}
+
+test "a registration that comes while the confirmation is open gets it refused, once"
+    with scenarios, test_tabs {
+  set_time_limit(2m)
+  play(() => {
+    admin = Town().admin
+    tab = admin.open_tab("/businesses/trades")
+    ask_to_merge(tab)
+    _ = registered("Eclair", "Patisserie")
+    wait(10s)
+    tab.click("Yes, merge")
+    expect tab.is_visible("A business has just joined or left Patisserie, so nothing was merged.")
+    expect count_in(admin, "Patisserie") == 4
+
+    tab.click("Continue")
+    expect tab.screen().contains("4 businesses will move")
+    tab.click("Yes, merge")
+    expect count_in(admin, "Baking") == 6
+  })
+}
+
+test "a fundraiser is told why, if another merges either trade away first"
+    with scenarios, test_tabs {
+  set_time_limit(2m)
+  (gone, left) = each(("Patisserie", "Baking"), ("Baking", "Patisserie"))
+  play(() => {
+    tab = Town().admin.open_tab("/businesses/trades")
+    ask_to_merge(tab)
+    merge_trades(invited("fay", :fundraiser).0, gone, left)
+    wait(10s)
+    tab.click("Yes, merge")
+    expect tab.is_visible("{gone} has been merged into another.")
+  })
+}
+
+test "the dialog stays open while a merge is on its way, so a refusal isn't missed"
+    with scenarios, test_tabs {
+  set_time_limit(2m)
+  play(() => {
+    admin = Town().admin
+    tab = admin.open_tab("/businesses/trades")
+    ask_to_merge(tab)
+    move_to_trade(admin, "Tart", "Law")
+    tab.set_network(:late_request(5s))
+    tab.click("Yes, merge")
+    tab.press("escape")
+    expect tab.count(css("dialog")) == 1
+    wait(20s)
+    expect tab.screen().contains("joined or left Patisserie")
+  })
+}
+
+test "someone who had the duplicate chosen is refused, and can register in the kept trade"
+    with scenarios, test_tabs {
+  set_time_limit(2m)
+  play(() => {
+    (admin, eclair) = (Town().admin, joined("Eclair"))
+    tab = eclair.open_tab("/")
+    tab.type("Business name", "Eclair")
+    tab.type("Trade", "Patisserie")
+    merge_trades(admin)
+    wait(10s)
+    tab.click("Register")
+    expect tab.is_visible("Choose one of the options.")
+      and eclair.send(Server.profile.mine()) is none
+    tab.type("Trade", "Baking")
+    tab.click("Register")
+    expect eclair.send(Server.profile.mine())?.trade == "Baking"
+  })
+}
+
+test "merging fits on a phone, even with the longest name" with scenarios, test_tabs {
+  set_time_limit(2m)
+  play(() => {
+    (admin, long): (TestClient, TradeName) =
+      (signed_in("admin"), "Telecommunicationsinfrastructureservices")
+    admin.send(Server.trades.add(long))
+    tab = admin.open_tab("/businesses/trades")
+    tab.resize(390, 800)
+    expect not tab.overflows_horizontally(css("html"))
+    ask_to_merge(tab, long)
+    expect not tab.overflows_horizontally(css("dialog"))
+    tab.click("Yes, merge")
+    expect not can_choose(admin, long)
   })
 }

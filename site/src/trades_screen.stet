@@ -5,10 +5,14 @@ import icons { Icon }
 import ../../src/account
 import ../../src/trades { Trade }
 import ./layout { Shell }
+import ./merge_dialog { MergeDialog }
 
 view TradesScreen() at "/businesses/trades" in Shell {
   live is_fundraiser = await Server.account.is_fundraiser()
   live all_trades = await Server.trades.list()
+
+  // This isn't kept in the trade's row, which goes if someone else merges or removes that trade.
+  var duplicate: Trade? = none
 
   <title>"Trades"</title>
   <header>
@@ -33,12 +37,15 @@ view TradesScreen() at "/businesses/trades" in Shell {
     <div><input name="name" aria-label="New trade" placeholder="New trade" required/></div>
     <button class="primary">"Add trade"</button>
   </form>
-  <ul class="list short">
-    for trade in @all_trades { <TradeRow trade={trade}/> }
+  <ul class="list short trades">
+    for trade in @all_trades { <TradeRow trade={trade} on.merge={@duplicate = trade}/> }
   </ul>
+  if @duplicate is some(chosen) {
+    <MergeDialog duplicate={chosen} all_trades={@all_trades} on.close={@duplicate = none}/>
+  }
 }
 
-view TradeRow(trade: Trade) {
+view TradeRow(trade: Trade, on.merge) {
   live decision = calls.deciding_on(trade)
   var is_renaming = false
 
@@ -49,6 +56,9 @@ view TradeRow(trade: Trade) {
       <p>{trade.name}</p>
       <button class="ghost small" aria-label="Rename {trade.name}" on.click={@is_renaming = true}>
         <Icon name={icons.pencil}/>"Rename"
+      </button>
+      <button class="ghost small" aria-label="Merge {trade.name} into…" on.click={on.merge()}>
+        <Icon name={icons.merge}/>"Merge into…"
       </button>
       <button
         class="ghost small"
