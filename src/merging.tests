@@ -540,6 +540,37 @@ test "someone who had the duplicate chosen is refused, and can register in the k
   })
 }
 
+test "a merged trade that a past event needs is listed apart, and can only be renamed"
+    with scenarios, test_tabs {
+  set_time_limit(2m)
+  play(() => {
+    (Town { admin, tart, .. }, fair) = (Town(), post_event("Fair"))
+    make_offer(tart, fair, ordinary: 250)
+    wait(72h)
+    (tab, patisserie) = (admin.open_tab("/businesses/trades"), trade_named(admin, "Patisserie"))
+    expect not tab.is_visible("Merged")
+    for duplicate in ["Floristry", "Patisserie"] {
+      ask_to_merge(tab, duplicate)
+      tab.click("Yes, merge")
+    }
+
+    wait(10s)
+    expect tab.texts(css(".merged p")) == ["Patisserie"]
+    expect tab.texts(css(".merged button")) == ["Rename"]
+    expect not tab.texts(css(".trades p")).has("Patisserie")
+    expect admin.send(Server.trades.remove(Seen.of(patisserie))) fails e
+      and e.message.contains("in use")
+    expect admin.send(Server.trades.add("Patisserie")) fails e and e.message.contains("already")
+
+    tab.click("Rename Patisserie")
+    tab.type("Trade's name", "Pastry")
+    tab.click("Save")
+    expect admin.send(Server.desk.contests(fair)).map(it => it.trade) == ["Pastry"]
+    expect not can_choose(admin, "Pastry")
+    admin.send(Server.trades.add("Patisserie"))
+  })
+}
+
 test "merging fits on a phone, even with the longest name" with scenarios, test_tabs {
   set_time_limit(2m)
   play(() => {

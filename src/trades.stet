@@ -26,6 +26,11 @@ export query list(_: User, db: State) -> List<Trade> {
   by_name(db).filter(trade => not db.merged_trades.has(trade.id))
 }
 
+// Gives the merged trades that a past event keeps on the list.
+export query merged(_: Staff, db: State) -> List<Trade> {
+  by_name(db).filter(trade => db.merged_trades.has(trade.id))
+}
+
 fn by_name(db: State) -> List<Trade> {
   db.trades.all_by(it => it.name).map(row => Trade { id: row.key(), name: row.value() })
 }

@@ -38,15 +38,30 @@ view TradesScreen() at "/businesses/trades" in Shell {
     <button class="primary">"Add trade"</button>
   </form>
   <ul class="list short trades">
-    for trade in @all_trades { <TradeRow trade={trade} on.merge={@duplicate = trade}/> }
+    for trade in @all_trades { <ChoosableRow trade={trade} on.merge={@duplicate = trade}/> }
   </ul>
+  <MergedTrades/>
   if @duplicate is some(chosen) {
     <MergeDialog duplicate={chosen} all_trades={@all_trades} on.close={@duplicate = none}/>
   }
 }
 
-view TradeRow(trade: Trade, on.merge) {
-  live decision = calls.deciding_on(trade)
+view MergedTrades() {
+  live loaded = Server.trades.merged()
+
+  merged = @loaded else return
+  if merged.is_empty() { return }
+  <section class="short">
+    <h2>"Merged"</h2>
+    <p class="muted">"Nobody can choose these, but past events still list offers under them."</p>
+    <ul class="list merged">
+      for trade in merged { <TradeRow trade={trade}/> }
+    </ul>
+  </section>
+}
+
+// `children` are its buttons besides Rename.
+view TradeRow(trade: Trade, children: view()) {
   var is_renaming = false
 
   <li tabindex="-1">
@@ -57,18 +72,26 @@ view TradeRow(trade: Trade, on.merge) {
       <button class="ghost small" aria-label="Rename {trade.name}" on.click={@is_renaming = true}>
         <Icon name={icons.pencil}/>"Rename"
       </button>
-      <button class="ghost small" aria-label="Merge {trade.name} into…" on.click={on.merge()}>
-        <Icon name={icons.merge}/>"Merge into…"
-      </button>
-      <button
-        class="ghost small"
-        aria-label="Remove {trade.name}"
-        on.click={await Server.trades.remove(@decision.seen)}
-      >
-        <Icon name={icons.x}/>"Remove"
-      </button>
+      children()
     }
   </li>
+}
+
+view ChoosableRow(trade: Trade, on.merge) {
+  live decision = calls.deciding_on(trade)
+
+  <TradeRow trade={trade}>
+    <button class="ghost small" aria-label="Merge {trade.name} into…" on.click={on.merge()}>
+      <Icon name={icons.merge}/>"Merge into…"
+    </button>
+    <button
+      class="ghost small"
+      aria-label="Remove {trade.name}"
+      on.click={await Server.trades.remove(@decision.seen)}
+    >
+      <Icon name={icons.x}/>"Remove"
+    </button>
+  </TradeRow>
 }
 
 view RenameForm(trade: Trade, on.close) {
