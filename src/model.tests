@@ -16,6 +16,9 @@ pub table Occasion | title: Str {
 pub table Trade | title: Str {
   baking        | "Baking"
   law           | "Law"
+  printing      | "Printing"
+  real_estate   | "Real estate"
+  restaurants   | "Restaurants"
 }
 
 pub table Who | title: Str {
@@ -48,6 +51,7 @@ pub type Action =
   | reconsider
   | release
   | change_trade
+  | merge  // This merges the business's trade into the other one.
 
 pub data Step { event: Occasion, who: Who, action: Action }
 
@@ -63,6 +67,7 @@ pub data Offered {
 pub data Model {
   trades: List<Trade> = [:baking, :baking, :law, :baking],  // for each Who
   offers: List<Offered> = [],                               // oldest first
+  merged: List<Trade> = [],
   over: List<Occasion> = [],
   canceled: List<Occasion> = [],
   when_first_accepted: Map<(Occasion, Trade), List<Offered>> = Map(),
@@ -74,8 +79,11 @@ pub data Model {
 
 pub fn Model.trade(self, who: Who) -> Trade { @trades[Int(who)] }
 
+pub fn Model.choosable(self) -> List<Trade> { Trade.all.filter(it => not @merged.has(it)) }
+
+// This keeps the businesses to two trades at a time, so that they're often rivals.
 pub fn Model.other_trade(self, who: Who) -> Trade {
-  if @trade(who) is :law { :baking } else { :law }
+  @choosable().first_where(it => it != @trade(who)) else panic("a run leaves two trades")
 }
 
 pub fn Model.offer(self, event: Occasion, who: Who) -> Offered? {
@@ -139,7 +147,7 @@ pub fn Model.apply(edit self, step: Step) -> Bool {
 
   // Saving a form as it was changes nothing, so there's nothing to refuse.
   if action is :offer(same) and @offer(event, who)?.terms == menu[same] { return true }
-  if action is not :change_trade and @is_closed(event) { return false }
+  if action is not :change_trade | :merge and @is_closed(event) { return false }
   trade = @trade(who)
   match action {
     :offer(item) => @set_terms(event, who, menu[item])
@@ -152,6 +160,7 @@ pub fn Model.apply(edit self, step: Step) -> Bool {
     :reconsider => @set_declined(event, who, none)
     :release => @release(event, who)
     :change_trade => @change_trade(who)
+    :merge => @merge(trade, into: @other_trade(who))
   }
 }
 
@@ -212,6 +221,15 @@ fn Model.change_trade(edit self, who: Who) -> Bool {
     @offers[@place_of(event, who)].trade = @trade(who)
   }
 
+  true
+}
+
+fn Model.merge(edit self, duplicate: Trade, into: Trade) -> Bool {
+  upcoming = @offers.filter(it => it.trade == duplicate and not @is_closed(it.event))
+  if upcoming.any(it => it.deal is not none) { return false }
+  for offered in upcoming { @offers[@place_of(offered.event, offered.who)].trade = into }
+  @trades = @trades.map(trade => if trade == duplicate { into } else { trade })
+  @merged.push(duplicate)
   true
 }
 

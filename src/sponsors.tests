@@ -11,11 +11,13 @@ import ./desk { Totals }
 import ./event { Details }
 import ./events { details_for }
 import ./main { play }
+import ./merging { merge_trades }
 import ./model { MenuItem, Model, MoneyAction, MoneyStep, Occasion, Step, Trade, Who, menu }
 import ./offer { Status }
 import ./offers
 import ./money
 import ./report { Decision, Tally }
+import ./trades
 
 // Each event closes before this step, if the run gets that far.
 type Closing = Int where 20 <= it <= 40
@@ -44,6 +46,7 @@ test "the server allows and shows just what a plain model does" (
         run.play_money_step(MoneyStep { event: step.event, who: step.who, action })
       }
 
+      run.check_trades()
       run.check_outstanding()
       for event in Occasion.all {
         run.check_statements(event)
@@ -138,7 +141,10 @@ fn Run.play_step(edit self, step: Step) {
 fn Run.take_step(edit self, step: Step) -> List<(Occasion, Who)> {
   // With no offer, there's no button for the other steps.
   has_offer = @model.offer(step.event, step.who) is not none
-  if not has_offer and step.action is not :offer(_) | :change_trade { return [] }
+  if not has_offer and step.action is not :offer(_) | :change_trade | :merge { return [] }
+
+  // Two trades have to be left, for the corrections to come.
+  if step.action is :merge and @model.choosable().size == 2 { return [] }
 
   var next = copy @model
   if next.apply(step) { @send(step) } else { expect @send(step) fails e and e.kind is :invalid }
@@ -164,6 +170,8 @@ fn Run.send(self, step: Step) {
       _ = business.send(Server.offers.revise(id, Edit.of(earlier, menu[item])))
     (:withdraw, some(earlier)) => business.send(Server.offers.withdraw(id, Seen.of(earlier)))
     (:change_trade, _) => move_to_trade(@admin, step.who.title, @model.other_trade(step.who).title)
+    (:merge, _) =>
+      merge_trades(@admin, @model.trade(step.who).title, @model.other_trade(step.who).title)
     else => @decide(step)
   }
 }
@@ -177,7 +185,7 @@ fn Run.decide(self, step: Step) {
     :decline(reason) => Server.decisions.decline(seen, id, reason)
     :reconsider => Server.decisions.reconsider(seen, id)
     :release => Server.decisions.release(seen, id)
-    :offer(_) | :withdraw | :change_trade => panic("that isn't a decision")
+    :offer(_) | :withdraw | :change_trade | :merge => panic("that isn't a decision")
   })
 }
 
@@ -214,6 +222,18 @@ fn Run.keep_books(self, step: MoneyStep) {
 }
 
 // ## What fundraisers see
+
+fn Run.check_trades(self) {
+  expect @admin.send(Server.businesses.list())
+      .map(it => (Text(it.business.name), it.trade))
+      .sorted()
+    == Who.all.map(who => (Text(who.title), Text(@model.trade(who).title)))
+  listed = @admin.send(Server.trades.list())
+  expect Trade.all.filter(trade => listed.any(it => it.name == trade.title)) == @model.choosable()
+  in_use = Trade.all.filter(trade => @model.offers.any(it => it.trade == trade))
+  expect @admin.send(Server.trades.merged()).map(it => Text(it.name))
+    == in_use.filter(trade => @model.merged.has(trade)).map(trade => Text(trade.title))
+}
 
 fn Run.check_statements(self, event: Occasion) {
   shown = @admin.send(Server.money.at_event(@id_of(event)))
