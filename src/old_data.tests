@@ -16,6 +16,7 @@ import ./desk { bidder }
 import ./event { Event }
 import ./events { details_for, post_event }
 import ./main { play_on }
+import ./merging { merge_trades }
 import ./money { balance_of, sheet_of }
 import ./offer { OfferKey }
 import ./profile
@@ -220,6 +221,19 @@ test "sponsors from before there were statements owe in full, and aren't mailed 
       expect bun.post_call(Server.board.events()).body == buns_board
       expect since.outgoing_calls("MAIL old0@example.com").size == 1
       expect since.outgoing_calls("MAIL old1@example.com").is_empty()
+    },
+  )
+}
+
+test "trades from before there were merges can be merged" with scenarios {
+  play_on(
+    () => save_declined_offers(),
+    () => {
+      admin = signed_in("admin")
+      listed = admin.send(Server.desk.contests("quiz"))
+      merge_trades(admin, "Baking", "Law")
+      expect admin.send(Server.desk.contests("quiz")) == listed
+      expect admin.send(Server.desk.contests("fair")).map(it => it.trade) == ["Law"]
     },
   )
 }
