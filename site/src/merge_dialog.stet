@@ -8,7 +8,6 @@ import ../../src/trades { Trade }
 pub view MergeDialog(duplicate: Trade, all_trades: List<Trade>, on.close) {
   var is_asking = false
 
-  // The plan is fetched once, so the server judges just what the question said.
   fn merge_into(kept_id: Text) {
     plan = await Server.merging.plan(duplicate.id, kept_id)
     (from, into) = (plan.duplicate.name, plan.kept.name)
@@ -22,6 +21,7 @@ pub view MergeDialog(duplicate: Trade, all_trades: List<Trade>, on.close) {
 
     @is_asking = false
     if is_sure {
+      // allow(unchecked-edit): no refresh changes this plan, so it's just what the question said
       await Server.merging.merge(Seen.of(plan))
       toasts.show("{from} has been merged into {into}.", kind: :success)
     }
@@ -29,7 +29,11 @@ pub view MergeDialog(duplicate: Trade, all_trades: List<Trade>, on.close) {
     await on.close()
   }
 
-  <dialog.Dialog aria-label="Merge {duplicate.name}" class.covered={@is_asking} on.close={on.close()}>
+  <dialog.Dialog
+    aria-label="Merge {duplicate.name}"
+    class.covered={@is_asking}
+    on.close={on.close()}
+  >
     <form key={duplicate.id} on.submit={await merge_into(form)}>
       <h2>"Merge {duplicate.name} into…"</h2>
       <div>

@@ -38,7 +38,9 @@ view TradesScreen() at "/businesses/trades" in Shell {
     <button class="primary">"Add trade"</button>
   </form>
   <ul class="list short trades">
-    for trade in @all_trades { <ChoosableRow trade={trade} on.merge={@duplicate = trade}/> }
+    for trade in @all_trades {
+      <ChoosableRow trade={trade} on.merge={@duplicate = trade}/>
+    }
   </ul>
   <MergedTrades/>
   if @duplicate is some(chosen) {
@@ -50,6 +52,7 @@ view MergedTrades() {
   live loaded = Server.trades.merged()
 
   merged = @loaded else return
+
   if merged.is_empty() { return }
   <section class="short">
     <h2>"Merged"</h2>
