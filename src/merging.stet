@@ -2,9 +2,11 @@
 import calls { Seen }
 import server/backend { Now, Staff, Tx }
 import ./access
-import ./business { TradeName }
+import ./business { Business, TradeName }
 import ./businesses { Registration }
+import ./offer { OfferKey }
 import ./offer_mail
+import ./promises
 import ./state { State }
 
 // What a fundraiser is asked to confirm.
@@ -26,6 +28,27 @@ export query plan(_: Staff, now: Now, db: State, duplicate_id: Text, kept_id: Te
 }
 
 export mutation merge(_: Staff, edit db: State, edit tx: Tx, seen: Seen<Plan>) {
+  spec shown = seen.value
+  claim promises.keeps_offers_and_statements(old db, db)
+  claim if succeeds { is_as_saved(old db, shown) }
+  claim if succeeds {
+    promises.moves_just_the_duplicates_businesses(old db, db, shown.duplicate.id, shown.kept.id)
+      and promises.upcoming_offers_move_too(
+        old db,
+        db,
+        shown.duplicate.id,
+        shown.kept.id,
+        old tx.now,
+      )
+  }
+
+  // Just one of the two can still be chosen.
+  claim if succeeds {
+    db.merged_trades.row(shown.duplicate.id) is not none
+      and db.merged_trades.row(shown.kept.id) is none
+      and db.trades.row(shown.kept.id) == shown.kept.name
+  }
+
   Plan { duplicate, kept, .. } = seen.value
   check_same_trade(db, duplicate)
   check_same_trade(db, kept)
@@ -35,13 +58,25 @@ export mutation merge(_: Staff, edit db: State, edit tx: Tx, seen: Seen<Plan>) {
   )
   check_no_sponsor_moves(db, duplicate.id, tx.now)
 
-  before = copy db
-  move_businesses(edit db, duplicate.id, kept.id, tx.now)
+  (before, ids) = (copy db, businesses_in(db, duplicate.id))
+  keep_past_trades(edit db, ids, tx.now)
+  prove if promises.trades_in_use_are_listed(before) { promises.trades_in_use_are_listed(db) }
+  move_businesses(edit db, duplicate.id, kept.id)
+  prove if promises.trades_in_use_are_listed(before) { promises.trades_in_use_are_listed(db) }
+
   db.merged_trades.put(duplicate.id, tx.now)
   if not db.is_trade_in_use(duplicate.id) { db.remove_trade(duplicate.id) }
-  for id in businesses_in(before, duplicate.id) {
-    offer_mail.queue_for_new_trade(db, edit tx, before, id)
-  }
+  prove if promises.trades_in_use_are_listed(before) { promises.trades_in_use_are_listed(db) }
+
+  for id in ids { offer_mail.queue_for_new_trade(db, edit tx, before, id) }
+}
+
+// Both trades can be chosen and have those names, and that many businesses are in the duplicate.
+spec fn is_as_saved(db: State, shown: Plan) -> Bool {
+  shown.moving == db.businesses.count_by(it => it.trade, shown.duplicate.id)
+    and every side in [shown.duplicate, shown.kept] {
+      db.trades.row(side.id) == side.name and db.merged_trades.row(side.id) is none
+    }
 }
 
 fn Plan.new(db: State, duplicate_id: Str, kept_id: Str) -> Plan {
@@ -65,25 +100,86 @@ fn check_same_trade(db: State, shown: Side) {
 }
 
 fn businesses_in(db: State, trade_id: Str) -> List<Text> {
+  claim every id: Text {
+    result.has(id) == (db.businesses.row(id)?.trade_id == trade_id)
+  }
+
   db.businesses.all_with_key(it => it.trade, trade_id).keys()
 }
 
 // A sponsor keeps its trade until the event is over, or it could join an exclusive one's.
 fn check_no_sponsor_moves(db: State, duplicate_id: Str, now: Moment) {
-  for id in businesses_in(db, duplicate_id) {
-    sponsored = db.sponsorships.all_with_key(it => it.business, id).keys()
-    key = sponsored.first_where(it => db.is_upcoming(it.0, now)) else continue
-    (name, title) = (access.business(db, id).name, access.event(db, key.0).details.title)
-    fail calls.invalid(
-      "{name} sponsors {title}, so its trade can't change yet. Release it first, or merge after the event."
-    )
+  claim every key: OfferKey {
+    if succeeds and db.businesses.row(key.1)?.trade_id == duplicate_id {
+      db.sponsorships.row(key) is none or not promises.is_to_come(db, key.0, now)
+    }
+  }
+
+  ids = businesses_in(db, duplicate_id)
+  id = ids.first_where(it => db.sponsors_upcoming_event(it, now)) else return
+  sponsored = db.sponsorships.all_with_key(it => it.business, id).keys()
+  key = sponsored.first_where(it => db.is_upcoming(it.0, now)) else panic("it sponsors one")
+  (name, title) = (access.business(db, id).name, access.event(db, key.0).details.title)
+  fail calls.invalid(
+    "{name} sponsors {title}, so its trade can't change yet. Release it first, or merge after the event."
+  )
+}
+
+// Their offers for events that are over or canceled stay under the duplicate.
+fn keep_past_trades(edit db: State, ids: [Text], now: Moment) {
+  for done, id in ids {
+    // Each past offer so far has a trade of its own, and each new row is where it was listed.
+    invariant every i in 0..done {
+      every event_id: Text {
+        db.offers.row((event_id, ids[i])) is none
+          or db.events.row(event_id) is none
+          or promises.is_to_come(db, event_id, now)
+          or db.kept_trades.row((event_id, ids[i])) is not none
+      }
+    }
+
+    invariant every key: OfferKey {
+      identical(db.kept_trades.row(key), (old db).kept_trades.row(key))
+        or ((old db).kept_trades.row(key) is none
+          and not promises.is_to_come(db, key.0, now)
+          and db.kept_trades.row(key) == promises.trade_of_offer(old db, key))
+    }
+
+    businesses.keep_past_trades(edit db, id, now)
   }
 }
 
-fn move_businesses(edit db: State, duplicate_id: Str, kept_id: Str, now: Moment) {
-  for id in businesses_in(db, duplicate_id) {
-    businesses.keep_past_trades(edit db, id, now)
+fn move_businesses(edit db: State, duplicate_id: Text, kept_id: Text) {
+  claim if succeeds {
+    promises.moves_just_the_duplicates_businesses(old db, db, duplicate_id, kept_id)
+  }
+
+  claim if succeeds and duplicate_id != kept_id {
+    db.businesses.count_by(it => it.trade, duplicate_id) == 0
+  }
+
+  ids = businesses_in(db, duplicate_id)
+  for done, id in ids {
+    // Those so far have moved, and no other has changed.
+    invariant every other: Text {
+      if ids[..done].has(other) {
+        (old db).businesses.row(other) is some(was)
+          and db.businesses.row(other) == Business { ..was, trade_id: kept_id }
+      } else {
+        identical(db.businesses.row(other), (old db).businesses.row(other))
+      }
+    }
+
     moved = Registration { name: access.business(db, id).name, trade_id: kept_id }
     businesses.save(edit db, id, moved)
   }
+
+  if duplicate_id != kept_id {
+    proof none_is_counted(db, duplicate_id)
+  }
+}
+
+proof fn none_is_counted(db: State, trade_id: Text) {
+  require every id: Text { db.businesses.row(id)?.trade_id != trade_id }
+  claim db.businesses.count_by(it => it.trade, trade_id) == 0
 }

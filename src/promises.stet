@@ -1,6 +1,7 @@
 // What the claims say of the saved rows. None of this runs. It uses no index, and none of the code
 // that it judges apart from `contest.fingerprint`, so a slip in the rest can't change it too.
 import server/private_rows
+import ./business { Business }
 import ./contest { Bid, Contest, Version }
 import ./ledger { Direction, Entry, Ledger, Remark, Transfer }
 import ./offer { OfferKey }
@@ -146,6 +147,57 @@ pub proof fn they_are_listed_on_a_new_server() { claim trades_in_use_are_listed(
 pub proof fn every_offer_has_a_listed_trade(db: State, key: OfferKey) {
   require trades_in_use_are_listed(db)
   claim is_listed(db, trade_of_offer(db, key))
+}
+
+// ## Merging
+
+// state.stet proves this of every change.
+pub spec fn merged_trades_have_no_businesses(db: State) -> Bool {
+  every id: Text {
+    if db.businesses.row(id) is some(saved) { db.merged_trades.row(saved.trade_id) is none }
+  }
+}
+
+// Each of the duplicate's businesses is now in the kept trade, and no other has changed.
+pub spec fn moves_just_the_duplicates_businesses(
+  before: State,
+  after: State,
+  duplicate_id: Text,
+  kept_id: Text,
+) -> Bool {
+  every id: Text {
+    if before.businesses.row(id) is some(was) and was.trade_id == duplicate_id {
+      after.businesses.row(id) == Business { ..was, trade_id: kept_id }
+    } else {
+      identical(after.businesses.row(id), before.businesses.row(id))
+    }
+  }
+}
+
+// An upcoming event only has a row in `kept_trades` if the clock has been set back.
+pub spec fn upcoming_offers_move_too(
+  before: State,
+  after: State,
+  duplicate_id: Text,
+  kept_id: Text,
+  now: Moment,
+) -> Bool {
+  every key: OfferKey {
+    if before.businesses.row(key.1)?.trade_id == duplicate_id
+        and before.offers.row(key) is not none
+        and is_to_come(before, key.0, now)
+        and before.kept_trades.row(key) is none {
+      trade_of_offer(after, key) == kept_id
+    }
+  }
+}
+
+pub spec fn keeps_offers_and_statements(before: State, after: State) -> Bool {
+  identical(after.offers, before.offers)
+    and identical(after.sponsorships, before.sponsorships)
+    and identical(after.passed_up, before.passed_up)
+    and identical(after.ledgers, before.ledgers)
+    and identical(after.events, before.events)
 }
 
 // ## The recommendation

@@ -93,6 +93,14 @@ pub fn State.sponsors_upcoming_event(self, business_id: Str, now: Moment) -> Boo
 }
 
 pub fn State.is_trade_in_use(self, trade_id: Str) -> Bool {
+  claim every id: Text {
+    if @businesses.row(id)?.trade_id == trade_id { result }
+  }
+
+  claim every key: OfferKey {
+    if @kept_trades.row(key) == trade_id or @sponsorships.row(key)?.trade_id == trade_id { result }
+  }
+
   @businesses.count_by(it => it.trade, trade_id) > 0
     or @kept_trades.count_by(it => it.trade, trade_id) > 0
     or @sponsorships.count_by(it => it.trade, trade_id) > 0
@@ -273,6 +281,10 @@ pub State is saved_state.Stored {
       proved require promises.past_offers_keep_their_trades(before, after, tx.now)
       proved require if promises.trades_in_use_are_listed(before) {
         promises.trades_in_use_are_listed(after)
+      }
+
+      proved require if promises.merged_trades_have_no_businesses(before) {
+        promises.merged_trades_have_no_businesses(after)
       }
 
       proved require promises.entries_are_kept(before, after)
