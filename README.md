@@ -8,6 +8,8 @@ Open http://127.0.0.1:8081, sign in as that admin, and post an event. Invite oth
 
 To record a payment or a refund, choose the business under Money at the foot of its event's page, or on the Money screen, which lists all that's still owed or to refund.
 
+If two trades are really one, choose "Merge into…" beside the duplicate, under Businesses and then Edit the trades. That can't be undone. It's refused while any of the duplicate's businesses sponsors an upcoming event, and past events keep their offers under the duplicate.
+
 Two things call for Disable, under People:
 - **Disable a fundraiser who leaves.** One who is only demoted may register a business, and bid against amounts that they've read.
 - **Disable a business whose revisions hold up decisions.** Each revision gets a decision in its trade refused. Its offer still counts until it's declined.
@@ -18,12 +20,13 @@ NOTES.md has the rules. In the code, start with src/state.stet (the data and its
 `stet prove` shows these, taking the word of Stet's libraries for how the store works. Each says where its proof stops. src/promises.stet has what the claims say of the saved rows.
 
 **For every change that the server can make:**
-- **An exclusive sponsor never shares an event with another from its trade.** Until the event ends, that goes by the trades that the businesses are in today, so correcting one can't break it. That part assumes that the clock isn't set back past an event's end.
+- **An exclusive sponsor never shares an event with another from its trade.** Until the event ends, that goes by the trades that the businesses are in today, so correcting or merging one can't break it. That part assumes that the clock isn't set back past an event's end.
 - **A sponsor has an offer that isn't declined, with the kind of amount that was accepted.**
 - **Only a fundraiser changes an event or its sponsors. Only a business sets its own amounts, and not while its offer is accepted.** No event or business is removed.
 - **What was passed up is on record for just the trades that have a sponsor, and isn't rewritten while they have one.**
-- **An event's details, offers, sponsors and what it passed up are fixed once it has ended or been canceled.** So is the trade that each of its offers is listed under, even if the business's is corrected. Working out when its day ends is only tested, and a clock that's set back past that reopens the event. Accepting an offer there fails, and saves nothing, if its business has since moved to another trade.
+- **An event's details, offers, sponsors and what it passed up are fixed once it has ended or been canceled.** So is the trade that each of its offers is listed under, even if the business's is corrected or merged away. Working out when its day ends is only tested, and a clock that's set back past that reopens the event. Accepting an offer there fails, and saves nothing, if its business has since moved to another trade.
 - **A trade stays on the list while a business is in it, or an offer is listed under it.** That an unused one can be removed is only tested.
+- **Only a fundraiser marks a trade as merged away, the mark is never removed, and no business is ever in such a trade.**
 - **A fundraiser's account never registers a business,** even if it was promoted a moment before. The one function that gives out roles never promotes a business, in the data that it's handed. The compiler checks that the only other code that sets a role is the demotion at a start. The admin from ADMIN_EMAIL is a new account, on the library's word.
 - **A business's refunds for an event never add up to more than its payments,** even if two fundraisers act at once.
 - **No entry is lost, moved to another statement, or changed except by voiding, and a void one stays void.** Only a fundraiser records or voids one, and not in a closed statement. A statement can't be closed while its event is upcoming.
@@ -34,6 +37,11 @@ NOTES.md has the rules. In the code, start with src/state.stet (the data and its
 - **Accepting one offer, or all the ordinary ones, only takes amounts that the fundraiser was shown,** and of the kind that they chose. "Shown" means in a contest with the fingerprint that their page sent back, which is a SHA-256 hash of its offers. That any change to an offer changes the fingerprint is only tested, and so is that the page sends the one for what it drew. A new route that saved a sponsor by itself would need its own claim.
 - **When either way of accepting gives a trade its first sponsor, it records what the other kind of offer came to. An offer that's declined as "Not this time" counts just as a waiting one does, and a "Not suitable" one doesn't count.** The way from that figure to the report is only tested, and so is that Decline saves the reason that was chosen.
 - **The board never tells a business that its trade has more room than it does.** That it never says less is only tested.
+
+**For a merge:**
+- **One that's saved has moved each of the duplicate's businesses to the kept trade, and changed no other business.** Their offers for upcoming events are then in the kept trade too, unless the clock has been set back past an event's end. The duplicate is marked as merged away, and the kept trade isn't. That a merge which fails saves nothing is on the store's word, and is tested with crashes and races.
+- **It never changes an offer, a sponsor, an event, an entry, a closing or what was passed up,** so no amount or statement changes.
+- **It only works if both trades can still be chosen, and their names and the number of businesses to move are those that the page sent back.** That it's also refused after a change which leaves those the same, such as one business joining as another leaves, is only tested. So are that the page sends what it showed, that any other merge is allowed, the reasons for a refusal, and who is mailed.
 
 **For statements:**
 - **A statement says what's due, what we hold and the difference, and is overdue just when something is owed after the event.** Each entry counts once, and a void one not at all. That holds for a fundraiser's view of it and for the business's own. That its entries are listed as they're saved is only tested.
@@ -53,19 +61,21 @@ These proofs say nothing of timing or panics, and a business can still guess tha
 ## What's checked as it runs
 A change that breaks a rule in src/state.stet saves nothing. One of those rules is only checked, and not proved for every route: that a business's account never becomes a fundraiser.
 
-A new release also checks the rows that were already saved against five rules, and won't start if one is broken: that exclusive sponsors are alone, that sponsors have offers, that what was passed up is on record, that every trade in use is on the list, and that each business's entries are its own and their refunds don't exceed their payments. The other rules only see changes.
+A new release also checks the rows that were already saved against six rules, and won't start if one is broken: that exclusive sponsors are alone, that sponsors have offers, that what was passed up is on record, that every trade in use is on the list, that no business is in a merged trade, and that each business's entries are its own and their refunds don't exceed their payments. The other rules only see changes.
 
 ## What's only tested
 `stet test --scripts` runs the real server and page for several people at once. Nothing about the page is proved.
 
-- That what should be allowed is. In generated runs, four businesses make, revise and withdraw offers for two events, while a fundraiser decides on them, corrects trades and keeps their statements, one event ends and the other is canceled. The refusals, contests, recommendations, totals, statements, boards, mail and report are compared with a plain model as they go, in src/model.tests. That's also what shows that money never blocks a decision, a withdrawal or a corrected trade.
-- Two fundraisers accepting, recording or voiding at once, a registration that races a promotion, screens that are out of date, lost replies, crashes and restarts.
+- That what should be allowed is. In generated runs, four businesses make, revise and withdraw offers for two events, while a fundraiser decides on them, corrects and merges trades and keeps their statements, one event ends and the other is canceled. The refusals, contests, recommendations, totals, statements, boards, mail and report are compared with a plain model as they go, in src/model.tests. That's also what shows that money never blocks a decision, a withdrawal or a corrected trade.
+- Two fundraisers accepting, recording, voiding or merging at once, a registration that races a promotion or a merge, screens that are out of date, lost replies, crashes and restarts.
 - That no number or length of offers makes a decision too large to send.
 - That a held-up mail is true when it's sent, and that a business's last mail has the latest news, though the relay is slow or the server crashes.
 - That an offer which was declined before there were reasons is "Not suitable", and that the figures already on record stay.
 - That sponsors from before there were statements owe in full, and that nobody is mailed for that.
 - That a start demotes any business that was saved as a fundraiser, and nobody else.
 - That no other route, or refusal, tells a business a rival's amounts, which kinds it offered, whether it has paid, or why an offer was declined.
+- That a merged trade isn't offered as a choice, and is listed apart if a past event needs it.
+- In Chromium, that merging fits on a phone, and that the report's "Not collected" is in view at seven widths from 390 to 1,280 pixels.
 - The figures, lists and bars on the screens, the advice to release a sponsor, what Release and Cancel event say will be to refund, the mark on a disabled account's offer, and that a card's buttons are unavailable while it saves.
 
 ## Parts
@@ -77,7 +87,7 @@ Stet's pages are experimental, and `stet doc KNOWN.pages` lists their known bugs
 For a hosting service, run `stet release --verify --target x86_64-linux-gnu` and then `stet deploy docker`, which adds a Dockerfile and out/backup. Ship everything in out/, and give it these settings. `stet doc DEPLOY BACKUPS` has the rest.
 - HOST=0.0.0.0 serves other machines, and PORT is 8080 by default. HOSTS lists the names that people call it by, separated by commas, such as notes.example.com or a router's nas.lan or nas.fritz.box. The server refuses any other, apart from an address or a local name such as localhost.
 - STET_BEHIND_PROXY=https says that a proxy in front of it handles TLS. With no proxy, as on a local network, set it to `none`. Passwords and cookies then travel unencrypted.
-- DATA is the folder that it saves in, which has to be on a disk that lasts. After the first start, set DATA_THERE=1, so that it won't start empty if that disk is missing. Back it up with `out/backup --from FOLDER --to NEW_FOLDER`, and never with cp. A release from before there were statements refuses data that has any entry or closing in it, and one from before Decline asked for a reason won't start on data that a later one has saved offers in. Going back to either takes a backup.
+- DATA is the folder that it saves in, which has to be on a disk that lasts. After the first start, set DATA_THERE=1, so that it won't start empty if that disk is missing. Back it up with `out/backup --from FOLDER --to NEW_FOLDER`, and never with cp. A release from before there were merges refuses data in which a business has since registered or changed trade, or a trade has been renamed or merged. One from before there were statements refuses data that has any entry or closing in it, and one from before Decline asked for a reason won't start on data that a later one has saved offers in. Going back to any of those takes a backup.
 - TZ is the charity's time zone, such as America/Chicago, which decides when an event's day ends, and the latest date that an entry can have. It's the machine's by default.
 - ADMIN_EMAIL and ADMIN_PASSWORD add an admin. Use an address that's yours, since its mail can reset the password. If no admin can sign in, a new address adds another.
 - SMTP is the mail relay's HOST:PORT, and SMTP_LOGIN is user:password@HOST if it needs a login. MAIL_FROM is the sender's address, and SITE_URL is where a mail's links lead.
