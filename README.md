@@ -17,46 +17,65 @@ Two things call for Disable, under People:
 NOTES.md has the rules. In the code, start with src/state.stet (the data and its rules), src/comparison.stet (the recommendation), src/statement.stet (who owes what) and src/access.stet (who may read an amount). The page is in site/.
 
 ## What's proved
-`stet prove` shows these, taking the word of Stet's libraries for how the store works. Each says where its proof stops. src/promises.stet has what the claims say of the saved rows.
+`stet prove` shows the rules in bold, taking the word of Stet's libraries for how the store works. src/promises.stet has what the claims say of the saved rows.
+
+**These gaps apply throughout:**
+- The proofs are about the server. The way from a proved figure to the screen is only tested.
+- They show that what's saved or answered is right, and not that a fair request is granted. That's only tested.
+- Where a rule checks what a fundraiser saw, it goes by what their page sends back. That this is what they were shown is only tested, and "Close statement" can get it wrong (REVIEWS.md).
+- An event is over at a time that's saved when it's posted or edited. Working out that time is only tested, and it doesn't follow a later change of TZ (REVIEWS.md). The rules assume that the clock isn't set back past it, which would reopen the event.
 
 **For every change that the server can make:**
-- **An exclusive sponsor never shares an event with another from its trade.** Until the event ends, that goes by the trades that the businesses are in today, so correcting or merging one can't break it. That part assumes that the clock isn't set back past an event's end.
+- **An exclusive sponsor never shares an event with another from its trade.** Correcting or merging a trade can't break that for an upcoming event. Nothing checks that a business chose its true trade, or that two trades aren't really one.
 - **A sponsor has an offer that isn't declined, with the kind of amount that was accepted.**
-- **Only a fundraiser changes an event or its sponsors. Only a business sets its own amounts, and not while its offer is accepted.** No event or business is removed.
-- **What was passed up is on record for just the trades that have a sponsor, and isn't rewritten while they have one.**
-- **An event's details, offers, sponsors and what it passed up are fixed once it has ended or been canceled.** So is the trade that each of its offers is listed under, even if the business's is corrected or merged away. Working out when its day ends is only tested, and a clock that's set back past that reopens the event. Accepting an offer there fails, and saves nothing, if its business has since moved to another trade.
-- **A trade stays on the list while a business is in it, or an offer is listed under it.** That an unused one can be removed is only tested.
-- **Only a fundraiser marks a trade as merged away, the mark is never removed, and no business is ever in such a trade.**
-- **A fundraiser's account never registers a business,** even if it was promoted a moment before. The one function that gives out roles never promotes a business, in the data that it's handed. The compiler checks that the only other code that sets a role is the demotion at a start. The admin from ADMIN_EMAIL is a new account, on the library's word.
+- **Nobody but a business sets its amounts, and nobody changes an offer while it's accepted.**
+- **Only a fundraiser changes an event or its sponsors, and no event or business is ever removed.**
+- **What the report calls "passed up" is on record for just the trades that have a sponsor, and isn't rewritten while they have one.**
+- **Once an event is over or canceled, its details, offers, sponsors and what it passed up are fixed.** Each offer stays under the trade that it was in then.
+- **A trade stays on the list while a business is in it, or an offer is listed under it.**
+- **Only a fundraiser merges a trade away. That's never undone, and no business is ever in such a trade.**
+- **A fundraiser's account never registers a business,** even if it was promoted a moment before.
 - **A business's refunds for an event never add up to more than its payments,** even if two fundraisers act at once.
-- **No entry is lost, moved to another statement, or changed except by voiding, and a void one stays void.** Only a fundraiser records or voids one, and not in a closed statement. A statement can't be closed while its event is upcoming.
+- **No payment or refund is lost, moved to another statement, or changed except by voiding, which is final.**
+- **Only a fundraiser records or voids one, and not in a closed statement. No statement is closed while its event is upcoming.**
+
+**For roles:**
+- **Inviting someone, or changing their role, never makes a business a fundraiser.** The only other code that sets a role is the demotion at a start. The admin from ADMIN_EMAIL is a new account, on the library's word.
 
 **For the recommendation and the decisions:**
-- **A trade's contest holds each of that trade's offers for the event once, as it's saved, and no others.** No trade with an offer is left out.
-- **It recommends the greater side of the offers that aren't declined, and the ordinary one on a tie. The business that it puts forward made the earliest of the best exclusive offers.** That an offer is stamped with the right time is only tested, and so is the way from there to the screen.
-- **Accepting one offer, or all the ordinary ones, only takes amounts that the fundraiser was shown,** and of the kind that they chose. "Shown" means in a contest with the fingerprint that their page sent back, which is a SHA-256 hash of its offers. That any change to an offer changes the fingerprint is only tested, and so is that the page sends the one for what it drew. A new route that saved a sponsor by itself would need its own claim.
-- **When either way of accepting gives a trade its first sponsor, it records what the other kind of offer came to. An offer that's declined as "Not this time" counts just as a waiting one does, and a "Not suitable" one doesn't count.** The way from that figure to the report is only tested, and so is that Decline saves the reason that was chosen.
+- **A trade's comparison has each of that trade's offers for the event once, and no others.** No trade with an offer is left out.
+- **It recommends the greater side of the offers that aren't declined, and the ordinary one on a tie.**
+- **The business that it puts forward made the earliest of the best exclusive offers.** That an offer is stamped with the right time is only tested.
+- **An acceptance takes just the kind of amount that was chosen, and only if the trade's offers match the fingerprint that the page sent back.** The fingerprint is a hash of the offers that the fundraiser saw. That any change to an offer changes it is only tested, and so is that accepting all the ordinary offers misses none.
+- **When a trade gets its first sponsor, what the other kind of offer came to is recorded as passed up.** That counts offers declined as "Not this time", but not as "Not suitable". That Decline saves the reason that was chosen is only tested. So are the report's "Raised", "Gain" and verdict.
 - **The board never tells a business that its trade has more room than it does.** That it never says less is only tested.
 
 **For a merge:**
-- **One that's saved has moved each of the duplicate's businesses to the kept trade, and changed no other business.** Their offers for upcoming events are then in the kept trade too, unless the clock has been set back past an event's end. The duplicate is marked as merged away, and the kept trade isn't. That a merge which fails saves nothing is on the store's word, and is tested with crashes and races.
-- **It never changes an offer, a sponsor, an event, an entry, a closing or what was passed up,** so no amount or statement changes.
-- **It only works if both trades can still be chosen, and their names and the number of businesses to move are those that the page sent back.** That it's also refused after a change which leaves those the same, such as one business joining as another leaves, is only tested. So are that the page sends what it showed, that any other merge is allowed, the reasons for a refusal, and who is mailed.
+- **It moves each of the duplicate's businesses to the kept trade, with their offers for upcoming events, and changes no other business.** The duplicate is marked as merged away, and the kept trade isn't. That a merge which fails saves nothing is on the store's word. Who is mailed is only tested.
+- **It never changes an offer, a sponsor, an event, a statement or what was passed up.**
+- **It only works if both trades can still be chosen, and their names and the number of businesses to move are as the fundraiser saw them.** That it's also refused after a change which leaves those the same, such as one business joining as another leaves, is only tested.
 
 **For statements:**
-- **A statement says what's due, what we hold and the difference, and is overdue just when something is owed after the event.** Each entry counts once, and a void one not at all. That holds for a fundraiser's view of it and for the business's own. That its entries are listed as they're saved is only tested.
-- **Recording adds just the one entry that was sent, and voiding voids just the one that was chosen. A refund never leaves a business owing, and an unconfirmed payment never leaves anything to refund.** The limit on an entry's date, and whom a payment may be for, are only tested.
-- **Recording, voiding, closing and reopening only work if what's due and the statement's revision are those that the page sent back.** Each moves the revision on and changes no other statement, so the same request can't count twice. That the page sends those of what it drew is only tested.
-- **An event's statements are found once each, and are just those with something due or any entry. A list's totals add up its statements, with no debt set against a refund, and closed ones only in Received.** The order, the Money screen's choice of the open ones, and the way from there to the screen are only tested.
-- **"Not collected" adds up what each of a decision's sponsors is short by.** The way from that figure to the report is only tested.
+- **A statement says what's due, what we hold and the difference.** Each payment or refund counts once, and a void one not at all. That holds for a fundraiser's view and for the business's own. The list of entries beneath is only tested.
+- **It's overdue just when something is owed after the event.** For the business's view, telling that the event is over is only tested.
+- **Recording adds just the one entry that was sent, and voiding voids just the one that was chosen.** The limit on an entry's date, and whom a payment may be for, are only tested.
+- **A refund never leaves a business owing, and a payment leaves nothing to refund unless it was confirmed.**
+- **Recording, voiding, closing and reopening only work on the version of the statement that the page sent back, and change no other statement.** So the same request can't count twice. That Close and Reopen do close and reopen it is only tested.
+- **An event lists just the statements with something due or any entry, once each.** Their order is only tested, and so is which ones the Money screen lists.
+- **A list's totals add up its statements, with no debt set against a refund, and closed ones only in Received.**
+- **"Not collected" adds up what each of a decision's sponsors is short by.**
 
 **For privacy:**
-- **The board's three queries answer the same whatever another business's amounts and entries are,** whichever kinds it offered, and for whichever reason any offer was declined, including the business's own. They give a business the events, its trade's room, its own offers and statements, and the sponsors.
-- **So do making, revising and withdrawing an offer,** in their replies, their refusals and what they save.
-- **The title and the news in a mail don't depend on any offer's amounts, or on why it was declined.** All that they take from an offer's terms is whether the business that's being mailed has offered an ordinary amount. Who gets a mail, and when, is only tested.
-- The compiler checks that only six functions can open a saved amount, entry or note on an entry: two for a business's own, one for fundraisers, the two that hold the rules on saved data, and the mail's check for an ordinary amount. The code that sends the mail can only reach the last. An entry's note and who recorded it are sealed apart, for fundraisers, but that no reply to its business has them is only tested. A reason for declining isn't sealed in that way. Nothing stops a new route from showing a reason, saying that a rival has entries, or comparing a saved offer with a guess, or a fundraiser's route from copying an amount to where businesses can read it. That none does is only tested.
+- **The board shows a business the same thing whatever its rivals' amounts and payments are,** whichever kinds of amount they offered, and for whichever reason any offer was declined, even its own. The board is the events, its trade's room, its own offers and statements, and the sponsors.
+- **Making, revising and withdrawing an offer give none of that away either,** in a reply, a refusal or what's saved.
+- **The title and the news in a mail don't depend on any offer's amounts, or on why it was declined.** All that can matter is whether the business itself offered an ordinary amount. Who gets a mail, and when, is only tested.
+- **Amounts, entries and what was passed up are sealed, and only six functions can open them.** Two are for a business's own, one is for fundraisers, two check the rules on saved data, and one is the mail's check for an ordinary amount. The code that sends mail can only reach the last.
 
-These proofs say nothing of timing or panics, and a business can still guess that an exclusive offer which beat its own was larger.
+The rest of privacy is only tested:
+- That no business is shown what was passed up, an entry's note or who recorded it. Those are sealed, but the proofs above don't cover them.
+- That no other route gives a secret away. A new one could show a reason for declining, say that a rival has paid, compare a saved offer with a guess, or copy an amount to where businesses can read it.
+
+The proofs say nothing of timing or panics, and a business can still guess that an exclusive offer which beat its own was larger.
 
 ## What's checked as it runs
 A change that breaks a rule in src/state.stet saves nothing. One of those rules is only checked, and not proved for every route: that a business's account never becomes a fundraiser.
