@@ -146,3 +146,71 @@ test "a confirmed payment is refused if the statement changed during the questio
     expect tab.has_text(css("form"), "changed") and tab.count(css(".entries li")) == 1
   })
 }
+
+// ## A press while one's own save is unanswered
+
+fn void_on_bad_connection(tab: BrowserTab, amount: Str) {
+  tab.click("Void entry 1: Payment of {amount}")
+  tab.set_network(:lost_reply(2))
+  tab.click("Yes, void it")
+}
+
+test "a statement isn't closed over a void that was still saving" with scenarios, test_tabs {
+  set_time_limit(2m)
+  play(() => {
+    (admin, (fair, _)) = (signed_in("admin"), fair_with_rye_as(:exclusive))
+    pay(admin, fair, "Rye", 600)
+    wait(72h)
+    tab = open_statement(admin, fair, "Rye")
+    void_on_bad_connection(tab, "$600")
+    tab.click("Close statement")
+    wait(20s)
+    expect tab.has_text(css("dialog"), "$100 will be written off.")
+    tab.click("Yes, close it")
+    expect badges(tab) == ["Owes $700", "Overdue"] and tab.has_text(css("body"), "changed")
+
+    tab.click("Close statement")
+    expect tab.has_text(css("dialog"), "$700 will be written off.")
+    tab.click("Yes, close it")
+    expect badges(tab) == ["Written off $700"]
+  })
+}
+
+test "a refund isn't kept as a gift by agreeing to a write-off" with scenarios, test_tabs {
+  set_time_limit(2m)
+  play(() => {
+    (admin, (fair, _)) = (signed_in("admin"), fair_with_rye_as(:exclusive))
+    pay(admin, fair, "Rye", 100)
+    wait(72h)
+    tab = open_statement(invited("fay", :fundraiser).0, fair, "Rye")
+    void_on_bad_connection(tab, "$100")
+    tab.click("Close statement")
+    pay(admin, fair, "Rye", 1_000, is_confirmed: true)
+    wait(20s)
+    expect tab.has_text(css("dialog"), "$600 will be written off.")
+    tab.click("Yes, close it")
+    expect badges(tab) == ["To refund $300"]
+    expect admin.send(Server.money.outstanding()).listed.summaries
+        .map(it => (it.name, it.statement.balance))
+      == [("Rye", :to_refund(300))]
+  })
+}
+
+test "a payment isn't counted twice if its form was opened while a void was saving"
+    with scenarios, test_tabs {
+  set_time_limit(2m)
+  play(() => {
+    (admin, (fair, _)) = (signed_in("admin"), fair_with_rye_as(:exclusive))
+    pay(admin, fair, "Rye", 30)
+    tab = open_statement(invited("fay", :fundraiser).0, fair, "Rye")
+    void_on_bad_connection(tab, "$30")
+    fill_in(tab, "payment", "300")
+    pay(admin, fair, "Rye", 300)
+    wait(20s)
+    tab.click("Save payment")
+    expect tab.texts(css(".transfer s")) == ["Payment of $30 · Mar 1, 2027"]
+    expect tab.texts(css(".transfer b")) == ["Payment of $300 · Mar 1, 2027"]
+    expect badges(tab) == ["Owes $400"] and tab.texts(css(".figures dt + dd")) == ["$700", "$300"]
+    expect tab.has_text(css("form"), "changed") and tab.value("Amount") == "300"
+  })
+}
