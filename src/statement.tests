@@ -10,11 +10,11 @@ import ./main { play }
 import ./money { fair_with_rye_as }
 import ./people { invited }
 
-fn open_statement(fundraiser: TestClient, event_id: Str, name: Str) -> BrowserTab {
+pub fn open_statement(fundraiser: TestClient, event_id: Str, name: Str) -> BrowserTab {
   fundraiser.open_tab("/events/{event_id}/statements/{id_of(fundraiser, name)}")
 }
 
-fn badges(tab: BrowserTab) -> List<Text> { tab.texts(css("main > header .badge")) }
+pub fn badges(tab: BrowserTab) -> List<Text> { tab.texts(css("main > header .badge")) }
 
 fn fill_in(tab: BrowserTab, direction: Str, amount: Str) {
   tab.click("Record a {direction}")
