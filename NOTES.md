@@ -40,6 +40,8 @@
 - A business's refunds for an event never add up to more than its payments, even if two fundraisers act at once.
 - No entry is ever lost, counted twice, or changed except by voiding, whatever happens to the offer, the business or the event. Voiding is final.
 - What we hold never moves between events or businesses, and one business's debt never offsets another's refund.
+- No payment or refund is recorded over an entry that its fundraiser hadn't seen.
+- A statement is only ever closed with the outcome and amount that its question named.
 - Nothing is recorded or voided in a closed statement.
 - Money never blocks a decision, a withdrawal or a corrected trade, and never affects the recommendation.
 
@@ -88,7 +90,7 @@
 - A payment can be for any business with an offer, even a declined one, or an earlier entry at that event, even a void one. One above what's owed needs confirming. A refund can't exceed what's to refund.
 - A void entry stays listed, struck through. Voiding is refused if refunds would then exceed payments.
 - Once an event is over or canceled, an unsettled statement can be closed, and reopened. While it's closed, what was owed is "Written off" and isn't overdue, and what was to refund is "Kept as a gift".
-- Recording, voiding, closing and reopening are each refused if the statement has had any of those since the fundraiser saw it, or if what's due is no longer what they saw. Becoming overdue doesn't count as a change.
+- Recording, voiding, closing and reopening are each refused if the statement has had any of those that the fundraiser hadn't seen when they began, or if what's due is no longer what they saw. Even their own counts, if it was still saving. A refused form keeps what was typed, and its next press goes by the new figures. Becoming overdue doesn't count as a change.
 - The confirmations for Release and Cancel event say how much will then be to refund, if anything. For Cancel event, that includes what was already to refund. It's the figure from when the question was asked, and a payment that comes meanwhile doesn't stop the decision.
 - An event lists the statements with something due or any entry, by business name, with totals for Received (all that we hold), Owed and To refund. Closed statements count only toward Received.
 - The Money screen is for fundraisers. It lists each statement that's neither settled nor closed, by event date and then business name.

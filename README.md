@@ -22,7 +22,7 @@ NOTES.md has the rules. In the code, start with src/state.stet (the data and its
 **These gaps apply throughout:**
 - The proofs are about the server. The way from a proved figure to the screen is only tested.
 - They show that what's saved or answered is right, and not that a fair request is granted. That's only tested.
-- Where a rule checks what a fundraiser saw, it goes by what their page sends back. That this is what they were shown is only tested, and "Close statement" can get it wrong (REVIEWS.md).
+- Where a rule checks what a fundraiser saw, it goes by what their page sends back. That this is what they were shown is only tested.
 - An event is over at a time that's saved when it's posted or edited. Working out that time is only tested, and it doesn't follow a later change of TZ (REVIEWS.md). The rules assume that the clock isn't set back past it, which would reopen the event.
 
 **For every change that the server can make:**
@@ -87,6 +87,7 @@ A new release also checks the rows that were already saved against six rules, an
 
 - That what should be allowed is. In generated runs, four businesses make, revise and withdraw offers for two events, while a fundraiser decides on them, corrects and merges trades and keeps their statements, one event ends and the other is canceled. The refusals, contests, recommendations, totals, statements, boards, mail and report are compared with a plain model as they go, in src/model.tests. That's also what shows that money never blocks a decision, a withdrawal or a corrected trade.
 - Two fundraisers accepting, recording, voiding or merging at once, a registration that races a promotion or a merge, screens that are out of date, lost replies, crashes and restarts.
+- That a payment, a refund, a void or a closing is refused if the statement has changed since its form or question appeared, even while the fundraiser's own save is slow or loses its replies. So a closing has the outcome and amount that its question named.
 - That no number or length of offers makes a decision too large to send.
 - That a held-up mail is true when it's sent, and that a business's last mail has the latest news, though the relay is slow or the server crashes.
 - That an offer which was declined before there were reasons is "Not suitable", and that the figures already on record stay.

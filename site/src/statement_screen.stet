@@ -1,13 +1,17 @@
 // One business's statement for one event, where fundraisers keep it.
-import calls
+import calls { Seen }
 import locale
 import widgets/dialog
 import ../../src/bookkeeping { Slip }
 import ../../src/ledger { Direction }
 import ../../src/money { Line, Sheet }
+import ../../src/statement { Version }
 import ./layout { Field, Shell }
 import ./statement_parts { BalanceBadge, Figures, TransferLabel, transfer_text }
 import ./words { dollars }
+
+// An entry that's being typed, with the statement as it was when that began.
+data Recording { direction: Direction, seen: Seen<Version>, owed: Int }
 
 view StatementScreen(
   id: Text,
@@ -16,44 +20,33 @@ view StatementScreen(
   live sheet = await Server.money.sheet(id, business_id)
   live summary = @sheet.summary
   live balance = @summary.statement.balance
+
+  // This lets through whatever comes with the answer to an earlier save. So each change takes its
+  // `seen` as it begins, and not after its question or its form.
   live decision = calls.deciding_on(@sheet.version)
-  var recording: Direction? = none
+  var recording: Recording? = none
 
-  fn record(direction: Direction, slip: Slip) {
-    // Both tries bring the same version, so what's confirmed is what's saved.
-    (seen, owed) = (copy @decision.seen, if @balance is :owes(amount) { amount } else { 0 })
-    if direction is :refund {
-      await Server.bookkeeping.record_refund(seen, slip)
-    } else {
-      await Server.bookkeeping.record_payment(seen, slip, false) catch e {
-        if e.code != "overpayment" { fail e }
-        is_sure = await dialog.confirm(
-          "Record {dollars(slip.amount)} from {@summary.name}?",
-          detail: "That's {dollars(slip.amount - owed)} more than it owes.",
-          accept: "Yes, record it",
-        )
-        if not is_sure { return }
-        await Server.bookkeeping.record_payment(seen, slip, true)
-      }
-    }
-
-    @recording = none
+  fn begin(direction: Direction) {
+    owed = if @balance is :owes(amount) { amount } else { 0 }
+    @recording = Recording { direction, seen: @decision.seen, owed }
   }
 
   fn void(place: Int, line: Line) {
+    seen = copy @decision.seen
     is_sure = await dialog.confirm(
       "Void this entry?",
       detail: "{transfer_text(line.transfer)}. It stays listed, and no longer counts. This can't be undone.",
       accept: "Yes, void it",
       is_destructive: true,
     )
-    if is_sure { await Server.bookkeeping.void(@decision.seen, place) }
+    if is_sure { await Server.bookkeeping.void(seen, place) }
   }
 
   fn close(outcome: Text) {
+    seen = copy @decision.seen
     detail = "{outcome} Nothing can be recorded or voided until it's reopened."
     if await dialog.confirm("Close this statement?", detail: detail, accept: "Yes, close it") {
-      await Server.bookkeeping.close(@decision.seen)
+      await Server.bookkeeping.close(seen)
     }
   }
 
@@ -71,9 +64,9 @@ view StatementScreen(
       <p class="muted">"This statement is closed."</p>
       <button on.click={await Server.bookkeeping.reopen(@decision.seen)}>"Reopen"</button>
     } else {
-      <button class="primary" on.click={@recording = :payment}>"Record a payment"</button>
+      <button class="primary" on.click={begin(:payment)}>"Record a payment"</button>
       if @balance is :to_refund(_) {
-        <button on.click={@recording = :refund}>"Record a refund"</button>
+        <button on.click={begin(:refund)}>"Record a refund"</button>
       }
       if not @sheet.is_upcoming and outcome_of_closing(@sheet) is some(outcome) {
         <button class="ghost" on.click={await close(outcome)}>"Close statement"</button>
@@ -104,11 +97,11 @@ view StatementScreen(
       }
     </ul>
   </section>
-  if @recording is some(direction) {
+  if @recording is some(recording) {
     <EntryDialog
       sheet={@sheet}
-      direction={direction}
-      on.record={await record(direction, value)}
+      recording={recording}
+      on.outdated={begin(recording.direction)}
       on.close={@recording = none}
     />
   }
@@ -122,13 +115,42 @@ fn outcome_of_closing(sheet: Sheet) -> Text? {
   }
 }
 
-// This covers the screen, so it repeats the balance, which someone else may change.
-view EntryDialog(sheet: Sheet, direction: Direction, on.record: Slip, on.close) {
-  <dialog.Dialog aria-label="New {direction.name}" on.close={on.close()}>
+// This covers the screen, so it repeats the balance, which someone else may change. It's `outdated`
+// once they've been told of such a change, so that their next press is about the new figures.
+view EntryDialog(sheet: Sheet, recording: Recording, on.outdated, on.close) {
+  live direction = recording.direction
+
+  fn record(slip: Slip) {
+    // Both tries bring the same version, so what's confirmed is what's saved.
+    if @direction is :refund {
+      await Server.bookkeeping.record_refund(recording.seen, slip)
+    } else {
+      await Server.bookkeeping.record_payment(recording.seen, slip, false) catch e {
+        if e.code != "overpayment" { fail e }
+        is_sure = await dialog.confirm(
+          "Record {dollars(slip.amount)} from {sheet.summary.name}?",
+          detail: "That's {dollars(slip.amount - recording.owed)} more than it owes.",
+          accept: "Yes, record it",
+        )
+        if not is_sure { return }
+        await Server.bookkeeping.record_payment(recording.seen, slip, true)
+      }
+    }
+
+    on.close()
+  }
+
+  <dialog.Dialog aria-label="New {@direction.name}" on.close={on.close()}>
     // allow(unchecked-edit): it adds an entry, and only suggests today's date.
-    <form key={direction} on.submit={await on.record(form)}>
+    <form
+      key={@direction}
+      on.submit={await record(form) catch e {
+        if e.code == "changed_elsewhere" { on.outdated() }
+        fail e
+      }}
+    >
       <h2>
-        "{if direction is :payment { "Payment from" } else { "Refund to" }} {sheet.summary.name}"
+        "{if @direction is :payment { "Payment from" } else { "Refund to" }} {sheet.summary.name}"
       </h2>
       <BalanceBadge statement={sheet.summary.statement}/>
       <div class="pair">
@@ -137,7 +159,7 @@ view EntryDialog(sheet: Sheet, direction: Direction, on.record: Slip, on.close) 
       </div>
       <Field label="A note for fundraisers (optional)" name="note"/>
       <footer>
-        <button class="primary">"Save {direction.name}"</button>
+        <button class="primary">"Save {@direction.name}"</button>
         <button type="button" class="ghost" on.click={on.close()}>"Cancel"</button>
       </footer>
     </form>
