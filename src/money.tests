@@ -8,7 +8,7 @@ import ./desk { bidder }
 import ./events { cancel_event, details_for, post_event }
 import ./main { play }
 import ./offers
-import ./statement { Balance }
+import ./statement { Balance, badges, warnings }
 import ./terms { Kind, Terms }
 
 pub fn sheet_of(fundraiser: TestClient, event_id: Str, name: Str) -> Sheet {
@@ -125,6 +125,24 @@ test "a payment can be recorded for a business whose statement isn't listed"
     expect rows_of(tab, 4) == ["Bun | $0 | $40 | To refund $40", "Rye | $700 | $0 | Owes $700"]
     tab.click("Rye")
     expect tab.texts(css("h1")) == ["Rye's statement"]
+  })
+}
+
+test "picking another business, and recording its payment, give no warning"
+    with scenarios, test_tabs {
+  set_time_limit(2m)
+  play(() => {
+    fair = post_event("Fair")
+    _ = bidder(fair, "Bun", "Baking", ordinary: 250)
+    tab = signed_in("admin").open_tab("/events/{fair}")
+    tab.type("Record a payment from another business", "bu")
+    tab.click(css("[role=option]", text: "Bun"))
+    expect tab.texts(css("h1")) == ["Bun's statement"] and warnings(tab) == []
+    tab.click("Record a payment")
+    tab.type("Amount", "100")
+    tab.click("Save payment")
+    tab.click("Yes, record it")
+    expect badges(tab) == ["To refund $100"] and warnings(tab) == []
   })
 }
 

@@ -7,7 +7,7 @@ import ./businesses { id_of }
 import ./decisions { accepting, release_sponsor }
 import ./events { cancel_event }
 import ./main { play }
-import ./money { fair_with_rye_as }
+import ./money { fair_with_rye_as, sheet_of }
 import ./people { invited }
 
 pub fn open_statement(fundraiser: TestClient, event_id: Str, name: Str) -> BrowserTab {
@@ -15,6 +15,11 @@ pub fn open_statement(fundraiser: TestClient, event_id: Str, name: Str) -> Brows
 }
 
 pub fn badges(tab: BrowserTab) -> List<Text> { tab.texts(css("main > header .badge")) }
+
+// Every notice and refusal that's on the screen.
+pub fn warnings(tab: BrowserTab) -> List<Text> {
+  tab.texts(css("[role=alert]")).filter(text => not text.is_blank())
+}
 
 fn fill_in(tab: BrowserTab, direction: Str, amount: Str) {
   tab.click("Record a {direction}")
@@ -68,6 +73,28 @@ test "a fundraiser records payments and a refund, and voids one" with scenarios,
       == ["Payment of $250 · Mar 1, 2027", "Refund of $150 · Mar 1, 2027"]
     expect tab.texts(css(".entries small"))
       == ["“check 1042”", "Recorded by fay", "Recorded by fay", "Recorded by fay"]
+  })
+}
+
+test "a payment's form keeps its text if the question is declined, and goes quietly once it's saved"
+    with scenarios, test_tabs {
+  set_time_limit(2m)
+  play(() => {
+    (admin, (fair, _)) = (signed_in("admin"), fair_with_rye_as(:exclusive))
+    tab = open_statement(admin, fair, "Rye")
+    fill_in(tab, "payment", "750")
+    tab.type("A note for fundraisers (optional)", "Check 1042")
+    tab.click("Save payment")
+    tab.press("escape")
+    expect tab.value("Amount") == "750"
+    expect tab.value("A note for fundraisers (optional)") == "Check 1042"
+    expect sheet_of(admin, fair, "Rye").lines.is_empty()
+
+    tab.click("Save payment")
+    tab.click("Yes, record it")
+    expect tab.texts(css(".entries small")) == ["“Check 1042”", "Recorded by Admin"]
+    expect badges(tab) == ["To refund $50"] and tab.count(css("form")) == 0
+    expect warnings(tab) == []
   })
 }
 
