@@ -88,6 +88,7 @@ A new release also checks the rows that were already saved against six rules, an
 - That what should be allowed is. In generated runs, four businesses make, revise and withdraw offers for two events, while a fundraiser decides on them, corrects and merges trades and keeps their statements, one event ends and the other is canceled. The refusals, contests, recommendations, totals, statements, boards, mail and report are compared with a plain model as they go, in src/model.tests. That's also what shows that money never blocks a decision, a withdrawal or a corrected trade.
 - Two fundraisers accepting, recording, voiding or merging at once, a registration that races a promotion or a merge, screens that are out of date, lost replies, crashes and restarts.
 - That a payment, a refund, a void or a closing is refused if the statement has changed since its form or question appeared, even while the fundraiser's own save is slow or loses its replies. So a closing has the outcome and amount that its question named.
+- That each form but those for accounts warns if its save fails, and gives no warning once it's saved. Searching for a business gives none either.
 - That no number or length of offers makes a decision too large to send.
 - That a held-up mail is true when it's sent, and that a business's last mail has the latest news, though the relay is slow or the server crashes.
 - That an offer which was declined before there were reasons is "Not suitable", and that the figures already on record stay.

@@ -53,15 +53,17 @@ pub view MoneySection(event_id: Text, shown: Listed, bids: List<Bid>) {
         }
       }
     </data_table.Table>
-    if not @unlisted.is_empty() { <OtherPayers event_id={event_id} bids={@unlisted}/> }
+    <OtherPayers event_id={event_id} bids={@unlisted}/>
   </section>
 }
 
-// A business may pay before it's accepted, when its statement isn't listed yet.
+// A business may pay before it's accepted, when its statement isn't listed yet. If the field went
+// with a search still in it, the page would warn of unsaved text.
 view OtherPayers(event_id: Text, bids: List<Bid>) {
   var typed = ""
   live matches = bids.filter(bid => text_search.contains(bid.name, @typed))
 
+  if bids.is_empty() and @typed.is_empty() { return }
   <label class="short">
     "Record a payment from another business"
     <combobox.Combobox
@@ -70,7 +72,10 @@ view OtherPayers(event_id: Text, bids: List<Bid>) {
       text={@typed}
       options={@matches}
       on.input={@typed = value}
-      on.pick={router.push("/events/{event_id}/statements/{value.business_id}")}
+      on.pick={
+        @typed = ""
+        router.push("/events/{event_id}/statements/{value.business_id}")
+      }
     >
       view row(bid) { {bid.name} }
     </combobox.Combobox>

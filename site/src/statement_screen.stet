@@ -121,20 +121,24 @@ view EntryDialog(sheet: Sheet, recording: Recording, on.outdated, on.close) {
   live direction = recording.direction
 
   fn record(slip: Slip) {
-    // Both tries bring the same version, so what's confirmed is what's saved.
+    Recording { seen, owed, .. } = copy recording
     if @direction is :refund {
-      await Server.bookkeeping.record_refund(recording.seen, slip)
+      await Server.bookkeeping.record_refund(seen, slip)
     } else {
-      await Server.bookkeeping.record_payment(recording.seen, slip, false) catch e {
-        if e.code != "overpayment" { fail e }
+      // This asks first, and not when the server does. Once a press has had a refusal, even one
+      // that's caught, the page takes the form's text for unsaved.
+      will_be_refused = seen.value != sheet.version or slip.date > sheet.today
+      needs_confirming = slip.amount > owed and not will_be_refused
+      if needs_confirming {
         is_sure = await dialog.confirm(
           "Record {dollars(slip.amount)} from {sheet.summary.name}?",
-          detail: "That's {dollars(slip.amount - recording.owed)} more than it owes.",
+          detail: "That's {dollars(slip.amount - owed)} more than it owes.",
           accept: "Yes, record it",
         )
         if not is_sure { return }
-        await Server.bookkeeping.record_payment(recording.seen, slip, true)
       }
+
+      await Server.bookkeeping.record_payment(seen, slip, needs_confirming)
     }
 
     on.close()
