@@ -4,7 +4,7 @@ import server/members
 import server/private_rows { Private }
 import server/rules
 import server/saved_state
-import server/scenarios { checkpoint, wait }
+import server/scenarios { checkpoint, start, wait }
 import server/store
 import ./account { signed_in }
 import ./board
@@ -234,6 +234,20 @@ test "trades from before there were merges can be merged" with scenarios {
       merge_trades(admin, "Baking", "Law")
       expect admin.send(Server.desk.contests("quiz")) == listed
       expect admin.send(Server.desk.contests("fair")).map(it => it.trade) == ["Law"]
+    },
+  )
+}
+
+test "an event that an earlier release saved follows a corrected time zone" with scenarios {
+  play_on(
+    () => save_declined_offers(),
+    () => {
+      start(["TZ=CST6"])
+      admin = signed_in("admin")
+      wait(68h)  // It's now 11 at night there, on the day of the fair.
+      expect admin.send(Server.board.event("fair")).listing.stage is :upcoming
+      wait(1h)
+      expect admin.send(Server.board.event("fair")).listing.stage is :over
     },
   )
 }

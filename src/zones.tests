@@ -5,13 +5,14 @@ import server/scenarios { TestClient, checkpoint, start, wait }
 import ./account { signed_in }
 import ./board
 import ./businesses { registered }
-import ./event { Stage }
-import ./events { details_for }
+import ./event { Listing, Stage }
+import ./events { cancel_event, details_for }
 import ./main { play }
 import ./money { fair_with_rye_as, sheet_of }
 import ./offers
 import ./statement { Statement }
 import ./terms { Terms }
+import ./desk
 
 fn wait_until(moment: Str) {
   wait((time.parse(moment) else panic("that's a time")) - Clock.now())
@@ -74,5 +75,49 @@ test "a restart further east ends yesterday's event, and going back doesn't reop
     expect stage_of(admin, gala) == :upcoming
     wait_until("2027-03-05T00:00:00Z")
     expect stage_of(admin, gala) == :over
+  })
+}
+
+// ## Any zones, at any times
+
+type Offset = Int where -12 <= it <= 14
+type Hours = Int where 0 <= it <= 30
+
+data Restart { after: Hours, hours_east: Offset }
+
+// `shown` is what a plain reading of the calendar says that the server should show.
+fn check_calendar(client: TestClient, edit shown: List<Listing>, hours_east: Int) {
+  today = time.date(Clock.now() + 1h * hours_east)
+  for edit listing in shown {
+    if listing.stage is :upcoming and listing.details.date < today { listing.stage = :over }
+    expect client.send(Server.board.event(listing.id)).listing == listing
+  }
+}
+
+test "an event is over from when its date has passed in whichever zone the server has" (
+  restarts: [Restart; 4],
+) with scenarios {
+  set_time_limit(5m)
+  play(() => {
+    (admin, (fair, _)) = (signed_in("admin"), fair_with_rye_as(:exclusive))
+    ids = ["2027-03-01", "2027-03-02", "2027-03-02", "2027-03-04", "9999-12-30"].map(
+      date => admin.send(Server.events.post(details_for("Quiz", date)))
+    )
+    cancel_event(admin, ids[1])
+    wait(1m)
+
+    var shown = (ids + [fair]).map(id => admin.send(Server.board.event(id)).listing)
+    var hours_east = 0
+    (since, contests) = (checkpoint(), admin.send(Server.desk.contests(fair)))
+    for restart in restarts {
+      wait(1h * restart.after)
+      check_calendar(admin, edit shown, hours_east)
+      hours_east = restart.hours_east
+      start(["TZ=ZZZ{-hours_east}"])
+      check_calendar(admin, edit shown, hours_east)
+    }
+
+    expect admin.send(Server.desk.contests(fair)) == contests
+    expect since.outgoing_calls("MAIL").is_empty()
   })
 }
