@@ -28,6 +28,7 @@
 - A sponsor has an offer that isn't declined, with the kind of amount that was accepted.
 - A fundraiser never accepts an amount that they haven't been shown.
 - An event's details, offers, sponsors, comparisons and figures in the report never change once it's over or canceled, apart from "Not collected". Each offer stays under the trade that it was in then, with the same status.
+- An event that's over never reopens or changes, whatever the time zone becomes.
 
 ### The recommendation
 - For every trade, the app compares the best exclusive offer with the sum of the ordinary ones, and recommends the greater.
@@ -52,6 +53,7 @@
 
 ## Other rules
 - An event is over at the midnight after its date, in the server's time zone. It can't be posted for, or moved to, a day that has passed.
+- At a start, each event that's still upcoming ends at the midnight after its date in the server's present zone, and so is over at once if that has passed. One that was already over, or canceled, stays so. Nothing else about an event changes, and nobody is mailed.
 - Canceling an event can't be undone. Events and businesses are never deleted.
 - Money is in whole US dollars. An event's goal is optional, and businesses can see it.
 - A server that starts with no trades adds some common ones. No two trades have the same name, ignoring case.

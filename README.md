@@ -23,21 +23,24 @@ NOTES.md has the rules. In the code, start with src/state.stet (the data and its
 - The proofs are about the server. The way from a proved figure to the screen is only tested.
 - They show that what's saved or answered is right, and not that a fair request is granted. That's only tested.
 - Where a rule checks what a fundraiser saw, it goes by what their page sends back. That this is what they were shown is only tested.
-- An event is over at a time that's saved when it's posted or edited. Working out that time is only tested, and it doesn't follow a later change of TZ (REVIEWS.md). The rules assume that the clock isn't set back past it, which would reopen the event.
+- An event is over at a time that's saved when it's posted or edited, and again at each start. Which moment is midnight is on the library's word, and that posting and editing save it is only tested. The rules assume that the clock isn't set back past it, which would reopen the event.
 
 **For every change that the server can make:**
 - **An exclusive sponsor never shares an event with another from its trade.** Correcting or merging a trade can't break that for an upcoming event. Nothing checks that a business chose its true trade, or that two trades aren't really one.
 - **A sponsor has an offer that isn't declined, with the kind of amount that was accepted.**
 - **Nobody but a business sets its amounts, and nobody changes an offer while it's accepted.**
-- **Only a fundraiser changes an event or its sponsors, and no event or business is ever removed.**
+- **Only a fundraiser changes an event's details or its sponsors, or cancels it, and no event or business is ever removed.** The server itself can move an upcoming event's end. That it only does so at a start isn't proved.
 - **What the report calls "passed up" is on record for just the trades that have a sponsor, and isn't rewritten while they have one.**
-- **Once an event is over or canceled, its details, offers, sponsors and what it passed up are fixed.** Each offer stays under the trade that it was in then.
+- **Once an event is over or canceled, its details, its end, its offers and sponsors, and what it passed up are fixed.** So no change of time zone reopens it. Each offer stays under the trade that it was in then.
 - **A trade stays on the list while a business is in it, or an offer is listed under it.**
 - **Only a fundraiser merges a trade away. That's never undone, and no business is ever in such a trade.**
 - **A fundraiser's account never registers a business,** even if it was promoted a moment before.
 - **A business's refunds for an event never add up to more than its payments,** even if two fundraisers act at once.
 - **No payment or refund is lost, moved to another statement, or changed except by voiding, which is final.**
 - **Only a fundraiser records or voids one, and not in a closed statement. No statement is closed while its event is upcoming.**
+
+**For a start:**
+- **Bringing an event into the server's time zone makes it end at the midnight after its date, if it's still upcoming, and changes nothing else.** That a start does this for every event, and mails nobody, is only tested.
 
 **For roles:**
 - **Inviting someone, or changing their role, never makes a business a fundraiser.** The only other code that sets a role is the demotion at a start. The admin from ADMIN_EMAIL is a new account, on the library's word.
@@ -93,6 +96,7 @@ A new release also checks the rows that were already saved against six rules, an
 - That a held-up mail is true when it's sent, and that a business's last mail has the latest news, though the relay is slow or the server crashes.
 - That an offer which was declined before there were reasons is "Not suitable", and that the figures already on record stay.
 - That sponsors from before there were statements owe in full, and that nobody is mailed for that.
+- That events end when a plain calendar says so, through generated restarts in any time zones, and that those saved by an earlier release do too.
 - That a start demotes any business that was saved as a fundraiser, and nobody else.
 - That no other route, or refusal, tells a business a rival's amounts, which kinds it offered, whether it has paid, or why an offer was declined.
 - That a merged trade isn't offered as a choice, and is listed apart if a past event needs it.
@@ -109,6 +113,6 @@ For a hosting service, run `stet release --verify --target x86_64-linux-gnu` and
 - HOST=0.0.0.0 serves other machines, and PORT is 8080 by default. HOSTS lists the names that people call it by, separated by commas, such as notes.example.com or a router's nas.lan or nas.fritz.box. The server refuses any other, apart from an address or a local name such as localhost.
 - STET_BEHIND_PROXY=https says that a proxy in front of it handles TLS. With no proxy, as on a local network, set it to `none`. Passwords and cookies then travel unencrypted.
 - DATA is the folder that it saves in, which has to be on a disk that lasts. After the first start, set DATA_THERE=1, so that it won't start empty if that disk is missing. Back it up with `out/backup --from FOLDER --to NEW_FOLDER`, and never with cp. A release from before there were merges refuses data in which a business has since registered or changed trade, or a trade has been renamed or merged. One from before there were statements refuses data that has any entry or closing in it, and one from before Decline asked for a reason won't start on data that a later one has saved offers in. Going back to any of those takes a backup.
-- TZ is the charity's time zone, such as America/Chicago, which decides when an event's day ends, and the latest date that an entry can have. It's the machine's by default.
+- TZ is the charity's time zone, such as America/Chicago, which decides when an event's day ends, and the latest date that an entry can have. It's the machine's by default. After a restart with a new TZ, each upcoming event ends at that zone's midnight, which is at once if that has passed. Correcting TZ never reopens an event, so check it before you restart.
 - ADMIN_EMAIL and ADMIN_PASSWORD add an admin. Use an address that's yours, since its mail can reset the password. If no admin can sign in, a new address adds another.
 - SMTP is the mail relay's HOST:PORT, and SMTP_LOGIN is user:password@HOST if it needs a login. MAIL_FROM is the sender's address, and SITE_URL is where a mail's links lead.

@@ -15,6 +15,7 @@ import server/private_rows
 import server/saved_state
 import ./access
 import ./decisions
+import ./events
 import ./offer_mail
 import ./people
 import ./privacy  // so that its claims are proved
@@ -45,6 +46,7 @@ fn main() {
   host = settings.host("HOST") else "127.0.0.1"
   port = settings.port("PORT") else 8080
   routes.config().validate(host)  // so that a bad setting stops it before it upgrades the data
+  zone = backend.server_zone()
   var page = built_page.load()
   with saved_state.Store = database.open(state.store_options) {
     // After a deploy, a returning visitor then downloads only what has changed in the scripts.
@@ -52,6 +54,7 @@ fn main() {
     people.demote_businesses()
     people.add_first_admin()
     trades.add_common_trades()
+    events.follow_zone(zone)
 
     // Up to four cores serve requests. They share what's provided above, and each has its own
     // copy of anything that's created inside this call (stet doc SERVICE.cores).

@@ -75,8 +75,14 @@ pub fn no_business_is_promoted(after: State, tx: Tx) -> Bool {
     .all(given => given.role < Role.fundraiser.rank() or not after.businesses.has(given.id))
 }
 
+// As the server starts, it moves an event's end to suit its time zone. That's made for no user.
 pub fn event_changes_allowed(before: State, after: State, tx: Tx) -> Bool {
-  after.events.all_changes(before.events, (_, _, _) => is_by_fundraiser(tx))
+  after.events.all_changes(before.events, (_, was, saved) => {
+    is_by_fundraiser(tx)
+      or (tx.user_id == ""
+        and saved?.details == was?.details
+        and saved?.is_canceled == was?.is_canceled)
+  })
 }
 
 // Offers, sponsors and queued mail all refer to them.

@@ -197,7 +197,7 @@ pub State is saved_state.Stored {
     )
 
     kept_events = tx.keeps_rule(
-      "only a fundraiser can post or change an event",
+      "only a fundraiser can post or change an event, though the server can move its end",
       rules.event_changes_allowed(before, after, tx),
     )
     proved require kept_events

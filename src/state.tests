@@ -166,6 +166,24 @@ test "only a fundraiser can post or change an event" {
   expect breaks("post", "rye", db => db.events.put("fair", Event { ..fair(), is_canceled: true }))
 }
 
+test "the server itself can move an upcoming event's end, and nothing else" {
+  later = Event { ..fair(), ends_at: fair().ends_at + 6h }
+  expect is_allowed("", db => db.events.put("fair", later))
+  expect breaks("post", "rye", db => db.events.put("fair", later))
+  expect breaks("post", "", db => db.events.put("gala", later))
+  expect breaks("post", "", db => db.events.put("fair", Event { ..later, is_canceled: true }))
+  expect breaks("post", "", db => db.events.put("fair", Event {
+    ..later,
+    details: details_for("Gala"),
+  }))
+
+  expect breaks("once it's over", "", db => db.events.put("over", later))
+  expect breaks("once it's over", "", db => db.events.put("canceled", Event {
+    ..later,
+    is_canceled: true,
+  }))
+}
+
 test "no event or business is ever removed" {
   expect breaks("ever removed", "fay", db => db.events.remove("fair"))
   expect breaks("ever removed", "fay", db => db.businesses.remove("rye"))
