@@ -1,15 +1,16 @@
 // Measures an event's tables of offers in Chromium.
-import test_tabs { BrowserTab, css }
+import test_tabs { BrowserTab, css, open_blank_tab }
 import server/scenarios
-import ./account { joined, signed_in }
+import ./account { joined, sign_in_by_form, signed_in }
 import ./business { BusinessName }
-import ./businesses { Registration }
+import ./businesses { Registration, id_of }
 import ./decisions { accepting, decline_offer }
 import ./events { post_event }
 import ./main { play }
 import ./offers
+import ./people
 import ./profile
-import ./terms { Terms }
+import ./terms { Note, Terms }
 import ./trades { trade_named }
 
 // A name with a space in it can't be in an address too.
@@ -45,5 +46,42 @@ test "Release, Accept, Decline and Reconsider are whole on a phone, a tablet and
     tab = admin.open_tab("/events/{fair}")
     expect tab.texts(css(".contest tbody button")) == ["Release", "Accept", "Decline", "Reconsider"]
     expect cramped(tab, [320, 390, 768, 800, 1_023, 1_024, 1_060, 1_280, 1_920]) == []
+  })
+}
+
+// The layout only changes at a whole number of rems, and between two of those it only gets roomier.
+// So this tries each multiple of 16 pixels, and the width after it.
+test "every button is whole at every width, beside the longest names and largest amounts"
+    with scenarios, test_tabs {
+  set_time_limit(5m)
+  has_touch_screen = each(false, true)
+  play(() => {
+    (admin, fair) = (signed_in("admin"), post_event("Fair"))
+    largest = Terms {
+      ordinary: 99_999_999,
+      exclusive: 100_000_000,
+      note: Note.of("W".repeat(500)) else panic("that's the limit"),
+    }
+
+    names =
+      [0, 1, 2, 3].map(i => BusinessName.of("{"W".repeat(79)}{i}") else panic("that's the limit"))
+    for i, name in names {
+      bid_as("b{i}", fair, name, largest, trade: if i < 2 { "Baking" } else { "Law" })
+    }
+
+    bid_as("sue", fair, "Sue", Terms { ordinary: 5, exclusive: 9 }, trade: "Insurance")
+    admin.send(accepting(admin, fair, names[0], :exclusive))
+    decline_offer(admin, fair, names[2])
+    for name in names {
+      admin.send(Server.people.set_disabled(id_of(admin, name), true))
+    }
+
+    tab = open_blank_tab()
+    if has_touch_screen { tab.add_touch_screen() }
+    tab.visit("/events/{fair}")
+    sign_in_by_form(tab, "admin", "a-password")
+    expect tab.count(css(".contest tbody button")) == 9
+    widths = List.filled_by(101, i => 320 + 16 * i).flat_map(width => [width, width + 1])
+    expect cramped(tab, widths) == []
   })
 }
