@@ -63,6 +63,7 @@
 - One account speaks for one business. No two businesses have the same name, and only a fundraiser can change one's name.
 - A business has at most one offer for an event. An amount is from $1 to $100,000,000.
 - A decision is refused if any offer in that trade has changed since the fundraiser saw it. That includes Decline, so a business that keeps revising holds up its trade until its account is disabled.
+- Accept, Decline, Release and Reconsider are each whole, without scrolling sideways, at every width from 320 to 1,920 pixels.
 - While a decision is saving, that trade's other buttons show that they're unavailable.
 - When a business's trade is corrected, its offers for upcoming events move with it. A past event shows businesses and trades under the names that they have today.
 - Of two equal exclusive offers, the earlier is recommended. Revising an offer counts as making it anew. If both came in the same millisecond, the account that joined first is.

@@ -100,7 +100,7 @@ A new release also checks the rows that were already saved against six rules, an
 - That a start demotes any business that was saved as a fundraiser, and nobody else.
 - That no other route, or refusal, tells a business a rival's amounts, which kinds it offered, whether it has paid, or why an offer was declined.
 - That a merged trade isn't offered as a choice, and is listed apart if a past event needs it.
-- In Chromium, that merging fits on a phone, and that the report's "Not collected" is in view at seven widths from 390 to 1,280 pixels.
+- In Chromium, that merging fits on a phone, and that the report's "Not collected" is in view at seven widths from 390 to 1,280 pixels. Also that an offer's buttons are whole, with nothing to scroll sideways, at about 200 widths from 320 to 1,920 pixels.
 - The figures, lists and bars on the screens, the advice to release a sponsor, what Release and Cancel event say will be to refund, the mark on a disabled account's offer, and that a card's buttons are unavailable while it saves.
 
 ## Parts

@@ -133,7 +133,8 @@ dialog.covered, dialog.covered::backdrop { opacity: 0 }
 .bidder small { font-weight: 400 }
 .reasons > li { display: grid; grid-template-columns: 8rem minmax(0, 1fr); gap: 1rem }
 
-@media (min-width: 64rem) {
+/* On a narrower screen, the offers' buttons wouldn't fit beside the comparison. */
+@media (min-width: 72rem) {
   .contest { grid-template-columns: 22rem minmax(0, 1fr) }
 }
 
