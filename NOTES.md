@@ -1,8 +1,5 @@
 # Notes
 
-## Open questions
-- **Should a merge be able to move a sponsor of an upcoming event?** The ticket moves all of the duplicate's businesses, but a rule below says that a business keeps its trade while it sponsors an event that's still to come. That rule stands, so such a merge is refused whole, even where no exclusive deal is at stake. A fundraiser can release the sponsor, wait for the event to end, or merge the other way if the kept trade has no such sponsor.
-
 ## Rules that always hold
 
 ### Who may see and do what

@@ -16,6 +16,18 @@ Two things call for Disable, under People:
 
 NOTES.md has the rules. In the code, start with src/state.stet (the data and its rules), src/comparison.stet (the recommendation), src/statement.stet (who owes what) and src/access.stet (who may read an amount). The page is in site/.
 
+## Limits, and what to do about them
+- **A prank can stay in the report,** since what was passed up is fixed when a trade's first sponsor is accepted. Decline it as "Not suitable" before then. Otherwise decline it, release all that trade's sponsors and accept them again before the event ends, which mails them.
+- **So can an offer from the wrong trade.** Once corrected, it can be passed up in one trade and raised in the other. Correct it first, or else release the old trade's sponsors and accept them again in the same way.
+- **A rival can get around an exclusive deal by registering in another trade.** Check a business's trade before you accept it. If it's too late for that, release it and correct it under Businesses.
+- **Duplicate trades that each have a sponsor of an upcoming event can't be merged either way,** and an exclusive deal in one doesn't cover the other. Release one trade's sponsors and then merge, or wait until their events are over.
+- **Names that look alike can count as different,** as with a doubled or invisible space. Tell such businesses apart by their email under Businesses, and rename one there. Merge such trades.
+- **An event can't be canceled once its day has ended,** so cancel one that's called off before midnight. After that its sponsors are overdue, and one that paid in full has nothing to refund. Close each statement to write off what's owed, first voiding any payment that you've given back. The report still counts the event.
+- **Setting the server's clock back past an event's end reopens it.** Have whoever runs the server put its clock right, and leave that event alone meanwhile.
+- **A mail that the relay refuses is dropped, and only the server's log says so.** If a sponsor has to know, write to its address under Businesses.
+- **A business that's accepted while its account is disabled is never mailed about it,** but owes the amount. Enable it first, or tell it yourself.
+- **A business can't be handed to another account.** If its contact leaves, whoever gets their mail can reset the password. Otherwise rename and disable the old business, so that a new account can register its name. Its offers and statements stay with the old one.
+
 ## What's proved
 `stet prove` shows the rules in bold, taking the word of Stet's libraries for how the store works. src/promises.stet has what the claims say of the saved rows.
 
