@@ -1,13 +1,11 @@
 import server/access_test { Customer }
 import server/scenarios { anonymous }
 import server/two_worlds
-import ./account { joined, signed_in }
 import ./business { BusinessName }
-import ./businesses { registered }
-import ./events { post_event }
+import ./helpers { invited, joined, post_event, registered, signed_in }
 import ./main { play }
 import ./offers
-import ./people { invited }
+import ./people
 import ./terms { Note }
 import ./board
 

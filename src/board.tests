@@ -1,14 +1,15 @@
 import calls { Seen }
 import test_tabs { css }
 import server/scenarios { wait }
-import ./account { signed_in }
-import ./bookkeeping { close_statement, pay, refund, seen_by, slip_for, void_entry }
-import ./businesses { move_to_trade, registered }
-import ./decisions { accepting, fair_with_two_bakeries, release_sponsor }
-import ./desk { bidder }
-import ./events { details_for, post_event }
+import ./bookkeeping
+import ./events
+import ./helpers {
+  accepting, bidder, close_statement, details_for, fair_with_rye_as, fair_with_two_bakeries,
+  move_to_trade, pay, post_event, refund, registered, release_sponsor, seen_by, signed_in, slip_for,
+  void_entry,
+}
 import ./main { play }
-import ./money { fair_with_rye_as }
+import ./money
 import ./offers
 
 test "a business's offers are listed, with what it has pledged" with scenarios, test_tabs {

@@ -1,54 +1,17 @@
 import calls { ExportCall }
 import tasks
 import server/scenarios { TestClient, kill, start, wait }
-import ./account { signed_in }
-import ./businesses { move_to_trade, registered }
-import ./decisions { accepting, release_sponsor }
-import ./desk { bidder }
-import ./events { cancel_event, details_for, post_event }
+import ./desk
+import ./events
+import ./helpers {
+  accepting, balance_of, bidder, cancel_event, close_statement, details_for, fair_with_rye_as,
+  invited, listed_at, move_to_trade, pay, post_event, refund, registered, release_sponsor,
+  reopen_statement, seen_by, sheet_of, signed_in, slip_for, totals_of, void_entry,
+}
 import ./main { play, play_in_zone }
-import ./money { balance_of, fair_with_rye_as, listed_at, sheet_of, totals_of }
 import ./offers
-import ./people { invited }
 import ./statement { Statement }
 import ./terms { Terms }
-
-// A scene starts on 2027-03-01.
-pub fn slip_for(amount: Amount, date: Str = "2027-03-01", note: Memo = "") -> Slip {
-  Slip { amount, date: time.Date.parse(date) else panic("that's a date"), note }
-}
-
-pub fn seen_by(fundraiser: TestClient, event_id: Str, name: Str) -> Seen<Version> {
-  Seen.of(sheet_of(fundraiser, event_id, name).version)
-}
-
-pub fn pay(
-  fundraiser: TestClient,
-  event_id: Str,
-  name: Str,
-  amount: Amount,
-  is_confirmed: Bool = false,
-) {
-  seen = seen_by(fundraiser, event_id, name)
-  fundraiser.send(Server.bookkeeping.record_payment(seen, slip_for(amount), is_confirmed))
-}
-
-pub fn refund(fundraiser: TestClient, event_id: Str, name: Str, amount: Amount) {
-  seen = seen_by(fundraiser, event_id, name)
-  fundraiser.send(Server.bookkeeping.record_refund(seen, slip_for(amount)))
-}
-
-pub fn void_entry(fundraiser: TestClient, event_id: Str, name: Str, place: Int) {
-  fundraiser.send(Server.bookkeeping.void(seen_by(fundraiser, event_id, name), place))
-}
-
-pub fn close_statement(fundraiser: TestClient, event_id: Str, name: Str) {
-  fundraiser.send(Server.bookkeeping.close(seen_by(fundraiser, event_id, name)))
-}
-
-pub fn reopen_statement(fundraiser: TestClient, event_id: Str, name: Str) {
-  fundraiser.send(Server.bookkeeping.reopen(seen_by(fundraiser, event_id, name)))
-}
 
 test "payments settle what's owed, and count toward a new amount after a release" with scenarios {
   play(() => {

@@ -2,43 +2,20 @@ import calls { Edit, Seen }
 import tasks
 import test_tabs { css }
 import server/scenarios { TestClient, kill, start, wait }
-import ./account { joined, signed_in }
-import ./business { BusinessName }
-import ./decisions { accepting }
-import ./desk { bidder, in_card }
-import ./events { cancel_event, details_for, post_event }
+import ./account
+import ./desk
+import ./events
+import ./helpers {
+  accepting, bidder, cancel_event, details_for, entry_named, in_card, invited, joined,
+  move_to_trade, post_event, registered, signed_in, trade_named,
+}
 import ./main { play }
 import ./offers
 import ./people
-import ./people { invited }
 import ./profile
 import ./report
 import ./terms { Terms }
-import ./trades { trade_named }
-
-// Has someone join, and register a business of the same name.
-pub fn registered(name: BusinessName, trade: Str) -> TestClient {
-  client = joined(name)
-  client.send(Server.profile.register(Registration {
-    name,
-    trade_id: trade_named(client, trade).id,
-  }))
-
-  client
-}
-
-fn entry_named(fundraiser: TestClient, name: Str) -> Entry {
-  entries = fundraiser.send(Server.businesses.list())
-  copy (entries.first_where(it => it.business.name == name) else panic("it isn't listed"))
-}
-
-pub fn id_of(fundraiser: TestClient, name: Str) -> Text { entry_named(fundraiser, name).id }
-
-pub fn move_to_trade(fundraiser: TestClient, name: Str, trade: Str) {
-  entry = entry_named(fundraiser, name)
-  moved = Registration { ..entry.business, trade_id: trade_named(fundraiser, trade).id }
-  _ = fundraiser.send(Server.businesses.correct(entry.id, Edit.of(entry.business, moved)))
-}
+import ./trades
 
 test "a business registers, and a fundraiser corrects its trade" with scenarios, test_tabs {
   play(() => {

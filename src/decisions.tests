@@ -1,61 +1,21 @@
 import calls { Edit, ExportCall }
 import tasks
 import server/scenarios { TestClient, kill, start, wait }
-import ./account { joined, signed_in }
 import ./business { BusinessName }
-import ./businesses { Registration, move_to_trade, registered }
-import ./desk { bidder }
-import ./events { post_event }
+import ./businesses { Registration }
+import ./desk
+import ./helpers {
+  accepting, bidder, decline_offer, fair_with_two_bakeries, find_bidder, invited, joined,
+  move_to_trade, post_event, registered, release_sponsor, signed_in, trade_named,
+}
 import ./main { play }
 import ./offers
-import ./people { invited }
 import ./profile
 import ./terms { Note, Terms }
-import ./trades { trade_named }
-
-// Returns the version of the contest that a business is in, and its id.
-pub fn find_bidder(fundraiser: TestClient, event_id: Str, name: Str) -> (Seen<Version>, Text) {
-  for shown in fundraiser.send(Server.desk.contests(event_id)) {
-    for bid in shown.bids {
-      if bid.name == name { return (Seen.of(shown.version), bid.business_id) }
-    }
-  }
-
-  panic("that business has made no offer")
-}
-
-// The call that Accept would send from the fundraiser's screen as it is now.
-pub fn accepting(fundraiser: TestClient, event_id: Str, name: Str, kind: Kind) -> ExportCall<()> {
-  (seen, id) = find_bidder(fundraiser, event_id, name)
-  Server.decisions.accept(seen, id, kind)
-}
-
-pub fn decline_offer(
-  fundraiser: TestClient,
-  event_id: Str,
-  name: Str,
-  reason: Reason = :not_suitable,
-) {
-  (seen, id) = find_bidder(fundraiser, event_id, name)
-  fundraiser.send(Server.decisions.decline(seen, id, reason))
-}
-
-pub fn release_sponsor(fundraiser: TestClient, event_id: Str, name: Str) {
-  (seen, id) = find_bidder(fundraiser, event_id, name)
-  fundraiser.send(Server.decisions.release(seen, id))
-}
 
 fn sponsors_of(fundraiser: TestClient, event_id: Str) -> List<Text> {
   bids = fundraiser.send(Server.desk.contests(event_id)).flat_map(it => it.bids)
   bids.filter(bid => bid.status is :accepted(_)).map(bid => bid.name)
-}
-
-// Returns an event with offers from two bakeries, and the first of those.
-pub fn fair_with_two_bakeries() -> (Text, TestClient) {
-  fair = post_event("Fair")
-  rye = bidder(fair, "Rye", "Baking", ordinary: 300, exclusive: 900)
-  _ = bidder(fair, "Bun", "Baking", ordinary: 200, exclusive: 400)
-  (fair, rye)
 }
 
 test "of two fundraisers who accept rivals at once, only one succeeds" with scenarios {

@@ -1,33 +1,16 @@
 import calls { Edit }
 import test_tabs { css }
 import server/scenarios { TestClient, becomes_true, wait }
-import ./account { signed_in }
 import ./business { BusinessName }
-import ./businesses { move_to_trade, registered }
-import ./decisions { accepting, decline_offer, fair_with_two_bakeries, find_bidder }
-import ./events { cancel_event, post_event }
+import ./helpers {
+  accepting, bidder, cancel_event, decline_offer, fair_with_two_bakeries, find_bidder, in_card,
+  invited, move_to_trade, post_event, registered, signed_in,
+}
 import ./main { play }
 import ./model { menu }
 import ./offers
 import ./people
-import ./people { invited }
 import ./terms { Amount, Kind, Terms }
-
-// Registers a business, and has it make an offer.
-pub fn bidder(
-  event_id: Str,
-  name: BusinessName,
-  trade: Str,
-  ordinary: Amount? = none,
-  exclusive: Amount? = none,
-) -> TestClient {
-  client = registered(name, trade)
-  client.send(Server.offers.make(event_id, Terms { ordinary, exclusive }))
-  client
-}
-
-// Finds something in one trade's card.
-pub fn in_card(trade: Str, selector: Str) -> Text { css("article[aria-label={trade}] {selector}") }
 
 test "each trade's offers are compared by themselves" with scenarios, test_tabs {
   set_time_limit(2m)

@@ -1,26 +1,8 @@
 import test_tabs { css }
-import time
 import server/scenarios { TestClient, wait }
-import ./account { joined, signed_in }
-import ./event { Title }
+import ./helpers { details_for, joined, signed_in }
 import ./main { play, play_in_zone }
 import ./board
-
-// A scene starts on 2027-03-01.
-pub fn details_for(title: Title, date: Str = "2027-03-03") -> Details {
-  day = time.Date.parse(date) else panic("that's a date")
-  Details { title, date: day, place: "Town Hall", about: "", goal: 2_000 }
-}
-
-// Posts an event that's two days away, and returns its id.
-pub fn post_event(title: Title) -> Text {
-  signed_in("admin").send(Server.events.post(details_for(title)))
-}
-
-pub fn cancel_event(fundraiser: TestClient, event_id: Str) {
-  listing = fundraiser.send(Server.board.event(event_id)).listing
-  fundraiser.send(Server.events.cancel(Seen.of(listing)))
-}
 
 test "a business sees the events that were posted, soonest first" with scenarios, test_tabs {
   play(() => {

@@ -3,13 +3,11 @@
 import test_server
 import test_tabs { BrowserTab, css }
 import server/scenarios { becomes_true, wait }
-import ./account { joined, signed_in }
-import ./bookkeeping { pay }
-import ./businesses { id_of, registered }
-import ./decisions { accepting }
+import ./helpers {
+  accepting, badges, business_id_of, fair_with_rye_as, joined, open_statement, pay, registered,
+  signed_in, warnings,
+}
 import ./main { play }
-import ./money { fair_with_rye_as }
-import ./statement { badges, open_statement, warnings }
 
 // Every form but those for accounts, which came with the starter.
 type Form =
@@ -31,7 +29,7 @@ data Filled { tab: BrowserTab, button: Text, proof_of_saving: Text }
 
 fn fill_in(form: Form) -> Filled {
   (admin, (fair, _)) = (signed_in("admin"), fair_with_rye_as(:ordinary))
-  statement_path = "/events/{fair}/statements/{id_of(admin, "Rye")}"
+  statement_path = "/events/{fair}/statements/{business_id_of(admin, "Rye")}"
   match form {
     :payment => {
       tab = admin.open_tab(statement_path)

@@ -2,25 +2,25 @@ import calls { Edit, ExportCall }
 import tasks
 import test_tabs { BrowserTab, css }
 import server/scenarios { Checkpoint, TestClient, becomes_true, checkpoint, kill, start, wait }
-import ./account { joined, signed_in }
 import ./board
-import ./bookkeeping { pay }
 import ./business { BusinessName, TradeName }
-import ./businesses { id_of, move_to_trade, registered }
+import ./businesses
 import ./comparison { Comparison }
-import ./decisions { accepting, decline_offer, find_bidder, release_sponsor }
+import ./decisions
 import ./desk
-import ./events { cancel_event, details_for, post_event }
+import ./events
+import ./helpers {
+  accepting, balance_of, business_id_of, cancel_event, confirming, decline_offer, details_for,
+  find_bidder, invited, joined, merge_trades, move_to_trade, news_for, pay, plan_for, post_event,
+  registered, release_sponsor, sheet_of, signed_in, trade_named,
+}
 import ./main { play }
-import ./money { balance_of, sheet_of }
-import ./offer_mail { news_for }
 import ./offers
 import ./people
-import ./people { invited }
 import ./profile
 import ./report
 import ./terms { Amount, Note, Terms }
-import ./trades { trade_named }
+import ./trades
 
 // Rye and Bun are in Baking. Tart, Choux and Flan are in Patisserie, and Flan's account is
 // disabled.
@@ -36,7 +36,7 @@ fn Town.new() -> Town {
   admin = signed_in("admin")
   admin.send(Server.trades.add("Patisserie"))
   _ = registered("Flan", "Patisserie")
-  admin.send(Server.people.set_disabled(id_of(admin, "Flan"), true))
+  admin.send(Server.people.set_disabled(business_id_of(admin, "Flan"), true))
   Town {
     admin,
     rye: registered("Rye", "Baking"),
@@ -54,25 +54,6 @@ fn make_offer(
   note: Note = "",
 ) {
   business.send(Server.offers.make(event_id, Terms { ordinary, exclusive, note }))
-}
-
-fn plan_for(fundraiser: TestClient, duplicate: Str = "Patisserie", kept: Str = "Baking") -> Plan {
-  (duplicate_id, kept_id) =
-    (trade_named(fundraiser, duplicate).id, trade_named(fundraiser, kept).id)
-  fundraiser.send(Server.merging.plan(duplicate_id, kept_id))
-}
-
-// The call that would confirm a merge which the fundraiser was shown just now.
-fn confirming(
-  fundraiser: TestClient,
-  duplicate: Str = "Patisserie",
-  kept: Str = "Baking",
-) -> ExportCall<()> {
-  Server.merging.merge(Seen.of(plan_for(fundraiser, duplicate, kept)))
-}
-
-pub fn merge_trades(fundraiser: TestClient, duplicate: Str = "Patisserie", kept: Str = "Baking") {
-  fundraiser.send(confirming(fundraiser, duplicate, kept))
 }
 
 fn count_in(fundraiser: TestClient, trade: Str) -> Int {
@@ -132,7 +113,7 @@ test "a moved offer keeps its place, and its reason for being declined" with sce
     merge_trades(admin)
     shown = copy admin.send(Server.desk.contests(fair))[0]
     expect shown.bids.map(it => it.declined_as) == [none, none, none, some(:not_this_time)]
-    expect shown.put_forward == id_of(admin, "Tart")
+    expect shown.put_forward == business_id_of(admin, "Tart")
     expect shown.comparison
       == Comparison { ordinary_total: 300, best_exclusive: 500, recommended: :exclusive }
 
@@ -271,7 +252,7 @@ test "nobody can choose a merged trade, even one that a past event keeps on the 
       and e.message.contains("merged")
     rye = Registration { name: "Rye", trade_id: trade_named(admin, "Baking").id }
     correction = Edit.of(rye, Registration { ..rye, trade_id: gone })
-    expect admin.send(Server.businesses.correct(id_of(admin, "Rye"), correction)) fails e
+    expect admin.send(Server.businesses.correct(business_id_of(admin, "Rye"), correction)) fails e
       and e.message.contains("merged")
     expect admin.send(Server.merging.plan(gone, law)) fails e and e.message.contains("merged")
     expect admin.send(Server.merging.plan(law, gone)) fails e and e.message.contains("merged")
@@ -347,7 +328,7 @@ test "no other change stops a merge" with scenarios {
     rename_trade(admin, "Baking", "Baking")
     was = Registration { name: "Tart", trade_id: trade_named(admin, "Patisserie").id }
     renamed = Edit.of(was, Registration { ..was, name: "Tartlet" })
-    _ = admin.send(Server.businesses.correct(id_of(admin, "Tart"), renamed))
+    _ = admin.send(Server.businesses.correct(business_id_of(admin, "Tart"), renamed))
     admin.send(asked)
     expect count_in(admin, "Baking") == 6
   })

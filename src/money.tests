@@ -1,42 +1,13 @@
 import test_tabs { BrowserTab, css }
 import server/scenarios { TestClient, wait }
-import ./account { signed_in }
-import ./bookkeeping { close_statement, pay }
-import ./businesses { id_of }
-import ./decisions { accepting, release_sponsor }
-import ./desk { bidder }
-import ./events { cancel_event, details_for, post_event }
+import ./events
+import ./helpers {
+  accepting, badges, balance_of, bidder, business_id_of, cancel_event, close_statement, details_for,
+  fair_with_rye_as, listed_at, pay, post_event, release_sponsor, signed_in, totals_of, warnings,
+}
 import ./main { play }
 import ./offers
-import ./statement { Balance, badges, warnings }
 import ./terms { Kind, Terms }
-
-pub fn sheet_of(fundraiser: TestClient, event_id: Str, name: Str) -> Sheet {
-  fundraiser.send(Server.money.sheet(event_id, id_of(fundraiser, name)))
-}
-
-pub fn balance_of(fundraiser: TestClient, event_id: Str, name: Str) -> Balance {
-  sheet_of(fundraiser, event_id, name).summary.statement.balance
-}
-
-// Received, Owed and To refund.
-pub fn totals_of(fundraiser: TestClient, event_id: Str) -> (Int, Int, Int) {
-  shown = fundraiser.send(Server.money.at_event(event_id))
-  (shown.received, shown.owed, shown.to_refund)
-}
-
-pub fn listed_at(fundraiser: TestClient, event_id: Str) -> List<Text> {
-  fundraiser.send(Server.money.at_event(event_id)).summaries.map(it => it.name)
-}
-
-// Returns an event, and Rye, which offers $300 or an exclusive $700. Bun offers an ordinary $250.
-pub fn fair_with_rye_as(kind: Kind) -> (Text, TestClient) {
-  (admin, fair) = (signed_in("admin"), post_event("Fair"))
-  rye = bidder(fair, "Rye", "Baking", ordinary: 300, exclusive: 700)
-  _ = bidder(fair, "Bun", "Baking", ordinary: 250)
-  admin.send(accepting(admin, fair, "Rye", kind))
-  (fair, rye)
-}
 
 test "the accepted amount is due from each sponsor, until the event is canceled" with scenarios {
   play(() => {
@@ -194,7 +165,8 @@ test "a business is refused the Money screen, and any fundraiser's view of a sta
     expect rye.send(Server.money.outstanding()) fails e and e.kind is :forbidden
     expect rye.send(Server.money.at_event(fair)) fails e and e.kind is :forbidden
     for name in ["Rye", "Bun"] {
-      expect rye.send(Server.money.sheet(fair, id_of(admin, name))) fails e and e.kind is :forbidden
+      expect rye.send(Server.money.sheet(fair, business_id_of(admin, name))) fails e
+        and e.kind is :forbidden
     }
 
     tab = rye.open_tab("/money")

@@ -1,23 +1,16 @@
 import calls { Edit, Seen }
 import test_tabs { css }
 import server/scenarios { Checkpoint, TestClient, checkpoint, set_peer, wait }
-import ./account { signed_in }
 import ./board
-import ./bookkeeping { close_statement, pay, refund, reopen_statement, void_entry }
-import ./businesses { id_of, move_to_trade }
-import ./decisions { accepting, decline_offer, fair_with_two_bakeries, release_sponsor }
-import ./desk { bidder }
-import ./events { cancel_event, details_for, post_event }
+import ./events
+import ./helpers {
+  accepting, bidder, business_id_of, cancel_event, close_statement, decline_offer, details_for,
+  fair_with_rye_as, fair_with_two_bakeries, move_to_trade, news_for, pay, post_event, refund,
+  release_sponsor, reopen_statement, signed_in, void_entry,
+}
 import ./main { play }
-import ./money { fair_with_rye_as }
 import ./offers
 import ./people
-
-// Returns the first line of each mail that they've been sent.
-pub fn news_for(name: Str, since: Checkpoint) -> List<Text> {
-  wait(10s)
-  since.outgoing_calls("MAIL {name}@example.com").map(sent => Text(sent.body.lines()[0]))
-}
 
 const needs_ordinary = "Fair: Your trade has a sponsor, so only an ordinary amount can now be accepted. You may change your offer."
 
@@ -262,7 +255,7 @@ test "it's mailed after a withdrawal and after the event, but not for closing or
     void_entry(admin, fair, "Rye", 1)
     expect news_for("Rye", since) == [statement_changed, statement_changed]
 
-    admin.send(Server.people.set_disabled(id_of(admin, "Rye"), true))
+    admin.send(Server.people.set_disabled(business_id_of(admin, "Rye"), true))
     refund(admin, fair, "Rye", 100)
     expect news_for("Rye", since).size == 2
   })

@@ -1,17 +1,17 @@
 // Measures an event's tables of offers in Chromium.
 import test_tabs { BrowserTab, css, open_blank_tab }
 import server/scenarios
-import ./account { joined, sign_in_by_form, signed_in }
 import ./business { BusinessName }
-import ./businesses { Registration, id_of }
-import ./decisions { accepting, decline_offer }
-import ./events { post_event }
+import ./businesses { Registration }
+import ./helpers {
+  accepting, business_id_of, decline_offer, joined, post_event, sign_in_by_form, signed_in,
+  trade_named,
+}
 import ./main { play }
 import ./offers
 import ./people
 import ./profile
 import ./terms { Note, Terms }
-import ./trades { trade_named }
 
 // A name with a space in it can't be in an address too.
 fn bid_as(account: Str, event_id: Str, name: BusinessName, terms: Terms, trade: Str = "Baking") {
@@ -73,7 +73,7 @@ test "every button is whole at every width, beside the longest names and largest
     admin.send(accepting(admin, fair, names[0], :exclusive))
     decline_offer(admin, fair, names[2])
     for name in names {
-      admin.send(Server.people.set_disabled(id_of(admin, name), true))
+      admin.send(Server.people.set_disabled(business_id_of(admin, name), true))
     }
 
     tab = open_blank_tab()

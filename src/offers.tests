@@ -1,10 +1,9 @@
 import test_tabs { css }
 import server/scenarios { TestClient, anonymous, becomes_true, wait }
-import ./account { joined, signed_in }
 import ./board
-import ./businesses { registered }
-import ./decisions { accepting, decline_offer, fair_with_two_bakeries }
-import ./events { post_event }
+import ./helpers {
+  accepting, decline_offer, fair_with_two_bakeries, joined, post_event, registered, signed_in,
+}
 import ./main { play }
 import ./terms { Kind }
 

@@ -6,18 +6,17 @@ import server/rules
 import server/saved_state
 import server/scenarios { checkpoint, start, wait }
 import server/store
-import ./account { signed_in }
+import ./account
 import ./board
-import ./bookkeeping { seen_by, slip_for }
+import ./bookkeeping
 import ./business { Business, BusinessIndexes, BusinessName, TradeIndexes, TradeName }
-import ./businesses { move_to_trade }
-import ./decisions { accepting }
-import ./desk { bidder }
+import ./desk
 import ./event { Event }
-import ./events { details_for, post_event }
+import ./helpers {
+  accepting, balance_of, bidder, details_for, merge_trades, move_to_trade, post_event, seen_by,
+  sheet_of, signed_in, slip_for,
+}
 import ./main { play_on }
-import ./merging { merge_trades }
-import ./money { balance_of, sheet_of }
 import ./offer { OfferKey }
 import ./profile
 import ./report

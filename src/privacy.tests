@@ -1,16 +1,14 @@
 import calls { Edit, Seen }
 import server/scenarios { TestClient, anonymous }
 import server/two_worlds
-import ./account { signed_in }
-import ./bookkeeping { pay, seen_by, slip_for }
-import ./businesses { registered }
-import ./decisions { accepting, fair_with_two_bakeries, find_bidder }
-import ./desk { bidder }
-import ./events { post_event }
+import ./bookkeeping
+import ./decisions
+import ./helpers {
+  accepting, bidder, fair_with_rye_as, fair_with_two_bakeries, find_bidder, invited, pay,
+  post_event, registered, seen_by, signed_in, slip_for,
+}
 import ./main { play }
-import ./money { fair_with_rye_as }
 import ./offers
-import ./people { invited }
 import ./statement
 import ./terms { Kind }
 

@@ -1,16 +1,14 @@
 import calls { Seen }
 import test_tabs { BrowserTab, css }
 import server/scenarios { wait }
-import ./account { signed_in }
 import ./board
-import ./bookkeeping { close_statement, pay, reopen_statement }
 import ./business { BusinessName }
-import ./businesses { registered }
-import ./decisions { accepting, decline_offer, fair_with_two_bakeries, release_sponsor }
-import ./desk { bidder }
-import ./events { post_event }
+import ./events
+import ./helpers {
+  accepting, bidder, close_statement, decline_offer, fair_with_rye_as, fair_with_two_bakeries, pay,
+  post_event, registered, release_sponsor, reopen_statement, signed_in,
+}
 import ./main { play }
-import ./money { fair_with_rye_as }
 import ./offer { Reason }
 import ./offers
 import ./terms { Terms }

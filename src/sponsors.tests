@@ -1,17 +1,18 @@
 // Plays generated steps against the real server and a plain model, and compares the two after each.
 import calls { Edit, Seen }
 import server/scenarios { Checkpoint, TestClient, checkpoint, move_clock, set_peer, wait }
-import ./account { signed_in }
 import ./board { OwnOffer, Sponsor }
-import ./bookkeeping { close_statement, pay, refund, reopen_statement, void_entry }
 import ./business { BusinessName }
-import ./businesses { move_to_trade, registered }
-import ./decisions { find_bidder }
+import ./businesses
+import ./decisions
 import ./desk { Totals }
 import ./event { Details }
-import ./events { details_for }
+import ./events
+import ./helpers {
+  close_statement, details_for, find_bidder, merge_trades, move_to_trade, pay, refund, registered,
+  reopen_statement, signed_in, void_entry,
+}
 import ./main { play }
-import ./merging { merge_trades }
 import ./model { MenuItem, Model, MoneyAction, MoneyStep, Occasion, Step, Trade, Who, menu }
 import ./offer { Status }
 import ./offers
@@ -111,7 +112,7 @@ fn details_of(event: Occasion) -> Details {
   if event is :fair { details_for("Fair") } else { details_for("Gala", "2027-03-20") }
 }
 
-fn Run.id_of(self, event: Occasion) -> Text { @event_ids[Int(event)] }
+fn Run.event_id_of(self, event: Occasion) -> Text { @event_ids[Int(event)] }
 
 fn Run.make_offers(edit self, items: [MenuItem]) {
   for i, item in items {
@@ -126,7 +127,9 @@ fn Run.end_fair(edit self, after: Duration = 72h) {
 
 // Returns who is owed a mail, and about which event.
 fn Run.cancel_gala(edit self) -> List<(Occasion, Who)> {
-  @admin.send(Server.events.cancel(Seen.of(@admin.send(Server.board.event(@id_of(:gala))).listing)))
+  @admin.send(
+    Server.events.cancel(Seen.of(@admin.send(Server.board.event(@event_id_of(:gala))).listing))
+  )
   @model.canceled.push(:gala)
   @model.offers.filter(it => it.event is :gala).map(it => (it.event, it.who))
 }
@@ -163,7 +166,7 @@ fn Run.take_step(edit self, step: Step) -> List<(Occasion, Who)> {
 }
 
 fn Run.send(self, step: Step) {
-  (id, business) = (@id_of(step.event), @businesses[Int(step.who)])
+  (id, business) = (@event_id_of(step.event), @businesses[Int(step.who)])
   match (step.action, @model.offer(step.event, step.who)?.terms) {
     (:offer(item), none) => business.send(Server.offers.make(id, menu[item]))
     (:offer(item), some(earlier)) =>
@@ -177,7 +180,7 @@ fn Run.send(self, step: Step) {
 }
 
 fn Run.decide(self, step: Step) {
-  (seen, id) = find_bidder(@admin, @id_of(step.event), step.who.title)
+  (seen, id) = find_bidder(@admin, @event_id_of(step.event), step.who.title)
   @admin.send(match step.action {
     :accept_ordinary => Server.decisions.accept(seen, id, :ordinary)
     :accept_exclusive => Server.decisions.accept(seen, id, :exclusive)
@@ -210,7 +213,7 @@ fn Run.play_money_step(edit self, step: MoneyStep) {
 }
 
 fn Run.keep_books(self, step: MoneyStep) {
-  (id, name) = (@id_of(step.event), step.who.title)
+  (id, name) = (@event_id_of(step.event), step.who.title)
   match step.action {
     :pay(hundreds) => pay(@admin, id, name, hundreds * 100)
     :pay_and_confirm(hundreds) => pay(@admin, id, name, hundreds * 100, is_confirmed: true)
@@ -236,7 +239,7 @@ fn Run.check_trades(self) {
 }
 
 fn Run.check_statements(self, event: Occasion) {
-  shown = @admin.send(Server.money.at_event(@id_of(event)))
+  shown = @admin.send(Server.money.at_event(@event_id_of(event)))
   expect shown.summaries.map(it => (it.name, it.statement))
     == Who.all.filter_map(who => some((Text(who.title), try @model.statement(event, who))))
   still_open = Who.all.filter(who => @model.is_open(event, who))
@@ -264,7 +267,7 @@ fn Run.check_outstanding(self) {
 }
 
 fn Run.check_contests(self, event: Occasion) {
-  contests = @admin.send(Server.desk.contests(@id_of(event)))
+  contests = @admin.send(Server.desk.contests(@event_id_of(event)))
   trades = Trade.all.filter(trade => not @model.offers_in(event, trade).is_empty())
   expect contests.map(it => it.trade) == trades.map(it => Text(it.title))
   for i, trade in trades {
@@ -286,8 +289,8 @@ fn Run.check_contests(self, event: Occasion) {
 
 fn Run.check_totals(self, event: Occasion) {
   offered = @model.offers.filter(it => it.event == event)
-  expect @admin.send(Server.desk.totals([@id_of(event)]))[0] == Totals {
-    event_id: @id_of(event),
+  expect @admin.send(Server.desk.totals([@event_id_of(event)]))[0] == Totals {
+    event_id: @event_id_of(event),
     raised: offered.sum(it => it.pledged()),
     within_reach: Trade.all.sum(trade => @within_reach(event, trade)),
     sponsors: offered.count(it => it.deal is not none),
@@ -328,7 +331,7 @@ fn Run.report_line(self, event: Occasion, trade: Trade) -> Decision? {
   best_exclusive = try real.filter_map(it => it.terms.exclusive).max()
   if @model.canceled.has(event) { return none }
   Decision {
-    event_id: @id_of(event),
+    event_id: @event_id_of(event),
     title: event.title,
     date: details_of(event).date,
     trade: trade.title,
@@ -373,7 +376,7 @@ fn Run.check_sponsors(self, event: Occasion) {
     Sponsor { name: who.title, trade: offered.trade.title, kind: try offered.deal }
   })
 
-  expect @businesses[0].send(Server.board.sponsors(@id_of(event)))
+  expect @businesses[0].send(Server.board.sponsors(@event_id_of(event)))
     == by_name.filter(it => it.kind is :exclusive) + by_name.filter(it => it.kind is :ordinary)
 }
 

@@ -1,7 +1,7 @@
 // These tests break each rule on purpose. The mutations never do, so nothing else would notice if a
 // rule were weakened or removed.
 import server/private_rows { Private }
-import ./events { details_for }
+import ./helpers { details_for }
 import ./ledger { Direction, Entry, Remark, Transfer }
 import ./offer { Reason }
 import ./sponsorship { Sponsorship }

@@ -1,25 +1,12 @@
 // Keeps a statement through the page.
 import test_tabs { BrowserTab, css }
 import server/scenarios { TestClient, becomes_true, wait }
-import ./account { signed_in }
-import ./bookkeeping { pay }
-import ./businesses { id_of }
-import ./decisions { accepting, release_sponsor }
-import ./events { cancel_event }
+import ./helpers {
+  accepting, badges, cancel_event, fair_with_rye_as, invited, open_statement, pay, release_sponsor,
+  sheet_of, signed_in, warnings,
+}
 import ./main { play }
-import ./money { fair_with_rye_as, sheet_of }
-import ./people { invited }
-
-pub fn open_statement(fundraiser: TestClient, event_id: Str, name: Str) -> BrowserTab {
-  fundraiser.open_tab("/events/{event_id}/statements/{id_of(fundraiser, name)}")
-}
-
-pub fn badges(tab: BrowserTab) -> List<Text> { tab.texts(css("main > header .badge")) }
-
-// Every notice and refusal that's on the screen.
-pub fn warnings(tab: BrowserTab) -> List<Text> {
-  tab.texts(css("[role=alert]")).filter(text => not text.is_blank())
-}
+import ./money
 
 fn fill_in(tab: BrowserTab, direction: Str, amount: Str) {
   tab.click("Record a {direction}")

@@ -1,12 +1,7 @@
 import test_tabs { css }
 import server/scenarios { TestClient, kill, start }
-import ./account { joined, signed_in }
+import ./helpers { joined, signed_in, trade_named }
 import ./main { play }
-
-pub fn trade_named(client: TestClient, name: Str) -> Trade {
-  listed = client.send(Server.trades.list())
-  copy (listed.first_where(trade => trade.name == name) else panic("there's no such trade"))
-}
 
 test "a fundraiser adds, renames and removes trades, but can't list one twice"
     with scenarios, test_tabs {

@@ -3,16 +3,15 @@
 import calls { Edit }
 import test_tabs { BrowserTab, css }
 import server/scenarios { wait }
-import ./account { signed_in }
 import ./board
-import ./bookkeeping { close_statement, pay, reopen_statement }
-import ./desk { bidder }
-import ./events { cancel_event, details_for, post_event }
+import ./desk
+import ./events
+import ./helpers {
+  badges, bidder, cancel_event, close_statement, details_for, fair_with_rye_as, invited,
+  open_statement, pay, post_event, reopen_statement, sheet_of, signed_in,
+}
 import ./main { play }
-import ./money { fair_with_rye_as, sheet_of }
 import ./offers
-import ./people { invited }
-import ./statement { badges, open_statement }
 import ./terms { Terms }
 
 // The page takes whatever comes with the answer to its own save for its own change.

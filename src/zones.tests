@@ -2,13 +2,11 @@
 import calls { Edit }
 import time
 import server/scenarios { TestClient, checkpoint, start, wait }
-import ./account { signed_in }
 import ./board
-import ./businesses { registered }
 import ./event { Listing, Stage }
-import ./events { cancel_event, details_for }
+import ./events
+import ./helpers { cancel_event, details_for, fair_with_rye_as, registered, sheet_of, signed_in }
 import ./main { play }
-import ./money { fair_with_rye_as, sheet_of }
 import ./offers
 import ./statement { Statement }
 import ./terms { Terms }
