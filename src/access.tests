@@ -2,9 +2,8 @@ import server/access_test { Customer }
 import server/scenarios { anonymous }
 import server/two_worlds
 import ./business { BusinessName }
-import ./helpers { invited, joined, post_event, registered, signed_in }
+import ./helpers { invited, joined, make_offer, post_event, registered, signed_in }
 import ./main { play }
-import ./offers
 import ./people
 import ./terms { Note }
 import ./board
@@ -60,7 +59,7 @@ fn set_up_users(name: Str) -> Customer {
   user = registered(BusinessName.of(name) else panic("it's short"), "Baking")
   note = Note.of("From {name}") else panic("it's short")
   fair = copy user.send(Server.board.events())[0].listing.id
-  user.send(Server.offers.make(fair, Terms { ordinary: 300, exclusive: 500, note }))
+  make_offer(user, fair, ordinary: 300, exclusive: 500, note: note)
 
   (signed_out, admin) = (joined("old-{name}"), signed_in("admin"))
   expect signed_out.post("/_calls/sign_out", "").status() == 204

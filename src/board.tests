@@ -4,9 +4,9 @@ import server/scenarios { wait }
 import ./bookkeeping
 import ./events
 import ./helpers {
-  accepting, bidder, close_statement, details_for, fair_with_rye_as, fair_with_two_bakeries,
-  move_to_trade, pay, post_event, refund, registered, release_sponsor, seen_by, signed_in, slip_for,
-  void_entry,
+  accepting, bidder, cancel_event, close_statement, details_for, fair_with_rye_as,
+  fair_with_two_bakeries, make_offer, move_to_trade, pay, post_event, refund, registered,
+  release_sponsor, rows_of, seen_by, signed_in, slip_for, void_entry,
 }
 import ./main { play }
 import ./money
@@ -19,18 +19,16 @@ test "a business's offers are listed, with what it has pledged" with scenarios, 
     (fair, gala, ball, quiz) =
       (post_event("Fair"), post_event("Gala"), post_event("Ball"), post_event("Quiz"))
     _ = post_event("Walk")
-    for id in [fair, gala, ball, quiz] {
-      rye.send(Server.offers.make(id, Terms { ordinary: 300, exclusive: 900 }))
-    }
+    for id in [fair, gala, ball, quiz] { make_offer(rye, id, ordinary: 300, exclusive: 900) }
 
     admin.send(accepting(admin, fair, "Rye", :exclusive))
     for id in [gala, ball] { admin.send(accepting(admin, id, "Rye", :ordinary)) }
-    admin.send(Server.events.cancel(Seen.of(admin.send(Server.board.event(ball)).listing)))
+    cancel_event(admin, ball)
     wait(72h)
 
     tab = rye.open_tab("/offers")
     expect tab.is_visible("You've pledged $1,200 in all. Thank you!")
-    expect tab.texts(css("tbody tr:has(a) > *")).chunks(6).map(cells => cells.join(" | ")) == [
+    expect rows_of(tab, "Offers") == [
       "Fair | Mar 3, 2027 | Exclusive sponsor | $300 | $900 | $900",
       "Gala | Mar 3, 2027 | Sponsor | $300 | $900 | $300",
       "Ball | Mar 3, 2027 | Event canceled | $300 | $900 | —",
@@ -73,7 +71,7 @@ test "a business sees its statement at the event and under Your offers, even aft
   play(() => {
     (admin, (fair, rye)) = (signed_in("admin"), fair_with_rye_as(:ordinary))
     quiz = admin.send(Server.events.post(details_for("Quiz", "2027-03-01")))
-    rye.send(Server.offers.make(quiz, Terms { ordinary: 80 }))
+    make_offer(rye, quiz, ordinary: 80)
     admin.send(accepting(admin, quiz, "Rye", :ordinary))
     wait(24h)
     pay(admin, fair, "Rye", 30)

@@ -5,8 +5,8 @@ import ./desk
 import ./events
 import ./helpers {
   accepting, balance_of, bidder, cancel_event, close_statement, details_for, fair_with_rye_as,
-  invited, listed_at, move_to_trade, pay, post_event, refund, registered, release_sponsor,
-  reopen_statement, seen_by, sheet_of, signed_in, slip_for, totals_of, void_entry,
+  invited, listed_at, make_offer, move_to_trade, pay, post_event, race, refund, registered,
+  release_sponsor, reopen_statement, seen_by, sheet_of, signed_in, slip_for, totals_of, void_entry,
 }
 import ./main { play, play_in_zone }
 import ./offers
@@ -80,8 +80,8 @@ test "what we hold stays with its event, through a withdrawal and a corrected tr
   play(() => {
     (admin, rye, quiz) = (signed_in("admin"), registered("Rye", "Baking"), post_event("Quiz"))
     fair = admin.send(Server.events.post(details_for("Fair", "2027-04-01")))
-    rye.send(Server.offers.make(quiz, Terms { ordinary: 80 }))
-    rye.send(Server.offers.make(fair, Terms { ordinary: 300 }))
+    make_offer(rye, quiz, ordinary: 80)
+    make_offer(rye, fair, ordinary: 300)
     for id in [quiz, fair] { admin.send(accepting(admin, id, "Rye", :ordinary)) }
     wait(72h)
 
@@ -94,7 +94,7 @@ test "what we hold stays with its event, through a withdrawal and a corrected tr
     refund(admin, fair, "Rye", 100)
     expect balance_of(admin, fair, "Rye") == :to_refund(200)
 
-    rye.send(Server.offers.make(fair, Terms { ordinary: 250 }))
+    make_offer(rye, fair, ordinary: 250)
     admin.send(accepting(admin, fair, "Rye", :ordinary))
     expect balance_of(admin, fair, "Rye") == :owes(50)
       and balance_of(admin, quiz, "Rye") == :owes(80)
@@ -102,8 +102,8 @@ test "what we hold stays with its event, through a withdrawal and a corrected tr
 }
 
 // Has each fundraiser send the same call at once, and expects just one to be saved.
-fn race(staff: [TestClient], call: ExportCall<()>) {
-  replies = simulate(only: [], () => tasks.map_index(2, i => staff[i].post_call(call)))
+fn expect_saved_once(staff: [TestClient], call: ExportCall<()>) {
+  replies = race(staff.map(fundraiser => (fundraiser, call)))
   expect replies.count(reply => reply.status() == 200) == 1
   expect replies.count(reply => reply.contains("This statement has just changed")) == 1
 }
@@ -114,7 +114,7 @@ test "of two fundraisers who record the same payment or refund at once, only one
   play(() => {
     (fair, _) = fair_with_rye_as(:ordinary)
     (admin, fay) = (signed_in("admin"), invited("fay", :fundraiser).0)
-    race(
+    expect_saved_once(
       [admin, fay],
       Server.bookkeeping.record_payment(seen_by(fay, fair, "Rye"), slip_for(300), true),
     )
@@ -126,7 +126,10 @@ test "of two fundraisers who record the same payment or refund at once, only one
     expect fay.send(stale) fails e and e.code == "changed_elsewhere"
 
     release_sponsor(admin, fair, "Rye")
-    race([admin, fay], Server.bookkeeping.record_refund(seen_by(fay, fair, "Rye"), slip_for(300)))
+    expect_saved_once(
+      [admin, fay],
+      Server.bookkeeping.record_refund(seen_by(fay, fair, "Rye"), slip_for(300)),
+    )
     expect balance_of(admin, fair, "Rye") == :settled
       and sheet_of(admin, fair, "Rye").lines.size == 2
   })
@@ -190,8 +193,10 @@ test "a payment isn't both voided and refunded, by two fundraisers at once" with
     staff = [signed_in("admin"), invited("fay", :fundraiser).0]
     pay(staff[0], fair, "Bun", 250, is_confirmed: true)
     seen = seen_by(staff[0], fair, "Bun")
-    sent = [Server.bookkeeping.void(seen, 0), Server.bookkeeping.record_refund(seen, slip_for(250))]
-    replies = simulate(only: [], () => tasks.map_index(2, i => staff[i].post_call(sent[i])))
+    replies = race([
+      (staff[0], Server.bookkeeping.void(seen, 0)),
+      (staff[1], Server.bookkeeping.record_refund(seen, slip_for(250))),
+    ])
     expect replies.count(reply => reply.status() == 200) == 1
     expect sheet_of(staff[0], fair, "Bun").summary.statement.held == 0
   })

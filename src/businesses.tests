@@ -6,15 +6,13 @@ import ./account
 import ./desk
 import ./events
 import ./helpers {
-  accepting, bidder, cancel_event, details_for, entry_named, in_card, invited, joined,
-  move_to_trade, post_event, registered, signed_in, trade_named,
+  accepting, bidder, cancel_event, details_for, entry_named, in_card, invited, joined, make_offer,
+  move_to_trade, post_event, race, registered, signed_in, trade_named,
 }
 import ./main { play }
-import ./offers
 import ./people
 import ./profile
 import ./report
-import ./terms { Terms }
 import ./trades
 
 test "a business registers, and a fundraiser corrects its trade" with scenarios, test_tabs {
@@ -67,11 +65,8 @@ test "an account that registers just as it's promoted doesn't become both" with 
   play(() => {
     (admin, (rye, id)) = (signed_in("admin"), invited("rye"))
     own = Registration { name: "Rye", trade_id: trade_named(rye, "Baking").id }
-    replies = simulate(only: [], () => tasks.map_index(2, i => if i == promotion {
-      admin.post_call(Server.people.set_role(id, :fundraiser))
-    } else {
-      rye.post_call(Server.profile.register(own))
-    }))
+    sent = [(admin, Server.people.set_role(id, :fundraiser)), (rye, Server.profile.register(own))]
+    replies = race([sent[promotion], sent[1 - promotion]])
 
     is_fundraiser = rye.send(Server.account.is_fundraiser())
     expect is_fundraiser == (rye.send(Server.profile.mine()) is none)
@@ -114,7 +109,7 @@ test "correcting a trade moves offers for upcoming events, and leaves a past eve
     crumb = bidder(fair, "Crumb", "Baking", ordinary: 200)
     _ = bidder(fair, "Bun", "Baking", exclusive: 400)
     _ = bidder(fair, "Sue", "Law", exclusive: 50)
-    crumb.send(Server.offers.make(gala, Terms { ordinary: 200 }))
+    make_offer(crumb, gala, ordinary: 200)
     admin.send(accepting(admin, fair, "Sue", :exclusive))
     if is_canceled { cancel_event(admin, fair) } else { wait(72h) }
 

@@ -6,7 +6,7 @@ import ./businesses { Registration }
 import ./desk
 import ./helpers {
   accepting, bidder, decline_offer, fair_with_two_bakeries, find_bidder, invited, joined,
-  move_to_trade, post_event, registered, release_sponsor, signed_in, trade_named,
+  make_offer, move_to_trade, post_event, race, registered, release_sponsor, signed_in, trade_named,
 }
 import ./main { play }
 import ./offers
@@ -24,11 +24,10 @@ test "of two fundraisers who accept rivals at once, only one succeeds" with scen
   play(() => {
     (fair, _) = fair_with_two_bakeries()
     staff = [signed_in("admin"), invited("fay", :fundraiser).0]
-    sent = [
-      accepting(staff[0], fair, "Rye", :exclusive),
-      accepting(staff[1], fair, "Bun", rival_kind),
-    ]
-    replies = simulate(only: [], () => tasks.map_index(2, i => staff[i].post_call(sent[i])))
+    replies = race([
+      (staff[0], accepting(staff[0], fair, "Rye", :exclusive)),
+      (staff[1], accepting(staff[1], fair, "Bun", rival_kind)),
+    ])
     expect replies.count(reply => reply.status() == 200) == 1
     expect replies.count(reply => reply.contains("This trade already has")) == 1
     expect sponsors_of(staff[0], fair) == [if replies[0].status() == 200 { "Rye" } else { "Bun" }]
@@ -57,11 +56,10 @@ test "all the ordinary offers are accepted, or else the exclusive one that races
     (admin, (fair, _)) = (signed_in("admin"), fair_with_two_bakeries())
     _ = bidder(fair, "Tart", "Baking", exclusive: 450)
     (seen, tart) = find_bidder(admin, fair, "Tart")
-    sent = [
-      Server.decisions.accept_all_ordinary(seen),
-      Server.decisions.accept(seen, tart, :exclusive),
-    ]
-    replies = simulate(only: [], () => tasks.map_index(2, i => admin.post_call(sent[i])))
+    replies = race([
+      (admin, Server.decisions.accept_all_ordinary(seen)),
+      (admin, Server.decisions.accept(seen, tart, :exclusive)),
+    ])
     expect replies.count(reply => reply.status() == 200) == 1
     expected = if replies[0].status() == 200 { "Rye, Bun" } else { "Tart" }
     expect sponsors_of(admin, fair).join(", ") == expected
@@ -170,7 +168,7 @@ test "a crowd of the longest offers doesn't stop a fundraiser from deciding" wit
       name = BusinessName.of("{i.zero_pad(3)}{filler.repeat(77)}") else panic("that's the longest")
       prankster = joined("p{i}")
       prankster.send(Server.profile.register(Registration { name, trade_id }))
-      prankster.send(Server.offers.make(fair, Terms { ordinary: 1, note }))
+      make_offer(prankster, fair, ordinary: 1, note: note)
     }
 
     decline_offer(admin, fair, "000{filler.repeat(77)}")

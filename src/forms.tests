@@ -27,7 +27,7 @@ type Form =
 // A form that only needs `button` pressed. `proof_of_saving` is then on the screen.
 data Filled { tab: BrowserTab, button: Text, proof_of_saving: Text }
 
-fn fill_in(form: Form) -> Filled {
+fn Filled.new(form: Form) -> Filled {
   (admin, (fair, _)) = (signed_in("admin"), fair_with_rye_as(:ordinary))
   statement_path = "/events/{fair}/statements/{business_id_of(admin, "Rye")}"
   match form {
@@ -111,7 +111,7 @@ test "no form warns once it's saved, even after lost replies" with scenarios, te
   set_time_limit(5m)
   (form, is_lossy) = (each(Form.all), each(false, true))
   play(() => {
-    Filled { tab, button, proof_of_saving } = fill_in(form)
+    Filled { tab, button, proof_of_saving } = Filled(form)
     expect not tab.has_text(css("body"), proof_of_saving)
     if is_lossy { tab.set_network(:lost_reply(2)) }
     tab.click(button)
@@ -125,7 +125,7 @@ test "every form warns if its save doesn't get through" with scenarios, test_tab
   set_time_limit(5m)
   form = each(Form.all)
   play(() => {
-    Filled { tab, button, .. } = fill_in(form)
+    Filled { tab, button, .. } = Filled(form)
     tab.set_network(:offline)
     tab.click(button)
     wait(1m)
@@ -138,7 +138,7 @@ test "an entry whose fate is unknown says so, and isn't saved twice by another p
   set_time_limit(3m)
   form = each(Form.payment, Form.overpayment, Form.refund)
   play(() => {
-    Filled { tab, button, proof_of_saving } = fill_in(form)
+    Filled { tab, button, proof_of_saving } = Filled(form)
     tab.set_network(:lost_reply(test_server.every_time))
     tab.click(button)
     wait(1m)

@@ -3,6 +3,7 @@
 // `Server.FILE.NAME(…)` makes the call that the page would. A client's `send` sends it and returns
 // the result, or fails as it would on the page. `post_call` returns the whole reply.
 import calls { Edit, ExportCall, Seen }
+import tasks
 import test_tabs { BrowserTab, css }
 import time
 import server/scenarios {
@@ -29,8 +30,15 @@ import ./profile
 import ./reset
 import ./roles { Role }
 import ./statement { Balance }
-import ./terms { Amount, Kind, Terms }
+import ./terms { Amount, Kind, Note, Terms }
 import ./trades { Trade }
+
+// ## Races
+
+// Has each client send its call at the same time, in many orders, and returns their replies.
+pub fn race(sent: [(TestClient, ExportCall<()>)]) -> List<Reply> {
+  simulate(only: [], () => tasks.map_index(sent.size, i => sent[i].0.post_call(sent[i].1)))
+}
 
 // ## Accounts
 
@@ -86,9 +94,10 @@ pub fn trade_named(client: TestClient, name: Str) -> Trade {
   copy (listed.first_where(trade => trade.name == name) else panic("there's no such trade"))
 }
 
-// Has someone join, and register a business of the same name.
-pub fn registered(name: BusinessName, trade: Str) -> TestClient {
-  client = joined(name)
+// Has someone join, and register a business. Their account has the same name by default, so give
+// another if that one can't be in an email address.
+pub fn registered(name: BusinessName, trade: Str, account: Text? = none) -> TestClient {
+  client = joined(account else name)
   client.send(Server.profile.register(Registration {
     name,
     trade_id: trade_named(client, trade).id,
@@ -155,6 +164,16 @@ pub fn cancel_event(fundraiser: TestClient, event_id: Str) {
 
 // ## Offers and decisions
 
+pub fn make_offer(
+  business: TestClient,
+  event_id: Str,
+  ordinary: Amount? = none,
+  exclusive: Amount? = none,
+  note: Note = "",
+) {
+  business.send(Server.offers.make(event_id, Terms { ordinary, exclusive, note }))
+}
+
 // Registers a business, and has it make an offer.
 pub fn bidder(
   event_id: Str,
@@ -164,7 +183,7 @@ pub fn bidder(
   exclusive: Amount? = none,
 ) -> TestClient {
   client = registered(name, trade)
-  client.send(Server.offers.make(event_id, Terms { ordinary, exclusive }))
+  make_offer(client, event_id, ordinary, exclusive)
   client
 }
 
@@ -289,6 +308,13 @@ pub fn news_for(name: Str, since: Checkpoint) -> List<Text> {
 }
 
 // ## Screens
+
+// Reads each row of the table that has this label, as in "Rye | $700 | $0".
+pub fn rows_of(tab: BrowserTab, label: Str) -> List<Text> {
+  table = "table[aria-label={label}]"
+  columns = tab.count(css("{table} thead th"))
+  tab.texts(css("{table} tbody tr > *")).chunks(columns).map(cells => cells.join(" | "))
+}
 
 // Finds something in one trade's card.
 pub fn in_card(trade: Str, selector: Str) -> Text { css("article[aria-label={trade}] {selector}") }

@@ -11,15 +11,13 @@ import ./desk
 import ./events
 import ./helpers {
   accepting, balance_of, business_id_of, cancel_event, confirming, decline_offer, details_for,
-  find_bidder, invited, joined, merge_trades, move_to_trade, news_for, pay, plan_for, post_event,
-  registered, release_sponsor, sheet_of, signed_in, trade_named,
+  find_bidder, invited, joined, make_offer, merge_trades, move_to_trade, news_for, pay, plan_for,
+  post_event, race, registered, release_sponsor, sheet_of, signed_in, trade_named,
 }
 import ./main { play }
-import ./offers
 import ./people
 import ./profile
 import ./report
-import ./terms { Amount, Note, Terms }
 import ./trades
 
 // Rye and Bun are in Baking. Tart, Choux and Flan are in Patisserie, and Flan's account is
@@ -44,16 +42,6 @@ fn Town.new() -> Town {
     tart: registered("Tart", "Patisserie"),
     choux: registered("Choux", "Patisserie"),
   }
-}
-
-fn make_offer(
-  business: TestClient,
-  event_id: Str,
-  ordinary: Amount? = none,
-  exclusive: Amount? = none,
-  note: Note = "",
-) {
-  business.send(Server.offers.make(event_id, Terms { ordinary, exclusive, note }))
 }
 
 fn count_in(fundraiser: TestClient, trade: Str) -> Int {
@@ -353,8 +341,10 @@ test "of two opposite merges at once, one is saved and the other refused" with s
   names = each(["Patisserie", "Baking"], ["Baking", "Patisserie"])
   play(() => {
     staff = [Town().admin, invited("fay", :fundraiser).0]
-    sent = [confirming(staff[0], names[0], names[1]), confirming(staff[1], names[1], names[0])]
-    replies = simulate(only: [], () => tasks.map_index(2, i => staff[i].post_call(sent[i])))
+    replies = race([
+      (staff[0], confirming(staff[0], names[0], names[1])),
+      (staff[1], confirming(staff[1], names[1], names[0])),
+    ])
     winner = replies.find_where(reply => reply.status() == 200) else panic("neither was saved")
     expect replies[1 - winner].contains("{names[winner]} has been merged into another")
     expect count_in(staff[0], names[1 - winner]) == 5
@@ -370,9 +360,8 @@ test "a merge that races an acceptance never gives an exclusive sponsor a rival"
     make_offer(rye, fair, exclusive: 700)
     make_offer(tart, fair, ordinary: 250)
     admin.send(accepting(admin, fair, "Rye", :exclusive))
-    var sent: List<ExportCall<()>> = [accepting(admin, fair, "Tart", :ordinary)]
-    sent.insert(merge_at, confirming(admin))
-    replies = simulate(only: [], () => tasks.map_index(2, i => admin.post_call(sent[i])))
+    sent = [(admin, confirming(admin)), (admin, accepting(admin, fair, "Tart", :ordinary))]
+    replies = race([sent[merge_at], sent[1 - merge_at]])
     expect replies.count(reply => reply.status() == 200) == 1
     is_merged = replies[merge_at].status() == 200
     expect count_in(admin, "Baking") == if is_merged { 5 } else { 2 }
@@ -387,13 +376,8 @@ test "a merge that races a registration leaves nobody behind" with scenarios {
   play(() => {
     (admin, eclair) = (Town().admin, joined("Eclair"))
     own = Registration { name: "Eclair", trade_id: trade_named(admin, "Patisserie").id }
-    asked = confirming(admin)
-    replies = simulate(only: [], () => tasks.map_index(2, i => if i == merge_at {
-      admin.post_call(asked)
-    } else {
-      eclair.post_call(Server.profile.register(own))
-    }))
-
+    sent = [(admin, confirming(admin)), (eclair, Server.profile.register(own))]
+    replies = race([sent[merge_at], sent[1 - merge_at]])
     expect replies.count(reply => reply.status() == 200) == 1
     expect (count_in(admin, "Baking"), count_in(admin, "Patisserie"))
       == if replies[merge_at].status() == 200 { (5, 0) } else { (2, 4) }

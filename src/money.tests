@@ -3,11 +3,10 @@ import server/scenarios { TestClient, wait }
 import ./events
 import ./helpers {
   accepting, badges, balance_of, bidder, business_id_of, cancel_event, close_statement, details_for,
-  fair_with_rye_as, listed_at, pay, post_event, release_sponsor, signed_in, totals_of, warnings,
+  fair_with_rye_as, listed_at, make_offer, pay, post_event, release_sponsor, rows_of, signed_in,
+  totals_of, warnings,
 }
 import ./main { play }
-import ./offers
-import ./terms { Kind, Terms }
 
 test "the accepted amount is due from each sponsor, until the event is canceled" with scenarios {
   play(() => {
@@ -27,10 +26,6 @@ test "the accepted amount is due from each sponsor, until the event is canceled"
 
 // ## Through the page
 
-fn rows_of(tab: BrowserTab, columns: Int) -> List<Text> {
-  tab.texts(css(".money tbody tr:has(a) > *")).chunks(columns).map(cells => cells.join(" | "))
-}
-
 test "after a release, one business's debt doesn't offset another's refund"
     with scenarios, test_tabs {
   set_time_limit(2m)
@@ -38,7 +33,7 @@ test "after a release, one business's debt doesn't offset another's refund"
     (admin, (fair, _)) = (signed_in("admin"), fair_with_rye_as(:exclusive))
     pay(admin, fair, "Rye", 700)
     tab = admin.open_tab("/events/{fair}")
-    expect rows_of(tab, 4) == ["Rye | $700 | $700 | Settled"]
+    expect rows_of(tab, "Statements") == ["Rye | $700 | $700 | Settled"]
     expect tab.texts(css(".money dd")) == ["$700", "$0", "$0"]
 
     tab.click("Release Rye")
@@ -49,7 +44,8 @@ test "after a release, one business's debt doesn't offset another's refund"
       tab.click("Yes, accept")
     }
 
-    expect rows_of(tab, 4) == ["Bun | $250 | $0 | Owes $250", "Rye | $300 | $700 | To refund $400"]
+    expect rows_of(tab, "Statements")
+      == ["Bun | $250 | $0 | Owes $250", "Rye | $300 | $700 | To refund $400"]
     expect tab.texts(css(".money dd")) == ["$700", "$250", "$400"]
 
     tab.click("Release Bun")
@@ -74,7 +70,7 @@ test "Cancel event says how much will be to refund, if anything" with scenarios,
     tab.click("Cancel event")
     expect tab.has_text(css("dialog"), "$400 will then be to refund.")
     tab.click("Yes, cancel it")
-    expect rows_of(tab, 4)
+    expect rows_of(tab, "Statements")
       == ["Bun | $0 | $100 | To refund $100", "Rye | $0 | $300 | To refund $300"]
     expect tab.texts(css(".money dd")) == ["$400", "$0", "$400"]
   })
@@ -93,7 +89,8 @@ test "a payment can be recorded for a business whose statement isn't listed"
     tab.click("Save payment")
     tab.click("Yes, record it")
     tab.click("Fair")
-    expect rows_of(tab, 4) == ["Bun | $0 | $40 | To refund $40", "Rye | $700 | $0 | Owes $700"]
+    expect rows_of(tab, "Statements")
+      == ["Bun | $0 | $40 | To refund $40", "Rye | $700 | $0 | Owes $700"]
     tab.click("Rye")
     expect tab.texts(css("h1")) == ["Rye's statement"]
   })
@@ -133,7 +130,7 @@ test "the Money screen lists what's neither settled nor closed, by date and then
 
     // These two are on the same day, which has passed by the time that we look.
     (quiz, walk) = (post_event("Quiz"), post_event("Walk"))
-    rye.send(Server.offers.make(quiz, Terms { ordinary: 80 }))
+    make_offer(rye, quiz, ordinary: 80)
     admin.send(accepting(admin, quiz, "Rye", :ordinary))
     for name in ["Paid", "Gone", "apple"] {
       _ = bidder(walk, name, "Law", ordinary: 9)
@@ -146,7 +143,7 @@ test "the Money screen lists what's neither settled nor closed, by date and then
 
     tab = admin.open_tab("/")
     tab.click("Money")
-    expect rows_of(tab, 5) == [
+    expect rows_of(tab, "Statements") == [
       "apple | Walk | Mar 3, 2027 | apple@example.com | Owes $9 Overdue",
       "Rye | Quiz | Mar 3, 2027 | Rye@example.com | Owes $80 Overdue",
       "Bun | Gala | Apr 1, 2027 | Bun@example.com | Owes $250",

@@ -2,27 +2,13 @@
 import test_tabs { BrowserTab, css, open_blank_tab }
 import server/scenarios
 import ./business { BusinessName }
-import ./businesses { Registration }
 import ./helpers {
-  accepting, business_id_of, decline_offer, joined, post_event, sign_in_by_form, signed_in,
-  trade_named,
+  accepting, bidder, business_id_of, decline_offer, make_offer, post_event, registered,
+  sign_in_by_form, signed_in,
 }
 import ./main { play }
-import ./offers
 import ./people
-import ./profile
 import ./terms { Note, Terms }
-
-// A name with a space in it can't be in an address too.
-fn bid_as(account: Str, event_id: Str, name: BusinessName, terms: Terms, trade: Str = "Baking") {
-  client = joined(account)
-  client.send(Server.profile.register(Registration {
-    name,
-    trade_id: trade_named(client, trade).id,
-  }))
-
-  client.send(Server.offers.make(event_id, terms))
-}
 
 // Returns the widths at which a button, or anything around one, holds more than fits in it.
 fn cramped(tab: BrowserTab, widths: [Int]) -> List<Int> {
@@ -38,9 +24,10 @@ test "Release, Accept, Decline and Reconsider are whole on a phone, a tablet and
   set_time_limit(3m)
   play(() => {
     (admin, fair) = (signed_in("admin"), post_event("Fair"))
-    bid_as("rye", fair, "Rye Smile", Terms { ordinary: 300, exclusive: 700 })
-    bid_as("bun", fair, "Bun", Terms { ordinary: 250 })
-    bid_as("crumb", fair, "Crumb", Terms { ordinary: 200 })
+    rye = registered("Rye Smile", "Baking", account: "rye")
+    make_offer(rye, fair, ordinary: 300, exclusive: 700)
+    _ = bidder(fair, "Bun", "Baking", ordinary: 250)
+    _ = bidder(fair, "Crumb", "Baking", ordinary: 200)
     admin.send(accepting(admin, fair, "Rye Smile", :ordinary))
     decline_offer(admin, fair, "Crumb")
     tab = admin.open_tab("/events/{fair}")
@@ -57,19 +44,15 @@ test "every button is whole at every width, beside the longest names and largest
   has_touch_screen = each(false, true)
   play(() => {
     (admin, fair) = (signed_in("admin"), post_event("Fair"))
-    largest = Terms {
-      ordinary: 99_999_999,
-      exclusive: 100_000_000,
-      note: Note.of("W".repeat(500)) else panic("that's the limit"),
-    }
-
+    note = Note.of("W".repeat(500)) else panic("that's the limit")
     names =
       [0, 1, 2, 3].map(i => BusinessName.of("{"W".repeat(79)}{i}") else panic("that's the limit"))
     for i, name in names {
-      bid_as("b{i}", fair, name, largest, trade: if i < 2 { "Baking" } else { "Law" })
+      business = registered(name, if i < 2 { "Baking" } else { "Law" }, account: "b{i}")
+      make_offer(business, fair, ordinary: 99_999_999, exclusive: 100_000_000, note: note)
     }
 
-    bid_as("sue", fair, "Sue", Terms { ordinary: 5, exclusive: 9 }, trade: "Insurance")
+    _ = bidder(fair, "Sue", "Insurance", ordinary: 5, exclusive: 9)
     admin.send(accepting(admin, fair, names[0], :exclusive))
     decline_offer(admin, fair, names[2])
     for name in names {

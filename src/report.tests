@@ -1,22 +1,17 @@
 import calls { Seen }
 import test_tabs { BrowserTab, css }
 import server/scenarios { wait }
-import ./board
 import ./business { BusinessName }
-import ./events
 import ./helpers {
-  accepting, bidder, close_statement, decline_offer, fair_with_rye_as, fair_with_two_bakeries, pay,
-  post_event, registered, release_sponsor, reopen_statement, signed_in,
+  accepting, bidder, cancel_event, close_statement, decline_offer, fair_with_rye_as,
+  fair_with_two_bakeries, make_offer, pay, post_event, registered, release_sponsor,
+  reopen_statement, rows_of, signed_in,
 }
 import ./main { play }
 import ./offer { Reason }
 import ./offers
 import ./terms { Terms }
 import ./trades
-
-fn rows_of(tab: BrowserTab) -> List<Text> {
-  tab.texts(css("tbody tr > *")).chunks(8).map(cells => cells.join(" | "))
-}
 
 test "the report sets what each decision raised against what it passed up"
     with scenarios, test_tabs {
@@ -42,7 +37,7 @@ test "the report sets what each decision raised against what it passed up"
       == ["Exclusivity is worth +$370", "Exclusivity is worth -$200"]
     expect tab.attribute(css(".trade-tallies li:last-of-type .fill.ordinary"), "style")
       == "width: 55%;"
-    expect rows_of(tab) == [
+    expect rows_of(tab, "Decisions") == [
       "Fair | Mar 3, 2027 | Baking | Went exclusive | $900 | $500 | +$400 | $900",
       "Fair | Mar 3, 2027 | Law | Stayed open | $550 | $350 | +$200 | $550",
       "Gala | Mar 3, 2027 | Baking | Went exclusive | $100 | $130 | -$30 | $100",
@@ -65,11 +60,7 @@ test "a deal doesn't count once it's released, or its event is canceled" with sc
   play(() => {
     (admin, (fair, _)) = (signed_in("admin"), fair_with_two_bakeries())
     admin.send(accepting(admin, fair, "Rye", :exclusive))
-    if each(true, false) {
-      release_sponsor(admin, fair, "Rye")
-    } else {
-      admin.send(Server.events.cancel(Seen.of(admin.send(Server.board.event(fair)).listing)))
-    }
+    if each(true, false) { release_sponsor(admin, fair, "Rye") } else { cancel_event(admin, fair) }
 
     tab = admin.open_tab("/report")
     expect tab.has_text(css(".verdict"), "too soon to say") and tab.count(css(".bars")) == 0
@@ -109,7 +100,8 @@ test "an offer that's declined as not this time is passed up, as if it were left
     tab.click("Accept Bun's exclusive offer")
     tab.click("Yes, accept")
     tab.click("Does it pay?")
-    expect rows_of(tab) == ["Fair | Mar 3, 2027 | Baking | Went exclusive | {figures} | $400"]
+    expect rows_of(tab, "Decisions")
+      == ["Fair | Mar 3, 2027 | Baking | Went exclusive | {figures} | $400"]
   })
 }
 
@@ -123,7 +115,7 @@ test "an exclusive offer that was passed over brings a decision into the report,
     decline_offer(admin, fair, "Prank", :not_suitable)
     decline_offer(admin, fair, "Bun", :not_this_time)
     admin.send(accepting(admin, fair, "Rye", :ordinary))
-    expect rows_of(admin.open_tab("/report"))
+    expect rows_of(admin.open_tab("/report"), "Decisions")
       == ["Fair | Mar 3, 2027 | Baking | Stayed open | $300 | $700 | -$400 | $300"]
   })
 }
@@ -139,15 +131,15 @@ test "what's not collected is the only figure that changes after the event"
       admin.open_tab("/report"),
       "Fair | Mar 3, 2027 | Baking | Went exclusive | $700 | $550 | +$150",
     )
-    expect rows_of(tab) == ["{fixed} | $500"]
+    expect rows_of(tab, "Decisions") == ["{fixed} | $500"]
     pay(admin, fair, "Rye", 100)
     close_statement(admin, fair, "Rye")
     tab.reload()
-    expect rows_of(tab) == ["{fixed} | $400"]
+    expect rows_of(tab, "Decisions") == ["{fixed} | $400"]
     reopen_statement(admin, fair, "Rye")
     pay(admin, fair, "Rye", 400)
     tab.reload()
-    expect rows_of(tab) == ["{fixed} | $0"]
+    expect rows_of(tab, "Decisions") == ["{fixed} | $0"]
   })
 }
 
@@ -169,9 +161,7 @@ test "declining offers as not this time, before or after, never changes the repo
   play(() => {
     (admin, fair, gala) = (signed_in("admin"), post_event("Fair"), post_event("Gala"))
     rye = registered("Rye", "Baking")
-    for id in [fair, gala] {
-      rye.send(Server.offers.make(id, Terms { ordinary: 300, exclusive: 400 }))
-    }
+    for id in [fair, gala] { make_offer(rye, id, ordinary: 300, exclusive: 400) }
 
     for i, (offered, when) in offers {
       rival = registered(BusinessName.of("r{i}") else panic("it's short"), "Baking")

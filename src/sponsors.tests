@@ -9,8 +9,8 @@ import ./desk { Totals }
 import ./event { Details }
 import ./events
 import ./helpers {
-  close_statement, details_for, find_bidder, merge_trades, move_to_trade, pay, refund, registered,
-  reopen_statement, signed_in, void_entry,
+  cancel_event, close_statement, details_for, find_bidder, merge_trades, move_to_trade, pay, refund,
+  registered, reopen_statement, signed_in, void_entry,
 }
 import ./main { play }
 import ./model { MenuItem, Model, MoneyAction, MoneyStep, Occasion, Step, Trade, Who, menu }
@@ -127,9 +127,7 @@ fn Run.end_fair(edit self, after: Duration = 72h) {
 
 // Returns who is owed a mail, and about which event.
 fn Run.cancel_gala(edit self) -> List<(Occasion, Who)> {
-  @admin.send(
-    Server.events.cancel(Seen.of(@admin.send(Server.board.event(@event_id_of(:gala))).listing))
-  )
+  cancel_event(@admin, @event_id_of(:gala))
   @model.canceled.push(:gala)
   @model.offers.filter(it => it.event is :gala).map(it => (it.event, it.who))
 }

@@ -8,13 +8,13 @@ import ./helpers {
 import ./main { play }
 import ./money
 
-fn fill_in(tab: BrowserTab, direction: Str, amount: Str) {
+fn begin_entry(tab: BrowserTab, direction: Str, amount: Str) {
   tab.click("Record a {direction}")
   tab.type("Amount", amount)
 }
 
 fn record(tab: BrowserTab, direction: Str, amount: Str) {
-  fill_in(tab, direction, amount)
+  begin_entry(tab, direction, amount)
   tab.click("Save {direction}")
 }
 
@@ -69,7 +69,7 @@ test "a payment's form keeps its text if the question is declined, and goes quie
   play(() => {
     (admin, (fair, _)) = (signed_in("admin"), fair_with_rye_as(:exclusive))
     tab = open_statement(admin, fair, "Rye")
-    fill_in(tab, "payment", "750")
+    begin_entry(tab, "payment", "750")
     tab.type("A note for fundraisers (optional)", "Check 1042")
     tab.click("Save payment")
     tab.press("escape")
@@ -114,7 +114,7 @@ test "a payment isn't recorded twice, by a lost reply or by a second fundraiser"
     (fair, _) = fair_with_rye_as(:ordinary)
     first = open_statement(signed_in("admin"), fair, "Rye")
     second = open_statement(invited("fay", :fundraiser).0, fair, "Rye")
-    fill_in(second, "payment", "300")
+    begin_entry(second, "payment", "300")
     if not is_up_to_date {
       second.set_network(:late_request(20s))
       second.click("Save payment")
@@ -138,7 +138,7 @@ test "a refund is refused if its business is accepted again while the form is op
     pay(admin, fair, "Rye", 300)
     release_sponsor(admin, fair, "Rye")
     tab = open_statement(invited("fay", :fundraiser).0, fair, "Rye")
-    fill_in(tab, "refund", "300")
+    begin_entry(tab, "refund", "300")
     admin.send(accepting(admin, fair, "Rye", :ordinary))
     expect becomes_true(5s, () => badges(tab) == ["Settled"])
     wait(1s)
@@ -218,7 +218,7 @@ test "a payment isn't counted twice if its form was opened while a void was savi
     pay(admin, fair, "Rye", 30)
     tab = open_statement(invited("fay", :fundraiser).0, fair, "Rye")
     void_on_bad_connection(tab, "$30")
-    fill_in(tab, "payment", "300")
+    begin_entry(tab, "payment", "300")
     pay(admin, fair, "Rye", 300)
     wait(20s)
     tab.click("Save payment")
