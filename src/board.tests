@@ -6,7 +6,7 @@ import ./events
 import ./helpers {
   accepting, bidder, cancel_event, close_statement, details_for, fair_with_rye_as,
   fair_with_two_bakeries, make_offer, move_to_trade, pay, post_event, refund, registered,
-  release_sponsor, rows_of, seen_by, signed_in, slip_for, void_entry,
+  release_sponsor, rows_of, seen_by, signed_in, slip_for, until_after_the_event, void_entry,
 }
 import ./main { play }
 import ./money
@@ -24,7 +24,7 @@ test "a business's offers are listed, with what it has pledged" with scenarios, 
     admin.send(accepting(admin, fair, "Rye", :exclusive))
     for id in [gala, ball] { admin.send(accepting(admin, id, "Rye", :ordinary)) }
     cancel_event(admin, ball)
-    wait(72h)
+    wait(until_after_the_event)
 
     tab = rye.open_tab("/offers")
     expect tab.is_visible("You've pledged $1,200 in all. Thank you!")
@@ -60,7 +60,7 @@ test "past events are listed latest first" with scenarios, test_tabs {
     _ = admin.send(Server.events.post(details_for("Quiz", "2027-03-02")))
     _ = admin.send(Server.events.post(details_for("Fair", "2027-03-03")))
     _ = admin.send(Server.events.post(details_for("Gala", "2027-03-04")))
-    wait(72h)
+    wait(until_after_the_event)  // It's now the day of the gala.
     expect admin.open_tab("/?period=past").texts(css(".event-card h2")) == ["Fair", "Quiz"]
   })
 }

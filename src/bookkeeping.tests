@@ -6,7 +6,8 @@ import ./events
 import ./helpers {
   accepting, balance_of, bidder, cancel_event, close_statement, details_for, fair_with_rye_as,
   invited, listed_at, make_offer, move_to_trade, pay, post_event, race, refund, registered,
-  release_sponsor, reopen_statement, seen_by, sheet_of, signed_in, slip_for, totals_of, void_entry,
+  release_sponsor, reopen_statement, seen_by, sheet_of, signed_in, slip_for, totals_of,
+  until_after_the_event, until_the_last_hour, void_entry,
 }
 import ./main { play, play_in_zone }
 import ./offers
@@ -83,7 +84,7 @@ test "what we hold stays with its event, through a withdrawal and a corrected tr
     make_offer(rye, quiz, ordinary: 80)
     make_offer(rye, fair, ordinary: 300)
     for id in [quiz, fair] { admin.send(accepting(admin, id, "Rye", :ordinary)) }
-    wait(72h)
+    wait(until_after_the_event)
 
     pay(admin, fair, "Rye", 300)
     release_sponsor(admin, fair, "Rye")
@@ -230,7 +231,7 @@ test "an overdue amount is written off, and nothing changes until it's reopened"
   play(() => {
     (admin, (fair, _)) = (signed_in("admin"), fair_with_rye_as(:exclusive))
     pay(admin, fair, "Rye", 200)
-    wait(62h)  // It's now 11 at night on the day of the fair.
+    wait(until_the_last_hour)
     expect not sheet_of(admin, fair, "Rye").summary.statement.is_overdue
     wait(1h)
     expect sheet_of(admin, fair, "Rye").summary.statement
@@ -258,7 +259,7 @@ test "an overdue amount is written off, and nothing changes until it's reopened"
 test "a late Close doesn't undo a Reopen, nor a late Reopen a Close" with scenarios {
   play(() => {
     (admin, (fair, _)) = (signed_in("admin"), fair_with_rye_as(:ordinary))
-    wait(72h)
+    wait(until_after_the_event)
     closing = Server.bookkeeping.close(seen_by(admin, fair, "Rye"))
     admin.send(closing)
     reopening = Server.bookkeeping.reopen(seen_by(admin, fair, "Rye"))

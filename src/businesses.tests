@@ -7,7 +7,7 @@ import ./desk
 import ./events
 import ./helpers {
   accepting, bidder, cancel_event, details_for, entry_named, in_card, invited, joined, make_offer,
-  move_to_trade, post_event, race, registered, signed_in, trade_named,
+  move_to_trade, post_event, race, registered, signed_in, trade_named, until_after_the_event,
 }
 import ./main { play }
 import ./people
@@ -90,7 +90,7 @@ test "a trade stays on the list while a past event has a sponsor from it" with s
     (admin, fair) = (signed_in("admin"), post_event("Fair"))
     _ = bidder(fair, "Rye", "Baking", exclusive: 900)
     admin.send(accepting(admin, fair, "Rye", :exclusive))
-    wait(72h)
+    wait(until_after_the_event)
     move_to_trade(admin, "Rye", "Law")
     expect admin.send(Server.trades.remove(Seen.of(trade_named(admin, "Baking")))) fails e
       and e.message.contains("in use")
@@ -111,7 +111,7 @@ test "correcting a trade moves offers for upcoming events, and leaves a past eve
     _ = bidder(fair, "Sue", "Law", exclusive: 50)
     make_offer(crumb, gala, ordinary: 200)
     admin.send(accepting(admin, fair, "Sue", :exclusive))
-    if is_canceled { cancel_event(admin, fair) } else { wait(72h) }
+    if is_canceled { cancel_event(admin, fair) } else { wait(until_after_the_event) }
 
     move_to_trade(admin, "Crumb", "Law")
     if is_restarted {

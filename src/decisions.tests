@@ -7,6 +7,7 @@ import ./desk
 import ./helpers {
   accepting, bidder, decline_offer, fair_with_two_bakeries, find_bidder, invited, joined,
   make_offer, move_to_trade, post_event, race, registered, release_sponsor, signed_in, trade_named,
+  until_after_the_event,
 }
 import ./main { play }
 import ./offers
@@ -85,7 +86,7 @@ test "a business can't accept its own offer, and nobody can after the event" wit
     (admin, (fair, rye)) = (signed_in("admin"), fair_with_two_bakeries())
     call = accepting(admin, fair, "Rye", :exclusive)
     expect rye.send(call) fails e and e.kind is :forbidden
-    wait(72h)
+    wait(until_after_the_event)
     expect admin.send(call) fails e and e.message.contains("is over")
   })
 }
@@ -114,7 +115,7 @@ test "a sponsor can't change its offer, and keeps its trade until the event is o
       and e.message.contains("has been accepted")
     expect move_to_trade(admin, "Rye", "Law") fails e and e.message.contains("still to come")
 
-    wait(72h)
+    wait(until_after_the_event)
     move_to_trade(admin, "Rye", "Law")
     expect admin.send(Server.desk.contests(fair)).map(it => it.trade) == ["Baking"]
   })
@@ -149,7 +150,7 @@ test "nobody is declined or released after the event" with scenarios {
   play(() => {
     (admin, (fair, _)) = (signed_in("admin"), fair_with_two_bakeries())
     admin.send(accepting(admin, fair, "Rye", :ordinary))
-    wait(72h)
+    wait(until_after_the_event)
     expect decline_offer(admin, fair, "Bun") fails e and e.message.contains("is over")
     expect release_sponsor(admin, fair, "Rye") fails e and e.message.contains("is over")
   })

@@ -4,7 +4,7 @@ import server/scenarios { TestClient, becomes_true, wait }
 import ./business { BusinessName }
 import ./helpers {
   accepting, bidder, cancel_event, decline_offer, fair_with_two_bakeries, find_bidder, in_card,
-  invited, move_to_trade, post_event, registered, signed_in,
+  invited, move_to_trade, post_event, registered, signed_in, until_after_the_event,
 }
 import ./main { play }
 import ./model { menu }
@@ -252,7 +252,7 @@ test "only the offers that are left can be accepted, and none after the event"
     expect tab.is_visible("Accept 2 ordinary offers for $650")
     tab.close()
 
-    wait(72h)
+    wait(until_after_the_event)
     later = admin.open_tab("/events/{fair}")
     expect later.texts(css(".bidder .badge")) == ["Sponsor", "Not accepted", "Not accepted"]
     expect later.count(css(".contest tbody button, .contest .primary")) == 0
@@ -272,7 +272,7 @@ test "advice that an exclusive sponsor stands in the way of says so, until the e
     expect tab.is_visible("To take them, you'd have to release Sure first.")
     tab.close()
 
-    wait(72h)
+    wait(until_after_the_event)
     later = admin.open_tab("/events/{fair}")
     expect later.texts(css(".advice")) == ["Recommended: ordinary sponsors, who raise $300 more."]
     expect not later.screen().contains("release")
@@ -332,7 +332,7 @@ test "a disabled account's offer is marked while the event is upcoming, and stil
     match ending {
       "enabled" => admin.send(Server.people.set_disabled(prank, false))
       "canceled" => cancel_event(admin, fair)
-      else => wait(72h)
+      else => wait(until_after_the_event)
     }
 
     later = admin.open_tab("/events/{fair}")

@@ -146,7 +146,11 @@ pub fn merge_trades(fundraiser: TestClient, duplicate: Str = "Patisserie", kept:
 
 // ## Events
 
-// A scene starts on 2027-03-01.
+// A scene starts on 2027-03-01 just after 09:00 UTC, and an event is on March 3 unless it's given
+// another date. These are how long a scene then has to wait.
+pub const until_the_last_hour = 62h
+pub const until_after_the_event = 72h
+
 pub fn details_for(title: Title, date: Str = "2027-03-03") -> Details {
   day = time.Date.parse(date) else panic("that's a date")
   Details { title, date: day, place: "Town Hall", about: "", goal: 2_000 }

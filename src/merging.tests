@@ -13,6 +13,7 @@ import ./helpers {
   accepting, balance_of, business_id_of, cancel_event, confirming, decline_offer, details_for,
   find_bidder, invited, joined, make_offer, merge_trades, move_to_trade, news_for, pay, plan_for,
   post_event, race, registered, release_sponsor, sheet_of, signed_in, trade_named,
+  until_after_the_event,
 }
 import ./main { play }
 import ./people
@@ -193,7 +194,7 @@ test "a merge is refused whole while one of the duplicate's businesses sponsors 
 
     match ending {
       "released" => release_sponsor(admin, fair, "Tart")
-      "over" => wait(72h)
+      "over" => wait(until_after_the_event)
       else => cancel_event(admin, fair)
     }
 
@@ -211,7 +212,7 @@ test "a past event keeps its offers and its decision under the duplicate" with s
     make_offer(tart, fair, exclusive: 400)
     for id in [fair, gala] { make_offer(choux, id, ordinary: 200) }
     for name in ["Rye", "Tart"] { admin.send(accepting(admin, fair, name, :exclusive)) }
-    if is_canceled { cancel_event(admin, fair) } else { wait(72h) }
+    if is_canceled { cancel_event(admin, fair) } else { wait(until_after_the_event) }
     wait(1m)
 
     (since, past) = (checkpoint(), admin.send(Server.desk.contests(fair)))
@@ -511,7 +512,7 @@ test "a merged trade that a past event needs is listed apart, and can only be re
   play(() => {
     (Town { admin, tart, .. }, fair) = (Town(), post_event("Fair"))
     make_offer(tart, fair, ordinary: 250)
-    wait(72h)
+    wait(until_after_the_event)
     (tab, patisserie) = (admin.open_tab("/businesses/trades"), trade_named(admin, "Patisserie"))
     expect not tab.is_visible("Merged")
     for duplicate in ["Floristry", "Patisserie"] {

@@ -4,7 +4,7 @@ import ./events
 import ./helpers {
   accepting, badges, balance_of, bidder, business_id_of, cancel_event, close_statement, details_for,
   fair_with_rye_as, listed_at, make_offer, pay, post_event, release_sponsor, rows_of, signed_in,
-  totals_of, warnings,
+  totals_of, until_after_the_event, warnings,
 }
 import ./main { play }
 
@@ -137,7 +137,7 @@ test "the Money screen lists what's neither settled nor closed, by date and then
       admin.send(accepting(admin, walk, name, :ordinary))
     }
 
-    wait(72h)
+    wait(until_after_the_event)
     pay(admin, walk, "Paid", 9)
     close_statement(admin, walk, "Gone")
 

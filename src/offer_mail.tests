@@ -6,7 +6,8 @@ import ./events
 import ./helpers {
   accepting, bidder, business_id_of, cancel_event, close_statement, decline_offer, details_for,
   fair_with_rye_as, fair_with_two_bakeries, move_to_trade, news_for, pay, post_event, refund,
-  release_sponsor, reopen_statement, signed_in, void_entry,
+  release_sponsor, reopen_statement, signed_in, until_after_the_event, until_the_last_hour,
+  void_entry,
 }
 import ./main { play }
 import ./offers
@@ -124,7 +125,7 @@ test "a mail that's held up until the event is over doesn't say that an offer is
   play(() => {
     (admin, (fair, _)) = (signed_in("admin"), fair_with_two_bakeries())
     admin.send(accepting(admin, fair, "Rye", :exclusive))
-    wait(62h)  // It's now 11 at night on the day of the fair.
+    wait(until_the_last_hour)
     since = checkpoint()
     set_peer("smtp", :down)
     release_sponsor(admin, fair, "Rye")
@@ -247,7 +248,7 @@ test "it's mailed after a withdrawal and after the event, but not for closing or
     release_sponsor(admin, fair, "Rye")
     rye.send(Server.offers.withdraw(fair, Seen.of(Terms { ordinary: 300, exclusive: 700 })))
     if is_canceled { cancel_event(admin, fair) }
-    wait(72h)
+    wait(until_after_the_event)
     since = checkpoint()
     refund(admin, fair, "Rye", 100)
     close_statement(admin, fair, "Rye")

@@ -3,6 +3,7 @@ import server/scenarios { TestClient, anonymous, becomes_true, wait }
 import ./board
 import ./helpers {
   accepting, decline_offer, fair_with_two_bakeries, joined, post_event, registered, signed_in,
+  until_after_the_event,
 }
 import ./main { play }
 import ./terms { Kind }
@@ -63,7 +64,7 @@ test "offers close when the event is over" with scenarios {
       (registered("Rye", "Baking"), registered("Bun", "Baking"), post_event("Fair"))
     first = Terms { ordinary: 300 }
     rye.send(Server.offers.make(fair, first))
-    wait(72h)
+    wait(until_after_the_event)
     expect bun.send(Server.offers.make(fair, first)) fails e and e.message.contains("is over")
     expect rye.send(Server.offers.withdraw(fair, Seen.of(first))) fails e
       and e.message.contains("is over")

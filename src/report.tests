@@ -5,7 +5,7 @@ import ./business { BusinessName }
 import ./helpers {
   accepting, bidder, cancel_event, close_statement, decline_offer, fair_with_rye_as,
   fair_with_two_bakeries, make_offer, pay, post_event, registered, release_sponsor,
-  reopen_statement, rows_of, signed_in,
+  reopen_statement, rows_of, signed_in, until_after_the_event,
 }
 import ./main { play }
 import ./offer { Reason }
@@ -126,7 +126,7 @@ test "what's not collected is the only figure that changes after the event"
   play(() => {
     (admin, (fair, _)) = (signed_in("admin"), fair_with_rye_as(:exclusive))
     pay(admin, fair, "Rye", 200)
-    wait(72h)
+    wait(until_after_the_event)
     (tab, fixed) = (
       admin.open_tab("/report"),
       "Fair | Mar 3, 2027 | Baking | Went exclusive | $700 | $550 | +$150",

@@ -10,7 +10,7 @@ import ./event { Details }
 import ./events
 import ./helpers {
   cancel_event, close_statement, details_for, find_bidder, merge_trades, move_to_trade, pay, refund,
-  registered, reopen_statement, signed_in, void_entry,
+  registered, reopen_statement, signed_in, until_after_the_event, until_the_last_hour, void_entry,
 }
 import ./main { play }
 import ./model { MenuItem, Model, MoneyAction, MoneyStep, Occasion, Step, Trade, Who, menu }
@@ -71,7 +71,7 @@ test "a mail that was held up is true when it arrives, whatever has happened sin
   play(() => {
     var run = Run()
     run.make_offers(first_offers)
-    move_clock(62h)  // The fair ends in an hour.
+    move_clock(until_the_last_hour)
     since = checkpoint()
     set_peer("smtp", :down, optional: true)
     var owed = List<(Occasion, Who)>()
@@ -120,7 +120,7 @@ fn Run.make_offers(edit self, items: [MenuItem]) {
   }
 }
 
-fn Run.end_fair(edit self, after: Duration = 72h) {
+fn Run.end_fair(edit self, after: Duration = until_after_the_event) {
   move_clock(after)
   @model.over.push(:fair)
 }

@@ -3,7 +3,7 @@ import test_tabs { BrowserTab, css }
 import server/scenarios { TestClient, becomes_true, wait }
 import ./helpers {
   accepting, badges, cancel_event, fair_with_rye_as, invited, open_statement, pay, release_sponsor,
-  sheet_of, signed_in, warnings,
+  sheet_of, signed_in, until_after_the_event, warnings,
 }
 import ./main { play }
 import ./money
@@ -91,7 +91,7 @@ test "a fundraiser closes a statement, and reopens it" with scenarios, test_tabs
   play(() => {
     (admin, (fair, _)) = (signed_in("admin"), fair_with_rye_as(:exclusive))
     pay(admin, fair, "Rye", 200)
-    if is_canceled { cancel_event(admin, fair) } else { wait(72h) }
+    if is_canceled { cancel_event(admin, fair) } else { wait(until_after_the_event) }
     tab = open_statement(admin, fair, "Rye")
     unsettled: List<Text> = if is_canceled { ["To refund $200"] } else { ["Owes $500", "Overdue"] }
     expect badges(tab) == unsettled
@@ -174,7 +174,7 @@ test "a statement isn't closed over a void that was still saving" with scenarios
   play(() => {
     (admin, (fair, _)) = (signed_in("admin"), fair_with_rye_as(:exclusive))
     pay(admin, fair, "Rye", 600)
-    wait(72h)
+    wait(until_after_the_event)
     tab = open_statement(admin, fair, "Rye")
     void_on_bad_connection(tab, "$600")
     tab.click("Close statement")
@@ -195,7 +195,7 @@ test "a refund isn't kept as a gift by agreeing to a write-off" with scenarios, 
   play(() => {
     (admin, (fair, _)) = (signed_in("admin"), fair_with_rye_as(:exclusive))
     pay(admin, fair, "Rye", 100)
-    wait(72h)
+    wait(until_after_the_event)
     tab = open_statement(invited("fay", :fundraiser).0, fair, "Rye")
     void_on_bad_connection(tab, "$100")
     tab.click("Close statement")

@@ -8,7 +8,7 @@ import ./desk
 import ./events
 import ./helpers {
   badges, bidder, cancel_event, close_statement, details_for, fair_with_rye_as, invited,
-  open_statement, pay, post_event, reopen_statement, sheet_of, signed_in,
+  open_statement, pay, post_event, reopen_statement, sheet_of, signed_in, until_after_the_event,
 }
 import ./main { play }
 import ./offers
@@ -89,7 +89,7 @@ test "a statement isn't reopened if it changed while that was on its way"
   set_time_limit(2m)
   play(() => {
     (admin, (fair, _)) = (signed_in("admin"), fair_with_rye_as(:exclusive))
-    wait(72h)
+    wait(until_after_the_event)
     close_statement(admin, fair, "Rye")
     tab = open_statement(invited("fay", :fundraiser).0, fair, "Rye")
     tab.set_network(:lost_request(2))
