@@ -327,6 +327,17 @@ pub fn open_statement(fundraiser: TestClient, event_id: Str, name: Str) -> Brows
   fundraiser.open_tab("/events/{event_id}/statements/{business_id_of(fundraiser, name)}")
 }
 
+// `direction` is "payment" or "refund".
+pub fn begin_entry(tab: BrowserTab, direction: Str, amount: Str) {
+  tab.click("Record a {direction}")
+  tab.type("Amount", amount)
+}
+
+pub fn save_entry(tab: BrowserTab, direction: Str, amount: Str) {
+  begin_entry(tab, direction, amount)
+  tab.click("Save {direction}")
+}
+
 pub fn badges(tab: BrowserTab) -> List<Text> { tab.texts(css("main > header .badge")) }
 
 // Every notice and refusal that's on the screen.

@@ -9,12 +9,7 @@ import ./comparison { Comparison }
 import ./decisions
 import ./desk
 import ./events
-import ./helpers {
-  accepting, balance_of, business_id_of, cancel_event, confirming, decline_offer, details_for,
-  find_bidder, invited, joined, make_offer, merge_trades, move_to_trade, news_for, pay, plan_for,
-  post_event, race, registered, release_sponsor, sheet_of, signed_in, trade_named,
-  until_after_the_event,
-}
+import ./helpers { accepting, balance_of, business_id_of, cancel_event, confirming, decline_offer, details_for, find_bidder, invited, joined, make_offer, merge_trades, move_to_trade, news_for, pay, plan_for, post_event, race, registered, release_sponsor, sheet_of, signed_in, trade_named, until_after_the_event }
 import ./main { play }
 import ./people
 import ./profile

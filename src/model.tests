@@ -1,6 +1,7 @@
 // A plain model of the board, written from SPEC.md and NOTES.md. It shares the server's types, but
-// calls none of its code. sponsors.tests plays generated steps against both.
+// calls none of its code. against_model.tests plays generated steps against both.
 import ./comparison { Comparison }
+import ./helpers { pay, refund }
 import ./ledger { Direction }
 import ./offer { Reason, Status }
 import ./sponsorship { Opening }
@@ -94,7 +95,8 @@ pub fn Model.offers_in(self, event: Occasion, trade: Trade) -> List<Offered> {
   @offers.filter(it => it.event == event and it.trade == trade)
 }
 
-pub fn Model.is_closed(self, event: Occasion) -> Bool { @over.has(event) or @canceled.has(event) }
+// It's over or canceled.
+pub fn Model.has_ended(self, event: Occasion) -> Bool { @over.has(event) or @canceled.has(event) }
 
 pub fn Model.opening(self, event: Occasion, trade: Trade) -> Opening {
   kinds = @offers_in(event, trade).filter_map(it => it.deal)
@@ -110,7 +112,7 @@ pub fn Model.status(self, offered: Offered) -> Status {
 pub fn Model.can_accept(self, offered: Offered, kind: Kind) -> Bool {
   rivals = @offers_in(offered.event, offered.trade).filter_map(it => it.deal)
   offered.deal is none
-    and offered.standing(kind) > 0
+    and offered.counted_amount(kind) > 0
     and rivals.all(rival => rival is :ordinary and kind is :ordinary)
 }
 
@@ -122,21 +124,21 @@ pub fn Model.is_stranded(self, offered: Offered) -> Bool {
 pub fn Model.comparison(self, event: Occasion, trade: Trade) -> Comparison {
   var ordinary_total = 0, best_exclusive = 0
   for offered in @offers_in(event, trade) {
-    ordinary_total += offered.standing(:ordinary)
-    best_exclusive = max(best_exclusive, offered.standing(:exclusive))
+    ordinary_total += offered.counted_amount(:ordinary)
+    best_exclusive = max(best_exclusive, offered.counted_amount(:exclusive))
   }
 
   recommended = if ordinary_total >= best_exclusive { Kind.ordinary } else { Kind.exclusive }
   Comparison { ordinary_total, best_exclusive, recommended }
 }
 
-pub fn Offered.standing(self, kind: Kind) -> Int {
+pub fn Offered.counted_amount(self, kind: Kind) -> Int {
   if @declined_as is not none { return 0 }
   if kind is :exclusive { @terms.exclusive else 0 } else { @terms.ordinary else 0 }
 }
 
 pub fn Offered.pledged(self) -> Int {
-  if @deal is some(kind) { @standing(kind) } else { 0 }
+  if @deal is some(kind) { @counted_amount(kind) } else { 0 }
 }
 
 // ## Steps
@@ -147,7 +149,7 @@ pub fn Model.apply(edit self, step: Step) -> Bool {
 
   // Saving a form as it was changes nothing, so there's nothing to refuse.
   if action is :offer(same) and @offer(event, who)?.terms == menu[same] { return true }
-  if action is not :change_trade | :merge and @is_closed(event) { return false }
+  if action is not :change_trade | :merge and @has_ended(event) { return false }
   trade = @trade(who)
   match action {
     :offer(item) => @set_terms(event, who, menu[item])
@@ -211,13 +213,13 @@ fn Model.release(edit self, event: Occasion, who: Who) -> Bool {
 }
 
 fn Model.change_trade(edit self, who: Who) -> Bool {
-  if @offers.any(it => it.who == who and it.deal is not none and not @is_closed(it.event)) {
+  if @offers.any(it => it.who == who and it.deal is not none and not @has_ended(it.event)) {
     return false
   }
 
   @trades[Int(who)] = @other_trade(who)
   for event in Occasion.all {
-    if @offer(event, who) is none or @is_closed(event) { continue }
+    if @offer(event, who) is none or @has_ended(event) { continue }
     @offers[@place_of(event, who)].trade = @trade(who)
   }
 
@@ -225,7 +227,7 @@ fn Model.change_trade(edit self, who: Who) -> Bool {
 }
 
 fn Model.merge(edit self, duplicate: Trade, into: Trade) -> Bool {
-  upcoming = @offers.filter(it => it.trade == duplicate and not @is_closed(it.event))
+  upcoming = @offers.filter(it => it.trade == duplicate and not @has_ended(it.event))
   if upcoming.any(it => it.deal is not none) { return false }
   for offered in upcoming { @offers[@place_of(offered.event, offered.who)].trade = into }
   @trades = @trades.map(trade => if trade == duplicate { into } else { trade })
@@ -283,14 +285,14 @@ pub fn Model.overpaid(self, event: Occasion, who: Who) -> Int {
   max(0, @held(event, who) - @due(event, who))
 }
 
-pub fn Model.is_open(self, event: Occasion, who: Who) -> Bool {
+pub fn Model.is_statement_open(self, event: Occasion, who: Who) -> Bool {
   not @closed_statements.has((event, who))
 }
 
 // This is none for a statement that isn't listed.
 pub fn Model.statement(self, event: Occasion, who: Who) -> Statement? {
   if @due(event, who) == 0 and @entries(event, who).is_empty() { return none }
-  (unpaid, overpaid, is_open) = (@unpaid(event, who), @overpaid(event, who), @is_open(event, who))
+  (unpaid, overpaid, is_open) = (@unpaid(event, who), @overpaid(event, who), @is_statement_open(event, who))
   balance: Balance = match (unpaid, overpaid, is_open) {
     (0, 0, _) => :settled
     (_, 0, true) => :owes(unpaid)
@@ -306,7 +308,7 @@ pub fn Model.statement(self, event: Occasion, who: Who) -> Statement? {
 // Returns false if the step should be refused. Then throw this model away.
 pub fn Model.apply_money(edit self, step: MoneyStep) -> Bool {
   MoneyStep { event, who, action } = step
-  if @is_open(event, who) == (action is :reopen) { return false }
+  if @is_statement_open(event, who) == (action is :reopen) { return false }
   match action {
     :pay(hundreds) | :pay_and_confirm(hundreds) => {
       if @offer(event, who) is none and @entries(event, who).is_empty() { return false }
@@ -319,7 +321,7 @@ pub fn Model.apply_money(edit self, step: MoneyStep) -> Bool {
     }
     :void(place) => return @void(event, who, place)
     :close => {
-      if not @is_closed(event) or @due(event, who) == @held(event, who) { return false }
+      if not @has_ended(event) or @due(event, who) == @held(event, who) { return false }
       @closed_statements.push((event, who))
     }
     :reopen => @closed_statements.retain(it => it != (event, who))

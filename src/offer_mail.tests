@@ -3,12 +3,7 @@ import test_tabs { css }
 import server/scenarios { Checkpoint, TestClient, checkpoint, set_peer, wait }
 import ./board
 import ./events
-import ./helpers {
-  accepting, bidder, business_id_of, cancel_event, close_statement, decline_offer, details_for,
-  fair_with_rye_as, fair_with_two_bakeries, move_to_trade, news_for, pay, post_event, refund,
-  release_sponsor, reopen_statement, signed_in, until_after_the_event, until_the_last_hour,
-  void_entry,
-}
+import ./helpers { accepting, bidder, business_id_of, cancel_event, close_statement, decline_offer, details_for, fair_with_rye_as, fair_with_two_bakeries, move_to_trade, news_for, pay, post_event, refund, release_sponsor, reopen_statement, signed_in, until_after_the_event, until_the_last_hour, void_entry }
 import ./main { play }
 import ./offers
 import ./people

@@ -12,10 +12,7 @@ import ./bookkeeping
 import ./business { Business, BusinessIndexes, BusinessName, TradeIndexes, TradeName }
 import ./desk
 import ./event { Event }
-import ./helpers {
-  accepting, balance_of, bidder, details_for, merge_trades, move_to_trade, post_event, seen_by,
-  sheet_of, signed_in, slip_for,
-}
+import ./helpers { accepting, balance_of, bidder, details_for, merge_trades, move_to_trade, post_event, seen_by, sheet_of, signed_in, slip_for }
 import ./main { play_on }
 import ./offer { OfferKey }
 import ./profile

@@ -2,11 +2,7 @@ import calls { Seen }
 import test_tabs { BrowserTab, css }
 import server/scenarios { wait }
 import ./business { BusinessName }
-import ./helpers {
-  accepting, bidder, cancel_event, close_statement, decline_offer, fair_with_rye_as,
-  fair_with_two_bakeries, make_offer, pay, post_event, registered, release_sponsor,
-  reopen_statement, rows_of, signed_in, until_after_the_event,
-}
+import ./helpers { accepting, bidder, cancel_event, close_statement, decline_offer, fair_with_rye_as, fair_with_two_bakeries, make_offer, pay, post_event, registered, release_sponsor, reopen_statement, rows_of, signed_in, until_after_the_event }
 import ./main { play }
 import ./offer { Reason }
 import ./offers

@@ -1,22 +1,12 @@
-// Keeps a statement through the page.
+// Keeps a statement through the page. unseen.tests has what happens if it changes meanwhile.
 import test_tabs { BrowserTab, css }
 import server/scenarios { TestClient, becomes_true, wait }
 import ./helpers {
-  accepting, badges, cancel_event, fair_with_rye_as, invited, open_statement, pay, release_sponsor,
+  badges, begin_entry, cancel_event, fair_with_rye_as, invited, open_statement, pay, save_entry,
   sheet_of, signed_in, until_after_the_event, warnings,
 }
 import ./main { play }
 import ./money
-
-fn begin_entry(tab: BrowserTab, direction: Str, amount: Str) {
-  tab.click("Record a {direction}")
-  tab.type("Amount", amount)
-}
-
-fn record(tab: BrowserTab, direction: Str, amount: Str) {
-  begin_entry(tab, direction, amount)
-  tab.click("Save {direction}")
-}
 
 test "a fundraiser records payments and a refund, and voids one" with scenarios, test_tabs {
   set_time_limit(2m)
@@ -25,7 +15,7 @@ test "a fundraiser records payments and a refund, and voids one" with scenarios,
     tab = open_statement(invited("fay", :fundraiser).0, fair, "Rye")
     expect badges(tab) == ["Owes $300"] and tab.is_visible("Nothing has been recorded.")
     expect not tab.is_visible("Record a refund") and not tab.is_visible("Close statement")
-    record(tab, "payment", "0")
+    save_entry(tab, "payment", "0")
     expect tab.is_visible("Enter whole dollars, from 1 to 100,000,000.")
     tab.type("Amount", "200")
     tab.type("Date", "2027-03-02")
@@ -35,14 +25,14 @@ test "a fundraiser records payments and a refund, and voids one" with scenarios,
     tab.type("Date", "2027-02-26")
     tab.click("Save payment")
 
-    record(tab, "payment", "250")
+    save_entry(tab, "payment", "250")
     expect tab.is_visible("That's $150 more than it owes.")
     tab.press("escape")
     expect badges(tab) == ["Owes $100"] and tab.value("Amount") == "250"
     tab.click("Save payment")
     tab.click("Yes, record it")
     expect badges(tab) == ["To refund $150"]
-    record(tab, "refund", "151")
+    save_entry(tab, "refund", "151")
     expect tab.is_visible("A refund can't be more than what's to refund.")
     tab.type("Amount", "150")
     tab.click("Save refund")
@@ -121,110 +111,11 @@ test "a payment isn't recorded twice, by a lost reply or by a second fundraiser"
     }
 
     first.set_network(:lost_reply(1))
-    record(first, "payment", "300")
+    save_entry(first, "payment", "300")
     wait(1m)
     if is_up_to_date { second.click("Save payment") }
     expect second.has_text(css("form"), "changed") and not second.is_visible("Yes, record it")
     expect badges(first) == ["Settled"] and first.count(css(".entries li")) == 1
     expect first.count(css("form")) == 0
-  })
-}
-
-test "a refund is refused if its business is accepted again while the form is open"
-    with scenarios, test_tabs {
-  set_time_limit(2m)
-  play(() => {
-    (admin, (fair, _)) = (signed_in("admin"), fair_with_rye_as(:ordinary))
-    pay(admin, fair, "Rye", 300)
-    release_sponsor(admin, fair, "Rye")
-    tab = open_statement(invited("fay", :fundraiser).0, fair, "Rye")
-    begin_entry(tab, "refund", "300")
-    admin.send(accepting(admin, fair, "Rye", :ordinary))
-    expect becomes_true(5s, () => badges(tab) == ["Settled"])
-    wait(1s)
-    tab.click("Save refund")
-    expect tab.has_text(css("form"), "changed") and tab.count(css(".entries li")) == 1
-  })
-}
-
-test "a confirmed payment is refused if the statement changed during the question"
-    with scenarios, test_tabs {
-  set_time_limit(2m)
-  play(() => {
-    (admin, (fair, _)) = (signed_in("admin"), fair_with_rye_as(:ordinary))
-    tab = open_statement(invited("fay", :fundraiser).0, fair, "Rye")
-    record(tab, "payment", "350")
-    pay(admin, fair, "Rye", 350, is_confirmed: true)
-    wait(5s)
-    tab.click("Yes, record it")
-    expect tab.has_text(css("form"), "changed") and tab.count(css(".entries li")) == 1
-  })
-}
-
-// ## A press while one's own save is unanswered
-
-fn void_on_bad_connection(tab: BrowserTab, amount: Str) {
-  tab.click("Void entry 1: Payment of {amount}")
-  tab.set_network(:lost_reply(2))
-  tab.click("Yes, void it")
-}
-
-test "a statement isn't closed over a void that was still saving" with scenarios, test_tabs {
-  set_time_limit(2m)
-  play(() => {
-    (admin, (fair, _)) = (signed_in("admin"), fair_with_rye_as(:exclusive))
-    pay(admin, fair, "Rye", 600)
-    wait(until_after_the_event)
-    tab = open_statement(admin, fair, "Rye")
-    void_on_bad_connection(tab, "$600")
-    tab.click("Close statement")
-    wait(20s)
-    expect tab.has_text(css("dialog"), "$100 will be written off.")
-    tab.click("Yes, close it")
-    expect badges(tab) == ["Owes $700", "Overdue"] and tab.has_text(css("body"), "changed")
-
-    tab.click("Close statement")
-    expect tab.has_text(css("dialog"), "$700 will be written off.")
-    tab.click("Yes, close it")
-    expect badges(tab) == ["Written off $700"]
-  })
-}
-
-test "a refund isn't kept as a gift by agreeing to a write-off" with scenarios, test_tabs {
-  set_time_limit(2m)
-  play(() => {
-    (admin, (fair, _)) = (signed_in("admin"), fair_with_rye_as(:exclusive))
-    pay(admin, fair, "Rye", 100)
-    wait(until_after_the_event)
-    tab = open_statement(invited("fay", :fundraiser).0, fair, "Rye")
-    void_on_bad_connection(tab, "$100")
-    tab.click("Close statement")
-    pay(admin, fair, "Rye", 1_000, is_confirmed: true)
-    wait(20s)
-    expect tab.has_text(css("dialog"), "$600 will be written off.")
-    tab.click("Yes, close it")
-    expect badges(tab) == ["To refund $300"]
-    expect admin.send(Server.money.outstanding()).listed.summaries
-        .map(it => (it.name, it.statement.balance))
-      == [("Rye", :to_refund(300))]
-  })
-}
-
-test "a payment isn't counted twice if its form was opened while a void was saving"
-    with scenarios, test_tabs {
-  set_time_limit(2m)
-  play(() => {
-    (admin, (fair, _)) = (signed_in("admin"), fair_with_rye_as(:exclusive))
-    pay(admin, fair, "Rye", 30)
-    tab = open_statement(invited("fay", :fundraiser).0, fair, "Rye")
-    void_on_bad_connection(tab, "$30")
-    begin_entry(tab, "payment", "300")
-    pay(admin, fair, "Rye", 300)
-    wait(20s)
-    tab.click("Save payment")
-    expect tab.texts(css(".transfer s")) == ["Payment of $30 · Mar 1, 2027"]
-    expect tab.texts(css(".transfer b")) == ["Payment of $300 · Mar 1, 2027"]
-    expect badges(tab) == ["Owes $400"] and tab.texts(css(".figures dt + dd")) == ["$700", "$300"]
-    expect tab.has_text(css("form"), "changed") and tab.value("Amount") == "300"
   })
 }

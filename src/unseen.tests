@@ -2,19 +2,21 @@
 // before they finish, nothing is saved, however the change reached their page.
 import calls { Edit }
 import test_tabs { BrowserTab, css }
-import server/scenarios { wait }
+import server/scenarios { becomes_true, wait }
 import ./board
 import ./desk
 import ./events
 import ./helpers {
-  badges, bidder, cancel_event, close_statement, details_for, fair_with_rye_as, invited,
-  open_statement, pay, post_event, reopen_statement, sheet_of, signed_in, until_after_the_event,
+  accepting, badges, begin_entry, bidder, cancel_event, close_statement, details_for,
+  fair_with_rye_as, invited, open_statement, pay, post_event, release_sponsor, reopen_statement,
+  save_entry, sheet_of, signed_in, until_after_the_event,
 }
 import ./main { play }
+import ./money
 import ./offers
 import ./terms { Terms }
 
-// The page takes whatever comes with the answer to its own save for its own change.
+// On a bad one, a save's answer comes late, and may bring someone else's change with it.
 type Connection = good | lost_replies | slow_request | slow_reply
 
 fn set_connection(tab: BrowserTab, connection: Connection) {
@@ -26,7 +28,124 @@ fn set_connection(tab: BrowserTab, connection: Connection) {
   }
 }
 
-// ## Statements
+// ## A statement that someone else changes
+
+test "a refund is refused if its business is accepted again while the form is open"
+    with scenarios, test_tabs {
+  set_time_limit(2m)
+  play(() => {
+    (admin, (fair, _)) = (signed_in("admin"), fair_with_rye_as(:ordinary))
+    pay(admin, fair, "Rye", 300)
+    release_sponsor(admin, fair, "Rye")
+    tab = open_statement(invited("fay", :fundraiser).0, fair, "Rye")
+    begin_entry(tab, "refund", "300")
+    admin.send(accepting(admin, fair, "Rye", :ordinary))
+    expect becomes_true(5s, () => badges(tab) == ["Settled"])
+    wait(1s)
+    tab.click("Save refund")
+    expect tab.has_text(css("form"), "changed") and tab.count(css(".entries li")) == 1
+  })
+}
+
+test "a confirmed payment is refused if the statement changed during the question"
+    with scenarios, test_tabs {
+  set_time_limit(2m)
+  play(() => {
+    (admin, (fair, _)) = (signed_in("admin"), fair_with_rye_as(:ordinary))
+    tab = open_statement(invited("fay", :fundraiser).0, fair, "Rye")
+    save_entry(tab, "payment", "350")
+    pay(admin, fair, "Rye", 350, is_confirmed: true)
+    wait(5s)
+    tab.click("Yes, record it")
+    expect tab.has_text(css("form"), "changed") and tab.count(css(".entries li")) == 1
+  })
+}
+
+test "a statement isn't reopened if it changed while that was on its way"
+    with scenarios, test_tabs {
+  set_time_limit(2m)
+  play(() => {
+    (admin, (fair, _)) = (signed_in("admin"), fair_with_rye_as(:exclusive))
+    wait(until_after_the_event)
+    close_statement(admin, fair, "Rye")
+    tab = open_statement(invited("fay", :fundraiser).0, fair, "Rye")
+    tab.set_network(:lost_request(2))
+    tab.click("Reopen")
+    reopen_statement(admin, fair, "Rye")
+    pay(admin, fair, "Rye", 100)
+    close_statement(admin, fair, "Rye")
+    wait(20s)
+    expect badges(tab) == ["Written off $600"] and tab.has_text(css("body"), "changed")
+  })
+}
+
+// ## A press while one's own change to a statement is saving
+
+fn void_on_bad_connection(tab: BrowserTab, amount: Str) {
+  tab.click("Void entry 1: Payment of {amount}")
+  tab.set_network(:lost_reply(2))
+  tab.click("Yes, void it")
+}
+
+test "a statement isn't closed over a void that was still saving" with scenarios, test_tabs {
+  set_time_limit(2m)
+  play(() => {
+    (admin, (fair, _)) = (signed_in("admin"), fair_with_rye_as(:exclusive))
+    pay(admin, fair, "Rye", 600)
+    wait(until_after_the_event)
+    tab = open_statement(admin, fair, "Rye")
+    void_on_bad_connection(tab, "$600")
+    tab.click("Close statement")
+    wait(20s)
+    expect tab.has_text(css("dialog"), "$100 will be written off.")
+    tab.click("Yes, close it")
+    expect badges(tab) == ["Owes $700", "Overdue"] and tab.has_text(css("body"), "changed")
+
+    tab.click("Close statement")
+    expect tab.has_text(css("dialog"), "$700 will be written off.")
+    tab.click("Yes, close it")
+    expect badges(tab) == ["Written off $700"]
+  })
+}
+
+test "a refund isn't kept as a gift by agreeing to a write-off" with scenarios, test_tabs {
+  set_time_limit(2m)
+  play(() => {
+    (admin, (fair, _)) = (signed_in("admin"), fair_with_rye_as(:exclusive))
+    pay(admin, fair, "Rye", 100)
+    wait(until_after_the_event)
+    tab = open_statement(invited("fay", :fundraiser).0, fair, "Rye")
+    void_on_bad_connection(tab, "$100")
+    tab.click("Close statement")
+    pay(admin, fair, "Rye", 1_000, is_confirmed: true)
+    wait(20s)
+    expect tab.has_text(css("dialog"), "$600 will be written off.")
+    tab.click("Yes, close it")
+    expect badges(tab) == ["To refund $300"]
+    expect admin.send(Server.money.outstanding()).listed.summaries
+        .map(it => (it.name, it.statement.balance))
+      == [("Rye", :to_refund(300))]
+  })
+}
+
+test "a payment isn't counted twice if its form was opened while a void was saving"
+    with scenarios, test_tabs {
+  set_time_limit(2m)
+  play(() => {
+    (admin, (fair, _)) = (signed_in("admin"), fair_with_rye_as(:exclusive))
+    pay(admin, fair, "Rye", 30)
+    tab = open_statement(invited("fay", :fundraiser).0, fair, "Rye")
+    void_on_bad_connection(tab, "$30")
+    begin_entry(tab, "payment", "300")
+    pay(admin, fair, "Rye", 300)
+    wait(20s)
+    tab.click("Save payment")
+    expect tab.texts(css(".transfer s")) == ["Payment of $30 · Mar 1, 2027"]
+    expect tab.texts(css(".transfer b")) == ["Payment of $300 · Mar 1, 2027"]
+    expect badges(tab) == ["Owes $400"] and tab.texts(css(".figures dt + dd")) == ["$700", "$300"]
+    expect tab.has_text(css("form"), "changed") and tab.value("Amount") == "300"
+  })
+}
 
 table Change | first_button: Str               | last_button: Str {
   payment    | "Record a payment"              | "Save payment"
@@ -81,24 +200,6 @@ test "a statement is changed just if it's still as it was shown when that was be
     }
 
     expect sheet_of(admin, fair, "Rye").version.revision == earlier + 1
-  })
-}
-
-test "a statement isn't reopened if it changed while that was on its way"
-    with scenarios, test_tabs {
-  set_time_limit(2m)
-  play(() => {
-    (admin, (fair, _)) = (signed_in("admin"), fair_with_rye_as(:exclusive))
-    wait(until_after_the_event)
-    close_statement(admin, fair, "Rye")
-    tab = open_statement(invited("fay", :fundraiser).0, fair, "Rye")
-    tab.set_network(:lost_request(2))
-    tab.click("Reopen")
-    reopen_statement(admin, fair, "Rye")
-    pay(admin, fair, "Rye", 100)
-    close_statement(admin, fair, "Rye")
-    wait(20s)
-    expect badges(tab) == ["Written off $600"] and tab.has_text(css("body"), "changed")
   })
 }
 

@@ -18,17 +18,18 @@ import ./offer { Status }
 import ./offers
 import ./money
 import ./report { Decision, Tally }
+import ./terms { Kind }
 import ./trades
 
-// Each event closes before this step, if the run gets that far.
-type Closing = Int where 20 <= it <= 40
+// An event ends before this step, if the run gets that far.
+type EndingTurn = Int where 20 <= it <= 40
 
 test "the server allows and shows just what a plain model does" (
   first_offers: [MenuItem; 8],
   steps: [Step; 40],
   money_actions: [[MoneyAction; 4]; 40],
-  fair_ends: Closing,
-  gala_is_canceled: Closing,
+  fair_ends: EndingTurn,
+  gala_is_canceled: EndingTurn,
 ) with scenarios {
   set_time_limit(10m)
   play(() => {
@@ -158,7 +159,7 @@ fn Run.take_step(edit self, step: Step) -> List<(Occasion, Who)> {
     was = try earlier.offer(offered.event, offered.who)
     is_same = earlier.status(was) == @model.status(offered)
       and earlier.is_stranded(was) == @model.is_stranded(offered)
-    if is_same or @model.is_closed(offered.event) { return none }
+    if is_same or @model.has_ended(offered.event) { return none }
     some((offered.event, offered.who))
   })
 }
@@ -240,7 +241,7 @@ fn Run.check_statements(self, event: Occasion) {
   shown = @admin.send(Server.money.at_event(@event_id_of(event)))
   expect shown.summaries.map(it => (it.name, it.statement))
     == Who.all.filter_map(who => some((Text(who.title), try @model.statement(event, who))))
-  still_open = Who.all.filter(who => @model.is_open(event, who))
+  still_open = Who.all.filter(who => @model.is_statement_open(event, who))
   expect shown.received == Who.all.sum(who => @model.held(event, who))
   expect shown.owed == still_open.sum(who => @model.unpaid(event, who))
   expect shown.to_refund == still_open.sum(who => @model.overpaid(event, who))
@@ -251,7 +252,7 @@ fn Run.check_outstanding(self) {
   unsettled = Occasion.all
     .flat_map(event => Who.all.map(who => (event, who)))
     .filter(((event, who)) => {
-      @model.is_open(event, who) and @model.due(event, who) != @model.held(event, who)
+      @model.is_statement_open(event, who) and @model.due(event, who) != @model.held(event, who)
     })
 
   expect shown.listed.summaries.map(
@@ -279,7 +280,7 @@ fn Run.check_contests(self, event: Occasion) {
 
     compared = @model.comparison(event, trade)
     expect shown.comparison == compared
-    best = offered.first_where(it => 0 < compared.best_exclusive <= it.standing(:exclusive))
+    best = offered.first_where(it => 0 < compared.best_exclusive <= it.counted_amount(:exclusive))
     expect shown.bids.first_where(it => it.business_id == shown.put_forward)?.name
       == best?.who.title
   }
@@ -300,9 +301,9 @@ fn Run.check_totals(self, event: Occasion) {
 fn Run.within_reach(self, event: Occasion, trade: Trade) -> Int {
   offered = @model.offers_in(event, trade)
   ordinary =
-    offered.filter(it => @model.can_accept(it, :ordinary)).sum(it => it.standing(:ordinary))
+    offered.filter(it => @model.can_accept(it, :ordinary)).sum(it => it.counted_amount(:ordinary))
   exclusives =
-    offered.filter(it => @model.can_accept(it, :exclusive)).map(it => it.standing(:exclusive))
+    offered.filter(it => @model.can_accept(it, :exclusive)).map(it => it.counted_amount(:exclusive))
   offered.sum(it => it.pledged()) + max(ordinary, exclusives.max() else 0)
 }
 
