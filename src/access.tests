@@ -1,12 +1,13 @@
+import test_tabs { css }
 import server/access_test { Customer }
 import server/scenarios { anonymous }
 import server/two_worlds
+import ./board
 import ./business { BusinessName }
 import ./helpers { invited, joined, make_offer, post_event, registered, signed_in }
 import ./main { play }
 import ./people
 import ./terms { Note }
-import ./board
 
 // This fails if a user can see or change what's another's, or use what's only for staff. It finds
 // each export by itself. What the app is meant to share is listed here.
@@ -36,6 +37,21 @@ test "only fundraisers can tell what someone's email address is" with scenarios 
       () => admin.post_call(Server.people.invite("Ann", "ann@example.com", :business)),
       () => admin.post_call(Server.people.invite("Ann", "amy@example.com", :business)),
     )
+  })
+}
+
+test "a business is shown no form for posting, editing an event or editing the trades"
+    with scenarios, test_tabs {
+  play(() => {
+    (fair, tab) = (post_event("Fair"), registered("Rye", "Baking").open_tab("/"))
+    for (address, refusal) in [
+      ("/new-event", "Only fundraisers can post events."),
+      ("/events/{fair}/edit", "Only fundraisers can edit events."),
+      ("/businesses/trades", "Only fundraisers can change the trades."),
+    ] {
+      tab.visit(address)
+      expect tab.is_visible(refusal) and tab.count(css("form")) == 0
+    }
   })
 }
 

@@ -14,9 +14,9 @@ import ./helpers {
 }
 import ./main { play }
 import ./model { MenuItem, Model, MoneyAction, MoneyStep, Occasion, Step, Trade, Who, menu }
+import ./money
 import ./offer { Status }
 import ./offers
-import ./money
 import ./report { Decision, Tally }
 import ./terms { Kind }
 import ./trades

@@ -3,7 +3,11 @@ import test_tabs { css }
 import server/scenarios { wait }
 import ./bookkeeping
 import ./events
-import ./helpers { accepting, bidder, cancel_event, close_statement, details_for, fair_with_rye_as, fair_with_two_bakeries, make_offer, move_to_trade, pay, post_event, refund, registered, release_sponsor, rows_of, seen_by, signed_in, slip_for, until_after_the_event, void_entry }
+import ./helpers {
+  accepting, bidder, cancel_event, close_statement, details_for, fair_with_rye_as,
+  fair_with_two_bakeries, make_offer, move_to_trade, pay, post_event, refund, registered,
+  release_sponsor, rows_of, seen_by, signed_in, slip_for, until_after_the_event, void_entry,
+}
 import ./main { play }
 import ./money
 import ./offers

@@ -3,7 +3,12 @@ import tasks
 import server/scenarios { TestClient, kill, start, wait }
 import ./desk
 import ./events
-import ./helpers { accepting, balance_of, bidder, cancel_event, close_statement, details_for, fair_with_rye_as, invited, listed_at, make_offer, move_to_trade, pay, post_event, race, refund, registered, release_sponsor, reopen_statement, seen_by, sheet_of, signed_in, slip_for, totals_of, until_after_the_event, until_the_last_hour, void_entry }
+import ./helpers {
+  accepting, balance_of, bidder, cancel_event, close_statement, details_for, fair_with_rye_as,
+  invited, listed_at, make_offer, move_to_trade, pay, post_event, race, refund, registered,
+  release_sponsor, reopen_statement, seen_by, sheet_of, signed_in, slip_for, totals_of,
+  until_after_the_event, until_the_last_hour, void_entry,
+}
 import ./main { play, play_in_zone }
 import ./offers
 import ./statement { Statement }

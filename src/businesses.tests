@@ -5,7 +5,10 @@ import server/scenarios { TestClient, kill, start, wait }
 import ./account
 import ./desk
 import ./events
-import ./helpers { accepting, bidder, cancel_event, details_for, entry_named, in_card, invited, joined, make_offer, move_to_trade, post_event, race, registered, signed_in, trade_named, until_after_the_event }
+import ./helpers {
+  accepting, bidder, cancel_event, details_for, entry_named, in_card, invited, joined, make_offer,
+  move_to_trade, post_event, race, registered, signed_in, trade_named, until_after_the_event,
+}
 import ./main { play }
 import ./people
 import ./profile

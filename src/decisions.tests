@@ -4,7 +4,11 @@ import server/scenarios { TestClient, kill, start, wait }
 import ./business { BusinessName }
 import ./businesses { Registration }
 import ./desk
-import ./helpers { accepting, bidder, decline_offer, fair_with_two_bakeries, find_bidder, invited, joined, make_offer, move_to_trade, post_event, race, registered, release_sponsor, signed_in, trade_named, until_after_the_event }
+import ./helpers {
+  accepting, bidder, decline_offer, fair_with_two_bakeries, find_bidder, invited, joined,
+  make_offer, move_to_trade, post_event, race, registered, release_sponsor, signed_in, trade_named,
+  until_after_the_event,
+}
 import ./main { play }
 import ./offers
 import ./profile

@@ -2,7 +2,10 @@ import calls { Edit }
 import test_tabs { css }
 import server/scenarios { TestClient, becomes_true, wait }
 import ./business { BusinessName }
-import ./helpers { accepting, bidder, cancel_event, decline_offer, fair_with_two_bakeries, find_bidder, in_card, invited, move_to_trade, post_event, registered, signed_in, until_after_the_event }
+import ./helpers {
+  accepting, bidder, cancel_event, decline_offer, fair_with_two_bakeries, find_bidder, in_card,
+  invited, move_to_trade, post_event, registered, signed_in, until_after_the_event,
+}
 import ./main { play }
 import ./model { menu }
 import ./offers

@@ -1,8 +1,8 @@
 import test_tabs { css }
 import server/scenarios { TestClient, wait }
-import ./helpers { details_for, joined, signed_in }
-import ./main { play, play_in_zone }
 import ./board
+import ./helpers { details_for, joined, post_event, signed_in }
+import ./main { play, play_in_zone }
 
 test "a business sees the events that were posted, soonest first" with scenarios, test_tabs {
   play(() => {
@@ -45,6 +45,27 @@ test "a fundraiser posts an event, edits it and cancels it" with scenarios, test
     tab.click("Cancel event")
     tab.click("Yes, cancel it")
     expect tab.is_visible("This event was canceled.") and not tab.is_visible("Edit")
+  })
+}
+
+test "an event can be moved to today, but not to yesterday or to the calendar's last day"
+    with scenarios, test_tabs {
+  play(() => {
+    (admin, fair) = (signed_in("admin"), post_event("Fair"))
+    tab = admin.open_tab("/events/{fair}/edit")
+    for (date, refusal) in [
+      ("2027-02-28", "That date has already passed."),
+      ("9999-12-31", "That date is too far away."),
+    ] {
+      tab.type("Date", date)
+      tab.click("Save changes")
+      expect tab.is_visible(refusal)
+    }
+
+    tab.type("Date", "2027-03-01")
+    tab.click("Save changes")
+    expect tab.is_visible("Monday, March 1, 2027 · Town Hall")
+    expect admin.send(Server.board.event(fair)).listing.stage is :upcoming
   })
 }
 

@@ -3,7 +3,10 @@
 import test_server
 import test_tabs { BrowserTab, css }
 import server/scenarios { becomes_true, wait }
-import ./helpers { accepting, badges, business_id_of, fair_with_rye_as, joined, open_statement, pay, registered, signed_in, warnings }
+import ./helpers {
+  accepting, badges, business_id_of, fair_with_rye_as, joined, open_statement, pay, registered,
+  signed_in, warnings,
+}
 import ./main { play }
 
 // Every form but those for accounts, which came with the starter.

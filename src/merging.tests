@@ -9,7 +9,12 @@ import ./comparison { Comparison }
 import ./decisions
 import ./desk
 import ./events
-import ./helpers { accepting, balance_of, business_id_of, cancel_event, confirming, decline_offer, details_for, find_bidder, invited, joined, make_offer, merge_trades, move_to_trade, news_for, pay, plan_for, post_event, race, registered, release_sponsor, sheet_of, signed_in, trade_named, until_after_the_event }
+import ./helpers {
+  accepting, balance_of, business_id_of, cancel_event, confirming, decline_offer, details_for,
+  find_bidder, invited, joined, make_offer, merge_trades, move_to_trade, news_for, pay, plan_for,
+  post_event, race, registered, release_sponsor, sheet_of, signed_in, trade_named,
+  until_after_the_event,
+}
 import ./main { play }
 import ./people
 import ./profile
@@ -529,6 +534,36 @@ test "a merged trade that a past event needs is listed apart, and can only be re
     expect admin.send(Server.desk.contests(fair)).map(it => it.trade) == ["Pastry"]
     expect not can_choose(admin, "Pastry")
     admin.send(Server.trades.add("Patisserie"))
+  })
+}
+
+test "a past event keeps its trades through a correction and two merges" with scenarios, test_tabs {
+  set_time_limit(2m)
+  play(() => {
+    (admin, fair) = (signed_in("admin"), post_event("Fair"))
+    gala = admin.send(Server.events.post(details_for("Gala", "2027-06-01")))
+    admin.send(Server.trades.add("Patisserie"))
+    (tart, rye) = (registered("Tart", "Patisserie"), registered("Rye", "Baking"))
+    for id in [fair, gala] {
+      make_offer(tart, id, ordinary: 250)
+      make_offer(rye, id, ordinary: 300)
+    }
+
+    cancel_event(admin, fair)
+    move_to_trade(admin, "Tart", "Baking")
+    merge_trades(admin, "Baking", "Groceries")
+    merge_trades(admin, "Groceries", "Restaurants")
+
+    tab = admin.open_tab("/events/{fair}")
+    expect tab.texts(css(".contest h2, .bidder b")) == ["Baking", "Rye", "Patisserie", "Tart"]
+    tab.visit("/events/{gala}")
+    expect tab.texts(css(".contest h2")) == ["Restaurants"]
+    expect tab.texts(css(".bars b")) == ["$0", "$550"]
+    tab.visit("/businesses/trades")
+    expect tab.texts(css(".merged p")) == ["Baking"]
+    expect can_choose(admin, "Patisserie") and not can_choose(admin, "Groceries")
+    admin.send(Server.trades.add("Groceries"))
+    expect can_choose(admin, "Groceries")
   })
 }
 

@@ -1,7 +1,6 @@
 // A plain model of the board, written from SPEC.md and NOTES.md. It shares the server's types, but
 // calls none of its code. against_model.tests plays generated steps against both.
 import ./comparison { Comparison }
-import ./helpers { pay, refund }
 import ./ledger { Direction }
 import ./offer { Reason, Status }
 import ./sponsorship { Opening }
@@ -292,7 +291,8 @@ pub fn Model.is_statement_open(self, event: Occasion, who: Who) -> Bool {
 // This is none for a statement that isn't listed.
 pub fn Model.statement(self, event: Occasion, who: Who) -> Statement? {
   if @due(event, who) == 0 and @entries(event, who).is_empty() { return none }
-  (unpaid, overpaid, is_open) = (@unpaid(event, who), @overpaid(event, who), @is_statement_open(event, who))
+  (unpaid, overpaid, is_open) =
+    (@unpaid(event, who), @overpaid(event, who), @is_statement_open(event, who))
   balance: Balance = match (unpaid, overpaid, is_open) {
     (0, 0, _) => :settled
     (_, 0, true) => :owes(unpaid)

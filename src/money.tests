@@ -1,7 +1,11 @@
 import test_tabs { BrowserTab, css }
 import server/scenarios { TestClient, wait }
 import ./events
-import ./helpers { accepting, badges, balance_of, bidder, business_id_of, cancel_event, close_statement, details_for, fair_with_rye_as, listed_at, make_offer, pay, post_event, release_sponsor, rows_of, signed_in, totals_of, until_after_the_event, warnings }
+import ./helpers {
+  accepting, badges, balance_of, bidder, business_id_of, cancel_event, close_statement, details_for,
+  fair_with_rye_as, listed_at, make_offer, pay, post_event, release_sponsor, rows_of, signed_in,
+  totals_of, until_after_the_event, warnings,
+}
 import ./main { play }
 
 test "the accepted amount is due from each sponsor, until the event is canceled" with scenarios {

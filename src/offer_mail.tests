@@ -1,9 +1,14 @@
 import calls { Edit, Seen }
 import test_tabs { css }
-import server/scenarios { Checkpoint, TestClient, checkpoint, set_peer, wait }
+import server/scenarios { Checkpoint, TestClient, checkpoint, kill, set_peer, start, wait }
 import ./board
 import ./events
-import ./helpers { accepting, bidder, business_id_of, cancel_event, close_statement, decline_offer, details_for, fair_with_rye_as, fair_with_two_bakeries, move_to_trade, news_for, pay, post_event, refund, release_sponsor, reopen_statement, signed_in, until_after_the_event, until_the_last_hour, void_entry }
+import ./helpers {
+  accepting, bidder, business_id_of, cancel_event, close_statement, decline_offer, details_for,
+  fair_with_rye_as, fair_with_two_bakeries, move_to_trade, news_for, pay, post_event, refund,
+  release_sponsor, reopen_statement, signed_in, until_after_the_event, until_the_last_hour,
+  void_entry,
+}
 import ./main { play }
 import ./offers
 import ./people
@@ -254,5 +259,26 @@ test "it's mailed after a withdrawal and after the event, but not for closing or
     admin.send(Server.people.set_disabled(business_id_of(admin, "Rye"), true))
     refund(admin, fair, "Rye", 100)
     expect news_for("Rye", since).size == 2
+  })
+}
+
+test "each kind of mail outlasts a restart while the relay is down" with scenarios {
+  play(() => {
+    (admin, (fair, _)) = (signed_in("admin"), fair_with_two_bakeries())
+    since = checkpoint()
+    set_peer("smtp", :down)
+    admin.send(accepting(admin, fair, "Rye", :exclusive))
+    pay(admin, fair, "Rye", 200)
+    moved = Edit.of(details_for("Fair"), details_for("Fair", "2027-04-01"))
+    _ = admin.send(Server.events.update(fair, moved))
+    kill()
+    set_peer("smtp", :ok)
+    start([])
+    wait(5m)
+    expect news_for("Rye", since).sorted() == [
+      "Fair: Thank you! You're the only sponsor from your trade.",
+      "Fair: This event has moved to 2027-04-01.",
+      statement_changed,
+    ]
   })
 }

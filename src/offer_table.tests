@@ -2,7 +2,10 @@
 import test_tabs { BrowserTab, css, open_blank_tab }
 import server/scenarios
 import ./business { BusinessName }
-import ./helpers { accepting, bidder, business_id_of, decline_offer, make_offer, post_event, registered, sign_in_by_form, signed_in }
+import ./helpers {
+  accepting, bidder, business_id_of, decline_offer, make_offer, post_event, registered,
+  sign_in_by_form, signed_in,
+}
 import ./main { play }
 import ./people
 import ./terms { Note, Terms }

@@ -1,7 +1,10 @@
 import test_tabs { css }
 import server/scenarios { TestClient, anonymous, becomes_true, wait }
 import ./board
-import ./helpers { accepting, decline_offer, fair_with_two_bakeries, joined, post_event, registered, signed_in, until_after_the_event }
+import ./helpers {
+  accepting, decline_offer, fair_with_two_bakeries, joined, post_event, registered, signed_in,
+  until_after_the_event,
+}
 import ./main { play }
 import ./terms { Kind }
 

@@ -1,10 +1,12 @@
 // Starts the server on data that was saved without today's rules or types.
+import json { Json }
 import test_tabs { css }
+import server/jobs
 import server/members
 import server/private_rows { Private }
 import server/rules
 import server/saved_state
-import server/scenarios { checkpoint, start, wait }
+import server/scenarios { Checkpoint, checkpoint, start, wait }
 import server/store
 import ./account
 import ./board
@@ -12,7 +14,10 @@ import ./bookkeeping
 import ./business { Business, BusinessIndexes, BusinessName, TradeIndexes, TradeName }
 import ./desk
 import ./event { Event }
-import ./helpers { accepting, balance_of, bidder, details_for, merge_trades, move_to_trade, post_event, seen_by, sheet_of, signed_in, slip_for }
+import ./helpers {
+  accepting, balance_of, bidder, details_for, merge_trades, move_to_trade, post_event, seen_by,
+  sheet_of, signed_in, slip_for,
+}
 import ./main { play_on }
 import ./offer { OfferKey }
 import ./profile
@@ -39,6 +44,7 @@ Unruled is store.Tables
 
 Unruled is saved_state.Stored {
   keeps_members = true
+  keeps_jobs = true
   fn rules(_before: Unruled, _after: Unruled, edit _tx: saved_state.Tx) {}
 }
 
@@ -244,6 +250,66 @@ test "an event that an earlier release saved follows a corrected time zone" with
       expect admin.send(Server.board.event("fair")).listing.stage is :upcoming
       wait(1h)
       expect admin.send(Server.board.event("fair")).listing.stage is :over
+    },
+  )
+}
+
+// ## Queued mail
+
+// This is written out again, so that a change to the server's type can't change it too.
+data OldNotice {
+  event_id: Text,
+  business_id: Text,
+  is_moved: Bool = false,
+  is_for_statement: Bool = false,
+}
+
+OldNotice is Json { is_saved = true }
+
+data OldNotices {}
+
+OldNotices is jobs.Queue {
+  name = "offer_notices"
+  Value = OldNotice
+}
+
+// Rye is old0. It's the only sponsor of a fair that has moved to April, and has three mails to
+// come.
+fn save_queued_mail() {
+  save_accounts([Account { role: :business, has_business: true }])
+  with saved_state.Store = unruled.open(state.store_options) {
+    unruled.change(rules.no_caller(), (db, tx) => {
+      rye = copy db.businesses.all().keys()[0]
+      details = details_for("Fair", "2027-04-01")
+      db.events.insert("fair", Event { details, ends_at: tx.now + 759h })
+      terms = Private(rye, Terms { exclusive: 700 })
+      db.offers.insert(("fair", rye), OldOffer { terms, made_at: tx.now })
+      db.passed_up.insert(("baking", "fair"), Private("fundraisers", 0))
+      db.sponsorships.insert(("fair", rye), Sponsorship {
+        trade_id: "baking",
+        kind: :exclusive,
+        accepted_by: "fay",
+      })
+
+      plain = OldNotice { event_id: "fair", business_id: rye }
+      OldNotices {}.add(edit tx, rye, plain)
+      OldNotices {}.add(edit tx, rye, OldNotice { ..plain, is_for_statement: true })
+      OldNotices {}.add(edit tx, rye, OldNotice { ..plain, is_moved: true })
+    })
+  }
+}
+
+test "mail that an earlier release queued is sent, with the same words" with scenarios {
+  play_on(
+    () => save_queued_mail(),
+    () => {
+      wait(1m)
+      sent = Checkpoint {}.outgoing_calls("MAIL old0@example.com")
+      expect sent.map(it => "{it.header("subject")} | {it.body.lines()[0]}") == [
+        "News of your sponsorship offer | Fair: Thank you! You're the only sponsor from your trade.",
+        "Your statement has changed | Fair: Your statement for this event has changed.",
+        "News of your sponsorship offer | Fair: This event has moved to 2027-04-01.",
+      ]
     },
   )
 }

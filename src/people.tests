@@ -1,6 +1,6 @@
-import test_tabs { open_tab }
+import test_tabs { css }
 import server/scenarios { TestClient, anonymous, checkpoint }
-import ./helpers { account_id_of, invited, mailed_code, signed_in }
+import ./helpers { account_id_of, invited, joined, mailed_code, signed_in }
 import ./main { play }
 import ./people
 import ./reset
@@ -22,6 +22,20 @@ test "an admin invites someone as staff, demotes them, and disables them"
     expect ann.send(Server.people.list()) fails e and e.kind is :forbidden
     office.click("Disable ann@example.com")
     expect ann.send(Server.people.list()) fails e and e.kind is :signed_out
+  })
+}
+
+test "a deleted invitation's link is refused, and its address can join with no role"
+    with scenarios, test_tabs {
+  play(() => {
+    (admin, since) = (signed_in("admin"), checkpoint())
+    admin.send(Server.people.invite("Ann", "ann@example.com", :fundraiser))
+    (office, code) = (admin.open_tab("/people"), mailed_code("ann", since))
+    office.click("Delete ann@example.com")
+    expect office.count(css(".people li")) == 1 and not office.screen().contains("Ann")
+    expect anonymous().send(Server.reset.set_password(code, "a-password")) fails e
+      and e.kind is :invalid
+    expect not joined("ann").send(Server.account.is_fundraiser())
   })
 }
 

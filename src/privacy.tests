@@ -3,7 +3,10 @@ import server/scenarios { TestClient, anonymous }
 import server/two_worlds
 import ./bookkeeping
 import ./decisions
-import ./helpers { accepting, bidder, fair_with_rye_as, fair_with_two_bakeries, find_bidder, invited, pay, post_event, registered, seen_by, signed_in, slip_for }
+import ./helpers {
+  accepting, bidder, fair_with_rye_as, fair_with_two_bakeries, find_bidder, invited, pay,
+  post_event, registered, seen_by, signed_in, slip_for,
+}
 import ./main { play }
 import ./offers
 import ./statement

@@ -2,7 +2,11 @@ import calls { Seen }
 import test_tabs { BrowserTab, css }
 import server/scenarios { wait }
 import ./business { BusinessName }
-import ./helpers { accepting, bidder, cancel_event, close_statement, decline_offer, fair_with_rye_as, fair_with_two_bakeries, make_offer, pay, post_event, registered, release_sponsor, reopen_statement, rows_of, signed_in, until_after_the_event }
+import ./helpers {
+  accepting, bidder, cancel_event, close_statement, decline_offer, fair_with_rye_as,
+  fair_with_two_bakeries, in_card, make_offer, pay, post_event, registered, release_sponsor,
+  reopen_statement, rows_of, signed_in, until_after_the_event,
+}
 import ./main { play }
 import ./offer { Reason }
 import ./offers
@@ -49,6 +53,34 @@ test "a bad deal still counts as one after the rival it shut out withdraws"
     rye.send(Server.offers.withdraw(fair, Seen.of(Terms { ordinary: 300, exclusive: 900 })))
     expect admin.open_tab("/report")
       .has_text(css(".verdict"), "No. Exclusive deals have raised $100 less")
+  })
+}
+
+test "an exclusive deal that only ties costs nothing, and gains nothing" with scenarios, test_tabs {
+  set_time_limit(2m)
+  play(() => {
+    fair = post_event("Fair")
+    _ = bidder(fair, "Rye", "Baking", ordinary: 300, exclusive: 550)
+    _ = bidder(fair, "Bun", "Baking", ordinary: 250)
+    _ = bidder(fair, "Sue", "Law", ordinary: 90)
+    tab = signed_in("admin").open_tab("/events/{fair}")
+    expect tab.texts(in_card("Baking", ".advice"))
+      == ["Recommended: ordinary sponsors, since it's a tie."]
+    expect tab.texts(in_card("Law", ".advice"))
+      == ["Recommended: ordinary sponsors. Nobody has asked to be the only one."]
+
+    tab.click("Accept Rye's exclusive offer")
+    expect tab.texts(css("dialog p")) == ["Nobody else from this trade can then sponsor the event."]
+    tab.click("Yes, accept")
+    tab.click("Accept Sue's ordinary offer")
+    tab.click("Yes, accept")
+    expect tab.texts(css(".agreed")) == ["$550", "$90"]
+
+    tab.click("Does it pay?")
+    expect rows_of(tab, "Decisions")
+      == ["Fair | Mar 3, 2027 | Baking | Went exclusive | $550 | $550 | $0 | $550"]
+    expect tab.texts(css(".verdict"))
+      == ["Not so far. Exclusive deals have only matched the ordinary offers they replaced."]
   })
 }
 

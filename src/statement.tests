@@ -6,7 +6,6 @@ import ./helpers {
   sheet_of, signed_in, until_after_the_event, warnings,
 }
 import ./main { play }
-import ./money
 
 test "a fundraiser records payments and a refund, and voids one" with scenarios, test_tabs {
   set_time_limit(2m)

@@ -9,7 +9,7 @@ import ./events
 import ./helpers {
   accepting, badges, begin_entry, bidder, cancel_event, close_statement, details_for,
   fair_with_rye_as, invited, open_statement, pay, post_event, release_sponsor, reopen_statement,
-  save_entry, sheet_of, signed_in, until_after_the_event,
+  save_entry, sheet_of, signed_in, until_after_the_event, warnings,
 }
 import ./main { play }
 import ./money
@@ -58,6 +58,36 @@ test "a confirmed payment is refused if the statement changed during the questio
     wait(5s)
     tab.click("Yes, record it")
     expect tab.has_text(css("form"), "changed") and tab.count(css(".entries li")) == 1
+  })
+}
+
+test "a payment is refused after each change, and then asked about by the latest figures"
+    with scenarios, test_tabs {
+  set_time_limit(2m)
+  has_reached_page = each(true, false)
+  play(() => {
+    (admin, (fair, _)) = (signed_in("admin"), fair_with_rye_as(:exclusive))
+    tab = open_statement(invited("fay", :fundraiser).0, fair, "Rye")
+    begin_entry(tab, "payment", "100")
+    for amount in [650, 20] {
+      pay(admin, fair, "Rye", amount)
+      if has_reached_page { wait(5s) }
+      tab.click("Save payment")
+      if amount == 20 and not has_reached_page {
+        // The page asks by the figures that it has, and the server then refuses.
+        expect tab.is_visible("That's $50 more than it owes.")
+        tab.click("Yes, record it")
+      }
+
+      expect tab.has_text(css("form"), "changed") and not tab.is_visible("Yes, record it")
+    }
+
+    tab.click("Save payment")
+    expect tab.is_visible("Record $100 from Rye?")
+    expect tab.is_visible("That's $70 more than it owes.")
+    tab.click("Yes, record it")
+    expect tab.texts(css(".figures dt + dd")) == ["$700", "$770"]
+    expect badges(tab) == ["To refund $70"] and warnings(tab) == []
   })
 }
 

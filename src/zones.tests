@@ -3,6 +3,7 @@ import calls { Edit }
 import time
 import server/scenarios { TestClient, checkpoint, start, wait }
 import ./board
+import ./desk
 import ./event { Listing, Stage }
 import ./events
 import ./helpers { cancel_event, details_for, fair_with_rye_as, registered, sheet_of, signed_in }
@@ -10,7 +11,6 @@ import ./main { play }
 import ./offers
 import ./statement { Statement }
 import ./terms { Terms }
-import ./desk
 
 fn wait_until(moment: Str) {
   wait((time.parse(moment) else panic("that's a time")) - Clock.now())
@@ -73,6 +73,18 @@ test "a restart further east ends yesterday's event, and going back doesn't reop
     expect stage_of(admin, gala) == :upcoming
     wait_until("2027-03-05T00:00:00Z")
     expect stage_of(admin, gala) == :over
+  })
+}
+
+test "an event ends at midnight on the day that the clocks go forward" with scenarios {
+  play(() => {
+    admin = signed_in("admin")
+    fair = admin.send(Server.events.post(details_for("Fair", "2027-03-14")))
+    start(["TZ=America/Chicago"])
+    wait_until("2027-03-15T04:59:00Z")
+    expect stage_of(admin, fair) == :upcoming
+    wait_until("2027-03-15T05:00:00Z")
+    expect stage_of(admin, fair) == :over
   })
 }
 
