@@ -5,9 +5,9 @@ import time
 import server/backend { ServerZone, Staff, Tx }
 import server/private_rows { Private }
 import ./access
+import ./business_mail
 import ./ledger { Direction, Entry, Ledger, Memo, Remark, Transfer }
 import ./offer { OfferKey }
-import ./offer_mail
 import ./promises
 import ./state { State }
 import ./statement { Books, Version }
@@ -52,7 +52,7 @@ export mutation record_payment(
   }
 
   save(edit db, key, Ledger { ..books.ledger, entries: books.ledger.entries + [entry] })
-  offer_mail.queue_for_statement(edit tx, key)
+  business_mail.queue_for_statement(edit tx, key)
 }
 
 export mutation record_refund(
@@ -85,7 +85,7 @@ export mutation record_refund(
   }
 
   save(edit db, key, Ledger { ..books.ledger, entries: books.ledger.entries + [entry] })
-  offer_mail.queue_for_statement(edit tx, key)
+  business_mail.queue_for_statement(edit tx, key)
 }
 
 // `place` is the entry's place in its statement, from 0.
@@ -113,7 +113,7 @@ export mutation void(staff: Staff, edit db: State, edit tx: Tx, seen: Seen<Versi
   }
 
   save(edit db, key, changed)
-  offer_mail.queue_for_statement(edit tx, key)
+  business_mail.queue_for_statement(edit tx, key)
 }
 
 export mutation close(staff: Staff, edit db: State, edit tx: Tx, seen: Seen<Version>) {

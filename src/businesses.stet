@@ -4,8 +4,8 @@ import server/backend { Staff, Tx }
 import ./access
 import ./account
 import ./business { Business, BusinessName }
+import ./business_mail
 import ./offer { OfferKey }
-import ./offer_mail
 import ./promises
 import ./state { database, State }
 
@@ -45,7 +45,7 @@ export mutation correct(
   before = copy db
   if corrected.trade_id != saved.trade_id { keep_past_trades(edit db, id, tx.now) }
   save(edit db, id, corrected)
-  offer_mail.queue_for_new_trade(db, edit tx, before, id)
+  business_mail.queue_for_new_trade(db, edit tx, before, id)
   corrected
 }
 

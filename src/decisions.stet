@@ -4,9 +4,9 @@ import calls { Seen }
 import server/backend { Staff, Tx }
 import server/private_rows { Private }
 import ./access
+import ./business_mail
 import ./contest { Contest, Version }
 import ./offer { OfferKey, Reason }
-import ./offer_mail
 import ./promises
 import ./sponsors
 import ./sponsorship { ContestKey }
@@ -50,7 +50,7 @@ export mutation accept(
 
   record_passed_up(edit db, current, kind)
   sponsors.add(edit db, tx, (event_id, business_id), trade_id, kind)
-  offer_mail.queue_for_decision(db, edit tx, current)
+  business_mail.queue_for_decision(db, edit tx, current)
 }
 
 // Accepts each ordinary offer that's waiting, in one change.
@@ -86,7 +86,7 @@ export mutation accept_all_ordinary(
   prove db.sponsorships.row((event_id, waiting[0]))?.trade_id == trade_id
   prove db.passed_up.row((trade_id, event_id)) is not none
   prove promises.accepts_only_what_was_shown(old db, db, seen.value)
-  offer_mail.queue_for_decision(db, edit tx, current)
+  business_mail.queue_for_decision(db, edit tx, current)
 }
 
 // A declined offer is left out of the comparison, until it's reconsidered or revised.
@@ -131,7 +131,7 @@ fn set_declined(
   }
 
   _ = db.offers.update(key, saved => { saved.declined_as = reason })
-  offer_mail.queue_for_decision(db, edit tx, current)
+  business_mail.queue_for_decision(db, edit tx, current)
 }
 
 // Undoes an acceptance. The offer is then waiting again.
@@ -160,7 +160,7 @@ export mutation release(
     db.passed_up.remove((trade_id, event_id))
   }
 
-  offer_mail.queue_for_decision(db, edit tx, current)
+  business_mail.queue_for_decision(db, edit tx, current)
 }
 
 // A trade's first sponsor rules out the other kind of offer. The report needs what that came to.

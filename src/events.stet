@@ -4,8 +4,8 @@ import time
 import server/backend { ServerZone, Staff, Tx }
 import server/rules
 import ./access
+import ./business_mail
 import ./event { Details, Event, Listing }
-import ./offer_mail
 import ./promises
 import ./state { database, State }
 
@@ -32,7 +32,7 @@ export mutation update(
   earlier = access.upcoming_event(db, id, tx.now).details
   details = change.over(earlier)
   db.events.put(id, scheduled(details, zone, tx.now))
-  if details.date != earlier.date { offer_mail.queue_for_event(db, edit tx, id, is_moved: true) }
+  if details.date != earlier.date { business_mail.queue_for_new_date(db, edit tx, id) }
   details
 }
 
@@ -41,7 +41,7 @@ export mutation cancel(_: Staff, edit db: State, edit tx: Tx, seen: Seen<Listing
   saved = access.upcoming_event(db, id, tx.now)
   seen.check_unchanged(saved.listing(id, tx.now))
   db.events.put(id, Event { ..saved, is_canceled: true })
-  offer_mail.queue_for_event(db, edit tx, id)
+  business_mail.queue_for_cancellation(db, edit tx, id)
 }
 
 fn scheduled(details: Details, zone: ServerZone, now: Moment) -> Event {

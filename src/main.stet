@@ -14,9 +14,9 @@ import server/members
 import server/private_rows
 import server/saved_state
 import ./access
+import ./business_mail
 import ./decisions
 import ./events
-import ./offer_mail
 import ./people
 import ./privacy  // so that its claims are proved
 import ./routes
@@ -30,7 +30,7 @@ claim never uses private_rows.read_as except [
   access.own_terms,
   access.own_books,
   access.open_as_fundraiser,
-  offer_mail.has_ordinary_amount,
+  business_mail.has_ordinary_amount,
   state.State.rules,
   state.State.invariants,
 ]

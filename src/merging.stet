@@ -3,9 +3,9 @@ import calls { Seen }
 import server/backend { Now, Staff, Tx }
 import ./access
 import ./business { Business, TradeName }
+import ./business_mail
 import ./businesses { Registration }
 import ./offer { OfferKey }
-import ./offer_mail
 import ./promises
 import ./state { State }
 
@@ -68,7 +68,7 @@ export mutation merge(_: Staff, edit db: State, edit tx: Tx, seen: Seen<Plan>) {
   if not db.is_trade_in_use(duplicate.id) { db.remove_trade(duplicate.id) }
   prove if promises.trades_in_use_are_listed(before) { promises.trades_in_use_are_listed(db) }
 
-  for id in ids { offer_mail.queue_for_new_trade(db, edit tx, before, id) }
+  for id in ids { business_mail.queue_for_new_trade(db, edit tx, before, id) }
 }
 
 // Both trades can be chosen and have those names, and that many businesses are in the duplicate.

@@ -1,6 +1,6 @@
 // Proves that what a business is told doesn't depend on a rival's amounts or ledger, or on why any
 // offer was declined. Nothing calls these functions. Each makes a call twice, the second time with
-// one offer's secrets swapped for any others. offer_mail.stet has the same for the mail.
+// one offer's secrets swapped for any others. business_mail.stet has the same for the mail.
 import calls { Edit, Seen }
 import server/backend { Now, Tx, User }
 import server/private_rows { Private }

@@ -5,13 +5,13 @@ import ./account
 import ./account_mail
 import ./board
 import ./bookkeeping
+import ./business_mail
 import ./businesses
 import ./decisions
 import ./desk
 import ./events
 import ./merging
 import ./money
-import ./offer_mail
 import ./offers
 import ./people
 import ./profile
@@ -47,7 +47,7 @@ pub fn add(edit router: backend.Router) {
   backend.add_sign_out(edit router, database)
   router.background(() => account_mail.send_codes(database))
   router.background(() => account_mail.send_links(database))
-  router.background(() => offer_mail.send_queued())
+  router.background(() => business_mail.send_queued())
 }
 
 // Says who sent each request.

@@ -282,3 +282,13 @@ test "each kind of mail outlasts a restart while the relay is down" with scenari
     ]
   })
 }
+
+test "a notice is saved in the form that an earlier release can send" {
+  (topic, flags) = each(
+    (Topic.offer, `"is_moved":false,"is_for_statement":false`),
+    (Topic.new_date, `"is_moved":true,"is_for_statement":false`),
+    (Topic.statement, `"is_moved":false,"is_for_statement":true`),
+  )
+  expect json.encode(Notice { event_id: "fair", business_id: "rye", topic }.saved())
+    == `{"event_id":"fair","business_id":"rye",` + flags + `}`
+}

@@ -14,22 +14,57 @@ import ./sponsorship { Opening }
 import ./state { database, State }
 import ./terms { Terms }
 
+// What a mail is about. One that `needs_offer` is dropped if the offer has been withdrawn.
+pub table Topic | subject: Str                     | needs_offer: Bool {
+  offer         | "News of your sponsorship offer" | true
+  new_date      | "News of your sponsorship offer" | true
+  statement     | "Your statement has changed"     | false
+}
+
 // A mail is written as it's sent, so one that was held up doesn't bring old news.
-data Notice {
+pub data Notice { event_id: Text, business_id: Text, topic: Topic }
+
+// ## The queue
+// Its name and its JSON are on disk, and a release has to send what another one has queued.
+
+data Notices {}
+
+Notices is jobs.Queue {
+  name = "offer_notices"
+  Value = SavedNotice
+}
+
+// Only the two functions below know how the topic is saved.
+data SavedNotice {
   event_id: Text,
   business_id: Text,
   is_moved: Bool = false,
   is_for_statement: Bool = false,
 }
 
-Notice is Json { is_saved = true }
+SavedNotice is Json { is_saved = true }
 
-data Notices {}
+fn Notice.saved(self) -> SavedNotice {
+  claim result.notice() == self
 
-Notices is jobs.Queue {
-  name = "offer_notices"
-  Value = Notice
+  SavedNotice {
+    event_id: @event_id,
+    business_id: @business_id,
+    is_moved: @topic is :new_date,
+    is_for_statement: @topic is :statement,
+  }
 }
+
+fn SavedNotice.notice(self) -> Notice {
+  topic: Topic = if @is_for_statement { :statement } else if @is_moved { :new_date } else { :offer }
+  Notice { event_id: @event_id, business_id: @business_id, topic }
+}
+
+fn queue(edit tx: Tx, key: OfferKey, topic: Topic) {
+  Notices {}.add(edit tx, key.1, Notice { event_id: key.0, business_id: key.1, topic }.saved())
+}
+
+// ## Who is mailed
 
 // Where an offer stands. A change in this is news.
 type Standing =
@@ -55,8 +90,8 @@ fn has_ordinary_amount(db: State, key: OfferKey) -> Bool {
 pub fn queue_for_decision(db: State, edit tx: Tx, before: Contest) {
   for bid in before.bids {
     was = standing_for(bid.status, before.opening, bid.terms.ordinary is not none)
-    if standing(db, (before.event_id, bid.business_id)) == was { continue }
-    queue(edit tx, Notice { event_id: before.event_id, business_id: bid.business_id })
+    key: OfferKey = (before.event_id, bid.business_id)
+    if standing(db, key) != was { queue(edit tx, key, :offer) }
   }
 }
 
@@ -65,25 +100,23 @@ pub fn queue_for_new_trade(db: State, edit tx: Tx, before: State, business_id: S
   for event_id in db.events.all().keys() {
     key: OfferKey = (event_id, business_id)
     if not db.offers.has(key) or not db.is_upcoming(event_id, tx.now) { continue }
-    if standing(db, key) != standing(before, key) {
-      queue(edit tx, Notice { event_id, business_id })
-    }
+    if standing(db, key) != standing(before, key) { queue(edit tx, key, :offer) }
   }
 }
 
-// Tells everyone who has made an offer that the event has been canceled, or moved to another day.
-pub fn queue_for_event(db: State, edit tx: Tx, event_id: Str, is_moved: Bool = false) {
-  for key in db.offers.all().under(event_id).keys() {
-    queue(edit tx, Notice { event_id, business_id: key.1, is_moved })
-  }
+// Any mail about an offer says that its event was canceled, so this needs no topic of its own.
+pub fn queue_for_cancellation(db: State, edit tx: Tx, event_id: Str) {
+  for key in db.offers.all().under(event_id).keys() { queue(edit tx, key, :offer) }
+}
+
+pub fn queue_for_new_date(db: State, edit tx: Tx, event_id: Str) {
+  for key in db.offers.all().under(event_id).keys() { queue(edit tx, key, :new_date) }
 }
 
 // Call this when an entry is recorded or voided.
-pub fn queue_for_statement(edit tx: Tx, key: OfferKey) {
-  queue(edit tx, Notice { event_id: key.0, business_id: key.1, is_for_statement: true })
-}
+pub fn queue_for_statement(edit tx: Tx, key: OfferKey) { queue(edit tx, key, :statement) }
 
-fn queue(edit tx: Tx, notice: Notice) { Notices {}.add(edit tx, notice.business_id, notice) }
+// ## Sending
 
 // A business's mails go one at a time, or later news could overtake a mail that's already written.
 const in_turn = jobs.Options { max_concurrent_per_owner: 1 }
@@ -95,7 +128,7 @@ pub fn send_queued() {
   Notices {}.run_calls(
     database,
     :one_peer,
-    job => send(mailer, site_url, job.value),
+    job => send(mailer, site_url, job.value.notice()),
     options: in_turn,
   )
 }
@@ -107,7 +140,7 @@ fn send(mailer: Mailer, site_url: Href, notice: Notice) {
   member = database.members().get(notice.business_id) else return
   db = database.state()
   is_withdrawn = not db.offers.has((notice.event_id, notice.business_id))
-  if member.disabled or (is_withdrawn and not notice.is_for_statement) { return }
+  if member.disabled or (is_withdrawn and notice.topic.needs_offer) { return }
   address =
     smtp.Address.parse_international(member.name) else fail jobs.give_up(error.other("bad address"))
   (title, news) = write(db, notice, Clock.now())
@@ -115,11 +148,7 @@ fn send(mailer: Mailer, site_url: Href, notice: Notice) {
   message = smtp.Mail {
     sender: smtp.Mailbox { name: "", address: mailer.sender },
     to: [smtp.Mailbox { name: "", address }],
-    subject: if notice.is_for_statement {
-      "Your statement has changed"
-    } else {
-      "News of your sponsorship offer"
-    },
+    subject: notice.topic.subject,
     text: "{title}: {news}\n\n{link}\n",
   }
 
@@ -129,14 +158,12 @@ fn send(mailer: Mailer, site_url: Href, notice: Notice) {
 // Returns the event's title, and the news.
 fn write(db: State, notice: Notice, now: Moment) -> (Text, Text) {
   event = db.events.get(notice.event_id) else panic("events are never removed")
-  news: Text = if notice.is_for_statement {
-    "Your statement for this event has changed."
-  } else if event.is_canceled {
-    "We're sorry to say that this event has been canceled."
-  } else if notice.is_moved {
-    "This event has moved to {event.details.date}."
-  } else {
-    news_of(standing(db, (notice.event_id, notice.business_id)), event.stage(now) is :upcoming)
+  stage = event.stage(now)
+  news: Text = match notice.topic {
+    :statement => "Your statement for this event has changed."
+    _ if stage is :canceled => "We're sorry to say that this event has been canceled."
+    :new_date => "This event has moved to {event.details.date}."
+    :offer => news_of(standing(db, (notice.event_id, notice.business_id)), stage is :upcoming)
   }
 
   (event.details.title, news)
@@ -152,14 +179,13 @@ table news_of(standing: Standing, is_upcoming: Bool) -> Str {
   :plain(:waiting) or :needs_ordinary | false => "This event is over, and your offer wasn't accepted."
 }
 
+// ## Privacy
+
 // The news is the same whatever any offer's amounts are, and for whichever reason it was declined.
 // Only whether the business itself offered an ordinary amount can matter. Nothing calls this.
 pub fn news_hides_secrets(
   edit db: State,
-  event_id: Text,
-  business_id: Text,
-  is_moved: Bool,
-  is_for_statement: Bool,
+  notice: Notice,
   now: Moment,
   key: OfferKey,
   other: Terms,
@@ -168,9 +194,8 @@ pub fn news_hides_secrets(
   claim result
 
   saved = db.offers.get(key) else return true
-  is_own = key.0 == event_id and key.1 == business_id
+  is_own = key == (notice.event_id, notice.business_id)
   if is_own and has_ordinary_amount(db, key) != (other.ordinary is not none) { return true }
-  notice = Notice { event_id, business_id, is_moved, is_for_statement }
   before = write(db, notice, now)
   db.offers.put(key, Offer {
     ..saved,
