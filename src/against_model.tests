@@ -196,10 +196,10 @@ fn Run.play_money_step(edit self, step: MoneyStep) {
   var next = copy @model
   is_allowed = next.apply_money(step)
   if is_allowed {
-    @keep_books(step)
+    @send_money_step(step)
     @model = next
   } else {
-    expect @keep_books(step) fails e and e.kind is :invalid | :not_found
+    expect @send_money_step(step) fails e and e.kind is :invalid | :not_found
   }
 
   wait(5s)
@@ -211,7 +211,7 @@ fn Run.play_money_step(edit self, step: MoneyStep) {
   }
 }
 
-fn Run.keep_books(self, step: MoneyStep) {
+fn Run.send_money_step(self, step: MoneyStep) {
   (id, name) = (@event_id_of(step.event), step.who.title)
   match step.action {
     :pay(hundreds) => pay(@admin, id, name, hundreds * 100)

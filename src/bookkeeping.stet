@@ -10,7 +10,7 @@ import ./ledger { Direction, Entry, Ledger, Memo, Remark, Transfer }
 import ./offer { OfferKey }
 import ./promises
 import ./state { State }
-import ./statement { Books, Version }
+import ./statement { Books, StatementVersion }
 import ./terms { Amount }
 
 // What a form says about a payment or a refund.
@@ -22,7 +22,7 @@ export mutation record_payment(
   zone: ServerZone,
   edit db: State,
   edit tx: Tx,
-  seen: Seen<Version>,
+  seen: Seen<StatementVersion>,
   slip: Slip,
   is_confirmed: Bool,
 ) {
@@ -60,7 +60,7 @@ export mutation record_refund(
   zone: ServerZone,
   edit db: State,
   edit tx: Tx,
-  seen: Seen<Version>,
+  seen: Seen<StatementVersion>,
   slip: Slip,
 ) {
   spec at = (seen.value.event_id, seen.value.business_id)
@@ -89,7 +89,13 @@ export mutation record_refund(
 }
 
 // `place` is the entry's place in its statement, from 0.
-export mutation void(staff: Staff, edit db: State, edit tx: Tx, seen: Seen<Version>, place: Int) {
+export mutation void(
+  staff: Staff,
+  edit db: State,
+  edit tx: Tx,
+  seen: Seen<StatementVersion>,
+  place: Int,
+) {
   spec at = (seen.value.event_id, seen.value.business_id)
   claim if succeeds { promises.changes_only_what_was_seen(old db, db, seen.value) }
 
@@ -116,7 +122,7 @@ export mutation void(staff: Staff, edit db: State, edit tx: Tx, seen: Seen<Versi
   business_mail.queue_for_statement(edit tx, key)
 }
 
-export mutation close(staff: Staff, edit db: State, edit tx: Tx, seen: Seen<Version>) {
+export mutation close(staff: Staff, edit db: State, edit tx: Tx, seen: Seen<StatementVersion>) {
   spec at = (seen.value.event_id, seen.value.business_id)
   claim if succeeds { promises.changes_only_what_was_seen(old db, db, seen.value) }
   claim if succeeds {
@@ -136,7 +142,7 @@ export mutation close(staff: Staff, edit db: State, edit tx: Tx, seen: Seen<Vers
   save(edit db, key, Ledger { ..books.ledger, is_closed: true })
 }
 
-export mutation reopen(staff: Staff, edit db: State, seen: Seen<Version>) {
+export mutation reopen(staff: Staff, edit db: State, seen: Seen<StatementVersion>) {
   spec at = (seen.value.event_id, seen.value.business_id)
   claim if succeeds { promises.changes_only_what_was_seen(old db, db, seen.value) }
   claim if succeeds {
@@ -166,7 +172,7 @@ fn entry_for(slip: Slip, direction: Direction, zone: ServerZone, tx: Tx) -> Entr
 }
 
 // Returns the books as they're saved, if that's just as the fundraiser saw them.
-fn unchanged(db: State, staff: Staff, seen: Seen<Version>) -> (OfferKey, Books) {
+fn unchanged(db: State, staff: Staff, seen: Seen<StatementVersion>) -> (OfferKey, Books) {
   key: OfferKey = (seen.value.event_id, seen.value.business_id)
   books = access.books(db, staff, key)
   seen.check_unchanged(

@@ -16,11 +16,17 @@ fn Registration.new(saved: Business) -> Registration {
   Registration { name: saved.name, trade_id: saved.trade_id }
 }
 
-pub data Entry { key id: Text, business: Registration, trade: Text, contact: Text, email: Text }
+pub data DirectoryRow {
+  key id: Text,
+  business: Registration,
+  trade: Text,
+  contact: Text,
+  email: Text,
+}
 
-export query list(_: Staff) -> List<Entry> {
+export query list(_: Staff) -> List<DirectoryRow> {
   db = database.state()
-  db.businesses.all().to_list().map(((id, saved)) => Entry {
+  db.businesses.all().to_list().map(((id, saved)) => DirectoryRow {
     id,
     business: Registration(saved),
     trade: access.trade_name(db, saved.trade_id),

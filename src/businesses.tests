@@ -6,7 +6,7 @@ import ./account
 import ./desk
 import ./events
 import ./helpers {
-  accepting, bidder, cancel_event, details_for, entry_named, in_card, invited, joined, make_offer,
+  accepting, bidder, cancel_event, details_for, directory_row, in_card, invited, joined, make_offer,
   move_to_trade, post_event, race, registered, signed_in, trade_named, until_after_the_event,
 }
 import ./main { play }
@@ -39,8 +39,8 @@ test "a business can't change its own trade, or take another's name" with scenar
     lawyers = Registration { name: "RYE", trade_id: trade_named(rye, "Law").id }
     expect rye.send(Server.profile.register(lawyers)) fails e
       and e.message.contains("already registered")
-    entry = entry_named(signed_in("admin"), "Rye")
-    expect rye.send(Server.businesses.correct(entry.id, Edit.of(entry.business, lawyers))) fails e
+    row = directory_row(signed_in("admin"), "Rye")
+    expect rye.send(Server.businesses.correct(row.id, Edit.of(row.business, lawyers))) fails e
       and e.kind is :forbidden
     expect joined("Mal").send(Server.profile.register(lawyers)) fails e
       and e.message.contains("under that name")
@@ -50,11 +50,11 @@ test "a business can't change its own trade, or take another's name" with scenar
 test "no account is both a business and a fundraiser" with scenarios {
   play(() => {
     (admin, _) = (signed_in("admin"), registered("Rye", "Baking"))
-    entry = entry_named(admin, "Rye")
-    expect admin.send(Server.people.set_role(entry.id, each(:fundraiser, :admin))) fails e
+    row = directory_row(admin, "Rye")
+    expect admin.send(Server.people.set_role(row.id, each(:fundraiser, :admin))) fails e
       and e.message.contains("rivals' amounts")
     expect admin.send(Server.people.invite("Rye", "rye@example.com", :fundraiser)) fails _
-    own = Registration { ..entry.business, name: "Side Line" }
+    own = Registration { ..row.business, name: "Side Line" }
     expect admin.send(Server.profile.register(own)) fails e and e.kind is :forbidden
   })
 }

@@ -35,12 +35,12 @@ pub data Contest {
   comparison: Comparison,
   put_forward: Text?,  // The business that made the earliest of the best exclusive offers.
   opening: Opening,
-  version: Version,
+  version: ContestVersion,
 }
 
 // Stands for a contest as it was at one time. A decision brings this, since enough offers would
 // make the contest itself too large to send.
-pub data Version { event_id: Text, trade_id: Text, fingerprint: Text }
+pub data ContestVersion { event_id: Text, trade_id: Text, fingerprint: Text }
 
 // The rest of a contest is worked out from these.
 pub fn fingerprint(trade: Str, bids: List<Bid>) -> Text {
@@ -185,15 +185,15 @@ fn Contest.new(db: State, event_id: Str, trade_id: Str, unsorted: [Bid]) -> Cont
   claim if succeeds { promises.puts_forward_the_earliest_best(result) }
 
   bids = unsorted.sorted_by(bid => bid.made_at)
-  standing = bids.filter(bid => bid.status is not :declined)
-  compared = comparison.compare(standing.map(bid => bid.terms))
-  best = standing.first_where(
+  counted = bids.filter(bid => bid.status is not :declined)
+  compared = comparison.compare(counted.map(bid => bid.terms))
+  best = counted.first_where(
     bid => bid.terms.exclusive is some(amount) and amount == compared.best_exclusive
   )
 
   // The sort is what makes the first of them the earliest.
   prove if best is some(chosen) {
-    every rival in standing {
+    every rival in counted {
       rival.terms.exclusive != chosen.terms.exclusive or chosen.made_at <= rival.made_at
     }
   }
@@ -207,7 +207,7 @@ fn Contest.new(db: State, event_id: Str, trade_id: Str, unsorted: [Bid]) -> Cont
   }
 
   trade = access.trade_name(db, trade_id)
-  version = Version { event_id, trade_id, fingerprint: fingerprint(trade, bids) }
+  version = ContestVersion { event_id, trade_id, fingerprint: fingerprint(trade, bids) }
   Contest {
     event_id,
     trade_id,

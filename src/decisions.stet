@@ -5,7 +5,7 @@ import server/backend { Staff, Tx }
 import server/private_rows { Private }
 import ./access
 import ./business_mail
-import ./contest { Contest, Version }
+import ./contest { Contest, ContestVersion }
 import ./offer { OfferKey, Reason }
 import ./promises
 import ./sponsors
@@ -17,7 +17,7 @@ export mutation accept(
   staff: Staff,
   edit db: State,
   edit tx: Tx,
-  seen: Seen<Version>,
+  seen: Seen<ContestVersion>,
   business_id: Text,
   kind: Kind,
 ) {
@@ -33,7 +33,7 @@ export mutation accept(
       and db.sponsorships.differs_only_at(old db.sponsorships, key)
   }
 
-  Version { event_id, trade_id, .. } = seen.value
+  ContestVersion { event_id, trade_id, .. } = seen.value
   _ = access.upcoming_event(db, event_id, tx.now)
 
   // This comes before `unchanged`, so that whoever loses a race is told just what happened.
@@ -58,7 +58,7 @@ export mutation accept_all_ordinary(
   staff: Staff,
   edit db: State,
   edit tx: Tx,
-  seen: Seen<Version>,
+  seen: Seen<ContestVersion>,
 ) {
   claim if succeeds { promises.accepts_only_what_was_shown(old db, db, seen.value) }
   claim if succeeds {
@@ -71,7 +71,7 @@ export mutation accept_all_ordinary(
     }
   }
 
-  Version { event_id, trade_id, .. } = seen.value
+  ContestVersion { event_id, trade_id, .. } = seen.value
   _ = access.upcoming_event(db, event_id, tx.now)
   sponsors.check_room(db, event_id, trade_id, :ordinary)
   current = unchanged(db, staff, seen)
@@ -94,7 +94,7 @@ export mutation decline(
   staff: Staff,
   edit db: State,
   edit tx: Tx,
-  seen: Seen<Version>,
+  seen: Seen<ContestVersion>,
   business_id: Text,
   reason: Reason,
 ) {
@@ -105,7 +105,7 @@ export mutation reconsider(
   staff: Staff,
   edit db: State,
   edit tx: Tx,
-  seen: Seen<Version>,
+  seen: Seen<ContestVersion>,
   business_id: Text,
 ) {
   set_declined(staff, edit db, edit tx, seen, business_id, none)
@@ -115,7 +115,7 @@ fn set_declined(
   staff: Staff,
   edit db: State,
   edit tx: Tx,
-  seen: Seen<Version>,
+  seen: Seen<ContestVersion>,
   business_id: Str,
   reason: Reason?,
 ) {
@@ -139,7 +139,7 @@ export mutation release(
   staff: Staff,
   edit db: State,
   edit tx: Tx,
-  seen: Seen<Version>,
+  seen: Seen<ContestVersion>,
   business_id: Text,
 ) {
   spec released = (seen.value.event_id, business_id)
@@ -155,7 +155,7 @@ export mutation release(
   prove db.sponsorships.row(key)?.trade_id == seen.value.trade_id
   db.sponsorships.remove(key)
 
-  Version { event_id, trade_id, .. } = seen.value
+  ContestVersion { event_id, trade_id, .. } = seen.value
   if db.sponsorships.count_by(it => it.contest, (trade_id, event_id)) == 0 {
     db.passed_up.remove((trade_id, event_id))
   }
@@ -171,13 +171,13 @@ fn record_passed_up(edit db: State, current: Contest, chosen: Kind) {
 }
 
 // Returns the contest as it's saved, if that's just as the fundraiser saw it.
-fn unchanged(db: State, staff: Staff, seen: Seen<Version>) -> Contest {
+fn unchanged(db: State, staff: Staff, seen: Seen<ContestVersion>) -> Contest {
   claim if succeeds { promises.stands_for(seen.value, result) }
   claim if succeeds {
     promises.are_the_offers(db, result.event_id, result.trade_id, result.bids)
   }
 
-  Version { event_id, trade_id, .. } = seen.value
+  ContestVersion { event_id, trade_id, .. } = seen.value
   contests = contest.all_for(db, staff, event_id)
   current = contests.first_where(it => it.trade_id == trade_id)
     else fail calls.not_found("This trade no longer has any offers.")

@@ -14,8 +14,8 @@ import ./account
 import ./board
 import ./bookkeeping { Slip }
 import ./business { BusinessName }
-import ./businesses { Entry, Registration }
-import ./contest
+import ./businesses { DirectoryRow, Registration }
+import ./contest { ContestVersion }
 import ./decisions
 import ./desk
 import ./event { Details, Title }
@@ -29,7 +29,7 @@ import ./people
 import ./profile
 import ./reset
 import ./roles { Role }
-import ./statement { Balance }
+import ./statement { Balance, StatementVersion }
 import ./terms { Amount, Kind, Note, Terms }
 import ./trades { Trade }
 
@@ -106,19 +106,19 @@ pub fn registered(name: BusinessName, trade: Str, account: Text? = none) -> Test
   client
 }
 
-pub fn entry_named(fundraiser: TestClient, name: Str) -> Entry {
-  entries = fundraiser.send(Server.businesses.list())
-  copy (entries.first_where(it => it.business.name == name) else panic("it isn't listed"))
+pub fn directory_row(fundraiser: TestClient, name: Str) -> DirectoryRow {
+  rows = fundraiser.send(Server.businesses.list())
+  copy (rows.first_where(it => it.business.name == name) else panic("it isn't listed"))
 }
 
 pub fn business_id_of(fundraiser: TestClient, name: Str) -> Text {
-  entry_named(fundraiser, name).id
+  directory_row(fundraiser, name).id
 }
 
 pub fn move_to_trade(fundraiser: TestClient, name: Str, trade: Str) {
-  entry = entry_named(fundraiser, name)
-  moved = Registration { ..entry.business, trade_id: trade_named(fundraiser, trade).id }
-  _ = fundraiser.send(Server.businesses.correct(entry.id, Edit.of(entry.business, moved)))
+  row = directory_row(fundraiser, name)
+  moved = Registration { ..row.business, trade_id: trade_named(fundraiser, trade).id }
+  _ = fundraiser.send(Server.businesses.correct(row.id, Edit.of(row.business, moved)))
 }
 
 pub fn plan_for(
@@ -196,7 +196,7 @@ pub fn find_bidder(
   fundraiser: TestClient,
   event_id: Str,
   name: Str,
-) -> (Seen<contest.Version>, Text) {
+) -> (Seen<ContestVersion>, Text) {
   for shown in fundraiser.send(Server.desk.contests(event_id)) {
     for bid in shown.bids {
       if bid.name == name { return (Seen.of(shown.version), bid.business_id) }
@@ -271,7 +271,7 @@ pub fn slip_for(amount: Amount, date: Str = "2027-03-01", note: Memo = "") -> Sl
   Slip { amount, date: time.Date.parse(date) else panic("that's a date"), note }
 }
 
-pub fn seen_by(fundraiser: TestClient, event_id: Str, name: Str) -> Seen<statement.Version> {
+pub fn seen_by(fundraiser: TestClient, event_id: Str, name: Str) -> Seen<StatementVersion> {
   Seen.of(sheet_of(fundraiser, event_id, name).version)
 }
 

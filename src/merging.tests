@@ -170,10 +170,10 @@ test "no trade is merged into itself, and no business merges any" with scenarios
 test "a trade with no businesses can be merged, and its name is then free" with scenarios {
   play(() => {
     admin = Town().admin
-    (listed, entries) = (admin.send(Server.trades.list()), admin.send(Server.businesses.list()))
+    (listed, directory) = (admin.send(Server.trades.list()), admin.send(Server.businesses.list()))
     merge_trades(admin, "Floristry")
     expect admin.send(Server.trades.list()) == listed.filter(it => it.name != "Floristry")
-    expect admin.send(Server.businesses.list()) == entries
+    expect admin.send(Server.businesses.list()) == directory
     admin.send(Server.trades.add("Floristry"))
   })
 }
@@ -257,11 +257,11 @@ fn rename_trade(fundraiser: TestClient, from: Str, to: TradeName) {
 
 // The call has to be refused with these words, and to move nobody.
 fn expect_refusal(fundraiser: TestClient, call: ExportCall<()>, words: Str) {
-  (listed, entries) =
+  (listed, directory) =
     (fundraiser.send(Server.trades.list()), fundraiser.send(Server.businesses.list()))
   expect fundraiser.send(call) fails e and e.message.contains(words)
   expect fundraiser.send(Server.trades.list()) == listed
-  expect fundraiser.send(Server.businesses.list()) == entries
+  expect fundraiser.send(Server.businesses.list()) == directory
 }
 
 test "a merge is refused if either trade has been renamed, removed or merged away" with scenarios {

@@ -1,4 +1,4 @@
-// What fundraisers see of the statements.
+// What fundraisers see of the statements. statement.stet says how these types relate.
 import time
 import extra/text_order
 import server/backend { Now, ServerZone, Staff }
@@ -8,7 +8,7 @@ import ./ledger { Transfer }
 import ./offer { OfferKey }
 import ./promises
 import ./state { database, State }
-import ./statement { Books, Statement, Version }
+import ./statement { Books, Statement, StatementVersion }
 
 // A statement, with whose it is and which event it's for.
 pub data Summary {
@@ -42,9 +42,9 @@ spec fn is_true(db: State, now: Moment, shown: Summary) -> Bool {
 // ## Lists
 
 // Some statements, and their totals.
-pub data Listed { summaries: List<Summary>, received: Int, owed: Int, to_refund: Int }
+pub data StatementList { summaries: List<Summary>, received: Int, owed: Int, to_refund: Int }
 
-fn Listed.new(summaries: [Summary]) -> Listed {
+fn StatementList.new(summaries: [Summary]) -> StatementList {
   claim is_permutation(result.summaries, summaries)
   claim result.received == result.summaries.sum(it => it.statement.held)
 
@@ -58,7 +58,7 @@ fn Listed.new(summaries: [Summary]) -> Listed {
       0
     })
 
-  Listed {
+  StatementList {
     summaries: summaries.sorted_by(it => (it.date, text_order.sort_key(it.name))),
     received: summaries.sum(it => it.statement.held),
     owed: summaries.sum(it => it.statement.balance.owed()),
@@ -67,18 +67,18 @@ fn Listed.new(summaries: [Summary]) -> Listed {
 }
 
 // Gives the event's statements that have something due or any entry.
-export query at_event(staff: Staff, now: Now, db: State, event_id: Text) -> Listed {
-  Listed(summaries_at(db, staff, event_id, now))
+export query at_event(staff: Staff, now: Now, db: State, event_id: Text) -> StatementList {
+  StatementList(summaries_at(db, staff, event_id, now))
 }
 
 // `emails` has the address of each business that's listed, by its id.
-pub data Outstanding { listed: Listed, emails: Map<Text, Text> }
+pub data Outstanding { listed: StatementList, emails: Map<Text, Text> }
 
 // Gives every statement that's neither settled nor closed.
 export query outstanding(staff: Staff, now: Now) -> Outstanding {
   (db, accounts) = (database.state(), database.members())
   all = db.events.all().keys().flat_map(id => summaries_at(db, staff, id, now))
-  listed = Listed(all.filter(it => it.statement.balance is :owes(_) | :to_refund(_)))
+  listed = StatementList(all.filter(it => it.statement.balance is :owes(_) | :to_refund(_)))
   var emails = Map<Text, Text>()
   for summary in listed.summaries {
     if emails.has(summary.business_id) { continue }
@@ -166,7 +166,7 @@ pub data Sheet {
   is_closed: Bool,
   is_upcoming: Bool,
   today: time.Date,
-  version: Version,
+  version: StatementVersion,
 }
 
 export query sheet(

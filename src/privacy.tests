@@ -9,7 +9,7 @@ import ./helpers {
 }
 import ./main { play }
 import ./offers
-import ./statement
+import ./statement { StatementVersion }
 import ./terms { Kind }
 
 // Rye's amounts are far below Bun's in one world, and far above in the other.
@@ -90,7 +90,7 @@ test "nor does anything tell it the note on its own entry, or who recorded that"
   })
 }
 
-fn try_bookkeeping(outsider: TestClient, seen: Seen<statement.Version>) {
+fn try_bookkeeping(outsider: TestClient, seen: Seen<StatementVersion>) {
   for call in [
     Server.bookkeeping.record_payment(seen, slip_for(1), true),
     Server.bookkeeping.record_refund(seen, slip_for(1)),

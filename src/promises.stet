@@ -2,11 +2,11 @@
 // that it judges apart from `contest.fingerprint`, so a slip in the rest can't change it too.
 import server/private_rows
 import ./business { Business }
-import ./contest { Bid, Contest, Version }
+import ./contest { Bid, Contest, ContestVersion }
 import ./ledger { Direction, Entry, Ledger, Remark, Transfer }
 import ./offer { OfferKey }
 import ./state { State }
-import ./statement { Statement }
+import ./statement { Statement, StatementVersion }
 import ./terms { Kind, Terms }
 
 pub spec fn is_to_come(db: State, event_id: Str, now: Moment) -> Bool {
@@ -203,7 +203,7 @@ pub spec fn keeps_offers_and_statements(before: State, after: State) -> Bool {
 // ## The recommendation
 
 // What a bid adds to one side of the comparison.
-spec fn standing(bid: Bid, kind: Kind) -> Int {
+spec fn counted_amount(bid: Bid, kind: Kind) -> Int {
   if bid.status is :declined { return 0 }
   if kind is :exclusive { bid.terms.exclusive else 0 } else { bid.terms.ordinary else 0 }
 }
@@ -211,31 +211,32 @@ spec fn standing(bid: Bid, kind: Kind) -> Int {
 pub spec fn recommends_the_greater(shown: Contest) -> Bool {
   compared = shown.comparison
   best = compared.best_exclusive
-  compared.ordinary_total == shown.bids.sum(bid => standing(bid, :ordinary))
-    and (every bid in shown.bids { standing(bid, :exclusive) <= best })
-    and (best == 0 or any bid in shown.bids { standing(bid, :exclusive) == best })
+  compared.ordinary_total == shown.bids.sum(bid => counted_amount(bid, :ordinary))
+    and (every bid in shown.bids { counted_amount(bid, :exclusive) <= best })
+    and (best == 0 or any bid in shown.bids { counted_amount(bid, :exclusive) == best })
     and (compared.recommended is :exclusive) == (best > compared.ordinary_total)
 }
 
 // No business is passed over for one that offered less, or offered as much but later.
 pub spec fn puts_forward_the_earliest_best(shown: Contest) -> Bool {
-  id = shown.put_forward else return every bid in shown.bids { standing(bid, :exclusive) == 0 }
+  id = shown.put_forward
+    else return every bid in shown.bids { counted_amount(bid, :exclusive) == 0 }
   any chosen in shown.bids {
     chosen.business_id == id
-      and standing(chosen, :exclusive) > 0
+      and counted_amount(chosen, :exclusive) > 0
       and every rival in shown.bids { not beats(rival, chosen) }
   }
 }
 
 pub spec fn beats(rival: Bid, chosen: Bid) -> Bool {
-  lead = standing(rival, :exclusive) - standing(chosen, :exclusive)
+  lead = counted_amount(rival, :exclusive) - counted_amount(chosen, :exclusive)
   lead > 0 or (lead == 0 and rival.made_at < chosen.made_at)
 }
 
 // ## Decisions
 
 // That contests which differ have different fingerprints is only tested.
-pub spec fn stands_for(version: Version, shown: Contest) -> Bool {
+pub spec fn stands_for(version: ContestVersion, shown: Contest) -> Bool {
   version.event_id == shown.event_id
     and version.trade_id == shown.trade_id
     and version.fingerprint == contest.fingerprint(shown.trade, shown.bids)
@@ -243,7 +244,7 @@ pub spec fn stands_for(version: Version, shown: Contest) -> Bool {
 
 // Each sponsor that a decision adds was on the fundraiser's screen, with the amounts that are
 // saved.
-pub spec fn accepts_only_what_was_shown(before: State, after: State, seen: Version) -> Bool {
+pub spec fn accepts_only_what_was_shown(before: State, after: State, seen: ContestVersion) -> Bool {
   identical(after.offers, before.offers) and any shown: Contest {
     stands_for(seen, shown) and adds_only_from(before, after, shown)
   }
@@ -281,7 +282,7 @@ pub spec fn is_passed_up(figure: Int, bids: [Bid], chosen: Kind) -> Bool {
 pub spec fn records_what_was_passed_up(
   before: State,
   after: State,
-  seen: Version,
+  seen: ContestVersion,
   chosen: Kind,
 ) -> Bool {
   if before.passed_up.row((seen.trade_id, seen.event_id)) is not none { return true }
@@ -365,7 +366,7 @@ pub spec fn has_statement(db: State, key: OfferKey) -> Bool {
 pub spec fn changes_only_what_was_seen(
   before: State,
   after: State,
-  seen: statement.Version,
+  seen: StatementVersion,
 ) -> Bool {
   key: OfferKey = (seen.event_id, seen.business_id)
   seen.due == due(before, key)

@@ -349,34 +349,35 @@ fn entry(direction: Direction, amount: Amount, is_void: Bool = false) -> Entry {
 }
 
 // Saves the next revision of Tort's ledger.
-fn keep_books(edit db: State, event_id: Str, entries: List<Entry>, is_closed: Bool = false) {
+fn save_ledger(edit db: State, event_id: Str, entries: List<Entry>, is_closed: Bool = false) {
   revision = if db.ledgers.has((event_id, "tort")) { 2 } else { 1 }
   db.ledgers.put((event_id, "tort"), Private("tort", Ledger { entries, is_closed, revision }))
 }
 
-fn state_with_books(event_id: Str, entries: List<Entry>, is_closed: Bool = false) -> State {
+fn state_with_ledger(event_id: Str, entries: List<Entry>, is_closed: Bool = false) -> State {
   var sample = sample_state()
-  keep_books(edit sample, event_id, entries, is_closed)
+  save_ledger(edit sample, event_id, entries, is_closed)
   sample
 }
 
 test "only a fundraiser changes a ledger, and each change is a new revision" {
   (id, paid) = (each("fair", "over", "canceled"), entry(:payment, 100))
-  expect is_allowed("fay", db => keep_books(edit db, id, [paid]))
-  expect breaks("changes a ledger", each("tort", "rye"), db => keep_books(edit db, id, [paid]))
+  expect is_allowed("fay", db => save_ledger(edit db, id, [paid]))
+  expect breaks("changes a ledger", each("tort", "rye"), db => save_ledger(edit db, id, [paid]))
 
   uncounted = Private("tort", Ledger { entries: [paid, paid], revision: 1 })
-  before = state_with_books(id, [paid])
+  before = state_with_ledger(id, [paid])
   expect breaks("new revision", "fay", db => db.ledgers.put((id, "tort"), uncounted), before)
   expect breaks("new revision", "fay", db => db.ledgers.remove((id, "tort")), before)
 }
 
 test "no entry is lost, or changed except by voiding" {
   (first, void) = (entry(:payment, 100), entry(:payment, 50, is_void: true))
-  before = state_with_books("fair", [first, void])
-  expect broken_rule("fay", db => keep_books(edit db, "fair", [first.voided(), void]), before)
+  before = state_with_ledger("fair", [first, void])
+  expect broken_rule("fay", db => save_ledger(edit db, "fair", [first.voided(), void]), before)
     is none
-  expect broken_rule("fay", db => keep_books(edit db, "fair", [first, void, first]), before) is none
+  expect broken_rule("fay", db => save_ledger(edit db, "fair", [first, void, first]), before)
+    is none
 
   reworded = Entry {
     ..first,
@@ -392,39 +393,39 @@ test "no entry is lost, or changed except by voiding" {
     [first, entry(:payment, 50)],
   ]
   for entries in changes {
-    expect breaks("no entry is lost", "fay", db => keep_books(edit db, "fair", entries), before)
+    expect breaks("no entry is lost", "fay", db => save_ledger(edit db, "fair", entries), before)
   }
 }
 
 test "a statement isn't closed before its event is over or canceled, and then its entries are fixed" {
   (id, paid) = (each("over", "canceled"), entry(:payment, 10))
-  expect is_allowed("fay", db => keep_books(edit db, id, [], is_closed: true))
-  expect breaks("isn't closed", "fay", db => keep_books(edit db, "fair", [], is_closed: true))
+  expect is_allowed("fay", db => save_ledger(edit db, id, [], is_closed: true))
+  expect breaks("isn't closed", "fay", db => save_ledger(edit db, "fair", [], is_closed: true))
 
-  (before, stays_closed) = (state_with_books(id, [paid], is_closed: true), each(true, false))
-  expect broken_rule("fay", db => keep_books(edit db, id, [paid]), before) is none
+  (before, stays_closed) = (state_with_ledger(id, [paid], is_closed: true), each(true, false))
+  expect broken_rule("fay", db => save_ledger(edit db, id, [paid]), before) is none
   expect breaks(
     "are fixed",
     "fay",
-    db => keep_books(edit db, id, [paid, paid], stays_closed),
+    db => save_ledger(edit db, id, [paid, paid], stays_closed),
     before,
   )
   expect breaks(
     "are fixed",
     "fay",
-    db => keep_books(edit db, id, [paid.voided()], stays_closed),
+    db => save_ledger(edit db, id, [paid.voided()], stays_closed),
     before,
   )
 }
 
 test "a ledger belongs to its business, and its refunds never exceed its payments" {
   (paid, refund) = (entry(:payment, 100), entry(:refund, 100))
-  expect is_allowed("fay", db => keep_books(edit db, "fair", [paid, refund]))
-  expect breaks("never exceed", "fay", db => keep_books(edit db, "fair", [
+  expect is_allowed("fay", db => save_ledger(edit db, "fair", [paid, refund]))
+  expect breaks("never exceed", "fay", db => save_ledger(edit db, "fair", [
     paid,
     entry(:refund, 101),
   ]))
-  expect breaks("never exceed", "fay", db => keep_books(edit db, "fair", [paid.voided(), refund]))
+  expect breaks("never exceed", "fay", db => save_ledger(edit db, "fair", [paid.voided(), refund]))
 
   ryes = Private("rye", Ledger { entries: [paid], revision: 1 })
   expect breaks("belongs to", "fay", db => db.ledgers.put(("fair", "tort"), ryes))

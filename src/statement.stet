@@ -1,4 +1,13 @@
-// Where one business stands with one event: what's due, against what we hold.
+// Where one business stands with one event: what's due, against what we hold. Each of these types
+// is made from the one before it, and only the first is saved.
+// - A `Ledger` has the business's entries, which are its payments and refunds.
+// - `Books` are that ledger, with what's due. They never leave the server.
+// - A `Statement` has the figures that the books come to. Its business may see it.
+// - A `Summary` is a statement, with the names of its business and its event.
+//
+// Fundraisers get summaries from money.stet, in two forms.
+// - A `StatementList` has several, with their totals.
+// - A `Sheet` has one, with its entries and all else that its own screen needs.
 import ./event { Stage }
 import ./ledger { Ledger }
 
@@ -42,8 +51,8 @@ pub fn Books.statement(self, stage: Stage) -> Statement {
 }
 
 // Stands for a statement as it was at one time. Each change to a ledger brings this.
-pub data Version { event_id: Text, business_id: Text, due: Int, revision: Int }
+pub data StatementVersion { event_id: Text, business_id: Text, due: Int, revision: Int }
 
-pub fn Books.version(self, event_id: Str, business_id: Str) -> Version {
-  Version { event_id, business_id, due: @due, revision: @ledger.revision }
+pub fn Books.version(self, event_id: Str, business_id: Str) -> StatementVersion {
+  StatementVersion { event_id, business_id, due: @due, revision: @ledger.revision }
 }

@@ -3,7 +3,7 @@ import editing { Draft }
 import fields
 import extra/data_table { DataTable }
 import widgets/dialog
-import ../../src/businesses { Entry }
+import ../../src/businesses { DirectoryRow }
 import ../../src/trades { Trade }
 import ./layout { Field, Shell }
 
@@ -11,9 +11,9 @@ data Row { id: Text, name: Text, trade: Text, contact: Text, email: Text }
 Row is fields.Fields
 
 view BusinessesScreen() at "/businesses" in Shell {
-  live entries = await Server.businesses.list()
+  live directory = await Server.businesses.list()
   live all_trades = await Server.trades.list()
-  live rows = @entries.map(it => Row {
+  live rows = @directory.map(it => Row {
     id: it.id,
     name: it.business.name,
     trade: it.trade,
@@ -55,20 +55,20 @@ view BusinessesScreen() at "/businesses" in Shell {
       }
     }
   </DataTable>
-  if @entries.first_where(it => it.id == @correcting_id) is some(entry) {
-    <CorrectionDialog entry={entry} all_trades={@all_trades} on.close={@correcting_id = none}/>
+  if @directory.first_where(it => it.id == @correcting_id) is some(listed) {
+    <CorrectionDialog listed={listed} all_trades={@all_trades} on.close={@correcting_id = none}/>
   }
 }
 
-view CorrectionDialog(entry: Entry, all_trades: List<Trade>, on.close) {
-  var draft = Draft.of(entry.business)
+view CorrectionDialog(listed: DirectoryRow, all_trades: List<Trade>, on.close) {
+  var draft = Draft.of(listed.business)
 
   <dialog.Dialog aria-label="Correct a business" on.close={on.close()}>
     <form
       edits={edit @draft}
-      key={entry.id}
+      key={listed.id}
       on.submit={
-        await Server.businesses.correct(entry.id, form)
+        await Server.businesses.correct(listed.id, form)
         on.close()
       }
     >

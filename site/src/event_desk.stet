@@ -10,7 +10,7 @@ pub view EventDesk(listing: Listing) {
   live loaded = Server.desk.contests(listing.id)
   live disabled = Server.desk.disabled_bidders(listing.id)
   live all_totals = Server.desk.totals([listing.id])
-  live loaded_money = Server.money.at_event(listing.id)
+  live loaded_statements = Server.money.at_event(listing.id)
 
   if @all_totals is some([totals]) and listing.stage is not :canceled {
     <Stats listing={listing} totals={totals}/>
@@ -18,18 +18,18 @@ pub view EventDesk(listing: Listing) {
 
   contests = @loaded else return
   disabled_ids = @disabled else return
-  books = @loaded_money else return
+  statements = @loaded_statements else return
 
   if contests.is_empty() { <p class="empty">"No business has made an offer."</p> }
   for contest in contests {
     <ContestCard
       contest={contest}
       disabled_ids={disabled_ids}
-      summaries={books.summaries}
+      summaries={statements.summaries}
       is_upcoming={listing.stage is :upcoming}
     />
   }
-  <MoneySection event_id={listing.id} shown={books} bids={contests.flat_map(it => it.bids)}/>
+  <MoneySection event_id={listing.id} shown={statements} bids={contests.flat_map(it => it.bids)}/>
 }
 
 view Stats(listing: Listing, totals: Totals) {

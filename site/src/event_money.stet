@@ -5,14 +5,14 @@ import text_search
 import extra/data_table
 import widgets/combobox
 import ../../src/contest { Bid }
-import ../../src/money { Listed }
+import ../../src/money { StatementList }
 import ./statement_parts { BalanceBadge }
 import ./words { dollars }
 
 data Row { id: Text, name: Text, due: Int, received: Int }
 Row is fields.Fields
 
-pub view MoneySection(event_id: Text, shown: Listed, bids: List<Bid>) {
+pub view MoneySection(event_id: Text, shown: StatementList, bids: List<Bid>) {
   live by_business = Map.of(shown.summaries, it => (it.business_id, it.statement))
   live rows = shown.summaries.map(it => Row {
     id: it.business_id,

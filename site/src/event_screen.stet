@@ -51,10 +51,10 @@ view EventButtons(listing: Listing) {
     skip if running
 
     // Nothing will be due, so all that we hold will be to refund.
-    books = await Server.money.at_event(listing.id)
+    statements = await Server.money.at_event(listing.id)
     is_sure = await dialog.confirm(
       "Cancel {listing.details.title}?",
-      detail: "Its offers and sponsorships end with it.{refund_warning(books.received)} This can't be undone.",
+      detail: "Its offers and sponsorships end with it.{refund_warning(statements.received)} This can't be undone.",
       accept: "Yes, cancel it",
       decline: "Keep it",
       is_destructive: true,

@@ -11,13 +11,13 @@ import ./words { dollars }
 data Row { id: Text, name: Text, title: Text, date: time.Date, email: Text }
 Row is fields.Fields
 
-fn id_of(summary: Summary) -> Text { "{summary.event_id} {summary.business_id}" }
+fn row_id(summary: Summary) -> Text { "{summary.event_id} {summary.business_id}" }
 
 view MoneyScreen() at "/money" in Shell {
   live found = await Server.money.outstanding()
-  live by_id = Map.of(@found.listed.summaries, it => (id_of(it), it))
+  live by_id = Map.of(@found.listed.summaries, it => (row_id(it), it))
   live rows = @found.listed.summaries.map(it => Row {
-    id: id_of(it),
+    id: row_id(it),
     name: it.name,
     title: it.title,
     date: it.date,

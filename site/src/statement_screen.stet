@@ -5,13 +5,13 @@ import widgets/dialog
 import ../../src/bookkeeping { Slip }
 import ../../src/ledger { Direction }
 import ../../src/money { Line, Sheet }
-import ../../src/statement { Version }
+import ../../src/statement { StatementVersion }
 import ./layout { Field, Shell }
 import ./statement_parts { BalanceBadge, Figures, TransferLabel, transfer_text }
 import ./words { dollars }
 
 // An entry that's being typed, with the statement as it was when that began.
-data Recording { direction: Direction, seen: Seen<Version>, owed: Int }
+data Recording { direction: Direction, seen: Seen<StatementVersion>, owed: Int }
 
 view StatementScreen(
   id: Text,
