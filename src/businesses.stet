@@ -5,11 +5,12 @@ import ./access
 import ./account
 import ./business { Business, BusinessName }
 import ./business_mail
-import ./offer { OfferKey }
+import ./moving
 import ./promises
 import ./state { database, State }
 
-// What a form says about a business.
+// What a form says about a business. It's kept apart from the saved `Business`, so that a caller
+// can't set or read a field that's added to that later.
 pub data Registration { name: BusinessName, trade_id: Text }
 
 fn Registration.new(saved: Business) -> Registration {
@@ -44,40 +45,16 @@ export mutation correct(
 ) -> Registration {
   saved = access.business(db, id)
   corrected = change.over(Registration(saved))
-  if corrected.trade_id != saved.trade_id and db.sponsors_upcoming_event(id, tx.now) {
-    fail calls.invalid("This business sponsors an event that's still to come. Release it first.")
+  if corrected.trade_id != saved.trade_id {
+    if db.sponsors_upcoming_event(id, tx.now) {
+      fail calls.invalid("This business sponsors an event that's still to come. Release it first.")
+    }
+
+    moving.move_businesses(edit db, edit tx, [id], corrected.trade_id)
   }
 
-  before = copy db
-  if corrected.trade_id != saved.trade_id { keep_past_trades(edit db, id, tx.now) }
   save(edit db, id, corrected)
-  business_mail.queue_for_new_trade(db, edit tx, before, id)
   corrected
-}
-
-// Without this, a business's offers for past events would follow it to its new trade.
-pub fn keep_past_trades(edit db: State, id: Str, now: Moment) {
-  event_ids = db.events.all().keys()
-  for done, event_id in event_ids {
-    // Each past offer so far has a trade of its own, and each new row is where it was listed.
-    invariant every i in 0..done {
-      db.offers.row((event_ids[i], id)) is none
-        or promises.is_to_come(db, event_ids[i], now)
-        or db.kept_trades.row((event_ids[i], id)) is not none
-    }
-
-    invariant every key: OfferKey {
-      identical(db.kept_trades.row(key), (old db).kept_trades.row(key))
-        or ((old db).kept_trades.row(key) is none
-          and not promises.is_to_come(db, key.0, now)
-          and db.kept_trades.row(key) == promises.trade_of_offer(old db, key))
-    }
-
-    key: OfferKey = (event_id, id)
-    if db.offers.has(key) and not db.is_upcoming(event_id, now) and not db.kept_trades.has(key) {
-      db.kept_trades.put(key, db.trade_of(key))
-    }
-  }
 }
 
 pub fn save(edit db: State, id: Str, typed: Registration) {
@@ -87,11 +64,5 @@ pub fn save(edit db: State, id: Str, typed: Registration) {
     fail calls.invalid("Another business has registered under that name.", field: "name")
   }
 
-  earlier_trade = db.businesses.get(id)?.trade_id
-  if earlier_trade != saved.trade_id {
-    db.count_change(saved.trade_id, moves: 1)
-    if earlier_trade is some(left) { db.count_change(left, moves: 1) }
-  }
-
-  db.businesses.put(id, saved)
+  db.put_business(id, saved)
 }

@@ -4,7 +4,7 @@ import server/backend { Now, Staff, Tx }
 import ./access
 import ./business { Business, TradeName }
 import ./business_mail
-import ./businesses { Registration }
+import ./moving
 import ./offer { OfferKey }
 import ./promises
 import ./state { State }
@@ -58,17 +58,17 @@ export mutation merge(_: Staff, edit db: State, edit tx: Tx, seen: Seen<Plan>) {
   )
   check_no_sponsor_moves(db, duplicate.id, tx.now)
 
-  (before, ids) = (copy db, businesses_in(db, duplicate.id))
-  keep_past_trades(edit db, ids, tx.now)
-  prove if promises.trades_in_use_are_listed(before) { promises.trades_in_use_are_listed(db) }
-  move_businesses(edit db, duplicate.id, kept.id)
-  prove if promises.trades_in_use_are_listed(before) { promises.trades_in_use_are_listed(db) }
-
+  moving.move_businesses(edit db, edit tx, businesses_in(db, duplicate.id), kept.id)
+  proof none_is_counted(db, duplicate.id)
   db.merged_trades.put(duplicate.id, tx.now)
   if not db.is_trade_in_use(duplicate.id) { db.remove_trade(duplicate.id) }
-  prove if promises.trades_in_use_are_listed(before) { promises.trades_in_use_are_listed(db) }
+}
 
-  for id in ids { business_mail.queue_for_new_trade(db, edit tx, before, id) }
+// The rule that a merged trade is empty counts by an index, but what's known after a move is about
+// the rows. This gets a proof from one to the other.
+proof fn none_is_counted(db: State, trade_id: Text) {
+  require every id: Text { db.businesses.row(id)?.trade_id != trade_id }
+  claim db.businesses.count_by(it => it.trade, trade_id) == 0
 }
 
 // Both trades can be chosen and have those names, and that many businesses are in the duplicate.
@@ -123,63 +123,4 @@ fn check_no_sponsor_moves(db: State, duplicate_id: Str, now: Moment) {
   fail calls.invalid(
     "{name} sponsors {title}, so its trade can't change yet. Release it first, or merge after the event."
   )
-}
-
-// Their offers for events that are over or canceled stay under the duplicate.
-fn keep_past_trades(edit db: State, ids: [Text], now: Moment) {
-  for done, id in ids {
-    // Each past offer so far has a trade of its own, and each new row is where it was listed.
-    invariant every i in 0..done {
-      every event_id: Text {
-        db.offers.row((event_id, ids[i])) is none
-          or db.events.row(event_id) is none
-          or promises.is_to_come(db, event_id, now)
-          or db.kept_trades.row((event_id, ids[i])) is not none
-      }
-    }
-
-    invariant every key: OfferKey {
-      identical(db.kept_trades.row(key), (old db).kept_trades.row(key))
-        or ((old db).kept_trades.row(key) is none
-          and not promises.is_to_come(db, key.0, now)
-          and db.kept_trades.row(key) == promises.trade_of_offer(old db, key))
-    }
-
-    businesses.keep_past_trades(edit db, id, now)
-  }
-}
-
-fn move_businesses(edit db: State, duplicate_id: Text, kept_id: Text) {
-  claim if succeeds {
-    promises.moves_just_the_duplicates_businesses(old db, db, duplicate_id, kept_id)
-  }
-
-  claim if succeeds and duplicate_id != kept_id {
-    db.businesses.count_by(it => it.trade, duplicate_id) == 0
-  }
-
-  ids = businesses_in(db, duplicate_id)
-  for done, id in ids {
-    // Those so far have moved, and no other has changed.
-    invariant every other: Text {
-      if ids[..done].has(other) {
-        (old db).businesses.row(other) is some(was)
-          and db.businesses.row(other) == Business { ..was, trade_id: kept_id }
-      } else {
-        identical(db.businesses.row(other), (old db).businesses.row(other))
-      }
-    }
-
-    moved = Registration { name: access.business(db, id).name, trade_id: kept_id }
-    businesses.save(edit db, id, moved)
-  }
-
-  if duplicate_id != kept_id {
-    proof none_is_counted(db, duplicate_id)
-  }
-}
-
-proof fn none_is_counted(db: State, trade_id: Text) {
-  require every id: Text { db.businesses.row(id)?.trade_id != trade_id }
-  claim db.businesses.count_by(it => it.trade, trade_id) == 0
 }

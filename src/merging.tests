@@ -4,7 +4,7 @@ import test_tabs { BrowserTab, css }
 import server/scenarios { Checkpoint, TestClient, becomes_true, checkpoint, kill, start, wait }
 import ./board
 import ./business { BusinessName, TradeName }
-import ./businesses
+import ./businesses { Registration }
 import ./comparison { Comparison }
 import ./decisions
 import ./desk

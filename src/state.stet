@@ -118,6 +118,17 @@ pub fn State.count_change(edit self, trade_id: Str, renames: Int = 0, moves: Int
   })
 }
 
+// This counts a move in each trade that the business joins or leaves.
+pub fn State.put_business(edit self, id: Str, saved: Business) {
+  earlier_trade = @businesses.get(id)?.trade_id
+  if earlier_trade != saved.trade_id {
+    @count_change(saved.trade_id, moves: 1)
+    if earlier_trade is some(left) { @count_change(left, moves: 1) }
+  }
+
+  @businesses.put(id, saved)
+}
+
 pub fn State.remove_trade(edit self, trade_id: Str) {
   @trades.remove(trade_id)
   @trade_changes.remove(trade_id)
