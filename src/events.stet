@@ -2,11 +2,12 @@
 import calls { Edit, Seen }
 import time
 import server/backend { ServerZone, Staff, Tx }
-import server/rules
+import server/rules as store_rules
 import ./access
 import ./business_mail
 import ./event { Details, Event, Listing }
 import ./promises
+import ./rules
 import ./state { database, State }
 
 export mutation post(
@@ -62,9 +63,9 @@ fn midnight_after(date: time.Date, zone: ServerZone) -> Moment? {
 // limits the size of one change.
 pub fn follow_zone(zone: ServerZone) {
   for ids in database.state().events.all().keys().chunks(1_000) {
-    database.change(rules.no_caller(), (db, tx) => {
+    database.change(store_rules.no_caller(), (db, tx) => {
       // The rules' proof doesn't know this of `no_caller`.
-      if tx.user_id != "" { panic("a start is made for no user") }
+      if not rules.is_by_server(tx) { panic("a start is made for no user") }
       spec earlier = db.events
       for id in ids {
         invariant every other: Text {

@@ -1,5 +1,5 @@
-// The tests behind `State.rules`, which names each one in words. They compare the saved data before
-// a change with the data after it.
+// The tests behind `State.rules` and `State.invariants`, which name each one in words. They compare
+// the saved data before a change with the data after it.
 import server/private_rows { Private }
 import server/saved_state { Tx }
 import ./ledger { Entry, Ledger }
@@ -8,11 +8,39 @@ import ./roles { Role }
 import ./sponsorship { ContestKey }
 import ./state { State }
 
+// ## Who is making the change
+
 fn is_by_fundraiser(tx: Tx) -> Bool { tx.role >= Role.fundraiser.rank() }
+
+// A change that the server makes by itself, as at a start, is for no user. Nor is a visitor's, so a
+// rule mustn't allow much on the strength of this.
+pub fn is_by_server(tx: Tx) -> Bool { tx.user_id == "" }
+
+// ## Accounts and businesses
 
 pub fn name_changes_allowed(before: State, after: State, tx: Tx) -> Bool {
   after.names.all_changes(before.names, (id, _, _) => id == tx.user_id or is_by_fundraiser(tx))
 }
+
+pub fn business_changes_allowed(before: State, after: State, tx: Tx) -> Bool {
+  after.businesses.all_changes(before.businesses, (id, was, _) => {
+    if was is none { id == tx.user_id and not is_by_fundraiser(tx) } else { is_by_fundraiser(tx) }
+  })
+}
+
+// This goes by the role that's saved, which may be higher than `tx.role`.
+pub fn no_fundraiser_registers(before: State, after: State, tx: Tx) -> Bool {
+  after.businesses.all_changes(before.businesses, (id, was, _) => {
+    was is not none or (tx.members.get(id)?.role else 0) < Role.fundraiser.rank()
+  })
+}
+
+pub fn no_business_is_promoted(after: State, tx: Tx) -> Bool {
+  tx.members.new_roles()
+    .all(given => given.role < Role.fundraiser.rank() or not after.businesses.has(given.id))
+}
+
+// ## Trades
 
 // The server fills an empty list as it starts.
 pub fn trade_changes_allowed(before: State, after: State, tx: Tx) -> Bool {
@@ -20,17 +48,41 @@ pub fn trade_changes_allowed(before: State, after: State, tx: Tx) -> Bool {
     or after.trades.all_changes(before.trades, (_, _, _) => is_by_fundraiser(tx))
 }
 
-pub fn used_trades_stay(before: State, after: State) -> Bool {
-  after.trades.all_changes(
-    before.trades,
-    (id, _, name) => name is not none or not after.is_trade_in_use(id),
-  )
-}
-
 pub fn merges_are_final(before: State, after: State, tx: Tx) -> Bool {
   after.merged_trades.all_changes(
     before.merged_trades,
     (_, was, _) => was is none and is_by_fundraiser(tx),
+  )
+}
+
+// Otherwise a sponsor could be moved into a trade that has an exclusive one.
+pub fn sponsors_keep_trades(before: State, after: State, now: Moment) -> Bool {
+  after.businesses.all_changes(before.businesses, (id, was, business) => {
+    was is none
+      or was?.trade_id == business?.trade_id
+      or not before.sponsors_upcoming_event(id, now)
+  })
+}
+
+pub fn past_offers_keep_trades(before: State, after: State, now: Moment) -> Bool {
+  after.kept_trades.all_changes(before.kept_trades, (key, was, kept) => {
+    was is none and not before.is_upcoming(key.0, now) and kept == before.trade_of(key)
+  })
+    and after.businesses.all_changes(before.businesses, (id, was, business) => {
+      if was is none or was?.trade_id == business?.trade_id { return true }
+      before.events.all().keys().all(event_id => {
+        key: OfferKey = (event_id, id)
+        not before.offers.has(key)
+          or before.is_upcoming(event_id, now)
+          or after.kept_trades.has(key)
+      })
+    })
+}
+
+pub fn used_trades_stay(before: State, after: State) -> Bool {
+  after.trades.all_changes(
+    before.trades,
+    (id, _, name) => name is not none or not after.is_trade_in_use(id),
   )
 }
 
@@ -57,29 +109,13 @@ pub fn new_trade_ids_are_listed(before: State, after: State) -> Bool {
     and after.kept_trades.all_new_values(before.kept_trades, id => id, id => after.trades.has(id))
 }
 
-pub fn business_changes_allowed(before: State, after: State, tx: Tx) -> Bool {
-  after.businesses.all_changes(before.businesses, (id, was, _) => {
-    if was is none { id == tx.user_id and not is_by_fundraiser(tx) } else { is_by_fundraiser(tx) }
-  })
-}
+// ## Events
 
-// This goes by the role that's saved, which may be higher than `tx.role`.
-pub fn no_fundraiser_registers(before: State, after: State, tx: Tx) -> Bool {
-  after.businesses.all_changes(before.businesses, (id, was, _) => {
-    was is not none or (tx.members.get(id)?.role else 0) < Role.fundraiser.rank()
-  })
-}
-
-pub fn no_business_is_promoted(after: State, tx: Tx) -> Bool {
-  tx.members.new_roles()
-    .all(given => given.role < Role.fundraiser.rank() or not after.businesses.has(given.id))
-}
-
-// As the server starts, it moves an event's end to suit its time zone. That's made for no user.
+// As the server starts, it moves an event's end to suit its time zone.
 pub fn event_changes_allowed(before: State, after: State, tx: Tx) -> Bool {
   after.events.all_changes(before.events, (_, was, saved) => {
     is_by_fundraiser(tx)
-      or (tx.user_id == ""
+      or (is_by_server(tx)
         and saved?.details == was?.details
         and saved?.is_canceled == was?.is_canceled)
   })
@@ -90,6 +126,18 @@ pub fn events_and_businesses_stay(before: State, after: State) -> Bool {
   after.events.all_changes(before.events, (_, _, saved) => saved is not none)
     and after.businesses.all_changes(before.businesses, (_, _, saved) => saved is not none)
 }
+
+pub fn history_is_fixed(before: State, after: State, now: Moment) -> Bool {
+  after.events.all_old_rows(before.events, saved => saved.stage(now) is :upcoming)
+    and after.offers.all_changes(before.offers, (key, _, _) => before.is_upcoming(key.0, now))
+    and after.sponsorships.all_changes(
+      before.sponsorships,
+      (key, _, _) => before.is_upcoming(key.0, now),
+    )
+    and after.passed_up.all_changes(before.passed_up, (key, _, _) => before.is_upcoming(key.1, now))
+}
+
+// ## Offers and sponsors
 
 // All that a fundraiser can do to an offer is decline it, or take that back.
 pub fn offer_changes_allowed(before: State, after: State, tx: Tx) -> Bool {
@@ -106,22 +154,13 @@ pub fn sponsor_changes_allowed(before: State, after: State, tx: Tx) -> Bool {
   })
 }
 
-pub fn passed_up_changes_allowed(before: State, after: State, tx: Tx) -> Bool {
-  after.passed_up.all_changes(before.passed_up, (_, was, figure) => {
-    is_by_fundraiser(tx) and (was is none or figure is none)
-  })
-}
-
 pub fn accepted_offers_are_fixed(before: State, after: State) -> Bool {
   after.offers.all_changes(before.offers, (key, _, _) => not after.sponsorships.has(key))
 }
 
-// Otherwise a sponsor could be moved into a trade that has an exclusive one.
-pub fn sponsors_keep_trades(before: State, after: State, now: Moment) -> Bool {
-  after.businesses.all_changes(before.businesses, (id, was, business) => {
-    was is none
-      or was?.trade_id == business?.trade_id
-      or not before.sponsors_upcoming_event(id, now)
+pub fn passed_up_changes_allowed(before: State, after: State, tx: Tx) -> Bool {
+  after.passed_up.all_changes(before.passed_up, (_, was, figure) => {
+    is_by_fundraiser(tx) and (was is none or figure is none)
   })
 }
 
@@ -171,31 +210,6 @@ fn has_sponsor(db: State, key: ContestKey) -> Bool {
   }
 
   db.sponsorships.count_by(it => it.contest, key) > 0
-}
-
-pub fn history_is_fixed(before: State, after: State, now: Moment) -> Bool {
-  after.events.all_old_rows(before.events, saved => saved.stage(now) is :upcoming)
-    and after.offers.all_changes(before.offers, (key, _, _) => before.is_upcoming(key.0, now))
-    and after.sponsorships.all_changes(
-      before.sponsorships,
-      (key, _, _) => before.is_upcoming(key.0, now),
-    )
-    and after.passed_up.all_changes(before.passed_up, (key, _, _) => before.is_upcoming(key.1, now))
-}
-
-pub fn past_offers_keep_trades(before: State, after: State, now: Moment) -> Bool {
-  after.kept_trades.all_changes(before.kept_trades, (key, was, kept) => {
-    was is none and not before.is_upcoming(key.0, now) and kept == before.trade_of(key)
-  })
-    and after.businesses.all_changes(before.businesses, (id, was, business) => {
-      if was is none or was?.trade_id == business?.trade_id { return true }
-      before.events.all().keys().all(event_id => {
-        key: OfferKey = (event_id, id)
-        not before.offers.has(key)
-          or before.is_upcoming(event_id, now)
-          or after.kept_trades.has(key)
-      })
-    })
 }
 
 // ## Ledgers

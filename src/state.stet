@@ -19,7 +19,7 @@ pub type UserName = Text
   where not it.is_blank() and it.char_count() <= 100, "Enter a name of up to 100 characters."
 
 pub type State {
-  // By user id. Show these to others, and not email addresses.
+  // By user id.
   pub names: store.Table<Text, UserName> = store.Table(),
 
   // By id.
@@ -142,7 +142,7 @@ pub const store_options: saved_state.Options = saved_state.Options {
     token_transport: :cookie,
     names: :confirmed_emails,
     // So that an admin who leaves can be removed by another. Any admin can then demote or disable
-    // the rest, so say that in your README.
+    // the rest.
     top_role: Role.admin.rank(),
   },
 }
@@ -170,23 +170,13 @@ pub State is saved_state.Stored {
       ledgers: _,
     } = after
 
+    // ## Accounts and businesses
+
     kept_names = tx.keeps_rule(
       "only a fundraiser can set someone else's name",
       rules.name_changes_allowed(before, after, tx),
     )
     proved require kept_names
-
-    kept_trades = tx.keeps_rule(
-      "only a fundraiser can change the list of trades",
-      rules.trade_changes_allowed(before, after, tx),
-    )
-    proved require kept_trades
-
-    kept_merges = tx.keeps_rule(
-      "only a fundraiser merges a trade, and that's never undone",
-      rules.merges_are_final(before, after, tx),
-    )
-    proved require kept_merges
 
     kept_businesses = tx.keeps_rule(
       "a business registers itself, and then only a fundraiser can change it",
@@ -207,6 +197,34 @@ pub State is saved_state.Stored {
       rules.no_business_is_promoted(after, tx),
     )
 
+    // ## Trades
+
+    kept_trade_list = tx.keeps_rule(
+      "only a fundraiser can change the list of trades",
+      rules.trade_changes_allowed(before, after, tx),
+    )
+    proved require kept_trade_list
+
+    kept_merges = tx.keeps_rule(
+      "only a fundraiser merges a trade, and that's never undone",
+      rules.merges_are_final(before, after, tx),
+    )
+    proved require kept_merges
+
+    kept_sponsors_trades = tx.keeps_rule(
+      "a sponsor keeps its trade until the event is over",
+      rules.sponsors_keep_trades(before, after, tx.now),
+    )
+    proved require kept_sponsors_trades
+
+    kept_past_trades = tx.keeps_rule(
+      "an offer stays in its trade once its event is over or canceled, and only then",
+      rules.past_offers_keep_trades(before, after, tx.now),
+    )
+    proved require kept_past_trades
+
+    // ## Events
+
     kept_events = tx.keeps_rule(
       "only a fundraiser can post or change an event, though the server can move its end",
       rules.event_changes_allowed(before, after, tx),
@@ -218,6 +236,14 @@ pub State is saved_state.Stored {
       rules.events_and_businesses_stay(before, after),
     )
     proved require kept_rows
+
+    kept_history = tx.keeps_rule(
+      "nothing about an event but its ledgers changes once it's over or canceled",
+      rules.history_is_fixed(before, after, tx.now),
+    )
+    proved require kept_history
+
+    // ## Offers and sponsors
 
     kept_offers = tx.keeps_rule(
       "nobody but the business sets its amounts",
@@ -237,29 +263,13 @@ pub State is saved_state.Stored {
     )
     proved require kept_deals
 
-    kept_sponsors_trades = tx.keeps_rule(
-      "a sponsor keeps its trade until the event is over",
-      rules.sponsors_keep_trades(before, after, tx.now),
-    )
-    proved require kept_sponsors_trades
-
     kept_passed_up = tx.keeps_rule(
       "only a fundraiser records what was passed up, and it isn't rewritten",
       rules.passed_up_changes_allowed(before, after, tx),
     )
     proved require kept_passed_up
 
-    kept_history = tx.keeps_rule(
-      "nothing about an event but its ledgers changes once it's over or canceled",
-      rules.history_is_fixed(before, after, tx.now),
-    )
-    proved require kept_history
-
-    kept_past_trades = tx.keeps_rule(
-      "an offer stays in its trade once its event is over or canceled, and only then",
-      rules.past_offers_keep_trades(before, after, tx.now),
-    )
-    proved require kept_past_trades
+    // ## Ledgers
 
     kept_ledgers = tx.keeps_rule(
       "only a fundraiser changes a ledger, and each change is a new revision",
@@ -279,6 +289,7 @@ pub State is saved_state.Stored {
     )
     proved require kept_closing
 
+    // ## Promises
     // These don't rest on the rules above, so they'd catch a slip that a rule shared with a route.
     if not tx.skips_proof {
       proved require if promises.exclusives_have_no_rivals(before) {

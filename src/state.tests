@@ -7,6 +7,8 @@ import ./offer { Reason }
 import ./sponsorship { Sponsorship }
 import ./terms { Amount, Kind, Terms }
 
+const the_server = ""  // It makes its own changes for no user.
+
 fn fair() -> Event {
   Event { details: details_for("Fair"), ends_at: Moment.epoch() + 24h }
 }
@@ -168,17 +170,21 @@ test "only a fundraiser can post or change an event" {
 
 test "the server itself can move an upcoming event's end, and nothing else" {
   later = Event { ..fair(), ends_at: fair().ends_at + 6h }
-  expect is_allowed("", db => db.events.put("fair", later))
+  expect is_allowed(the_server, db => db.events.put("fair", later))
   expect breaks("post", "rye", db => db.events.put("fair", later))
-  expect breaks("post", "", db => db.events.put("gala", later))
-  expect breaks("post", "", db => db.events.put("fair", Event { ..later, is_canceled: true }))
-  expect breaks("post", "", db => db.events.put("fair", Event {
+  expect breaks("post", the_server, db => db.events.put("gala", later))
+  expect breaks("post", the_server, db => db.events.put("fair", Event {
+    ..later,
+    is_canceled: true,
+  }))
+
+  expect breaks("post", the_server, db => db.events.put("fair", Event {
     ..later,
     details: details_for("Gala"),
   }))
 
-  expect breaks("once it's over", "", db => db.events.put("over", later))
-  expect breaks("once it's over", "", db => db.events.put("canceled", Event {
+  expect breaks("once it's over", the_server, db => db.events.put("over", later))
+  expect breaks("once it's over", the_server, db => db.events.put("canceled", Event {
     ..later,
     is_canceled: true,
   }))
