@@ -1,17 +1,12 @@
 // One business's statement for one event, where fundraisers keep it.
-import calls { Seen }
+import calls
 import locale
-import widgets/dialog
-import ../../src/bookkeeping { Slip }
 import ../../src/ledger { Direction }
-import ../../src/money { Line, Sheet }
-import ../../src/statement { StatementVersion }
-import ./layout { Field, Shell }
+import ../../src/money
+import ./entry_dialog { EntryDialog, NewEntry }
+import ./layout { Shell }
+import ./statement_changes as changes { Snapshot }
 import ./statement_parts { BalanceBadge, Figures, TransferLabel, transfer_text }
-import ./words { dollars }
-
-// An entry that's being typed, with the statement as it was when that began.
-data Recording { direction: Direction, seen: Seen<StatementVersion>, owed: Int }
 
 view StatementScreen(
   id: Text,
@@ -20,35 +15,14 @@ view StatementScreen(
   live sheet = await Server.money.sheet(id, business_id)
   live summary = @sheet.summary
   live balance = @summary.statement.balance
-
-  // This lets through whatever comes with the answer to an earlier save. So each change takes its
-  // `seen` as it begins, and not after its question or its form.
   live decision = calls.deciding_on(@sheet.version)
-  var recording: Recording? = none
 
-  fn begin(direction: Direction) {
-    owed = if @balance is :owes(amount) { amount } else { 0 }
-    @recording = Recording { direction, seen: @decision.seen, owed }
-  }
+  // The screen keeps changing behind a question or a form. So each button takes a snapshot as it's
+  // pressed, and its change goes by that alone.
+  live snapshot = Snapshot { seen: @decision.seen, balance: @balance }
+  var new_entry: NewEntry? = none
 
-  fn void(place: Int, line: Line) {
-    seen = copy @decision.seen
-    is_sure = await dialog.confirm(
-      "Void this entry?",
-      detail: "{transfer_text(line.transfer)}. It stays listed, and no longer counts. This can't be undone.",
-      accept: "Yes, void it",
-      is_destructive: true,
-    )
-    if is_sure { await Server.bookkeeping.void(seen, place) }
-  }
-
-  fn close(outcome: Text) {
-    seen = copy @decision.seen
-    detail = "{outcome} Nothing can be recorded or voided until it's reopened."
-    if await dialog.confirm("Close this statement?", detail: detail, accept: "Yes, close it") {
-      await Server.bookkeeping.close(seen)
-    }
-  }
+  fn open_form(direction: Direction) { @new_entry = NewEntry { direction, saw: @snapshot } }
 
   <title>"{@summary.name}'s statement"</title>
   <header>
@@ -62,14 +36,14 @@ view StatementScreen(
   <div class="row">
     if @sheet.is_closed {
       <p class="muted">"This statement is closed."</p>
-      <button on.click={await Server.bookkeeping.reopen(@decision.seen)}>"Reopen"</button>
+      <button on.click={await changes.reopen(@snapshot)}>"Reopen"</button>
     } else {
-      <button class="primary" on.click={begin(:payment)}>"Record a payment"</button>
+      <button class="primary" on.click={open_form(:payment)}>"Record a payment"</button>
       if @balance is :to_refund(_) {
-        <button on.click={begin(:refund)}>"Record a refund"</button>
+        <button on.click={open_form(:refund)}>"Record a refund"</button>
       }
-      if not @sheet.is_upcoming and outcome_of_closing(@sheet) is some(outcome) {
-        <button class="ghost" on.click={await close(outcome)}>"Close statement"</button>
+      if not @sheet.is_upcoming and @balance is :owes(_) | :to_refund(_) {
+        <button class="ghost" on.click={await changes.close(@snapshot)}>"Close statement"</button>
       }
     }
   </div>
@@ -88,7 +62,7 @@ view StatementScreen(
             <button
               class="ghost small"
               aria-label="Void entry {place + 1}: {transfer_text(line.transfer)}"
-              on.click={await void(place, line)}
+              on.click={await changes.void(@snapshot, place, line.transfer)}
             >
               "Void"
             </button>
@@ -97,75 +71,12 @@ view StatementScreen(
       }
     </ul>
   </section>
-  if @recording is some(recording) {
+  if @new_entry is some(entry) {
     <EntryDialog
       sheet={@sheet}
-      recording={recording}
-      on.outdated={begin(recording.direction)}
-      on.close={@recording = none}
+      entry={entry}
+      on.outdated={@new_entry = NewEntry { ..entry, saw: @snapshot }}
+      on.close={@new_entry = none}
     />
   }
-}
-
-fn outcome_of_closing(sheet: Sheet) -> Text? {
-  match sheet.summary.statement.balance {
-    :owes(amount) => "{dollars(amount)} will be written off."
-    :to_refund(amount) => "{dollars(amount)} will be kept as a gift."
-    else => none
-  }
-}
-
-// This covers the screen, so it repeats the balance, which someone else may change. It's `outdated`
-// once they've been told of such a change, so that their next press is about the new figures.
-view EntryDialog(sheet: Sheet, recording: Recording, on.outdated, on.close) {
-  live direction = recording.direction
-
-  fn record(slip: Slip) {
-    Recording { seen, owed, .. } = copy recording
-    if @direction is :refund {
-      await Server.bookkeeping.record_refund(seen, slip)
-    } else {
-      // This asks first, and not when the server does. Once a press has had a refusal, even one
-      // that's caught, the page takes the form's text for unsaved.
-      will_be_refused = seen.value != sheet.version or slip.date > sheet.today
-      needs_confirming = slip.amount > owed and not will_be_refused
-      if needs_confirming {
-        is_sure = await dialog.confirm(
-          "Record {dollars(slip.amount)} from {sheet.summary.name}?",
-          detail: "That's {dollars(slip.amount - owed)} more than it owes.",
-          accept: "Yes, record it",
-        )
-        if not is_sure { return }
-      }
-
-      await Server.bookkeeping.record_payment(seen, slip, needs_confirming)
-    }
-
-    on.close()
-  }
-
-  <dialog.Dialog aria-label="New {@direction.name}" on.close={on.close()}>
-    // allow(unchecked-edit): it adds an entry, and only suggests today's date.
-    <form
-      key={@direction}
-      on.submit={await record(form) catch e {
-        if e.code == "changed_elsewhere" { on.outdated() }
-        fail e
-      }}
-    >
-      <h2>
-        "{if @direction is :payment { "Payment from" } else { "Refund to" }} {sheet.summary.name}"
-      </h2>
-      <BalanceBadge statement={sheet.summary.statement}/>
-      <div class="pair">
-        <Field label="Amount" name="amount" inputmode="numeric" placeholder="$" required/>
-        <Field label="Date" name="date" type="date" value="{sheet.today}" required/>
-      </div>
-      <Field label="A note for fundraisers (optional)" name="note"/>
-      <footer>
-        <button class="primary">"Save {@direction.name}"</button>
-        <button type="button" class="ghost" on.click={on.close()}>"Cancel"</button>
-      </footer>
-    </form>
-  </dialog.Dialog>
 }
