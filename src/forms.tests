@@ -9,7 +9,7 @@ import ./helpers {
 }
 import ./main { play }
 
-// Every form but those for accounts, which came with the starter.
+// Every form but those for accounts.
 type Form =
   | payment
   | overpayment

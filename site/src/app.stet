@@ -1,5 +1,4 @@
-// The page. Each screen is a view with an address. To add one, write it in a file of its own and
-// import that file here.
+// The page. Each screen is a view with an address, and is only found if its file is imported here.
 import calls { CallError }
 import site
 import ./layout { Layout }
@@ -17,7 +16,7 @@ import ./statement_screen
 import ./trades_screen
 import ./welcome { Welcome }
 
-// The page's settings, which an ordinary app leaves as they are.
+// The page's settings are all the defaults.
 const config = site.Config {}
 
 // This takes a screen's place if there's no such address, or if a query that the screen awaits is
