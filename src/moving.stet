@@ -21,6 +21,13 @@ pub fn move_businesses(edit db: State, edit tx: Tx, ids: [Text], trade_id: Text)
     }
   }
 
+  // No offer for an upcoming event is held back in its old trade.
+  claim every key: OfferKey {
+    if promises.is_to_come(old db, key.0, old tx.now) {
+      identical(db.kept_trades.row(key), (old db).kept_trades.row(key))
+    }
+  }
+
   _ = access.choosable_trade(db, trade_id)
   before = copy db
   keep_past_trades(edit db, ids, tx.now)
